@@ -1,0 +1,16 @@
+# Notes
+
+## Open questions
+- SPEC.md gives no format for the facts. They're written as C-like lines that each name their function, so that their order can't matter.
+- Is a function that only calls a writer a writer too? Here it isn't: a writer has a store of its own.
+- Should code that nothing calls count? Here it does, since the facts name no entry point.
+- Should an indirect call reach a function with a different number of parameters? Here it does, since old C makes such calls and a missed writer is the worse mistake.
+- SPEC.md doesn't say how large a large program is. It's taken to be a few million facts.
+
+## Rules that must always hold
+1. No function that could change my object is left out, and nor is anything else that follows from my facts.
+2. I'm told nothing that doesn't follow from my facts.
+3. I get the same answer however my facts are ordered, and however many threads I use.
+4. Every step of an explanation follows from one of my facts and from steps before it.
+5. An indirect call gets a target only when that function can reach the reference that's called.
+6. A line that can't be understood is refused, and never skipped.
