@@ -23,6 +23,26 @@ pub fn without_comment(line: Str) -> Str { line.cut('#').0.trim_end() }
 
 pub fn is_global(variable: Str) -> Bool { variable.starts_with("@") }
 
+pub fn Statement.add_variables(self, edit variables: Set<Str>, is_wanted: fn(Str) -> Bool) {
+  from self
+
+  (first, second): (Str?, Str?) = match self {
+    :declare(_) => (none, none)
+    :allocate(to, _) | :address(to, _) => (to, none)
+    :assign(a, b) | :load(a, b) | :store(a, b) => (a, b)
+    :call(to, _, _) => (to, none)
+    :call_through(to, pointer, _) => (to, pointer)
+  }
+
+  if first is some(name) and is_wanted(name) { variables.add(name) }
+  if second is some(name) and is_wanted(name) { variables.add(name) }
+  if self is :declare(names) | :call(_, _, names) | :call_through(_, _, names) {
+    for name in names {
+      if is_wanted(name) { variables.add(name) }
+    }
+  }
+}
+
 // Returns the function that a line is about, and what the line says of it.
 pub fn parse(line: Str) -> (Str, Statement) {
   var reader = Reader { line, at: line.skip(0, blank) }

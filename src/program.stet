@@ -1,0 +1,65 @@
+// The program under analysis, with a number for each name.
+//
+// Everything is numbered in sorted order, so the same lines in any order give the same Program,
+// apart from its line numbers. That's why no answer can depend on their order.
+
+// Something that holds references: a variable, or the contents of an object.
+pub type Place = index of Program.place_names
+
+// Something that a reference can point to. The objects come first, and then the functions.
+pub type Target = index of Program.target_names
+
+pub type FactId = index of Program.facts
+pub type FunctionId = index of Program.functions
+
+pub data Call { arguments: List<Place>, result: Place? }
+
+pub type Action =
+  | point(to: Place, target: Target)  // an allocation, or taking a function's address
+  | assign(to: Place, from: Place)
+  | load(to: Place, pointer: Place)
+  | store(pointer: Place, from: Place)
+  | call(function: FunctionId, call: Call)
+  | call_through(pointer: Place, call: Call)
+
+pub data Fact { line_number: Int, text: Str, function: FunctionId, action: Action }
+
+// A function's variables are the places from its `first_place` up to the next function's.
+pub data Function { name: Str, first_place: Place, parameters: List<Place>, result: Place }
+
+// Place n, for n below `object_count`, is the contents of target n. The globals come next.
+pub data Program {
+  facts: List<Fact>,
+  functions: List<Function>,
+  place_names: List<Str>,
+  target_names: List<Str>,
+  object_count: Size,
+}
+
+// Returns none for a function, which has nothing to load or store.
+pub fn Program.contents(self, target: Target) -> Place? {
+  if Int(target) < @object_count { Place(Int(target)) } else { none }
+}
+
+// Returns none for an object, which can't be called.
+pub fn Program.callee(self, target: Target) -> read Function? {
+  @functions.get(Int(target) - @object_count)
+}
+
+pub fn Program.find_object(self, name: Str) -> Target? {
+  Target(try @target_names[..@object_count].find(name))
+}
+
+// Returns `*object`, `@global` or `function.variable`.
+pub fn Program.place_label(self, place: Place) -> Text {
+  name = @place_names[place]
+  if Int(place) < @object_count { return "*{name}" }
+  after_owner = @functions.partition_point(function => function.first_place <= place)
+  if after_owner == 0 { name } else { "{@functions[after_owner - 1].name}.{name}" }
+}
+
+// Returns `object` or `function()`.
+pub fn Program.target_label(self, target: Target) -> Text {
+  name = @target_names[target]
+  if Int(target) < @object_count { name } else { "{name}()" }
+}
