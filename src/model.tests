@@ -1,0 +1,154 @@
+// Andersen's analysis in the slow and obvious way, and random programs to try it on. It works on
+// names, and shares no code with the real one.
+import random
+
+pub type Rule =
+  | allocate(to: Text, object: Text)
+  | address(to: Text, function: Text)
+  | assign(to: Text, from: Text)
+  | load(to: Text, pointer: Text)
+  | store(pointer: Text, from: Text)
+  | call(to: Text?, function: Text, arguments: List<Text>)
+  | call_through(to: Text?, pointer: Text, arguments: List<Text>)
+
+// Each rule is paired with the function that it's in.
+pub data Model { parameters: Map<Text, List<Text>>, rules: List<(Text, Rule)> }
+
+// What each reference may point to, under the names that the command prints.
+pub type World { targets: Map<Text, Set<Text>> }
+
+// The same seed gives the same program. Some are sparse, and in some nearly everything is one loop.
+pub fn random_model(seed: u32, max_rules: Int = 90) -> Model {
+  var rng = random.new(seed), model = Model { parameters: Map(), rules: [] }
+  function_count = 1 + rng.below(max_rules / 20)
+  object_count = 1 + rng.below(max_rules / 6)
+  variable_count = 3 + rng.below(7)
+  for n in 0..function_count {
+    model.parameters["f{n}"] = List.filled_by(rng.below(4), position => "v{position}")
+  }
+
+  for _ in 0..rng.below(max_rules) {
+    a = random_variable(edit rng, variable_count)
+    b = random_variable(edit rng, variable_count)
+    function = "f{rng.below(function_count)}"
+    to: Text? = if rng.chance(0.7) { a } else { none }
+    arguments = List.filled_by(rng.below(4), _ => random_variable(edit rng, variable_count))
+    rule: Rule = match rng.below(18) {
+      0..=3 => :allocate(a, "o{rng.below(object_count)}")
+      4 | 5 => :address(a, function)
+      6..=8 => :assign(a, b)
+      9 => :assign("return", b)
+      10 | 11 => :load(a, b)
+      12..=14 => :store(a, b)
+      15 => :call(to, function, arguments)
+      else => :call_through(to, b, arguments)
+    }
+
+    model.rules.push(("f{rng.below(function_count)}", rule))
+  }
+
+  model
+}
+
+fn random_variable(edit rng: random.Rng, count: Int) -> Text {
+  if rng.chance(0.1) { "@g{rng.below(count)}" } else { "v{rng.below(count)}" }
+}
+
+// Returns the facts file, in an order that the seed picks.
+pub fn Model.file(self, seed: u32) -> Text {
+  var lines = @parameters.map((function, names) => "fn {function}({names.join(", ")})")
+  for (function, rule) in @rules { lines.push("{function}: {rule.code()}") }
+  var rng = random.new(seed)
+  rng.shuffle(edit lines)
+  lines.join("\n")
+}
+
+fn Rule.code(self) -> Text {
+  match self {
+    :allocate(to, object) => "{to} = new {object}"
+    :address(to, function) => "{to} = &{function}"
+    :assign("return", from) => "return {from}"
+    :assign(to, from) => "{to} = {from}"
+    :load(to, pointer) => "{to} = *{pointer}"
+    :store(pointer, from) => "*{pointer} = {from}"
+    :call(to, function, arguments) => call_code(to, function, arguments)
+    :call_through(to, pointer, arguments) => call_code(to, "(*{pointer})", arguments)
+  }
+}
+
+fn call_code(to: Text?, callee: Str, arguments: [Text]) -> Text {
+  call = "{callee}({arguments.join(", ")})"
+  if to is some(name) { "{name} = {call}" } else { call }
+}
+
+// Applies every rule until none adds anything.
+pub fn Model.solve(self) -> World {
+  var world = World { targets: Map() }
+  loop {
+    before = copy world
+    for (function, rule) in @rules { @apply(edit world, function, rule) }
+    if world == before { return world }
+  }
+}
+
+fn Model.apply(self, edit world: World, owner: Str, rule: Rule) {
+  match rule {
+    :allocate(to, object) => world.add(full_name(owner, to), object)
+    :address(to, function) => world.add(full_name(owner, to), "{function}()")
+    :assign(to, from) => world.include(full_name(owner, to), full_name(owner, from))
+    :load(to, pointer) => for object in world.objects(full_name(owner, pointer)) {
+      world.include(full_name(owner, to), "*{object}")
+    }
+    :store(pointer, from) => for object in world.objects(full_name(owner, pointer)) {
+      world.include("*{object}", full_name(owner, from))
+    }
+    :call(to, function, arguments) => {
+      if to is some(name) { world.include(full_name(owner, name), "{function}.return") }
+      for position, parameter in @parameters[function] {
+        argument = arguments.get(position) else break
+        world.include(full_name(function, parameter), full_name(owner, argument))
+      }
+    }
+    :call_through(to, pointer, arguments) => for target in world.of(full_name(owner, pointer)) {
+      function = target.strip_suffix("()") else continue
+      @apply(edit world, owner, :call(to, function, arguments))
+    }
+  }
+}
+
+fn full_name(function: Str, variable: Str) -> Text {
+  if variable.starts_with("@") { variable } else { "{function}.{variable}" }
+}
+
+// Returns what a reference may point to, sorted.
+pub fn World.of(self, reference: Str) -> List<Text> {
+  targets = @targets.get(reference) else return []
+  targets.keys().sorted()
+}
+
+fn World.objects(self, reference: Str) -> List<Text> {
+  @of(reference).filter(target => not target.ends_with("()"))
+}
+
+fn World.add(edit self, reference: Str, target: Str) {
+  @targets.get_or_insert(reference, Set()).add(target)
+}
+
+fn World.include(edit self, to: Str, from: Str) {
+  for target in @of(from) { @add(to, target) }
+}
+
+test "the model follows a function through the heap to its call" {
+  rules: List<Rule> = [
+    :call_through("r", "g", ["box"]),
+    :load("g", "box"),
+    :store("box", "h"),
+    :address("h", "f"),
+    :allocate("box", "Box"),
+    :assign("return", "a"),
+  ]
+  var model = Model { parameters: Map(), rules: rules.map(rule => ("f", rule)) }
+  model.parameters["f"] = ["a"]
+  world = model.solve()
+  expect world.of("*Box") == ["f()"] and world.of("f.r") == ["Box"] and world.of("f.h") == ["f()"]
+}
