@@ -1,14 +1,21 @@
 // Says where each place's set is kept. Every shard reads it, and none changes it.
+import graph { Graph }
 import ./program { Place }
 
 // The runtime starts at most 256 threads.
 pub type ShardCount = Int where 1 <= it <= 256
 
-pub type Layout { pub readonly shard_count: ShardCount, place_count: Size }
+// The places on a loop of flows always have the same targets, so they share one set, which their
+// leader keeps. A place that's on no loop is its own leader.
+pub type Layout { pub readonly shard_count: ShardCount, leaders: SideTable<Place, Place> }
 
 pub fn Layout.new(place_count: Size, shard_count: ShardCount) -> Layout {
-  Layout { shard_count, place_count }
+  Layout { shard_count, leaders: SideTable { items: List.filled_by(place_count, n => Place(n)) } }
 }
+
+pub fn Layout.place_count(self) -> Size { @leaders.items.size }
+
+pub fn Layout.leader(self, place: Place) -> Place { @leaders[place] }
 
 // Places are dealt out in turn, so that a busy part of the program is spread over all the shards.
 pub fn Layout.owner(self, place: Place) -> Int { Int(place) % @shard_count }
@@ -16,4 +23,16 @@ pub fn Layout.owner(self, place: Place) -> Int { Int(place) % @shard_count }
 // Returns the place's position within its shard.
 pub fn Layout.slot(self, place: Place) -> Int { Int(place) / @shard_count }
 
-pub fn Layout.slot_count(self) -> Int { @place_count.ceil_div(@shard_count) }
+pub fn Layout.place_at(self, shard: Int, slot: Int) -> Place { Place(slot * @shard_count + shard) }
+
+pub fn Layout.slot_count(self, shard: Int) -> Int {
+  (@place_count() - shard).ceil_div(@shard_count)
+}
+
+// Gives each loop in the graph of flows between leaders one leader, which is its lowest place.
+pub fn Layout.regroup(edit self, flows: Graph) {
+  loops = flows.strongly_connected_components()
+  var lowest = List.filled(loops.count, Place(0))
+  for place in reverse 0..@place_count() { lowest[loops.labels[place]] = Place(place) }
+  for edit leader in @leaders.items { leader = lowest[loops.labels[Int(leader)]] }
+}

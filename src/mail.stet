@@ -40,7 +40,7 @@ pub fn Outbox.clear(edit self) {
   for edit parcels in @by_shard { parcels.clear() }
 }
 
-// Flows for other shards to add. Each goes to the owner of its source.
+// Flows for other shards to add. Each goes to the owner of its source's leader.
 pub type Requests { pub readonly by_shard: List<List<Flow>> }
 
 pub fn Requests.new(layout: Layout) -> Requests {
@@ -48,7 +48,8 @@ pub fn Requests.new(layout: Layout) -> Requests {
 }
 
 pub fn Requests.post(edit self, layout: Layout, flow: Flow) {
-  if flow.from != flow.to { @by_shard[layout.owner(flow.from)].push(flow) }
+  from = layout.leader(flow.from)
+  if from != layout.leader(flow.to) { @by_shard[layout.owner(from)].push(flow) }
 }
 
 pub fn Requests.clear(edit self) {

@@ -5,19 +5,29 @@ import ./mail { Outbox, Parcel, Requests }
 import ./program { FactId, Place, Program, Target }
 import ./sparse_set { Block, SparseSet }
 
+// What a leader keeps for its group. The node of any other place is empty.
 type Node {
   targets: SparseSet = SparseSet.new(),
   unsent: SparseSet = SparseSet.new(),  // the targets that successors and uses haven't seen yet
-  successors: SparseSet = SparseSet.new(),  // the places that this one flows to
+  successors: SparseSet = SparseSet.new(),  // the leaders that this one flows to
   uses: List<FactId> = [],  // the loads, stores and calls that go through this place
 }
 
-// `due` has the places with unsent targets.
-pub type Shard { number: Int, nodes: List<Node>, due: List<Place> = [], scratch: List<Block> = [] }
+pub type Shard {
+  number: Int,
+  nodes: List<Node>,
+  due: List<Place> = [],  // the places with unsent targets
+  scratch: List<Block> = [],
+  pub readonly new_flows: Int = 0,  // since the last collapse
+  pub readonly work: Int = 0,       // blocks and requests handled since the last collapse
+}
+
+// The node of a place that has stopped being a leader, on its way to the new one.
+pub type Handover { leader: Place, node: Node }
 
 // Makes a shard that knows what the facts say directly about its places.
 pub fn Shard.new(number: Int, program: Program, layout: Layout) -> Shard {
-  var shard = Shard { number, nodes: List.filled(layout.slot_count(), Node {}) }
+  var shard = Shard { number, nodes: List.filled(layout.slot_count(number), Node {}) }
   for id: FactId, fact in program.facts {
     if fact.action is :point(to, target) and layout.owner(to) == number {
       shard.learn(layout, to, [sparse_set.block_of(u32(target))])
@@ -39,6 +49,10 @@ pub fn Shard.new(number: Int, program: Program, layout: Layout) -> Shard {
 
 pub fn Shard.targets(self, layout: Layout, place: Place) -> read SparseSet {
   @nodes[layout.slot(place)].targets
+}
+
+pub fn Shard.successors(self, layout: Layout, place: Place) -> read SparseSet {
+  @nodes[layout.slot(place)].successors
 }
 
 pub fn Shard.has_news(self) -> Bool { not @due.is_empty() }
@@ -67,11 +81,14 @@ pub fn Shard.send(
 // Adds the requested flows that start in this shard. A new one carries all of its source's targets.
 pub fn Shard.link(edit self, layout: Layout, all_requests: [Requests], edit outbox: Outbox) {
   for requests in all_requests {
+    @work += requests.by_shard[@number].size
     for requested in requests.by_shard[@number] {
-      edit node = @nodes[layout.slot(requested.from)]
-      if node.successors.add(u32(requested.to)) {
+      to = layout.leader(requested.to)
+      edit node = @nodes[layout.slot(layout.leader(requested.from))]
+      if node.successors.add(u32(to)) {
+        @new_flows += 1
         set = outbox.pack(node.targets.blocks)
-        outbox.post(layout, Parcel { to: requested.to, set })
+        outbox.post(layout, Parcel { to, set })
       }
     }
   }
@@ -84,6 +101,7 @@ pub fn Shard.receive(edit self, layout: Layout, outboxes: [Outbox]) {
 }
 
 fn Shard.learn(edit self, layout: Layout, place: Place, offered: [Block]) {
+  @work += offered.size
   edit node = @nodes[layout.slot(place)]
   node.targets.find_missing(offered, edit @scratch)
   if @scratch.is_empty() { return }
@@ -91,4 +109,62 @@ fn Shard.learn(edit self, layout: Layout, place: Place, offered: [Block]) {
   if node.unsent.is_empty() { @due.push(place) }
   node.targets.add_all(@scratch)
   node.unsent.add_all(@scratch)
+}
+
+// After a regrouping, points every flow at a leader, and gives up the nodes of the other places.
+pub fn Shard.hand_over(edit self, layout: Layout, edit handovers: List<Handover>) {
+  for slot in 0..@nodes.size {
+    place = layout.place_at(@number, slot)
+    leader = layout.leader(place)
+    edit node = @nodes[slot]
+    node.redirect(layout, leader)
+    if leader != place {
+      handovers.push(Handover { leader, node: replace(edit node, Node {}) })
+    }
+  }
+}
+
+// Merges the nodes that were given up into their leaders', which finishes a collapse.
+pub fn Shard.take_over(edit self, layout: Layout, all_handovers: [List<Handover>]) {
+  var merged = Set<Place>()
+  for handovers in all_handovers {
+    for handover in handovers {
+      if layout.owner(handover.leader) != @number { continue }
+      edit node = @nodes[layout.slot(handover.leader)]
+      node.targets.add_all(handover.node.targets.blocks)
+      node.successors.add_all(handover.node.successors.blocks)
+      node.uses.extend(handover.node.uses)
+      merged.add(handover.leader)
+    }
+  }
+
+  // A target that one member has sent may still be news to another member's successors and uses.
+  for leader in merged {
+    edit node = @nodes[layout.slot(leader)]
+    node.unsent = node.targets
+  }
+
+  @due.clear()
+  for slot, node in @nodes {
+    if not node.unsent.is_empty() { @due.push(layout.place_at(@number, slot)) }
+  }
+
+  @new_flows = 0
+  @work = 0
+}
+
+fn Node.redirect(edit self, layout: Layout, own_leader: Place) {
+  var is_stale = false
+  @successors.each_member(to => {
+    if layout.leader(Place(to)) != Place(to) or Place(to) == own_leader { is_stale = true }
+  })
+
+  if not is_stale { return }
+  var leaders = List<u32>()
+  @successors.each_member(to => leaders.push(u32(layout.leader(Place(to)))))
+  leaders.sort()
+  @successors = SparseSet.new()
+  for leader in leaders {
+    if Place(leader) != own_leader { @successors.add(leader) }
+  }
 }

@@ -5,23 +5,39 @@
 //   link     the owner of each requested flow's source adds it, and sends what it has along it
 //   receive  places take in what was sent to them, and note which targets are new
 // In a phase, a thread edits only its own shard and mail, and reads only what earlier phases wrote.
+//
+// Between rounds, loops of flows are collapsed, so that each keeps one set for all of its places.
+import graph { Graph }
 import parallel
 import ./layout { Layout, ShardCount }
 import ./mail { Outbox, Requests }
 import ./program { Place, Program, Target }
-import ./shard { Shard }
+import ./shard { Handover, Shard }
 import ./sparse_set { SparseSet }
+
+// A search for loops reads the whole graph. So the next one waits until the rounds have done this
+// much work for each of its places and flows, which keeps the searches to a share of the time.
+const default_patience = 4
 
 pub type Solution { layout: Layout, shards: List<Shard> }
 
-pub fn solve(program: Program, shard_count: ShardCount) -> Solution {
+pub fn solve(
+  program: Program,
+  shard_count: ShardCount,
+  patience: Int = default_patience,
+) -> Solution {
   layout = Layout.new(program.place_names.size, shard_count)
   shards = parallel.filled_by(shard_count, number => Shard.new(number, program, layout))
   var outboxes = List.filled(shard_count, Outbox.new(layout))
   var requests = List.filled(shard_count, Requests.new(layout))
   var solution = Solution { layout, shards }
+  var graph_size = solution.collapse_loops()
   while solution.shards.any(shard => shard.has_news()) {
     run_round(program, solution.layout, edit solution.shards, edit outboxes, edit requests)
+    may_have_loops = solution.shards.any(shard => shard.new_flows > 0)
+    if may_have_loops and solution.shards.sum(shard => shard.work) >= patience * graph_size {
+      graph_size = solution.collapse_loops()
+    }
   }
 
   solution
@@ -44,10 +60,29 @@ fn run_round(
   shards.parallel_each((_, edit shard) => shard.receive(layout, outboxes))
 }
 
+// Returns the size of the graph that it searched.
+fn Solution.collapse_loops(edit self) -> Int {
+  flows = Graph.filled_by(@layout.place_count(), (edit flows, number) => {
+    place = Place(number)
+    @shards[@layout.owner(place)].successors(@layout, place).each_member(to => flows.add(to))
+  })
+
+  @layout.regroup(flows)
+  move_nodes(@layout, edit @shards)
+  flows.node_count + flows.targets.size
+}
+
+fn move_nodes(layout: Layout, edit shards: [Shard]) {
+  var handovers = List.filled_by(shards.size, _ => List<Handover>())
+  parallel.each_index(shards.size, k => shards[k].hand_over(layout, edit handovers[k]))
+  shards.parallel_each((_, edit shard) => shard.take_over(layout, handovers))
+}
+
 pub fn Solution.each_target<E>(self, place: Place, visit: fn(Target) fails E) {
   @targets(place).each_member(number => visit(Target(number)))
 }
 
 fn Solution.targets(self, place: Place) -> read SparseSet {
-  @shards[@layout.owner(place)].targets(@layout, place)
+  leader = @layout.leader(place)
+  @shards[@layout.owner(leader)].targets(@layout, leader)
 }
