@@ -2,6 +2,7 @@
 import ./flow
 import ./layout { Layout }
 import ./mail { Outbox, Parcel, Requests }
+import ./opening { Opener }
 import ./program { FactId, Place, Program, Target }
 import ./sparse_set { Block, SparseSet }
 
@@ -18,6 +19,7 @@ pub type Shard {
   nodes: List<Node>,
   due: List<Place> = [],  // the places with unsent targets
   scratch: List<Block> = [],
+  opener: Opener = Opener.new(),
   pub readonly new_flows: Int = 0,  // since the last collapse
   pub readonly work: Int = 0,       // blocks and requests handled since the last collapse
 }
@@ -70,10 +72,8 @@ pub fn Shard.send(
     news = replace(edit node.unsent, SparseSet.new())
     set = outbox.pack(news.blocks)
     node.successors.each_member(to => outbox.post(layout, Parcel { to: Place(to), set }))
-    for fact in node.uses {
-      news.each_member(target => {
-        flow.each_through(program, fact, Target(target), opened => requests.post(layout, opened))
-      })
+    if not node.uses.is_empty() {
+      @opener.open(program, layout, node.uses, news, opened => requests.post(layout, opened))
     }
   }
 }
