@@ -3,7 +3,7 @@
 import ./flow { Flow }
 import ./layout { Layout }
 import ./program { Place }
-import ./sparse_set { Block }
+import ./sparse_set { Block, SparseSet }
 
 // Says that `to` may point to the targets in one of its outbox's sets.
 pub data Parcel { to: Place, set: u32 }
@@ -28,6 +28,12 @@ pub fn Outbox.pack(edit self, targets: [Block]) -> u32 {
 
 pub fn Outbox.post(edit self, layout: Layout, parcel: Parcel) {
   @by_shard[layout.owner(parcel.to)].push(parcel)
+}
+
+pub fn Outbox.broadcast(edit self, layout: Layout, targets: SparseSet, places: SparseSet) {
+  if places.is_empty() { return }
+  set = @pack(targets.blocks)
+  places.each_member(to => @post(layout, Parcel { to: Place(to), set }))
 }
 
 pub fn Outbox.targets(self, parcel: Parcel) -> [Block] {

@@ -23,6 +23,7 @@ pub fn Opener.open(
   news: SparseSet,
   request: fn(Flow),
 ) {
+  if uses.is_empty() { return }
   @sort_out(program, layout, news)
 
   // If what's loaded through the pointer is also stored through it, all of its objects are on one

@@ -18,6 +18,7 @@ pub type Shard {
   number: Int,
   nodes: List<Node>,
   due: List<Place> = [],  // the places with unsent targets
+  catch_ups: List<CatchUp> = [],
   scratch: List<Block> = [],
   opener: Opener = Opener.new(),
   pub readonly new_flows: Int = 0,  // since the last collapse
@@ -25,7 +26,10 @@ pub type Shard {
 }
 
 // The node of a place that has stopped being a leader, on its way to the new one.
-pub type Handover { leader: Place, node: Node }
+pub type Handover { place: Place, node: Node }
+
+// Targets that a group had already sent before these successors and uses joined it.
+type CatchUp { targets: SparseSet, successors: SparseSet, uses: List<FactId> }
 
 // Makes a shard that knows what the facts say directly about its places.
 pub fn Shard.new(number: Int, program: Program, layout: Layout) -> Shard {
@@ -57,7 +61,7 @@ pub fn Shard.successors(self, layout: Layout, place: Place) -> read SparseSet {
   @nodes[layout.slot(place)].successors
 }
 
-pub fn Shard.has_news(self) -> Bool { not @due.is_empty() }
+pub fn Shard.has_news(self) -> Bool { not @due.is_empty() or not @catch_ups.is_empty() }
 
 // Posts each place's new targets to its successors, and requests the flows that they open.
 pub fn Shard.send(
@@ -70,11 +74,13 @@ pub fn Shard.send(
   while @due.pop() is some(place) {
     edit node = @nodes[layout.slot(place)]
     news = replace(edit node.unsent, SparseSet.new())
-    set = outbox.pack(news.blocks)
-    node.successors.each_member(to => outbox.post(layout, Parcel { to: Place(to), set }))
-    if not node.uses.is_empty() {
-      @opener.open(program, layout, node.uses, news, opened => requests.post(layout, opened))
-    }
+    outbox.broadcast(layout, news, node.successors)
+    @opener.open(program, layout, node.uses, news, opened => requests.post(layout, opened))
+  }
+
+  while @catch_ups.pop() is some(late) {
+    outbox.broadcast(layout, late.targets, late.successors)
+    @opener.open(program, layout, late.uses, late.targets, opened => requests.post(layout, opened))
   }
 }
 
@@ -119,29 +125,24 @@ pub fn Shard.hand_over(edit self, layout: Layout, edit handovers: List<Handover>
     edit node = @nodes[slot]
     node.redirect(layout, leader)
     if leader != place {
-      handovers.push(Handover { leader, node: replace(edit node, Node {}) })
+      handovers.push(Handover { place, node: replace(edit node, Node {}) })
     }
   }
 }
 
 // Merges the nodes that were given up into their leaders', which finishes a collapse.
 pub fn Shard.take_over(edit self, layout: Layout, all_handovers: [List<Handover>]) {
-  var merged = Set<Place>()
+  var groups = Map<Place, List<read Handover>>()
   for handovers in all_handovers {
     for handover in handovers {
-      if layout.owner(handover.leader) != @number { continue }
-      edit node = @nodes[layout.slot(handover.leader)]
-      node.targets.add_all(handover.node.targets.blocks)
-      node.successors.add_all(handover.node.successors.blocks)
-      node.uses.extend(handover.node.uses)
-      merged.add(handover.leader)
+      leader = layout.leader(handover.place)
+      if layout.owner(leader) == @number { groups.get_or_insert(leader, []).push(handover) }
     }
   }
 
-  // A target that one member has sent may still be news to another member's successors and uses.
-  for leader in merged {
-    edit node = @nodes[layout.slot(leader)]
-    node.unsent = node.targets
+  for leader, members in groups {
+    late = @nodes[layout.slot(leader)].merge(members.sorted_by(member => member.place))
+    if not late.targets.is_empty() { @catch_ups.push(late) }
   }
 
   @due.clear()
@@ -151,6 +152,41 @@ pub fn Shard.take_over(edit self, layout: Layout, all_handovers: [List<Handover>
 
   @new_flows = 0
   @work = 0
+}
+
+// The group carries on from the member that has sent the most, so that a large loop doesn't send
+// everything again each time that it gains a place. The other members have to catch up with it.
+fn Node.merge(edit self, members: [read Handover]) -> CatchUp {
+  var others = Node {}, most_sent = @amount_sent()
+  for member in members {
+    amount = member.node.amount_sent()
+    if amount > most_sent {
+      most_sent = amount
+      others.include(replace(edit self, member.node))
+    } else {
+      others.include(member.node)
+    }
+  }
+
+  late = CatchUp {
+    targets: @targets.without(@unsent),
+    successors: others.successors.without(@successors),
+    uses: others.uses,
+  }
+
+  @include(others)
+  @unsent = @targets.without(late.targets)
+  late
+}
+
+fn Node.amount_sent(self) -> Int {
+  (@targets.count() - @unsent.count()) * (@successors.count() + @uses.size)
+}
+
+fn Node.include(edit self, other: Node) {
+  @targets.add_all(other.targets.blocks)
+  @successors.add_all(other.successors.blocks)
+  @uses.extend(other.uses)
 }
 
 fn Node.redirect(edit self, layout: Layout, own_leader: Place) {

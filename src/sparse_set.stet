@@ -58,6 +58,12 @@ pub fn SparseSet.find_missing(self, offered: [Block], edit missing: List<Block>)
   }
 }
 
+pub fn SparseSet.without(self, other: SparseSet) -> SparseSet {
+  var rest = SparseSet.new()
+  other.find_missing(@blocks, edit rest.blocks)
+  rest
+}
+
 pub fn SparseSet.add_all(edit self, added: [Block]) {
   if @blocks.is_empty() {
     @blocks.extend(added)

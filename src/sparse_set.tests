@@ -31,6 +31,7 @@ test "adding in batches agrees with a Set" (batches: List<List<Small>>) {
     numbers = batch.map(number => u32(number))
     set.find_missing(set_of(numbers).blocks, edit missing)
     expect missing == set_of(numbers.filter(number => not model.has(number))).blocks
+    expect set_of(numbers).without(set).blocks == missing
 
     set.add_all(set_of(numbers).blocks)
     model.extend(numbers)
