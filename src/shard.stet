@@ -1,10 +1,13 @@
 // One thread's share of the places, and its part in each phase of a round (see solver.stet).
+import ./agenda { Agenda }
 import ./flow
 import ./layout { Layout }
 import ./mail { Outbox, Parcel, Requests }
 import ./opening { Opener }
 import ./program { FactId, Place, Program, Target }
 import ./sparse_set { Block, SparseSet }
+
+const before_first_turn = -1
 
 // What a leader keeps for its group. The node of any other place is empty.
 type Node {
@@ -17,7 +20,8 @@ type Node {
 pub type Shard {
   number: Int,
   nodes: List<Node>,
-  due: List<Place> = [],  // the places with unsent targets
+  agenda: Agenda = Agenda.new(),
+  turn: Int = before_first_turn,
   catch_ups: List<CatchUp> = [],
   scratch: List<Block> = [],
   opener: Opener = Opener.new(),
@@ -61,17 +65,22 @@ pub fn Shard.successors(self, layout: Layout, place: Place) -> read SparseSet {
   @nodes[layout.slot(place)].successors
 }
 
-pub fn Shard.has_news(self) -> Bool { not @due.is_empty() or not @catch_ups.is_empty() }
+// Returns none if the shard has nothing left to send.
+pub fn Shard.next_turn(self) -> Int? {
+  if @catch_ups.is_empty() { @agenda.next_turn() } else { @turn + 1 }
+}
 
-// Posts each place's new targets to its successors, and requests the flows that they open.
+// Posts the new targets of each place whose turn it is, and requests the flows that they open.
 pub fn Shard.send(
   edit self,
   program: Program,
   layout: Layout,
+  turn: Int,
   edit outbox: Outbox,
   edit requests: Requests,
 ) {
-  while @due.pop() is some(place) {
+  @turn = turn
+  for place in @agenda.take_due(turn) {
     edit node = @nodes[layout.slot(place)]
     news = replace(edit node.unsent, SparseSet.new())
     outbox.broadcast(layout, news, node.successors)
@@ -112,7 +121,7 @@ fn Shard.learn(edit self, layout: Layout, place: Place, offered: [Block]) {
   node.targets.find_missing(offered, edit @scratch)
   if @scratch.is_empty() { return }
 
-  if node.unsent.is_empty() { @due.push(place) }
+  if node.unsent.is_empty() { @agenda.add(layout.next_turn(place, @turn), place) }
   node.targets.add_all(@scratch)
   node.unsent.add_all(@scratch)
 }
@@ -145,9 +154,12 @@ pub fn Shard.take_over(edit self, layout: Layout, all_handovers: [List<Handover>
     if not late.targets.is_empty() { @catch_ups.push(late) }
   }
 
-  @due.clear()
+  // The depths have changed, so a new sweep begins.
+  @agenda = Agenda.new()
+  @turn = before_first_turn
   for slot, node in @nodes {
-    if not node.unsent.is_empty() { @due.push(layout.place_at(@number, slot)) }
+    place = layout.place_at(@number, slot)
+    if not node.unsent.is_empty() { @agenda.add(layout.next_turn(place, @turn), place) }
   }
 
   @new_flows = 0

@@ -32,8 +32,8 @@ pub fn solve(
   var requests = List.filled(shard_count, Requests.new(layout))
   var solution = Solution { layout, shards }
   var graph_size = solution.collapse_loops()
-  while solution.shards.any(shard => shard.has_news()) {
-    run_round(program, solution.layout, edit solution.shards, edit outboxes, edit requests)
+  while solution.shards.filter_map(shard => shard.next_turn()).min() is some(turn) {
+    run_round(program, solution.layout, turn, edit solution.shards, edit outboxes, edit requests)
     may_have_loops = solution.shards.any(shard => shard.new_flows > 0)
     if may_have_loops and solution.shards.sum(shard => shard.work) >= patience * graph_size {
       graph_size = solution.collapse_loops()
@@ -46,6 +46,7 @@ pub fn solve(
 fn run_round(
   program: Program,
   layout: Layout,
+  turn: Int,
   edit shards: [Shard],
   edit outboxes: [Outbox],
   edit requests: [Requests],
@@ -53,7 +54,7 @@ fn run_round(
   parallel.each_index(shards.size, k => {
     outboxes[k].clear()
     requests[k].clear()
-    shards[k].send(program, layout, edit outboxes[k], edit requests[k])
+    shards[k].send(program, layout, turn, edit outboxes[k], edit requests[k])
   })
 
   parallel.each_index(shards.size, k => shards[k].link(layout, requests, edit outboxes[k]))
