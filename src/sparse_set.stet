@@ -52,8 +52,14 @@ pub fn SparseSet.find_missing(self, offered: [Block], edit missing: List<Block>)
   missing.clear()
   var at = 0
   for block in offered {
-    at = seek(@blocks, at, block.index)
-    bits = if holds(@blocks, at, block.index) { block.bits & ~@blocks[at].bits } else { block.bits }
+    // The two sets are often alike, and then the block that's wanted is the next one.
+    if not holds(@blocks, at, block.index) { at = seek(@blocks, at, block.index) }
+    var bits = block.bits
+    if holds(@blocks, at, block.index) {
+      bits &= ~@blocks[at].bits
+      at += 1
+    }
+
     if bits != 0 { missing.push(Block { index: block.index, bits }) }
   }
 }
