@@ -5,6 +5,11 @@ import ./program { Action, Call, FactId, Function, Place, Program, Target }
 // pointer, the flow only exists once the pointer may point to `through`.
 pub data Flow { from: Place, to: Place, fact: FactId, through: Target? }
 
+// A flow, and the round of the solver that added it. Direct flows have round 0. The flows of
+// earlier rounds are enough to show that its pointer may point to `through`, so an explanation that
+// follows the rounds back can't go in a circle.
+pub data DatedFlow { flow: Flow, round: Int }
+
 // Returns the pointer that a load, a store or an indirect call goes through.
 pub fn pointer_of(action: Action) -> Place? {
   match action {

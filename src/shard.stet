@@ -1,6 +1,6 @@
 // One thread's share of the places, and its part in each phase of a round (see solver.stet).
 import ./agenda { Agenda }
-import ./flow
+import ./flow { DatedFlow, Flow }
 import ./layout { Layout }
 import ./mail { Outbox, Parcel, Requests }
 import ./opening { Opener }
@@ -22,6 +22,8 @@ pub type Shard {
   nodes: List<Node>,
   agenda: Agenda = Agenda.new(),
   turn: Int = before_first_turn,
+  round: Int = 0,
+  pub readonly opened_flows: List<DatedFlow> = [],
   catch_ups: List<CatchUp> = [],
   scratch: List<Block> = [],
   opener: Opener = Opener.new(),
@@ -80,6 +82,7 @@ pub fn Shard.send(
   edit requests: Requests,
 ) {
   @turn = turn
+  @round += 1
   for place in @agenda.take_due(turn) {
     edit node = @nodes[layout.slot(place)]
     news = replace(edit node.unsent, SparseSet.new())
@@ -95,16 +98,27 @@ pub fn Shard.send(
 
 // Adds the requested flows that start in this shard. A new one carries all of its source's targets.
 pub fn Shard.link(edit self, layout: Layout, all_requests: [Requests], edit outbox: Outbox) {
+  var wanted = List<Flow>()
   for requests in all_requests {
     @work += requests.by_shard[@number].size
     for requested in requests.by_shard[@number] {
+      successors = @successors(layout, layout.leader(requested.from))
+      if not successors.has(u32(layout.leader(requested.to))) { wanted.push(requested) }
+    }
+  }
+
+  // Several facts may request the same flow. Sorting makes the one that's kept, and so every
+  // explanation, the same on any number of shards.
+  wanted.sort_by_int(requested => (Int(layout.leader(requested.from)) << 32) | Int(requested.fact))
+  for from_one_source in wanted.chunks_by(requested => layout.leader(requested.from)) {
+    edit node = @nodes[layout.slot(layout.leader(from_one_source[0].from))]
+    set = outbox.pack(node.targets.blocks)
+    for requested in from_one_source {
       to = layout.leader(requested.to)
-      edit node = @nodes[layout.slot(layout.leader(requested.from))]
-      if node.successors.add(u32(to)) {
-        @new_flows += 1
-        set = outbox.pack(node.targets.blocks)
-        outbox.post(layout, Parcel { to, set })
-      }
+      if not node.successors.add(u32(to)) { continue }
+      outbox.post(layout, Parcel { to, set })
+      @opened_flows.push(DatedFlow { flow: requested, round: @round })
+      @new_flows += 1
     }
   }
 }

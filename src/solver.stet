@@ -9,6 +9,7 @@
 // Between rounds, loops of flows are collapsed, so that each keeps one set for all of its places.
 import graph { Graph }
 import parallel
+import ./flow { DatedFlow }
 import ./layout { Layout, ShardCount }
 import ./mail { Outbox, Requests }
 import ./program { Place, Program, Target }
@@ -77,6 +78,18 @@ fn move_nodes(layout: Layout, edit shards: [Shard]) {
   var handovers = List.filled_by(shards.size, _ => List<Handover>())
   parallel.each_index(shards.size, k => shards[k].hand_over(layout, edit handovers[k]))
   shards.parallel_each((_, edit shard) => shard.take_over(layout, handovers))
+}
+
+// Returns the flows that were added through pointers, in order of their sources.
+pub fn Solution.opened_flows(self) -> List<DatedFlow> {
+  var all = List<DatedFlow>()
+  for shard in @shards { all.extend(shard.opened_flows) }
+  parallel.sort_by_int(edit all, dated => (Int(dated.flow.from) << 32) | Int(dated.flow.to))
+  all
+}
+
+pub fn Solution.may_point_to(self, place: Place, target: Target) -> Bool {
+  @targets(place).has(u32(target))
 }
 
 pub fn Solution.each_target<E>(self, place: Place, visit: fn(Target) fails E) {

@@ -62,3 +62,15 @@ test "a loop of copies is collapsed, but not what leads into it or out of it" {
 test "a loop that only appears through a pointer is collapsed too" {
   expect groups(["p = new Box", "a = *p", "b = a", "*p = b"]) == ["*Box f.a f.b"]
 }
+
+test "the same flows are opened in the same rounds on any number of shards" (
+  seed: u32,
+  shard_count: FewShards,
+  is_patient: Bool,
+) {
+  text = model.random_model(seed, 200).file(0)
+  program = loading.load(text)
+  patience = Int(is_patient)
+  expect solve(program, shard_count, patience).opened_flows()
+    == solve(program, 1, patience).opened_flows()
+}
