@@ -1,0 +1,165 @@
+// An explanation of why a store may change an object, and the check that each one has to pass. The
+// check reads only the facts, so it doesn't share the solver's mistakes.
+import ./program { Action, Call, FactId, Function, Place, Program, Target }
+
+pub data PointsTo { place: Place, target: Target }
+
+// A conclusion, drawn from one fact and up to two earlier steps, which are named by position.
+pub data Step {
+  conclusion: PointsTo,
+  fact: FactId,
+  source: Int?,   // shows the same target in the place that it's copied from
+  pointer: Int?,  // shows which object or function a load, a store or an indirect call reaches
+}
+
+// The last step shows that the store's pointer may point to the object.
+pub data Chain { steps: List<Step>, store: FactId, object: Target }
+
+pub fn Chain.is_valid(self, program: Program) -> Bool {
+  claim result == (@ends_at_store(program) and steps_follow(program, @steps, @steps.size))
+
+  for at in 0..@steps.size {
+    invariant steps_follow(program, @steps, at)
+
+    if not follows(program, @steps[..at], @steps[at]) { return false }
+  }
+
+  @ends_at_store(program)
+}
+
+fn Chain.ends_at_store(self, program: Program) -> Bool {
+  fact = program.facts.get(Int(@store)) else return false
+  fact.action is :store(pointer, _)
+    and @steps.last()?.conclusion == PointsTo { place: pointer, target: @object }
+}
+
+fn follows(program: Program, earlier: [Step], step: Step) -> Bool {
+  fact = program.facts.get(Int(step.fact)) else return false
+  PointsTo { place: to, target } = step.conclusion
+  source_at = step.source else return step.pointer is none and fact.action == :point(to, target)
+  source = earlier.get(source_at) else return false
+  if source.conclusion.target != target { return false }
+
+  from = source.conclusion.place
+  pointer_at = step.pointer else return copies(program, fact.action, from, to)
+  pointer = earlier.get(pointer_at) else return false
+  copies_through(program, fact.action, pointer.conclusion, from, to)
+}
+
+fn copies(program: Program, action: Action, from: Place, to: Place) -> Bool {
+  match action {
+    :assign(left, right) => left == to and right == from
+    :call(function, call) =>
+      program.functions.get(Int(function)) is some(callee) and passes(call, callee, from, to)
+    :point(_, _) | :load(_, _) | :store(_, _) | :call_through(_, _) => false
+  }
+}
+
+fn copies_through(
+  program: Program,
+  action: Action,
+  known: PointsTo,
+  from: Place,
+  to: Place,
+) -> Bool {
+  match action {
+    :load(left, pointer) =>
+      pointer == known.place and left == to and program.contents(known.target) == from
+    :store(pointer, right) =>
+      pointer == known.place and right == from and program.contents(known.target) == to
+    :call_through(pointer, call) => pointer == known.place
+      and program.callee(known.target) is some(callee)
+      and passes(call, callee, from, to)
+    :point(_, _) | :assign(_, _) | :call(_, _) => false
+  }
+}
+
+fn passes(call: Call, callee: Function, from: Place, to: Place) -> Bool {
+  for position, argument in call.arguments {
+    if argument == from and callee.parameters.get(position) == to { return true }
+  }
+
+  callee.result == from and call.result == to
+}
+
+spec fn steps_follow(program: Program, steps: [Step], count: Int) -> Bool {
+  every at in 0..min(count, steps.size) { follows(program, steps[..at], steps[at]) }
+}
+
+// Andersen's rules. What can be derived is just what's in every world that obeys all of the facts.
+pub spec fn obeys(program: Program, world: Set<PointsTo>, action: Action) -> Bool {
+  match action {
+    :point(to, target) => world.has(PointsTo { place: to, target })
+    :assign(to, from) => includes(world, to, from)
+    :load(to, pointer) => every known in world {
+      if known.place == pointer and program.contents(known.target) is some(from) {
+        includes(world, to, from)
+      }
+    }
+    :store(pointer, from) => every known in world {
+      if known.place == pointer and program.contents(known.target) is some(to) {
+        includes(world, to, from)
+      }
+    }
+    :call(function, call) => if program.functions.get(Int(function)) is some(callee) {
+      binds(world, call, callee)
+    } else {
+      true
+    }
+    :call_through(pointer, call) => every known in world {
+      if known.place == pointer and program.callee(known.target) is some(callee) {
+        binds(world, call, callee)
+      }
+    }
+  }
+}
+
+spec fn includes(world: Set<PointsTo>, to: Place, from: Place) -> Bool {
+  every known in world {
+    if known.place == from { world.has(PointsTo { place: to, target: known.target }) }
+  }
+}
+
+spec fn binds(world: Set<PointsTo>, call: Call, callee: Function) -> Bool {
+  passes_arguments = every at in 0..min(call.arguments.size, callee.parameters.size) {
+    includes(world, callee.parameters[at], call.arguments[at])
+  }
+
+  to = call.result else return passes_arguments
+  passes_arguments and includes(world, to, callee.result)
+}
+
+// Every conclusion in a chain that passes the check can be derived from the facts, and so can the
+// claim that its store's pointer may point to its object.
+pub proof fn a_valid_chain_is_derivable(program: Program, chain: Chain, world: Set<PointsTo>) {
+  require chain.is_valid(program)
+  require every fact in program.facts { obeys(program, world, fact.action) }
+  claim every step in chain.steps { world.has(step.conclusion) }
+  claim program.facts[chain.store].action is :store(pointer, _)
+    and world.has(PointsTo { place: pointer, target: chain.object })
+
+  first_steps_are_derivable(program, chain.steps, chain.steps.size, world)
+}
+
+proof fn first_steps_are_derivable(
+  program: Program,
+  steps: [Step],
+  count: Int,
+  world: Set<PointsTo>,
+) {
+  require 0 <= count <= steps.size, steps_follow(program, steps, count)
+  require every fact in program.facts { obeys(program, world, fact.action) }
+  claim every at in 0..count { world.has(steps[at].conclusion) }
+
+  if count > 0 {
+    first_steps_are_derivable(program, steps, count - 1, world)
+    a_step_is_derivable(program, steps[..count - 1], steps[count - 1], world)
+  }
+}
+
+proof fn a_step_is_derivable(program: Program, earlier: [Step], step: Step, world: Set<PointsTo>) {
+  require follows(program, earlier, step)
+  require every premise in earlier { world.has(premise.conclusion) }
+  require every fact in program.facts { obeys(program, world, fact.action) }
+  claim world.has(step.conclusion)
+}
