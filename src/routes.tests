@@ -1,0 +1,30 @@
+import ./loading
+import ./solver
+
+// Returns the facts on the route that takes Box to f.goal.
+fn route(facts: [Str], explained: Str = "") -> List<Text> {
+  text = "fn f()\n" + facts.map(fact => "f: {fact}").join("\n")
+  program = loading.load(text)
+  solution = solver.solve(program, 2, patience: 0)
+  box = program.find_object("Box") else panic("there's no Box")
+  goal = Place(program.place_names.find("goal") else panic("there's no goal"))
+  found = Routes.new(program, solution).find(solution, box, goal, Int.max_value(), place => {
+    program.place_names.get(Int(place)) == explained
+  })
+
+  found.map(dated => "{program.facts[dated.flow.fact].text.trim_prefix("f: ")}")
+}
+
+test "a route through a collapsed loop names each copy" {
+  expect route(["goal = c", "a = c", "c = b", "b = a", "a = new Box"])
+    == ["a = new Box", "b = a", "c = b", "goal = c"]
+}
+
+test "a route goes through the heap, and starts at the right allocation" {
+  expect route(["p = new Cell", "a = new Box", "*p = a", "goal = *p", "goal = new Other"])
+    == ["a = new Box", "*p = a", "goal = *p"]
+}
+
+test "a route may start at a place that's already explained" {
+  expect route(["a = new Box", "b = a", "c = b", "goal = c"], explained: "c") == ["goal = c"]
+}
