@@ -116,6 +116,15 @@ fn Model.apply(self, edit world: World, owner: Str, rule: Rule) {
   }
 }
 
+// Returns the functions with a store through a reference that may point to the object, sorted.
+pub fn Model.writers(self, world: World, object: Str) -> List<Text> {
+  @parameters.keys().sorted().filter(function => @rules.any(((owner, rule)) => {
+    owner == function
+      and rule is :store(pointer, _)
+      and world.of(full_name(owner, pointer)).has(object)
+  }))
+}
+
 fn full_name(function: Str, variable: Str) -> Text {
   if variable.starts_with("@") { variable } else { "{function}.{variable}" }
 }
