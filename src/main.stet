@@ -5,6 +5,7 @@ import io
 import system
 import ./layout { ShardCount }
 import ./loading
+import ./program { Program, Target }
 import ./report
 import ./solver
 
@@ -15,16 +16,31 @@ data Options {
 }
 
 type Command =
+  | writers(facts: cli.FileOrDash, object: Text)  // list the functions that may change it, and why
   | points_to(facts: cli.FileOrDash)  // list what each reference may point to
-  | calls(facts: cli.FileOrDash)      // list the functions that each indirect call may reach
+  | calls(facts: cli.FileOrDash)  // list the functions that each indirect call may reach
 
 Options is cli.Cli { threads as "-j --threads", command as "COMMAND" }
+
+// A command whose names have been looked up, so that a typo is reported before the solver runs.
+type Question = writers(Target) | points_to | calls
 
 type Failure = bad_facts(Text) | read_failed(Text) | write_failed(Text)
 
 fn Command.facts(self) -> cli.FileOrDash {
   match self {
-    :points_to(facts) | :calls(facts) => facts
+    :writers(facts, _) | :points_to(facts) | :calls(facts) => facts
+  }
+}
+
+fn Command.question(self, program: Program) -> Question {
+  match self {
+    :writers(_, name) => {
+      object = program.find_object(name) else fail Failure.bad_facts("no fact allocates {name}")
+      :writers(object)
+    }
+    :points_to(_) => :points_to
+    :calls(_) => :calls
   }
 }
 
@@ -42,10 +58,12 @@ fn run(options: Options) {
     fail Failure.bad_facts("line {e.line_number}: {e.message}")
   }
 
+  question = options.command.question(program)
   solution = solver.solve(program, shard_count)
-  io.with_stdout(print => match options.command {
-    :points_to(_) => report.points_to(program, solution, print)
-    :calls(_) => report.calls(program, solution, print)
+  io.with_stdout(print => match question {
+    :writers(object) => report.writers_of(program, solution, object, print)
+    :points_to => report.points_to(program, solution, print)
+    :calls => report.calls(program, solution, print)
   }) catch e {
     fail Failure.write_failed("the output is incomplete: {e.text()}")
   }

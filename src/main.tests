@@ -1,7 +1,9 @@
 // These tests run the real main on a simulated machine.
 import server/scenarios { CommandResult, run_command, start_command, write_file }
+import ./model
 
 const bank: Str = embed "../examples/bank.facts"
+const digits = ascii_set("0123456789")
 
 fn with_tool(scene: fn()) {
   scenarios.run(main, autostart: false, files: [("bank", bank)], scene)
@@ -11,6 +13,68 @@ fn printed(lines: Str) -> CommandResult { CommandResult { stdout: "{lines}\n" } 
 
 fn refused(exit_code: u8, message: Str) -> CommandResult {
   CommandResult { exit_code, stderr: "whocan: {message}\n" }
+}
+
+test "writers explains each function that may change the object" with scenarios {
+  expected = """
+    2 functions may change Savings
+
+    charge_fee
+      1. main.savings -> Savings               by line 3: main: savings = new Savings
+      2. month_end.account -> Savings          by 1 and line 9: main: month_end(savings)
+      3. main.hook -> charge_fee()             by line 7: main: hook = &charge_fee
+      4. register.callback -> charge_fee()     by 3 and line 8: main: register(hook)
+      5. @hooks -> HookTable                   by line 17: register: @hooks = new HookTable
+      6. *HookTable -> charge_fee()            by 4, 5 and line 18: register: *@hooks = callback
+      7. month_end.hook -> charge_fee()        by 6, 5 and line 21: month_end: hook = *@hooks
+      8. charge_fee.account -> Savings         by 2, 7 and line 22: month_end: (*hook)(account)
+      So it may change Savings at line 25: charge_fee: *account = 5
+
+    deposit
+      1. main.savings -> Savings               by line 3: main: savings = new Savings
+      2. deposit.account -> Savings            by 1 and line 6: main: deposit(savings, 100)
+      So it may change Savings at line 14: deposit: *account = amount
+    """
+  with_tool(() => {
+    expect run_command("writers bank Savings") == printed(expected)
+    expect run_command("writers bank Rates") == printed("0 functions may change Rates")
+  })
+}
+
+test "a writer's other stores are listed" with scenarios {
+  expected = """
+    1 function may change Box
+
+    f
+      1. f.p -> Box                            by line 2: f: p = new Box
+      So it may change Box at line 3: f: *p = 1
+      And at line 4: f: *p = 2
+    """
+  facts = "fn f()\nf: p = new Box\nf: *p = 1\nf: *p = 2\nf: *q = p"
+  with_tool(() => {
+    expect run_command("writers - Box", input: facts) == printed(expected)
+  })
+}
+
+fn answer_without_line_numbers(command: Str, facts: Str) -> List<Text> {
+  outcome = run_command(command, input: facts)
+  expect outcome.exit_code == 0
+  outcome.stdout.split_text("line ").map(part => "{part[part.skip(0, digits)..]}")
+}
+
+test "no answer or chain depends on the order of the facts or the number of threads" (
+  seed: u32,
+  order: u32,
+  more_threads: u8,
+) with scenarios {
+  var source = model.random_model(seed, 200)
+  source.rules.push(("f0", :allocate("v0", "o0")))
+  with_tool(() => {
+    for command in ["writers - o0", "points-to -", "calls -"] {
+      expect answer_without_line_numbers("{command} -j {2 + more_threads % 7}", source.file(order))
+        == answer_without_line_numbers("{command} -j 1", source.file(0))
+    }
+  })
 }
 
 test "points-to lists each reference that may point to something" with scenarios {
@@ -49,6 +113,7 @@ test "each mistake has its message and exit code" with scenarios {
   with_tool(() => {
     expect run_command("calls -", input: "fn f()\nf: p.next = q")
       == refused(1, "line 2: expected '=' at column 5")
+    expect run_command("writers bank Saving") == refused(1, "no fact allocates Saving")
     write_file("binary", [u8(255)])
     expect run_command("calls binary") == refused(1, "the facts aren't UTF-8")
     expect run_command("calls x") == refused(2, "\"x\": no such file or folder")
