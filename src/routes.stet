@@ -35,8 +35,8 @@ pub fn Routes.new(program: Program, solution: Solution) -> Routes {
 // Returns the flows, in order, that take `target` to `goal`. They start at its origin or at a place
 // that's already explained, and were all added before `round`. There has to be such a route.
 //
-// It searches from both ends, always on the side that has cost less. From one end alone, each route
-// through a busy place would have to try most of that place's flows.
+// Each opened flow on a route needs an explanation of its own, and a later one tends to need a
+// longer one. So this tries the direct flows first, and then those of more and more rounds.
 pub fn Routes.find(
   self,
   solution: Solution,
@@ -45,8 +45,26 @@ pub fn Routes.find(
   round: Int,
   is_explained: fn(Place) -> Bool,
 ) -> List<DatedFlow> {
-  var ahead = Search.new(Place(@first_origin + Int(target))), behind = Search.new(goal)
+  var limit = 1
   loop {
+    if @search(solution, target, goal, limit, is_explained) is some(route) { return route }
+    if limit == round { panic("the solver's flows explain all that it found") }
+    limit += min(limit, round - limit)
+  }
+}
+
+// Searches from both ends, always on the side that has cost less. From one end alone, each route
+// through a busy place would have to try most of that place's flows.
+fn Routes.search(
+  self,
+  solution: Solution,
+  target: Target,
+  goal: Place,
+  round: Int,
+  is_explained: fn(Place) -> Bool,
+) -> List<DatedFlow>? {
+  var ahead = Search.new(Place(@first_origin + Int(target))), behind = Search.new(goal)
+  while not ahead.is_over() and not behind.is_over() {
     if ahead.cost_after_next(@forward) < behind.cost_after_next(@backward) {
       for edge in @forward.out_edges(Int(ahead.take_next(@forward))) {
         to = @flows[edge].flow.to
@@ -63,6 +81,8 @@ pub fn Routes.find(
       }
     }
   }
+
+  none
 }
 
 fn Routes.holds(self, solution: Solution, place: Place, target: Target) -> Bool {
@@ -97,10 +117,9 @@ fn Search.new(start: Place) -> Search {
   search
 }
 
-fn Search.next(self) -> Place {
-  if @done == @reached.size { panic("the solver's flows explain all that it found") }
-  @reached.key_at(@done)
-}
+fn Search.is_over(self) -> Bool { @done == @reached.size }
+
+fn Search.next(self) -> Place { @reached.key_at(@done) }
 
 fn Search.cost_after_next(self, network: Network) -> Int {
   @edges_seen + network.out_edges(Int(@next())).size

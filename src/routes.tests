@@ -28,3 +28,8 @@ test "a route goes through the heap, and starts at the right allocation" {
 test "a route may start at a place that's already explained" {
   expect route(["a = new Box", "b = a", "c = b", "goal = c"], explained: "c") == ["goal = c"]
 }
+
+test "copies are preferred to a shorter route through a pointer" {
+  facts = ["a = new Box", "p = new Cell", "*p = a", "goal = *p", "b = a", "c = b", "goal = c"]
+  expect route(facts) == ["a = new Box", "b = a", "c = b", "goal = c"]
+}
