@@ -1,0 +1,98 @@
+"""Writes large made-up programs: python3 generate.py SHAPE SIZE > big.facts"""
+import random
+import sys
+
+
+def body(rng, name, callee, shared):
+    """About 25 facts in which each variable is set from earlier ones, as in most real code."""
+    yield f"fn {name}(a, b)"
+    known = ["a", "b"]
+    for n in range(24):
+        new, x, y, kind = f"v{n}", rng.choice(known), rng.choice(known), rng.randrange(100)
+        if kind < 8:
+            yield f"{name}: *{x} = {y}"
+        elif kind < 12:
+            yield f"{name}: {x} = {y}"
+        elif kind < 13:
+            yield f"{name}: {shared()} = {x}"
+        else:
+            known.append(new)
+            if kind < 21:
+                yield f"{name}: {new} = new {name}_{n}"
+            elif kind < 22:
+                yield f"{name}: {new} = &{callee()}"
+            elif kind < 25:
+                yield f"{name}: {new} = {shared()}"
+            elif kind < 42:
+                yield f"{name}: {new} = *{x}"
+            elif kind < 50:
+                yield f"{name}: {new} = {callee()}({x}, {y})"
+            elif kind < 51:
+                yield f"{name}: {new} = (*{x})({y})"
+            else:
+                yield f"{name}: {new} = {x}"
+    yield f"{name}: return {rng.choice(known)}"
+
+
+def modules(size, module_size=40):
+    """Modules whose functions call each other. One in ten is handed the object Config."""
+    rng = random.Random(1)
+    yield "fn main()"
+    yield "main: config = new Config"
+    for m in range(size // (25 * module_size)):
+        if m % 10 == 0:
+            yield f"main: m{m}_f0(config)"
+        for f in range(module_size):
+            yield from body(
+                rng,
+                f"m{m}_f{f}",
+                callee=lambda: f"m{m}_f{rng.randrange(module_size)}",
+                shared=lambda: f"@m{m}_g{rng.randrange(module_size // 4)}",
+            )
+
+
+def tangle(size):
+    """One module, in which a large share of the references reach a large share of the objects."""
+    return modules(size, module_size=size // 25)
+
+
+def chain(size):
+    """Config is copied from each variable to the next, and written through the last."""
+    yield from ["fn main()", "main: v0 = new Config", f"main: *v{size} = 0"]
+    for n in range(size):
+        yield f"main: v{n + 1} = v{n}"
+
+
+def ladder(size):
+    """A chain with an object for each variable, so that each set is larger than the last."""
+    yield from chain(size // 2)
+    for n in range(size // 2):
+        yield f"main: v{n} = new o{n}"
+
+
+def ring(size):
+    """A ladder whose ends are joined. Its sets only fit in memory if the loop is collapsed."""
+    yield from ladder(size)
+    yield f"main: v0 = v{size // 2}"
+
+
+def handlers(size):
+    """One table of callbacks, which are all passed Config by one call, and all write it."""
+    yield from ["fn main()", "main: table = new Table", "main: config = new Config"]
+    yield from ["main: next = *table", "main: (*next)(config)"]
+    for n in range(size // 4):
+        yield from [f"fn h{n}(p)", f"h{n}: *p = 0", f"main: f{n} = &h{n}", f"main: *table = f{n}"]
+
+
+def nested(size):
+    """A linked list that ends at Config. Each load has to wait for the one before it."""
+    last = size // 3
+    yield from ["fn main()", "main: p0 = n0", f"main: n{last} = new Config", f"main: *p{last} = 0"]
+    for n in range(last):
+        yield from [f"main: n{n} = new o{n}", f"main: *n{n} = n{n + 1}", f"main: p{n + 1} = *p{n}"]
+
+
+SHAPES = {shape.__name__: shape for shape in [modules, tangle, chain, ladder, ring, handlers, nested]}
+
+if __name__ == "__main__":
+    print("\n".join(SHAPES[sys.argv[1]](int(sys.argv[2]))))

@@ -1,0 +1,39 @@
+#!/usr/bin/env python3
+"""Runs the built program, $PROGRAM, on large programs of each shape. Every printed step has to be
+valid, and shuffling the facts and adding threads may change nothing but the line numbers."""
+import os
+import random
+import re
+import subprocess
+
+import generate
+from reference import Facts
+
+
+def writers(lines, threads):
+    command = [os.environ["PROGRAM"], "writers", "-", "Config", "--threads", str(threads)]
+    return subprocess.check_output(command, input="\n".join(lines), text=True, timeout=300)
+
+
+def without_line_numbers(output):
+    return re.sub(r"line \d+", "", output)
+
+
+# The number of writers is given where it's plain from the shape.
+for shape, size, writer_count in [
+    (generate.modules, 1_000_000, None),
+    (generate.tangle, 30_000, None),
+    (generate.chain, 100_000, 1),
+    (generate.ladder, 40_000, 1),
+    (generate.ring, 200_000, 1),
+    (generate.handlers, 100_000, 25_000),
+    (generate.nested, 150_000, 1),
+]:
+    lines = list(shape(size))
+    output = writers(lines, threads=1)
+    found = Facts(lines).check_chains(output, "Config")
+    assert found and writer_count in (None, len(found)), shape.__name__
+
+    random.Random(1).shuffle(lines)
+    shuffled = writers(lines, threads=4)
+    assert without_line_numbers(shuffled) == without_line_numbers(output), shape.__name__

@@ -1,0 +1,36 @@
+#!/usr/bin/env python3
+"""Compares the built program, $PROGRAM, with reference.py. Unlike a test, it uses real threads."""
+import os
+import random
+import re
+import subprocess
+
+import generate
+from reference import Facts, full_name
+
+
+def run(lines, *arguments):
+    command = [os.environ["PROGRAM"], *arguments]
+    return subprocess.check_output(command, input="\n".join(lines), text=True, timeout=300)
+
+
+for lines in [list(generate.modules(12_000)), list(generate.tangle(4_000))]:
+    facts = Facts(lines)
+    world = facts.solve()
+    stores = re.findall(r"^(\w+): \*(\S+) =", "\n".join(lines), re.MULTILINE)
+    writers = sorted({f for f, pointer in stores if "Config" in world.get(full_name(f, pointer), [])})
+    calls = {
+        line: {t for t in world.get(facts.rule(line)[0], []) if t.endswith("()")} or {"nothing"}
+        for line in lines
+        if "(*" in line
+    }
+    assert len(writers) > 10
+
+    for threads in ["1", "2", "3", "4", "16"]:
+        random.Random(threads).shuffle(lines)
+        rows = [row.split(" -> ") for row in run(lines, "points-to", "-", "-j", threads).splitlines()]
+        assert {place: set(targets.split()) for place, targets in rows} == world
+        rows = re.findall(r"line \d+: (.*) -> (.*)", run(lines, "calls", "-", "-j", threads))
+        assert {call: set(callees.split()) for call, callees in rows} == calls
+        output = run(lines, "writers", "-", "Config", "-j", threads)
+        assert Facts(lines).check_chains(output, "Config") == writers
