@@ -14,3 +14,14 @@
 4. Every step of an explanation follows from one of my facts and from steps before it.
 5. An indirect call gets a target only when that function can reach the reference that's called.
 6. A line that can't be understood is refused, and never skipped.
+
+## Other rules
+- Allocations with the same name are the same object, even in different functions.
+- Any store counts as a change, even one whose value points nowhere. Allocating an object doesn't.
+- A load or a store through a reference to a function does nothing, and nor does a call through a reference to an object.
+- In any call, arguments and parameters are paired from the left, and those left over are ignored.
+- A variable needs no declaration, and one that nothing is assigned to points nowhere.
+- `&` only takes a function. A variable whose address is taken has to be written as an object.
+- A function may be declared twice only with the same parameters. A repeated fact is cited by its first line.
+- Output is sorted by name or by a fact's text, and never by line. A writer's chain is for the first of its stores in that order.
+- A chain prefers plain copies and calls to routes through pointers, but it isn't always the shortest.
