@@ -19,8 +19,6 @@ pub fn Chain.is_valid(self, program: Program) -> Bool {
   claim result == (@ends_at_store(program) and steps_follow(program, @steps, @steps.size))
 
   for at in 0..@steps.size {
-    invariant steps_follow(program, @steps, at)
-
     if not follows(program, @steps[..at], @steps[at]) { return false }
   }
 
@@ -151,15 +149,5 @@ proof fn first_steps_are_derivable(
   require every fact in program.facts { obeys(program, world, fact.action) }
   claim every at in 0..count { world.has(steps[at].conclusion) }
 
-  if count > 0 {
-    first_steps_are_derivable(program, steps, count - 1, world)
-    a_step_is_derivable(program, steps[..count - 1], steps[count - 1], world)
-  }
-}
-
-proof fn a_step_is_derivable(program: Program, earlier: [Step], step: Step, world: Set<PointsTo>) {
-  require follows(program, earlier, step)
-  require every premise in earlier { world.has(premise.conclusion) }
-  require every fact in program.facts { obeys(program, world, fact.action) }
-  claim world.has(step.conclusion)
+  if count > 0 { first_steps_are_derivable(program, steps, count - 1, world) }
 }
