@@ -48,7 +48,7 @@ Names are made of ASCII letters, digits, `_`, `$` and `@`. A variable belongs to
 ## What's proved and what's tested
 - **Proved:** if a chain passes the check in src/chain.stet, then each of its conclusions can be derived from the loaded facts, and it ends at a store that may change the object.
 - **Checked on every run:** each chain has to pass that check before it's printed. If one didn't, the program would stop.
-- **Only tested:** reading the facts and wording the output; that the answer has all that's derivable and nothing else, including indirect calls' targets; that a chain is always found; and that the facts' order and the thread count change nothing but the line numbers that are cited. Random programs are compared with a plain model (src/model.tests). The scripts in test/ run the built program on real threads, compare it with a second model, and check each printed step against the facts' text, on up to a million facts.
+- **Only tested:** reading the facts, matching each name to its variable, object or function, and wording the output; that the answer has all that's derivable and nothing else, including indirect calls' targets; that a chain is always found; and that the facts' order and the thread count change nothing but the line numbers that are cited. Random programs are compared with a plain model (src/model.tests). The scripts in test/ run the built program on real threads, compare it with a second model, and check each printed step against the facts' text, on up to a million facts.
 
 ## Speed
 These are for `writers` on four cores, with programs from test/generate.py.
