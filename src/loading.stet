@@ -1,9 +1,8 @@
 // Turns the text of a facts file into a Program, on all cores.
 import parallel
 import ./program { Action, Call, Fact, Function, FunctionId, Place, Program, Target }
+import ./scanning { LoadError }
 import ./syntax { Statement }
-
-pub data LoadError { line_number: Int, message: Text }
 
 type Line { number: Int, text: Str, function: Str, statement: Statement }
 

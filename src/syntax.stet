@@ -4,7 +4,9 @@
 pub const result_name = "return"
 
 const blank = ascii_set(" \t")
-pub const word_bytes = ascii_set_where(c => c is 'a'..='z' | 'A'..='Z' | '0'..='9' | '_' | '$' | '@')
+
+pub const word_bytes =
+  ascii_set_where(c => c is 'a'..='z' | 'A'..='Z' | '0'..='9' | '_' | '$' | '@')
 
 pub type Statement =
   | declare(parameters: List<Str>)                              // fn f(a, b)

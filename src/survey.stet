@@ -1,0 +1,205 @@
+// A first reading of a facts file, on all cores. It checks every line, and divides the functions
+// into parts that share no function, object or global. Nothing can flow from one part to another,
+// so a question about an object needs only the part that allocates it.
+import graph { UnionFind }
+import parallel
+import ./mistakes
+import ./scanning { Passage, Scanner }
+import ./syntax
+
+// Consecutive lines of one function.
+pub data Section { function: Str, passage: Passage }
+
+// The pieces' functions are numbered one piece after another, so a function has a number for each
+// piece that names it. `parts` gives each of those numbers the lowest one in its part.
+pub type Survey { pieces: List<Piece>, parts: List<u32> }
+
+// Names are dealt into buckets by their hashes, and each bucket is matched up on its own thread.
+const bucket_count = 16
+
+// What one piece of the file says. Its functions are numbered from 0 here.
+type Piece {
+  text: Str,
+  line_count: Int = 0,
+  first_function: Int = 0,
+  runs: List<Run> = [],
+  functions: Map<Str, Declarations> = Map(),
+  groups: List<u32> = [],  // for each function, the lowest that calls in this piece join it to
+  buckets: List<Bucket>,
+}
+
+type Declarations = missing | one | several
+
+// A section, which lasts until the next one starts. `line` counts from 0 in its piece.
+type Run { start: Int, line: Int, function: u32 }
+
+type Bucket { functions: List<u32> = [], shared: List<Mention> = [] }
+
+// An object or a global is known here only by its hash. If two had the same one, their parts would
+// be solved together, which would be no less right.
+type Mention { hash: u64, function: u32 }
+
+// Each piece has to hold whole lines.
+pub fn Survey.new(texts: [Str]) -> Survey {
+  var pieces = parallel.map(texts, Piece.new) catch _ {
+    mistakes.check(texts)  // A piece can't tell its lines' numbers.
+    panic("the check reads the same lines")
+  }
+
+  var count = 0
+  for edit piece in pieces {
+    piece.first_function = count
+    count += piece.functions.size
+  }
+
+  matches = parallel.filled_by(bucket_count, bucket => match_names(pieces, bucket))
+  if not matches.all(found => found.are_declared_once) { mistakes.check(texts) }
+
+  var parts = UnionFind.new()
+  for found in matches {
+    for (a, b) in found.pairs { _ = parts.union(a, b) }
+  }
+
+  var labels = List<u32>()
+  for piece in pieces {
+    for function in 0..piece.functions.size { labels.push(u32(parts.find(piece.group(function)))) }
+  }
+
+  Survey { pieces, parts: labels }
+}
+
+simd fn Piece.new(text: Str) -> Piece {
+  var piece = Piece { text, buckets: List.filled(bucket_count, Bucket {}) }, calls = UnionFind.new()
+  var scanner = Scanner.new(Passage { text, size: text.size, first_line: 0 })
+  var name: Str = "", function = u32(0)
+  while scanner.next() is some(line) {
+    if line.function != name {
+      name = line.function
+      function = piece.number(name)
+      piece.runs.push(Run { start: scanner.start, line: scanner.number, function })
+    }
+
+    if syntax.is_global(line.left) { piece.mention(hash_of(line.left), function) }
+    match line.kind {
+      :assign | :load | :store | :call_through => if syntax.is_global(line.right) {
+        piece.mention(hash_of(line.right), function)
+      }
+      :declare => piece.functions.value_at(function).add(:one)
+      :allocate => piece.mention(object_hash(line.right), function)
+      :address | :call => _ = calls.union(function, piece.number(line.right))
+    }
+
+    if not line.arguments.is_empty() and line.arguments.has('@') {
+      var rest = line.arguments
+      while scanning.next_argument(edit rest) is some(argument) {
+        if syntax.is_global(argument) { piece.mention(hash_of(argument), function) }
+      }
+    }
+  }
+
+  piece.line_count = scanner.number + 1
+  piece.groups = List.filled_by(piece.functions.size, number => u32(calls.find(number)))
+  piece
+}
+
+fn Piece.number(edit self, take function: Str) -> u32 {
+  count = @functions.size
+  number = u32(@functions.position_or_insert(function, :missing))
+  if number == count {
+    @buckets[bucket_of(hash_of(function))].functions.push(number)
+  }
+
+  number
+}
+
+fn Piece.mention(edit self, hash: u64, function: u32) {
+  @buckets[bucket_of(hash)].shared.push(Mention { hash, function })
+}
+
+// Returns the survey's number for the group that one of this piece's functions is in.
+fn Piece.group(self, function: Int) -> u32 { u32(@first_function + @groups[function]) }
+
+fn Declarations.add(edit self, more: Declarations) {
+  if more is not :missing {
+    self = if self is :missing { more } else { :several }
+  }
+}
+
+// `pairs` has the groups that share a name.
+type Matches { pairs: List<(u32, u32)>, are_declared_once: Bool }
+
+fn match_names(pieces: [Piece], bucket: Int) -> Matches {
+  var pairs = List<(u32, u32)>()
+  var functions = Map<Str, (u32, Declarations)>(), shared = Map<u64, u32>()
+  functions.reserve(pieces.sum(piece => piece.buckets[bucket].functions.size))
+  shared.reserve(pieces.sum(piece => piece.buckets[bucket].shared.size))
+  for piece in pieces {
+    for function in piece.buckets[bucket].functions {
+      group = piece.group(function)
+      edit first = functions.get_or_insert(piece.functions.key_at(function), (group, :missing))
+      first.1.add(piece.functions.value_at(function))
+      if first.0 != group { pairs.push((first.0, group)) }
+    }
+
+    for mention in piece.buckets[bucket].shared {
+      group = piece.group(mention.function)
+      first = shared.get_or_insert(mention.hash, group)
+      if first != group { pairs.push((first, group)) }
+    }
+  }
+
+  Matches { pairs, are_declared_once: functions.all((_, first) => first.1 is :one) }
+}
+
+// Returns the sections of the part that allocates an object, in the file's order.
+pub fn Survey.part_with(self, object: Str) -> List<Section> {
+  hash = object_hash(object)
+  for piece in @pieces {
+    found = piece.buckets[bucket_of(hash)].shared.first_where(mention => mention.hash == hash)
+    if found is some(mention) {
+      wanted = @parts[piece.first_function + mention.function]
+      return @sections(part => part == wanted)
+    }
+  }
+
+  []
+}
+
+pub fn Survey.everything(self) -> List<Section> { @sections(_ => true) }
+
+fn Survey.sections(self, is_wanted: fn(u32) -> Bool) -> List<Section> {
+  var sections = List<Section>(), first_line = 1
+  for piece in @pieces {
+    for at, run in piece.runs {
+      if not is_wanted(@parts[piece.first_function + run.function]) { continue }
+      size = (piece.runs.get(at + 1)?.start else piece.text.size) - run.start
+      passage = Passage { text: piece.text[run.start..], size, first_line: first_line + run.line }
+      sections.push(Section { function: piece.functions.key_at(run.function), passage })
+    }
+
+    first_line += piece.line_count
+  }
+
+  sections
+}
+
+fn bucket_of(hash: u64) -> Int { Int(hash % bucket_count) }
+
+// An object may have the same name as a global.
+fn object_hash(name: Str) -> u64 { ~hash_of(name) }
+
+// This is the same in every run, so that the parts are too.
+fn hash_of(name: Str) -> u64 {
+  var hash = u64(0), rest = name.bytes
+  while rest.size > 8 {
+    hash = mix(hash ^ rest.load_le64(0))
+    rest = rest[8..]
+  }
+
+  mix(hash ^ rest.load_le64_padded())
+}
+
+fn mix(bits: u64) -> u64 {
+  odd: u64 = 0x9e37_79b9_7f4a_7c15
+  (bits *% odd) ^ bits.mul_high(odd)
+}

@@ -1,0 +1,59 @@
+import ./loading
+
+// Cuts the text into pieces of this many lines.
+fn pieces_of(text: Str, lines_in_piece: Int) -> List<Text> {
+  text.split_inclusive('\n').chunks(lines_in_piece).map(some_lines => some_lines.join(""))
+}
+
+// Returns the functions in Box's part, if main allocates it and f has these facts.
+fn part_of_box(main_fact: Str, f_fact: Str, lines_in_piece: Int) -> Text {
+  text = "fn main()\nmain: p = new Box\nmain: {main_fact}\nfn f()\nfn g()\nf: {f_fact}\ng: x = y"
+  texts = pieces_of(text, lines_in_piece)
+  sections = Survey.new(texts.map(piece => piece[..])).part_with("Box")
+  Set.of(sections.map(section => section.function)).keys().sorted().join(" ")
+}
+
+test "functions are in one part if they share a function, an object or a global" {
+  size = each(1, 2, 9)
+  expect part_of_box("f()", "a = b", size) == "f main"
+  expect part_of_box("a = b", "a = &main", size) == "f main"
+  expect part_of_box("g()", "g()", size) == "f g main"
+  expect part_of_box("a = b", "a = new Box", size) == "f main"
+  for use in ["@x = a", "a = *@x", "*@x = 0", "return @x", "(*@x)()", "@x = f()", "f(a, @x)"] {
+    expect part_of_box("@x = p", use, size) == "f main"
+  }
+}
+
+test "names that only look alike don't join parts" {
+  size = each(1, 2, 9)
+  expect part_of_box("a = f", "p = main", size) == "main"
+  expect part_of_box("@x = p", "a = new @x", size) == "main"
+  expect part_of_box("@x = p", "@y = Box", size) == "main"
+}
+
+test "a section has its function's consecutive lines, and their numbers" {
+  sections = Survey.new(["# top\nfn f()\nf: a = b\n\nfn g()\n", "", "g: f()\nf: g()"]).everything()
+  expect sections.map(section => {
+    Passage { text, size, first_line } = section.passage
+    "{section.function} {first_line} {text[..size]}"
+  }) == ["f 2 fn f()\nf: a = b\n\n", "g 5 fn g()\n", "g 6 g: f()\n", "f 7 f: g()"]
+}
+
+const lines = [
+  "fn f(a)", "fn f( a )", "fn f(b)", "fn g()", "fn g(a)", "fn h()", "", "f: a = b", "f: g()",
+  "f: a = &h", "g: h()", "g: a = 5()", "h: k()", "h: f(a)", "k: a = b", "f: ?",
+]
+
+fn complaint(read: fn() fails scanning.LoadError) -> Text {
+  read() catch e { return "{e.line_number}: {e.message}" }
+  "accepted"
+}
+
+test "the same mistake is reported as by the plain loader" (choices: List<u8>, size: u8) {
+  chosen = choices.first_items(9).map(choice => lines[Int(choice) % lines.size]).join("\n")
+  for text in [chosen, "fn f(a)\nfn g()\n{chosen}", "{chosen}\nfn f(a)\nfn g()\nfn h()"] {
+    texts = pieces_of(text, 1 + size % 4)
+    expect complaint(() => _ = Survey.new(texts.map(piece => piece[..])))
+      == complaint(() => _ = loading.load(text))
+  }
+}
