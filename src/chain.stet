@@ -1,6 +1,6 @@
 // An explanation of why a store may change an object, and the check that each one has to pass. The
 // check reads only the facts, so it doesn't share the solver's mistakes.
-import ./program { Action, Call, FactId, Function, Place, Program, Target }
+import ./program { Action, CallId, FactId, Function, Place, Program, Target }
 
 pub data PointsTo { place: Place, target: Target }
 
@@ -47,8 +47,8 @@ fn follows(program: Program, earlier: [Step], step: Step) -> Bool {
 fn copies(program: Program, action: Action, from: Place, to: Place) -> Bool {
   match action {
     :assign(left, right) => left == to and right == from
-    :call(function, call) =>
-      program.functions.get(Int(function)) is some(callee) and passes(call, callee, from, to)
+    :call(function, call) => program.functions.get(Int(function)) is some(callee)
+      and passes(program, call, callee, from, to)
     :point(_, _) | :load(_, _) | :store(_, _) | :call_through(_, _) => false
   }
 }
@@ -67,12 +67,13 @@ fn copies_through(
       pointer == known.place and right == from and program.contents(known.target) == to
     :call_through(pointer, call) => pointer == known.place
       and program.callee(known.target) is some(callee)
-      and passes(call, callee, from, to)
+      and passes(program, call, callee, from, to)
     :point(_, _) | :assign(_, _) | :call(_, _) => false
   }
 }
 
-fn passes(call: Call, callee: Function, from: Place, to: Place) -> Bool {
+fn passes(program: Program, id: CallId, callee: Function, from: Place, to: Place) -> Bool {
+  call = program.calls.get(Int(id)) else return false
   for position, argument in call.arguments {
     if argument == from and callee.parameters.get(position) == to { return true }
   }
@@ -100,13 +101,13 @@ pub spec fn obeys(program: Program, world: Set<PointsTo>, action: Action) -> Boo
       }
     }
     :call(function, call) => if program.functions.get(Int(function)) is some(callee) {
-      binds(world, call, callee)
+      binds(program, world, call, callee)
     } else {
       true
     }
     :call_through(pointer, call) => every known in world {
       if known.place == pointer and program.callee(known.target) is some(callee) {
-        binds(world, call, callee)
+        binds(program, world, call, callee)
       }
     }
   }
@@ -118,7 +119,8 @@ spec fn includes(world: Set<PointsTo>, to: Place, from: Place) -> Bool {
   }
 }
 
-spec fn binds(world: Set<PointsTo>, call: Call, callee: Function) -> Bool {
+spec fn binds(program: Program, world: Set<PointsTo>, id: CallId, callee: Function) -> Bool {
+  call = program.calls.get(Int(id)) else return true
   passes_arguments = every at in 0..min(call.arguments.size, callee.parameters.size) {
     includes(world, callee.parameters[at], call.arguments[at])
   }

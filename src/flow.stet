@@ -22,9 +22,11 @@ pub fn pointer_of(action: Action) -> Place? {
 pub fn each_direct(program: Program, fact: FactId, visit: fn(Flow)) {
   match fact.action {
     :assign(to, from) => visit(Flow { from, to, fact, through: none })
-    :call(function, call) => each_binding(call, program.functions[function], (from, to) => {
-      visit(Flow { from, to, fact, through: none })
-    })
+    :call(function, call) => each_binding(
+      program.calls[call],
+      program.functions[function],
+      (from, to) => { visit(Flow { from, to, fact, through: none }) },
+    )
     :point(_, _) | :load(_, _) | :store(_, _) | :call_through(_, _) => {}
   }
 }
@@ -39,7 +41,12 @@ pub fn each_through(program: Program, fact: FactId, through: Target, visit: fn(F
       visit(Flow { from, to, fact, through })
     }
     :call_through(_, call) => if program.callee(through) is some(callee) {
-      each_binding(call, callee, (from, to) => visit(Flow { from, to, fact, through }))
+      each_binding(program.calls[call], callee, (from, to) => visit(Flow {
+        from,
+        to,
+        fact,
+        through,
+      }))
     }
     :point(_, _) | :assign(_, _) | :call(_, _) => {}
   }

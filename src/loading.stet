@@ -1,150 +1,212 @@
-// Turns the text of a facts file into a Program, on all cores.
+// Turns the sections that a survey has checked into a Program, on all cores.
 import parallel
-import ./program { Action, Call, Fact, Function, FunctionId, Place, Program, Target }
-import ./scanning { LoadError }
-import ./syntax { Statement }
+import ./program { Action, Call, CallId, Fact, Function, FunctionId, Place, Program, Target }
+import ./scanning { Line, Scanner }
+import ./survey { Section }
+import ./syntax
 
-type Line { number: Int, text: Str, function: Str, statement: Statement }
+const functions_in_batch = 64
 
-// The names that all functions share. Each set is in sorted order.
-type Names { objects: Set<Str>, functions: Set<Str>, globals: Set<Str> }
-
-// One function's part of the file. `lines` has positions in the list of all lines.
-type Body { lines: List<Int>, parameters: List<Str>, locals: Set<Str> }
-
-// What the names mean inside one function.
-type Scope { names: read Names, body: read Body, first_place: Int }
-
-pub fn load(text: Str) -> Program {
-  lines = parse_lines(text)
-  names = shared_names(lines)
-  bodies = parallel.map(lines_by_function(lines, names), own => Body.new(lines, own))
-
-  var place_names = names.objects.keys() + names.globals.keys(), scopes = List<Scope>()
-  for body in bodies {
-    scopes.push(Scope { names, body, first_place: place_names.size })
-    for name in body.locals { place_names.push(name) }
-  }
-
-  var facts = List<Fact>()
-  for own in take parallel.filled_by(scopes.size, id => scopes[id].facts(lines, FunctionId(id))) {
-    facts.append(own)
-  }
-
-  Program {
-    facts,
-    functions: List.filled_by(scopes.size, id => scopes[id].function(names.functions.key_at(id))),
-    place_names,
-    target_names: names.objects.keys() + names.functions.keys(),
-    object_count: names.objects.size,
-  }
+// A batch of functions, numbered as if it were the whole program. A Place is a position in
+// `variables`, and a Target in `targets`.
+type Draft {
+  facts: List<Fact> = [],
+  calls: List<Call> = [],
+  functions: List<Function> = [],
+  variables: List<Variable> = [],
+  targets: List<Pointee> = [],
+  locals: List<Str> = [],
+  globals: List<Str> = [],
+  objects: List<Str> = [],
+  scope: Map<Str, Place> = Map(),  // the variables of the function that is being read
 }
 
-fn parse_lines(text: Str) -> List<Line> {
-  var numbered = List<(Int, Str)>(), count = 0
-  for line in text.split('\n') {
-    count += 1
-    code = syntax.without_comment(line)
-    if not code.is_empty() { numbered.push((count, code)) }
+// Each number is a position in the draft's list of that kind.
+type Variable = local(u32) | global(u32)
+type Pointee = object(u32) | function(FunctionId)
+
+// The sections have to include all those of each function that they name.
+pub fn program_of(sections: [Section]) -> Program {
+  functions = in_order(sections.map(section => section.function))
+  var by_function = List.filled(functions.size, List<u32>())
+  for at, section in sections {
+    by_function[number_of(functions, section.function)].push(u32(at))
   }
 
-  parallel.map(numbered, ((number, code)) => {
-    (function, statement) = syntax.parse(code) catch e {
-      fail LoadError { line_number: number, message: "expected {e.expected} at column {e.column}" }
-    }
-
-    Line { number, text: code.trim_start(), function, statement }
+  var drafts = parallel.map(by_function.chunks(functions_in_batch).list(), batch => {
+    Draft.new(sections, batch, functions)
   })
-}
 
-fn shared_names(lines: [Line]) -> Names {
-  var objects = Set<Str>(), functions = Set<Str>(), globals = Set<Str>()
-  for line in lines {
-    if line.statement is :declare(_) { functions.add(line.function) }
-    if line.statement is :allocate(_, object) { objects.add(object) }
-    line.statement.add_variables(edit globals, syntax.is_global)
-  }
-
-  Names { objects: in_order(objects), functions: in_order(functions), globals: in_order(globals) }
-}
-
-fn in_order(take names: Set<Str>) -> Set<Str> { Set.of(names.into_list().sorted()) }
-
-fn lines_by_function(lines: [Line], names: Names) -> List<List<Int>> {
-  var groups = List.filled(names.functions.size, List<Int>())
-  for at, line in lines { groups[names.function(line.function, line)].push(at) }
-  groups
-}
-
-fn Names.function(self, name: Str, line: Line) -> Int {
-  @functions.position(name) else fail line.error("no fn line declares {name}")
-}
-
-fn Line.error(self, message: Str) -> LoadError { LoadError { line_number: @number, message } }
-
-fn Body.new(lines: [Line], own: [Int]) -> Body {
-  var declared: List<Str>? = none, locals = Set<Str>.of([syntax.result_name])
-  for at in own {
-    line = lines[at]
-    line.statement.add_variables(edit locals, name => not syntax.is_global(name))
-    :declare(parameters) = line.statement else continue
-    if declared is some(earlier) and earlier != parameters {
-      fail line.error("{line.function} is declared again with other parameters")
-    }
-
-    declared = parameters
-  }
-
-  // The sort is stable, so of several lines that are the same, the first is kept.
-  var sorted = own.sorted_by(at => lines[at].text)
-  sorted.dedup_by(at => lines[at].text)
-  parameters = declared else panic("only a declared function has a body")
-  Body { lines: sorted, parameters, locals: in_order(locals) }
-}
-
-fn Scope.function(self, name: Str) -> Function {
-  Function {
-    name,
-    first_place: Place(@first_place),
-    parameters: @body.parameters.map(parameter => @place(parameter)),
-    result: @place(syntax.result_name),
-  }
-}
-
-fn Scope.facts(self, lines: [Line], function: FunctionId) -> List<Fact> {
-  @body.lines.filter_map(at => {
-    line = lines[at]
-    Fact { line_number: line.number, text: line.text, function, action: try @action(line) }
+  shared = parallel.filled_by(2, kind => {
+    in_order(drafts.flat_map(draft => if kind == 0 { draft.objects } else { draft.globals }))
   })
-}
 
-fn Scope.action(self, line: Line) -> Action? {
-  match line.statement {
-    :declare(_) => none
-    :allocate(to, object) => :point(@place(to), Target(number_of(@names.objects, object)))
-    :address(to, name) =>
-      :point(@place(to), Target(@names.objects.size + @names.function(name, line)))
-    :assign(to, from) => :assign(@place(to), @place(from))
-    :load(to, pointer) => :load(@place(to), @place(pointer))
-    :store(pointer, from) => :store(@place(pointer), @place(from))
-    :call(to, name, arguments) =>
-      :call(FunctionId(@names.function(name, line)), @call(to, arguments))
-    :call_through(to, pointer, arguments) => :call_through(@place(pointer), @call(to, arguments))
+  [objects, globals] = shared else panic("there are two")
+
+  var starts = List<Start>(), next = Start { place: objects.size + globals.size, call: 0 }
+  for draft in drafts {
+    starts.push(next)
+    next = Start { place: next.place + draft.locals.size, call: next.call + draft.calls.size }
   }
-}
 
-fn Scope.call(self, to: Str?, arguments: [Str]) -> Call {
-  Call { arguments: arguments.map(name => @place(name)), result: to.map(name => @place(name)) }
-}
-
-fn Scope.place(self, variable: Str) -> Place {
-  if syntax.is_global(variable) {
-    Place(@names.objects.size + number_of(@names.globals, variable))
-  } else {
-    Place(@first_place + number_of(@body.locals, variable))
+  drafts.parallel_each((at, edit draft) => draft.renumber(starts[at], objects, globals))
+  var program = Program {
+    facts: [],
+    calls: [],
+    functions: [],
+    place_names: objects.keys() + globals.keys(),
+    target_names: objects.keys() + functions.keys(),
+    object_count: objects.size,
   }
+
+  program.facts.reserve_exact(drafts.sum(draft => draft.facts.size))
+  program.place_names.reserve_exact(next.place - program.place_names.size)
+  for draft in take drafts {
+    program.facts.append(take draft.facts)
+    program.calls.append(take draft.calls)
+    program.functions.append(take draft.functions)
+    program.place_names.append(take draft.locals)
+  }
+
+  program
 }
+
+fn in_order(names: [Str]) -> Set<Str> { Set.of(Set.of(names).into_list().sorted()) }
 
 fn number_of(names: Set<Str>, name: Str) -> Int {
-  names.position(name) else panic("every object and variable has been collected")
+  names.position(name) else panic("the sections have every name")
+}
+
+// Each item of the batch has the positions of one function's sections.
+fn Draft.new(sections: [Section], batch: [List<u32>], functions: Set<Str>) -> Draft {
+  var draft = Draft {}, lines = List<(Line, Int)>(), order = List<u32>()
+  for own in batch {
+    lines.clear()
+    for at in own { read_lines(sections[at], edit lines) }
+    name = sections[own[0]].function
+    function = FunctionId(number_of(functions, name))
+
+    // The sort is stable, so of several lines that are the same, the first is kept.
+    order.clear()
+    for at in 0..lines.size { order.push(u32(at)) }
+    order.sort_by(at => lines[at].0.text)
+    order.dedup_by(at => lines[at].0.text)
+
+    draft.scope.clear()
+    result = draft.place(syntax.result_name)
+    declaration = lines.first_where(((line, _)) => line.kind is :declare)
+      else panic("the survey found a declaration")
+    parameters = draft.places(declaration.0.arguments)
+    draft.functions.push(Function { name, first_place: result, parameters, result })
+    for at in order {
+      (line, line_number) = lines[at]
+      action = draft.action(line, functions) else continue
+      draft.facts.push(Fact { line_number, text: line.text, function, action })
+    }
+  }
+
+  draft
+}
+
+simd fn read_lines(section: Section, edit lines: List<(Line, Int)>) {
+  from section
+
+  var scanner = Scanner.new(section.passage)
+  while (scanner.next() catch _ { panic("the survey read this line") }) is some(line) {
+    lines.push((line, scanner.number))
+  }
+}
+
+inline fn Draft.action(edit self, line: Line, functions: Set<Str>) -> Action? {
+  from line
+
+  match line.kind {
+    :declare => none
+    :assign => :assign(@place(line.left), @place(line.right))
+    :load => :load(@place(line.left), @place(line.right))
+    :store => :store(@place(line.left), @place(line.right))
+    :allocate => {
+      @objects.push(line.right)
+      :point(@place(line.left), @target(:object(u32(@objects.size - 1))))
+    }
+    :address => {
+      function = FunctionId(number_of(functions, line.right))
+      :point(@place(line.left), @target(:function(function)))
+    }
+    :call => :call(FunctionId(number_of(functions, line.right)), @call(line))
+    :call_through => :call_through(@place(line.right), @call(line))
+  }
+}
+
+fn Draft.target(edit self, pointee: Pointee) -> Target {
+  @targets.push(pointee)
+  Target(@targets.size - 1)
+}
+
+fn Draft.call(edit self, line: Line) -> CallId {
+  from line
+
+  result: Place? = if line.left.is_empty() { none } else { @place(line.left) }
+  @calls.push(Call { arguments: @places(line.arguments), result })
+  CallId(@calls.size - 1)
+}
+
+fn Draft.places(edit self, arguments: Str) -> List<Place> {
+  from arguments
+
+  var places = List<Place>(), rest = arguments
+  while scanning.next_argument(edit rest) is some(name) { places.push(@place(name)) }
+  places
+}
+
+fn Draft.place(edit self, take name: Str) -> Place {
+  place = @scope.get_or_insert(name, Place(@variables.size))
+  if Int(place) < @variables.size { return place }
+
+  if syntax.is_global(name) {
+    @variables.push(:global(u32(@globals.size)))
+    @globals.push(name)
+  } else {
+    @variables.push(:local(u32(@locals.size)))
+    @locals.push(name)
+  }
+
+  place
+}
+
+// The numbers that a draft's first local and first call have in the program.
+type Start { place: Int, call: Int }
+
+fn Draft.renumber(edit self, start: Start, objects: Set<Str>, globals: Set<Str>) {
+  places = SideTable<Place, Place>.filled_by(@variables, variable => match variable {
+    :local(at) => Place(start.place + at)
+    :global(at) => Place(objects.size + number_of(globals, @globals[at]))
+  })
+
+  targets = SideTable<Target, Target>.filled_by(@targets, pointee => match pointee {
+    :object(at) => Target(number_of(objects, @objects[at]))
+    :function(id) => Target(objects.size + Int(id))
+  })
+
+  for edit fact in @facts {
+    fact.action = match fact.action {
+      :point(to, target) => :point(places[to], targets[target])
+      :assign(to, from) => :assign(places[to], places[from])
+      :load(to, pointer) => :load(places[to], places[pointer])
+      :store(pointer, from) => :store(places[pointer], places[from])
+      :call(function, call) => :call(function, CallId(start.call + Int(call)))
+      :call_through(pointer, call) => :call_through(places[pointer], CallId(start.call + Int(call)))
+    }
+  }
+
+  for edit call in @calls {
+    for edit argument in call.arguments { argument = places[argument] }
+    call.result = call.result.map(to => places[to])
+  }
+
+  for edit function in @functions {
+    for edit parameter in function.parameters { parameter = places[parameter] }
+    function.first_place = places[function.first_place]
+    function.result = places[function.result]
+  }
 }

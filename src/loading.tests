@@ -1,3 +1,9 @@
+import ./model
+import ./plain_loading
+import ./survey { Survey }
+
+pub fn load(text: Str) -> Program { program_of(Survey.new([text]).everything()) }
+
 const sample = """
   main: r = id(p)  # A function may be used before it's declared.
   main: p = new B
@@ -9,14 +15,15 @@ const sample = """
     id: return p
   """
 
-test "names are numbered in sorted order, and each function has its own variables" {
+test "names are listed in sorted order, and each function has its own variables" {
   loaded = load(sample)
-  expect List.filled_by(loaded.place_names.size, n => loaded.place_label(Place(n))).join(" ")
+  expect loaded.places_by_label().map(place => loaded.place_label(place)).join(" ")
     == "*A *B @g id.p id.return main.p main.r main.return"
   expect List.filled_by(loaded.target_names.size, n => loaded.target_label(Target(n))).join(" ")
     == "A B id() main()"
   expect loaded.find_object("B") == Target(1) and loaded.find_object("id") is none
-  expect loaded.functions[0].parameters == [Place(3)] and loaded.functions[0].result == Place(4)
+  expect loaded.functions[0].parameters == [Place(4)] and loaded.functions[0].result == Place(3)
+  expect loaded.place_label(Place(4)) == "id.p" and loaded.place_label(Place(3)) == "id.return"
 }
 
 test "facts are sorted, and a repeated one keeps its first line" {
@@ -39,4 +46,52 @@ test "a mistake is reported with its line" {
   expect complaint("fn f()\nf: p = &g") == "2: no fn line declares g"
   expect complaint("fn f(a)\nfn f(b)") == "2: f is declared again with other parameters"
   expect complaint("fn f(a)\nfn f( a )") == "accepted"
+}
+
+// Describes all of a program, by its labels and not its numbers.
+fn describe(program: Program) -> List<Text> {
+  var parts = program.places_by_label().map(place => program.place_label(place))
+  for target: Target, _ in program.target_names { parts.push(program.target_label(target)) }
+  for function in program.functions {
+    parts.push("{function.name} {labels(program, function.parameters + [function.result])}")
+  }
+
+  for fact in program.facts {
+    parts.push("{fact.line_number} {fact.text} in {Int(fact.function)}")
+    parts.push(match fact.action {
+      :point(to, target) => "point {labels(program, [to])} {Int(target)}"
+      :assign(to, from) => "assign {labels(program, [to, from])}"
+      :load(to, pointer) => "load {labels(program, [to, pointer])}"
+      :store(pointer, from) => "store {labels(program, [pointer, from])}"
+      :call(function, call) => "call {Int(function)} {call_labels(program, call)}"
+      :call_through(pointer, call) => "{labels(program, [pointer])} {call_labels(program, call)}"
+    })
+  }
+
+  parts
+}
+
+fn labels(program: Program, places: [Place]) -> Text {
+  places.map(place => program.place_label(place)).join(" ")
+}
+
+fn call_labels(program: Program, id: CallId) -> Text {
+  call = program.calls[id]
+  "{call.result.map(to => program.place_label(to)) else ""}({labels(program, call.arguments)})"
+}
+
+test "it loads what the plain loader does" (seed: u32, order: u32) {
+  text = model.random_model(seed, 200).file(order)
+  expect describe(load(text)) == describe(plain_loading.load(text))
+}
+
+test "it does so for odd lines, and for many functions" {
+  var text = "fn f( a,@g,a )\r\n\tf :r= ( * p ) ( a,0,@h ) # why\nfn @g()\n@g: @g = new @g\n"
+  for n in 0..3 * functions_in_batch {
+    text.add("fn function_{n}(a)\nf: variable_{n} = function_{n}(@global_{n % 7}, 1)\n")
+    text.add("function_{n}: a = new object_{n % 9}\nfunction_{n}: *a = @global_{n % 5}\n")
+    text.add("function_{n}: b = &function_{n / 2}\nfunction_{n}: return b\nfunction_{n}: (*b)(a)\n")
+  }
+
+  expect describe(load(text)) == describe(plain_loading.load(text))
 }

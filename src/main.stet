@@ -8,6 +8,7 @@ import ./loading
 import ./program { Program, Target }
 import ./report
 import ./solver
+import ./survey { Survey }
 
 // Works out what each reference in a program may point to, and who can change an object.
 data Options {
@@ -54,9 +55,14 @@ fn run(options: Options) {
   cores.at_most(shard_count)
 
   text = read_facts(options.command.facts())
-  program = loading.load(text) catch e {
+  survey = Survey.new([text]) catch e {
     fail Failure.bad_facts("line {e.line_number}: {e.message}")
   }
+
+  program = loading.program_of(match options.command {
+    :writers(_, object) => survey.part_with(object)
+    :points_to(_) | :calls(_) => survey.everything()
+  })
 
   question = options.command.question(program)
   solution = solver.solve(program, shard_count)

@@ -1,7 +1,8 @@
 // The program under analysis, with a number for each name.
 //
-// Everything is numbered in sorted order, so the same lines in any order give the same Program,
-// apart from its line numbers. That's why no answer can depend on their order.
+// Functions, objects, globals and facts are numbered in sorted order, and a function's variables as
+// they appear in its sorted facts. So the same lines in any order give the same Program, apart from
+// its line numbers. That's why no answer can depend on their order.
 
 // Something that holds references: a variable, or the contents of an object.
 pub type Place = index of Program.place_names
@@ -10,6 +11,7 @@ pub type Place = index of Program.place_names
 pub type Target = index of Program.target_names
 
 pub type FactId = index of Program.facts
+pub type CallId = index of Program.calls
 pub type FunctionId = index of Program.functions
 
 pub data Call { arguments: List<Place>, result: Place? }
@@ -19,8 +21,8 @@ pub type Action =
   | assign(to: Place, from: Place)
   | load(to: Place, pointer: Place)
   | store(pointer: Place, from: Place)
-  | call(function: FunctionId, call: Call)
-  | call_through(pointer: Place, call: Call)
+  | call(function: FunctionId, call: CallId)
+  | call_through(pointer: Place, call: CallId)
 
 pub data Fact { line_number: Int, text: Str, function: FunctionId, action: Action }
 
@@ -30,6 +32,7 @@ pub data Function { name: Str, first_place: Place, parameters: List<Place>, resu
 // Place n, for n below `object_count`, is the contents of target n. The globals come next.
 pub data Program {
   facts: List<Fact>,
+  calls: List<Call>,
   functions: List<Function>,
   place_names: List<Str>,
   target_names: List<Str>,
@@ -62,4 +65,15 @@ pub fn Program.place_label(self, place: Place) -> Text {
 pub fn Program.target_label(self, target: Target) -> Text {
   name = @target_names[target]
   if Int(target) < @object_count { name } else { "{name}()" }
+}
+
+// Returns the places in the order that they're printed in.
+pub fn Program.places_by_label(self) -> List<Place> {
+  var places = List.filled_by(@place_names.size, number => Place(number))
+  for at, function in @functions {
+    end = @functions.get(at + 1).map(next => Int(next.first_place)) else places.size
+    places[Int(function.first_place)..end].sort_by(place => @place_names[place])
+  }
+
+  places
 }

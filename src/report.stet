@@ -53,7 +53,7 @@ fn cite(fact: Fact) -> Text { "line {fact.line_number}: {fact.text}" }
 // Prints a line for each reference that may point to something.
 pub fn points_to<E>(program: Program, solution: Solution, print: fn([u8]) fails E) {
   var targets = ""
-  for place: Place, _ in program.place_names {
+  for place in program.places_by_label() {
     targets.clear()
     solution.each_target(place, target => targets.add(" {program.target_label(target)}"))
     if not targets.is_empty() { print("{program.place_label(place)} ->{targets}\n") }

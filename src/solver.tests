@@ -47,7 +47,7 @@ fn groups(facts: [Str]) -> List<Text> {
   text = "fn f()\n" + facts.map(fact => "f: {fact}").join("\n")
   program = loading.load(text)
   layout = solve(program, 3, patience: 0).layout
-  places = List.filled_by(layout.place_count(), n => Place(n))
+  places = program.places_by_label()
   places
     .group_by(place => layout.leader(place))
     .values()

@@ -1,4 +1,4 @@
-import ./loading
+import ./plain_loading
 
 // Cuts the text into pieces of this many lines.
 fn pieces_of(text: Str, lines_in_piece: Int) -> List<Text> {
@@ -54,6 +54,6 @@ test "the same mistake is reported as by the plain loader" (choices: List<u8>, s
   for text in [chosen, "fn f(a)\nfn g()\n{chosen}", "{chosen}\nfn f(a)\nfn g()\nfn h()"] {
     texts = pieces_of(text, 1 + size % 4)
     expect complaint(() => _ = Survey.new(texts.map(piece => piece[..])))
-      == complaint(() => _ = loading.load(text))
+      == complaint(() => _ = plain_loading.load(text))
   }
 }
