@@ -6,6 +6,7 @@ import system
 import ./layout { ShardCount }
 import ./loading
 import ./program { Program, Target }
+import ./reading
 import ./report
 import ./solver
 import ./survey { Survey }
@@ -45,17 +46,22 @@ fn Command.question(self, program: Program) -> Question {
   }
 }
 
-fn read_facts(file: cli.FileOrDash) -> Text {
-  bytes = io.reader_or_stdin(file.path()).read_all() catch e { fail Failure.read_failed("{e}") }
-  bytes.into_text() else fail Failure.bad_facts("the facts aren't UTF-8")
+fn read_facts(file: cli.FileOrDash) -> List<Text> {
+  reading.read_pieces(file.path()) catch failure {
+    match failure {
+      io.Error(e) => fail Failure.read_failed("{e}")
+      reading.NotText(_) => fail Failure.bad_facts("the facts aren't UTF-8")
+    }
+  }
 }
 
 fn run(options: Options) {
   shard_count = options.threads else cores.count()
   cores.at_most(shard_count)
+  cores.use_huge_pages()
 
-  text = read_facts(options.command.facts())
-  survey = Survey.new([text]) catch e {
+  pieces = read_facts(options.command.facts())
+  survey = Survey.new(pieces.map(piece => piece[..])) catch e {
     fail Failure.bad_facts("line {e.line_number}: {e.message}")
   }
 
