@@ -1,0 +1,94 @@
+// Nodes, which each keep one set for a group of places, and their ports.
+//
+// A port is a made-up place that all uses of one kind through a node share. For example, every load
+// through a pointer copies from that pointer's `read` port, and the contents of each of its objects
+// flow into that port. So a pointer needs a flow for each use and each target, and not each pair.
+import ./program { Place, Program, Target }
+
+pub type NodeId = index of Nodes.heads
+pub type PortId = index of Nodes.ports
+
+// The node of the places that plainly point nowhere.
+pub const nowhere = NodeId(0)
+
+pub type Role = read | write | result | argument(position: u32)
+
+// `level` is 0 for a node that the facts call for. A port that the solver adds is one level above
+// its node.
+data Head { first_port: PortId? = none, level: u8 = 0 }
+
+pub data Port { role: Role, place: Place, next: PortId? }
+
+// `by_place` has the program's places, and then the ports.
+pub type Nodes {
+  pub readonly heads: List<Head>,
+  pub readonly ports: List<Port>,
+  by_place: SideTable<Place, NodeId>,
+}
+
+// Whatever `from` may point to, `to` may too. One of them is a port.
+pub data Link { from: Place, to: Place }
+
+// Returns the link between a port and the place that has its role in a target or another node.
+pub fn Role.link(self, port: Place, other: Place) -> Link {
+  match self {
+    :read | :result => Link { from: other, to: port }
+    :write | :argument(_) => Link { from: port, to: other }
+  }
+}
+
+// Returns none if the target has nothing in that role, as when a function is loaded from.
+pub fn Role.place_in(self, program: Program, target: Target) -> Place? {
+  match self {
+    :read | :write => program.contents(target)
+    :result => (try program.callee(target)).result
+    :argument(position) => (try program.callee(target)).parameters.get(position)
+  }
+}
+
+// At first, every place points nowhere.
+pub fn Nodes.new(place_count: Size) -> Nodes {
+  Nodes { heads: [Head {}], ports: [], by_place: SideTable.with_size(place_count, nowhere) }
+}
+
+pub fn Nodes.count(self) -> Size { @heads.size }
+
+pub fn Nodes.place_count(self) -> Size { @by_place.items.size }
+
+pub fn Nodes.of(self, place: Place) -> NodeId { @by_place[place] }
+
+pub fn Nodes.put(edit self, place: Place, node: NodeId) { @by_place[place] = node }
+
+pub fn Nodes.add(edit self, level: u8 = 0) -> NodeId {
+  @heads.push(Head { level })
+  NodeId(@heads.size - 1)
+}
+
+pub inline fn Nodes.each_port(self, node: NodeId, visit: fn(Port)) {
+  var next = @heads[node].first_port
+  while next is some(id) {
+    visit(@ports[id])
+    next = @ports[id].next
+  }
+}
+
+pub fn Nodes.find_port(self, node: NodeId, role: Role) -> Place? {
+  var next = @heads[node].first_port
+  while next is some(id) {
+    if @ports[id].role == role { return @ports[id].place }
+    next = @ports[id].next
+  }
+
+  none
+}
+
+// Finds the port, or adds it with a node of its own.
+pub fn Nodes.port(edit self, node: NodeId, role: Role, level: u8 = 0) -> Place {
+  if @find_port(node, role) is some(place) { return place }
+
+  place = Place(@place_count())
+  @by_place.push(@add(level))
+  @ports.push(Port { role, place, next: @heads[node].first_port })
+  @heads[node].first_port = PortId(@ports.size - 1)
+  place
+}
