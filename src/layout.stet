@@ -1,72 +1,69 @@
-// Says where each place's set is kept. Every shard reads it, and none changes it.
-import graph { Components, Graph }
-import ./program { Place }
+// Says where each node's set is kept, and which nodes may be hubs. Every shard reads it, and none
+// changes it.
+import ./members { Member }
+import ./ports { NodeId, Nodes }
+import ./program { Target }
 
-// The runtime starts at most 256 threads.
-pub type ShardCount = Int where 1 <= it <= 256
+// There are 2^n shards, so that a u64 has a bit for each.
+pub type ShardBits = Int where 0 <= it <= 6
+type StripeBits = Int where 0 <= it <= 16
 
-// The places on a loop of flows always have the same targets, so they share one set, which their
-// leader keeps. A place that's on no loop is its own leader.
-pub type Layout {
-  pub readonly shard_count: ShardCount,
-  leaders: SideTable<Place, Place>,
-  depths: SideTable<Place, u32>,  // the longest path of flows to each leader, when last regrouped
-  depth_count: Int where it > 0,
+// These change how the work is done, and never what a place may point to. None comes from the
+// number of threads, so the same flows are added in the same order on any machine.
+pub data Tuning {
+  shard_bits: ShardBits? = none,  // by default, it grows with the program
+  stripe_bits: StripeBits = 9,  // nodes are dealt out to the shards 2^n at a time
+  hub_size: u32 = 8,  // a node with more members than this is a hub
+  hub_levels: u8 = 3,  // unless its level is this high, so that ports can't breed forever
+
+  // A search for loops reads the whole graph. So the next one waits until the rounds have done this
+  // much work for each of its nodes and edges, which keeps the searches to a share of the time.
+  patience: Int = 2,
 }
 
-pub fn Layout.new(place_count: Size, shard_count: ShardCount) -> Layout {
-  Layout {
-    shard_count,
-    leaders: SideTable { items: List.filled_by(place_count, n => Place(n)) },
-    depths: SideTable.with_size(place_count, 0),
-    depth_count: 1,
+pub data Layout { nodes: Nodes, target_count: u32, shard_bits: ShardBits, tuning: Tuning }
+
+pub fn Layout.new(take nodes: Nodes, target_count: Size, tuning: Tuning) -> Layout {
+  shard_bits = tuning.shard_bits else min(u64(nodes.count() / 8192).bit_width(), 6)
+  Layout { nodes, target_count: u32(target_count), shard_bits, tuning }
+}
+
+pub fn Layout.shard_count(self) -> Size { 1 << @shard_bits }
+
+pub fn Layout.owner(self, node: NodeId) -> Int {
+  (Int(node) >> @tuning.stripe_bits) & (@shard_count() - 1)
+}
+
+// Returns the node's position within its shard.
+pub fn Layout.slot(self, node: NodeId) -> Int {
+  stripe = Int(node) >> (@tuning.stripe_bits + @shard_bits)
+  (stripe << @tuning.stripe_bits) | @within_stripe(Int(node))
+}
+
+pub fn Layout.node_at(self, shard: Int, slot: Int) -> NodeId {
+  stripe = ((slot >> @tuning.stripe_bits) << @shard_bits) | shard
+  NodeId((stripe << @tuning.stripe_bits) | @within_stripe(slot))
+}
+
+fn Layout.within_stripe(self, number: Int) -> Int { number & ((1 << @tuning.stripe_bits) - 1) }
+
+pub fn Layout.may_be_hub(self, node: NodeId) -> Bool {
+  @nodes.heads[node].level < @tuning.hub_levels
+}
+
+pub fn Layout.hub_member(self, hub: NodeId) -> Member { @target_count + u32(hub) }
+
+pub type Meaning = target(Target) | hub(NodeId)
+
+pub inline fn Layout.meaning(self, member: Member) -> Meaning {
+  if member < @target_count {
+    :target(Target(member))
+  } else {
+    :hub(NodeId(member - @target_count))
   }
 }
 
-pub fn Layout.place_count(self) -> Size { @leaders.items.size }
-
-pub fn Layout.leader(self, place: Place) -> Place { @leaders[place] }
-
-// Places are dealt out in turn, so that a busy part of the program is spread over all the shards.
-pub fn Layout.owner(self, place: Place) -> Int { Int(place) % @shard_count }
-
-// Returns the place's position within its shard.
-pub fn Layout.slot(self, place: Place) -> Int { Int(place) / @shard_count }
-
-pub fn Layout.place_at(self, shard: Int, slot: Int) -> Place { Place(slot * @shard_count + shard) }
-
-pub fn Layout.slot_count(self, shard: Int) -> Int {
-  (@place_count() - shard).ceil_div(@shard_count)
-}
-
-// Returns the first turn after `now` at which a leader may send. Turns sweep through the depths
-// over and over, so a place usually hears from all that flow into it before it sends anything on.
-// That only affects the speed, so it doesn't matter that newer flows may run the other way.
-pub fn Layout.next_turn(self, leader: Place, now: Int) -> Int {
-  now + 1 + (Int(@depths[leader]) - now - 1).floor_mod(@depth_count)
-}
-
-// Gives each loop in the graph of flows between leaders one leader, which is its lowest place.
-pub fn Layout.regroup(edit self, flows: Graph) {
-  loops = flows.strongly_connected_components()
-  var lowest = List.filled(loops.count, Place(0))
-  for place in reverse 0..@place_count() { lowest[loops.labels[place]] = Place(place) }
-  for edit leader in @leaders.items { leader = lowest[loops.labels[Int(leader)]] }
-
-  depths = depths_of(loops, flows)
-  @depths.items = loops.labels.map(label => depths[label])
-  @depth_count = Int(depths.max() else 0) + 1
-}
-
-fn depths_of(loops: Components, flows: Graph) -> List<u32> {
-  var depths = List.filled(loops.count, u32(0))
-  for place in reverse loops.order {
-    from = loops.labels[place]
-    for successor in flows.successors(place) {
-      to = loops.labels[successor]
-      if to != from { depths[to] = max(depths[to], depths[from] + 1) }
-    }
-  }
-
-  depths
+// Returns what a member is called once each node has been given a new number.
+pub fn Layout.relabeled(self, member: Member, labels: [u32]) -> Member {
+  if @meaning(member) is :hub(hub) { @hub_member(NodeId(labels[Int(hub)])) } else { member }
 }

@@ -1,63 +1,70 @@
 // What one shard sends to the others in a round. Only the sender writes it, and the others read it
-// in a later phase, so it needs no lock.
-import ./flow { Flow }
+// in the next round, so it needs no lock.
 import ./layout { Layout }
-import ./program { Place }
-import ./sparse_set { Block, SparseSet }
+import ./members { Member }
+import ./ports { Link, NodeId }
+import ./program { Target }
 
-// Says that `to` may point to the targets in one of its outbox's sets.
-pub data Parcel { to: Place, set: u32 }
+pub data News { to: NodeId, member: Member }
 
-// A set is stored once, however many parcels it's in. Set n is blocks[bounds[n]..bounds[n + 1]].
+// A link that a pointer's member calls for. `through` is none if it joins two ports.
+pub data Request { link: Link, through: Target? }
+
+pub data Bundle { news: List<News> = [], requests: List<Request> = [] }
+
+// `addressees` has a bit for each shard whose bundle isn't empty.
 pub type Outbox {
-  blocks: List<Block>,
-  bounds: List<Int>,
-  pub readonly by_shard: List<List<Parcel>>,
+  pub readonly by_shard: List<Bundle>,
+  pub readonly addressees: u64 = 0,
+  pub readonly count: Int = 0,
 }
 
 pub fn Outbox.new(layout: Layout) -> Outbox {
-  Outbox { blocks: [], bounds: [0], by_shard: List.filled(layout.shard_count, List<Parcel>()) }
+  Outbox { by_shard: List.filled(layout.shard_count(), Bundle {}) }
 }
 
-// Stores a set, and returns its number.
-pub fn Outbox.pack(edit self, targets: [Block]) -> u32 {
-  @blocks.extend(targets)
-  @bounds.push(@blocks.size)
-  u32(@bounds.size - 2)
+pub inline fn Outbox.tell(edit self, layout: Layout, news: News) {
+  owner = layout.owner(news.to)
+  @by_shard[owner].news.push(news)
+  @note(owner)
 }
 
-pub fn Outbox.post(edit self, layout: Layout, parcel: Parcel) {
-  @by_shard[layout.owner(parcel.to)].push(parcel)
+// A request goes to the owner of the link's source.
+pub inline fn Outbox.request(edit self, layout: Layout, request: Request) {
+  from = layout.nodes.of(request.link.from)
+  if from == layout.nodes.nowhere or from == layout.nodes.of(request.link.to) { return }
+
+  owner = layout.owner(from)
+  @by_shard[owner].requests.push(request)
+  @note(owner)
 }
 
-pub fn Outbox.broadcast(edit self, layout: Layout, targets: SparseSet, places: SparseSet) {
-  if places.is_empty() { return }
-  set = @pack(targets.blocks)
-  places.each_member(to => @post(layout, Parcel { to: Place(to), set }))
-}
-
-pub fn Outbox.targets(self, parcel: Parcel) -> [Block] {
-  @blocks[@bounds[parcel.set]..@bounds[Int(parcel.set) + 1]]
+inline fn Outbox.note(edit self, owner: Int) {
+  @addressees |= u64(1) << owner
+  @count += 1
 }
 
 pub fn Outbox.clear(edit self) {
-  @blocks.clear()
-  @bounds.truncate(1)
-  for edit parcels in @by_shard { parcels.clear() }
+  while @addressees != 0 {
+    edit bundle = @by_shard[@addressees.trailing_zeros()]
+    bundle.news.clear()
+    bundle.requests.clear()
+    @addressees &= @addressees - 1
+  }
+
+  @count = 0
 }
 
-// Flows for other shards to add. Each goes to the owner of its source's leader.
-pub type Requests { pub readonly by_shard: List<List<Flow>> }
+// Returns the same mail, for nodes that have been given new numbers.
+pub fn Outbox.readdressed(self, layout: Layout, labels: [u32]) -> Outbox {
+  var outbox = Outbox.new(layout)
+  for bundle in @by_shard {
+    for request in bundle.requests { outbox.request(layout, request) }
+    for news in bundle.news {
+      member = layout.relabeled(news.member, labels)
+      outbox.tell(layout, News { to: NodeId(labels[Int(news.to)]), member })
+    }
+  }
 
-pub fn Requests.new(layout: Layout) -> Requests {
-  Requests { by_shard: List.filled(layout.shard_count, List<Flow>()) }
-}
-
-pub fn Requests.post(edit self, layout: Layout, flow: Flow) {
-  from = layout.leader(flow.from)
-  if from != layout.leader(flow.to) { @by_shard[layout.owner(from)].push(flow) }
-}
-
-pub fn Requests.clear(edit self) {
-  for edit flows in @by_shard { flows.clear() }
+  outbox
 }

@@ -3,7 +3,6 @@ import cli
 import cores
 import io
 import system
-import ./layout { ShardCount }
 import ./loading
 import ./program { Program, Target }
 import ./reading
@@ -11,9 +10,12 @@ import ./report
 import ./solver
 import ./survey { Survey }
 
+// The runtime starts at most 256 threads.
+type ThreadCount = Int where 1 <= it <= 256
+
 // Works out what each reference in a program may point to, and who can change an object.
 data Options {
-  threads: ShardCount?,  // how many shards to work on at once (default: one for each core)
+  threads: ThreadCount?,  // how many shards to work on at once (default: one for each core)
   command: Command,
 }
 
@@ -56,8 +58,7 @@ fn read_facts(file: cli.FileOrDash) -> List<Text> {
 }
 
 fn run(options: Options) {
-  shard_count = options.threads else cores.count()
-  cores.at_most(shard_count)
+  if options.threads is some(count) { cores.at_most(count) }
   cores.use_huge_pages()
 
   pieces = read_facts(options.command.facts())
@@ -71,7 +72,7 @@ fn run(options: Options) {
   })
 
   question = options.command.question(program)
-  solution = solver.solve(program, shard_count)
+  solution = solver.solve(program)
   io.with_stdout(print => match question {
     :writers(object) => report.writers_of(program, solution, object, print)
     :points_to => report.points_to(program, solution, print)

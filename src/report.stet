@@ -1,7 +1,9 @@
 // Words the answers, and passes them to `print` a piece at a time.
 import ./chain { Chain, Step }
+import ./network { Network }
 import ./program { Fact, Place, Program, Target }
 import ./solver { Solution }
+import ./targets { Targets }
 import ./writers { Explainer }
 
 const conclusion_width = 40
@@ -13,15 +15,14 @@ pub fn writers_of<E>(
   object: Target,
   print: fn([u8]) fails E,
 ) {
-  found = writers.find(program, solution, object)
+  network = Network.new(program, solution)
+  var explainer = Explainer.new(network, object)
+  found = explainer.writers(program)
   name = program.target_label(object)
   print("{found.size.with_noun("function", "functions")} may change {name}\n")
-  if found.is_empty() { return }
-
-  var explainer = Explainer.new(program, solution)
   for writer in found {
     print("\n{program.functions[writer.function].name}\n")
-    print(chain_text(program, explainer.explain(program, solution, writer.stores[0], object)))
+    print(chain_text(program, explainer.explain(program, writer.stores[0])))
     for store in writer.stores[1..] { print("  And at {cite(program.facts[store])}\n") }
   }
 }
@@ -52,22 +53,23 @@ fn cite(fact: Fact) -> Text { "line {fact.line_number}: {fact.text}" }
 
 // Prints a line for each reference that may point to something.
 pub fn points_to<E>(program: Program, solution: Solution, print: fn([u8]) fails E) {
+  sets = Targets.new(solution)
   var targets = ""
   for place in program.places_by_label() {
     targets.clear()
-    solution.each_target(place, target => targets.add(" {program.target_label(target)}"))
+    sets.of(place).each_member(target => targets.add(" {program.target_label(Target(target))}"))
     if not targets.is_empty() { print("{program.place_label(place)} ->{targets}\n") }
   }
 }
 
 // Prints a line for each indirect call, with the functions that it may call.
 pub fn calls<E>(program: Program, solution: Solution, print: fn([u8]) fails E) {
+  functions = Targets.new(solution, first: Target(program.object_count))
   for fact in program.facts {
     :call_through(pointer, _) = fact.action else continue
     var callees = ""
-    solution.each_target(pointer, target => {
-      if program.callee(target) is some(callee) { callees.add(" {callee.name}()") }
-    })
+    functions.of(pointer)
+      .each_member(target => { callees.add(" {program.target_label(Target(target))}") })
 
     print("{cite(fact)} ->")
     print(if callees.is_empty() { " nothing\n" } else { "{callees}\n" })

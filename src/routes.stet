@@ -1,83 +1,143 @@
-// Finds a route by which a target gets to a place, along the flows that the solver used. These join
-// the program's own places and not their leaders, so a route through a collapsed loop is spelled
-// out.
-import graph { Network }
-import ./flow { DatedFlow, Flow }
-import ./program { FactId, Place, Program, Target }
-import ./solver { Solution }
+// Finds routes by which a target gets to places. Each flow through a pointer needs an explanation
+// of its own, so both ways of searching prefer direct flows.
+import ./network { Arc, Arcs, Crossing, FlowId, Network }
+import ./program { Place, Target }
 
-// Each target has an origin, a made-up place after the real ones, which flows to wherever a fact
-// points straight at it. The edges of both networks are numbered by their positions in `flows`.
-pub type Routes { flows: List<DatedFlow>, forward: Network, backward: Network, first_origin: Int }
+// Routes for one target to every place that may point to it, through as few pointers as possible.
+// `came_from` has the arc that leads back from each of those places.
+pub type Tree { origin: Place, came_from: SideTable<Place, Arc?> }
 
-// A search that spreads breadth first. `reached` has the edge that led to each place, and is also
-// the queue, of which the first `done` have been handled.
-type Search { reached: Map<Place, u32?>, done: Int = 0, edges_seen: Int = 0 }
+pub fn Tree.new(network: Network, target: Target) -> Tree {
+  origin = network.origin(target)
+  var tree = Tree { origin, came_from: SideTable.with_size(network.place_count, none) }
+  var queue: List<Place> = [origin], crossed = 0, ports = List<Place>()
+  while crossed < queue.size {
+    var copied = crossed
+    while copied < queue.size {
+      for arc in network.forward.at(queue[copied]) {
+        if arc.flow >= network.direct_count { break }
+        if tree.reach(queue[copied], arc) { queue.push(arc.place) }
+      }
 
-pub fn Routes.new(program: Program, solution: Solution) -> Routes {
-  first_origin = program.place_names.size
-  var flows = List<DatedFlow>()
-  for id: FactId, fact in program.facts {
-    flow.each_direct(program, id, direct => flows.push(DatedFlow { flow: direct, round: 0 }))
-    if fact.action is :point(to, target) {
-      from = Place(first_origin + Int(target))
-      flows.push(DatedFlow { flow: Flow { from, to, fact: id, through: none }, round: 0 })
+      copied += 1
     }
+
+    for at in crossed..copied {
+      ports.push(queue[at])
+      while ports.pop() is some(from) {
+        for arc in network.forward.at(from) {
+          if not tree.reach(from, arc) { continue }
+          if network.is_port(arc.place) { ports.push(arc.place) } else { queue.push(arc.place) }
+        }
+      }
+    }
+
+    crossed = copied
   }
 
-  flows.append(solution.opened_flows())
-  edges = flows.map(dated => (Int(dated.flow.from), Int(dated.flow.to)))
-  forward = Network.from_edges(first_origin + program.target_names.size, edges)
-    else panic("a flow joins two places")
-  Routes { flows, backward: forward.reversed(), forward, first_origin }
+  tree
 }
 
-// Returns the flows, in order, that take `target` to `goal`. They start at its origin or at a place
-// that's already explained, and were all added before `round`. There has to be such a route.
-//
-// Each opened flow on a route needs an explanation of its own, and a later one tends to need a
-// longer one. So this tries the direct flows first, and then those of more and more rounds.
-pub fn Routes.find(
+// Returns whether the arc's place is new to the tree.
+inline fn Tree.reach(edit self, from: Place, arc: Arc) -> Bool {
+  if @came_from[arc.place] is not none { return false }
+  @came_from[arc.place] = Arc { place: from, flow: arc.flow }
+  true
+}
+
+pub fn Tree.has(self, place: Place) -> Bool { @came_from[place] is not none }
+
+// Returns the route to a place in the tree, from the origin or a place that's already explained.
+pub fn Tree.route(
   self,
-  solution: Solution,
-  target: Target,
+  network: Network,
   goal: Place,
-  round: Int,
   is_explained: fn(Place) -> Bool,
-) -> List<DatedFlow> {
-  var limit = 1
-  loop {
-    if @search(solution, target, goal, limit, is_explained) is some(route) { return route }
-    if limit == round { panic("the solver's flows explain all that it found") }
-    limit += min(limit, round - limit)
+) -> List<Crossing> {
+  var path = List<Arc>(), place = goal
+  while place != @origin and not is_explained(place) {
+    back = @came_from[place] else panic("the goal is in the tree")
+    path.push(Arc { place, flow: back.flow })
+    place = back.place
   }
+
+  path.reverse()
+  network.crossings(place, path)
 }
 
-// Searches from both ends, always on the side that has cost less. From one end alone, each route
-// through a busy place would have to try most of that place's flows.
-fn Routes.search(
-  self,
-  solution: Solution,
+// Scratch space for finding one route at a time.
+pub type Finder { ahead: Search, behind: Search }
+
+// A search that spreads breadth first. `reached` is its queue, of which the first `done` have been
+// handled, and `came_from` has the arc that leads back from each place there.
+type Search {
+  came_from: SideTable<Place, Arc?>,
+  reached: List<Place> = [],
+  done: Int = 0,
+  arcs_seen: Int = 0,
+}
+
+pub fn Finder.new(network: Network) -> Finder {
+  ahead = Search { came_from: SideTable.with_size(network.place_count, none) }
+  behind = Search { came_from: SideTable.with_size(network.place_count, none) }
+  Finder { ahead, behind }
+}
+
+// Returns a route that takes `target` to `goal` by flows before `limit`. It starts at the target's
+// origin or at a place that's already explained. There has to be one.
+pub fn Finder.route(
+  edit self,
+  network: Network,
   target: Target,
   goal: Place,
-  round: Int,
+  limit: FlowId,
   is_explained: fn(Place) -> Bool,
-) -> List<DatedFlow>? {
-  var ahead = Search.new(Place(@first_origin + Int(target))), behind = Search.new(goal)
-  while not ahead.is_over() and not behind.is_over() {
-    if ahead.cost_after_next(@forward) < behind.cost_after_next(@backward) {
-      for edge in @forward.out_edges(Int(ahead.take_next(@forward))) {
-        to = @flows[edge].flow.to
-        if @flows[edge].round >= round or not ahead.reach(to, edge) { continue }
-        if behind.reached.has(to) { return @path_to(ahead, to) + @path_from(behind, to) }
+) -> List<Crossing> {
+  for tried in [network.direct_count, limit] {
+    @ahead.restart(network.origin(target))
+    @behind.restart(goal)
+    meeting = @search(network, tried, is_explained) else continue
+
+    var path = List<Arc>(), start = meeting
+    while @ahead.step_back(start) is some(back) {
+      path.push(Arc { place: start, flow: back.flow })
+      start = back.place
+    }
+
+    path.reverse()
+    var end = meeting
+    while @behind.step_back(end) is some(arc) {
+      path.push(arc)
+      end = arc.place
+    }
+
+    return network.crossings(start, path)
+  }
+
+  panic("the solver's flows explain all that it found")
+}
+
+// Searches from both ends, always on the side that has cost less, and returns where they meet. From
+// one end alone, each route through a busy place would have to try most of that place's flows.
+fn Finder.search(
+  edit self,
+  network: Network,
+  limit: FlowId,
+  is_explained: fn(Place) -> Bool,
+) -> Place? {
+  while not @ahead.is_over() and not @behind.is_over() {
+    if @ahead.cost_after_next(network.forward) < @behind.cost_after_next(network.backward) {
+      from = @ahead.take_next(network.forward)
+      for arc in network.forward.at(from) {
+        if arc.flow >= limit { break }
+        if @ahead.reach(from, arc) and @behind.has(arc.place) { return arc.place }
       }
     } else {
-      for edge in @backward.out_edges(Int(behind.take_next(@backward))) {
-        from = @flows[edge].flow.from
-        if @flows[edge].round >= round or not @holds(solution, from, target) { continue }
-        if not behind.reach(from, edge) { continue }
-        if is_explained(from) { return @path_from(behind, from) }
-        if ahead.reached.has(from) { return @path_to(ahead, from) + @path_from(behind, from) }
+      to = @behind.take_next(network.backward)
+      for arc in network.backward.at(to) {
+        if arc.flow >= limit { break }
+        if not @behind.reach(to, arc) { continue }
+        if @ahead.has(arc.place) or is_explained(arc.place) { return arc.place }
       }
     }
   }
@@ -85,55 +145,36 @@ fn Routes.search(
   none
 }
 
-fn Routes.holds(self, solution: Solution, place: Place, target: Target) -> Bool {
-  if Int(place) >= @first_origin { return Int(place) - @first_origin == Int(target) }
-  solution.may_point_to(place, target)
-}
-
-fn Routes.path_to(self, ahead: Search, end: Place) -> List<DatedFlow> {
-  var path = List<DatedFlow>(), place = end
-  while ahead.reached[place] is some(edge) {
-    path.push(@flows[edge])
-    place = @flows[edge].flow.from
-  }
-
-  path.reverse()
-  path
-}
-
-fn Routes.path_from(self, behind: Search, start: Place) -> List<DatedFlow> {
-  var path = List<DatedFlow>(), place = start
-  while behind.reached[place] is some(edge) {
-    path.push(@flows[edge])
-    place = @flows[edge].flow.to
-  }
-
-  path
-}
-
-fn Search.new(start: Place) -> Search {
-  var search = Search { reached: Map() }
-  search.reached[start] = none
-  search
+fn Search.restart(edit self, start: Place) {
+  for place in @reached { @came_from[place] = none }
+  @reached.clear()
+  (@done, @arcs_seen) = (0, 0)
+  _ = @reach(start, Arc { place: start, flow: 0 })
 }
 
 fn Search.is_over(self) -> Bool { @done == @reached.size }
 
-fn Search.next(self) -> Place { @reached.key_at(@done) }
+fn Search.has(self, place: Place) -> Bool { @came_from[place] is not none }
 
-fn Search.cost_after_next(self, network: Network) -> Int {
-  @edges_seen + network.out_edges(Int(@next())).size
+// Returns none at the start, and at a place that it hasn't reached.
+fn Search.step_back(self, place: Place) -> Arc? {
+  if place == @reached[0] { none } else { @came_from[place] }
 }
 
-fn Search.take_next(edit self, network: Network) -> Place {
-  place = @next()
-  @edges_seen = @cost_after_next(network)
+inline fn Search.cost_after_next(self, arcs: Arcs) -> Int {
+  @arcs_seen + 1 + arcs.at(@reached[@done]).size
+}
+
+inline fn Search.take_next(edit self, arcs: Arcs) -> Place {
+  @arcs_seen = @cost_after_next(arcs)
   @done += 1
-  place
+  @reached[@done - 1]
 }
 
-// Returns whether the place is new to this search.
-fn Search.reach(edit self, place: Place, edge: u32) -> Bool {
-  count = @reached.size
-  @reached.position_or_insert(place, edge) == count
+// Returns whether the arc's place is new to this search.
+inline fn Search.reach(edit self, from: Place, arc: Arc) -> Bool {
+  if @has(arc.place) { return false }
+  @came_from[arc.place] = Arc { place: from, flow: arc.flow }
+  @reached.push(arc.place)
+  true
 }

@@ -1,18 +1,20 @@
 import ./loading
 import ./solver
 
-// Returns the facts on the route that takes Box to f.goal.
+// Returns the facts on the route that takes Box to f.goal, which both ways of searching must find.
 fn route(facts: [Str], explained: Str = "") -> List<Text> {
   text = "fn f()\n" + facts.map(fact => "f: {fact}").join("\n")
   program = loading.load(text)
-  solution = solver.solve(program, 2, patience: 0)
+  solution = solver.solve(program, solver.small_tuning(25, patience: 0))
+  network = Network.new(program, solution)
   box = program.find_object("Box") else panic("there's no Box")
   goal = Place(program.place_names.find("goal") else panic("there's no goal"))
-  found = Routes.new(program, solution).find(solution, box, goal, Int.max_value(), place => {
-    program.place_names.get(Int(place)) == explained
-  })
+  start = program.place_names.find(explained)
 
-  found.map(dated => "{program.facts[dated.flow.fact].text.trim_prefix("f: ")}")
+  var finder = Finder.new(network)
+  found = finder.route(network, box, goal, network.flow_count, place => start == Int(place))
+  expect found == Tree.new(network, box).route(network, goal, place => start == Int(place))
+  found.map(crossed => "{program.facts[crossed.fact].text.trim_prefix("f: ")}")
 }
 
 test "a route through a collapsed loop names each copy" {

@@ -1,232 +1,241 @@
-// One thread's share of the places, and its part in each phase of a round (see solver.stet).
-import ./agenda { Agenda }
-import ./flow { DatedFlow, Flow }
+// A share of the nodes, which one thread owns for a round (see solver.stet).
+import graph { Components, Graph }
 import ./layout { Layout }
-import ./mail { Outbox, Parcel, Requests }
-import ./opening { Opener }
-import ./program { FactId, Place, Program, Target }
-import ./sparse_set { Block, SparseSet }
+import ./mail { News, Outbox, Request }
+import ./members { Member, Members }
+import ./ports { NodeId, Role }
+import ./program { Place, Program }
 
-const before_first_turn = -1
+type Entry { members: Members = Members.new(), first_edge: EdgeId? = none }
 
-// What a leader keeps for its group. The node of any other place is empty.
-type Node {
-  targets: SparseSet = SparseSet.new(),
-  unsent: SparseSet = SparseSet.new(),  // the targets that successors and uses haven't seen yet
-  successors: SparseSet = SparseSet.new(),  // the leaders that this one flows to
-  uses: List<FactId> = [],  // the loads, stores and calls that go through this place
-}
+type EdgeId = index of Shard.edges
+type Edge { to: NodeId, next: EdgeId? }
+
+// A port that has to be linked to a hub's, which that hub doesn't have yet.
+pub data Want { hub: NodeId, role: Role, port: Place }
 
 pub type Shard {
   number: Int,
-  nodes: List<Node>,
-  agenda: Agenda = Agenda.new(),
-  turn: Int = before_first_turn,
-  round: Int = 0,
-  pub readonly opened_flows: List<DatedFlow> = [],
-  catch_ups: List<CatchUp> = [],
-  scratch: List<Block> = [],
-  opener: Opener = Opener.new(),
-  pub readonly new_flows: Int = 0,  // since the last collapse
-  pub readonly work: Int = 0,       // blocks and requests handled since the last collapse
+  entries: List<Entry> = [],
+  edges: List<Edge> = [],
+  joined: Set<u64> = Set(),  // both ends of each edge
+  queue: List<NodeId> = [],  // the nodes with members that haven't been sent
+  pub opened: List<Request> = [],
+  pub wants: List<Want> = [],
+  pub readonly new_edges: Int = 0,  // since the last collapse
+  pub readonly work: Int = 0,       // members and requests handled since then
 }
 
-// The node of a place that has stopped being a leader, on its way to the new one.
-pub type Handover { place: Place, node: Node }
-
-// Targets that a group had already sent before these successors and uses joined it.
-type CatchUp { targets: SparseSet, successors: SparseSet, uses: List<FactId> }
-
-// Makes a shard that knows what the facts say directly about its places.
-pub fn Shard.new(number: Int, program: Program, layout: Layout) -> Shard {
-  var shard = Shard { number, nodes: List.filled(layout.slot_count(number), Node {}) }
-  for id: FactId, fact in program.facts {
-    if fact.action is :point(to, target) and layout.owner(to) == number {
-      shard.learn(layout, to, [sparse_set.block_of(u32(target))])
-    }
-
-    if flow.pointer_of(fact.action) is some(pointer) and layout.owner(pointer) == number {
-      shard.nodes[layout.slot(pointer)].uses.push(id)
-    }
-
-    flow.each_direct(program, id, direct => {
-      if layout.owner(direct.from) == number {
-        shard.nodes[layout.slot(direct.from)].successors.add(u32(direct.to))
+// Makes a shard for the nodes that a graph's loops have become. `earlier` has the old nodes' sets.
+pub fn Shard.new(
+  number: Int,
+  layout: Layout,
+  flows: Graph,
+  loops: Components,
+  earlier: [Shard],
+) -> Shard {
+  var shard = Shard { number }
+  shard.make_room(layout)
+  shard.joined.reserve(flows.targets.size / layout.shard_count())
+  for slot in 0..shard.entries.size {
+    node = layout.node_at(number, slot)
+    group = loops.members(Int(node))
+    for old_node in group {
+      for successor in flows.successors(old_node) {
+        to = NodeId(loops.labels[successor])
+        if to != node { _ = shard.join(slot, node, to) }
       }
-    })
+
+      if earlier.is_empty() { continue }
+      members = earlier[layout.owner(NodeId(old_node))].members(layout, NodeId(old_node))
+      for position in 0..Int(members.count) {
+        member = layout.relabeled(members.at(position), loops.labels)
+        if member != layout.hub_member(node) { shard.entries[slot].members.add(member) }
+      }
+    }
+
+    // A round leaves nothing unsent. But in a new group, each part has yet to hear from the rest.
+    edit kept = shard.entries[slot].members
+    if group.size == 1 { kept.mark_sent() } else if kept.count > 0 { shard.queue.push(node) }
   }
 
   shard
 }
 
-pub fn Shard.targets(self, layout: Layout, place: Place) -> read SparseSet {
-  @nodes[layout.slot(place)].targets
+// Adds entries for any new nodes.
+pub fn Shard.make_room(edit self, layout: Layout) {
+  while Int(layout.node_at(@number, @entries.size)) < layout.nodes.count() {
+    @entries.push(Entry {})
+  }
 }
 
-pub fn Shard.successors(self, layout: Layout, place: Place) -> read SparseSet {
-  @nodes[layout.slot(place)].successors
+pub fn Shard.members(self, layout: Layout, node: NodeId) -> read Members {
+  @entries[layout.slot(node)].members
 }
 
-// Returns none if the shard has nothing left to send.
-pub fn Shard.next_turn(self) -> Int? {
-  if @catch_ups.is_empty() { @agenda.next_turn() } else { @turn + 1 }
+pub inline fn Shard.each_successor(self, layout: Layout, node: NodeId, visit: fn(NodeId)) {
+  var next = @entries[layout.slot(node)].first_edge
+  while next is some(id) {
+    visit(@edges[id].to)
+    next = @edges[id].next
+  }
 }
 
-// Posts the new targets of each place whose turn it is, and requests the flows that they open.
-pub fn Shard.send(
+pub fn Shard.backlog(self) -> Int { @queue.size }
+
+// Takes in the last round's mail, and passes on what's new until its own nodes have nothing to
+// send.
+pub simd fn Shard.run(
   edit self,
   program: Program,
   layout: Layout,
-  turn: Int,
+  mail: [Outbox],
   edit outbox: Outbox,
-  edit requests: Requests,
 ) {
-  @turn = turn
-  @round += 1
-  for place in @agenda.take_due(turn) {
-    edit node = @nodes[layout.slot(place)]
-    news = replace(edit node.unsent, SparseSet.new())
-    outbox.broadcast(layout, news, node.successors)
-    @opener.open(program, layout, node.uses, news, opened => requests.post(layout, opened))
+  for sender in mail {
+    if (sender.addressees >> @number) & 1 == 0 { continue }
+    bundle = sender.by_shard[@number]
+    for news in bundle.news { @learn(layout, news.to, news.member) }
+    for request in bundle.requests { @open(layout, request, edit outbox) }
   }
 
-  while @catch_ups.pop() is some(late) {
-    outbox.broadcast(layout, late.targets, late.successors)
-    @opener.open(program, layout, late.uses, late.targets, opened => requests.post(layout, opened))
+  var done = 0
+  while done < @queue.size {
+    @send(program, layout, @queue[done], edit outbox)
+    done += 1
   }
+
+  @queue.clear()
 }
 
-// Adds the requested flows that start in this shard. A new one carries all of its source's targets.
-pub fn Shard.link(edit self, layout: Layout, all_requests: [Requests], edit outbox: Outbox) {
-  var wanted = List<Flow>()
-  for requests in all_requests {
-    @work += requests.by_shard[@number].size
-    for requested in requests.by_shard[@number] {
-      successors = @successors(layout, layout.leader(requested.from))
-      if not successors.has(u32(layout.leader(requested.to))) { wanted.push(requested) }
-    }
-  }
-
-  // Several facts may request the same flow. Sorting makes the one that's kept, and so every
-  // explanation, the same on any number of shards.
-  wanted.sort_by_int(requested => (Int(layout.leader(requested.from)) << 32) | Int(requested.fact))
-  for from_one_source in wanted.chunks_by(requested => layout.leader(requested.from)) {
-    edit node = @nodes[layout.slot(layout.leader(from_one_source[0].from))]
-    set = outbox.pack(node.targets.blocks)
-    for requested in from_one_source {
-      to = layout.leader(requested.to)
-      if not node.successors.add(u32(to)) { continue }
-      outbox.post(layout, Parcel { to, set })
-      @opened_flows.push(DatedFlow { flow: requested, round: @round })
-      @new_flows += 1
-    }
-  }
+inline fn Shard.learn(edit self, layout: Layout, node: NodeId, member: Member) {
+  @work += 1
+  if member == layout.hub_member(node) { return }
+  edit members = @entries[layout.slot(node)].members
+  was_idle = members.sent == members.count
+  if members.add(member) and was_idle { @queue.push(node) }
 }
 
-pub fn Shard.receive(edit self, layout: Layout, outboxes: [Outbox]) {
-  for outbox in outboxes {
-    for parcel in outbox.by_shard[@number] { @learn(layout, parcel.to, outbox.targets(parcel)) }
-  }
-}
+// Adds an edge for a link, unless there is one. It carries all that its source has sent.
+inline fn Shard.open(edit self, layout: Layout, request: Request, edit outbox: Outbox) {
+  @work += 1
+  from = layout.nodes.of(request.link.from)
+  to = layout.nodes.of(request.link.to)
+  slot = layout.slot(from)
+  if not @join(slot, from, to) { return }
 
-fn Shard.learn(edit self, layout: Layout, place: Place, offered: [Block]) {
-  @work += offered.size
-  edit node = @nodes[layout.slot(place)]
-  node.targets.find_missing(offered, edit @scratch)
-  if @scratch.is_empty() { return }
-
-  if node.unsent.is_empty() { @agenda.add(layout.next_turn(place, @turn), place) }
-  node.targets.add_all(@scratch)
-  node.unsent.add_all(@scratch)
-}
-
-// After a regrouping, points every flow at a leader, and gives up the nodes of the other places.
-pub fn Shard.hand_over(edit self, layout: Layout, edit handovers: List<Handover>) {
-  for slot in 0..@nodes.size {
-    place = layout.place_at(@number, slot)
-    leader = layout.leader(place)
-    edit node = @nodes[slot]
-    node.redirect(layout, leader)
-    if leader != place {
-      handovers.push(Handover { place, node: replace(edit node, Node {}) })
+  @opened.push(request)
+  @new_edges += 1
+  if @is_hub(layout, from) {
+    @deliver(layout, to, layout.hub_member(from), edit outbox)
+  } else {
+    for position in 0..Int(@entries[slot].members.sent) {
+      @deliver(layout, to, @entries[slot].members.at(position), edit outbox)
     }
   }
 }
 
-// Merges the nodes that were given up into their leaders', which finishes a collapse.
-pub fn Shard.take_over(edit self, layout: Layout, all_handovers: [List<Handover>]) {
-  var groups = Map<Place, List<read Handover>>()
-  for handovers in all_handovers {
-    for handover in handovers {
-      leader = layout.leader(handover.place)
-      if layout.owner(leader) == @number { groups.get_or_insert(leader, []).push(handover) }
+// Returns whether the edge is new.
+inline fn Shard.join(edit self, slot: Int, from: NodeId, to: NodeId) -> Bool {
+  if not @joined.add((u64(from) << 32) | u64(to)) { return false }
+  @edges.push(Edge { to, next: @entries[slot].first_edge })
+  @entries[slot].first_edge = EdgeId(@edges.size - 1)
+  true
+}
+
+inline fn Shard.is_hub(self, layout: Layout, node: NodeId) -> Bool {
+  @members(layout, node).count > layout.tuning.hub_size and layout.may_be_hub(node)
+}
+
+// Passes a node's new members to its ports and its successors. A hub sends its successors only its
+// own number, and only once, so however large its set grows, they have nothing more to learn.
+inline fn Shard.send(
+  edit self,
+  program: Program,
+  layout: Layout,
+  node: NodeId,
+  edit outbox: Outbox,
+) {
+  slot = layout.slot(node)
+  first = Int(@entries[slot].members.sent)
+  end = Int(@entries[slot].members.count)
+  @entries[slot].members.mark_sent()
+  layout.nodes.each_port(node, port => {
+    for position in first..end {
+      @link(
+        program,
+        layout,
+        port.role,
+        port.place,
+        @entries[slot].members.at(position),
+        edit outbox,
+      )
     }
-  }
-
-  for leader, members in groups {
-    late = @nodes[layout.slot(leader)].merge(members.sorted_by(member => member.place))
-    if not late.targets.is_empty() { @catch_ups.push(late) }
-  }
-
-  // The depths have changed, so a new sweep begins.
-  @agenda = Agenda.new()
-  @turn = before_first_turn
-  for slot, node in @nodes {
-    place = layout.place_at(@number, slot)
-    if not node.unsent.is_empty() { @agenda.add(layout.next_turn(place, @turn), place) }
-  }
-
-  @new_flows = 0
-  @work = 0
-}
-
-// The group carries on from the member that has sent the most, so that a large loop doesn't send
-// everything again each time that it gains a place. The other members have to catch up with it.
-fn Node.merge(edit self, members: [read Handover]) -> CatchUp {
-  var others = Node {}, most_sent = @amount_sent()
-  for member in members {
-    amount = member.node.amount_sent()
-    if amount > most_sent {
-      most_sent = amount
-      others.include(replace(edit self, member.node))
-    } else {
-      others.include(member.node)
-    }
-  }
-
-  late = CatchUp {
-    targets: @targets.without(@unsent),
-    successors: others.successors.without(@successors),
-    uses: others.uses,
-  }
-
-  @include(others)
-  @unsent = @targets.without(late.targets)
-  late
-}
-
-fn Node.amount_sent(self) -> Int {
-  (@targets.count() - @unsent.count()) * (@successors.count() + @uses.size)
-}
-
-fn Node.include(edit self, other: Node) {
-  @targets.add_all(other.targets.blocks)
-  @successors.add_all(other.successors.blocks)
-  @uses.extend(other.uses)
-}
-
-fn Node.redirect(edit self, layout: Layout, own_leader: Place) {
-  var is_stale = false
-  @successors.each_member(to => {
-    if layout.leader(Place(to)) != Place(to) or Place(to) == own_leader { is_stale = true }
   })
 
-  if not is_stale { return }
-  var leaders = List<u32>()
-  @successors.each_member(to => leaders.push(u32(layout.leader(Place(to)))))
-  leaders.sort()
-  @successors = SparseSet.new()
-  for leader in leaders {
-    if Place(leader) != own_leader { @successors.add(leader) }
+  is_hub = @is_hub(layout, node)
+  if is_hub and first > layout.tuning.hub_size { return }
+  var next = @entries[slot].first_edge
+  while next is some(id) {
+    edge = @edges[id]
+    if is_hub {
+      @deliver(layout, edge.to, layout.hub_member(node), edit outbox)
+    } else {
+      for position in first..end {
+        @deliver(layout, edge.to, @entries[slot].members.at(position), edit outbox)
+      }
+    }
+
+    next = edge.next
+  }
+}
+
+inline fn Shard.deliver(
+  edit self,
+  layout: Layout,
+  to: NodeId,
+  member: Member,
+  edit outbox: Outbox,
+) {
+  if layout.owner(to) == @number {
+    @learn(layout, to, member)
+  } else {
+    outbox.tell(layout, News { to, member })
+  }
+}
+
+// Links a port that has just been added to the members that its node has already sent.
+pub fn Shard.link_new_port(
+  edit self,
+  program: Program,
+  layout: Layout,
+  node: NodeId,
+  role: Role,
+  port: Place,
+  edit outbox: Outbox,
+) {
+  for position in 0..Int(@members(layout, node).sent) {
+    @link(program, layout, role, port, @members(layout, node).at(position), edit outbox)
+  }
+}
+
+inline fn Shard.link(
+  edit self,
+  program: Program,
+  layout: Layout,
+  role: Role,
+  port: Place,
+  member: Member,
+  edit outbox: Outbox,
+) {
+  match layout.meaning(member) {
+    :target(target) => if role.place_in(program, target) is some(other) {
+      outbox.request(layout, Request { link: role.link(port, other), through: target })
+    }
+    :hub(hub) => if layout.nodes.find_port(hub, role) is some(other) {
+      outbox.request(layout, Request { link: role.link(port, other), through: none })
+    } else {
+      @wants.push(Want { hub, role, port })
+    }
   }
 }

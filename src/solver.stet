@@ -1,102 +1,151 @@
 // Andersen's points-to analysis, on several threads.
 //
-// Each thread owns a shard of the places, and the shards work in rounds of three phases:
-//   send     places pass their new targets along their flows, and request the flows that those open
-//   link     the owner of each requested flow's source adds it, and sends what it has along it
-//   receive  places take in what was sent to them, and note which targets are new
-// In a phase, a thread edits only its own shard and mail, and reads only what earlier phases wrote.
+// The nodes are divided into shards, which work in rounds. In each, a thread owns a shard: it takes
+// in what the others found in the last round, spreads that among its own nodes, and posts only
+// what's new. It edits just that shard and its outbox.
 //
-// Between rounds, loops of flows are collapsed, so that each keeps one set for all of its places.
+// Two things keep the sets small. Between rounds, loops of flows are collapsed, so that each keeps
+// one set for all of its places. And a node whose set is large becomes a hub, which other sets name
+// in place of its members, and which has ports as an object has contents.
 import graph { Graph }
 import parallel
-import ./flow { DatedFlow }
-import ./layout { Layout, ShardCount }
-import ./mail { Outbox, Requests }
-import ./program { Place, Program, Target }
-import ./shard { Handover, Shard }
-import ./sparse_set { SparseSet }
+import ./layout { Layout, Tuning }
+import ./mail { News, Outbox, Request }
+import ./members { Members }
+import ./ports { Link, NodeId }
+import ./program { Program }
+import ./shard { Shard, Want }
+import ./wiring { Wiring, wire }
 
-// A search for loops reads the whole graph. So the next one waits until the rounds have done this
-// much work for each of its places and flows, which keeps the searches to a share of the time.
-const default_patience = 4
+// A round with less mail than this is over before other threads could join it.
+const mail_for_threads = 256
 
-pub type Solution { layout: Layout, shards: List<Shard> }
+// `opened` has the links that were added. Each follows from the wiring and the links before it, so
+// an explanation that works back through them can't go in a circle.
+pub type Solution {
+  pub readonly wiring: Wiring,
+  pub readonly layout: Layout,
+  pub readonly opened: List<Request> = [],
+  shards: List<Shard> = [],
+}
 
-pub fn solve(
-  program: Program,
-  shard_count: ShardCount,
-  patience: Int = default_patience,
-) -> Solution {
-  layout = Layout.new(program.place_names.size, shard_count)
-  shards = parallel.filled_by(shard_count, number => Shard.new(number, program, layout))
-  var outboxes = List.filled(shard_count, Outbox.new(layout))
-  var requests = List.filled(shard_count, Requests.new(layout))
-  var solution = Solution { layout, shards }
-  var graph_size = solution.collapse_loops()
-  while solution.shards.filter_map(shard => shard.next_turn()).min() is some(turn) {
-    run_round(program, solution.layout, turn, edit solution.shards, edit outboxes, edit requests)
-    may_have_loops = solution.shards.any(shard => shard.new_flows > 0)
-    if may_have_loops and solution.shards.sum(shard => shard.work) >= patience * graph_size {
-      graph_size = solution.collapse_loops()
+pub fn solve(program: Program, tuning: Tuning = Tuning {}) -> Solution {
+  (wiring, nodes) = wire(program)
+  var solution = Solution { wiring, layout: Layout.new(nodes, program.target_names.size, tuning) }
+  var mail = List.filled(solution.layout.shard_count(), Outbox.new(solution.layout))
+  var outboxes = copy mail
+  var graph_size = solution.collapse_loops(solution.wired_flows(), edit mail)
+  for seed in solution.wiring.seeds {
+    to = solution.layout.nodes.of(seed.to)
+    mail[0].tell(solution.layout, News { to, member: u32(seed.target) })
+  }
+
+  while solution.run_round(program, mail, edit outboxes) {
+    swap(edit mail, edit outboxes)
+    solution.add_wanted_ports(program, edit mail[0])
+    may_have_loops = solution.shards.any(shard => shard.new_edges > 0)
+    if may_have_loops and solution.shards.sum(shard => shard.work) >= tuning.patience * graph_size {
+      graph_size = solution.collapse_loops(solution.current_flows(), edit mail)
     }
   }
 
   solution
 }
 
-fn run_round(
+// Returns false if there was nothing to do.
+fn Solution.run_round(
+  edit self,
   program: Program,
-  layout: Layout,
-  turn: Int,
-  edit shards: [Shard],
+  mail: [Outbox],
   edit outboxes: [Outbox],
-  edit requests: [Requests],
-) {
-  parallel.each_index(shards.size, k => {
+) -> Bool {
+  var load = 0, busy: u64 = 0
+  for k, shard in @shards {
+    load += mail[k].count + shard.backlog()
+    busy |= mail[k].addressees | (u64(shard.backlog() > 0) << k)
     outboxes[k].clear()
-    requests[k].clear()
-    shards[k].send(program, layout, turn, edit outboxes[k], edit requests[k])
-  })
+  }
 
-  parallel.each_index(shards.size, k => shards[k].link(layout, requests, edit outboxes[k]))
-  shards.parallel_each((_, edit shard) => shard.receive(layout, outboxes))
+  layout = @layout
+  edit shards = @shards[..]
+  if load >= mail_for_threads {
+    parallel.each_index(shards.size, k => shards[k].run(program, layout, mail, edit outboxes[k]))
+  } else {
+    for k in 0..shards.size {
+      if (busy >> k) & 1 == 1 { shards[k].run(program, layout, mail, edit outboxes[k]) }
+    }
+  }
+
+  for edit shard in shards {
+    if shard.opened.is_empty() { continue }
+    @opened.extend(shard.opened)
+    shard.opened.clear()
+  }
+
+  load > 0
 }
 
-// Returns the size of the graph that it searched.
-fn Solution.collapse_loops(edit self) -> Int {
-  flows = Graph.filled_by(@layout.place_count(), (edit flows, number) => {
-    place = Place(number)
-    @shards[@layout.owner(place)].successors(@layout, place).each_member(to => flows.add(to))
+// A hub's new port is linked to its members, and the hubs among those may then need one too.
+fn Solution.add_wanted_ports(edit self, program: Program, edit outbox: Outbox) {
+  var wants = List<Want>()
+  for edit shard in @shards {
+    if not shard.wants.is_empty() { wants.append(shard.wants.take()) }
+  }
+
+  if wants.is_empty() { return }
+  while wants.pop() is some(want) {
+    count = @layout.nodes.count()
+    port = @layout.nodes.port(want.hub, want.role, @layout.nodes.heads[want.hub].level + 1)
+    outbox.request(@layout, Request { link: want.role.link(want.port, port), through: none })
+    if @layout.nodes.count() == count { continue }
+
+    edit owner = @shards[@layout.owner(want.hub)]
+    owner.link_new_port(program, @layout, want.hub, want.role, port, edit outbox)
+    while owner.wants.pop() is some(next) { wants.push(next) }
+  }
+
+  for edit shard in @shards { shard.make_room(@layout) }
+}
+
+fn Solution.wired_flows(self) -> Graph {
+  var edges = List<(Int, Int)>()
+  for flows in [@wiring.direct[..], @wiring.at_ports[..]] {
+    for flow in flows {
+      (from, to) = (@layout.nodes.of(flow.from), @layout.nodes.of(flow.to))
+      if from != to { edges.push((Int(from), Int(to))) }
+    }
+  }
+
+  Graph.from_edges(@layout.nodes.count(), edges) else panic("a flow joins two nodes")
+}
+
+fn Solution.current_flows(self) -> Graph {
+  Graph.filled_by(@layout.nodes.count(), (edit flows, number) => {
+    node = NodeId(number)
+    @shards[@layout.owner(node)].each_successor(@layout, node, to => flows.add(Int(to)))
+  })
+}
+
+// Makes each loop one node, and numbers the nodes afresh. Returns the size of the graph.
+fn Solution.collapse_loops(edit self, flows: Graph, edit mail: List<Outbox>) -> Int {
+  loops = flows.strongly_connected_components()
+  var twins = List<Link>()
+  @layout.nodes.merge(loops.labels, loops.count, (from, to) => twins.push(Link { from, to }))
+
+  mail = parallel.map(mail, outbox => outbox.readdressed(@layout, loops.labels))
+  for twin in twins {
+    for link in [twin, Link { from: twin.to, to: twin.from }] {
+      mail[0].request(@layout, Request { link, through: none })
+    }
+  }
+
+  @shards = parallel.filled_by(@layout.shard_count(), number => {
+    Shard.new(number, @layout, flows, loops, @shards)
   })
 
-  @layout.regroup(flows)
-  move_nodes(@layout, edit @shards)
   flows.node_count + flows.targets.size
 }
 
-fn move_nodes(layout: Layout, edit shards: [Shard]) {
-  var handovers = List.filled_by(shards.size, _ => List<Handover>())
-  parallel.each_index(shards.size, k => shards[k].hand_over(layout, edit handovers[k]))
-  shards.parallel_each((_, edit shard) => shard.take_over(layout, handovers))
-}
-
-// Returns the flows that were added through pointers, in order of their sources.
-pub fn Solution.opened_flows(self) -> List<DatedFlow> {
-  var all = List<DatedFlow>()
-  for shard in @shards { all.extend(shard.opened_flows) }
-  parallel.sort_by_int(edit all, dated => (Int(dated.flow.from) << 32) | Int(dated.flow.to))
-  all
-}
-
-pub fn Solution.may_point_to(self, place: Place, target: Target) -> Bool {
-  @targets(place).has(u32(target))
-}
-
-pub fn Solution.each_target<E>(self, place: Place, visit: fn(Target) fails E) {
-  @targets(place).each_member(number => visit(Target(number)))
-}
-
-fn Solution.targets(self, place: Place) -> read SparseSet {
-  leader = @layout.leader(place)
-  @shards[@layout.owner(leader)].targets(@layout, leader)
+pub fn Solution.members(self, node: NodeId) -> read Members {
+  @shards[@layout.owner(node)].members(@layout, node)
 }

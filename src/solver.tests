@@ -1,24 +1,36 @@
 import ./loading
 import ./model
+import ./program { Place, Target }
+import ./targets { Targets }
 
-type FewShards = Int where 1 <= it <= 9
+// Random programs are small, so they need small stripes and hubs to use those as a large one would.
+pub fn small_tuning(choice: Int, patience: Int) -> Tuning {
+  Tuning {
+    shard_bits: choice % 4,
+    stripe_bits: choice / 4 % 2,
+    hub_size: u32([0, 1, 2, 8][choice / 8 % 4]),
+    hub_levels: u8([3, 1, 0, 3][choice / 32 % 4]),
+    patience,
+  }
+}
 
-fn labels(program: Program, solution: Solution, place: Place) -> List<Text> {
+fn labels(program: Program, sets: Targets, place: Place) -> List<Text> {
   var found = List<Text>()
-  solution.each_target(place, target => found.push(program.target_label(target)))
+  sets.of(place).each_member(target => found.push(program.target_label(Target(target))))
   found.sorted()
 }
 
-fn expect_agreement(source: model.Model, order: u32, shard_count: ShardCount) {
+fn expect_agreement(source: model.Model, order: u32, tuning: Tuning) {
   expected = source.solve()
   text = source.file(order)
   program = loading.load(text)
 
   // Loops are sought after every round that adds a flow, now and then, and only at the start.
   for patience in [0, 1, 1 << 30] {
-    solution = solve(program, shard_count, patience)
+    solution = solve(program, Tuning { ..tuning, patience })
+    sets = Targets.new(solution)
     for place: Place, _ in program.place_names {
-      expect labels(program, solution, place) == expected.of(program.place_label(place))
+      expect labels(program, sets, place) == expected.of(program.place_label(place))
     }
   }
 }
@@ -26,51 +38,70 @@ fn expect_agreement(source: model.Model, order: u32, shard_count: ShardCount) {
 test "it agrees with the model, in any order and on any number of shards" (
   seed: u32,
   order: u32,
-  shard_count: FewShards,
+  choice: u8,
 ) {
-  expect_agreement(model.random_model(seed), order, shard_count)
+  expect_agreement(model.random_model(seed), order, small_tuning(choice, 0))
 }
 
 test "it agrees with the model on larger programs" {
   set_time_limit(120s)
   for seed in 0..40 {
-    expect_agreement(model.random_model(u32(seed), 400), 0, 1 + seed % 5)
+    expect_agreement(model.random_model(u32(seed), 400), 0, small_tuning(seed * 11, 0))
   }
 }
 
 test "there may be more shards than places" {
-  for seed in 0..3 { expect_agreement(model.random_model(u32(seed)), 0, 256) }
+  for seed in 0..3 {
+    expect_agreement(model.random_model(u32(seed)), 0, Tuning { shard_bits: 6, stripe_bits: 0 })
+  }
 }
 
 // Returns the groups of two or more places that share a set.
 fn groups(facts: [Str]) -> List<Text> {
   text = "fn f()\n" + facts.map(fact => "f: {fact}").join("\n")
   program = loading.load(text)
-  layout = solve(program, 3, patience: 0).layout
+  layout = solve(program, small_tuning(26, patience: 0)).layout
   places = program.places_by_label()
   places
-    .group_by(place => layout.leader(place))
+    .filter(place => layout.nodes.of(place) != layout.nodes.nowhere)
+    .group_by(place => layout.nodes.of(place))
     .values()
     .filter(group => group.size > 1)
     .map(group => group.map(place => program.place_label(place)).join(" "))
 }
 
+// With only one source, a place would share that one's set from the start.
+const own_objects: List<Str> = ["in = new In", "b = new B", "c = new C", "out = new Out"]
+
 test "a loop of copies is collapsed, but not what leads into it or out of it" {
-  expect groups(["a = in", "b = a", "c = b", "a = c", "out = c"]) == ["f.a f.b f.c"]
+  expect groups(["a = in", "b = a", "c = b", "a = c", "out = c"] + own_objects) == ["f.a f.b f.c"]
 }
 
 test "a loop that only appears through a pointer is collapsed too" {
-  expect groups(["p = new Box", "a = *p", "b = a", "*p = b"]) == ["*Box f.a f.b"]
+  expect groups(["p = new Box", "a = *p", "b = a", "b = new B", "*p = b"]) == ["*Box f.a f.b"]
 }
 
-test "the same flows are opened in the same rounds on any number of shards" (
-  seed: u32,
-  shard_count: FewShards,
-  is_patient: Bool,
-) {
-  text = model.random_model(seed, 200).file(0)
+test "a large set is sent as one hub, and loads through it take a link for each object" {
+  var text = "fn f()\n"
+  for n in 0..50 {
+    text.add("f: p = new o{n}\nf: q{n} = p\nf: q{n} = new own{n}\nf: x{n} = *q{n}\n")
+  }
+
   program = loading.load(text)
-  patience = Int(is_patient)
-  expect solve(program, shard_count, patience).opened_flows()
-    == solve(program, 1, patience).opened_flows()
+  solution = solve(program)
+  q = Place(program.place_names.find("q7") else panic("there's no q7"))
+  expect solution.members(solution.layout.nodes.of(q)).count == 2
+  expect solution.opened.size == 3 * 50
+}
+
+test "walking a circular list of hubs comes to an end" {
+  var text = "fn f()\nf: p = *p\n"
+  for n in 0..20 {
+    text.add("f: p = new o{n}\nf: n{n} = new o{n}\nf: *n{n} = n{(n + 1) % 20}\n")
+  }
+
+  program = loading.load(text)
+  solution = solve(program, Tuning { hub_size: 0, patience: 1 << 30 })
+  p = Place(program.place_names.find("p") else panic("there's no p"))
+  expect Targets.new(solution).of(p).count() == 20
 }

@@ -1,16 +1,33 @@
 // Finds the functions that may change an object, and explains each.
 import ./chain { Chain, PointsTo, Step }
-import ./flow { Flow }
+import ./network { Crossing, FlowId, Network }
 import ./program { FactId, FunctionId, Place, Program, Target }
-import ./routes { Routes }
-import ./solver { Solution }
+import ./routes { Finder, Tree }
 
 pub data Writer { function: FunctionId, stores: List<FactId> }
 
-pub fn find(program: Program, solution: Solution, object: Target) -> List<Writer> {
+// `known` has the steps that have been worked out, for later chains to share. Each comes after
+// those that it relies on, and names them by their positions there.
+pub type Explainer {
+  network: read Network,
+  object: Target,
+  tree: Tree,
+  finder: Finder,
+  known: Map<PointsTo, Step>,
+}
+
+// Pointers can depend on each other to any depth, so the work is kept on a stack of these.
+type Task = derive(PointsTo, limit: FlowId) | record(Crossing, Target)
+
+pub fn Explainer.new(network: Network, object: Target) -> Explainer {
+  tree = Tree.new(network, object)
+  Explainer { network, object, tree, finder: Finder.new(network), known: Map() }
+}
+
+pub fn Explainer.writers(self, program: Program) -> List<Writer> {
   var stores = Map<FunctionId, List<FactId>>()
   for id: FactId, fact in program.facts {
-    if fact.action is :store(pointer, _) and solution.may_point_to(pointer, object) {
+    if fact.action is :store(pointer, _) and @tree.has(pointer) {
       stores.get_or_insert(fact.function, []).push(id)
     }
   }
@@ -18,69 +35,55 @@ pub fn find(program: Program, solution: Solution, object: Target) -> List<Writer
   stores.map((function, own) => Writer { function, stores: own })
 }
 
-// `known` has the steps that have been worked out, for later chains to share. Each comes after
-// those that it relies on, and names them by their positions there.
-pub type Explainer { routes: Routes, known: Map<PointsTo, Step> }
-
-// Pointers can depend on each other to any depth, so the work is kept on a stack of these.
-type Task = derive(PointsTo, before_round: Int) | record(Flow, Target)
-
-pub fn Explainer.new(program: Program, solution: Solution) -> Explainer {
-  Explainer { routes: Routes.new(program, solution), known: Map() }
-}
-
-// Explains one of the stores that `find` returned for this object.
-pub fn Explainer.explain(
-  edit self,
-  program: Program,
-  solution: Solution,
-  store: FactId,
-  object: Target,
-) -> Chain {
-  claim result.is_valid(program) and result.store == store and result.object == object
+// Explains one of the stores that `writers` returned.
+pub fn Explainer.explain(edit self, program: Program, store: FactId) -> Chain {
+  tested claim result.is_valid(program) and result.store == store and result.object == old @object
 
   :store(pointer, _) = program.facts[store].action else panic("only a store changes an object")
-  goal = PointsTo { place: pointer, target: object }
-  @derive(program, solution, goal)
-  found = Chain { steps: @steps_behind(@position(goal)), store, object }
+  @derive(program, pointer)
+  goal = PointsTo { place: pointer, target: @object }
+  found = Chain { steps: @steps_behind(@position(goal)), store, object: @object }
   if not found.is_valid(program) { panic("an explanation failed its check") }
   found
 }
 
 // A route may cross a flow that was opened through a pointer, and then that pointer's target needs
-// a route too. It has one in earlier rounds than the flow's, so this comes to an end.
-fn Explainer.derive(edit self, program: Program, solution: Solution, goal: PointsTo) {
-  var tasks: List<Task> = [:derive(goal, Int.max_value())]
+// a route too. It has one among earlier flows, so this comes to an end.
+fn Explainer.derive(edit self, program: Program, goal: Place) {
+  var tasks = List<Task>()
+  route = @tree.route(@network, goal, place => @known.has(PointsTo { place, target: @object }))
+  plan(program, route, @object, edit tasks)
   while tasks.pop() is some(task) {
     match task {
       :record(crossed, target) => @record(program, crossed, target)
-      :derive(wanted, round) => {
-        if @known.has(wanted) { continue }
+      :derive(wanted, limit) => if not @known.has(wanted) {
         target = wanted.target
-        route = @routes.find(solution, target, wanted.place, round, place => {
+        found = @finder.route(@network, target, wanted.place, limit, place => {
           @known.has(PointsTo { place, target })
         })
 
-        for dated in reverse route {
-          tasks.push(:record(dated.flow, target))
-          if condition(program, dated.flow) is some(needed) {
-            tasks.push(:derive(needed, dated.round))
-          }
-        }
+        plan(program, found, target, edit tasks)
       }
     }
   }
 }
 
-// Returns what has to hold for a flow to exist, or none if it's direct.
-fn condition(program: Program, crossed: Flow) -> PointsTo? {
+fn plan(program: Program, route: [Crossing], target: Target, edit tasks: List<Task>) {
+  for crossed in reverse route {
+    tasks.push(:record(crossed, target))
+    if condition(program, crossed) is some(needed) { tasks.push(:derive(needed, crossed.limit)) }
+  }
+}
+
+// Returns what has to hold for a crossing to exist, or none if it's direct.
+fn condition(program: Program, crossed: Crossing) -> PointsTo? {
   target = try crossed.through
-  place =
-    flow.pointer_of(program.facts[crossed.fact].action) else panic("it went through a pointer")
+  :load(_, place) | :store(place, _) | :call_through(place, _) =
+    program.facts[crossed.fact].action else panic("it went through a pointer")
   PointsTo { place, target }
 }
 
-fn Explainer.record(edit self, program: Program, crossed: Flow, target: Target) {
+fn Explainer.record(edit self, program: Program, crossed: Crossing, target: Target) {
   conclusion = PointsTo { place: crossed.to, target }
   if @known.has(conclusion) { return }
 

@@ -1,23 +1,23 @@
+import ./layout { Tuning }
 import ./loading
 import ./model
 import ./solver
 
-type FewShards = Int where 1 <= it <= 9
-
-fn expect_every_writer_explained(source: model.Model, shard_count: FewShards, patience: Int) {
+fn expect_every_writer_explained(source: model.Model, tuning: Tuning) {
   world = source.solve()
   text = source.file(0)
   program = loading.load(text)
-  solution = solver.solve(program, shard_count, patience)
+  solution = solver.solve(program, tuning)
+  network = Network.new(program, solution)
   for number in 0..program.object_count {
     object = Target(number)
-    found = find(program, solution, object)
+    var explainer = Explainer.new(network, object)
+    found = explainer.writers(program)
     expect found.map(writer => "{program.functions[writer.function].name}")
       == source.writers(world, program.target_names[object])
 
-    var explainer = Explainer.new(program, solution)
     for store in found.flat_map(writer => writer.stores) {
-      explained = explainer.explain(program, solution, store, object)
+      explained = explainer.explain(program, store)
       expect explained.is_valid(program)
       for step in explained.steps {
         PointsTo { place, target } = step.conclusion
@@ -29,15 +29,21 @@ fn expect_every_writer_explained(source: model.Model, shard_count: FewShards, pa
 
 test "the writers are the model's, and each store has a valid chain" (
   seed: u32,
-  shard_count: FewShards,
+  choice: u8,
   is_patient: Bool,
 ) {
-  expect_every_writer_explained(model.random_model(seed), shard_count, Int(is_patient))
+  expect_every_writer_explained(
+    model.random_model(seed),
+    solver.small_tuning(choice, Int(is_patient)),
+  )
 }
 
 test "the same holds in larger programs" {
   set_time_limit(120s)
   for seed in 0..20 {
-    expect_every_writer_explained(model.random_model(u32(seed), 400), 3, seed % 2)
+    expect_every_writer_explained(
+      model.random_model(u32(seed), 400),
+      solver.small_tuning(seed * 11, seed % 2),
+    )
   }
 }
