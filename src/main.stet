@@ -29,7 +29,7 @@ Options is cli.Cli { threads as "-j --threads", command as "COMMAND" }
 // A command whose names have been looked up, so that a typo is reported before the solver runs.
 type Question = writers(Target) | points_to | calls
 
-type Failure = bad_facts(Text) | read_failed(Text) | write_failed(Text)
+type Failure = bad_facts(Text) | read_failed(Text)
 
 fn Command.facts(self) -> cli.FileOrDash {
   match self {
@@ -73,12 +73,10 @@ fn run(options: Options) {
 
   question = options.command.question(program)
   solution = solver.solve(program)
-  io.with_stdout(print => match question {
-    :writers(object) => report.writers_of(program, solution, object, print)
-    :points_to => report.points_to(program, solution, print)
-    :calls => report.calls(program, solution, print)
-  }) catch e {
-    fail Failure.write_failed("the output is incomplete: {e.text()}")
+  match question {
+    :writers(object) => report.writers_of(program, solution, object)
+    :points_to => io.with_stdout(print => report.points_to(program, solution, print))
+    :calls => io.with_stdout(print => report.calls(program, solution, print))
   }
 }
 
@@ -91,9 +89,10 @@ fn main() -> u8 {
   options = cli.read<Options>("whocan") catch e { return cli.report(e) }
   run(options) catch failure {
     return match failure {
-      :bad_facts(message) => report_error(1, message)
-      :read_failed(message) => report_error(2, message)
-      :write_failed(message) => report_error(3, message)
+      Failure(:bad_facts(message)) => report_error(1, message)
+      Failure(:read_failed(message)) => report_error(2, message)
+      io.Error { reason: :closed, .. } => 141  // as if by SIGPIPE
+      io.Error(e) => report_error(3, "the output is incomplete: {e.text()}")
     }
   }
 

@@ -83,6 +83,8 @@ pub inline fn Arcs.at(self, place: Place) -> [Arc] {
   @arcs[@starts[Int(place)]..@starts[Int(place) + 1]]
 }
 
+pub inline fn Arcs.prefetch(self, place: Place) { @arcs.prefetch(@starts[Int(place)]) }
+
 pub fn Network.origin(self, target: Target) -> Place { Place(@first_origin + Int(target)) }
 
 pub fn Network.is_port(self, place: Place) -> Bool {
@@ -96,11 +98,8 @@ pub fn Network.crossings(self, start: Place, path: [Arc]) -> List<Crossing> {
   var fact: FactId? = none, through: Target? = none
   for arc in path {
     limit = max(limit, arc.flow)
-    match @reason(arc.flow) {
-      :fact(id) => fact = id
-      :opened(target) => through = target else through
-    }
-
+    fact = @fact(arc.flow) else fact
+    through = @through(arc.flow) else through
     if @is_port(arc.place) { continue }
     cited = fact else panic("a way through ports starts or ends with a fact")
     found.push(Crossing { from, to: arc.place, fact: cited, through, limit })
@@ -110,13 +109,16 @@ pub fn Network.crossings(self, start: Place, path: [Arc]) -> List<Crossing> {
   found
 }
 
-type Reason = fact(FactId) | opened(Target?)
-
-fn Network.reason(self, flow: FlowId) -> Reason {
+// Returns none for a link that the solver opened.
+fn Network.fact(self, flow: FlowId) -> FactId? {
   wiring = @solution.wiring
-  if flow < wiring.seeds.size { return :fact(wiring.seeds[flow].fact) }
-  if flow < @direct_count { return :fact(wiring.direct[flow - wiring.seeds.size].fact) }
-  at = flow - @direct_count
-  if at < wiring.at_ports.size { return :fact(wiring.at_ports[at].fact) }
-  :opened(@solution.opened[at - wiring.at_ports.size].through)
+  if flow < wiring.seeds.size { return wiring.seeds[flow].fact }
+  if flow < @direct_count { return wiring.direct[flow - wiring.seeds.size].fact }
+  wiring.at_ports.get(flow - @direct_count)?.fact
+}
+
+// Returns the target that a link joins a port to, or none for any other flow.
+pub fn Network.through(self, flow: FlowId) -> Target? {
+  first_link = Int(@direct_count) + @solution.wiring.at_ports.size
+  (try @solution.opened.get(flow - first_link)).through
 }

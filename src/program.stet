@@ -53,18 +53,34 @@ pub fn Program.find_object(self, name: Str) -> Target? {
   Target(try @target_names[..@object_count].find(name))
 }
 
-// Returns `*object`, `@global` or `function.variable`.
-pub fn Program.place_label(self, place: Place) -> Text {
-  name = @place_names[place]
-  if Int(place) < @object_count { return "*{name}" }
+// Adds `*object`, `@global` or `function.variable`.
+pub fn Program.add_place_label(self, place: Place, edit out: List<u8>) {
   after_owner = @functions.partition_point(function => function.first_place <= place)
-  if after_owner == 0 { name } else { "{@functions[after_owner - 1].name}.{name}" }
+  if after_owner > 0 {
+    out.extend(@functions[after_owner - 1].name)
+    out.push('.')
+  }
+
+  if Int(place) < @object_count { out.push('*') }
+  out.extend(@place_names[place])
 }
 
-// Returns `object` or `function()`.
+// Adds `object` or `function()`.
+pub fn Program.add_target_label(self, target: Target, edit out: List<u8>) {
+  out.extend(@target_names[target])
+  if Int(target) >= @object_count { out.extend("()") }
+}
+
+pub fn Program.place_label(self, place: Place) -> Text {
+  var label = List<u8>()
+  @add_place_label(place, edit label)
+  label.into_text_lossy()
+}
+
 pub fn Program.target_label(self, target: Target) -> Text {
-  name = @target_names[target]
-  if Int(target) < @object_count { name } else { "{name}()" }
+  var label = List<u8>()
+  @add_target_label(target, edit label)
+  label.into_text_lossy()
 }
 
 // Returns the places in the order that they're printed in.

@@ -1,55 +1,116 @@
-// Words the answers, and passes them to `print` a piece at a time.
-import ./chain { Chain, Step }
+// Words the answers and prints them.
+import io
+import parallel
+import ./chain { Chain }
 import ./network { Network }
-import ./program { Fact, Place, Program, Target }
+import ./output
+import ./program { Fact, Program, Target }
+import ./routes { Tree }
 import ./solver { Solution }
 import ./targets { Targets }
-import ./writers { Explainer }
+import ./writers { Explainer, Picker, Writer }
 
 const conclusion_width = 40
 
+// Writers are explained in groups, which share nothing, and a group is printed in batches. The
+// groups affect which chains are found, so they mustn't depend on the number of threads.
+const most_groups = 8
+const smallest_group = 256
+const batches_in_group = 16
+
+// Many chains share a step, so each step's words are put together once. For step n, the conclusion
+// is text[bounds[2n]..bounds[2n + 1]], and the citation follows it.
+type Group { explainer: Explainer, text: List<u8>, bounds: List<Int> }
+
 // Prints each function that may change the object, with a chain for one of its stores.
-pub fn writers_of<E>(
-  program: Program,
-  solution: Solution,
-  object: Target,
-  print: fn([u8]) fails E,
-) {
+pub fn writers_of(program: Program, solution: Solution, object: Target) {
   network = Network.new(program, solution)
-  var explainer = Explainer.new(network, object)
-  found = explainer.writers(program)
+  tree = Tree.new(network, object)
+  found = writers.find(program, tree)
   name = program.target_label(object)
-  print("{found.size.with_noun("function", "functions")} may change {name}\n")
-  for writer in found {
-    print("\n{program.functions[writer.function].name}\n")
-    print(chain_text(program, explainer.explain(program, writer.stores[0])))
-    for store in writer.stores[1..] { print("  And at {cite(program.facts[store])}\n") }
-  }
+  io.write_stdout("{found.size.with_noun("function", "functions")} may change {name}\n")
+
+  batch_size = max(found.size.ceil_div(most_groups), smallest_group).ceil_div(batches_in_group)
+  groups = parallel.map(found.chunks(batch_size * batches_in_group).list(), own => {
+    Group.new(program, Explainer.new(program, network, tree, own.map(writer => writer.stores[0])))
+  })
+
+  output.print_in_order(found.size.ceil_div(batch_size), batch => {
+    groups[batch / batches_in_group].text_for(program, found.chunk_up_to(batch, batch_size))
+  })
 }
 
-fn chain_text(program: Program, explained: Chain) -> Text {
+fn Group.new(program: Program, take explainer: Explainer) -> Group {
+  var text = List<u8>(), bounds: List<Int> = [0]
+  for _, step in explainer.known {
+    program.add_place_label(step.conclusion.place, edit text)
+    text.extend(" -> ")
+    program.add_target_label(step.conclusion.target, edit text)
+    bounds.push(text.size)
+    cite(program.facts[step.fact], edit text)
+    text.push('\n')
+    bounds.push(text.size)
+  }
+
+  Group { explainer, text, bounds }
+}
+
+fn Group.text_for(self, program: Program, batch: [Writer]) -> List<u8> {
+  var out = List<u8>(), picker = Picker.new(@explainer)
+  for writer in batch {
+    out.push('\n')
+    out.extend(program.functions[writer.function].name)
+    out.push('\n')
+    explained = @explainer.explain(program, writer.stores[0], edit picker)
+    @add_chain(program, explained, picker.positions, edit out)
+    for store in writer.stores[1..] {
+      out.extend("  And at ")
+      cite(program.facts[store], edit out)
+      out.push('\n')
+    }
+  }
+
+  out
+}
+
+fn Group.add_chain(self, program: Program, explained: Chain, positions: [u32], edit out: List<u8>) {
   proved require explained.is_valid(program)
 
-  var text = ""
   for at, step in explained.steps {
-    place = program.place_label(step.conclusion.place)
-    target = program.target_label(step.conclusion.target)
-    conclusion = "{at + 1}. {place} -> {target}".pad_end(conclusion_width)
-    text.add("  {conclusion} by {premises(step)}{cite(program.facts[step.fact])}\n")
+    bounds = @bounds[2 * Int(positions[at])..][..3]
+    out.extend("  ")
+    padded_size = out.size + conclusion_width
+    out.extend_number(at + 1, 10)
+    out.extend(". ")
+    out.extend(@text[bounds[0]..bounds[1]])
+    out.grow_to(padded_size, ' ')
+    out.extend(" by ")
+    if step.source is some(source) {
+      out.extend_number(source + 1, 10)
+      if step.pointer is some(pointer) {
+        out.extend(", ")
+        out.extend_number(pointer + 1, 10)
+      }
+
+      out.extend(" and ")
+    }
+
+    out.extend(@text[bounds[1]..bounds[2]])
   }
 
-  name = program.target_label(explained.object)
-  text.add("  So it may change {name} at {cite(program.facts[explained.store])}\n")
-  text
+  out.extend("  So it may change ")
+  program.add_target_label(explained.object, edit out)
+  out.extend(" at ")
+  cite(program.facts[explained.store], edit out)
+  out.push('\n')
 }
 
-fn premises(step: Step) -> Text {
-  source = step.source else return ""
-  pointer = step.pointer else return "{source + 1} and "
-  "{source + 1}, {pointer + 1} and "
+fn cite(fact: Fact, edit out: List<u8>) {
+  out.extend("line ")
+  out.extend_number(fact.line_number, 10)
+  out.extend(": ")
+  out.extend(fact.text)
 }
-
-fn cite(fact: Fact) -> Text { "line {fact.line_number}: {fact.text}" }
 
 // Prints a line for each reference that may point to something.
 pub fn points_to<E>(program: Program, solution: Solution, print: fn([u8]) fails E) {
@@ -71,7 +132,7 @@ pub fn calls<E>(program: Program, solution: Solution, print: fn([u8]) fails E) {
     functions.of(pointer)
       .each_member(target => { callees.add(" {program.target_label(Target(target))}") })
 
-    print("{cite(fact)} ->")
+    print("line {fact.line_number}: {fact.text} ->")
     print(if callees.is_empty() { " nothing\n" } else { "{callees}\n" })
   }
 }

@@ -3,39 +3,44 @@
 import ./network { Arc, Arcs, Crossing, FlowId, Network }
 import ./program { Place, Target }
 
-// Routes for one target to every place that may point to it, through as few pointers as possible.
+// Routes for one target to every place that may point to it.
 // `came_from` has the arc that leads back from each of those places.
-pub type Tree { origin: Place, came_from: SideTable<Place, Arc?> }
+pub type Tree { pub readonly target: Target, origin: Place, came_from: SideTable<Place, Arc?> }
 
+// A flow through another target needs a search for that target's route, and such searches are most
+// of the cost. So those flows come last, and one at a time, since one often leads to thousands.
 pub fn Tree.new(network: Network, target: Target) -> Tree {
   origin = network.origin(target)
-  var tree = Tree { origin, came_from: SideTable.with_size(network.place_count, none) }
-  var queue: List<Place> = [origin], crossed = 0, ports = List<Place>()
-  while crossed < queue.size {
-    var copied = crossed
-    while copied < queue.size {
-      for arc in network.forward.at(queue[copied]) {
-        if arc.flow >= network.direct_count { break }
-        if tree.reach(queue[copied], arc) { queue.push(arc.place) }
-      }
-
-      copied += 1
+  var tree = Tree { target, origin, came_from: SideTable.with_size(network.place_count, none) }
+  var queue: List<Place> = [origin], done = 0
+  while done < queue.size {
+    for arc in network.forward.at(queue[done]) {
+      if arc.flow >= network.direct_count { break }
+      if tree.reach(queue[done], arc) { queue.push(arc.place) }
     }
 
-    for at in crossed..copied {
-      ports.push(queue[at])
-      while ports.pop() is some(from) {
-        for arc in network.forward.at(from) {
-          if not tree.reach(from, arc) { continue }
-          if network.is_port(arc.place) { ports.push(arc.place) } else { queue.push(arc.place) }
+    done += 1
+  }
+
+  var costly = Deque<(Place, Arc)>()
+  done = 0
+  loop {
+    while done < queue.size {
+      from = queue[done]
+      done += 1
+      for arc in network.forward.at(from) {
+        if tree.has(arc.place) { continue }
+        if network.through(arc.flow) is some(other) and other != target {
+          costly.push_back((from, arc))
+        } else if tree.reach(from, arc) {
+          queue.push(arc.place)
         }
       }
     }
 
-    crossed = copied
+    (from, arc) = costly.pop_front() else return tree
+    if tree.reach(from, arc) { queue.push(arc.place) }
   }
-
-  tree
 }
 
 // Returns whether the arc's place is new to the tree.
@@ -68,19 +73,18 @@ pub fn Tree.route(
 // Scratch space for finding one route at a time.
 pub type Finder { ahead: Search, behind: Search }
 
-// A search that spreads breadth first. `reached` is its queue, of which the first `done` have been
-// handled, and `came_from` has the arc that leads back from each place there.
-type Search {
-  came_from: SideTable<Place, Arc?>,
-  reached: List<Place> = [],
-  done: Int = 0,
-  arcs_seen: Int = 0,
-}
+// A search that spreads breadth first. The first `done` turns have been taken.
+type Search { reached: List<u64>, turns: List<Turn> = [], done: Int = 0 }
+
+// A busy place tries only a few arcs and then queues again, so that it doesn't hold up the search.
+// `arc` led to the place from the one in turn number `parent`.
+type Turn { arc: Arc, parent: u32, first_untried: u32 = 0 }
+
+const arcs_in_turn = 4
 
 pub fn Finder.new(network: Network) -> Finder {
-  ahead = Search { came_from: SideTable.with_size(network.place_count, none) }
-  behind = Search { came_from: SideTable.with_size(network.place_count, none) }
-  Finder { ahead, behind }
+  search = Search { reached: List.filled(network.place_count.ceil_div(64), u64(0)) }
+  Finder { ahead: search, behind: search }
 }
 
 // Returns a route that takes `target` to `goal` by flows before `limit`. It starts at the target's
@@ -99,26 +103,20 @@ pub fn Finder.route(
     meeting = @search(network, tried, is_explained) else continue
 
     var path = List<Arc>(), start = meeting
-    while @ahead.step_back(start) is some(back) {
-      path.push(Arc { place: start, flow: back.flow })
-      start = back.place
-    }
+    @ahead.walk_back(meeting, (arc, from) => {
+      path.push(arc)
+      start = from
+    })
 
     path.reverse()
-    var end = meeting
-    while @behind.step_back(end) is some(arc) {
-      path.push(arc)
-      end = arc.place
-    }
-
+    @behind.walk_back(meeting, (arc, to) => path.push(Arc { place: to, flow: arc.flow }))
     return network.crossings(start, path)
   }
 
   panic("the solver's flows explain all that it found")
 }
 
-// Searches from both ends, always on the side that has cost less, and returns where they meet. From
-// one end alone, each route through a busy place would have to try most of that place's flows.
+// Searches from both ends in turn, and returns where they meet.
 fn Finder.search(
   edit self,
   network: Network,
@@ -126,55 +124,68 @@ fn Finder.search(
   is_explained: fn(Place) -> Bool,
 ) -> Place? {
   while not @ahead.is_over() and not @behind.is_over() {
-    if @ahead.cost_after_next(network.forward) < @behind.cost_after_next(network.backward) {
-      from = @ahead.take_next(network.forward)
-      for arc in network.forward.at(from) {
-        if arc.flow >= limit { break }
-        if @ahead.reach(from, arc) and @behind.has(arc.place) { return arc.place }
-      }
-    } else {
-      to = @behind.take_next(network.backward)
-      for arc in network.backward.at(to) {
-        if arc.flow >= limit { break }
-        if not @behind.reach(to, arc) { continue }
-        if @ahead.has(arc.place) or is_explained(arc.place) { return arc.place }
-      }
-    }
+    meeting = @behind.advance(
+      network.backward,
+      limit,
+      from => @ahead.has(from) or is_explained(from),
+    ) else @ahead.advance(network.forward, limit, to => @behind.has(to))
+    if meeting is not none { return meeting }
+  }
+
+  none
+}
+
+// Takes one turn, and returns a place that it reached if that's a goal.
+inline fn Search.advance(
+  edit self,
+  arcs: Arcs,
+  limit: FlowId,
+  is_goal: fn(Place) -> Bool,
+) -> Place? {
+  turn = @turns[@done]
+  parent = u32(@done)
+  @done += 1
+  untried = arcs.at(turn.arc.place)[turn.first_untried..]
+  for arc in untried.first_items(arcs_in_turn) {
+    if arc.flow >= limit { return none }
+    if @has(arc.place) { continue }
+    @reach(Turn { arc, parent })
+    arcs.prefetch(arc.place)
+    if is_goal(arc.place) { return arc.place }
+  }
+
+  if untried.size > arcs_in_turn {
+    @turns.push(Turn { ..turn, first_untried: turn.first_untried + arcs_in_turn })
   }
 
   none
 }
 
 fn Search.restart(edit self, start: Place) {
-  for place in @reached { @came_from[place] = none }
-  @reached.clear()
-  (@done, @arcs_seen) = (0, 0)
-  _ = @reach(start, Arc { place: start, flow: 0 })
+  for turn in @turns { @reached[Int(turn.arc.place) >> 6] = 0 }
+  @turns.clear()
+  @done = 0
+  @reach(Turn { arc: Arc { place: start, flow: 0 }, parent: 0 })
 }
 
-fn Search.is_over(self) -> Bool { @done == @reached.size }
+fn Search.is_over(self) -> Bool { @done == @turns.size }
 
-fn Search.has(self, place: Place) -> Bool { @came_from[place] is not none }
-
-// Returns none at the start, and at a place that it hasn't reached.
-fn Search.step_back(self, place: Place) -> Arc? {
-  if place == @reached[0] { none } else { @came_from[place] }
+inline fn Search.has(self, place: Place) -> Bool {
+  (@reached[Int(place) >> 6] >> (Int(place) & 63)) & 1 == 1
 }
 
-inline fn Search.cost_after_next(self, arcs: Arcs) -> Int {
-  @arcs_seen + 1 + arcs.at(@reached[@done]).size
+inline fn Search.reach(edit self, turn: Turn) {
+  @reached[Int(turn.arc.place) >> 6] |= u64(1) << (Int(turn.arc.place) & 63)
+  @turns.push(turn)
 }
 
-inline fn Search.take_next(edit self, arcs: Arcs) -> Place {
-  @arcs_seen = @cost_after_next(arcs)
-  @done += 1
-  @reached[@done - 1]
-}
-
-// Returns whether the arc's place is new to this search.
-inline fn Search.reach(edit self, from: Place, arc: Arc) -> Bool {
-  if @has(arc.place) { return false }
-  @came_from[arc.place] = Arc { place: from, flow: arc.flow }
-  @reached.push(arc.place)
-  true
+// Visits the arcs that led to `end`, last first, each with the place that it led from.
+fn Search.walk_back(self, end: Place, visit: fn(Arc, Place)) {
+  if not @has(end) { return }
+  var turn = @turns.last_where(later => later.arc.place == end) else panic("it was reached")
+  while turn.arc.place != @turns[0].arc.place {
+    earlier = @turns[turn.parent]
+    visit(turn.arc, earlier.arc.place)
+    turn = earlier
+  }
 }

@@ -6,59 +6,85 @@ import ./routes { Finder, Tree }
 
 pub data Writer { function: FunctionId, stores: List<FactId> }
 
-// `known` has the steps that have been worked out, for later chains to share. Each comes after
-// those that it relies on, and names them by their positions there.
-pub type Explainer {
-  network: read Network,
-  object: Target,
-  tree: Tree,
-  finder: Finder,
-  known: Map<PointsTo, Step>,
+pub fn find(program: Program, tree: Tree) -> List<Writer> {
+  var writers = List<Writer>()
+  for id: FactId, fact in program.facts {
+    if not (fact.action is :store(pointer, _) and tree.has(pointer)) { continue }
+    if edit writers.last() is some(last) and last.function == fact.function {
+      last.stores.push(id)
+    } else {
+      writers.push(Writer { function: fact.function, stores: [id] })
+    }
+  }
+
+  writers
 }
+
+// `known` has the steps that have been worked out, for chains to share. Each comes after those that
+// it relies on, and names them by their positions there.
+pub type Explainer { pub readonly object: Target, pub readonly known: Map<PointsTo, Step> }
 
 // Pointers can depend on each other to any depth, so the work is kept on a stack of these.
 type Task = derive(PointsTo, limit: FlowId) | record(Crossing, Target)
 
-pub fn Explainer.new(network: Network, object: Target) -> Explainer {
-  tree = Tree.new(network, object)
-  Explainer { network, object, tree, finder: Finder.new(network), known: Map() }
-}
-
-pub fn Explainer.writers(self, program: Program) -> List<Writer> {
-  var stores = Map<FunctionId, List<FactId>>()
-  for id: FactId, fact in program.facts {
-    if fact.action is :store(pointer, _) and @tree.has(pointer) {
-      stores.get_or_insert(fact.function, []).push(id)
-    }
+// Works out the steps for some of the stores that `find` returned.
+pub fn Explainer.new(
+  program: Program,
+  network: Network,
+  tree: Tree,
+  stores: [FactId],
+) -> Explainer {
+  var explainer = Explainer { object: tree.target, known: Map() }, finder = Finder.new(network)
+  for store in stores {
+    explainer.derive(program, network, tree, pointer_of(program, store), edit finder)
   }
 
-  stores.map((function, own) => Writer { function, stores: own })
+  explainer
 }
 
-// Explains one of the stores that `writers` returned.
-pub fn Explainer.explain(edit self, program: Program, store: FactId) -> Chain {
-  tested claim result.is_valid(program) and result.store == store and result.object == old @object
+// Scratch space for picking out one chain's steps. `positions` says where those of the latest chain
+// are in `known`, and `numbers` has the reverse.
+pub type Picker { pub readonly positions: List<u32>, numbers: List<u32?>, stack: List<u32> }
 
-  :store(pointer, _) = program.facts[store].action else panic("only a store changes an object")
-  @derive(program, pointer)
-  goal = PointsTo { place: pointer, target: @object }
-  found = Chain { steps: @steps_behind(@position(goal)), store, object: @object }
+pub fn Picker.new(explainer: Explainer) -> Picker {
+  Picker { positions: [], numbers: List.filled(explainer.known.size, none), stack: [] }
+}
+
+// Returns the chain for one of the stores that it was made for.
+pub fn Explainer.explain(self, program: Program, store: FactId, edit picker: Picker) -> Chain {
+  claim result.is_valid(program) and result.store == store and result.object == @object
+
+  goal = PointsTo { place: pointer_of(program, store), target: @object }
+  found = Chain { steps: @steps_behind(@position(goal), edit picker), store, object: @object }
   if not found.is_valid(program) { panic("an explanation failed its check") }
   found
 }
 
+fn pointer_of(program: Program, fact: FactId) -> Place {
+  :load(_, pointer) | :store(pointer, _) | :call_through(pointer, _) =
+    program.facts[fact].action else panic("it goes through a pointer")
+  pointer
+}
+
 // A route may cross a flow that was opened through a pointer, and then that pointer's target needs
 // a route too. It has one among earlier flows, so this comes to an end.
-fn Explainer.derive(edit self, program: Program, goal: Place) {
+fn Explainer.derive(
+  edit self,
+  program: Program,
+  network: Network,
+  tree: Tree,
+  goal: Place,
+  edit finder: Finder,
+) {
   var tasks = List<Task>()
-  route = @tree.route(@network, goal, place => @known.has(PointsTo { place, target: @object }))
+  route = tree.route(network, goal, place => @known.has(PointsTo { place, target: @object }))
   plan(program, route, @object, edit tasks)
   while tasks.pop() is some(task) {
     match task {
       :record(crossed, target) => @record(program, crossed, target)
       :derive(wanted, limit) => if not @known.has(wanted) {
         target = wanted.target
-        found = @finder.route(@network, target, wanted.place, limit, place => {
+        found = finder.route(network, target, wanted.place, limit, place => {
           @known.has(PointsTo { place, target })
         })
 
@@ -78,9 +104,7 @@ fn plan(program: Program, route: [Crossing], target: Target, edit tasks: List<Ta
 // Returns what has to hold for a crossing to exist, or none if it's direct.
 fn condition(program: Program, crossed: Crossing) -> PointsTo? {
   target = try crossed.through
-  :load(_, place) | :store(place, _) | :call_through(place, _) =
-    program.facts[crossed.fact].action else panic("it went through a pointer")
-  PointsTo { place, target }
+  PointsTo { place: pointer_of(program, crossed.fact), target }
 }
 
 fn Explainer.record(edit self, program: Program, crossed: Crossing, target: Target) {
@@ -98,20 +122,28 @@ fn Explainer.position(self, conclusion: PointsTo) -> Int {
 }
 
 // Returns a known step, after all of those that it relies on, renumbered from 0.
-fn Explainer.steps_behind(self, last: Int) -> List<Step> {
-  var needed = Set.of([last]), done = 0
-  while done < needed.size {
-    step = @known.value_at(needed.key_at(done))
-    if step.source is some(at) { needed.add(at) }
-    if step.pointer is some(at) { needed.add(at) }
-    done += 1
+fn Explainer.steps_behind(self, last: Int, edit picker: Picker) -> List<Step> {
+  var steps = List<Step>()
+  steps.reserve(picker.positions.size)
+  for position in picker.positions { picker.numbers[position] = none }
+  picker.positions.clear()
+  picker.stack.push(u32(last))
+  while picker.stack.last() is some(position) {
+    step = @known.value_at(position)
+    if step.source is some(at) and picker.numbers[at] is none {
+      picker.stack.push(u32(at))
+    } else if step.pointer is some(at) and picker.numbers[at] is none {
+      picker.stack.push(u32(at))
+    } else {
+      picker.numbers[position] = u32(steps.size)
+      picker.positions.push(position)
+      source = step.source.map(at => picker.number(at))
+      steps.push(Step { ..step, source, pointer: step.pointer.map(at => picker.number(at)) })
+      picker.stack.pop()
+    }
   }
 
-  positions = needed.into_list().sorted()
-  positions.map(position => {
-    step = @known.value_at(position)
-    source = step.source.map(at => positions.partition_point(other => other < at))
-    pointer = step.pointer.map(at => positions.partition_point(other => other < at))
-    Step { ..step, source, pointer }
-  })
+  steps
 }
+
+fn Picker.number(self, position: Int) -> Int { @numbers[position] else panic("it has been picked") }

@@ -11,13 +11,16 @@ fn expect_every_writer_explained(source: model.Model, tuning: Tuning) {
   network = Network.new(program, solution)
   for number in 0..program.object_count {
     object = Target(number)
-    var explainer = Explainer.new(network, object)
-    found = explainer.writers(program)
+    tree = Tree.new(network, object)
+    found = find(program, tree)
     expect found.map(writer => "{program.functions[writer.function].name}")
       == source.writers(world, program.target_names[object])
 
-    for store in found.flat_map(writer => writer.stores) {
-      explained = explainer.explain(program, store)
+    stores = found.flat_map(writer => writer.stores)
+    explainer = Explainer.new(program, network, tree, stores)
+    var picker = Picker.new(explainer)
+    for store in stores {
+      explained = explainer.explain(program, store, edit picker)
       expect explained.is_valid(program)
       for step in explained.steps {
         PointsTo { place, target } = step.conclusion
