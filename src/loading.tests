@@ -2,7 +2,9 @@ import ./model
 import ./plain_loading
 import ./survey { Survey }
 
-pub fn load(text: Str) -> Program { program_of(Survey.new([text]).everything()) }
+pub fn load(text: Str) -> Program {
+  program_of(Survey.new([text]).all_parts(least_size: text.size + 1).flatten())
+}
 
 const sample = """
   main: r = id(p)  # A function may be used before it's declared.

@@ -2,9 +2,10 @@
 import cli
 import cores
 import io
+import parallel
 import system
+import ./listing
 import ./loading
-import ./program { Program, Target }
 import ./reading
 import ./report
 import ./solver
@@ -26,25 +27,11 @@ type Command =
 
 Options is cli.Cli { threads as "-j --threads", command as "COMMAND" }
 
-// A command whose names have been looked up, so that a typo is reported before the solver runs.
-type Question = writers(Target) | points_to | calls
-
 type Failure = bad_facts(Text) | read_failed(Text)
 
 fn Command.facts(self) -> cli.FileOrDash {
   match self {
     :writers(facts, _) | :points_to(facts) | :calls(facts) => facts
-  }
-}
-
-fn Command.question(self, program: Program) -> Question {
-  match self {
-    :writers(_, name) => {
-      object = program.find_object(name) else fail Failure.bad_facts("no fact allocates {name}")
-      :writers(object)
-    }
-    :points_to(_) => :points_to
-    :calls(_) => :calls
   }
 }
 
@@ -66,17 +53,20 @@ fn run(options: Options) {
     fail Failure.bad_facts("line {e.line_number}: {e.message}")
   }
 
-  program = loading.program_of(match options.command {
-    :writers(_, object) => survey.part_with(object)
-    :points_to(_) | :calls(_) => survey.everything()
-  })
-
-  question = options.command.question(program)
-  solution = solver.solve(program)
-  match question {
-    :writers(object) => report.writers_of(program, solution, object)
-    :points_to => io.with_stdout(print => report.points_to(program, solution, print))
-    :calls => io.with_stdout(print => report.calls(program, solution, print))
+  match options.command {
+    :writers(_, name) => {
+      program = loading.program_of(survey.part_with(name))
+      object = program.find_object(name) else fail Failure.bad_facts("no fact allocates {name}")
+      report.writers_of(program, solver.solve(program), object)
+    }
+    :points_to(_) => listing.print(parallel.map(survey.all_parts(), sections => {
+      program = loading.program_of(sections)
+      listing.of_references(program, solver.solve(program))
+    }))
+    :calls(_) => listing.print(parallel.map(survey.all_parts(), sections => {
+      program = loading.program_of(sections)
+      listing.of_calls(program, solver.solve(program))
+    }))
   }
 }
 

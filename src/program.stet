@@ -56,13 +56,26 @@ pub fn Program.find_object(self, name: Str) -> Target? {
 // Adds `*object`, `@global` or `function.variable`.
 pub fn Program.add_place_label(self, place: Place, edit out: List<u8>) {
   after_owner = @functions.partition_point(function => function.first_place <= place)
-  if after_owner > 0 {
-    out.extend(@functions[after_owner - 1].name)
-    out.push('.')
+  if @functions.get(after_owner - 1) is some(owner) {
+    return owner.add_label(self, place, edit out)
   }
 
   if Int(place) < @object_count { out.push('*') }
   out.extend(@place_names[place])
+}
+
+// Adds the label of one of its own variables.
+pub fn Function.add_label(self, program: Program, variable: Place, edit out: List<u8>) {
+  out.extend(@name)
+  out.push('.')
+  out.extend(program.place_names[variable])
+}
+
+pub fn Fact.add_citation(self, edit out: List<u8>) {
+  out.extend("line ")
+  out.extend_number(@line_number, 10)
+  out.extend(": ")
+  out.extend(@text)
 }
 
 // Adds `object` or `function()`.
@@ -83,12 +96,17 @@ pub fn Program.target_label(self, target: Target) -> Text {
   label.into_text_lossy()
 }
 
+pub fn Program.first_local(self) -> Int { @end_of_locals(-1) }
+
+pub fn Program.end_of_locals(self, function: Int) -> Int {
+  @functions.get(function + 1).map(next => Int(next.first_place)) else @place_names.size
+}
+
 // Returns the places in the order that they're printed in.
 pub fn Program.places_by_label(self) -> List<Place> {
   var places = List.filled_by(@place_names.size, number => Place(number))
   for at, function in @functions {
-    end = @functions.get(at + 1).map(next => Int(next.first_place)) else places.size
-    places[Int(function.first_place)..end].sort_by(place => @place_names[place])
+    places[Int(function.first_place)..@end_of_locals(at)].sort_by(place => @place_names[place])
   }
 
   places

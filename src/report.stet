@@ -1,13 +1,12 @@
-// Words the answers and prints them.
+// Words the answer to `writers`, and prints it.
 import io
 import parallel
 import ./chain { Chain }
 import ./network { Network }
 import ./output
-import ./program { Fact, Program, Target }
+import ./program { Program, Target }
 import ./routes { Tree }
 import ./solver { Solution }
-import ./targets { Targets }
 import ./writers { Explainer, Picker, Writer }
 
 const conclusion_width = 40
@@ -47,7 +46,7 @@ fn Group.new(program: Program, take explainer: Explainer) -> Group {
     text.extend(" -> ")
     program.add_target_label(step.conclusion.target, edit text)
     bounds.push(text.size)
-    cite(program.facts[step.fact], edit text)
+    program.facts[step.fact].add_citation(edit text)
     text.push('\n')
     bounds.push(text.size)
   }
@@ -65,7 +64,7 @@ fn Group.text_for(self, program: Program, batch: [Writer]) -> List<u8> {
     @add_chain(program, explained, picker.positions, edit out)
     for store in writer.stores[1..] {
       out.extend("  And at ")
-      cite(program.facts[store], edit out)
+      program.facts[store].add_citation(edit out)
       out.push('\n')
     }
   }
@@ -101,38 +100,6 @@ fn Group.add_chain(self, program: Program, explained: Chain, positions: [u32], e
   out.extend("  So it may change ")
   program.add_target_label(explained.object, edit out)
   out.extend(" at ")
-  cite(program.facts[explained.store], edit out)
+  program.facts[explained.store].add_citation(edit out)
   out.push('\n')
-}
-
-fn cite(fact: Fact, edit out: List<u8>) {
-  out.extend("line ")
-  out.extend_number(fact.line_number, 10)
-  out.extend(": ")
-  out.extend(fact.text)
-}
-
-// Prints a line for each reference that may point to something.
-pub fn points_to<E>(program: Program, solution: Solution, print: fn([u8]) fails E) {
-  sets = Targets.new(solution)
-  var targets = ""
-  for place in program.places_by_label() {
-    targets.clear()
-    sets.of(place).each_member(target => targets.add(" {program.target_label(Target(target))}"))
-    if not targets.is_empty() { print("{program.place_label(place)} ->{targets}\n") }
-  }
-}
-
-// Prints a line for each indirect call, with the functions that it may call.
-pub fn calls<E>(program: Program, solution: Solution, print: fn([u8]) fails E) {
-  functions = Targets.new(solution, first: Target(program.object_count))
-  for fact in program.facts {
-    :call_through(pointer, _) = fact.action else continue
-    var callees = ""
-    functions.of(pointer)
-      .each_member(target => { callees.add(" {program.target_label(Target(target))}") })
-
-    print("line {fact.line_number}: {fact.text} ->")
-    print(if callees.is_empty() { " nothing\n" } else { "{callees}\n" })
-  }
 }

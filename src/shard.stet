@@ -143,7 +143,7 @@ inline fn Shard.join(edit self, slot: Int, from: NodeId, to: NodeId) -> Bool {
   true
 }
 
-inline fn Shard.is_hub(self, layout: Layout, node: NodeId) -> Bool {
+pub inline fn Shard.is_hub(self, layout: Layout, node: NodeId) -> Bool {
   @members(layout, node).count > layout.tuning.hub_size and layout.may_be_hub(node)
 }
 

@@ -149,3 +149,7 @@ fn Solution.collapse_loops(edit self, flows: Graph, edit mail: List<Outbox>) -> 
 pub fn Solution.members(self, node: NodeId) -> read Members {
   @shards[@layout.owner(node)].members(@layout, node)
 }
+
+pub fn Solution.is_hub(self, node: NodeId) -> Bool {
+  @shards[@layout.owner(node)].is_hub(@layout, node)
+}

@@ -1,6 +1,7 @@
 import ./loading
 import ./model
 import ./program { Place, Target }
+import ./sparse_set { SparseSet }
 import ./targets { Targets }
 
 // Random programs are small, so they need small stripes and hubs to use those as a large one would.
@@ -14,10 +15,17 @@ pub fn small_tuning(choice: Int, patience: Int) -> Tuning {
   }
 }
 
-fn labels(program: Program, sets: Targets, place: Place) -> List<Text> {
-  var found = List<Text>()
-  sets.of(place).each_member(target => found.push(program.target_label(Target(target))))
-  found.sorted()
+// Returns what each place may point to, sorted.
+fn labels(program: Program, solution: Solution) -> List<List<Text>> {
+  nodes = List.filled_by(program.place_names.size, n => solution.layout.nodes.of(Place(n)))
+  sets = Targets.new(solution, nodes, Target(0))
+  List.filled_by(nodes.size, n => {
+    var set = SparseSet.new(), found = List<Text>()
+    sets.spell_out(n, edit set)
+    expect set.is_empty() == (solution.members(nodes[n]).count == 0)
+    set.each_member(target => found.push(program.target_label(Target(target))))
+    found.sorted()
+  })
 }
 
 fn expect_agreement(source: model.Model, order: u32, tuning: Tuning) {
@@ -28,9 +36,9 @@ fn expect_agreement(source: model.Model, order: u32, tuning: Tuning) {
   // Loops are sought after every round that adds a flow, now and then, and only at the start.
   for patience in [0, 1, 1 << 30] {
     solution = solve(program, Tuning { ..tuning, patience })
-    sets = Targets.new(solution)
+    found = labels(program, solution)
     for place: Place, _ in program.place_names {
-      expect labels(program, sets, place) == expected.of(program.place_label(place))
+      expect found[Int(place)] == expected.of(program.place_label(place))
     }
   }
 }
@@ -103,5 +111,5 @@ test "walking a circular list of hubs comes to an end" {
   program = loading.load(text)
   solution = solve(program, Tuning { hub_size: 0, patience: 1 << 30 })
   p = Place(program.place_names.find("p") else panic("there's no p"))
-  expect Targets.new(solution).of(p).count() == 20
+  expect labels(program, solution)[Int(p)].size == 20
 }

@@ -13,6 +13,8 @@ pub fn block_of(number: u32) -> Block { Block { index: number >> 5, bits: 1 << (
 
 pub fn SparseSet.is_empty(self) -> Bool { @blocks.is_empty() }
 
+pub fn SparseSet.clear(edit self) { @blocks.clear() }
+
 pub fn SparseSet.count(self) -> Int { @blocks.sum(block => Int(block.bits.count_ones())) }
 
 pub fn SparseSet.has(self, number: u32) -> Bool {

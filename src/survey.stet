@@ -21,6 +21,7 @@ const bucket_count = 16
 type Piece {
   text: Str,
   line_count: Int = 0,
+  first_line: Int = 1,
   first_function: Int = 0,
   runs: List<Run> = [],
   functions: Map<Str, Declarations> = Map(),
@@ -46,10 +47,12 @@ pub fn Survey.new(texts: [Str]) -> Survey {
     panic("the check reads the same lines")
   }
 
-  var count = 0
+  var function_count = 0, line_count = 0
   for edit piece in pieces {
-    piece.first_function = count
-    count += piece.functions.size
+    piece.first_function = function_count
+    piece.first_line += line_count
+    function_count += piece.functions.size
+    line_count += piece.line_count
   }
 
   matches = parallel.filled_by(bucket_count, bucket => match_names(pieces, bucket))
@@ -156,31 +159,72 @@ pub fn Survey.part_with(self, object: Str) -> List<Section> {
   hash = object_hash(object)
   for piece in @pieces {
     found = piece.buckets[bucket_of(hash)].shared.first_where(mention => mention.hash == hash)
-    if found is some(mention) {
-      wanted = @parts[piece.first_function + mention.function]
-      return @sections(part => part == wanted)
-    }
+    if found is some(mention) { return @sections_of(@part_of(piece, mention.function)) }
   }
 
   []
 }
 
-pub fn Survey.everything(self) -> List<Section> { @sections(_ => true) }
-
-fn Survey.sections(self, is_wanted: fn(u32) -> Bool) -> List<Section> {
-  var sections = List<Section>(), first_line = 1
+fn Survey.sections_of(self, part: u32) -> List<Section> {
+  var sections = List<Section>()
   for piece in @pieces {
     for at, run in piece.runs {
-      if not is_wanted(@parts[piece.first_function + run.function]) { continue }
-      size = (piece.runs.get(at + 1)?.start else piece.text.size) - run.start
-      passage = Passage { text: piece.text[run.start..], size, first_line: first_line + run.line }
-      sections.push(Section { function: piece.functions.key_at(run.function), passage })
+      if @part_of(piece, run.function) == part { sections.push(piece.section(at)) }
     }
-
-    first_line += piece.line_count
   }
 
   sections
+}
+
+// Returns the sections of every part, largest first. Small parts are put together, until they have
+// `least_size` bytes.
+pub fn Survey.all_parts(self, least_size: Int = 64 * 1024) -> List<List<Section>> {
+  var sizes = List.filled(@parts.size, 0)
+  for piece in @pieces {
+    for at, run in piece.runs { sizes[@part_of(piece, run.function)] += piece.run_size(at) }
+  }
+
+  var batch_of = List.filled(@parts.size, u32(0)), batch_sizes = List<Int>()
+  var filling: Int? = none
+  for part, size in sizes {
+    if size == 0 { continue }
+    batch = if size < least_size { filling else batch_sizes.size } else { batch_sizes.size }
+    batch_sizes.grow_to(batch + 1, 0)
+    batch_sizes[batch] += size
+    batch_of[part] = u32(batch)
+    if size < least_size {
+      filling = if batch_sizes[batch] < least_size { batch } else { none }
+    }
+  }
+
+  var batches = List.filled(batch_sizes.size, List<Section>())
+  for piece in @pieces {
+    for at, run in piece.runs {
+      batches[batch_of[@part_of(piece, run.function)]].push(piece.section(at))
+    }
+  }
+
+  batches.sort_by_int(sections => -sections.sum(section => section.passage.size))
+  batches
+}
+
+fn Survey.part_of(self, piece: Piece, function: u32) -> u32 {
+  @parts[piece.first_function + function]
+}
+
+fn Piece.run_size(self, at: Int) -> Int {
+  (@runs.get(at + 1)?.start else @text.size) - @runs[at].start
+}
+
+fn Piece.section(self, at: Int) -> Section {
+  run = @runs[at]
+  passage = Passage {
+    text: @text[run.start..],
+    size: @run_size(at),
+    first_line: @first_line + run.line,
+  }
+
+  Section { function: @functions.key_at(run.function), passage }
 }
 
 fn bucket_of(hash: u64) -> Int { Int(hash % bucket_count) }

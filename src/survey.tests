@@ -32,11 +32,18 @@ test "names that only look alike don't join parts" {
 }
 
 test "a section has its function's consecutive lines, and their numbers" {
-  sections = Survey.new(["# top\nfn f()\nf: a = b\n\nfn g()\n", "", "g: f()\nf: g()"]).everything()
+  sections =
+    Survey.new(["# top\nfn f()\nf: a = b\n\nfn g()\n", "", "g: f()\nf: g()"]).all_parts()[0]
   expect sections.map(section => {
     Passage { text, size, first_line } = section.passage
     "{section.function} {first_line} {text[..size]}"
   }) == ["f 2 fn f()\nf: a = b\n\n", "g 5 fn g()\n", "g 6 g: f()\n", "f 7 f: g()"]
+}
+
+test "parts are kept whole, and small ones are put together" {
+  survey = Survey.new(["fn a()\nfn b()\nfn c()\nfn d()\nfn e()\nb: d()\nd: x = y\n"])
+  names = survey.all_parts(10).map(part => part.map(section => section.function).join(""))
+  expect names == ["bdbd", "ac", "e"]
 }
 
 const lines = [

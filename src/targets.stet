@@ -1,36 +1,73 @@
 // Spells out a solution's sets, in which a hub stands for its members.
 import graph { Graph }
 import ./ports { NodeId }
-import ./program { Place, Target }
+import ./program { Target }
 import ./solver { Solution }
 import ./sparse_set { SparseSet }
 
-// Hubs that name each other in a loop share a set. `hubs` has each one's position in `sets`.
+// Some nodes' sets, in a form that outlives their solution. A hub's targets are stored once.
 pub type Targets {
-  solution: read Solution,
-  first: Target,
-  hubs: Map<NodeId, u32>,
-  sets: List<SparseSet>,
+  hub_sets: List<SparseSet> = [],
+  hub_counts: List<Int> = [],
+  parts: List<Part> = [],
+  bounds: List<u32> = [0],  // set n is the union of parts[bounds[n]..bounds[n + 1]]
 }
 
-// Leaves out the targets before `first`.
-pub fn Targets.new(solution: Solution, first: Target = Target(0)) -> Targets {
-  var hubs = Map<NodeId, u32>()
-  for number in 0..solution.layout.nodes.count() {
-    each_hub_in(solution, NodeId(number), hub => hubs[hub] = 0)
+// A set's hubs come first, and then its other targets, in order.
+type Part = hub(u32) | target(u32)
+
+// Set n is that of nodes[n], without the targets before `first`.
+pub fn Targets.new(solution: Solution, nodes: [NodeId], first: Target) -> Targets {
+  var hubs = Set<NodeId>(), nesting = Graph.new()
+  for node in nodes {
+    each_hub_in(solution, node, hub => _ = hubs.add(hub))
+    if solution.is_hub(node) { hubs.add(node) }
   }
 
-  nesting = Graph.filled_by(hubs.size, (edit graph, at) => {
-    each_hub_in(solution, hubs.key_at(at), hub => graph.add(hubs.position(hub) else panic("seen")))
-  })
+  while nesting.node_count < hubs.size {
+    each_hub_in(solution, copy hubs.key_at(nesting.node_count), hub => {
+      hubs.add(hub)
+      nesting.add(position_of(hubs, hub))
+    })
 
+    nesting.end_node()
+  }
+
+  // Hubs that name each other in a loop share a set, and those that they name come before them.
   loops = nesting.strongly_connected_components()
-  for at, label in loops.labels { hubs.value_at(at) = label }
-
-  var targets = Targets { solution, first, hubs, sets: [] }
+  var targets = Targets {}, parts = List<Part>()
   for label in 0..loops.count {
-    nodes = loops.members(label).map(at => targets.hubs.key_at(at))
-    targets.sets.push(targets.union_of(nodes))
+    parts.clear()
+    for at in loops.members(label) {
+      add_parts(
+        solution,
+        hubs.key_at(at),
+        first,
+        edit parts,
+        hub => loops.labels[position_of(hubs, hub)],
+      )
+    }
+
+    parts.retain(part => part != :hub(u32(label)))
+    put_in_order(edit parts)
+    var set = SparseSet.new()
+    targets.unite(parts, edit set)
+    targets.hub_counts.push(set.count())
+    targets.hub_sets.push(set)
+  }
+
+  for node in nodes {
+    parts.clear()
+    if solution.is_hub(node) {
+      parts.push(:hub(loops.labels[position_of(hubs, node)]))
+    } else {
+      add_parts(solution, node, first, edit parts, hub => loops.labels[position_of(hubs, hub)])
+    }
+
+    parts.retain(part => not (part is :hub(label) and targets.hub_counts[label] == 0))
+    put_in_order(edit parts)
+    targets.parts.extend(parts)
+    targets.bounds.push(u32(targets.parts.size))
   }
 
   targets
@@ -43,27 +80,53 @@ fn each_hub_in(solution: Solution, node: NodeId, visit: fn(NodeId)) {
   }
 }
 
-pub fn Targets.of(self, place: Place) -> SparseSet {
-  node = @solution.layout.nodes.of(place)
-  if @hubs.get(node) is some(label) { @sets[label] } else { @union_of([node]) }
+fn position_of(hubs: Set<NodeId>, hub: NodeId) -> Int {
+  hubs.position(hub) else panic("every hub has been collected")
 }
 
-// A hub whose set isn't there yet is one of the nodes.
-fn Targets.union_of(self, nodes: [NodeId]) -> SparseSet {
-  var union = SparseSet.new(), named = List<u32>()
-  for node in nodes {
-    members = @solution.members(node)
-    for position in 0..Int(members.count) {
-      match @solution.layout.meaning(members.at(position)) {
-        :target(target) => if target >= @first { named.push(u32(target)) }
-        :hub(hub) => if @sets.get(@hubs[hub]) is some(set) { union.add_all(set.blocks) }
-      }
+fn add_parts(
+  solution: Solution,
+  node: NodeId,
+  first: Target,
+  edit parts: List<Part>,
+  label_of: fn(NodeId) -> u32,
+) {
+  members = solution.members(node)
+  for position in 0..Int(members.count) {
+    match solution.layout.meaning(members.at(position)) {
+      :target(target) => if target >= first { parts.push(:target(u32(target))) }
+      :hub(hub) => parts.push(:hub(label_of(hub)))
     }
   }
+}
 
-  named.sort()
-  var own = SparseSet.new()
-  for target in named { own.add(target) }
-  union.add_all(own.blocks)
-  union
+fn put_in_order(edit parts: List<Part>) {
+  parts.sort_by_int(part => match part {
+    :hub(label) => -1 - Int(label)  // A later hub tends to be larger.
+    :target(target) => Int(target)
+  })
+
+  parts.dedup()
+}
+
+fn Targets.parts_of(self, set: Int) -> [Part] { @parts[@bounds[set]..@bounds[set + 1]] }
+
+// Returns 0 only for an empty set.
+pub fn Targets.count_at_most(self, set: Int) -> Int {
+  @parts_of(set).sum(part => if part is :hub(label) { @hub_counts[label] } else { 1 })
+}
+
+// Replaces `union` with a set's targets.
+pub fn Targets.spell_out(self, set: Int, edit union: SparseSet) {
+  @unite(@parts_of(set), edit union)
+}
+
+fn Targets.unite(self, parts: [Part], edit union: SparseSet) {
+  union.clear()
+  for part in parts {
+    match part {
+      :hub(label) => union.add_all(@hub_sets[label].blocks)
+      :target(target) => union.add(target)
+    }
+  }
 }

@@ -1,0 +1,53 @@
+import ./loading
+import ./model
+import ./plain_loading
+import ./solver
+import ./survey { Survey }
+
+// Returns what `points-to` prints if each part is solved by itself.
+fn references(text: Str, tuning: Int) -> Text {
+  survey = Survey.new([text])
+  listings = survey.all_parts(least_size: 1).map(sections => {
+    program = loading.program_of(sections)
+    of_references(program, solver.solve(program, solver.small_tuning(tuning, patience: 1)))
+  })
+
+  batches = Batches.new(listings)
+  List.filled_by(batches.count(), batch => batches.text(listings, batch).utf8_lossy()).join("")
+}
+
+// The plain loader numbers places and targets in the order that they're printed in.
+fn expected(text: Str, world: model.World) -> Text {
+  program = plain_loading.load(text)
+  targets = List.filled_by(program.target_names.size, n => program.target_label(Target(n)))
+  var lines = ""
+  for place: Place, _ in program.place_names {
+    label = program.place_label(place)
+    own = world.of(label)
+    if not own.is_empty() {
+      lines.add("{label} -> {targets.filter(t => own.has(t)).join(" ")}\n")
+    }
+  }
+
+  lines
+}
+
+test "the lines of several parts are merged in order" (seed: u32, tuning: u8) {
+  // With so few facts for each function, they often fall into several parts.
+  var source = model.random_model(seed, 200)
+  source.rules.truncate(5 + Int(tuning) % 40)
+  text = source.file(seed)
+  expect references(text, tuning) == expected(text, source.solve())
+}
+
+test "a topic that's too much for one batch is printed whole" {
+  count = 1 + batch_weight.isqrt() * 3 / 2
+  var text = "fn f()\n", objects = "", lines = ""
+  for n in 100..100 + count {
+    text.add("f: v100 = new o{n}\nf: v{n} = v100\n")
+    objects.add(" o{n}")
+  }
+
+  for n in 100..100 + count { lines.add("f.v{n} ->{objects}\n") }
+  expect references(text, 24) == lines
+}
