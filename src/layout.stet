@@ -18,7 +18,7 @@ pub data Tuning {
 
   // A search for loops reads the whole graph. So the next one waits until the rounds have done this
   // much work for each of its nodes and edges, which keeps the searches to a share of the time.
-  patience: Int = 2,
+  patience: Int = 1,
 }
 
 pub data Layout { nodes: Nodes, target_count: u32, shard_bits: ShardBits, tuning: Tuning }

@@ -27,6 +27,7 @@ pub type Solution {
   pub readonly layout: Layout,
   pub readonly opened: List<Request> = [],
   shards: List<Shard> = [],
+  wants: List<Want> = [],
 }
 
 pub fn solve(program: Program, tuning: Tuning = Tuning {}) -> Solution {
@@ -42,11 +43,16 @@ pub fn solve(program: Program, tuning: Tuning = Tuning {}) -> Solution {
 
   while solution.run_round(program, mail, edit outboxes) {
     swap(edit mail, edit outboxes)
-    solution.add_wanted_ports(program, edit mail[0])
     may_have_loops = solution.shards.any(shard => shard.new_edges > 0)
-    if may_have_loops and solution.shards.sum(shard => shard.work) >= tuning.patience * graph_size {
+    is_due = solution.shards.sum(shard => shard.work) >= tuning.patience * graph_size
+    if may_have_loops and is_due {
       graph_size = solution.collapse_loops(solution.current_flows(), edit mail)
+    } else if mail.any(outbox => outbox.count > 0) {
+      continue
     }
+
+    // Most hubs are soon merged with one that has ports, so new ports wait as long as they can.
+    solution.add_wanted_ports(program, edit mail[0])
   }
 
   solution
@@ -77,9 +83,10 @@ fn Solution.run_round(
   }
 
   for edit shard in shards {
-    if shard.opened.is_empty() { continue }
     @opened.extend(shard.opened)
+    @wants.extend(shard.wants)
     shard.opened.clear()
+    shard.wants.clear()
   }
 
   load > 0
@@ -87,10 +94,7 @@ fn Solution.run_round(
 
 // A hub's new port is linked to its members, and the hubs among those may then need one too.
 fn Solution.add_wanted_ports(edit self, program: Program, edit outbox: Outbox) {
-  var wants = List<Want>()
-  for edit shard in @shards {
-    if not shard.wants.is_empty() { wants.append(shard.wants.take()) }
-  }
+  var wants = @wants.take()
 
   if wants.is_empty() { return }
   while wants.pop() is some(want) {
@@ -132,6 +136,7 @@ fn Solution.collapse_loops(edit self, flows: Graph, edit mail: List<Outbox>) -> 
   var twins = List<Link>()
   @layout.nodes.merge(loops.labels, loops.count, (from, to) => twins.push(Link { from, to }))
 
+  for edit want in @wants { want.hub = NodeId(loops.labels[Int(want.hub)]) }
   mail = parallel.map(mail, outbox => outbox.readdressed(@layout, loops.labels))
   for twin in twins {
     for link in [twin, Link { from: twin.to, to: twin.from }] {
