@@ -1,8 +1,10 @@
 // Says where each node's set is kept, and which nodes may be hubs. Every shard reads it, and none
 // changes it.
-import ./members { Member }
-import ./ports { NodeId, Nodes }
+import ./ports { Leaders, NodeId, Nodes }
 import ./program { Target }
+
+// A target's number, or above those, a hub's. A hub stands for all of its own members.
+pub type Member = u32
 
 // There are 2^n shards, so that a u64 has a bit for each.
 pub type ShardBits = Int where 0 <= it <= 6
@@ -63,7 +65,7 @@ pub inline fn Layout.meaning(self, member: Member) -> Meaning {
   }
 }
 
-// Returns what a member is called once each node has been given a new number.
-pub fn Layout.relabeled(self, member: Member, labels: [u32]) -> Member {
-  if @meaning(member) is :hub(hub) { @hub_member(NodeId(labels[Int(hub)])) } else { member }
+// Returns what a member is called once each node has been merged into its leader.
+pub inline fn Layout.renamed(self, member: Member, leaders: Leaders) -> Member {
+  if @meaning(member) is :hub(hub) { @hub_member(leaders[hub]) } else { member }
 }

@@ -1,8 +1,7 @@
 // What one shard sends to the others in a round. Only the sender writes it, and the others read it
 // in the next round, so it needs no lock.
-import ./layout { Layout }
-import ./members { Member }
-import ./ports { Link, NodeId }
+import ./layout { Layout, Member }
+import ./ports { Leaders, Link, NodeId, nowhere }
 import ./program { Target }
 
 pub data News { to: NodeId, member: Member }
@@ -10,7 +9,10 @@ pub data News { to: NodeId, member: Member }
 // A link that a pointer's member calls for. `through` is none if it joins two ports.
 pub data Request { link: Link, through: Target? }
 
-pub data Bundle { news: List<News> = [], requests: List<Request> = [] }
+// An edge for a flow that's already on record.
+pub data Edge { from: NodeId, to: NodeId }
+
+pub data Bundle { edges: List<Edge> = [], news: List<News> = [], requests: List<Request> = [] }
 
 // `addressees` has a bit for each shard whose bundle isn't empty.
 pub type Outbox {
@@ -24,15 +26,23 @@ pub fn Outbox.new(layout: Layout) -> Outbox {
 }
 
 pub inline fn Outbox.tell(edit self, layout: Layout, news: News) {
+  if news.member == layout.hub_member(news.to) { return }
   owner = layout.owner(news.to)
   @by_shard[owner].news.push(news)
+  @note(owner)
+}
+
+pub inline fn Outbox.join(edit self, layout: Layout, edge: Edge) {
+  if edge.from == edge.to { return }
+  owner = layout.owner(edge.from)
+  @by_shard[owner].edges.push(edge)
   @note(owner)
 }
 
 // A request goes to the owner of the link's source.
 pub inline fn Outbox.request(edit self, layout: Layout, request: Request) {
   from = layout.nodes.of(request.link.from)
-  if from == layout.nodes.nowhere or from == layout.nodes.of(request.link.to) { return }
+  if from == nowhere or from == layout.nodes.of(request.link.to) { return }
 
   owner = layout.owner(from)
   @by_shard[owner].requests.push(request)
@@ -47,6 +57,7 @@ inline fn Outbox.note(edit self, owner: Int) {
 pub fn Outbox.clear(edit self) {
   while @addressees != 0 {
     edit bundle = @by_shard[@addressees.trailing_zeros()]
+    bundle.edges.clear()
     bundle.news.clear()
     bundle.requests.clear()
     @addressees &= @addressees - 1
@@ -55,16 +66,16 @@ pub fn Outbox.clear(edit self) {
   @count = 0
 }
 
-// Returns the same mail, for nodes that have been given new numbers.
-pub fn Outbox.readdressed(self, layout: Layout, labels: [u32]) -> Outbox {
-  var outbox = Outbox.new(layout)
-  for bundle in @by_shard {
-    for request in bundle.requests { outbox.request(layout, request) }
+// Posts another outbox's mail again, now that nodes have been merged.
+pub fn Outbox.forward(edit self, layout: Layout, leaders: Leaders, stale: Outbox) {
+  for bundle in stale.by_shard {
+    for request in bundle.requests { @request(layout, request) }
+    for edge in bundle.edges {
+      @join(layout, Edge { from: leaders[edge.from], to: leaders[edge.to] })
+    }
+
     for news in bundle.news {
-      member = layout.relabeled(news.member, labels)
-      outbox.tell(layout, News { to: NodeId(labels[Int(news.to)]), member })
+      @tell(layout, News { to: leaders[news.to], member: layout.renamed(news.member, leaders) })
     }
   }
-
-  outbox
 }

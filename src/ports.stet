@@ -8,6 +8,9 @@ import ./program { Place, Program, Target }
 pub type NodeId = index of Nodes.heads
 pub type PortId = index of Nodes.ports
 
+// The node of the places that plainly point nowhere. It has no edges, so it's never merged.
+pub const nowhere = NodeId(0)
+
 pub type Role = read | write | result | argument(position: u32)
 
 // `level` is 0 for a node that the facts call for. A port that the solver adds is one level above
@@ -20,7 +23,6 @@ pub data Port { role: Role, place: Place, next: PortId? }
 pub type Nodes {
   pub readonly heads: List<Head>,
   pub readonly ports: List<Port>,
-  pub readonly nowhere: NodeId,  // the node of the places that plainly point nowhere
   by_place: SideTable<Place, NodeId>,
 }
 
@@ -46,13 +48,7 @@ pub fn Role.place_in(self, program: Program, target: Target) -> Place? {
 
 // At first, every place points nowhere.
 pub fn Nodes.new(place_count: Size) -> Nodes {
-  nowhere = NodeId(0)
-  Nodes {
-    heads: [Head {}],
-    ports: [],
-    nowhere,
-    by_place: SideTable.with_size(place_count, nowhere),
-  }
+  Nodes { heads: [Head {}], ports: [], by_place: SideTable.with_size(place_count, nowhere) }
 }
 
 pub fn Nodes.count(self) -> Size { @heads.size }
@@ -97,24 +93,32 @@ pub fn Nodes.port(edit self, node: NodeId, role: Role, level: u8 = 0) -> Place {
   place
 }
 
-// Gives each node the number in `labels`, and merges those that get the same one. Where two of them
-// have a port in the same role, one is kept, and the other is passed to `join` with it.
-pub fn Nodes.merge(edit self, labels: [u32], count: Size, join: fn(Place, Place)) {
-  old_heads = replace(edit @heads, List.filled(count, Head { level: 255 }))
-  @nowhere = NodeId(labels[Int(@nowhere)])
-  for edit node in @by_place.items { node = NodeId(labels[Int(node)]) }
-  for number, head in old_heads {
-    node = NodeId(labels[number])
-    @heads[node].level = min(@heads[node].level, head.level)
+// The node that each is merged into, which is itself unless it's on a loop.
+pub type Leaders = SideTable<NodeId, NodeId>
+
+// What became of a port when its node was merged into a leader.
+pub type Move = adopted(leader: NodeId, Port) | doubled(kept: Place, other: Place)
+
+// A leader takes over its followers' places, and their ports in any role that it lacks.
+pub fn Nodes.merge(edit self, leaders: Leaders) -> List<Move> {
+  var moves = List<Move>()
+  for edit node in @by_place.items { node = leaders[node] }
+  for number, leader in leaders.items {
+    if Int(leader) == number { continue }
+    head = replace(edit @heads[NodeId(number)], Head {})
+    @heads[leader].level = min(@heads[leader].level, head.level)
     var next = head.first_port
     while next is some(id) {
       port = @ports[id]
       next = port.next
-      if @find_port(node, port.role) is some(kept) {
-        join(kept, port.place)
+      if @find_port(leader, port.role) is some(kept) {
+        moves.push(:doubled(kept, port.place))
       } else {
-        @ports[id].next = replace(edit @heads[node].first_port, id)
+        moves.push(:adopted(leader, port))
+        @ports[id].next = replace(edit @heads[leader].first_port, id)
       }
     }
   }
+
+  moves
 }

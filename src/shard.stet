@@ -1,15 +1,20 @@
 // A share of the nodes, which one thread owns for a round (see solver.stet).
-import graph { Components, Graph }
-import ./layout { Layout }
-import ./mail { News, Outbox, Request }
-import ./members { Member, Members }
-import ./ports { NodeId, Role }
+import ./layout { Layout, Member }
+import ./mail { Edge, News, Outbox, Request }
+import ./ports { Leaders, NodeId, Role }
 import ./program { Place, Program }
+import ./small_set { SmallSet }
 
-type Entry { members: Members = Members.new(), first_edge: EdgeId? = none }
+pub type Members = SmallSet<8>
 
-type EdgeId = index of Shard.edges
-type Edge { to: NodeId, next: EdgeId? }
+// The first `sent` members have been passed to the node's ports, and to its successors too, unless
+// it's a hub. Then they've been sent the hub itself.
+type Entry {
+  members: Members = SmallSet.new(),
+  successors: SmallSet<4> = SmallSet.new(),
+  sent: u32 = 0,
+  is_hub: Bool = false,
+}
 
 // A port that has to be linked to a hub's, which that hub doesn't have yet.
 pub data Want { hub: NodeId, role: Role, port: Place }
@@ -17,48 +22,17 @@ pub data Want { hub: NodeId, role: Role, port: Place }
 pub type Shard {
   number: Int,
   entries: List<Entry> = [],
-  edges: List<Edge> = [],
-  joined: Set<u64> = Set(),  // both ends of each edge
-  queue: List<NodeId> = [],  // the nodes with members that haven't been sent
+  queue: List<NodeId> = [],  // the nodes with members that haven't been sent, during a round
   pub opened: List<Request> = [],
   pub wants: List<Want> = [],
   pub readonly new_edges: Int = 0,  // since the last collapse
   pub readonly work: Int = 0,       // members and requests handled since then
 }
 
-// Makes a shard for the nodes that a graph's loops have become. `earlier` has the old nodes' sets.
-pub fn Shard.new(
-  number: Int,
-  layout: Layout,
-  flows: Graph,
-  loops: Components,
-  earlier: [Shard],
-) -> Shard {
+pub fn Shard.new(number: Int, layout: Layout) -> Shard {
   var shard = Shard { number }
+  shard.entries.reserve_exact(layout.slot(NodeId(layout.nodes.count())) * 9 / 8)
   shard.make_room(layout)
-  shard.joined.reserve(flows.targets.size / layout.shard_count())
-  for slot in 0..shard.entries.size {
-    node = layout.node_at(number, slot)
-    group = loops.members(Int(node))
-    for old_node in group {
-      for successor in flows.successors(old_node) {
-        to = NodeId(loops.labels[successor])
-        if to != node { _ = shard.join(slot, node, to) }
-      }
-
-      if earlier.is_empty() { continue }
-      members = earlier[layout.owner(NodeId(old_node))].members(layout, NodeId(old_node))
-      for position in 0..Int(members.count) {
-        member = layout.relabeled(members.at(position), loops.labels)
-        if member != layout.hub_member(node) { shard.entries[slot].members.add(member) }
-      }
-    }
-
-    // A round leaves nothing unsent. But in a new group, each part has yet to hear from the rest.
-    edit kept = shard.entries[slot].members
-    if group.size == 1 { kept.mark_sent() } else if kept.count > 0 { shard.queue.push(node) }
-  }
-
   shard
 }
 
@@ -73,15 +47,14 @@ pub fn Shard.members(self, layout: Layout, node: NodeId) -> read Members {
   @entries[layout.slot(node)].members
 }
 
-pub inline fn Shard.each_successor(self, layout: Layout, node: NodeId, visit: fn(NodeId)) {
-  var next = @entries[layout.slot(node)].first_edge
-  while next is some(id) {
-    visit(@edges[id].to)
-    next = @edges[id].next
-  }
+pub fn Shard.is_hub(self, layout: Layout, node: NodeId) -> Bool {
+  @entries[layout.slot(node)].is_hub
 }
 
-pub fn Shard.backlog(self) -> Int { @queue.size }
+pub inline fn Shard.each_successor(self, layout: Layout, node: NodeId, visit: fn(NodeId)) {
+  successors = @entries[layout.slot(node)].successors
+  for position in 0..Int(successors.count) { visit(NodeId(successors.at(position))) }
+}
 
 // Takes in the last round's mail, and passes on what's new until its own nodes have nothing to
 // send.
@@ -95,8 +68,17 @@ pub simd fn Shard.run(
   for sender in mail {
     if (sender.addressees >> @number) & 1 == 0 { continue }
     bundle = sender.by_shard[@number]
-    for news in bundle.news { @learn(layout, news.to, news.member) }
-    for request in bundle.requests { @open(layout, request, edit outbox) }
+    for at, news in bundle.news {
+      if bundle.news.get(at + lookahead) is some(later) { @entries.prefetch(layout.slot(later.to)) }
+      @learn(layout, news.to, news.member)
+    }
+
+    for edge in bundle.edges { _ = @join(layout, edge, edit outbox) }
+    for request in bundle.requests {
+      edge = Edge { from: layout.nodes.of(request.link.from), to: layout.nodes.of(request.link.to) }
+      @work += 1
+      if @join(layout, edge, edit outbox) { @opened.push(request) }
+    }
   }
 
   var done = 0
@@ -108,43 +90,30 @@ pub simd fn Shard.run(
   @queue.clear()
 }
 
+const lookahead = 8
+
 inline fn Shard.learn(edit self, layout: Layout, node: NodeId, member: Member) {
   @work += 1
-  if member == layout.hub_member(node) { return }
-  edit members = @entries[layout.slot(node)].members
-  was_idle = members.sent == members.count
-  if members.add(member) and was_idle { @queue.push(node) }
+  edit entry = @entries[layout.slot(node)]
+  was_idle = entry.sent == entry.members.count
+  if entry.members.add(member) and was_idle { @queue.push(node) }
 }
 
-// Adds an edge for a link, unless there is one. It carries all that its source has sent.
-inline fn Shard.open(edit self, layout: Layout, request: Request, edit outbox: Outbox) {
-  @work += 1
-  from = layout.nodes.of(request.link.from)
-  to = layout.nodes.of(request.link.to)
-  slot = layout.slot(from)
-  if not @join(slot, from, to) { return }
+// Returns whether the edge is new. If so, it carries all that its source has sent.
+inline fn Shard.join(edit self, layout: Layout, edge: Edge, edit outbox: Outbox) -> Bool {
+  slot = layout.slot(edge.from)
+  if not @entries[slot].successors.add(u32(edge.to)) { return false }
 
-  @opened.push(request)
   @new_edges += 1
-  if @is_hub(layout, from) {
-    @deliver(layout, to, layout.hub_member(from), edit outbox)
+  if @entries[slot].is_hub {
+    @deliver(layout, edge.to, layout.hub_member(edge.from), edit outbox)
   } else {
-    for position in 0..Int(@entries[slot].members.sent) {
-      @deliver(layout, to, @entries[slot].members.at(position), edit outbox)
+    for position in 0..Int(@entries[slot].sent) {
+      @deliver(layout, edge.to, @entries[slot].members.at(position), edit outbox)
     }
   }
-}
 
-// Returns whether the edge is new.
-inline fn Shard.join(edit self, slot: Int, from: NodeId, to: NodeId) -> Bool {
-  if not @joined.add((u64(from) << 32) | u64(to)) { return false }
-  @edges.push(Edge { to, next: @entries[slot].first_edge })
-  @entries[slot].first_edge = EdgeId(@edges.size - 1)
   true
-}
-
-pub inline fn Shard.is_hub(self, layout: Layout, node: NodeId) -> Bool {
-  @members(layout, node).count > layout.tuning.hub_size and layout.may_be_hub(node)
 }
 
 // Passes a node's new members to its ports and its successors. A hub sends its successors only its
@@ -157,9 +126,8 @@ inline fn Shard.send(
   edit outbox: Outbox,
 ) {
   slot = layout.slot(node)
-  first = Int(@entries[slot].members.sent)
-  end = Int(@entries[slot].members.count)
-  @entries[slot].members.mark_sent()
+  end = @entries[slot].members.count
+  first = replace(edit @entries[slot].sent, end)
   layout.nodes.each_port(node, port => {
     for position in first..end {
       @link(
@@ -173,20 +141,18 @@ inline fn Shard.send(
     }
   })
 
-  is_hub = @is_hub(layout, node)
-  if is_hub and first > layout.tuning.hub_size { return }
-  var next = @entries[slot].first_edge
-  while next is some(id) {
-    edge = @edges[id]
+  if @entries[slot].is_hub { return }
+  is_hub = end > layout.tuning.hub_size and layout.may_be_hub(node)
+  @entries[slot].is_hub = is_hub
+  for at in 0..Int(@entries[slot].successors.count) {
+    to = NodeId(@entries[slot].successors.at(at))
     if is_hub {
-      @deliver(layout, edge.to, layout.hub_member(node), edit outbox)
+      @deliver(layout, to, layout.hub_member(node), edit outbox)
     } else {
       for position in first..end {
-        @deliver(layout, edge.to, @entries[slot].members.at(position), edit outbox)
+        @deliver(layout, to, @entries[slot].members.at(position), edit outbox)
       }
     }
-
-    next = edge.next
   }
 }
 
@@ -197,14 +163,49 @@ inline fn Shard.deliver(
   member: Member,
   edit outbox: Outbox,
 ) {
-  if layout.owner(to) == @number {
-    @learn(layout, to, member)
-  } else {
+  if layout.owner(to) != @number {
     outbox.tell(layout, News { to, member })
+  } else if member != layout.hub_member(to) {
+    @learn(layout, to, member)
   }
 }
 
-// Links a port that has just been added to the members that its node has already sent.
+// Renames what its nodes refer to after a collapse. A follower posts all that it has to its leader.
+pub simd fn Shard.merge(edit self, layout: Layout, leaders: Leaders, edit outbox: Outbox) {
+  for slot, edit entry in @entries {
+    node = layout.node_at(@number, slot)
+    leader = leaders[node]
+    own_member = layout.hub_member(leader)
+    entry.successors.rename_all(to => {
+      if leaders[NodeId(to)] == leader { none } else { u32(leaders[NodeId(to)]) }
+    })
+
+    entry.members.rename_all(member => {
+      renamed = layout.renamed(member, leaders)
+      if renamed == own_member { none } else { renamed }
+    })
+
+    // Many of a hub's members may now be one. Its successors can still rely on what they were sent.
+    entry.sent = entry.members.count
+    entry.is_hub &= entry.members.count > layout.tuning.hub_size
+    if leader == node { continue }
+
+    for position in 0..Int(entry.members.count) {
+      outbox.tell(layout, News { to: leader, member: entry.members.at(position) })
+    }
+
+    for position in 0..Int(entry.successors.count) {
+      outbox.join(layout, Edge { from: leader, to: NodeId(entry.successors.at(position)) })
+    }
+
+    entry = Entry {}
+  }
+
+  for edit want in @wants { want.hub = leaders[want.hub] }
+  (@new_edges, @work) = (0, 0)
+}
+
+// Links a port that has just been added to its node's members, between rounds.
 pub fn Shard.link_new_port(
   edit self,
   program: Program,
@@ -214,7 +215,7 @@ pub fn Shard.link_new_port(
   port: Place,
   edit outbox: Outbox,
 ) {
-  for position in 0..Int(@members(layout, node).sent) {
+  for position in 0..Int(@members(layout, node).count) {
     @link(program, layout, role, port, @members(layout, node).at(position), edit outbox)
   }
 }

@@ -10,11 +10,10 @@
 import graph { Graph }
 import parallel
 import ./layout { Layout, Tuning }
-import ./mail { News, Outbox, Request }
-import ./members { Members }
-import ./ports { Link, NodeId }
+import ./mail { Edge, News, Outbox, Request }
+import ./ports { Leaders, Link, NodeId }
 import ./program { Program }
-import ./shard { Shard, Want }
+import ./shard { Members, Shard, Want }
 import ./wiring { Wiring, wire }
 
 // A round with less mail than this is over before other threads could join it.
@@ -26,75 +25,91 @@ pub type Solution {
   pub readonly wiring: Wiring,
   pub readonly layout: Layout,
   pub readonly opened: List<Request> = [],
-  shards: List<Shard> = [],
-  wants: List<Want> = [],
+  shards: List<Shard>,
 }
+
+// Each shard has an outbox for the round that's running, and one that the others are reading.
+type Post { mail: List<Outbox>, outboxes: List<Outbox> }
 
 pub fn solve(program: Program, tuning: Tuning = Tuning {}) -> Solution {
   (wiring, nodes) = wire(program)
-  var solution = Solution { wiring, layout: Layout.new(nodes, program.target_names.size, tuning) }
-  var mail = List.filled(solution.layout.shard_count(), Outbox.new(solution.layout))
-  var outboxes = copy mail
-  var graph_size = solution.collapse_loops(solution.wired_flows(), edit mail)
+  layout = Layout.new(nodes, program.target_names.size, tuning)
+  shards = parallel.filled_by(layout.shard_count(), number => Shard.new(number, layout))
+  empty = List.filled(layout.shard_count(), Outbox.new(layout))
+  var solution = Solution { wiring, layout, shards }, post = Post { mail: empty, outboxes: empty }
+
+  // The wiring's own loops are collapsed before any target can go round them.
+  solution.post_flows(edit post.mail)
+  solution.run_round(program, edit post)
+  var graph_size = solution.collapse_loops(program, edit post)
   for seed in solution.wiring.seeds {
     to = solution.layout.nodes.of(seed.to)
-    mail[0].tell(solution.layout, News { to, member: u32(seed.target) })
+    post.mail[0].tell(solution.layout, News { to, member: u32(seed.target) })
   }
 
-  while solution.run_round(program, mail, edit outboxes) {
-    swap(edit mail, edit outboxes)
+  while post.count() > 0 {
+    solution.run_round(program, edit post)
     may_have_loops = solution.shards.any(shard => shard.new_edges > 0)
-    is_due = solution.shards.sum(shard => shard.work) >= tuning.patience * graph_size
-    if may_have_loops and is_due {
-      graph_size = solution.collapse_loops(solution.current_flows(), edit mail)
-    } else if mail.any(outbox => outbox.count > 0) {
+    if may_have_loops and solution.shards.sum(shard => shard.work) >= tuning.patience * graph_size {
+      graph_size = solution.collapse_loops(program, edit post)
+    } else if post.count() > 0 {
       continue
     }
 
     // Most hubs are soon merged with one that has ports, so new ports wait as long as they can.
-    solution.add_wanted_ports(program, edit mail[0])
+    solution.add_wanted_ports(program, edit post.mail[0])
   }
 
   solution
 }
 
-// Returns false if there was nothing to do.
-fn Solution.run_round(
-  edit self,
-  program: Program,
-  mail: [Outbox],
-  edit outboxes: [Outbox],
-) -> Bool {
-  var load = 0, busy: u64 = 0
-  for k, shard in @shards {
-    load += mail[k].count + shard.backlog()
-    busy |= mail[k].addressees | (u64(shard.backlog() > 0) << k)
-    outboxes[k].clear()
-  }
+fn Post.count(self) -> Int { @mail.sum(outbox => outbox.count) }
 
-  layout = @layout
-  edit shards = @shards[..]
-  if load >= mail_for_threads {
-    parallel.each_index(shards.size, k => shards[k].run(program, layout, mail, edit outboxes[k]))
-  } else {
-    for k in 0..shards.size {
-      if (busy >> k) & 1 == 1 { shards[k].run(program, layout, mail, edit outboxes[k]) }
+fn Solution.post_flows(self, edit mail: [Outbox]) {
+  senders = mail.size
+  mail.parallel_each((k, edit outbox) => {
+    for flows in [@wiring.direct[..], @wiring.at_ports[..]] {
+      for flow in flows[flows.size * k / senders..flows.size * (k + 1) / senders] {
+        outbox.join(@layout, Edge {
+          from: @layout.nodes.of(flow.from),
+          to: @layout.nodes.of(flow.to),
+        })
+      }
     }
+  })
+}
+
+fn Solution.run_round(edit self, program: Program, edit post: Post) {
+  var busy: u64 = 0
+  for outbox in post.mail { busy |= outbox.addressees }
+  for edit outbox in post.outboxes { outbox.clear() }
+
+  is_large = post.count() >= mail_for_threads
+  layout = @layout
+  mail = post.mail
+  edit shards = @shards[..]
+  edit outboxes = post.outboxes[..]
+  if is_large {
+    parallel.each_index(shards.size, k => shards[k].run(program, layout, mail, edit outboxes[k]))
   }
 
-  for edit shard in shards {
-    @opened.extend(shard.opened)
-    @wants.extend(shard.wants)
-    shard.opened.clear()
-    shard.wants.clear()
+  while busy != 0 {
+    k = busy.trailing_zeros()
+    busy &= busy - 1
+    if not is_large { shards[k].run(program, layout, mail, edit outboxes[k]) }
+    @opened.extend(shards[k].opened)
+    shards[k].opened.clear()
   }
 
-  load > 0
+  swap(edit post.mail, edit post.outboxes)
 }
 
 // A hub's new port is linked to its members, and the hubs among those may then need one too.
 fn Solution.add_wanted_ports(edit self, program: Program, edit outbox: Outbox) {
-  var wants = @wants.take()
+  var wants = List<Want>()
+  for edit shard in @shards {
+    if not shard.wants.is_empty() { wants.append(shard.wants.take()) }
+  }
 
   if wants.is_empty() { return }
   while wants.pop() is some(want) {
@@ -111,44 +126,67 @@ fn Solution.add_wanted_ports(edit self, program: Program, edit outbox: Outbox) {
   for edit shard in @shards { shard.make_room(@layout) }
 }
 
-fn Solution.wired_flows(self) -> Graph {
-  var edges = List<(Int, Int)>()
-  for flows in [@wiring.direct[..], @wiring.at_ports[..]] {
-    for flow in flows {
-      (from, to) = (@layout.nodes.of(flow.from), @layout.nodes.of(flow.to))
-      if from != to { edges.push((Int(from), Int(to))) }
-    }
-  }
-
-  Graph.from_edges(@layout.nodes.count(), edges) else panic("a flow joins two nodes")
-}
-
-fn Solution.current_flows(self) -> Graph {
-  Graph.filled_by(@layout.nodes.count(), (edit flows, number) => {
+// Merges the nodes of each loop into one. Returns the size of the graph that it searched.
+fn Solution.collapse_loops(edit self, program: Program, edit post: Post) -> Int {
+  flows = Graph.parallel_filled_by(@layout.nodes.count(), (edit successors, number) => {
     node = NodeId(number)
-    @shards[@layout.owner(node)].each_successor(@layout, node, to => flows.add(Int(to)))
+    @shards[@layout.owner(node)].each_successor(@layout, node, to => successors.push(Int(to)))
   })
-}
 
-// Makes each loop one node, and numbers the nodes afresh. Returns the size of the graph.
-fn Solution.collapse_loops(edit self, flows: Graph, edit mail: List<Outbox>) -> Int {
-  loops = flows.strongly_connected_components()
-  var twins = List<Link>()
-  @layout.nodes.merge(loops.labels, loops.count, (from, to) => twins.push(Link { from, to }))
+  leaders = @leaders_of(flows)
+  moves = @layout.nodes.merge(leaders)
+  layout = @layout
+  mail = post.mail
+  edit shards = @shards[..]
+  edit outboxes = post.outboxes[..]
+  parallel.each_index(shards.size, k => {
+    outboxes[k].clear()
+    outboxes[k].forward(layout, leaders, mail[k])
+    shards[k].merge(layout, leaders, edit outboxes[k])
+  })
 
-  for edit want in @wants { want.hub = NodeId(loops.labels[Int(want.hub)]) }
-  mail = parallel.map(mail, outbox => outbox.readdressed(@layout, loops.labels))
-  for twin in twins {
-    for link in [twin, Link { from: twin.to, to: twin.from }] {
-      mail[0].request(@layout, Request { link, through: none })
+  swap(edit post.mail, edit post.outboxes)
+  for move in moves {
+    match move {
+      :adopted(leader, port) => shards[layout.owner(leader)].link_new_port(
+        program,
+        layout,
+        leader,
+        port.role,
+        port.place,
+        edit post.mail[0],
+      )
+
+      // Two ports for one role can share a set, and the next collapse sees to that.
+      :doubled(kept, other) => {
+        post.mail[0].request(layout, Request {
+          link: Link { from: kept, to: other },
+          through: none,
+        })
+
+        post.mail[0].request(layout, Request {
+          link: Link { from: other, to: kept },
+          through: none,
+        })
+      }
     }
   }
-
-  @shards = parallel.filled_by(@layout.shard_count(), number => {
-    Shard.new(number, @layout, flows, loops, @shards)
-  })
 
   flows.node_count + flows.targets.size
+}
+
+// A loop's leader is the node with the most members, so that a large set never has to move.
+fn Solution.leaders_of(self, flows: Graph) -> Leaders {
+  loops = flows.strongly_connected_components()
+  var leaders = List.filled_by(flows.node_count, number => NodeId(number))
+  for label in 0..loops.count {
+    group = loops.members(label)
+    if group.size == 1 { continue }
+    leader = group.max_by(node => @members(NodeId(node)).count) else panic("it has several")
+    for node in group { leaders[node] = NodeId(leader) }
+  }
+
+  SideTable { items: leaders }
 }
 
 pub fn Solution.members(self, node: NodeId) -> read Members {

@@ -1,5 +1,6 @@
 import ./loading
 import ./model
+import ./ports
 import ./program { Place, Target }
 import ./sparse_set { SparseSet }
 import ./targets { Targets }
@@ -71,7 +72,7 @@ fn groups(facts: [Str]) -> List<Text> {
   layout = solve(program, small_tuning(26, patience: 0)).layout
   places = program.places_by_label()
   places
-    .filter(place => layout.nodes.of(place) != layout.nodes.nowhere)
+    .filter(place => layout.nodes.of(place) != ports.nowhere)
     .group_by(place => layout.nodes.of(place))
     .values()
     .filter(group => group.size > 1)

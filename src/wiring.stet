@@ -1,6 +1,6 @@
 // Turns facts into flows, which are the edges of the graph that targets spread along, and gives
 // each place a node. Most places have only one source, and those share its node.
-import ./ports { Nodes, Role }
+import ./ports { Nodes, Role, nowhere }
 import ./program { Call, FactId, Function, Place, Program, Target }
 
 // Whatever `from` may point to, `to` may too, because of a fact.
@@ -51,7 +51,7 @@ pub fn wire(program: Program) -> (Wiring, Nodes) {
 
   var nodes = nodes_for(sources)
   for id in uses { connect_use(program, id, edit nodes, edit wiring.at_ports) }
-  wiring.direct.retain(flow => nodes.of(flow.from) != nodes.nowhere)
+  wiring.direct.retain(flow => nodes.of(flow.from) != nowhere)
   (wiring, nodes)
 }
 
@@ -85,7 +85,7 @@ fn nodes_for(take sources: SideTable<Place, Source>) -> Nodes {
 
     var node = nodes.of(place)
     while path.pop() is some((later, source)) {
-      if source is :load_through(_) and node != nodes.nowhere {
+      if source is :load_through(_) and node != nowhere {
         port = nodes.port(node, :read)
         node = nodes.of(port)
       }
@@ -121,7 +121,7 @@ fn connect(
   edit nodes: Nodes,
   edit flows: List<Flow>,
 ) {
-  if nodes.of(pointer) == nodes.nowhere or nodes.of(variable) == nodes.nowhere { return }
+  if nodes.of(pointer) == nowhere or nodes.of(variable) == nowhere { return }
   port = nodes.port(nodes.of(pointer), role)
   link = role.link(variable, port)
   flows.push(Flow { from: link.from, to: link.to, fact })

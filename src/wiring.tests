@@ -6,7 +6,7 @@ fn groups(facts: [Str]) -> List<Text> {
   program = loading.load(text)
   (_, nodes) = wire(program)
   program.places_by_label()
-    .filter(place => Int(place) >= program.object_count and nodes.of(place) != nodes.nowhere)
+    .filter(place => Int(place) >= program.object_count and nodes.of(place) != nowhere)
     .group_by(place => nodes.of(place))
     .values()
     .map(group => group.map(place => program.place_names[place]).join(" "))
