@@ -1,6 +1,5 @@
 // Reads lines of facts quickly. A short line with the usual spacing is taken apart here, with few
 // branches. Any other goes to syntax.stet, which defines the grammar and words the mistakes.
-import hint
 import masks
 import ./syntax { Statement }
 
@@ -69,7 +68,6 @@ const separators = ascii_set(", \t")
 
 // Returns the line that starts at `at`, and its size with its ending.
 fn any_line(text: Str, at: Int, line_number: Int) -> (Line, Int) {
-  hint.no_inline()
   whole = text[at..].cut('\n').0
   code = syntax.without_comment(whole)
   if code.is_empty() {
