@@ -16,7 +16,7 @@ type ThreadCount = Int where 1 <= it <= 256
 
 // Works out what each reference in a program may point to, and who can change an object.
 data Options {
-  threads: ThreadCount?,  // how many shards to work on at once (default: one for each core)
+  threads: ThreadCount?,  // the most threads to use (default: one for each core)
   command: Command,
 }
 

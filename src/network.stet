@@ -22,7 +22,6 @@ pub type Network {
   first_origin: Int,
   pub readonly place_count: Size,
   pub readonly direct_count: FlowId,
-  pub readonly flow_count: FlowId,
   pub readonly forward: Arcs,
   pub readonly backward: Arcs,
 }
@@ -45,7 +44,6 @@ pub fn Network.new(program: Program, solution: Solution) -> Network {
     first_origin,
     place_count,
     direct_count: u32(solution.wiring.seeds.size + solution.wiring.direct.size),
-    flow_count: u32(forward.arcs.size),
     forward,
     backward,
   }

@@ -12,7 +12,7 @@ fn route(facts: [Str], explained: Str = "") -> List<Text> {
   start = program.place_names.find(explained)
 
   var finder = Finder.new(network)
-  found = finder.route(network, box, goal, network.flow_count, place => start == Int(place))
+  found = finder.route(network, box, goal, u32.max_value(), place => start == Int(place))
   expect found == Tree.new(network, box).route(network, goal, place => start == Int(place))
   found.map(crossed => "{program.facts[crossed.fact].text.trim_prefix("f: ")}")
 }

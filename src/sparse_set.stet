@@ -9,20 +9,13 @@ pub type SparseSet { pub readonly blocks: List<Block> }
 
 pub fn SparseSet.new() -> SparseSet { SparseSet { blocks: [] } }
 
-pub fn block_of(number: u32) -> Block { Block { index: number >> 5, bits: 1 << (number & 31) } }
+fn block_of(number: u32) -> Block { Block { index: number >> 5, bits: 1 << (number & 31) } }
 
 pub fn SparseSet.is_empty(self) -> Bool { @blocks.is_empty() }
 
 pub fn SparseSet.clear(edit self) { @blocks.clear() }
 
 pub fn SparseSet.count(self) -> Int { @blocks.sum(block => Int(block.bits.count_ones())) }
-
-pub fn SparseSet.has(self, number: u32) -> Bool {
-  wanted = block_of(number)
-  found =
-    @blocks.get(@blocks.partition_point(block => block.index < wanted.index)) else return false
-  found.index == wanted.index and (found.bits & wanted.bits) != 0
-}
 
 // Visits the members from the smallest up.
 pub fn SparseSet.each_member<E>(self, visit: fn(u32) fails E) {
@@ -47,29 +40,6 @@ pub fn SparseSet.add(edit self, number: u32) -> ignorable Bool {
   is_new = (@blocks[at].bits & added.bits) == 0
   @blocks[at].bits |= added.bits
   is_new
-}
-
-// Sets `missing` to those of the offered numbers that this set lacks.
-pub fn SparseSet.find_missing(self, offered: [Block], edit missing: List<Block>) {
-  missing.clear()
-  var at = 0
-  for block in offered {
-    // The two sets are often alike, and then the block that's wanted is the next one.
-    if not holds(@blocks, at, block.index) { at = seek(@blocks, at, block.index) }
-    var bits = block.bits
-    if holds(@blocks, at, block.index) {
-      bits &= ~@blocks[at].bits
-      at += 1
-    }
-
-    if bits != 0 { missing.push(Block { index: block.index, bits }) }
-  }
-}
-
-pub fn SparseSet.without(self, other: SparseSet) -> SparseSet {
-  var rest = SparseSet.new()
-  other.find_missing(@blocks, edit rest.blocks)
-  rest
 }
 
 pub fn SparseSet.add_all(edit self, added: [Block]) {

@@ -16,7 +16,6 @@ fn SparseSet.list(self) -> List<u32> {
 test "adding one at a time agrees with a Set" (numbers: List<Small>) {
   var set = SparseSet.new(), model = Set<u32>()
   for number in numbers {
-    expect set.has(number) == model.has(number)
     is_new = set.add(number)
     expect is_new == not model.has(number)
     model.add(number)
@@ -26,13 +25,9 @@ test "adding one at a time agrees with a Set" (numbers: List<Small>) {
 }
 
 test "adding in batches agrees with a Set" (batches: List<List<Small>>) {
-  var set = SparseSet.new(), model = Set<u32>(), missing = List<Block>()
+  var set = SparseSet.new(), model = Set<u32>()
   for batch in batches {
     numbers = batch.map(number => u32(number))
-    set.find_missing(set_of(numbers).blocks, edit missing)
-    expect missing == set_of(numbers.filter(number => not model.has(number))).blocks
-    expect set_of(numbers).without(set).blocks == missing
-
     set.add_all(set_of(numbers).blocks)
     model.extend(numbers)
     expect set == set_of(model.keys())
