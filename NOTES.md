@@ -5,6 +5,7 @@
 - Is a function that only calls a writer a writer too? Here it isn't: a writer has a store of its own.
 - Should code that nothing calls count? Here it does, since the facts name no entry point.
 - Should an indirect call reach a function with a different number of parameters? Here it does, since old C makes such calls and a missed writer is the worse mistake.
+- Must a writer's chain stay the same from one version to the next? Here it needn't: any valid chain will do, and which one is found depends on how the solver works.
 - SPEC.md doesn't say how large a large program is. It's taken to be a few million facts.
 
 ## Rules that must always hold

@@ -1,5 +1,5 @@
 # whocan
-Tells you which functions may change an object in a large program, and gives a chain of facts for each. It runs Andersen's points-to analysis. Each thread owns a shard of the variables, the threads exchange only new facts between rounds, and loops of copies are collapsed as they appear.
+Tells you which functions may change an object in a large program, and gives a chain of facts for each. It runs Andersen's points-to analysis. Each thread owns a shard of the variables, the threads exchange only new facts between rounds, and loops of copies are collapsed as they appear. Every line is checked, but `writers` solves only the part of the program that shares functions, objects or globals with the object.
 
     stet build -o tmp/whocan
     tmp/whocan writers examples/bank.facts Savings   # who may change it, and why
@@ -48,26 +48,28 @@ Names are made of ASCII letters, digits, `_`, `$` and `@`. A variable belongs to
 ## What's proved and what's tested
 - **Proved:** if a chain passes the check in src/chain.stet, then each of its conclusions can be derived from the loaded facts, and it ends at a store that may change the object.
 - **Checked on every run:** each chain has to pass that check before it's printed. If one didn't, the program would stop.
-- **Only tested:** reading the facts, matching each name to its variable, object or function, and wording the output; that the answer has all that's derivable and nothing else, including indirect calls' targets; that a chain is always found; and that the facts' order and the thread count change nothing but the line numbers that are cited. Random programs are compared with a plain model (src/model.tests). The scripts in test/ run the built program on real threads, compare it with a second model, and check each printed step against the facts' text, on up to a million facts.
+- **Only tested:** reading the facts, choosing the part to load, matching each name to its variable, object or function, and wording the output; that the answer has all that's derivable and nothing else, including indirect calls' targets; that a chain is always found; and that the facts' order and the thread count change nothing but the line numbers that are cited. Random programs are compared with a plain model (src/model.tests), the loader with a plain one (src/plain_loading.tests), and the quick reading of a line with the grammar. The scripts in test/ run the built program on real threads, compare it with a second model, and check each printed step against the facts' text, on up to a million facts.
 
 ## Speed
-These are for `writers` on four cores, with programs from test/generate.py.
+These are on four cores, with programs from test/generate.py and the output thrown away.
 
-| Shape | Facts | Time | Memory |
-|-|-:|-:|-:|
-| modules | 1,000,000 | 2.1 s (5 s on one thread) | 0.7 GB |
-| modules | 5,000,000 | 37 s | 5.8 GB |
-| tangle | 100,000 | 1.6 s | 0.4 GB |
-| tangle | 400,000 | 20 s | 3.7 GB |
+| Shape | Facts | `writers` | `calls` | `points-to` |
+|-|-:|-:|-:|-:|
+| modules | 2,000,000 | 0.10 s, 130 MB | 0.23 s, 130 MB | 0.46 s, 180 MB |
+| modules | 20,000,000 | 1.1 s, 1.2 GB | | |
+| tangle | 200,000 | 0.09 s, 80 MB | 0.06 s, 60 MB | 0.33 s, 60 MB |
+| tangle | 2,000,000 | 1.6 s, 670 MB | | |
 
-The cost follows the size of the sets more than the number of facts. It grows at least quadratically where many references each reach many objects, as they do in both of those shapes. The search for loops and the explanations use one thread.
+A large set is stored once, and other sets refer to it, so in these shapes the cost grows little faster than the facts. `points-to` has to spell the sets out, and prints 2.8 GB and 4.3 GB here. A file whose lines are shuffled takes about 2.5 times as long. The search for loops uses one thread.
 
 ## The code
 | In src/ | What it does |
 |-|-|
-| syntax, loading, program | Read the facts, and number their names in sorted order |
-| solver, shard, mail, agenda | Run the rounds. Start with solver.stet. |
-| layout | Deals places out to shards, and finds the loops |
-| flow, opening, sparse_set | Turn facts into edges, and hold the sets |
-| writers, routes, chain | Find the writers, build their chains and check them |
-| main, report | The command line and the output |
+| reading, syntax, scanning | Read the file in pieces, and take its lines apart |
+| survey, mistakes | Check every line, and divide the program into independent parts |
+| loading, program | Number one part's names and facts, in an order that doesn't depend on the file's |
+| wiring, ports | Turn facts into flows between nodes |
+| solver, shard, mail, layout, small_set | Run the rounds and collapse the loops. Start with solver.stet. |
+| network, routes, writers, chain | Find the writers, build their chains and check them |
+| targets, sparse_set, listing | Spell out the sets for `points-to` and `calls` |
+| main, report, output | The command line and the output |
