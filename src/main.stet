@@ -4,6 +4,7 @@ import cores
 import io
 import parallel
 import system
+import ./excerpt { Excerpt }
 import ./listing
 import ./loading
 import ./reading
@@ -29,12 +30,6 @@ Options is cli.Cli { threads as "-j --threads", command as "COMMAND" }
 
 type Failure = bad_facts(Text) | read_failed(Text)
 
-fn Command.facts(self) -> cli.FileOrDash {
-  match self {
-    :writers(facts, _) | :points_to(facts) | :calls(facts) => facts
-  }
-}
-
 fn read_facts(file: cli.FileOrDash) -> List<Text> {
   reading.read_pieces(file.path()) catch failure {
     match failure {
@@ -44,29 +39,42 @@ fn read_facts(file: cli.FileOrDash) -> List<Text> {
   }
 }
 
+fn survey_of(pieces: [Text]) -> Survey {
+  Survey.new(pieces.map(piece => piece[..])) catch e {
+    fail Failure.bad_facts("line {e.line_number}: {e.message}")
+  }
+}
+
+// Checks the whole file, and keeps only the part that allocates the object.
+fn read_part(file: cli.FileOrDash, object: Str) -> Excerpt {
+  pieces = read_facts(file)
+  Excerpt.new(survey_of(pieces).part_with(object))
+}
+
 fn run(options: Options) {
   if options.threads is some(count) { cores.at_most(count) }
   cores.use_huge_pages()
 
-  pieces = read_facts(options.command.facts())
-  survey = Survey.new(pieces.map(piece => piece[..])) catch e {
-    fail Failure.bad_facts("line {e.line_number}: {e.message}")
-  }
-
   match options.command {
-    :writers(_, name) => {
-      program = loading.program_of(survey.part_with(name))
+    :writers(facts, name) => {
+      part = read_part(facts, name)
+      program = loading.program_of(part.sections())
       object = program.find_object(name) else fail Failure.bad_facts("no fact allocates {name}")
       report.writers_of(program, solver.solve(program), object)
     }
-    :points_to(_) => listing.print(parallel.map(survey.all_parts(), sections => {
-      program = loading.program_of(sections)
-      listing.of_references(program, solver.solve(program))
-    }))
-    :calls(_) => listing.print(parallel.map(survey.all_parts(), sections => {
-      program = loading.program_of(sections)
-      listing.of_calls(program, solver.solve(program))
-    }))
+    :points_to(facts) | :calls(facts) => {
+      pieces = read_facts(facts)
+      wants_calls = options.command is :calls(_)
+      listing.print(parallel.map(survey_of(pieces).all_parts(), sections => {
+        program = loading.program_of(sections)
+        solution = solver.solve(program)
+        if wants_calls {
+          listing.of_calls(program, solution)
+        } else {
+          listing.of_references(program, solution)
+        }
+      }))
+    }
   }
 }
 
