@@ -55,6 +55,40 @@ pub inline fn Scanner.next(edit self) -> Line? {
   none
 }
 
+// Passes over any lines from here that are copies, loads or stores between locals of a function.
+// It may stop early, but it never passes over any other line.
+pub inline fn Scanner.skip_local_lines(edit self, function: Str) {
+  bytes = @passage.text.bytes
+  while @end < @passage.size and @end + function.size <= bytes.size - window_size {
+    rest = bytes[@end + function.size..][..window_size]
+    newline = masks.bitmask_x32(k => rest[k] == '\n').trailing_zeros()
+    if not (is_local_statement(rest, newline) & bytes[@end..].starts_with(function)) { return }
+    @end += function.size + newline + 1
+    @number += 1
+  }
+}
+
+const local_bytes = ascii_set_where(c => syntax.word_bytes.has(c) and c != '@')
+
+// `bytes` starts after a function's name. Only 32 are searched, so a longer line is turned down.
+inline fn is_local_statement(bytes: [u8], newline: Int) -> Bool {
+  breaks = u64(masks.bitmask_x32(k => not local_bytes.has(bytes[k]))) | (1 << 63)
+  window = Window { text: "", bytes, breaks }
+  is_store = bytes[2] == '*'
+  left = 2 + Int(is_store)
+  left_end = window.word_end(left)
+  is_load = bytes[left_end + 3] == '*'
+  right = left_end + 3 + Int(is_load)
+  right_end = window.word_end(right)
+  is_wrong_load = is_load & (is_store | bytes[right].is_digit())
+  window.has(0, ": ")
+    & window.is_name(left, left_end)
+    & window.has(left_end, " = ")
+    & window.is_value(right, right_end)
+    & (right_end == newline)
+    & (not is_wrong_load)
+}
+
 // Removes and returns the first name or number in a line's `arguments`.
 pub inline fn next_argument(edit arguments: Str) -> Str? {
   start = arguments.skip(0, separators)
@@ -98,7 +132,7 @@ fn any_line(text: Str, at: Int, line_number: Int) -> (Line, Int) {
 const window_size = 128
 
 // `breaks` has a bit for each byte that can't be part of a word.
-type Window { text: Str, breaks: u64 }
+type Window { text: Str, bytes: [u8], breaks: u64 }
 
 // Does what any_line does, or returns none if the line is unusual or wrong.
 inline fn usual_line(text: Str, at: Int) -> (Line, Int)? {
@@ -109,7 +143,7 @@ inline fn usual_line(text: Str, at: Int) -> (Line, Int)? {
 
   size = newline - Int(bytes[newline - 1] == '\r')
   breaks = masks.bitmask_x64(k => not syntax.word_bytes.has(bytes[k])) | (1 << 63)
-  window = Window { text: text[at..], breaks }
+  window = Window { text: text[at..], bytes, breaks }
   (try window.line(size), newline + 1)
 }
 
@@ -198,7 +232,7 @@ inline fn Window.has(self, at: Int, expected: Str) -> Bool {
 }
 
 inline fn Window.is_name(self, start: Int, end: Int) -> Bool {
-  @is_value(start, end) & (not @text[start].is_digit())
+  @is_value(start, end) & (not @bytes[start].is_digit())
 }
 
 inline fn Window.is_value(self, start: Int, end: Int) -> Bool {
@@ -211,5 +245,5 @@ const new_word = "new".bytes.load_le64_padded()
 const return_word = "return".bytes.load_le64_padded()
 
 inline fn Window.first_bytes(self, at: Int, count: Int) -> u64 {
-  @text.bytes.load_le64(at) & ((u64(1) << (8 * count)) - 1)
+  @bytes.load_le64(at) & ((u64(1) << (8 * count)) - 1)
 }

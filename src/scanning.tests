@@ -35,8 +35,24 @@ const tokens = [
   "\u{0}",
 ]
 
-// Fails if the quick reading takes the line for anything but what the grammar does.
+// Fails if the line is skipped, unless the grammar takes it for a local line of f.
+fn is_skipped(line: Str) -> Bool {
+  text = "{line}\n{"x".repeat(window_size)}"
+  var scanner = Scanner.new(Passage { text, size: 1, first_line: 1 })
+  scanner.skip_local_lines("f")
+  if scanner.number == 0 { return false }
+
+  (skipped, size) = any_line(text, 0, 1)
+  expect scanner.end == size
+    and skipped.function == "f"
+    and skipped.kind is :assign | :load | :store
+  expect not syntax.is_global(skipped.left) and not syntax.is_global(skipped.right)
+  true
+}
+
+// Fails if either quick reading takes the line for anything but what the grammar does.
 fn is_read_quickly(line: Str) -> Bool {
+  _ = is_skipped(line)
   text = "{line}\n{"x".repeat(window_size)}"
   quick = usual_line(text, 0) else return false
   expect quick == any_line(text, 0, 1)
@@ -46,6 +62,8 @@ fn is_read_quickly(line: Str) -> Bool {
 test "each kind of line is read quickly, with either ending" {
   for line in usual { expect is_read_quickly(line) and is_read_quickly("{line}\r") }
 }
+
+expect usual.filter(line => is_skipped(line)) == ["f: p = 0", "f: p = *q", "f: *p = 0"]
 
 test "no change to a line makes the two readings differ" {
   set_time_limit(120s)
@@ -65,7 +83,7 @@ test "nor does a name of any length" {
   set_time_limit(120s)
   for line in usual {
     for at in 0..=line.size {
-      for size in 36..66 {
+      for size in 20..66 {
         _ = is_read_quickly("{line[..at]}{"x".repeat(size)}{line[at..]}")
       }
     }

@@ -98,6 +98,8 @@ simd fn Piece.new(text: Str) -> Piece {
         if syntax.is_global(argument) { piece.mention(hash_of(argument), function) }
       }
     }
+
+    scanner.skip_local_lines(name)
   }
 
   piece.line_count = scanner.number + 1
