@@ -34,10 +34,10 @@ type Declarations = missing | one | several
 // A section, which lasts until the next one starts. `line` counts from 0 in its piece.
 type Run { start: Int, line: Int, function: u32 }
 
-type Bucket { functions: List<u32> = [], shared: List<Mention> = [] }
+type Bucket { functions: List<Mention> = [], shared: List<Mention> = [] }
 
-// An object or a global is known here only by its hash. If two had the same one, their parts would
-// be solved together, which would be no less right.
+// Names are matched by their hashes. If two have the same one, their parts are solved together,
+// which is no less right.
 type Mention { hash: u64, function: u32 }
 
 // Each piece has to hold whole lines.
@@ -56,7 +56,7 @@ pub fn Survey.new(texts: [Str]) -> Survey {
   }
 
   matches = parallel.filled_by(bucket_count, bucket => match_names(pieces, bucket))
-  if not matches.all(found => found.are_declared_once) { mistakes.check(texts) }
+  if not matches.all(found => found.is_plainly_right) { mistakes.check(texts) }
 
   var parts = UnionFind.new()
   for found in matches {
@@ -111,7 +111,8 @@ fn Piece.number(edit self, take function: Str) -> u32 {
   count = @functions.size
   number = u32(@functions.position_or_insert(function, :missing))
   if number == count {
-    @buckets[bucket_of(hash_of(function))].functions.push(number)
+    hash = hash_of(function)
+    @buckets[bucket_of(hash)].functions.push(Mention { hash, function: number })
   }
 
   number
@@ -130,20 +131,27 @@ fn Declarations.add(edit self, more: Declarations) {
   }
 }
 
-// `pairs` has the groups that share a name.
-type Matches { pairs: List<(u32, u32)>, are_declared_once: Bool }
+// `pairs` has the groups that share a name. The bucket is plainly right if each of its functions is
+// declared once, and has a hash of its own.
+type Matches { pairs: List<(u32, u32)>, is_plainly_right: Bool }
+
+type Sighting { name: Str, group: u32, declarations: Declarations }
 
 fn match_names(pieces: [Piece], bucket: Int) -> Matches {
-  var pairs = List<(u32, u32)>()
-  var functions = Map<Str, (u32, Declarations)>(), shared = Map<u64, u32>()
+  var pairs = List<(u32, u32)>(), has_clash = false
+  var functions = Map<u64, Sighting>(), shared = Map<u64, u32>()
   functions.reserve(pieces.sum(piece => piece.buckets[bucket].functions.size))
   shared.reserve(pieces.sum(piece => piece.buckets[bucket].shared.size))
   for piece in pieces {
-    for function in piece.buckets[bucket].functions {
-      group = piece.group(function)
-      edit first = functions.get_or_insert(piece.functions.key_at(function), (group, :missing))
-      first.1.add(piece.functions.value_at(function))
-      if first.0 != group { pairs.push((first.0, group)) }
+    for Mention { hash, function } in piece.buckets[bucket].functions {
+      (name, group, count) =
+        (piece.functions.key_at(function), piece.group(function), functions.size)
+      at = functions.position_or_insert(hash, Sighting { name, group, declarations: :missing })
+      edit first = functions.value_at(at)
+      first.declarations.add(piece.functions.value_at(function))
+      if at == count { continue }
+      has_clash |= first.name != name
+      pairs.push((first.group, group))
     }
 
     for mention in piece.buckets[bucket].shared {
@@ -153,7 +161,8 @@ fn match_names(pieces: [Piece], bucket: Int) -> Matches {
     }
   }
 
-  Matches { pairs, are_declared_once: functions.all((_, first) => first.1 is :one) }
+  are_declared_once = functions.all((_, first) => first.declarations is :one)
+  Matches { pairs, is_plainly_right: are_declared_once and not has_clash }
 }
 
 // Returns the sections of the part that allocates an object, in the file's order.

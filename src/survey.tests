@@ -64,3 +64,11 @@ test "the same mistake is reported as by the plain loader" (choices: List<u8>, s
       == complaint(() => _ = plain_loading.load(text))
   }
 }
+
+test "functions with the same hash aren't taken for each other" {
+  (a, b) = ("functionabeabdda", "f0000302LCZyCXxX")
+  expect hash_of(a) == hash_of(b)
+  expect complaint(() => _ = Survey.new(["fn {a}()\n", "fn {b}()\n"])) == "accepted"
+  expect complaint(() => _ = Survey.new(["fn {a}()\n", "{a}: {b}()\n"]))
+    == "2: no fn line declares {b}"
+}
