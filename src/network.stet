@@ -81,6 +81,8 @@ pub inline fn Arcs.at(self, place: Place) -> [Arc] {
   @arcs[@starts[Int(place)]..@starts[Int(place) + 1]]
 }
 
+// A place's arcs take two reads to fetch, so call these some time apart.
+pub inline fn Arcs.prefetch_start(self, place: Place) { @starts.prefetch(Int(place)) }
 pub inline fn Arcs.prefetch(self, place: Place) { @arcs.prefetch(@starts[Int(place)]) }
 
 pub fn Network.origin(self, target: Target) -> Place { Place(@first_origin + Int(target)) }

@@ -53,15 +53,27 @@ pub fn Program.find_object(self, name: Str) -> Target? {
   Target(try @target_names[..@object_count].find(name))
 }
 
-// Adds `*object`, `@global` or `function.variable`.
-pub fn Program.add_place_label(self, place: Place, edit out: List<u8>) {
-  after_owner = @functions.partition_point(function => function.first_place <= place)
-  if @functions.get(after_owner - 1) is some(owner) {
-    return owner.add_label(self, place, edit out)
+// Adds `*object`, `@global` or `function.variable`. A right guess at the function saves a search.
+pub fn Program.add_place_label(
+  self,
+  place: Place,
+  edit out: List<u8>,
+  likely_owner: FunctionId? = none,
+) {
+  if Int(place) >= @first_local() {
+    return @owner_of(place, likely_owner).add_label(self, place, edit out)
   }
 
   if Int(place) < @object_count { out.push('*') }
   out.extend(@place_names[place])
+}
+
+fn Program.owner_of(self, local: Place, guess: FunctionId?) -> read Function {
+  if guess is some(id) and Int(@functions[id].first_place) <= Int(local) < @end_of_locals(Int(id)) {
+    return @functions[id]
+  }
+
+  @functions[@functions.partition_point(function => function.first_place <= local) - 1]
 }
 
 // Adds the label of one of its own variables.

@@ -41,17 +41,34 @@ pub fn writers_of(program: Program, solution: Solution, object: Target) {
 
 fn Group.new(program: Program, take explainer: Explainer) -> Group {
   var text = List<u8>(), bounds: List<Int> = [0]
-  for _, step in explainer.known {
-    program.add_place_label(step.conclusion.place, edit text)
+  for at in 0..explainer.known.size {
+    prefetch(program, explainer, at)
+    step = explainer.known.value_at(at)
+    fact = program.facts[step.fact]
+    program.add_place_label(step.conclusion.place, edit text, likely_owner: fact.function)
     text.extend(" -> ")
     program.add_target_label(step.conclusion.target, edit text)
     bounds.push(text.size)
-    program.facts[step.fact].add_citation(edit text)
+    fact.add_citation(edit text)
     text.push('\n')
     bounds.push(text.size)
   }
 
   Group { explainer, text, bounds }
+}
+
+// Steps cite facts from all over the program. So a later step's fact and name are fetched early,
+// and then the text that they refer to.
+inline fn prefetch(program: Program, explainer: Explainer, at: Int) {
+  if at + 16 >= explainer.known.size { return }
+  far = explainer.known.value_at(at + 16)
+  program.facts.prefetch(Int(far.fact))
+  program.place_names.prefetch(Int(far.conclusion.place))
+
+  near = explainer.known.value_at(at + 8)
+  program.facts[near.fact].text.bytes.prefetch(0)
+  program.functions.prefetch(Int(program.facts[near.fact].function))
+  program.place_names[near.conclusion.place].bytes.prefetch(0)
 }
 
 fn Group.text_for(self, program: Program, batch: [Writer]) -> List<u8> {

@@ -28,6 +28,7 @@ pub fn Tree.new(network: Network, target: Target) -> Tree {
     while done < queue.size {
       from = queue[done]
       done += 1
+      tree.prefetch(network.forward, queue[done..])
       for arc in network.forward.at(from) {
         if tree.has(arc.place) { continue }
         if network.through(arc.flow) is some(other) and other != target {
@@ -41,6 +42,14 @@ pub fn Tree.new(network: Network, target: Target) -> Tree {
     (from, arc) = costly.pop_front() else return tree
     if tree.reach(from, arc) { queue.push(arc.place) }
   }
+}
+
+// Each read that a visit makes depends on the one before, so each is begun a few visits earlier.
+inline fn Tree.prefetch(self, arcs: Arcs, queue: [Place]) {
+  if queue.size <= 16 { return }
+  arcs.prefetch_start(queue[16])
+  arcs.prefetch(queue[8])
+  if arcs.at(queue[4]).first() is some(arc) { @came_from.items.prefetch(Int(arc.place)) }
 }
 
 // Returns whether the arc's place is new to the tree.
@@ -145,12 +154,13 @@ inline fn Search.advance(
   turn = @turns[@done]
   parent = u32(@done)
   @done += 1
+  if @turns.get(@done + 1) is some(later) { arcs.prefetch(later.arc.place) }
   untried = arcs.at(turn.arc.place)[turn.first_untried..]
   for arc in untried.first_items(arcs_in_turn) {
     if arc.flow >= limit { return none }
     if @has(arc.place) { continue }
     @reach(Turn { arc, parent })
-    arcs.prefetch(arc.place)
+    arcs.prefetch_start(arc.place)
     if is_goal(arc.place) { return arc.place }
   }
 
