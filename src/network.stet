@@ -3,7 +3,7 @@
 import parallel
 import ./ports { Link }
 import ./program { FactId, Place, Program, Target }
-import ./solver { Solution }
+import ./solver { Flows }
 
 // Flows are numbered so that each follows from those before it: the seeds and the direct flows come
 // first, then those at ports, and then the links that the solver opened.
@@ -17,7 +17,7 @@ pub type Arcs { starts: List<u32>, arcs: List<Arc> }
 
 // Each target has an origin, a made-up place after the ports, which flows to its seeds.
 pub type Network {
-  solution: read Solution,
+  flows: Flows,
   first_port: Place,
   first_origin: Int,
   pub readonly place_count: Size,
@@ -30,44 +30,44 @@ pub type Network {
 // pointer, that has to point to `through`, and the flows before `limit` are enough to show it.
 pub data Crossing { from: Place, to: Place, fact: FactId, through: Target?, limit: FlowId }
 
-pub fn Network.new(program: Program, solution: Solution) -> Network {
-  first_origin = solution.layout.nodes.place_count()
+pub fn Network.new(program: Program, take flows: Flows) -> Network {
+  first_origin = flows.place_count
   place_count = first_origin + program.target_names.size
   (forward, backward) = parallel.both_complete(
-    () => Arcs.new(solution, place_count, link => link),
-    () => Arcs.new(solution, place_count, link => Link { from: link.to, to: link.from }),
+    () => Arcs.new(flows, place_count, link => link),
+    () => Arcs.new(flows, place_count, link => Link { from: link.to, to: link.from }),
   )
 
   Network {
-    solution,
     first_port: Place(program.place_names.size),
     first_origin,
     place_count,
-    direct_count: u32(solution.wiring.seeds.size + solution.wiring.direct.size),
+    direct_count: u32(flows.wiring.seeds.size + flows.wiring.direct.size),
+    flows,
     forward,
     backward,
   }
 }
 
-inline fn each_link(solution: Solution, visit: fn(Link)) {
-  first_origin = solution.layout.nodes.place_count()
-  for seed in solution.wiring.seeds {
+inline fn each_link(flows: Flows, visit: fn(Link)) {
+  first_origin = flows.place_count
+  for seed in flows.wiring.seeds {
     visit(Link { from: Place(first_origin + Int(seed.target)), to: seed.to })
   }
 
-  for flow in solution.wiring.direct { visit(Link { from: flow.from, to: flow.to }) }
-  for flow in solution.wiring.at_ports { visit(Link { from: flow.from, to: flow.to }) }
-  for request in solution.opened { visit(request.link) }
+  for flow in flows.wiring.direct { visit(Link { from: flow.from, to: flow.to }) }
+  for flow in flows.wiring.at_ports { visit(Link { from: flow.from, to: flow.to }) }
+  for request in flows.opened { visit(request.link) }
 }
 
-fn Arcs.new(solution: Solution, place_count: Size, orient: fn(Link) -> Link) -> Arcs {
+fn Arcs.new(flows: Flows, place_count: Size, orient: fn(Link) -> Link) -> Arcs {
   // Each place's count begins two slots late, so that filling it in leaves its start in place.
   var starts = List.filled(place_count + 2, u32(0))
-  each_link(solution, link => starts[Int(orient(link).from) + 2] += 1)
+  each_link(flows, link => starts[Int(orient(link).from) + 2] += 1)
   for at in 1..starts.size { starts[at] += starts[at - 1] }
 
   var arcs = List.filled(starts[place_count + 1], Arc { place: Place(0), flow: 0 }), flow = u32(0)
-  each_link(solution, link => {
+  each_link(flows, link => {
     edit next = starts[Int(orient(link).from) + 1]
     arcs[next] = Arc { place: orient(link).to, flow }
     next += 1
@@ -111,7 +111,7 @@ pub fn Network.crossings(self, start: Place, path: [Arc]) -> List<Crossing> {
 
 // Returns none for a link that the solver opened.
 fn Network.fact(self, flow: FlowId) -> FactId? {
-  wiring = @solution.wiring
+  wiring = @flows.wiring
   if flow < wiring.seeds.size { return wiring.seeds[flow].fact }
   if flow < @direct_count { return wiring.direct[flow - wiring.seeds.size].fact }
   wiring.at_ports.get(flow - @direct_count)?.fact
@@ -119,6 +119,6 @@ fn Network.fact(self, flow: FlowId) -> FactId? {
 
 // Returns the target that a link joins a port to, or none for any other flow.
 pub fn Network.through(self, flow: FlowId) -> Target? {
-  first_link = Int(@direct_count) + @solution.wiring.at_ports.size
-  (try @solution.opened.get(flow - first_link)).through
+  first_link = Int(@direct_count) + @flows.wiring.at_ports.size
+  (try @flows.opened.get(flow - first_link)).through
 }

@@ -13,17 +13,17 @@ const conclusion_width = 40
 
 // Writers are explained in groups, which share nothing, and a group is printed in batches. The
 // groups affect which chains are found, so they mustn't depend on the number of threads.
-const most_groups = 8
+const most_groups = 4
 const smallest_group = 256
-const batches_in_group = 16
+const batches_in_group = 32
 
 // Many chains share a step, so each step's words are put together once. For step n, the conclusion
 // is text[bounds[2n]..bounds[2n + 1]], and the citation follows it.
 type Group { explainer: Explainer, text: List<u8>, bounds: List<Int> }
 
 // Prints each function that may change the object, with a chain for one of its stores.
-pub fn writers_of(program: Program, solution: Solution, object: Target) {
-  network = Network.new(program, solution)
+pub fn writers_of(program: Program, take solution: Solution, object: Target) {
+  network = Network.new(program, solution.into_flows())
   tree = Tree.new(network, object)
   found = writers.find(program, tree)
   name = program.target_label(object)

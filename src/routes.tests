@@ -6,7 +6,7 @@ fn route(facts: [Str], explained: Str = "") -> List<Text> {
   text = "fn f()\n" + facts.map(fact => "f: {fact}").join("\n")
   program = loading.load(text)
   solution = solver.solve(program, solver.small_tuning(25, patience: 0))
-  network = Network.new(program, solution)
+  network = Network.new(program, solution.into_flows())
   box = program.find_object("Box") else panic("there's no Box")
   goal = Place(program.place_names.find("goal") else panic("there's no goal"))
   start = program.place_names.find(explained)

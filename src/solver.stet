@@ -22,7 +22,7 @@ const mail_for_threads = 256
 // `opened` has the links that were added. Each follows from the wiring and the links before it, so
 // an explanation that works back through them can't go in a circle.
 pub type Solution {
-  pub readonly wiring: Wiring,
+  wiring: Wiring,
   pub readonly layout: Layout,
   pub readonly opened: List<Request> = [],
   shards: List<Shard>,
@@ -187,6 +187,14 @@ fn Solution.leaders_of(self, flows: Graph) -> Leaders {
   }
 
   SideTable { items: leaders }
+}
+
+// What explanations need of a solution. `place_count` includes the ports.
+pub data Flows { wiring: Wiring, opened: List<Request>, place_count: Size }
+
+// Frees the sets.
+pub fn Solution.into_flows(take self) -> Flows {
+  Flows { place_count: @layout.nodes.place_count(), wiring: take @wiring, opened: take @opened }
 }
 
 pub fn Solution.members(self, node: NodeId) -> read Members {

@@ -8,7 +8,7 @@ fn expect_every_writer_explained(source: model.Model, tuning: Tuning) {
   text = source.file(0)
   program = loading.load(text)
   solution = solver.solve(program, tuning)
-  network = Network.new(program, solution)
+  network = Network.new(program, solution.into_flows())
   for number in 0..program.object_count {
     object = Target(number)
     tree = Tree.new(network, object)
