@@ -1,7 +1,8 @@
 // Turns facts into flows, which are the edges of the graph that targets spread along, and gives
 // each place a node. Most places have only one source, and those share its node.
+import parallel
 import ./ports { Nodes, Role, nowhere }
-import ./program { Call, FactId, Function, Place, Program, Target }
+import ./program { Call, Fact, FactId, Function, Place, Program, Target }
 
 // Whatever `from` may point to, `to` may too, because of a fact.
 pub data Flow { from: Place, to: Place, fact: FactId }
@@ -16,43 +17,81 @@ pub data Wiring {
   at_ports: List<Flow>,  // loads, stores and indirect calls
 }
 
+// A variable that has a role in a pointer's targets, as the one that's loaded into does.
+type Use { pointer: Place, role: Role, variable: Place, fact: FactId }
+
+// What some consecutive facts say.
+type Batch { seeds: List<Seed> = [], direct: List<Flow> = [], uses: List<Use> = [] }
+
+const facts_in_batch = 4096
+
 type Source = nothing | copy_of(Place) | load_through(Place) | several
 
 pub fn wire(program: Program) -> (Wiring, Nodes) {
+  batches =
+    parallel.filled_by(program.facts.size.ceil_div(facts_in_batch), n => Batch.new(program, n))
+  var nodes = nodes_for(sources_in(program, batches))
   var wiring = Wiring { seeds: [], direct: [], at_ports: [] }
-  var sources = SideTable<Place, Source>.filled(program.place_names, :nothing)
-  sources.items[..program.object_count].fill(:several)
-  var uses = List<FactId>()
-  for id: FactId, fact in program.facts {
-    match fact.action {
-      :point(to, target) => {
-        wiring.seeds.push(Seed { to, target, fact: id })
-        sources[to] = :several
-        if program.callee(target) is some(callee) {
-          for parameter in callee.parameters { sources[parameter] = :several }
-        }
-      }
-      :assign(to, from) => wiring.direct.push(Flow { from, to, fact: id })
+  wiring.direct.reserve_exact(batches.sum(batch => batch.direct.size))
+  wiring.at_ports.reserve_exact(batches.sum(batch => batch.uses.size))
+  for batch in take batches {
+    wiring.seeds.extend(batch.seeds)
+    for flow in batch.direct {
+      if nodes.of(flow.from) != nowhere { wiring.direct.push(flow) }
+    }
+
+    for use in batch.uses { connect(use, edit nodes, edit wiring.at_ports) }
+  }
+
+  (wiring, nodes)
+}
+
+fn Batch.new(program: Program, number: Int) -> Batch {
+  var batch = Batch {}
+  for at, Fact { action, .. } in program.facts.chunk_up_to(number, facts_in_batch) {
+    fact = FactId(number * facts_in_batch + at)
+    match action {
+      :point(to, target) => batch.seeds.push(Seed { to, target, fact })
+      :assign(to, from) => batch.direct.push(Flow { from, to, fact })
       :call(function, call) =>
-        bind(program.calls[call], program.functions[function], id, edit wiring.direct)
-      :load(to, pointer) => {
-        sources[to].add(:load_through(pointer))
-        uses.push(id)
-      }
-      :store(_, _) => uses.push(id)
-      :call_through(_, call) => {
-        if program.calls[call].result is some(to) { sources[to] = :several }
-        uses.push(id)
+        bind(program.calls[call], program.functions[function], fact, edit batch.direct)
+      :load(variable, pointer) => batch.uses.push(Use { pointer, role: :read, variable, fact })
+      :store(pointer, variable) => batch.uses.push(Use { pointer, role: :write, variable, fact })
+      :call_through(pointer, id) => {
+        call = program.calls[id]
+        if call.result is some(variable) {
+          batch.uses.push(Use { pointer, role: :result, variable, fact })
+        }
+
+        for position, variable in call.arguments {
+          batch.uses.push(Use { pointer, role: :argument(u32(position)), variable, fact })
+        }
       }
     }
   }
 
-  for flow in wiring.direct { sources[flow.to].add(:copy_of(flow.from)) }
+  batch
+}
 
-  var nodes = nodes_for(sources)
-  for id in uses { connect_use(program, id, edit nodes, edit wiring.at_ports) }
-  wiring.direct.retain(flow => nodes.of(flow.from) != nowhere)
-  (wiring, nodes)
+fn sources_in(program: Program, batches: [Batch]) -> SideTable<Place, Source> {
+  var sources = SideTable<Place, Source>.filled(program.place_names, :nothing)
+  sources.items[..program.object_count].fill(:several)
+  for batch in batches {
+    for flow in batch.direct { sources[flow.to].add(:copy_of(flow.from)) }
+    for use in batch.uses {
+      if use.role is :read { sources[use.variable].add(:load_through(use.pointer)) }
+      if use.role is :result { sources[use.variable] = :several }
+    }
+
+    for seed in batch.seeds {
+      sources[seed.to] = :several
+      if program.callee(seed.target) is some(callee) {
+        for parameter in callee.parameters { sources[parameter] = :several }
+      }
+    }
+  }
+
+  sources
 }
 
 fn Source.add(edit self, source: Source) {
@@ -97,32 +136,10 @@ fn nodes_for(take sources: SideTable<Place, Source>) -> Nodes {
   nodes
 }
 
-fn connect_use(program: Program, fact: FactId, edit nodes: Nodes, edit flows: List<Flow>) {
-  match program.facts[fact].action {
-    :load(to, pointer) => connect(pointer, :read, to, fact, edit nodes, edit flows)
-    :store(pointer, from) => connect(pointer, :write, from, fact, edit nodes, edit flows)
-    :call_through(pointer, id) => {
-      call = program.calls[id]
-      if call.result is some(to) { connect(pointer, :result, to, fact, edit nodes, edit flows) }
-      for position, from in call.arguments {
-        connect(pointer, :argument(u32(position)), from, fact, edit nodes, edit flows)
-      }
-    }
-    :point(_, _) | :assign(_, _) | :call(_, _) => panic("it goes through no pointer")
-  }
-}
-
 // Joins a variable to one of a pointer's ports. It's on the other side from the pointer's targets.
-fn connect(
-  pointer: Place,
-  role: Role,
-  variable: Place,
-  fact: FactId,
-  edit nodes: Nodes,
-  edit flows: List<Flow>,
-) {
-  if nodes.of(pointer) == nowhere or nodes.of(variable) == nowhere { return }
-  port = nodes.port(nodes.of(pointer), role)
-  link = role.link(variable, port)
-  flows.push(Flow { from: link.from, to: link.to, fact })
+fn connect(use: Use, edit nodes: Nodes, edit flows: List<Flow>) {
+  if nodes.of(use.pointer) == nowhere or nodes.of(use.variable) == nowhere { return }
+  port = nodes.port(nodes.of(use.pointer), use.role)
+  link = use.role.link(use.variable, port)
+  flows.push(Flow { from: link.from, to: link.to, fact: use.fact })
 }
