@@ -60,7 +60,7 @@ fn shared_names(lines: [Line]) -> Names {
   for line in lines {
     if line.statement is :declare(_) { functions.add(line.function) }
     if line.statement is :allocate(_, object) { objects.add(object) }
-    line.statement.add_variables(edit globals, syntax.is_global)
+    add_variables(line.statement, edit globals, syntax.is_global)
   }
 
   Names { objects: in_order(objects), functions: in_order(functions), globals: in_order(globals) }
@@ -84,7 +84,7 @@ fn Body.new(lines: [Line], own: [Int]) -> Body {
   var declared: List<Str>? = none, locals = Set<Str>.of([syntax.result_name])
   for at in own {
     line = lines[at]
-    line.statement.add_variables(edit locals, name => not syntax.is_global(name))
+    add_variables(line.statement, edit locals, name => not syntax.is_global(name))
     :declare(parameters) = line.statement else continue
     if declared is some(earlier) and earlier != parameters {
       fail line.error("{line.function} is declared again with other parameters")
@@ -149,4 +149,24 @@ fn Scope.place(self, variable: Str) -> Place {
 
 fn number_of(names: Set<Str>, name: Str) -> Int {
   names.position(name) else panic("every object and variable has been collected")
+}
+
+fn add_variables(statement: Statement, edit variables: Set<Str>, is_wanted: fn(Str) -> Bool) {
+  from statement
+
+  (first, second): (Str?, Str?) = match statement {
+    :declare(_) => (none, none)
+    :allocate(to, _) | :address(to, _) => (to, none)
+    :assign(a, b) | :load(a, b) | :store(a, b) => (a, b)
+    :call(to, _, _) => (to, none)
+    :call_through(to, pointer, _) => (to, pointer)
+  }
+
+  if first is some(name) and is_wanted(name) { variables.add(name) }
+  if second is some(name) and is_wanted(name) { variables.add(name) }
+  if statement is :declare(names) | :call(_, _, names) | :call_through(_, _, names) {
+    for name in names {
+      if is_wanted(name) { variables.add(name) }
+    }
+  }
 }

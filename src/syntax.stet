@@ -1,4 +1,4 @@
-// Reads one line of a facts file. Names stay as text here, and program.stet numbers them.
+// Reads one line of a facts file. Names stay as text here, and loading.stet numbers them.
 
 // The variable that holds what a function returns. It's a keyword, so no other can have its name.
 pub const result_name = "return"
@@ -24,26 +24,6 @@ pub data SyntaxError { expected: Text, column: Int }
 pub fn without_comment(line: Str) -> Str { line.cut('#').0.trim_end() }
 
 pub fn is_global(variable: Str) -> Bool { variable.starts_with("@") }
-
-pub fn Statement.add_variables(self, edit variables: Set<Str>, is_wanted: fn(Str) -> Bool) {
-  from self
-
-  (first, second): (Str?, Str?) = match self {
-    :declare(_) => (none, none)
-    :allocate(to, _) | :address(to, _) => (to, none)
-    :assign(a, b) | :load(a, b) | :store(a, b) => (a, b)
-    :call(to, _, _) => (to, none)
-    :call_through(to, pointer, _) => (to, pointer)
-  }
-
-  if first is some(name) and is_wanted(name) { variables.add(name) }
-  if second is some(name) and is_wanted(name) { variables.add(name) }
-  if self is :declare(names) | :call(_, _, names) | :call_through(_, _, names) {
-    for name in names {
-      if is_wanted(name) { variables.add(name) }
-    }
-  }
-}
 
 // Returns the function that a line is about, and what the line says of it.
 pub fn parse(line: Str) -> (Str, Statement) {
