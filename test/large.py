@@ -5,6 +5,7 @@ import os
 import random
 import re
 import subprocess
+import tempfile
 
 import generate
 from reference import Facts
@@ -15,14 +16,23 @@ def writers(lines, threads):
     return subprocess.check_output(command, input="\n".join(lines), text=True, timeout=300)
 
 
+def writers_by_path(lines):
+    """A large file is read on all cores, unlike standard input."""
+    with tempfile.NamedTemporaryFile("w") as file:
+        file.write("\n".join(lines))
+        file.flush()
+        command = [os.environ["PROGRAM"], "writers", file.name, "Config"]
+        return subprocess.check_output(command, text=True, timeout=300)
+
+
 def without_line_numbers(output):
     return re.sub(r"line \d+", "", output)
 
 
 # The number of writers is given where it's plain from the shape.
 for shape, size, writer_count in [
-    (generate.modules, 1_000_000, None),
-    (generate.tangle, 30_000, None),
+    (generate.modules, 2_000_000, None),
+    (generate.tangle, 200_000, None),
     (generate.chain, 100_000, 1),
     (generate.ladder, 40_000, 1),
     (generate.ring, 200_000, 1),
@@ -33,6 +43,7 @@ for shape, size, writer_count in [
     output = writers(lines, threads=1)
     found = Facts(lines).check_chains(output, "Config")
     assert found and writer_count in (None, len(found)), shape.__name__
+    assert writers_by_path(lines) == output, shape.__name__
 
     random.Random(1).shuffle(lines)
     shuffled = writers(lines, threads=4)
