@@ -48,25 +48,25 @@ Names are made of ASCII letters, digits, `_`, `$` and `@`. A variable belongs to
 ## What's proved and what's tested
 - **Proved:** if a chain passes the check in src/chain.stet, then each of its conclusions can be derived from the loaded facts, and it ends at a store that may change the object.
 - **Checked on every run:** each chain has to pass that check before it's printed. If one didn't, the program would stop.
-- **Only tested:** reading the facts, choosing the part to load, matching each name to its variable, object or function, and wording the output; that the answer has all that's derivable and nothing else, including indirect calls' targets; that a chain is always found; and that the facts' order and the thread count change nothing but the line numbers that are cited. Random programs are compared with a plain model (src/model.tests), the loader with a plain one (src/plain_loading.tests), and the quick reading of a line with the grammar. The scripts in test/ run the built program on real threads, compare it with a second model, and check each printed step against the facts' text, on up to a million facts.
+- **Only tested:** reading the facts, choosing the part to load, matching each name to its variable, object or function, and wording the output; that the answer has all that's derivable and nothing else, including indirect calls' targets; that a chain is always found; and that the facts' order and the thread count change nothing but the line numbers that are cited. Random programs are compared with a plain model (src/model.tests), the loader with a plain one (src/plain_loading.tests), and the quick reading of a line with the grammar. The scripts in test/ run the built program on real threads, compare it with a second model, and check each printed step against the facts' text, on up to two million facts.
 
 ## Speed
 These are on four cores, with programs from test/generate.py and the output thrown away.
 
 | Shape | Facts | `writers` | `calls` | `points-to` |
 |-|-:|-:|-:|-:|
-| modules | 2,000,000 | 0.10 s, 130 MB | 0.23 s, 130 MB | 0.46 s, 180 MB |
-| modules | 20,000,000 | 1.1 s, 1.2 GB | | |
-| tangle | 200,000 | 0.09 s, 80 MB | 0.06 s, 60 MB | 0.33 s, 60 MB |
-| tangle | 2,000,000 | 1.6 s, 670 MB | | |
+| modules | 2,000,000 | 0.09 s, 85 MB | 0.21 s, 120 MB | 0.44 s, 175 MB |
+| modules | 20,000,000 | 0.93 s, 740 MB | 2.3 s, 1.1 GB | |
+| tangle | 200,000 | 0.09 s, 65 MB | 0.06 s, 55 MB | 0.32 s, 60 MB |
+| tangle | 2,000,000 | 1.1 s, 460 MB | 0.67 s, 440 MB | |
 
-A large set is stored once, and other sets refer to it, so in these shapes the cost grows little faster than the facts. `points-to` has to spell the sets out, and prints 2.8 GB and 4.3 GB here. A file whose lines are shuffled takes about 2.5 times as long. The search for loops uses one thread.
+A large set is stored once, and other sets refer to it, so in these shapes the cost grows little faster than the facts. `points-to` has to spell the sets out, and prints 2.8 GB and 4.3 GB here. A file whose lines are shuffled takes about three times as long, and four times the memory. The search for loops uses one thread, and the search for chains at most four.
 
 ## The code
 | In src/ | What it does |
 |-|-|
 | reading, syntax, scanning | Read the file in pieces, and take its lines apart |
-| survey, mistakes | Check every line, and divide the program into independent parts |
+| survey, mistakes, excerpt | Check every line, divide the program into independent parts, and copy one out |
 | loading, program | Number one part's names and facts, in an order that doesn't depend on the file's |
 | wiring, ports | Turn facts into flows between nodes |
 | solver, shard, mail, layout, small_set | Run the rounds and collapse the loops. Start with solver.stet. |
