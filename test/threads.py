@@ -6,6 +6,7 @@ import re
 import subprocess
 
 import generate
+from fixpoint import Fixpoint
 from reference import Facts, full_name
 
 
@@ -25,6 +26,10 @@ for lines in [list(generate.modules(12_000)), list(generate.tangle(4_000))]:
         if "(*" in line
     }
     assert len(writers) > 10
+
+    # exact.py relies on the quicker solver, so that has to agree too.
+    quick = Fixpoint(lines)
+    assert {place: set(quick.names(bits)) for place, bits in quick.sets.items() if bits} == world
 
     for threads in ["1", "2", "3", "4", "16"]:
         random.Random(threads).shuffle(lines)
