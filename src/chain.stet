@@ -1,8 +1,7 @@
 // An explanation of why a store may change an object, and the check that each one has to pass. The
 // check reads only the facts, so it doesn't share the solver's mistakes.
 import ./program { Action, CallId, FactId, Function, Place, Program, Target }
-
-pub data PointsTo { place: Place, target: Target }
+import ./rules { PointsTo, World, is_derivable, obeys_all }
 
 // A conclusion, drawn from one fact and up to two earlier steps, which are named by position.
 pub data Step {
@@ -85,70 +84,28 @@ spec fn steps_follow(program: Program, steps: [Step], count: Int) -> Bool {
   every at in 0..min(count, steps.size) { follows(program, steps[..at], steps[at]) }
 }
 
-// Andersen's rules. What can be derived is just what's in every world that obeys all of the facts.
-pub spec fn obeys(program: Program, world: Set<PointsTo>, action: Action) -> Bool {
-  match action {
-    :point(to, target) => world.has(PointsTo { place: to, target })
-    :assign(to, from) => includes(world, to, from)
-    :load(to, pointer) => every known in world {
-      if known.place == pointer and program.contents(known.target) is some(from) {
-        includes(world, to, from)
-      }
-    }
-    :store(pointer, from) => every known in world {
-      if known.place == pointer and program.contents(known.target) is some(to) {
-        includes(world, to, from)
-      }
-    }
-    :call(function, call) => if program.functions.get(Int(function)) is some(callee) {
-      binds(program, world, call, callee)
-    } else {
-      true
-    }
-    :call_through(pointer, call) => every known in world {
-      if known.place == pointer and program.callee(known.target) is some(callee) {
-        binds(program, world, call, callee)
-      }
-    }
-  }
-}
-
-spec fn includes(world: Set<PointsTo>, to: Place, from: Place) -> Bool {
-  every known in world {
-    if known.place == from { world.has(PointsTo { place: to, target: known.target }) }
-  }
-}
-
-spec fn binds(program: Program, world: Set<PointsTo>, id: CallId, callee: Function) -> Bool {
-  call = program.calls.get(Int(id)) else return true
-  passes_arguments = every at in 0..min(call.arguments.size, callee.parameters.size) {
-    includes(world, callee.parameters[at], call.arguments[at])
-  }
-
-  to = call.result else return passes_arguments
-  passes_arguments and includes(world, to, callee.result)
-}
-
-// Every conclusion in a chain that passes the check can be derived from the facts, and so can the
-// claim that its store's pointer may point to its object.
-pub proof fn a_valid_chain_is_derivable(program: Program, chain: Chain, world: Set<PointsTo>) {
+// Every conclusion in a chain that passes the check can be derived from the facts, and its store
+// may change its object.
+pub proof fn a_valid_chain_is_derivable(program: Program, chain: Chain) {
   require chain.is_valid(program)
-  require every fact in program.facts { obeys(program, world, fact.action) }
-  claim every step in chain.steps { world.has(step.conclusion) }
-  claim program.facts[chain.store].action is :store(pointer, _)
-    and world.has(PointsTo { place: pointer, target: chain.object })
+  claim every step in chain.steps {
+    is_derivable(program, step.conclusion.place, step.conclusion.target)
+  }
 
-  first_steps_are_derivable(program, chain.steps, chain.steps.size, world)
+  claim rules.may_change(program, chain.store, chain.object)
+
+  prove every world: World {
+    if obeys_all(program, world) {
+      every step in chain.steps { world.has(step.conclusion) }
+    }
+  } by {
+    first_steps_are_derivable(program, chain.steps, chain.steps.size, world)
+  }
 }
 
-proof fn first_steps_are_derivable(
-  program: Program,
-  steps: [Step],
-  count: Int,
-  world: Set<PointsTo>,
-) {
+proof fn first_steps_are_derivable(program: Program, steps: [Step], count: Int, world: World) {
   require 0 <= count <= steps.size, steps_follow(program, steps, count)
-  require every fact in program.facts { obeys(program, world, fact.action) }
+  require obeys_all(program, world)
   claim every at in 0..count { world.has(steps[at].conclusion) }
 
   if count > 0 { first_steps_are_derivable(program, steps, count - 1, world) }

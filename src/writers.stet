@@ -1,8 +1,9 @@
 // Finds the functions that may change an object, and explains each.
-import ./chain { Chain, PointsTo, Step }
+import ./chain { Chain, Step }
 import ./network { Crossing, FlowId, Network }
 import ./program { FactId, FunctionId, Place, Program, Target }
 import ./routes { Finder, Tree }
+import ./rules { PointsTo }
 
 pub data Writer { function: FunctionId, stores: List<FactId> }
 

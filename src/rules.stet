@@ -1,0 +1,74 @@
+// Andersen's rules, which say what follows from a program's facts. Every claim about an answer is
+// stated in these terms. None of this runs.
+import ./program { Action, CallId, FactId, Function, Place, Program, Target }
+
+pub data PointsTo { place: Place, target: Target }
+
+// Some conclusions, of any number.
+pub type World = SpecSet<PointsTo>
+
+// What can be derived is just what's in every world that obeys all of the facts.
+pub spec fn is_derivable(program: Program, place: Place, target: Target) -> Bool {
+  opaque
+  every world: World {
+    if obeys_all(program, world) { points(world, place, target) }
+  }
+}
+
+// Whether a fact is a store through a reference that may point to the object.
+pub spec fn may_change(program: Program, fact: FactId, object: Target) -> Bool {
+  Int(fact) < program.facts.size
+    and program.facts[fact].action is :store(pointer, _)
+    and is_derivable(program, pointer, object)
+}
+
+pub spec fn obeys_all(program: Program, world: World) -> Bool {
+  every fact in program.facts { obeys(program, world, fact.action) }
+}
+
+pub spec fn obeys(program: Program, world: World, action: Action) -> Bool {
+  match action {
+    :point(to, target) => points(world, to, target)
+    :assign(to, from) => includes(world, to, from)
+    :load(to, pointer) => every target: Target {
+      if points(world, pointer, target) and program.contents(target) is some(from) {
+        includes(world, to, from)
+      }
+    }
+    :store(pointer, from) => every target: Target {
+      if points(world, pointer, target) and program.contents(target) is some(to) {
+        includes(world, to, from)
+      }
+    }
+    :call(function, call) => if program.functions.get(Int(function)) is some(callee) {
+      binds(program, world, call, callee)
+    } else {
+      true
+    }
+    :call_through(pointer, call) => every target: Target {
+      if points(world, pointer, target) and program.callee(target) is some(callee) {
+        binds(program, world, call, callee)
+      }
+    }
+  }
+}
+
+pub spec fn points(world: World, place: Place, target: Target) -> Bool {
+  world.has(PointsTo { place, target })
+}
+
+pub spec fn includes(world: World, to: Place, from: Place) -> Bool {
+  every target: Target {
+    if points(world, from, target) { points(world, to, target) }
+  }
+}
+
+pub spec fn binds(program: Program, world: World, id: CallId, callee: Function) -> Bool {
+  call = program.calls.get(Int(id)) else return true
+  passes_arguments = every at in 0..min(call.arguments.size, callee.parameters.size) {
+    includes(world, callee.parameters[at], call.arguments[at])
+  }
+
+  to = call.result else return passes_arguments
+  passes_arguments and includes(world, to, callee.result)
+}
