@@ -60,20 +60,38 @@ pub fn Program.add_place_label(
   edit out: List<u8>,
   likely_owner: FunctionId? = none,
 ) {
+  claim out == old out + @place_words(place, likely_owner)
+
   if Int(place) >= @first_local() {
-    return @owner_of(place, likely_owner).add_label(self, place, edit out)
+    return @functions[@owner_of(place, likely_owner)].add_label(self, place, edit out)
   }
 
   if Int(place) < @object_count { out.push('*') }
   out.extend(@place_names[place])
 }
 
-fn Program.owner_of(self, local: Place, guess: FunctionId?) -> read Function {
-  if guess is some(id) and Int(@functions[id].first_place) <= Int(local) < @end_of_locals(Int(id)) {
-    return @functions[id]
+pub spec fn Program.place_words(self, place: Place, likely_owner: FunctionId?) -> [u8] {
+  opaque
+  name = @place_names.get(Int(place)) else return []
+  if Int(place) < @first_local() {
+    return if Int(place) < @object_count { ['*'] + name.bytes } else { name.bytes }
   }
 
-  @functions[@functions.partition_point(function => function.first_place <= local) - 1]
+  owner = @functions.get(@owner_of(place, likely_owner)) else return []
+  owner.name.bytes + ['.'] + name.bytes
+}
+
+// Returns the number of the function that a variable belongs to, whatever the guess is.
+fn Program.owner_of(self, local: Place, guess: FunctionId?) -> Int {
+  claim if @first_local() <= Int(local) < @place_names.size {
+    Int(@functions[result].first_place) <= Int(local) < @end_of_locals(result)
+  }
+
+  if guess is some(id) and @end_of_locals(Int(id) - 1) <= Int(local) < @end_of_locals(Int(id)) {
+    return Int(id)
+  }
+
+  @functions.partition_point(function => function.first_place <= local) - 1
 }
 
 // Adds the label of one of its own variables.
@@ -84,16 +102,31 @@ pub fn Function.add_label(self, program: Program, variable: Place, edit out: Lis
 }
 
 pub fn Fact.add_citation(self, edit out: List<u8>) {
+  claim out == old out + @citation()
+
   out.extend("line ")
   out.extend_number(@line_number, 10)
   out.extend(": ")
   out.extend(@text)
 }
 
+pub spec fn Fact.citation(self) -> [u8] {
+  opaque
+  "line ".bytes + signed_decimal(@line_number) + ": ".bytes + @text.bytes
+}
+
 // Adds `object` or `function()`.
 pub fn Program.add_target_label(self, target: Target, edit out: List<u8>) {
+  claim out == old out + @target_words(target)
+
   out.extend(@target_names[target])
   if Int(target) >= @object_count { out.extend("()") }
+}
+
+pub spec fn Program.target_words(self, target: Target) -> [u8] {
+  opaque
+  name = @target_names.get(Int(target)) else return []
+  if Int(target) < @object_count { name.bytes } else { name.bytes + "()".bytes }
 }
 
 pub fn Program.place_label(self, place: Place) -> Text {

@@ -1,15 +1,15 @@
 // Words the answer to `writers`, and prints it.
 import io
 import parallel
-import ./chain { Chain }
+import ./chain { Chain, Step }
 import ./network { Network }
 import ./output
-import ./program { Program, Target }
+import ./phrases { Phrases }
+import ./program { FactId, Program, Target }
 import ./routes { Tree }
 import ./solver { Solution }
+import ./wording
 import ./writers { Explainer, Picker, Writer }
-
-const conclusion_width = 40
 
 // Writers are explained in groups, which share nothing, and a group is printed in batches. The
 // groups affect which chains are found, so they mustn't depend on the number of threads.
@@ -17,9 +17,20 @@ const most_groups = 4
 const smallest_group = 256
 const batches_in_group = 32
 
-// Many chains share a step, so each step's words are put together once. For step n, the conclusion
-// is text[bounds[2n]..bounds[2n + 1]], and the citation follows it.
-type Group { explainer: Explainer, text: List<u8>, bounds: List<Int> }
+// Many chains share a step, so each step's words are put together once.
+type Group { explainer: Explainer, phrases: Phrases }
+
+// Phrase 2n is the conclusion of known step n, and the next is its citation.
+spec fn are_worded(program: Program, explainer: Explainer, phrases: Phrases, count: Int) -> Bool {
+  count <= explainer.known.size and phrases.all.size == 2 * count and every n in 0..count {
+    phrases.all[2 * n] == wording.conclusion(program, explainer.known.value_at(n))
+      and phrases.all[2 * n + 1] == wording.citation(program, explainer.known.value_at(n).fact)
+  }
+}
+
+spec fn Group.is_for(self, program: Program) -> Bool {
+  are_worded(program, @explainer, @phrases, @explainer.known.size)
+}
 
 // Prints each function that may change the object, with a chain for one of its stores.
 pub fn writers_of(program: Program, take solution: Solution, object: Target) {
@@ -40,21 +51,17 @@ pub fn writers_of(program: Program, take solution: Solution, object: Target) {
 }
 
 fn Group.new(program: Program, take explainer: Explainer) -> Group {
-  var text = List<u8>(), bounds: List<Int> = [0]
+  claim result.is_for(program)
+
+  var phrases = Phrases.new()
   for at in 0..explainer.known.size {
+    invariant are_worded(program, explainer, phrases, at)
+
     prefetch(program, explainer, at)
-    step = explainer.known.value_at(at)
-    fact = program.facts[step.fact]
-    program.add_place_label(step.conclusion.place, edit text, likely_owner: fact.function)
-    text.extend(" -> ")
-    program.add_target_label(step.conclusion.target, edit text)
-    bounds.push(text.size)
-    fact.add_citation(edit text)
-    text.push('\n')
-    bounds.push(text.size)
+    phrases.add_step(program, explainer.known.value_at(at))
   }
 
-  Group { explainer, text, bounds }
+  Group { explainer, phrases }
 }
 
 // Steps cite facts from all over the program. So a later step's fact and name are fetched early,
@@ -72,51 +79,121 @@ inline fn prefetch(program: Program, explainer: Explainer, at: Int) {
 }
 
 fn Group.text_for(self, program: Program, batch: [Writer]) -> List<u8> {
+  proved require @is_for(program)
+
   var out = List<u8>(), picker = Picker.new(@explainer)
   for writer in batch {
-    out.push('\n')
-    out.extend(program.functions[writer.function].name)
-    out.push('\n')
     explained = @explainer.explain(program, writer.stores[0], edit picker)
-    @add_chain(program, explained, picker.positions, edit out)
-    for store in writer.stores[1..] {
-      out.extend("  And at ")
-      program.facts[store].add_citation(edit out)
-      out.push('\n')
-    }
+    @add_writer(program, explained, picker.positions, writer.stores[1..], edit out)
   }
 
   out
 }
 
-fn Group.add_chain(self, program: Program, explained: Chain, positions: [u32], edit out: List<u8>) {
+fn Group.add_writer(
+  self,
+  program: Program,
+  explained: Chain,
+  positions: [u32],
+  other_stores: [FactId],
+  edit out: List<u8>,
+) {
+  proved require @is_for(program), @explainer.has_at(positions, explained.steps)
   proved require explained.is_valid(program)
 
-  for at, step in explained.steps {
-    bounds = @bounds[2 * Int(positions[at])..][..3]
-    out.extend("  ")
-    padded_size = out.size + conclusion_width
-    out.extend_number(at + 1, 10)
-    out.extend(". ")
-    out.extend(@text[bounds[0]..bounds[1]])
-    out.grow_to(padded_size, ' ')
-    out.extend(" by ")
-    if step.source is some(source) {
-      out.extend_number(source + 1, 10)
-      if step.pointer is some(pointer) {
-        out.extend(", ")
-        out.extend_number(pointer + 1, 10)
-      }
+  // What's printed is the chain that was checked.
+  claim out == old out + wording.of_writer(program, explained, other_stores)
 
-      out.extend(" and ")
-    }
+  add_heading(program, explained.store, edit out)
+  @add_steps(program, explained.steps, positions, edit out)
+  add_ending(program, explained, edit out)
+  add_other_stores(program, other_stores, edit out)
+}
 
-    out.extend(@text[bounds[1]..bounds[2]])
+fn add_heading(program: Program, store: FactId, edit out: List<u8>) {
+  claim out == old out + wording.heading(program, store)
+
+  out.push('\n')
+  out.extend(program.functions[program.facts[store].function].name)
+  out.push('\n')
+}
+
+fn Group.add_steps(self, program: Program, steps: [Step], positions: [u32], edit out: List<u8>) {
+  proved require @is_for(program), @explainer.has_at(positions, steps)
+  claim out == old out + wording.of_steps(program, steps, steps.size)
+
+  for at, step in steps {
+    invariant out == old out + wording.of_steps(program, steps, at)
+
+    position = Int(positions[at])
+    prove @explainer.knows(position, step)
+    add_step(
+      program,
+      at + 1,
+      step,
+      @phrases.at(2 * position),
+      @phrases.at(2 * position + 1),
+      edit out,
+    )
   }
+}
+
+inline fn add_step(
+  program: Program,
+  number: Int,
+  step: Step,
+  conclusion: [u8],
+  citation: [u8],
+  edit out: List<u8>,
+) {
+  proved require conclusion == wording.conclusion(program, step)
+  proved require citation == wording.citation(program, step.fact)
+  claim out == old out + wording.of_step(program, number, step)
+
+  out.extend("  ")
+  padded_size = out.size + wording.conclusion_width
+  out.extend_number(number, 10)
+  out.extend(". ")
+  out.extend(conclusion)
+  spec unpadded = out
+  out.grow_to(padded_size, ' ')
+  prove out == unpadded + repeated_byte(' ', padded_size - unpadded.size)
+  add_premises(step, edit out)
+  out.extend(citation)
+}
+
+inline fn add_premises(step: Step, edit out: List<u8>) {
+  claim out == old out + wording.premises(step)
+
+  out.extend(" by ")
+  source = step.source else return
+  out.extend_number(source + 1, 10)
+  if step.pointer is some(pointer) {
+    out.extend(", ")
+    out.extend_number(pointer + 1, 10)
+  }
+
+  out.extend(" and ")
+}
+
+fn add_ending(program: Program, explained: Chain, edit out: List<u8>) {
+  claim out == old out + wording.ending(program, explained)
 
   out.extend("  So it may change ")
   program.add_target_label(explained.object, edit out)
   out.extend(" at ")
   program.facts[explained.store].add_citation(edit out)
   out.push('\n')
+}
+
+fn add_other_stores(program: Program, stores: [FactId], edit out: List<u8>) {
+  claim out == old out + stores.flat_map(store => wording.of_other_store(program, store))
+
+  for at, store in stores {
+    invariant out == old out + stores[..at].flat_map(done => wording.of_other_store(program, done))
+
+    out.extend("  And at ")
+    program.facts[store].add_citation(edit out)
+    out.push('\n')
+  }
 }

@@ -54,11 +54,23 @@ pub fn Picker.new(explainer: Explainer) -> Picker {
 // Returns the chain for one of the stores that it was made for.
 pub fn Explainer.explain(self, program: Program, store: FactId, edit picker: Picker) -> Chain {
   claim result.is_valid(program) and result.store == store and result.object == @object
+  claim @has_at(picker.positions, result.steps)
 
   goal = PointsTo { place: pointer_of(program, store), target: @object }
   found = Chain { steps: @steps_behind(@position(goal), edit picker), store, object: @object }
   if not found.is_valid(program) { panic("an explanation failed its check") }
   found
+}
+
+// Whether each step has the conclusion and the fact of the known step at its position.
+pub spec fn Explainer.has_at(self, positions: [u32], steps: [Step]) -> Bool {
+  positions.size == steps.size and every at, step in steps { @knows(positions[at], step) }
+}
+
+pub spec fn Explainer.knows(self, position: Int, step: Step) -> Bool {
+  0 <= position < @known.size
+    and @known.value_at(position).conclusion == step.conclusion
+    and @known.value_at(position).fact == step.fact
 }
 
 fn pointer_of(program: Program, fact: FactId) -> Place {
@@ -124,12 +136,16 @@ fn Explainer.position(self, conclusion: PointsTo) -> Int {
 
 // Returns a known step, after all of those that it relies on, renumbered from 0.
 fn Explainer.steps_behind(self, last: Int, edit picker: Picker) -> List<Step> {
+  claim @has_at(picker.positions, result)
+
   var steps = List<Step>()
   steps.reserve(picker.positions.size)
   for position in picker.positions { picker.numbers[position] = none }
   picker.positions.clear()
   picker.stack.push(u32(last))
   while picker.stack.last() is some(position) {
+    invariant @has_at(picker.positions, steps)
+
     step = @known.value_at(position)
     if step.source is some(at) and picker.numbers[at] is none {
       picker.stack.push(u32(at))
