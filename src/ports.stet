@@ -17,7 +17,8 @@ pub type Role = read | write | result | argument(position: u32)
 // its node.
 pub data Head { first_port: PortId? = none, level: u8 = 0 }
 
-pub data Port { role: Role, place: Place, next: PortId? }
+// A port whose role was doubled in a merge stays with the follower, which has no places any more.
+pub data Port { node: NodeId, role: Role, place: Place, next: PortId? }
 
 // `by_place` has the program's places, and then the ports.
 pub type Nodes {
@@ -72,10 +73,10 @@ pub inline fn Nodes.each_port(self, node: NodeId, visit: fn(Port)) {
   }
 }
 
-pub fn Nodes.find_port(self, node: NodeId, role: Role) -> Place? {
+pub fn Nodes.find_port(self, node: NodeId, role: Role) -> Port? {
   var next = @heads[node].first_port
   while next is some(id) {
-    if @ports[id].role == role { return @ports[id].place }
+    if @ports[id].role == role { return @ports[id] }
     next = @ports[id].next
   }
 
@@ -84,41 +85,42 @@ pub fn Nodes.find_port(self, node: NodeId, role: Role) -> Place? {
 
 // Finds the port, or adds it with a node of its own.
 pub fn Nodes.port(edit self, node: NodeId, role: Role, level: u8 = 0) -> Place {
-  if @find_port(node, role) is some(place) { return place }
+  if @find_port(node, role) is some(port) { return port.place }
 
   place = Place(@place_count())
   @by_place.push(@add(level))
-  @ports.push(Port { role, place, next: @heads[node].first_port })
+  @ports.push(Port { node, role, place, next: @heads[node].first_port })
   @heads[node].first_port = PortId(@ports.size - 1)
   place
 }
 
-// The node that each is merged into, which is itself unless it's on a loop.
+// The node that each is merged into, which is usually itself.
 pub type Leaders = SideTable<NodeId, NodeId>
 
 // What became of a port when its node was merged into a leader.
-pub type Move = adopted(leader: NodeId, Port) | doubled(kept: Place, other: Place)
+pub type Move = adopted(Port) | doubled(kept: Place, other: Place)
 
-// A leader takes over its followers' places, and their ports in any role that it lacks.
-pub fn Nodes.merge(edit self, leaders: Leaders) -> List<Move> {
-  var moves = List<Move>()
-  for edit node in @by_place.items { node = leaders[node] }
-  for number, leader in leaders.items {
-    if Int(leader) == number { continue }
-    head = replace(edit @heads[NodeId(number)], Head {})
-    @heads[leader].level = min(@heads[leader].level, head.level)
-    var next = head.first_port
-    while next is some(id) {
-      port = @ports[id]
-      next = port.next
-      if @find_port(leader, port.role) is some(kept) {
-        moves.push(:doubled(kept, port.place))
-      } else {
-        moves.push(:adopted(leader, port))
-        @ports[id].next = replace(edit @heads[leader].first_port, id)
-      }
-    }
+// A leader takes over a follower's ports, in any role that it lacks.
+pub fn Nodes.hand_over_ports(edit self, follower: NodeId, leader: NodeId, edit moves: List<Move>) {
+  head = replace(edit @heads[follower], Head {})
+  @heads[leader].level = min(@heads[leader].level, head.level)
+  var next = head.first_port
+  while next is some(id) {
+    next = @ports[id].next
+    moves.push(@hand_over(id, leader))
   }
+}
 
-  moves
+fn Nodes.hand_over(edit self, id: PortId, leader: NodeId) -> Move {
+  port = @ports[id]
+  if @find_port(leader, port.role) is some(kept) { return :doubled(kept.place, port.place) }
+
+  adopted = Port { ..port, node: leader, next: @heads[leader].first_port }
+  @ports[id] = adopted
+  @heads[leader].first_port = id
+  :adopted(adopted)
+}
+
+pub fn Nodes.hand_over_places(edit self, leaders: Leaders) {
+  for edit node in @by_place.items { node = leaders[node] }
 }

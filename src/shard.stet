@@ -234,7 +234,7 @@ inline fn Shard.link(
       outbox.request(layout, Request { link: role.link(port, other), through: target })
     }
     :hub(hub) => if layout.nodes.find_port(hub, role) is some(other) {
-      outbox.request(layout, Request { link: role.link(port, other), through: none })
+      outbox.request(layout, Request { link: role.link(port, other.place), through: none })
     } else {
       @wants.push(Want { hub, role, port })
     }

@@ -11,8 +11,8 @@ import graph { Graph }
 import parallel
 import ./layout { Layout, Tuning }
 import ./mail { Edge, News, Outbox, Request }
-import ./ports { Leaders, Link, NodeId }
-import ./program { Program }
+import ./ports { Leaders, Link, Move, NodeId }
+import ./program { Place, Program }
 import ./shard { Members, Shard, Want }
 import ./wiring { Wiring, wire }
 
@@ -133,8 +133,8 @@ fn Solution.collapse_loops(edit self, program: Program, edit post: Post) -> Int 
     @shards[@layout.owner(node)].each_successor(@layout, node, to => successors.push(Int(to)))
   })
 
-  leaders = @leaders_of(flows)
-  moves = @layout.nodes.merge(leaders)
+  var leaders = @leaders_of(flows)
+  moves = @merge_nodes(edit leaders)
   layout = @layout
   mail = post.mail
   edit shards = @shards[..]
@@ -147,29 +147,9 @@ fn Solution.collapse_loops(edit self, program: Program, edit post: Post) -> Int 
 
   swap(edit post.mail, edit post.outboxes)
   for move in moves {
-    match move {
-      :adopted(leader, port) => shards[layout.owner(leader)].link_new_port(
-        program,
-        layout,
-        leader,
-        port.role,
-        port.place,
-        edit post.mail[0],
-      )
-
-      // Two ports for one role can share a set, and the next collapse sees to that.
-      :doubled(kept, other) => {
-        post.mail[0].request(layout, Request {
-          link: Link { from: kept, to: other },
-          through: none,
-        })
-
-        post.mail[0].request(layout, Request {
-          link: Link { from: other, to: kept },
-          through: none,
-        })
-      }
-    }
+    :adopted(port) = move else continue
+    edit owner = shards[layout.owner(port.node)]
+    owner.link_new_port(program, layout, port.node, port.role, port.place, edit post.mail[0])
   }
 
   flows.node_count + flows.targets.size
@@ -187,6 +167,49 @@ fn Solution.leaders_of(self, flows: Graph) -> Leaders {
   }
 
   SideTable { items: leaders }
+}
+
+// Gives each follower's ports and places to its leader. Two ports for one role have the same set,
+// so their nodes are merged as well, and then a node never has more than one set for a role.
+fn Solution.merge_nodes(edit self, edit leaders: Leaders) -> List<Move> {
+  var followers = List<NodeId>(), moves = List<Move>()
+  for number, leader in leaders.items {
+    if Int(leader) != number { followers.push(NodeId(number)) }
+  }
+
+  while followers.pop() is some(follower) {
+    first_move = moves.size
+    @layout.nodes.hand_over_ports(follower, last_leader(edit leaders, follower), edit moves)
+    for move in moves[first_move..] {
+      :doubled(kept, other) = move else continue
+      if @join_ports(kept, other, edit leaders) is some(next) { followers.push(next) }
+    }
+  }
+
+  for number in 0..leaders.items.size { _ = last_leader(edit leaders, NodeId(number)) }
+  @layout.nodes.hand_over_places(leaders)
+  moves
+}
+
+// Makes one port's node follow the other's, and returns it, unless they share a leader already.
+fn Solution.join_ports(edit self, kept: Place, other: Place, edit leaders: Leaders) -> NodeId? {
+  a = last_leader(edit leaders, @layout.nodes.of(kept))
+  b = last_leader(edit leaders, @layout.nodes.of(other))
+  if a == b { return none }
+
+  @opened.push(Request { link: Link { from: kept, to: other }, through: none })
+  @opened.push(Request { link: Link { from: other, to: kept }, through: none })
+  (leader, follower) = if @members(a).count >= @members(b).count { (a, b) } else { (b, a) }
+  leaders[follower] = leader
+  follower
+}
+
+// A leader may have come to follow another. This points a node, and those on the way, at the last.
+inline fn last_leader(edit leaders: Leaders, node: NodeId) -> NodeId {
+  var last = node, next = node
+  while leaders[last] != last { last = leaders[last] }
+  while next != last { next = replace(edit leaders[next], last) }
+  last
 }
 
 // What explanations need of a solution. `place_count` includes the ports.

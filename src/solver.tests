@@ -66,10 +66,10 @@ test "there may be more shards than places" {
 }
 
 // Returns the groups of two or more places that share a set.
-fn groups(facts: [Str]) -> List<Text> {
+fn groups(facts: [Str], patience: Int = 0) -> List<Text> {
   text = "fn f()\n" + facts.map(fact => "f: {fact}").join("\n")
   program = loading.load(text)
-  layout = solve(program, small_tuning(26, patience: 0)).layout
+  layout = solve(program, small_tuning(26, patience)).layout
   places = program.places_by_label()
   places
     .filter(place => layout.nodes.of(place) != ports.nowhere)
@@ -113,4 +113,10 @@ test "walking a circular list of hubs comes to an end" {
   solution = solve(program, Tuning { hub_size: 0, patience: 1 << 30 })
   p = Place(program.place_names.find("p") else panic("there's no p"))
   expect labels(program, solution)[Int(p)].size == 20
+}
+
+test "when two pointers are collapsed, so is all that's loaded through them" {
+  loads = ["x = *a", "y = *b", "xx = *x", "yy = *y"]
+  expect groups(["a = new A", "b = new B", "a = b", "b = a"] + loads, patience: 1 << 30)
+    == ["f.a f.b", "f.x f.y", "f.xx f.yy"]
 }
