@@ -30,12 +30,12 @@ pub type Nodes {
 // Whatever `from` may point to, `to` may too. One of them is a port.
 pub data Link { from: Place, to: Place }
 
+// Whether targets flow out of the place that has this role, and not into it.
+pub fn Role.is_read(self) -> Bool { self is :read | :result }
+
 // Returns the link between a port and the place that has its role in a target or another node.
 pub fn Role.link(self, port: Place, other: Place) -> Link {
-  match self {
-    :read | :result => Link { from: other, to: port }
-    :write | :argument(_) => Link { from: port, to: other }
-  }
+  if @is_read() { Link { from: other, to: port } } else { Link { from: port, to: other } }
 }
 
 // Returns none if the target has nothing in that role, as when a function is loaded from.
@@ -58,6 +58,10 @@ pub fn Nodes.place_count(self) -> Size { @by_place.items.size }
 
 pub fn Nodes.of(self, place: Place) -> NodeId { @by_place[place] }
 
+pub spec fn Nodes.node_of(self, place: Place) -> NodeId {
+  @by_place.items.get(Int(place)) else nowhere
+}
+
 pub fn Nodes.put(edit self, place: Place, node: NodeId) { @by_place[place] = node }
 
 pub fn Nodes.add(edit self, level: u8 = 0) -> NodeId {
@@ -74,6 +78,8 @@ pub inline fn Nodes.each_port(self, node: NodeId, visit: fn(Port)) {
 }
 
 pub fn Nodes.find_port(self, node: NodeId, role: Role) -> Port? {
+  claim if result is some(port) { @ports.has(port) and port.role == role }
+
   var next = @heads[node].first_port
   while next is some(id) {
     if @ports[id].role == role { return @ports[id] }

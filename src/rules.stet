@@ -72,3 +72,23 @@ pub spec fn binds(program: Program, world: World, id: CallId, callee: Function) 
   to = call.result else return passes_arguments
   passes_arguments and includes(world, to, callee.result)
 }
+
+// The world that has every conclusion, for a proof to pick from.
+pub spec fn everything() -> World {
+  opaque
+
+  claim every known: PointsTo { result.has(known) }
+
+  first_conclusions(1 << 64)
+}
+
+spec fn first_conclusions(count: Int) -> World {
+  require 0 <= count <= 1 << 64
+  claim every known: PointsTo {
+    if Int(known.place) * (1 << 32) + Int(known.target) < count { result.has(known) }
+  }
+
+  if count == 0 { return SpecSet<PointsTo>() }
+  last = PointsTo { place: Place((count - 1) / (1 << 32)), target: Target((count - 1) % (1 << 32)) }
+  first_conclusions(count - 1).with_key(last)
+}

@@ -47,6 +47,10 @@ pub fn Shard.members(self, layout: Layout, node: NodeId) -> read Members {
   @entries[layout.slot(node)].members
 }
 
+pub spec fn Shard.members_in(self, slot: Int) -> [Member] {
+  if @entries.get(slot) is some(entry) { entry.members.items() } else { [] }
+}
+
 pub fn Shard.is_hub(self, layout: Layout, node: NodeId) -> Bool {
   @entries[layout.slot(node)].is_hub
 }

@@ -65,8 +65,9 @@ fn Later.has(self, number: u32) -> Bool {
 
 // Returns whether the number is new.
 pub inline fn SmallSet.add<n>(edit self, number: u32) -> ignorable Bool {
+  require number != vacant
   claim @items() == if result { old @items() + [number] } else { old @items() }
-  claim number == vacant or @items().has(number)
+  claim @items().has(number)
 
   if is_among(@first, number) { return false }
 

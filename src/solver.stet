@@ -7,12 +7,16 @@
 // Two things keep the sets small. Between rounds, loops of flows are collapsed, so that each keeps
 // one set for all of its places. And a node whose set is large becomes a hub, which other sets name
 // in place of its members, and which has ports as an object has contents.
+part meaning
+
 import graph { Graph }
 import parallel
-import ./layout { Layout, Tuning }
+import ./completeness
+import ./layout { Layout, Member, Tuning }
 import ./mail { Edge, News, Outbox, Request }
 import ./ports { Leaders, Link, Move, NodeId }
-import ./program { Place, Program }
+import ./program { Place, Program, Target }
+import ./rules
 import ./shard { Members, Shard, Want }
 import ./wiring { Wiring, wire }
 
@@ -32,6 +36,8 @@ pub type Solution {
 type Post { mail: List<Outbox>, outboxes: List<Outbox> }
 
 pub fn solve(program: Program, tuning: Tuning = Tuning {}) -> Solution {
+  claim result.is_complete(program)
+
   (wiring, nodes) = wire(program)
   layout = Layout.new(nodes, program.target_names.size, tuning)
   shards = parallel.filled_by(layout.shard_count(), number => Shard.new(number, layout))
@@ -60,6 +66,7 @@ pub fn solve(program: Program, tuning: Tuning = Tuning {}) -> Solution {
     solution.add_wanted_ports(program, edit post.mail[0])
   }
 
+  if not completeness.passes(program, solution) { panic("a solution failed its check") }
   solution
 }
 
@@ -221,9 +228,19 @@ pub fn Solution.into_flows(take self) -> Flows {
 }
 
 pub fn Solution.members(self, node: NodeId) -> read Members {
+  claim result.items() == @members_of(node)
+
   @shards[@layout.owner(node)].members(@layout, node)
 }
 
 pub fn Solution.is_hub(self, node: NodeId) -> Bool {
   @shards[@layout.owner(node)].is_hub(@layout, node)
+}
+
+// Whether a node has the target itself, and not by way of a hub.
+pub fn Solution.has_member(self, node: NodeId, target: Target) -> Bool {
+  claim if result { @holds(node, target) }
+
+  proof @a_set_is_its_members(node)
+  u32(target) < @layout.target_count and @members(node).has(u32(target))
 }

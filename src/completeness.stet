@@ -1,0 +1,235 @@
+// The check that a solution leaves nothing out, which each one has to pass. It goes through the
+// facts again, and tests that the sets obey each. So it trusts nothing about how they were found:
+// not the wiring, the nodes that places share, the mail or the collapsing of loops.
+part proofs/completeness
+
+import parallel
+import ./layout { Member }
+import ./ports { Link, NodeId, Port, Role }
+import ./program { Action, Call, Function, Place, Program, Target }
+import ./rules { PointsTo, World }
+import ./small_set { SmallSet }
+import ./solver { Solution }
+
+pub fn passes(program: Program, solution: Solution) -> Bool {
+  claim if result { solution.is_complete(program) }
+
+  if not ports_pass(program, solution) { return false }
+  proof ports_stand_for_their_targets(program, solution)
+  if not facts_pass(program, solution) { return false }
+  proof obedient_sets_are_complete(program, solution)
+  true
+}
+
+fn ports_pass(program: Program, solution: Solution) -> Bool {
+  claim if result {
+    every port in solution.layout.nodes.ports { is_linked(program, solution, port) }
+  }
+
+  all_pass(solution.layout.nodes.ports, port => port_passes(program, solution, port))
+}
+
+fn facts_pass(program: Program, solution: Solution) -> Bool {
+  claim if result {
+    every fact in program.facts { is_obeyed(program, solution, fact.action) }
+  }
+
+  all_pass(program.facts, fact => action_passes(program, solution, fact.action))
+}
+
+inline fn all_pass<T>(items: [T], passes_one: pure fn(T) -> Bool) -> Bool {
+  parallel.find_where(items, item => not passes_one(item)) is none
+}
+
+// A port is linked to the place that has its role in each member of its node.
+spec fn is_linked(program: Program, solution: Solution, port: Port) -> Bool {
+  opaque
+  every member in solution.members_of(port.node) { is_linked_to(program, solution, port, member) }
+}
+
+spec fn is_linked_to(program: Program, solution: Solution, port: Port, member: Member) -> Bool {
+  match solution.layout.meaning(member) {
+    :target(target) => port.role.place_in(program, target) is none
+      or (port.role.place_in(program, target) is some(other)
+        and carries(solution, port.role.link(port.place, other)))
+    :hub(hub) => uses_port(solution, hub, port.role, port.place)
+  }
+}
+
+fn port_passes(program: Program, solution: Solution, port: Port) -> Bool {
+  claim if result { is_linked(program, solution, port) }
+
+  // Many members may lead to one node, and comparing its set for each could take quadratic time.
+  var compared = SmallSet<4>.new()
+  nodes = solution.layout.nodes
+  members = solution.members(port.node)
+  for position in 0..Int(members.count) {
+    invariant every at in 0..position { is_linked_to(program, solution, port, members.items()[at]) }
+    invariant every place: Place {
+      if compared.items().has(u32(nodes.node_of(place))) {
+        carries(solution, port.role.link(port.place, place))
+      }
+    }
+
+    other = match solution.layout.meaning(members.at(position)) {
+      :target(target) => port.role.place_in(program, target) else continue
+      :hub(hub) => port_of(solution, hub, port.role) else return false
+    }
+
+    is_new = compared.add(u32(nodes.of(other)))
+    if is_new and not link_passes(solution, port.role.link(port.place, other)) { return false }
+    prove carries(solution, port.role.link(port.place, other))
+    prove is_linked_to(program, solution, port, members.items()[position])
+  }
+
+  true
+}
+
+// This is what rules.obeys asks, with a pointer's port in place of its targets.
+spec fn is_obeyed(program: Program, solution: Solution, action: Action) -> Bool {
+  opaque
+  match action {
+    :point(to, target) => solution.points(to, target)
+    :assign(to, from) => carries(solution, Link { from, to })
+    :load(to, pointer) => has_role(solution, pointer, :read, to)
+    :store(pointer, from) => has_role(solution, pointer, :write, from)
+    :call(function, id) => program.functions.get(Int(function)) is some(callee)
+      and program.calls.get(Int(id)) is some(call)
+      and is_bound(solution, call, callee)
+    :call_through(pointer, id) =>
+      program.calls.get(Int(id)) is some(call) and is_bound_through(solution, call, pointer)
+  }
+}
+
+inline fn action_passes(program: Program, solution: Solution, action: Action) -> Bool {
+  claim if result { is_obeyed(program, solution, action) }
+
+  match action {
+    :point(to, target) => solution.has_member(solution.layout.nodes.of(to), target)
+    :assign(to, from) => link_passes(solution, Link { from, to })
+    :load(to, pointer) => role_passes(solution, pointer, :read, to)
+    :store(pointer, from) => role_passes(solution, pointer, :write, from)
+    :call(function, id) => call_passes(solution, program.calls[id], program.functions[function])
+    :call_through(pointer, id) => indirect_call_passes(solution, program.calls[id], pointer)
+  }
+}
+
+spec fn is_bound(solution: Solution, call: Call, callee: Function) -> Bool {
+  passes_arguments = every at in 0..min(call.arguments.size, callee.parameters.size) {
+    carries(solution, Link { from: call.arguments[at], to: callee.parameters[at] })
+  }
+
+  to = call.result else return passes_arguments
+  passes_arguments and carries(solution, Link { from: callee.result, to })
+}
+
+fn call_passes(solution: Solution, call: Call, callee: Function) -> Bool {
+  claim if result { is_bound(solution, call, callee) }
+
+  for at in 0..min(call.arguments.size, callee.parameters.size) {
+    if not link_passes(solution, Link { from: call.arguments[at], to: callee.parameters[at] }) {
+      return false
+    }
+  }
+
+  to = call.result else return true
+  link_passes(solution, Link { from: callee.result, to })
+}
+
+spec fn is_bound_through(solution: Solution, call: Call, pointer: Place) -> Bool {
+  passes_arguments = every at, argument in call.arguments {
+    at <= u32.max_value() and has_role(solution, pointer, :argument(u32(at)), argument)
+  }
+
+  to = call.result else return passes_arguments
+  passes_arguments and has_role(solution, pointer, :result, to)
+}
+
+fn indirect_call_passes(solution: Solution, call: Call, pointer: Place) -> Bool {
+  claim if result { is_bound_through(solution, call, pointer) }
+
+  for at, argument in call.arguments {
+    if not role_passes(solution, pointer, :argument(u32(at)), argument) { return false }
+  }
+
+  to = call.result else return true
+  role_passes(solution, pointer, :result, to)
+}
+
+// A variable uses a pointer's port, unless there's nothing for it to carry.
+spec fn has_role(solution: Solution, pointer: Place, role: Role, variable: Place) -> Bool {
+  opaque
+  nodes = solution.layout.nodes
+  solution.members_of(nodes.node_of(pointer)).is_empty()
+    or (not role.is_read() and solution.members_of(nodes.node_of(variable)).is_empty())
+    or uses_port(solution, nodes.node_of(pointer), role, variable)
+}
+
+fn role_passes(solution: Solution, pointer: Place, role: Role, variable: Place) -> Bool {
+  claim if result { has_role(solution, pointer, role, variable) }
+
+  nodes = solution.layout.nodes
+  if port_of(solution, nodes.of(pointer), role) is some(port) {
+    return link_passes(solution, role.link(variable, port))
+  }
+
+  solution.members(nodes.of(pointer)).count == 0
+    or (not role.is_read() and solution.members(nodes.of(variable)).count == 0)
+}
+
+spec fn uses_port(solution: Solution, node: NodeId, role: Role, user: Place) -> Bool {
+  any port in solution.layout.nodes.ports {
+    port.node == node and port.role == role and carries(solution, role.link(user, port.place))
+  }
+}
+
+inline fn port_of(solution: Solution, node: NodeId, role: Role) -> Place? {
+  claim if result is some(place) {
+    any port in solution.layout.nodes.ports {
+      port.node == node and port.role == role and port.place == place
+    }
+  }
+
+  port = try solution.layout.nodes.find_port(node, role)
+  if port.node == node { port.place } else { none }
+}
+
+spec fn carries(solution: Solution, link: Link) -> Bool {
+  covers(solution, solution.layout.nodes.node_of(link.to), solution.layout.nodes.node_of(link.from))
+}
+
+spec fn covers(solution: Solution, to: NodeId, from: NodeId) -> Bool {
+  opaque
+  every target: Target {
+    if solution.holds(from, target) { solution.holds(to, target) }
+  }
+}
+
+inline fn link_passes(solution: Solution, link: Link) -> Bool {
+  claim if result { carries(solution, link) }
+
+  (to, from) = (solution.layout.nodes.of(link.to), solution.layout.nodes.of(link.from))
+  to == from or has_all(solution, to, from)
+}
+
+// One set has all of another if it names it as a hub, or has each of its members.
+simd fn has_all(solution: Solution, to: NodeId, from: NodeId) -> Bool {
+  claim if result { covers(solution, to, from) }
+
+  proof {
+    solution.a_set_is_its_members(to)
+    solution.a_set_is_its_members(from)
+  }
+
+  had = solution.members(to)
+  if had.has(solution.layout.hub_member(from)) { return true }
+
+  wanted = solution.members(from)
+  itself = solution.layout.hub_member(to)
+  for position in 0..Int(wanted.count) {
+    member = wanted.at(position)
+    if member != itself and not had.has(member) { return false }
+  }
+
+  true
+}
