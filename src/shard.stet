@@ -55,9 +55,10 @@ pub fn Shard.is_hub(self, layout: Layout, node: NodeId) -> Bool {
   @entries[layout.slot(node)].is_hub
 }
 
-pub inline fn Shard.each_successor(self, layout: Layout, node: NodeId, visit: fn(NodeId)) {
+pub inline fn Shard.list_successors(self, layout: Layout, node: NodeId, edit list: List<u32>) {
   successors = @entries[layout.slot(node)].successors
-  for position in 0..Int(successors.count) { visit(NodeId(successors.at(position))) }
+  list.clear()
+  for position in 0..Int(successors.count) { list.push(successors.at(position)) }
 }
 
 // Takes in the last round's mail, and passes on what's new until its own nodes have nothing to

@@ -9,13 +9,14 @@
 // in place of its members, and which has ports as an object has contents.
 part meaning
 
-import graph { Graph }
 import parallel
 import ./completeness
 import ./layout { Layout, Member, Tuning }
+import ./loops { Graph }
 import ./mail { Edge, News, Outbox, Request }
 import ./ports { Leaders, Link, Move, NodeId }
 import ./program { Place, Program, Target }
+import ./rows { Rows }
 import ./rules
 import ./shard { Members, Shard, Want }
 import ./wiring { Wiring, wire }
@@ -135,11 +136,7 @@ fn Solution.add_wanted_ports(edit self, program: Program, edit outbox: Outbox) {
 
 // Merges the nodes of each loop into one. Returns the size of the graph that it searched.
 fn Solution.collapse_loops(edit self, program: Program, edit post: Post) -> Int {
-  flows = Graph.parallel_filled_by(@layout.nodes.count(), (edit successors, number) => {
-    node = NodeId(number)
-    @shards[@layout.owner(node)].each_successor(@layout, node, to => successors.push(Int(to)))
-  })
-
+  flows = @graph()
   var leaders = @leaders_of(flows)
   moves = @merge_nodes(edit leaders)
   layout = @layout
@@ -159,15 +156,33 @@ fn Solution.collapse_loops(edit self, program: Program, edit post: Post) -> Int 
     owner.link_new_port(program, layout, port.node, port.role, port.place, edit post.mail[0])
   }
 
-  flows.node_count + flows.targets.size
+  flows.node_count + flows.edge_count()
+}
+
+fn Solution.graph(self) -> Graph {
+  node_count = @layout.nodes.count()
+  pages = parallel.filled_by(node_count.ceil_div(loops.nodes_in_page), number => @page(number))
+  Graph { node_count, pages }
+}
+
+fn Solution.page(self, number: Int) -> Rows<u32> {
+  var page = Rows<u32>.new(), successors = List<u32>()
+  first = number * loops.nodes_in_page
+  for at in first..min(first + loops.nodes_in_page, @layout.nodes.count()) {
+    node = NodeId(at)
+    @shards[@layout.owner(node)].list_successors(@layout, node, edit successors)
+    page.push(successors)
+  }
+
+  page
 }
 
 // A loop's leader is the node with the most members, so that a large set never has to move.
 fn Solution.leaders_of(self, flows: Graph) -> Leaders {
-  loops = flows.strongly_connected_components()
+  groups = loops.find(flows).groups
   var leaders = List.filled_by(flows.node_count, number => NodeId(number))
-  for label in 0..loops.count {
-    group = loops.members(label)
+  for label in 0..groups.count() {
+    group = groups.at(label)
     if group.size == 1 { continue }
     leader = group.max_by(node => @members(NodeId(node)).count) else panic("it has several")
     for node in group { leaders[node] = NodeId(leader) }
