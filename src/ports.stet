@@ -3,6 +3,9 @@
 // A port is a made-up place that all uses of one kind through a node share. For example, every load
 // through a pointer copies from that pointer's `read` port, and the contents of each of its objects
 // flow into that port. So a pointer needs a flow for each use and each target, and not each pair.
+part proofs/ports
+
+import ./bounds { Bound }
 import ./program { Place, Program, Target }
 
 pub type NodeId = index of Nodes.heads
@@ -25,6 +28,31 @@ pub type Nodes {
   pub readonly heads: List<Head>,
   pub readonly ports: List<Port>,
   by_place: SideTable<Place, NodeId>,
+  pub readonly program: ProofOnly<Program>,
+  pub readonly bounds: ProofOnly<List<Bound>>,
+}
+  claim @bounds.size == @heads.size
+  claim @program.place_names.size <= @by_place.items.size
+  claim every node in @by_place.items { Int(node) < @bounds.size }
+  // A place's node may only hold what can be derived for that place.
+  claim every place: Place {
+    if @program.has(place) {
+      bounds.of_place(@program, place).includes(@bounds[Int(@by_place[place])])
+    }
+  }
+  claim every port in @ports {
+    @program.place_names.size <= Int(port.place) < @by_place.items.size
+      and Int(port.node) < @bounds.size
+      and @bounds[Int(@by_place[port.place])]
+        == bounds.of_port(@program, @bounds[Int(port.node)], port.role)
+  }
+  // The ports on a node's list are for its bound.
+  claim every node, head in @heads { is_for(@ports, @bounds, head.first_port, node) }
+  claim every port in @ports { is_for(@ports, @bounds, port.next, Int(port.node)) }
+
+spec fn is_for(ports: [Port], by_node: [Bound], listed: PortId?, node: Int) -> Bool {
+  id = listed else return true
+  ports.get(Int(id)) is some(port) and by_node.get(Int(port.node)) == by_node.get(node)
 }
 
 // Whatever `from` may point to, `to` may too. One of them is a port.
@@ -48,8 +76,17 @@ pub fn Role.place_in(self, program: Program, target: Target) -> Place? {
 }
 
 // At first, every place points nowhere.
-pub fn Nodes.new(place_count: Size) -> Nodes {
-  Nodes { heads: [Head {}], ports: [], by_place: SideTable.with_size(place_count, nowhere) }
+pub fn Nodes.new(program: Program) -> Nodes {
+  claim identical(result.program, program)
+  claim every place: Place { result.node_of(place) == nowhere }
+
+  Nodes {
+    heads: [Head {}],
+    ports: [],
+    by_place: SideTable.with_size(program.place_names.size, nowhere),
+    program: proof_only(program),
+    bounds: proof_only([bounds.nothing(program)]),
+  }
 }
 
 pub fn Nodes.count(self) -> Size { @heads.size }
@@ -62,16 +99,31 @@ pub spec fn Nodes.node_of(self, place: Place) -> NodeId {
   @by_place.items.get(Int(place)) else nowhere
 }
 
-pub fn Nodes.put(edit self, place: Place, node: NodeId) { @by_place[place] = node }
+// Gives one of the program's places its node.
+pub fn Nodes.put(edit self, place: Place, node: NodeId) {
+  require @of(place) == nowhere
+  proved require @program.has(place), @has(node)
+  proved require bounds.of_place(@program, place).includes(@bound(node))
+  claim every other: Place {
+    @node_of(other) == if other == place { node } else { (old self).node_of(other) }
+  }
 
-pub fn Nodes.add(edit self, level: u8 = 0) -> NodeId {
+  @by_place[place] = node
+}
+
+pub fn Nodes.add(edit self, bound: ProofOnly<Bound>, level: u8 = 0) -> NodeId {
+  claim @bounds == old @bounds + [bound] and Int(result) == old @bounds.size
+
   @heads.push(Head { level })
+  @bounds = proof_only(@bounds + [bound])
   NodeId(@heads.size - 1)
 }
 
 pub inline fn Nodes.each_port(self, node: NodeId, visit: fn(Port)) {
   var next = @heads[node].first_port
   while next is some(id) {
+    invariant is_for(@ports, @bounds, next, Int(node))
+
     visit(@ports[id])
     next = @ports[id].next
   }
@@ -79,9 +131,12 @@ pub inline fn Nodes.each_port(self, node: NodeId, visit: fn(Port)) {
 
 pub fn Nodes.find_port(self, node: NodeId, role: Role) -> Port? {
   claim if result is some(port) { @ports.has(port) and port.role == role }
+  claim if result is some(port) { @is_port_of(node, role, port.place) }
 
   var next = @heads[node].first_port
   while next is some(id) {
+    invariant is_for(@ports, @bounds, next, Int(node))
+
     if @ports[id].role == role { return @ports[id] }
     next = @ports[id].next
   }
@@ -91,10 +146,12 @@ pub fn Nodes.find_port(self, node: NodeId, role: Role) -> Port? {
 
 // Finds the port, or adds it with a node of its own.
 pub fn Nodes.port(edit self, node: NodeId, role: Role, level: u8 = 0) -> Place {
+  claim @is_port_of(node, role, result) and @only_adds_to(old self)
+
   if @find_port(node, role) is some(port) { return port.place }
 
   place = Place(@place_count())
-  @by_place.push(@add(level))
+  @by_place.push(@add(proof_only(bounds.of_port(@program, @bound(node), role)), level))
   @ports.push(Port { node, role, place, next: @heads[node].first_port })
   @heads[node].first_port = PortId(@ports.size - 1)
   place
@@ -108,16 +165,29 @@ pub type Move = adopted(Port) | doubled(kept: Place, other: Place)
 
 // A leader takes over a follower's ports, in any role that it lacks.
 pub fn Nodes.hand_over_ports(edit self, follower: NodeId, leader: NodeId, edit moves: List<Move>) {
+  proved require @may_merge(follower, leader), @allows_moves(moves)
+  claim @keeps_bounds_of(old self), @allows_moves(moves)
+
   head = replace(edit @heads[follower], Head {})
   @heads[leader].level = min(@heads[leader].level, head.level)
   var next = head.first_port
   while next is some(id) {
+    invariant is_for(@ports, @bounds, next, Int(leader))
+    invariant @keeps_bounds_of(old self), @allows_moves(moves)
+
     next = @ports[id].next
     moves.push(@hand_over(id, leader))
   }
 }
 
 fn Nodes.hand_over(edit self, id: PortId, leader: NodeId) -> Move {
+  proved require is_for(@ports, @bounds, id, Int(leader))
+  claim @allows_move(result)
+  claim @ports.size == old @ports.size
+  claim every at, port in @ports {
+    @bounds.get(Int(port.node)) == @bounds.get(Int((old @ports)[at].node))
+  }
+
   port = @ports[id]
   if @find_port(leader, port.role) is some(kept) { return :doubled(kept.place, port.place) }
 
@@ -128,5 +198,8 @@ fn Nodes.hand_over(edit self, id: PortId, leader: NodeId) -> Move {
 }
 
 pub fn Nodes.hand_over_places(edit self, leaders: Leaders) {
+  proved require @allows_leaders(leaders)
+  claim @keeps_bounds_of(old self)
+
   for edit node in @by_place.items { node = leaders[node] }
 }

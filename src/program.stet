@@ -39,6 +39,8 @@ pub data Program {
   object_count: Size,
 }
 
+pub fn Program.has(self, place: Place) -> Bool { Int(place) < @place_names.size }
+
 // Returns none for a function, which has nothing to load or store.
 pub fn Program.contents(self, target: Target) -> Place? {
   if Int(target) < @object_count { Place(Int(target)) } else { none }

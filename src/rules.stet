@@ -73,6 +73,24 @@ pub spec fn binds(program: Program, world: World, id: CallId, callee: Function) 
   passes_arguments and includes(world, to, callee.result)
 }
 
+pub spec fn least_world(program: Program) -> World {
+  opaque
+
+  claim every place: Place {
+    every target: Target {
+      points(result, place, target) == is_derivable(program, place, target)
+    }
+  }
+
+  everything().filter(known => is_derivable(program, known.place, known.target))
+}
+
+// Applying a fact to what's derivable gives nothing more.
+pub proof fn the_least_world_obeys(program: Program, fact: FactId) {
+  require Int(fact) < program.facts.size
+  claim obeys(program, least_world(program), program.facts[fact].action)
+}
+
 // The world that has every conclusion, for a proof to pick from.
 pub spec fn everything() -> World {
   opaque

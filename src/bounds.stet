@@ -1,0 +1,113 @@
+// Why the solver finds nothing that isn't derivable. None of this runs.
+//
+// Each node is given a bound when it's made, which is the most that it may ever hold. A place's is
+// what can be derived for it, and a port's is worked out from its node's. Every member, edge and
+// piece of mail is then proved to be allowed by the bounds.
+import ./ports { Role }
+import ./program { Place, Program, Target }
+import ./rules { is_derivable }
+
+// A set of targets, with a Bool for each.
+pub spec data Bound { targets: List<Bool> }
+
+pub spec fn Bound.has(self, target: Target) -> Bool {
+  Int(target) < @targets.size and @targets[Int(target)]
+}
+
+pub spec fn Bound.includes(self, other: Bound) -> Bool {
+  opaque
+  @targets.size == other.targets.size and every at in 0..@targets.size {
+    if other.targets[at] { @targets[at] }
+  }
+}
+
+// Whether the link that has this role may join a port to another place, given their bounds.
+pub spec fn may_link(role: Role, port: Bound, other: Bound) -> Bool {
+  if role.is_read() { port.includes(other) } else { other.includes(port) }
+}
+
+pub spec fn target_count(program: Program) -> Int { min(program.target_names.size, 1 << 32) }
+
+pub spec fn nothing(program: Program) -> Bound {
+  opaque
+
+  claim every place: Place { of_place(program, place).includes(result) }
+
+  Bound { targets: range_list(0, target_count(program)).map(_ => false) }
+}
+
+pub spec fn of_place(program: Program, place: Place) -> Bound {
+  opaque
+
+  claim result.targets.size == target_count(program)
+  claim every at, is_in in result.targets { is_in == is_derivable(program, place, Target(at)) }
+
+  Bound {
+    targets: range_list(0, target_count(program))
+      .map(at => is_derivable(program, place, Target(at))),
+  }
+}
+
+pub spec fn of_port(program: Program, pointer: Bound, role: Role) -> Bound {
+  opaque
+
+  claim result.targets.size == target_count(program)
+  claim every at, is_in in result.targets { is_in == may_pass(program, pointer, role, Target(at)) }
+
+  Bound {
+    targets: range_list(0, target_count(program))
+      .map(at => may_pass(program, pointer, role, Target(at))),
+  }
+}
+
+// A port may read what any of its pointer's targets may have, and write what all of them may.
+pub spec fn may_pass(program: Program, pointer: Bound, role: Role, passed: Target) -> Bool {
+  if role.is_read() {
+    any target: Target {
+      pointer.has(target)
+        and role.place_in(program, target) is some(place)
+        and is_derivable(program, place, passed)
+    }
+  } else {
+    every target: Target {
+      if pointer.has(target) and role.place_in(program, target) is some(place) {
+        is_derivable(program, place, passed)
+      }
+    }
+  }
+}
+
+pub proof fn a_port_may_link_to_a_target(
+  program: Program,
+  pointer: Bound,
+  role: Role,
+  target: Target,
+) {
+  require pointer.has(target)
+  claim if role.place_in(program, target) is some(place) {
+    may_link(role, of_port(program, pointer, role), of_place(program, place))
+  }
+}
+
+pub proof fn a_port_may_link_to_a_smaller_one(
+  program: Program,
+  pointer: Bound,
+  role: Role,
+  smaller: Bound,
+) {
+  require pointer.includes(smaller)
+  claim may_link(role, of_port(program, pointer, role), of_port(program, smaller, role))
+}
+
+pub proof fn a_bound_includes_itself(bound: Bound) {
+  about bound.includes(bound)
+  claim bound.includes(bound)
+}
+
+pub proof fn inclusion_carries_on(large: Bound, middle: Bound, small: Bound) {
+  about large.includes(middle), middle.includes(small)
+
+  require large.includes(middle), middle.includes(small)
+
+  claim large.includes(small)
+}
