@@ -111,3 +111,8 @@ pub proof fn inclusion_carries_on(large: Bound, middle: Bound, small: Bound) {
 
   claim large.includes(small)
 }
+
+pub proof fn inclusion_both_ways_is_equality(a: Bound, b: Bound) {
+  require a.includes(b), b.includes(a)
+  claim a == b
+}

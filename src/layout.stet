@@ -1,7 +1,10 @@
 // Says where each node's set is kept, and which nodes may be hubs. Every shard reads it, and none
 // changes it.
-import ./ports { Leaders, NodeId, Nodes }
-import ./program { Target }
+part proofs/layout
+
+import ./bounds
+import ./ports { Leaders, NodeId, Nodes, Role }
+import ./program { Place, Target }
 
 // A target's number, or above those, a hub's. A hub stands for all of its own members.
 pub type Member = u32
@@ -26,6 +29,8 @@ pub data Tuning {
 pub data Layout { nodes: Nodes, target_count: u32, shard_bits: ShardBits, tuning: Tuning }
 
 pub fn Layout.new(take nodes: Nodes, target_count: Size, tuning: Tuning) -> Layout {
+  claim identical(result.nodes, nodes) and result.target_count == target_count
+
   shard_bits = tuning.shard_bits else min(u64(nodes.count() / 8192).bit_width(), 6)
   Layout { nodes, target_count: u32(target_count), shard_bits, tuning }
 }
@@ -38,11 +43,16 @@ pub fn Layout.owner(self, node: NodeId) -> Int {
 
 // Returns the node's position within its shard.
 pub fn Layout.slot(self, node: NodeId) -> Int {
+  claim @node_in(@owner(node), result) == node
+
   stripe = Int(node) >> (@tuning.stripe_bits + @shard_bits)
   (stripe << @tuning.stripe_bits) | @within_stripe(Int(node))
 }
 
 pub fn Layout.node_at(self, shard: Int, slot: Int) -> NodeId {
+  require 0 <= shard < @shard_count(), 0 <= slot <= u32.max_value()
+  claim result == @node_in(shard, slot)
+
   stripe = ((slot >> @tuning.stripe_bits) << @shard_bits) | shard
   NodeId((stripe << @tuning.stripe_bits) | @within_stripe(slot))
 }
@@ -67,5 +77,13 @@ pub inline fn Layout.meaning(self, member: Member) -> Meaning {
 
 // Returns what a member is called once each node has been merged into its leader.
 pub inline fn Layout.renamed(self, member: Member, leaders: Leaders) -> Member {
+  claim every node: NodeId {
+    if @nodes.allows_leaders(leaders)
+        and @allows_member(node, member)
+        and leaders.get(node) is some(leader) {
+      @allows_member(leader, result)
+    }
+  }
+
   if @meaning(member) is :hub(hub) { @hub_member(leaders[hub]) } else { member }
 }

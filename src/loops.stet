@@ -40,6 +40,24 @@ pub spec fn Graph.has_no_exit(self, region: SpecSet<u32>) -> Bool {
   }
 }
 
+// The region that has every node, for a proof to pick from.
+pub spec fn every_node() -> SpecSet<u32> {
+  opaque
+
+  claim every node: u32 { result.has(node) }
+
+  nodes_below(1 << 32)
+}
+
+spec fn nodes_below(end: Int) -> SpecSet<u32> {
+  require 0 <= end <= 1 << 32
+  claim every node: u32 {
+    if node < end { result.has(node) }
+  }
+
+  if end == 0 { SpecSet<u32>() } else { nodes_below(end - 1).with_key(u32(end - 1)) }
+}
+
 pub spec fn Graph.is_loop(self, group: [u32]) -> Bool {
   opaque
   every from in group {

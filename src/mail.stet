@@ -21,11 +21,42 @@ pub type Outbox {
   pub readonly count: Int = 0,
 }
 
+// The nodes' bounds allow all of its mail (see bounds.stet).
+pub spec fn Outbox.is_allowed(self, layout: Layout) -> Bool {
+  opaque
+  every bundle in @by_shard { bundle.is_allowed(layout) }
+}
+
+pub spec fn Bundle.is_allowed(self, layout: Layout) -> Bool {
+  (every edge in @edges { layout.allows_edge(edge.from, edge.to) })
+    and (every news in @news { layout.allows_member(news.to, news.member) })
+    and (every request in @requests { layout.allows_link(request.link) })
+}
+
+pub spec fn are_allowed(outboxes: [Outbox], layout: Layout) -> Bool {
+  every outbox in outboxes { outbox.is_allowed(layout) }
+}
+
+pub proof fn mail_stays_allowed(outbox: Outbox, earlier: Layout, later: Layout) {
+  about outbox.is_allowed(earlier), later.extends(earlier)
+
+  require outbox.is_allowed(earlier), later.extends(earlier)
+
+  claim outbox.is_allowed(later)
+
+  later.allows_all_of(earlier)
+}
+
 pub fn Outbox.new(layout: Layout) -> Outbox {
+  claim result.is_allowed(layout)
+
   Outbox { by_shard: List.filled(layout.shard_count(), Bundle {}) }
 }
 
 pub inline fn Outbox.tell(edit self, layout: Layout, news: News) {
+  proved require @is_allowed(layout), layout.allows_member(news.to, news.member)
+  claim @is_allowed(layout)
+
   if news.member == layout.hub_member(news.to) { return }
   owner = layout.owner(news.to)
   @by_shard[owner].news.push(news)
@@ -33,6 +64,9 @@ pub inline fn Outbox.tell(edit self, layout: Layout, news: News) {
 }
 
 pub inline fn Outbox.join(edit self, layout: Layout, edge: Edge) {
+  proved require @is_allowed(layout), layout.allows_edge(edge.from, edge.to)
+  claim @is_allowed(layout)
+
   if edge.from == edge.to { return }
   owner = layout.owner(edge.from)
   @by_shard[owner].edges.push(edge)
@@ -41,6 +75,9 @@ pub inline fn Outbox.join(edit self, layout: Layout, edge: Edge) {
 
 // A request goes to the owner of the link's source.
 pub inline fn Outbox.request(edit self, layout: Layout, request: Request) {
+  proved require @is_allowed(layout), layout.allows_link(request.link)
+  claim @is_allowed(layout)
+
   from = layout.nodes.of(request.link.from)
   if from == nowhere or from == layout.nodes.of(request.link.to) { return }
 
@@ -54,8 +91,12 @@ inline fn Outbox.note(edit self, owner: Int) {
   @count += 1
 }
 
-pub fn Outbox.clear(edit self) {
+pub fn Outbox.clear(edit self, layout: Layout) {
+  claim if (old self).is_allowed(layout) { @is_allowed(layout) }
+
   while @addressees != 0 {
+    invariant if (old self).is_allowed(layout) { @is_allowed(layout) }
+
     edit bundle = @by_shard[@addressees.trailing_zeros()]
     bundle.edges.clear()
     bundle.news.clear()
@@ -68,6 +109,9 @@ pub fn Outbox.clear(edit self) {
 
 // Posts another outbox's mail again, now that nodes have been merged.
 pub fn Outbox.forward(edit self, layout: Layout, leaders: Leaders, stale: Outbox) {
+  proved require @is_allowed(layout), stale.is_allowed(layout), layout.nodes.allows_leaders(leaders)
+  claim @is_allowed(layout)
+
   for bundle in stale.by_shard {
     for request in bundle.requests { @request(layout, request) }
     for edge in bundle.edges {

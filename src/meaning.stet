@@ -10,6 +10,17 @@ pub spec fn Solution.is_complete(self, program: Program) -> Bool {
   }
 }
 
+// There's nothing that doesn't follow from the facts.
+pub spec fn Solution.is_sound(self, program: Program) -> Bool {
+  every place: Place {
+    every target: Target {
+      if program.has(place) and @points(place, target) {
+        rules.is_derivable(program, place, target)
+      }
+    }
+  }
+}
+
 pub spec fn Solution.points(self, place: Place, target: Target) -> Bool {
   @holds(@layout.nodes.node_of(place), target)
 }
@@ -37,7 +48,7 @@ pub spec fn Solution.holds_within(self, node: NodeId, target: Target, hubs: Int)
 pub spec fn Solution.members_of(self, node: NodeId) -> [Member] {
   opaque
   shard = @shards.get(@layout.owner(node)) else return []
-  shard.members_in(@layout.slot(node))
+  shard.members_of(@layout, node)
 }
 
 pub spec fn Solution.stands_for(self, member: Member, target: Target) -> Bool {

@@ -119,16 +119,6 @@ pub fn Nodes.add(edit self, bound: ProofOnly<Bound>, level: u8 = 0) -> NodeId {
   NodeId(@heads.size - 1)
 }
 
-pub inline fn Nodes.each_port(self, node: NodeId, visit: fn(Port)) {
-  var next = @heads[node].first_port
-  while next is some(id) {
-    invariant is_for(@ports, @bounds, next, Int(node))
-
-    visit(@ports[id])
-    next = @ports[id].next
-  }
-}
-
 pub fn Nodes.find_port(self, node: NodeId, role: Role) -> Port? {
   claim if result is some(port) { @ports.has(port) and port.role == role }
   claim if result is some(port) { @is_port_of(node, role, port.place) }
@@ -202,4 +192,25 @@ pub fn Nodes.hand_over_places(edit self, leaders: Leaders) {
   claim @keeps_bounds_of(old self)
 
   for edit node in @by_place.items { node = leaders[node] }
+}
+
+// A leader may have come to follow another. This points a node, and those on the way, at the last.
+pub inline fn Nodes.last_leader(self, edit leaders: Leaders, node: NodeId) -> NodeId {
+  proved require @allows_leaders(leaders)
+  claim @allows_leaders(leaders), @may_merge(node, result)
+
+  var last = node, next = node
+  while leaders[last] != last {
+    invariant @bound(last) == @bound(node)
+
+    last = leaders[last]
+  }
+
+  while next != last {
+    invariant @allows_leaders(leaders) and @bound(next) == @bound(node)
+
+    next = replace(edit leaders[next], last)
+  }
+
+  last
 }

@@ -1,4 +1,6 @@
 // A share of the nodes, which one thread owns for a round (see solver.stet).
+part proofs/shard
+
 import ./layout { Layout, Member }
 import ./mail { Edge, News, Outbox, Request }
 import ./ports { Leaders, NodeId, Role }
@@ -24,12 +26,14 @@ pub type Shard {
   entries: List<Entry> = [],
   queue: List<NodeId> = [],  // the nodes with members that haven't been sent, during a round
   pub opened: List<Request> = [],
-  pub wants: List<Want> = [],
+  wants: List<Want> = [],
   pub readonly new_edges: Int = 0,  // since the last collapse
   pub readonly work: Int = 0,       // members and requests handled since then
 }
 
 pub fn Shard.new(number: Int, layout: Layout) -> Shard {
+  claim result.is_allowed(layout)
+
   var shard = Shard { number }
   shard.entries.reserve_exact(layout.slot(NodeId(layout.nodes.count())) * 9 / 8)
   shard.make_room(layout)
@@ -38,25 +42,39 @@ pub fn Shard.new(number: Int, layout: Layout) -> Shard {
 
 // Adds entries for any new nodes.
 pub fn Shard.make_room(edit self, layout: Layout) {
+  proved require @is_allowed(layout)
+  claim @is_allowed(layout)
+
   while Int(layout.node_at(@number, @entries.size)) < layout.nodes.count() {
     @entries.push(Entry {})
   }
 }
 
-pub fn Shard.members(self, layout: Layout, node: NodeId) -> read Members {
-  @entries[layout.slot(node)].members
+inline fn Shard.slot(self, layout: Layout, node: NodeId) -> Int {
+  require layout.owner(node) == @number
+  claim result == layout.slot(node) and layout.node_in(@number, result) == node
+
+  layout.slot(node)
 }
 
-pub spec fn Shard.members_in(self, slot: Int) -> [Member] {
-  if @entries.get(slot) is some(entry) { entry.members.items() } else { [] }
+pub fn Shard.members(self, layout: Layout, node: NodeId) -> read Members {
+  @entries[@slot(layout, node)].members
+}
+
+pub spec fn Shard.members_of(self, layout: Layout, node: NodeId) -> [Member] {
+  entry = @entries.get(layout.slot(node)) else return []
+  if layout.owner(node) == @number { entry.members.items() } else { [] }
 }
 
 pub fn Shard.is_hub(self, layout: Layout, node: NodeId) -> Bool {
-  @entries[layout.slot(node)].is_hub
+  @entries[@slot(layout, node)].is_hub
 }
 
 pub inline fn Shard.list_successors(self, layout: Layout, node: NodeId, edit list: List<u32>) {
-  successors = @entries[layout.slot(node)].successors
+  proved require @is_allowed(layout)
+  claim every to in list { layout.allows_edge(node, NodeId(to)) }
+
+  successors = @entries[@slot(layout, node)].successors
   list.clear()
   for position in 0..Int(successors.count) { list.push(successors.at(position)) }
 }
@@ -70,6 +88,10 @@ pub simd fn Shard.run(
   mail: [Outbox],
   edit outbox: Outbox,
 ) {
+  proved require @is_allowed(layout), outbox.is_allowed(layout)
+  proved require layout.is_for(program), every sender in mail { sender.is_allowed(layout) }
+  claim @is_allowed(layout), outbox.is_allowed(layout)
+
   for sender in mail {
     if (sender.addressees >> @number) & 1 == 0 { continue }
     bundle = sender.by_shard[@number]
@@ -98,15 +120,22 @@ pub simd fn Shard.run(
 const lookahead = 8
 
 inline fn Shard.learn(edit self, layout: Layout, node: NodeId, member: Member) {
+  proved require @is_allowed(layout), layout.allows_member(node, member)
+  claim @is_allowed(layout)
+
   @work += 1
-  edit entry = @entries[layout.slot(node)]
+  edit entry = @entries[@slot(layout, node)]
   was_idle = entry.sent == entry.members.count
   if entry.members.add(member) and was_idle { @queue.push(node) }
 }
 
 // Returns whether the edge is new. If so, it carries all that its source has sent.
 inline fn Shard.join(edit self, layout: Layout, edge: Edge, edit outbox: Outbox) -> Bool {
-  slot = layout.slot(edge.from)
+  proved require @is_allowed(layout), outbox.is_allowed(layout)
+  proved require layout.allows_edge(edge.from, edge.to)
+  claim @is_allowed(layout), outbox.is_allowed(layout)
+
+  slot = @slot(layout, edge.from)
   if not @entries[slot].successors.add(u32(edge.to)) { return false }
 
   @new_edges += 1
@@ -130,21 +159,21 @@ inline fn Shard.send(
   node: NodeId,
   edit outbox: Outbox,
 ) {
-  slot = layout.slot(node)
+  proved require @is_allowed(layout), outbox.is_allowed(layout)
+  proved require layout.is_for(program)
+  claim @is_allowed(layout), outbox.is_allowed(layout)
+
+  slot = @slot(layout, node)
   end = @entries[slot].members.count
   first = replace(edit @entries[slot].sent, end)
-  layout.nodes.each_port(node, port => {
-    for position in first..end {
-      @link(
-        program,
-        layout,
-        port.role,
-        port.place,
-        @entries[slot].members.at(position),
-        edit outbox,
-      )
-    }
-  })
+  var next = layout.nodes.heads[node].first_port
+  while next is some(id) {
+    invariant @is_allowed(layout), outbox.is_allowed(layout), layout.nodes.may_list(node, next)
+
+    port = layout.nodes.ports[id]
+    @link_port(program, layout, node, port.role, port.place, edit outbox, first)
+    next = port.next
+  }
 
   if @entries[slot].is_hub { return }
   is_hub = end > layout.tuning.hub_size and layout.may_be_hub(node)
@@ -168,6 +197,10 @@ inline fn Shard.deliver(
   member: Member,
   edit outbox: Outbox,
 ) {
+  proved require @is_allowed(layout), outbox.is_allowed(layout)
+  proved require layout.allows_member(to, member)
+  claim @is_allowed(layout), outbox.is_allowed(layout)
+
   if layout.owner(to) != @number {
     outbox.tell(layout, News { to, member })
   } else if member != layout.hub_member(to) {
@@ -175,43 +208,70 @@ inline fn Shard.deliver(
   }
 }
 
+pub inline fn Shard.hand_in_wants(edit self, layout: Layout, edit wants: List<Want>) {
+  proved require @is_allowed(layout), are_wants_allowed(layout, wants)
+  claim @is_allowed(layout), are_wants_allowed(layout, wants)
+
+  if not @wants.is_empty() { wants.append(@wants.take()) }
+}
+
 // Renames what its nodes refer to after a collapse. A follower posts all that it has to its leader.
 pub simd fn Shard.merge(edit self, layout: Layout, leaders: Leaders, edit outbox: Outbox) {
+  proved require @is_allowed(layout), outbox.is_allowed(layout)
+  proved require layout.nodes.allows_leaders(leaders)
+  claim @is_allowed(layout), outbox.is_allowed(layout)
+
   for slot, edit entry in @entries {
-    node = layout.node_at(@number, slot)
-    leader = leaders[node]
-    own_member = layout.hub_member(leader)
-    entry.successors.rename_all(to => {
-      if leaders[NodeId(to)] == leader { none } else { u32(leaders[NodeId(to)]) }
-    })
-
-    entry.members.rename_all(member => {
-      renamed = layout.renamed(member, leaders)
-      if renamed == own_member { none } else { renamed }
-    })
-
-    // Many of a hub's members may now be one. Its successors can still rely on what they were sent.
-    entry.sent = entry.members.count
-    entry.is_hub &= entry.members.count > layout.tuning.hub_size
-    if leader == node { continue }
-
-    for position in 0..Int(entry.members.count) {
-      outbox.tell(layout, News { to: leader, member: entry.members.at(position) })
-    }
-
-    for position in 0..Int(entry.successors.count) {
-      outbox.join(layout, Edge { from: leader, to: NodeId(entry.successors.at(position)) })
-    }
-
-    entry = Entry {}
+    entry.merge(layout, leaders, layout.node_at(@number, slot), edit outbox)
   }
 
   for edit want in @wants { want.hub = leaders[want.hub] }
   (@new_edges, @work) = (0, 0)
 }
 
-// Links a port that has just been added to its node's members, between rounds.
-pub fn Shard.link_new_port(
+inline fn Entry.merge(
+  edit self,
+  layout: Layout,
+  leaders: Leaders,
+  node: NodeId,
+  edit outbox: Outbox,
+) {
+  proved require @is_allowed(layout, node), outbox.is_allowed(layout)
+  proved require layout.nodes.allows_leaders(leaders)
+  claim @is_allowed(layout, node), outbox.is_allowed(layout)
+
+  leader = leaders[node]
+  own_member = layout.hub_member(leader)
+  @successors.rename_all(to => {
+    if leaders[NodeId(to)] == leader { none } else { u32(leaders[NodeId(to)]) }
+  })
+
+  @members.rename_all(member => {
+    renamed = layout.renamed(member, leaders)
+    if renamed == own_member { none } else { renamed }
+  })
+
+  // Many of a hub's members may now be one. Its successors can still rely on what they were sent.
+  @sent = @members.count
+  @is_hub &= @members.count > layout.tuning.hub_size
+  prove every member in @members.items() { layout.allows_member(leader, member) }
+  prove every to in @successors.items() { layout.allows_edge(leader, NodeId(to)) }
+  prove layout.allows_edge(leader, node)
+  if leader == node { return }
+
+  for position in 0..Int(@members.count) {
+    outbox.tell(layout, News { to: leader, member: @members.at(position) })
+  }
+
+  for position in 0..Int(@successors.count) {
+    outbox.join(layout, Edge { from: leader, to: NodeId(@successors.at(position)) })
+  }
+
+  self = Entry {}
+}
+
+// Links a port to its node's members, from position `first` on.
+pub inline fn Shard.link_port(
   edit self,
   program: Program,
   layout: Layout,
@@ -219,9 +279,17 @@ pub fn Shard.link_new_port(
   role: Role,
   port: Place,
   edit outbox: Outbox,
+  first: u32 = 0,
 ) {
-  for position in 0..Int(@members(layout, node).count) {
-    @link(program, layout, role, port, @members(layout, node).at(position), edit outbox)
+  proved require @is_allowed(layout), outbox.is_allowed(layout)
+  proved require layout.is_for(program), layout.nodes.is_port_of(node, role, port)
+  claim @is_allowed(layout), outbox.is_allowed(layout)
+
+  slot = @slot(layout, node)
+  for position in first..@entries[slot].members.count {
+    member = @entries[slot].members.at(position)
+    proof layout.a_port_may_link_to_a_member(node, role, port, member)
+    @link(program, layout, role, port, member, edit outbox)
   }
 }
 
@@ -234,6 +302,10 @@ inline fn Shard.link(
   member: Member,
   edit outbox: Outbox,
 ) {
+  proved require @is_allowed(layout), outbox.is_allowed(layout)
+  proved require layout.is_for(program), layout.may_link(port, role, member)
+  claim @is_allowed(layout), outbox.is_allowed(layout)
+
   match layout.meaning(member) {
     :target(target) => if role.place_in(program, target) is some(other) {
       outbox.request(layout, Request { link: role.link(port, other), through: target })

@@ -7,19 +7,20 @@
 // Two things keep the sets small. Between rounds, loops of flows are collapsed, so that each keeps
 // one set for all of its places. And a node whose set is large becomes a hub, which other sets name
 // in place of its members, and which has ports as an object has contents.
-part meaning
+part meaning, proofs/solver
 
 import parallel
+import ./bounds
 import ./completeness
 import ./layout { Layout, Member, Tuning }
 import ./loops { Graph }
-import ./mail { Edge, News, Outbox, Request }
+import ./mail { Edge, News, Outbox, Request, are_allowed }
 import ./ports { Leaders, Link, Move, NodeId }
 import ./program { Place, Program, Target }
 import ./rows { Rows }
 import ./rules
-import ./shard { Members, Shard, Want }
-import ./wiring { Wiring, wire }
+import ./shard { Members, Shard, Want, are_wants_allowed }
+import ./wiring { Seed, Wiring, allows_seeds, wire }
 
 // A round with less mail than this is over before other threads could join it.
 const mail_for_threads = 256
@@ -37,24 +38,24 @@ pub type Solution {
 type Post { mail: List<Outbox>, outboxes: List<Outbox> }
 
 pub fn solve(program: Program, tuning: Tuning = Tuning {}) -> Solution {
-  claim result.is_complete(program)
+  // A place points to just what can be derived for it, however the work is divided.
+  claim result.is_sound(program) and result.is_complete(program)
 
-  (wiring, nodes) = wire(program)
-  layout = Layout.new(nodes, program.target_names.size, tuning)
-  shards = parallel.filled_by(layout.shard_count(), number => Shard.new(number, layout))
-  empty = List.filled(layout.shard_count(), Outbox.new(layout))
-  var solution = Solution { wiring, layout, shards }, post = Post { mail: empty, outboxes: empty }
+  var solution = Solution.new(program, tuning)
+  empty = List.filled(solution.layout.shard_count(), Outbox.new(solution.layout))
+  var post = Post { mail: empty, outboxes: empty }
+  spec wired = solution.layout
 
   // The wiring's own loops are collapsed before any target can go round them.
   solution.post_flows(edit post.mail)
   solution.run_round(program, edit post)
   var graph_size = solution.collapse_loops(program, edit post)
-  for seed in solution.wiring.seeds {
-    to = solution.layout.nodes.of(seed.to)
-    post.mail[0].tell(solution.layout, News { to, member: u32(seed.target) })
-  }
+  proof seeds_stay_allowed(solution.wiring.seeds, wired, solution.layout)
+  solution.post_seeds(edit post.mail[0])
 
   while post.count() > 0 {
+    invariant solution.is_allowed(program), post.is_allowed(solution.layout)
+
     solution.run_round(program, edit post)
     may_have_loops = solution.shards.any(shard => shard.new_edges > 0)
     if may_have_loops and solution.shards.sum(shard => shard.work) >= tuning.patience * graph_size {
@@ -67,13 +68,36 @@ pub fn solve(program: Program, tuning: Tuning = Tuning {}) -> Solution {
     solution.add_wanted_ports(program, edit post.mail[0])
   }
 
+  proof solution.bounds_make_it_sound(program)
   if not completeness.passes(program, solution) { panic("a solution failed its check") }
   solution
+}
+
+fn Solution.new(program: Program, tuning: Tuning) -> Solution {
+  claim result.is_allowed(program), result.wiring.is_allowed(result.layout.nodes)
+  claim result.layout.target_count == program.target_names.size
+
+  (wiring, nodes) = wire(program)
+  layout = Layout.new(nodes, program.target_names.size, tuning)
+  shards = parallel.filled_by(layout.shard_count(), number => Shard.new(number, layout))
+  Solution { wiring, layout, shards }
+}
+
+fn Solution.post_seeds(self, edit outbox: Outbox) {
+  proved require may_post(@layout, @wiring.seeds), outbox.is_allowed(@layout)
+  claim outbox.is_allowed(@layout)
+
+  for seed in @wiring.seeds {
+    outbox.tell(@layout, News { to: @layout.nodes.of(seed.to), member: u32(seed.target) })
+  }
 }
 
 fn Post.count(self) -> Int { @mail.sum(outbox => outbox.count) }
 
 fn Solution.post_flows(self, edit mail: [Outbox]) {
+  proved require @wiring.is_allowed(@layout.nodes), are_allowed(mail, @layout)
+  claim are_allowed(mail, @layout)
+
   senders = mail.size
   mail.parallel_each((k, edit outbox) => {
     for flows in [@wiring.direct[..], @wiring.at_ports[..]] {
@@ -88,9 +112,13 @@ fn Solution.post_flows(self, edit mail: [Outbox]) {
 }
 
 fn Solution.run_round(edit self, program: Program, edit post: Post) {
+  proved require @is_allowed(program), post.is_allowed(@layout)
+  claim @is_allowed(program), post.is_allowed(@layout)
+
   var busy: u64 = 0
   for outbox in post.mail { busy |= outbox.addressees }
-  for edit outbox in post.outboxes { outbox.clear() }
+  for edit outbox in post.outboxes { outbox.clear(@layout) }
+  prove are_allowed(post.outboxes, @layout)
 
   is_large = post.count() >= mail_for_threads
   layout = @layout
@@ -98,10 +126,16 @@ fn Solution.run_round(edit self, program: Program, edit post: Post) {
   edit shards = @shards[..]
   edit outboxes = post.outboxes[..]
   if is_large {
-    parallel.each_index(shards.size, k => shards[k].run(program, layout, mail, edit outboxes[k]))
+    parallel.each_index(shards.size, k => {
+      invariant allows_shards(layout, shards), are_allowed(outboxes, layout)
+
+      shards[k].run(program, layout, mail, edit outboxes[k])
+    })
   }
 
   while busy != 0 {
+    invariant allows_shards(layout, shards), are_allowed(outboxes, layout)
+
     k = busy.trailing_zeros()
     busy &= busy - 1
     if not is_large { shards[k].run(program, layout, mail, edit outboxes[k]) }
@@ -114,58 +148,72 @@ fn Solution.run_round(edit self, program: Program, edit post: Post) {
 
 // A hub's new port is linked to its members, and the hubs among those may then need one too.
 fn Solution.add_wanted_ports(edit self, program: Program, edit outbox: Outbox) {
+  proved require @is_allowed(program), outbox.is_allowed(@layout)
+  claim @is_allowed(program), outbox.is_allowed(@layout), @layout.extends(old @layout)
+
   var wants = List<Want>()
-  for edit shard in @shards {
-    if not shard.wants.is_empty() { wants.append(shard.wants.take()) }
+  for k in 0..@shards.size {
+    invariant @are_shards_allowed(), are_wants_allowed(@layout, wants)
+
+    @shards[k].hand_in_wants(@layout, edit wants)
   }
 
   if wants.is_empty() { return }
   while wants.pop() is some(want) {
-    count = @layout.nodes.count()
-    port = @layout.nodes.port(want.hub, want.role, @layout.nodes.heads[want.hub].level + 1)
-    outbox.request(@layout, Request { link: want.role.link(want.port, port), through: none })
-    if @layout.nodes.count() == count { continue }
+    invariant @is_allowed(program), outbox.is_allowed(@layout), @layout.extends(old @layout)
+    invariant are_wants_allowed(@layout, wants)
 
+    prove are_wants_allowed(@layout, wants)
+    port = port_for(want, edit @layout, edit outbox) else continue
+    prove @is_allowed(program)
     edit owner = @shards[@layout.owner(want.hub)]
-    owner.link_new_port(program, @layout, want.hub, want.role, port, edit outbox)
-    while owner.wants.pop() is some(next) { wants.push(next) }
+    owner.link_port(program, @layout, want.hub, want.role, port, edit outbox)
+    owner.hand_in_wants(@layout, edit wants)
   }
 
   for edit shard in @shards { shard.make_room(@layout) }
 }
 
+// Links a port to the hub's that it wants. Returns the hub's port if that's new.
+fn port_for(want: Want, edit layout: Layout, edit outbox: Outbox) -> Place? {
+  proved require layout.allows_use(want.hub, want.role, want.port), outbox.is_allowed(layout)
+  claim layout.extends(old layout), outbox.is_allowed(layout)
+  claim if result is some(port) { layout.nodes.is_port_of(want.hub, want.role, port) }
+
+  count = layout.nodes.count()
+  port = layout.nodes.port(want.hub, want.role, layout.nodes.heads[want.hub].level + 1)
+  prove layout.extends(old layout)
+  outbox.request(layout, Request { link: want.role.link(want.port, port), through: none })
+  if layout.nodes.count() > count { port } else { none }
+}
+
 // Merges the nodes of each loop into one. Returns the size of the graph that it searched.
 fn Solution.collapse_loops(edit self, program: Program, edit post: Post) -> Int {
+  proved require @is_allowed(program), post.is_allowed(@layout)
+  claim @is_allowed(program), post.is_allowed(@layout), @layout.extends(old @layout)
+
   flows = @graph()
   var leaders = @leaders_of(flows)
   moves = @merge_nodes(edit leaders)
-  layout = @layout
-  mail = post.mail
-  edit shards = @shards[..]
-  edit outboxes = post.outboxes[..]
-  parallel.each_index(shards.size, k => {
-    outboxes[k].clear()
-    outboxes[k].forward(layout, leaders, mail[k])
-    shards[k].merge(layout, leaders, edit outboxes[k])
-  })
-
+  @merge_sets(leaders, post.mail, edit post.outboxes)
   swap(edit post.mail, edit post.outboxes)
-  for move in moves {
-    :adopted(port) = move else continue
-    edit owner = shards[layout.owner(port.node)]
-    owner.link_new_port(program, layout, port.node, port.role, port.place, edit post.mail[0])
-  }
-
+  @link_adopted_ports(program, moves, edit post.mail[0])
   flows.node_count + flows.edge_count()
 }
 
 fn Solution.graph(self) -> Graph {
+  proved require @are_shards_allowed()
+  claim allows_graph(@layout, result)
+
   node_count = @layout.nodes.count()
   pages = parallel.filled_by(node_count.ceil_div(loops.nodes_in_page), number => @page(number))
   Graph { node_count, pages }
 }
 
 fn Solution.page(self, number: Int) -> Rows<u32> {
+  proved require @are_shards_allowed()
+  claim allows_page(@layout, number, result.all)
+
   var page = Rows<u32>.new(), successors = List<u32>()
   first = number * loops.nodes_in_page
   for at in first..min(first + loops.nodes_in_page, @layout.nodes.count()) {
@@ -179,21 +227,36 @@ fn Solution.page(self, number: Int) -> Rows<u32> {
 
 // A loop's leader is the node with the most members, so that a large set never has to move.
 fn Solution.leaders_of(self, flows: Graph) -> Leaders {
+  proved require allows_graph(@layout, flows)
+  claim @layout.nodes.allows_leaders(result)
+
   groups = loops.find(flows).groups
-  var leaders = List.filled_by(flows.node_count, number => NodeId(number))
+  var leaders: Leaders = SideTable {
+    items: List.filled_by(flows.node_count, number => NodeId(number)),
+  }
+
   for label in 0..groups.count() {
     group = groups.at(label)
     if group.size == 1 { continue }
     leader = group.max_by(node => @members(NodeId(node)).count) else panic("it has several")
-    for node in group { leaders[node] = NodeId(leader) }
+    for node in group {
+      invariant @layout.nodes.allows_leaders(leaders)
+
+      proof a_loop_has_one_bound(@layout, flows, node, leader)
+      leaders[NodeId(node)] = NodeId(leader)
+    }
   }
 
-  SideTable { items: leaders }
+  leaders
 }
 
 // Gives each follower's ports and places to its leader. Two ports for one role have the same set,
 // so their nodes are merged as well, and then a node never has more than one set for a role.
 fn Solution.merge_nodes(edit self, edit leaders: Leaders) -> List<Move> {
+  proved require @layout.nodes.allows_leaders(leaders)
+  claim @layout.extends(old @layout)
+  claim @layout.nodes.allows_leaders(leaders), @layout.nodes.allows_moves(result)
+
   var followers = List<NodeId>(), moves = List<Move>()
   for number, leader in leaders.items {
     if Int(leader) != number { followers.push(NodeId(number)) }
@@ -201,22 +264,33 @@ fn Solution.merge_nodes(edit self, edit leaders: Leaders) -> List<Move> {
 
   while followers.pop() is some(follower) {
     first_move = moves.size
-    @layout.nodes.hand_over_ports(follower, last_leader(edit leaders, follower), edit moves)
+    @layout.nodes.hand_over_ports(
+      follower,
+      @layout.nodes.last_leader(edit leaders, follower),
+      edit moves,
+    )
     for move in moves[first_move..] {
       :doubled(kept, other) = move else continue
       if @join_ports(kept, other, edit leaders) is some(next) { followers.push(next) }
     }
   }
 
-  for number in 0..leaders.items.size { _ = last_leader(edit leaders, NodeId(number)) }
+  for number in 0..leaders.items.size {
+    _ = @layout.nodes.last_leader(edit leaders, NodeId(number))
+  }
+
   @layout.nodes.hand_over_places(leaders)
   moves
 }
 
 // Makes one port's node follow the other's, and returns it, unless they share a leader already.
 fn Solution.join_ports(edit self, kept: Place, other: Place, edit leaders: Leaders) -> NodeId? {
-  a = last_leader(edit leaders, @layout.nodes.of(kept))
-  b = last_leader(edit leaders, @layout.nodes.of(other))
+  proved require @layout.nodes.allows_leaders(leaders),
+    @layout.nodes.allows_move(:doubled(kept, other))
+  claim @layout.nodes.allows_leaders(leaders)
+
+  a = @layout.nodes.last_leader(edit leaders, @layout.nodes.of(kept))
+  b = @layout.nodes.last_leader(edit leaders, @layout.nodes.of(other))
   if a == b { return none }
 
   @opened.push(Request { link: Link { from: kept, to: other }, through: none })
@@ -226,12 +300,34 @@ fn Solution.join_ports(edit self, kept: Place, other: Place, edit leaders: Leade
   follower
 }
 
-// A leader may have come to follow another. This points a node, and those on the way, at the last.
-inline fn last_leader(edit leaders: Leaders, node: NodeId) -> NodeId {
-  var last = node, next = node
-  while leaders[last] != last { last = leaders[last] }
-  while next != last { next = replace(edit leaders[next], last) }
-  last
+// Posts each follower's set and edges to its leader, along with the mail that was on its way.
+fn Solution.merge_sets(edit self, leaders: Leaders, mail: [Outbox], edit outboxes: [Outbox]) {
+  proved require @are_shards_allowed(), are_allowed(outboxes, @layout)
+  proved require are_allowed(mail, @layout), @layout.nodes.allows_leaders(leaders)
+  claim @are_shards_allowed(), are_allowed(outboxes, @layout)
+
+  layout = @layout
+  edit shards = @shards[..]
+  parallel.each_index(shards.size, k => {
+    invariant allows_shards(layout, shards), are_allowed(outboxes, layout)
+
+    outboxes[k].clear(layout)
+    outboxes[k].forward(layout, leaders, mail[k])
+    shards[k].merge(layout, leaders, edit outboxes[k])
+  })
+}
+
+fn Solution.link_adopted_ports(edit self, program: Program, moves: [Move], edit outbox: Outbox) {
+  proved require @is_allowed(program), outbox.is_allowed(@layout), @layout.nodes.allows_moves(moves)
+  claim @is_allowed(program), outbox.is_allowed(@layout)
+
+  for move in moves {
+    invariant @are_shards_allowed(), outbox.is_allowed(@layout)
+
+    :adopted(port) = move else continue
+    edit owner = @shards[@layout.owner(port.node)]
+    owner.link_port(program, @layout, port.node, port.role, port.place, edit outbox)
+  }
 }
 
 // What explanations need of a solution. `place_count` includes the ports.

@@ -41,7 +41,10 @@ pub spec fn Nodes.allows_link(self, link: Link) -> Bool {
 }
 
 pub spec fn Nodes.allows_target(self, node: NodeId, target: Target) -> Bool {
-  @has(node) and @bound(node).has(target) and @is_open(target)
+  Int(target) < @program.target_names.size
+    and @has(node)
+    and @bound(node).has(target)
+    and @is_open(target)
 }
 
 // Ports may be linked to a target's places. That rules out a parameter that shares its node with
@@ -59,6 +62,10 @@ pub spec fn Nodes.is_port_of(self, node: NodeId, role: Role, port: Place) -> Boo
   @has(node)
     and @has_place(port)
     and @bound_at(port) == bounds.of_port(@program, @bound(node), role)
+}
+
+pub spec fn Nodes.may_list(self, node: NodeId, port: PortId?) -> Bool {
+  is_for(@ports, @bounds, port, Int(node))
 }
 
 // A place may be linked to a node's port, and so to the places of the node's members.
