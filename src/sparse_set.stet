@@ -7,9 +7,24 @@ pub data Block { index: u32, bits: u32 }
 // The blocks are in order of index, and none is empty. Blocks that are passed in have to be too.
 pub type SparseSet { pub readonly blocks: List<Block> }
 
+pub spec fn SparseSet.has(self, number: u32) -> Bool { is_in(@blocks, number) }
+
+pub spec fn is_in(blocks: [Block], number: u32) -> Bool {
+  any block in blocks { block.has(number) }
+}
+
+pub spec fn Block.has(self, number: u32) -> Bool {
+  opaque
+  @index == number >> 5 and (@bits >> (number & 31)) & 1 == 1
+}
+
 pub fn SparseSet.new() -> SparseSet { SparseSet { blocks: [] } }
 
-fn block_of(number: u32) -> Block { Block { index: number >> 5, bits: 1 << (number & 31) } }
+fn block_of(number: u32) -> Block {
+  claim every other: u32 { result.has(other) == (other == number) }
+
+  Block { index: number >> 5, bits: 1 << (number & 31) }
+}
 
 pub fn SparseSet.is_empty(self) -> Bool { @blocks.is_empty() }
 
@@ -30,6 +45,8 @@ pub fn SparseSet.each_member<E>(self, visit: fn(u32) fails E) {
 
 // Returns whether the number is new.
 pub fn SparseSet.add(edit self, number: u32) -> ignorable Bool {
+  claim every other: u32 { @has(other) == ((old self).has(other) or other == number) }
+
   added = block_of(number)
   at = @blocks.partition_point(block => block.index < added.index)
   if not holds(@blocks, at, added.index) {
@@ -38,36 +55,78 @@ pub fn SparseSet.add(edit self, number: u32) -> ignorable Bool {
   }
 
   is_new = (@blocks[at].bits & added.bits) == 0
-  @blocks[at].bits |= added.bits
+  combine(edit @blocks, at, added)
   is_new
 }
 
 pub fn SparseSet.add_all(edit self, added: [Block]) {
+  claim every number: u32 {
+    @has(number) == ((old self).has(number) or is_in(added, number))
+  }
+
   if @blocks.is_empty() {
     @blocks.extend(added)
     return
   }
 
-  var at = 0, new_blocks = 0
-  for block in added {
+  var at = 0, new_blocks = List<Block>()
+  for done, block in added {
+    invariant every number: u32 {
+      (@has(number) or is_in(new_blocks, number))
+        == ((old self).has(number) or is_in(added[..done], number))
+    }
+
     at = seek(@blocks, at, block.index)
-    if holds(@blocks, at, block.index) { @blocks[at].bits |= block.bits } else { new_blocks += 1 }
+    if holds(@blocks, at, block.index) {
+      combine(edit @blocks, at, block)
+    } else {
+      new_blocks.push(block)
+    }
   }
 
-  // Merge in the new blocks from the back, so that no block moves twice.
-  var unmoved = @blocks.size
-  @blocks.grow_by(new_blocks, Block { index: 0, bits: 0 })
-  for block in reverse added {
-    if new_blocks == 0 { break }
-    while unmoved > 0 and @blocks[unmoved - 1].index > block.index {
-      unmoved -= 1
-      @blocks[unmoved + new_blocks] = @blocks[unmoved]
+  merge(edit @blocks, new_blocks)
+}
+
+// Merges from the back, so that no block moves twice.
+inline fn merge(edit blocks: List<Block>, added: [Block]) {
+  claim every block: Block {
+    blocks.has(block) == ((old blocks).has(block) or added.has(block))
+  }
+
+  var unmoved = blocks.size, left = added.size
+  blocks.extend(added)
+  while left > 0 {
+    invariant blocks.size == old blocks.size + added.size
+      and unmoved <= old blocks.size
+      and left <= added.size
+    invariant blocks[..unmoved] == (old blocks)[..unmoved]
+    invariant every block: Block {
+      blocks[unmoved + left..].has(block)
+        == ((old blocks)[unmoved..].has(block) or added[left..].has(block))
     }
 
-    if not holds(@blocks, unmoved - 1, block.index) {
-      new_blocks -= 1
-      @blocks[unmoved + new_blocks] = block
+    spec merged = blocks[unmoved + left..]
+    if unmoved > 0 and blocks[unmoved - 1].index > added[left - 1].index {
+      unmoved -= 1
+      blocks[unmoved + left] = blocks[unmoved]
+    } else {
+      left -= 1
+      blocks[unmoved + left] = added[left]
     }
+
+    prove blocks[unmoved + left..] == [blocks[unmoved + left]] + merged
+  }
+}
+
+inline fn combine(edit blocks: [Block], at: Int, added: Block) {
+  proved require holds(blocks, at, added.index)
+  claim every number: u32 {
+    is_in(blocks, number) == (is_in(old blocks, number) or added.has(number))
+  }
+
+  blocks[at].bits |= added.bits
+  prove every number: u32 {
+    blocks[at].has(number) == ((old blocks)[at].has(number) or added.has(number))
   }
 }
 
