@@ -195,14 +195,7 @@ inline fn port_of(solution: Solution, node: NodeId, role: Role) -> Place? {
 }
 
 spec fn carries(solution: Solution, link: Link) -> Bool {
-  covers(solution, solution.layout.nodes.node_of(link.to), solution.layout.nodes.node_of(link.from))
-}
-
-spec fn covers(solution: Solution, to: NodeId, from: NodeId) -> Bool {
-  opaque
-  every target: Target {
-    if solution.holds(from, target) { solution.holds(to, target) }
-  }
+  solution.covers(solution.layout.nodes.node_of(link.to), solution.layout.nodes.node_of(link.from))
 }
 
 inline fn link_passes(solution: Solution, link: Link) -> Bool {
@@ -214,7 +207,7 @@ inline fn link_passes(solution: Solution, link: Link) -> Bool {
 
 // One set has all of another if it names it as a hub, or has each of its members.
 simd fn has_all(solution: Solution, to: NodeId, from: NodeId) -> Bool {
-  claim if result { covers(solution, to, from) }
+  claim if result { solution.covers(to, from) }
 
   proof {
     solution.a_set_is_its_members(to)

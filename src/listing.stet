@@ -6,7 +6,7 @@ import ./ports { NodeId }
 import ./program { Place, Program, Target }
 import ./solver { Solution }
 import ./sparse_set { SparseSet }
-import ./targets { Targets }
+import ./targets { Span, Targets }
 
 // Lines are printed in batches that name about this many targets, and so fit in a core's cache.
 const batch_weight = 50_000
@@ -61,7 +61,7 @@ pub fn of_references(program: Program, solution: Solution) -> Listing {
     }
   }
 
-  draft.finish(program, solution, Target(0))
+  draft.finish(program, solution, Span.all(program))
 }
 
 // Has a line for each indirect call, with the functions that it may call.
@@ -74,7 +74,7 @@ pub fn of_calls(program: Program, solution: Solution) -> Listing {
     fact.add_citation(edit draft.heads)
   }
 
-  draft.finish(program, solution, Target(program.object_count))
+  draft.finish(program, solution, Span.functions(program))
 }
 
 fn Draft.new(solution: Solution) -> Draft {
@@ -104,9 +104,9 @@ fn Draft.add_line(edit self, node: NodeId) {
   @topics[@topics.size - 1].end_line = @lines.size
 }
 
-// Leaves out the targets before `first`, and divides any topic that's too much for one batch.
-fn Draft.finish(take self, program: Program, solution: Solution, first: Target) -> Listing {
-  targets = Targets.new(solution, @nodes, first)
+// Keeps only the wanted targets, and divides any topic that's too much for one batch.
+fn Draft.finish(take self, program: Program, solution: Solution, wanted: Span) -> Listing {
+  targets = Targets.new(solution, @nodes, wanted)
   var topics = List<Topic>()
   for whole in @topics {
     var topic = Topic { ..whole, end_line: whole.first_line }
@@ -122,7 +122,7 @@ fn Draft.finish(take self, program: Program, solution: Solution, first: Target) 
 
   var names = List<u8>(), name_bounds: List<Int> = [0]
   for target: Target, _ in program.target_names {
-    if target >= first {
+    if wanted.has(target) {
       names.push(' ')
       program.add_target_label(target, edit names)
     }

@@ -45,6 +45,13 @@ pub spec fn Solution.holds_within(self, node: NodeId, target: Target, hubs: Int)
   }
 }
 
+pub spec fn Solution.covers(self, node: NodeId, other: NodeId) -> Bool {
+  opaque
+  every target: Target {
+    if @holds(other, target) { @holds(node, target) }
+  }
+}
+
 pub spec fn Solution.members_of(self, node: NodeId) -> [Member] {
   opaque
   shard = @shards.get(@layout.owner(node)) else return []

@@ -3,7 +3,7 @@ import ./model
 import ./ports
 import ./program { Place, Target }
 import ./sparse_set { SparseSet }
-import ./targets { Targets }
+import ./targets { Span, Targets }
 
 // Random programs are small, so they need small stripes and hubs to use those as a large one would.
 pub fn small_tuning(choice: Int, patience: Int) -> Tuning {
@@ -19,7 +19,7 @@ pub fn small_tuning(choice: Int, patience: Int) -> Tuning {
 // Returns what each place may point to, sorted.
 fn labels(program: Program, solution: Solution) -> List<List<Text>> {
   nodes = List.filled_by(program.place_names.size, n => solution.layout.nodes.of(Place(n)))
-  sets = Targets.new(solution, nodes, Target(0))
+  sets = Targets.new(solution, nodes, Span.all(program))
   List.filled_by(nodes.size, n => {
     var set = SparseSet.new(), found = List<Text>()
     sets.spell_out(n, edit set)

@@ -1,132 +1,193 @@
 // Spells out a solution's sets, in which a hub stands for its members.
-import graph { Graph }
+part proofs/targets
+
+import ./hubs { Hubs }
+import ./layout { Member }
 import ./ports { NodeId }
-import ./program { Target }
+import ./program { Program, Target }
+import ./rows { Rows }
 import ./solver { Solution }
 import ./sparse_set { SparseSet }
 
-// Some nodes' sets, in a form that outlives their solution. A hub's targets are stored once.
-pub type Targets {
-  hub_sets: List<SparseSet> = [],
-  hub_counts: List<Int> = [],
-  parts: List<Part> = [],
-  bounds: List<u32> = [0],  // set n is the union of parts[bounds[n]..bounds[n + 1]]
+// The targets from `first` up to `end`.
+pub data Span { first: Int, end: Int }
+
+pub fn Span.all(program: Program) -> Span { Span { first: 0, end: program.target_names.size } }
+
+pub fn Span.functions(program: Program) -> Span {
+  Span { first: program.object_count, end: program.target_names.size }
 }
+
+pub fn Span.has(self, target: Target) -> Bool { @first <= Int(target) < @end }
+
+// Some nodes' sets, in a form that outlives their solution. Each is the union of a row of parts, so
+// the targets of a group of hubs are stored once.
+pub type Targets { hub_sets: List<SparseSet>, hub_counts: List<Int>, parts: Rows<Part> }
 
 // A set's hubs come first, and then its other targets, in order.
-type Part = hub(u32) | target(u32)
+type Part = hubs(group: u32) | target(Target)
 
-// Set n is that of nodes[n], without the targets before `first`.
-pub fn Targets.new(solution: Solution, nodes: [NodeId], first: Target) -> Targets {
-  var hubs = Set<NodeId>(), nesting = Graph.new()
-  for node in nodes {
-    each_hub_in(solution, node, hub => _ = hubs.add(hub))
-    if solution.is_hub(node) { hubs.add(node) }
+pub spec fn Targets.has(self, set: Int, target: Target) -> Bool {
+  @parts.all.get(set) is some(parts) and is_among(@hub_sets, parts, target)
+}
+
+pub fn Targets.new(solution: Solution, nodes: [NodeId], wanted: Span) -> Targets {
+  // Set n has just the wanted targets of nodes[n].
+  claim every set, node in nodes {
+    every target: Target {
+      result.has(set, target) == (wanted.has(target) and solution.holds(node, target))
+    }
   }
 
-  while nesting.node_count < hubs.size {
-    each_hub_in(solution, copy hubs.key_at(nesting.node_count), hub => {
-      hubs.add(hub)
-      nesting.add(position_of(hubs, hub))
-    })
-
-    nesting.end_node()
-  }
-
-  // Hubs that name each other in a loop share a set, and those that they name come before them.
-  loops = nesting.strongly_connected_components()
-  var targets = Targets {}, parts = List<Part>()
-  for label in 0..loops.count {
-    parts.clear()
-    for at in loops.members(label) {
-      add_parts(
-        solution,
-        hubs.key_at(at),
-        first,
-        edit parts,
-        hub => loops.labels[position_of(hubs, hub)],
-      )
+  hubs = Hubs.new(solution, nodes)
+  hub_sets = sets_of(solution, hubs, wanted)
+  var rows = Rows<Part>.new(), parts = List<Part>()
+  for at, node in nodes {
+    invariant rows.all.size == at
+    invariant every set in 0..at {
+      make_up(solution, wanted, hub_sets, rows.all[set], nodes[set])
     }
 
-    parts.retain(part => part != :hub(u32(label)))
+    list_parts(solution, hubs, wanted, hub_sets, node, edit parts)
+    rows.push(parts)
+  }
+
+  Targets { hub_counts: hub_sets.map(set => set.count()), hub_sets, parts: rows }
+}
+
+fn sets_of(solution: Solution, hubs: Hubs, wanted: Span) -> List<SparseSet> {
+  proved require hubs.have_equal_groups(solution)
+  claim are_exact(solution, hubs, wanted, result) and result.size == hubs.loops.groups.all.size
+
+  var sets = List<SparseSet>(), parts = List<Part>()
+  for group in 0..hubs.loops.groups.count() {
+    invariant are_exact(solution, hubs, wanted, sets) and sets.size == group
+
+    list_group(solution, hubs, wanted, group, edit parts)
+    spec listed = parts
+    parts.retain(part => not (part is :hubs(named) and named == group))
     put_in_order(edit parts)
     var set = SparseSet.new()
-    targets.unite(parts, edit set)
-    targets.hub_counts.push(set.count())
-    targets.hub_sets.push(set)
+    unite(sets, parts, edit set)
+    proof a_group_is_its_other_parts(solution, hubs, wanted, sets, listed, set)
+    sets.push(set)
   }
 
-  for node in nodes {
-    parts.clear()
-    if solution.is_hub(node) {
-      parts.push(:hub(loops.labels[position_of(hubs, node)]))
-    } else {
-      add_parts(solution, node, first, edit parts, hub => loops.labels[position_of(hubs, hub)])
+  sets
+}
+
+fn list_group(solution: Solution, hubs: Hubs, wanted: Span, group: Int, edit parts: List<Part>) {
+  claim are_of_group(solution, hubs, wanted, parts, group)
+
+  parts.clear()
+  positions = hubs.loops.groups.at(group)
+  for done, at in positions {
+    invariant every part in parts { is_of_group(solution, hubs, wanted, part, group) }
+    invariant every earlier in positions[..done] {
+      earlier < hubs.nodes.size
+        and list_all_of(solution, hubs, wanted, parts, hubs.nodes.key_at(earlier))
     }
 
-    parts.retain(part => not (part is :hub(label) and targets.hub_counts[label] == 0))
-    put_in_order(edit parts)
-    targets.parts.extend(parts)
-    targets.bounds.push(u32(targets.parts.size))
-  }
-
-  targets
-}
-
-fn each_hub_in(solution: Solution, node: NodeId, visit: fn(NodeId)) {
-  members = solution.members(node)
-  for position in 0..Int(members.count) {
-    if solution.layout.meaning(members.at(position)) is :hub(hub) { visit(hub) }
+    hub = hubs.nodes.key_at(at)
+    prove hubs.is_in(group, hub)
+    add_parts(solution, hubs, wanted, hub, edit parts)
   }
 }
 
-fn position_of(hubs: Set<NodeId>, hub: NodeId) -> Int {
-  hubs.position(hub) else panic("every hub has been collected")
-}
-
-fn add_parts(
+fn list_parts(
   solution: Solution,
+  hubs: Hubs,
+  wanted: Span,
+  hub_sets: [SparseSet],
   node: NodeId,
-  first: Target,
   edit parts: List<Part>,
-  label_of: fn(NodeId) -> u32,
 ) {
+  proved require are_exact(solution, hubs, wanted, hub_sets),
+    hub_sets.size == hubs.loops.groups.all.size
+  claim make_up(solution, wanted, hub_sets, parts, node)
+
+  parts.clear()
+  if solution.is_hub(node) {
+    parts.push(:hubs(hubs.group_of(node)))
+  } else {
+    add_parts(solution, hubs, wanted, node, edit parts)
+    proof a_node_is_its_parts(solution, hubs, wanted, hub_sets, parts, node)
+  }
+
+  prove make_up(solution, wanted, hub_sets, parts, node)
+  parts.retain(part => not (part is :hubs(group) and hub_sets[group].is_empty()))
+  prove make_up(solution, wanted, hub_sets, parts, node)
+  put_in_order(edit parts)
+}
+
+fn add_parts(solution: Solution, hubs: Hubs, wanted: Span, node: NodeId, edit parts: List<Part>) {
+  claim list_all_of(solution, hubs, wanted, parts, node)
+  claim every part in old parts { parts.has(part) }
+  claim every part in parts {
+    (old parts).has(part) or is_of(solution, hubs, wanted, part, node)
+  }
+
   members = solution.members(node)
   for position in 0..Int(members.count) {
-    match solution.layout.meaning(members.at(position)) {
-      :target(target) => if target >= first { parts.push(:target(u32(target))) }
-      :hub(hub) => parts.push(:hub(label_of(hub)))
+    invariant every at in 0..position { list(solution, hubs, wanted, parts, members.items()[at]) }
+    invariant every part in old parts { parts.has(part) }
+    invariant every part in parts {
+      (old parts).has(part) or is_of(solution, hubs, wanted, part, node)
     }
+
+    member = members.at(position)
+    part: Part = match solution.layout.meaning(member) {
+      :target(target) => if wanted.has(target) { :target(target) } else { continue }
+      :hub(hub) => :hubs(hubs.group_of(hub))
+    }
+
+    prove is_for(solution, hubs, wanted, part, member)
+    parts.push(part)
   }
 }
 
 fn put_in_order(edit parts: List<Part>) {
+  claim every part: Part { parts.has(part) == (old parts).has(part) }
+
   parts.sort_by_int(part => match part {
-    :hub(label) => -1 - Int(label)  // A later hub tends to be larger.
+    :hubs(group) => -1 - Int(group)  // A later group tends to be larger.
     :target(target) => Int(target)
   })
 
   parts.dedup()
 }
 
-fn Targets.parts_of(self, set: Int) -> [Part] { @parts[@bounds[set]..@bounds[set + 1]] }
-
 // Returns 0 only for an empty set.
 pub fn Targets.count_at_most(self, set: Int) -> Int {
-  @parts_of(set).sum(part => if part is :hub(label) { @hub_counts[label] } else { 1 })
+  @parts.at(set).sum(part => if part is :hubs(group) { @hub_counts[group] } else { 1 })
 }
 
 // Replaces `union` with a set's targets.
 pub fn Targets.spell_out(self, set: Int, edit union: SparseSet) {
-  @unite(@parts_of(set), edit union)
+  claim every target: Target { union.has(u32(target)) == @has(set, target) }
+
+  unite(@hub_sets, @parts.at(set), edit union)
 }
 
-fn Targets.unite(self, parts: [Part], edit union: SparseSet) {
+fn unite(hub_sets: [SparseSet], parts: [Part], edit union: SparseSet) {
+  claim every target: Target { union.has(u32(target)) == is_among(hub_sets, parts, target) }
+  claim every part in parts {
+    if part is :hubs(group) { group < hub_sets.size }
+  }
+
   union.clear()
-  for part in parts {
+  for at, part in parts {
+    invariant every target: Target {
+      union.has(u32(target)) == is_among(hub_sets, parts[..at], target)
+    }
+
+    invariant every done in parts[..at] {
+      if done is :hubs(group) { group < hub_sets.size }
+    }
+
     match part {
-      :hub(label) => union.add_all(@hub_sets[label].blocks)
-      :target(target) => union.add(target)
+      :hubs(group) => union.add_all(hub_sets[group].blocks)
+      :target(target) => union.add(u32(target))
     }
   }
 }
