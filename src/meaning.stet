@@ -1,6 +1,11 @@
 // What a solution says, for claims to use. None of this runs.
 part of solver
 
+// A place points to just what can be derived for it.
+pub spec fn Solution.is_exact(self, program: Program) -> Bool {
+  @is_complete(program) and @is_sound(program)
+}
+
 // Nothing that follows from the facts is left out.
 pub spec fn Solution.is_complete(self, program: Program) -> Bool {
   every place: Place {

@@ -7,6 +7,7 @@ import ./output
 import ./phrases { Phrases }
 import ./program { FactId, Program, Target }
 import ./routes { Tree }
+import ./rules { may_change }
 import ./solver { Solution }
 import ./wording
 import ./writers { Explainer, Picker, Writer }
@@ -34,9 +35,11 @@ spec fn Group.is_for(self, program: Program) -> Bool {
 
 // Prints each function that may change the object, with a chain for one of its stores.
 pub fn writers_of(program: Program, take solution: Solution, object: Target) {
+  proved require solution.is_exact(program)
+
+  found = writers.find(program, solution, object)
   network = Network.new(program, solution.into_flows())
   tree = Tree.new(network, object)
-  found = writers.find(program, tree)
   name = program.target_label(object)
   io.write_stdout("{found.size.with_noun("function", "functions")} may change {name}\n")
 
@@ -51,7 +54,7 @@ pub fn writers_of(program: Program, take solution: Solution, object: Target) {
 }
 
 fn Group.new(program: Program, take explainer: Explainer) -> Group {
-  claim result.is_for(program)
+  claim result.is_for(program) and result.explainer.object == explainer.object
 
   var phrases = Phrases.new()
   for at in 0..explainer.known.size {
@@ -80,6 +83,9 @@ inline fn prefetch(program: Program, explainer: Explainer, at: Int) {
 
 fn Group.text_for(self, program: Program, batch: [Writer]) -> List<u8> {
   proved require @is_for(program)
+  proved require every writer in batch {
+    every store in writer.stores { may_change(program, store, @explainer.object) }
+  }
 
   var out = List<u8>(), picker = Picker.new(@explainer)
   for writer in batch {
@@ -100,6 +106,7 @@ fn Group.add_writer(
 ) {
   proved require @is_for(program), @explainer.has_at(positions, explained.steps)
   proved require explained.is_valid(program)
+  proved require every store in other_stores { may_change(program, store, explained.object) }
 
   // What's printed is the chain that was checked.
   claim out == old out + wording.of_writer(program, explained, other_stores)

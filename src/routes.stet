@@ -10,6 +10,8 @@ pub type Tree { pub readonly target: Target, origin: Place, came_from: SideTable
 // A flow through another target needs a search for that target's route, and such searches are most
 // of the cost. So those flows come last, and one at a time, since one often leads to thousands.
 pub fn Tree.new(network: Network, target: Target) -> Tree {
+  claim result.target == target
+
   origin = network.origin(target)
   var tree = Tree { target, origin, came_from: SideTable.with_size(network.place_count, none) }
   var queue: List<Place> = [origin], done = 0
@@ -59,7 +61,7 @@ inline fn Tree.reach(edit self, from: Place, arc: Arc) -> Bool {
   true
 }
 
-pub fn Tree.has(self, place: Place) -> Bool { @came_from[place] is not none }
+fn Tree.has(self, place: Place) -> Bool { @came_from[place] is not none }
 
 // Returns the route to a place in the tree, from the origin or a place that's already explained.
 pub fn Tree.route(

@@ -39,7 +39,7 @@ type Post { mail: List<Outbox>, outboxes: List<Outbox> }
 
 pub fn solve(program: Program, tuning: Tuning = Tuning {}) -> Solution {
   // A place points to just what can be derived for it, however the work is divided.
-  claim result.is_sound(program) and result.is_complete(program)
+  claim result.is_exact(program)
 
   var solution = Solution.new(program, tuning)
   empty = List.filled(solution.layout.shard_count(), Outbox.new(solution.layout))
@@ -336,6 +336,13 @@ pub data Flows { wiring: Wiring, opened: List<Request>, place_count: Size }
 // Frees the sets.
 pub fn Solution.into_flows(take self) -> Flows {
   Flows { place_count: @layout.nodes.place_count(), wiring: take @wiring, opened: take @opened }
+}
+
+pub inline fn Solution.node_for(self, program: Program, place: Place) -> NodeId {
+  require program.has(place)
+  claim result == @layout.nodes.node_of(place)
+
+  @layout.nodes.of(place)
 }
 
 pub fn Solution.members(self, node: NodeId) -> read Members {

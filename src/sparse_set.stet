@@ -28,6 +28,13 @@ fn block_of(number: u32) -> Block {
 
 pub fn SparseSet.is_empty(self) -> Bool { @blocks.is_empty() }
 
+// This reads every block, so it's only for small sets.
+pub fn SparseSet.contains(self, number: u32) -> Bool {
+  claim result == @has(number)
+
+  @blocks.any(block => block.index == number >> 5 and (block.bits >> (number & 31)) & 1 == 1)
+}
+
 pub fn SparseSet.clear(edit self) { @blocks.clear() }
 
 pub fn SparseSet.count(self) -> Int { @blocks.sum(block => Int(block.bits.count_ones())) }

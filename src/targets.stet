@@ -18,6 +18,8 @@ pub fn Span.functions(program: Program) -> Span {
   Span { first: program.object_count, end: program.target_names.size }
 }
 
+pub fn Span.only(target: Target) -> Span { Span { first: Int(target), end: Int(target) + 1 } }
+
 pub fn Span.has(self, target: Target) -> Bool { @first <= Int(target) < @end }
 
 // Some nodes' sets, in a form that outlives their solution. Each is the union of a row of parts, so

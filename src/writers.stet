@@ -1,21 +1,106 @@
 // Finds the functions that may change an object, and explains each.
 import ./chain { Chain, Step }
 import ./network { Crossing, FlowId, Network }
-import ./program { FactId, FunctionId, Place, Program, Target }
+import ./program { Fact, FactId, FunctionId, Place, Program, Target }
 import ./routes { Finder, Tree }
-import ./rules { PointsTo }
+import ./rules { PointsTo, may_change }
+import ./solver { Solution }
+import ./sparse_set { SparseSet }
+import ./targets { Span, Targets }
 
 pub data Writer { function: FunctionId, stores: List<FactId> }
 
-pub fn find(program: Program, tree: Tree) -> List<Writer> {
-  var writers = List<Writer>()
-  for id: FactId, fact in program.facts {
-    if not (fact.action is :store(pointer, _) and tree.has(pointer)) { continue }
-    if edit writers.last() is some(last) and last.function == fact.function {
-      last.stores.push(id)
-    } else {
-      writers.push(Writer { function: fact.function, stores: [id] })
+pub fn find(program: Program, solution: Solution, object: Target) -> List<Writer> {
+  proved require solution.is_exact(program)
+
+  // A store is listed just if it may change the object, and then it's under its own function.
+  claim every store: FactId {
+    (any writer in result { writer.stores.has(store) }) == may_change(program, store, object)
+  }
+
+  claim every writer in result { writer.owns_its_stores(program) }
+
+  by_function(program, stores_to(program, solution, object))
+}
+
+pub spec fn Writer.owns_its_stores(self, program: Program) -> Bool {
+  not @stores.is_empty()
+    and every store in @stores { program.facts.get(Int(store))?.function == @function }
+}
+
+fn stores_to(program: Program, solution: Solution, object: Target) -> List<FactId> {
+  proved require solution.is_exact(program)
+  claim every store: FactId { result.has(store) == may_change(program, store, object) }
+
+  stores = all_stores(program)
+  prove every fact: FactId {
+    if program.facts.get(Int(fact))?.action is some(:store(pointer, _)) {
+      stores.has(Store { fact, pointer })
     }
+  }
+
+  nodes = stores.map(store => solution.node_for(program, store.pointer))
+  sets = Targets.new(solution, nodes, Span.only(object))
+  var found = List<FactId>(), set = SparseSet.new()
+  for at, store in stores {
+    invariant every fact in found { may_change(program, fact, object) }
+    invariant every done in stores[..at] {
+      if may_change(program, done.fact, object) { found.has(done.fact) }
+    }
+
+    sets.spell_out(at, edit set)
+    prove set.has(u32(object)) == may_change(program, store.fact, object)
+    if set.contains(u32(object)) { found.push(store.fact) }
+  }
+
+  found
+}
+
+type Store { fact: FactId, pointer: Place }
+
+fn all_stores(program: Program) -> List<Store> {
+  claim every store: Store { result.has(store) == store.is_among(program.facts) }
+
+  var stores = List<Store>()
+  for at, fact in program.facts {
+    invariant every store: Store { stores.has(store) == store.is_among(program.facts[..at]) }
+
+    if fact.action is :store(pointer, _) { stores.push(Store { fact: FactId(at), pointer }) }
+  }
+
+  stores
+}
+
+spec fn Store.is_among(self, facts: [Fact]) -> Bool {
+  facts.get(Int(@fact)) is some(fact) and fact.action is :store(pointer, _) and pointer == @pointer
+}
+
+// A function's facts are consecutive.
+fn by_function(program: Program, stores: [FactId]) -> List<Writer> {
+  claim every store: FactId {
+    (any writer in result { writer.stores.has(store) }) == stores.has(store)
+  }
+
+  claim every writer in result { writer.owns_its_stores(program) }
+
+  var writers = List<Writer>(), start = 0
+  while start < stores.size {
+    invariant every store: FactId {
+      (any writer in writers { writer.stores.has(store) }) == stores[..start].has(store)
+    }
+
+    invariant every writer in writers { writer.owns_its_stores(program) }
+
+    function = program.facts[stores[start]].function
+    var end = start + 1
+    while end < stores.size and program.facts[stores[end]].function == function {
+      invariant every at in start..end { program.facts.get(Int(stores[at]))?.function == function }
+
+      end += 1
+    }
+
+    writers.push(Writer { function, stores: stores[start..end] })
+    start = end
   }
 
   writers
@@ -35,6 +120,8 @@ pub fn Explainer.new(
   tree: Tree,
   stores: [FactId],
 ) -> Explainer {
+  claim result.object == tree.target
+
   var explainer = Explainer { object: tree.target, known: Map() }, finder = Finder.new(network)
   for store in stores {
     explainer.derive(program, network, tree, pointer_of(program, store), edit finder)

@@ -1,18 +1,17 @@
 import ./layout { Tuning }
 import ./loading
 import ./model
-import ./solver
 
 fn expect_every_writer_explained(source: model.Model, tuning: Tuning) {
   world = source.solve()
   text = source.file(0)
   program = loading.load(text)
   solution = solver.solve(program, tuning)
-  network = Network.new(program, solution.into_flows())
+  network = Network.new(program, (copy solution).into_flows())
   for number in 0..program.object_count {
     object = Target(number)
     tree = Tree.new(network, object)
-    found = find(program, tree)
+    found = find(program, solution, object)
     expect found.map(writer => "{program.functions[writer.function].name}")
       == source.writers(world, program.target_names[object])
 
