@@ -4,9 +4,9 @@ import parallel
 import ./chain { Chain, Step }
 import ./network { Network }
 import ./output
-import ./phrases { Phrases }
 import ./program { FactId, Program, Target }
 import ./routes { Tree }
+import ./rows { Rows }
 import ./rules { may_change }
 import ./solver { Solution }
 import ./wording
@@ -19,10 +19,10 @@ const smallest_group = 256
 const batches_in_group = 32
 
 // Many chains share a step, so each step's words are put together once.
-type Group { explainer: Explainer, phrases: Phrases }
+type Group { explainer: Explainer, phrases: Rows<u8> }
 
 // Phrase 2n is the conclusion of known step n, and the next is its citation.
-spec fn are_worded(program: Program, explainer: Explainer, phrases: Phrases, count: Int) -> Bool {
+spec fn are_worded(program: Program, explainer: Explainer, phrases: Rows<u8>, count: Int) -> Bool {
   count <= explainer.known.size and phrases.all.size == 2 * count and every n in 0..count {
     phrases.all[2 * n] == wording.conclusion(program, explainer.known.value_at(n))
       and phrases.all[2 * n + 1] == wording.citation(program, explainer.known.value_at(n).fact)
@@ -56,12 +56,18 @@ pub fn writers_of(program: Program, take solution: Solution, object: Target) {
 fn Group.new(program: Program, take explainer: Explainer) -> Group {
   claim result.is_for(program) and result.explainer.object == explainer.object
 
-  var phrases = Phrases.new()
+  var phrases = Rows<u8>.new(), words = List<u8>()
   for at in 0..explainer.known.size {
     invariant are_worded(program, explainer, phrases, at)
 
     prefetch(program, explainer, at)
-    phrases.add_step(program, explainer.known.value_at(at))
+    step = explainer.known.value_at(at)
+    words.clear()
+    add_conclusion(program, step, edit words)
+    phrases.push(words)
+    words.clear()
+    add_citation(program, step.fact, edit words)
+    phrases.push(words)
   }
 
   Group { explainer, phrases }
@@ -169,6 +175,22 @@ inline fn add_step(
   out.extend(citation)
 }
 
+inline fn add_conclusion(program: Program, step: Step, edit out: List<u8>) {
+  claim out == old out + wording.conclusion(program, step)
+
+  owner = program.facts[step.fact].function
+  program.add_place_label(step.conclusion.place, edit out, likely_owner: owner)
+  out.extend(" -> ")
+  program.add_target_label(step.conclusion.target, edit out)
+}
+
+inline fn add_citation(program: Program, fact: FactId, edit out: List<u8>) {
+  claim out == old out + wording.citation(program, fact)
+
+  program.facts[fact].add_citation(edit out)
+  out.push('\n')
+}
+
 inline fn add_premises(step: Step, edit out: List<u8>) {
   claim out == old out + wording.premises(step)
 
@@ -189,8 +211,7 @@ fn add_ending(program: Program, explained: Chain, edit out: List<u8>) {
   out.extend("  So it may change ")
   program.add_target_label(explained.object, edit out)
   out.extend(" at ")
-  program.facts[explained.store].add_citation(edit out)
-  out.push('\n')
+  add_citation(program, explained.store, edit out)
 }
 
 fn add_other_stores(program: Program, stores: [FactId], edit out: List<u8>) {
@@ -200,7 +221,6 @@ fn add_other_stores(program: Program, stores: [FactId], edit out: List<u8>) {
     invariant out == old out + stores[..at].flat_map(done => wording.of_other_store(program, done))
 
     out.extend("  And at ")
-    program.facts[store].add_citation(edit out)
-    out.push('\n')
+    add_citation(program, store, edit out)
   }
 }

@@ -32,12 +32,7 @@ pub inline fn Rows.at<T>(self, number: Int) -> [T] {
 pub inline fn Rows.push<T>(edit self, row: [T]) {
   claim identical(@all, old @all + [row])
 
-  for at, item in row {
-    invariant identical(@items, old @items + row[..at])
-
-    @items.push(item)
-  }
-
+  @items.extend(row)
   @bounds.push(u32(@items.size))
   @all = proof_only(@all + [row])
 }
