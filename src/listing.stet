@@ -1,28 +1,39 @@
 // The answers to `points-to` and `calls`, which have a line for each reference or call. Each part
 // of the program is solved by itself, and only what's needed to print its lines is kept.
+part proofs/listing
+
 import parallel
 import ./output
 import ./ports { NodeId }
-import ./program { Place, Program, Target }
+import ./program { Fact, FunctionId, Place, Program, Target }
+import ./rows { Rows }
+import ./rules { is_derivable }
 import ./solver { Solution }
 import ./sparse_set { SparseSet }
 import ./targets { Span, Targets }
+import ./wording
 
 // Lines are printed in batches that name about this many targets, and so fit in a core's cache.
 const batch_weight = 50_000
 
-// One part's lines. Target n is worded as names[name_bounds[n]..name_bounds[n + 1]].
+// One part's lines. Line n begins with row n of `heads`, and names the targets in set `sets[n]`.
 pub type Listing {
-  lines: List<Line>,
-  heads: List<u8>,
+  heads: Rows<u8>,
+  sets: List<u32>,
   topics: List<Topic>,
   targets: Targets,
-  names: List<u8>,
-  name_bounds: List<Int>,
+  names: Rows<u8>,
+  pub readonly program: ProofOnly<Program>,
+  pub readonly wanted: ProofOnly<Span>,
+  pub readonly lines: ProofOnly<List<Line>>,
 }
-
-// A line begins with its listing's `heads`, from `start` up to the next line's.
-type Line { start: Int, set: u32 }
+  claim have_heads(@lines, @heads) and @sets.size == @lines.size
+  claim are_names(@program, @wanted, @names.all)
+  claim every at, line in @lines {
+    every target: Target {
+      @targets.has(@sets[at], target) == is_due(@program, @wanted, line.place, target)
+    }
+  }
 
 // What a line is about, which decides its order among those of all the parts.
 type Subject { kind: Kind, name: Str }
@@ -31,87 +42,153 @@ type Kind = object | global | function
 // Consecutive lines with one subject. `weight` is about how many targets they name.
 type Topic { subject: Subject, first_line: Int, end_line: Int, weight: Int = 0 }
 
-// `nodes` has each set's node, and `sets` the reverse.
+// `nodes` has each set's node, and `by_node` the reverse.
 type Draft {
-  lines: List<Line> = [],
-  heads: List<u8> = [],
+  heads: Rows<u8> = Rows.new(),
+  sets: List<u32> = [],
   topics: List<Topic> = [],
   nodes: List<NodeId> = [],
-  sets: SideTable<NodeId, u32?>,
+  by_node: SideTable<NodeId, u32?>,
+  lines: ProofOnly<List<Line>> = proof_only([]),
 }
-
-// Has a line for each reference that may point to something.
-pub fn of_references(program: Program, solution: Solution) -> Listing {
-  var draft = Draft.new(solution)
-  for number, name in program.place_names[..program.first_local()] {
-    kind: Kind = if number < program.object_count { :object } else { :global }
-    draft.add_topic(Subject { kind, name })
-    if draft.add_reference(solution, Place(number)) {
-      program.add_place_label(Place(number), edit draft.heads)
-    }
+  claim have_heads(@lines, @heads) and @sets.size == @lines.size
+  claim every node, known in @by_node.items {
+    if known is some(set) { set < @nodes.size and Int(@nodes[set]) == node }
   }
 
+pub fn of_references(program: Program, solution: Solution) -> Listing {
+  proved require solution.is_exact(program)
+  claim identical(result.program, program) and result.wanted == Span.all(program)
+
+  // Each reference that may point to something has a line, and each line has its reference's label.
+  claim every place: Place {
+    if program.has(place) { is_listed(program, result.lines, place) }
+  }
+
+  claim every line in result.lines { line.has_label(program) }
+
+  var draft = Draft.new(solution), head = List<u8>(), function = -1
   places = program.places_by_label()
-  for at, function in program.functions {
-    draft.add_topic(Subject { kind: :function, name: function.name })
-    for place in places[Int(function.first_place)..program.end_of_locals(at)] {
-      if draft.add_reference(solution, place) {
-        function.add_label(program, place, edit draft.heads)
-      }
+  for at, place in places {
+    invariant draft.has_nodes_from(program, solution)
+    invariant every done in places[..at] { is_listed(program, draft.lines, done) }
+    invariant every line in draft.lines { line.has_label(program) }
+
+    if at < program.first_local() {
+      kind: Kind = if at < program.object_count { :object } else { :global }
+      draft.add_topic(Subject { kind, name: program.place_names[place] })
+    } else if at == program.end_of_locals(function) {
+      function += 1
+      draft.add_topic(Subject { kind: :function, name: program.functions[function].name })
     }
+
+    draft.add_reference(program, solution, place, FunctionId(max(function, 0)), edit head)
   }
 
   draft.finish(program, solution, Span.all(program))
 }
 
-// Has a line for each indirect call, with the functions that it may call.
 pub fn of_calls(program: Program, solution: Solution) -> Listing {
-  var draft = Draft.new(solution)
-  for fact in program.facts {
+  proved require solution.is_exact(program)
+  claim identical(result.program, program) and result.wanted == Span.functions(program)
+
+  // Each indirect call has a line, which cites it and is about the reference that it calls.
+  claim result.lines == program.facts.flat_map(fact => call_line(fact))
+
+  var draft = Draft.new(solution), head = List<u8>()
+  for at, fact in program.facts {
+    invariant draft.has_nodes_from(program, solution)
+    invariant draft.lines == program.facts[..at].flat_map(done => call_line(done))
+
     :call_through(pointer, _) = fact.action else continue
     draft.add_topic(Subject { kind: :function, name: program.functions[fact.function].name })
-    draft.add_line(solution.layout.nodes.of(pointer))
-    fact.add_citation(edit draft.heads)
+    head.clear()
+    fact.add_citation(edit head)
+    draft.add_line(program, solution, head, pointer)
   }
 
   draft.finish(program, solution, Span.functions(program))
 }
 
 fn Draft.new(solution: Solution) -> Draft {
-  Draft { sets: SideTable.with_size(solution.layout.nodes.count(), none) }
+  Draft { by_node: SideTable.with_size(solution.layout.nodes.count(), none) }
 }
 
 fn Draft.add_topic(edit self, take subject: Subject) {
-  @topics.push(Topic { subject, first_line: @lines.size, end_line: @lines.size })
+  @topics.push(Topic { subject, first_line: @sets.size, end_line: @sets.size })
 }
 
-// Starts a line, unless the place points nowhere. Returns whether it did.
-fn Draft.add_reference(edit self, solution: Solution, place: Place) -> Bool {
-  node = solution.layout.nodes.of(place)
-  if solution.members(node).count == 0 { return false }
-  @add_line(node)
-  true
+// Adds a line, unless the place points nowhere. `head` is only scratch space.
+inline fn Draft.add_reference(
+  edit self,
+  program: Program,
+  solution: Solution,
+  place: Place,
+  likely_owner: FunctionId,
+  edit head: List<u8>,
+) {
+  proved require solution.is_exact(program), @has_nodes_from(program, solution)
+  claim @has_nodes_from(program, solution) and is_listed(program, @lines, place)
+  claim @lines == old @lines
+    or @lines == old @lines + [Line { head: program.place_words(place, likely_owner), place }]
+
+  node = solution.node_for(program, place)
+  proof solution.a_set_is_its_members(node)
+  if solution.members(node).count == 0 { return }
+  head.clear()
+  program.add_place_label(place, edit head, likely_owner)
+  @add_line(program, solution, head, place)
 }
 
-fn Draft.add_line(edit self, node: NodeId) {
-  set = @sets[node] else u32(@nodes.size)
+inline fn Draft.add_line(
+  edit self,
+  program: Program,
+  solution: Solution,
+  head: [u8],
+  place: Place,
+) {
+  proved require @has_nodes_from(program, solution)
+  claim @has_nodes_from(program, solution) and @lines == old @lines + [Line { head, place }]
+
+  node = solution.node_for(program, place)
+  set = @by_node[node] else u32(@nodes.size)
   if set == @nodes.size {
     @nodes.push(node)
-    @sets[node] = set
+    @by_node[node] = set
   }
 
-  @lines.push(Line { start: @heads.size, set })
-  @topics[@topics.size - 1].end_line = @lines.size
+  @heads.push(head)
+  @sets.push(set)
+  @lines = proof_only(@lines + [Line { head, place }])
+  @topics[@topics.size - 1].end_line = @sets.size
 }
 
-// Keeps only the wanted targets, and divides any topic that's too much for one batch.
 fn Draft.finish(take self, program: Program, solution: Solution, wanted: Span) -> Listing {
+  proved require solution.is_exact(program), @has_nodes_from(program, solution)
+  claim identical(result.program, program) and result.wanted == wanted and result.lines == @lines
+
   targets = Targets.new(solution, @nodes, wanted)
+  Listing {
+    topics: weigh(take @topics, @sets, targets),
+    lines: @lines,
+    heads: take @heads,
+    sets: take @sets,
+    targets,
+    names: names_of(program, wanted),
+    program: proof_only(program),
+    wanted: proof_only(wanted),
+  }
+}
+
+// Divides any topic that's too much for one batch.
+fn weigh(take wholes: List<Topic>, sets: [u32], targets: Targets) -> List<Topic> {
+  from wholes
+
   var topics = List<Topic>()
-  for whole in @topics {
+  for whole in wholes {
     var topic = Topic { ..whole, end_line: whole.first_line }
     while topic.end_line < whole.end_line {
-      topic.weight += 1 + targets.count_at_most(@lines[topic.end_line].set)
+      topic.weight += 1 + targets.count_at_most(sets[topic.end_line])
       topic.end_line += 1
       if topic.weight >= batch_weight or topic.end_line == whole.end_line {
         topics.push(topic)
@@ -120,17 +197,27 @@ fn Draft.finish(take self, program: Program, solution: Solution, wanted: Span) -
     }
   }
 
-  var names = List<u8>(), name_bounds: List<Int> = [0]
-  for target: Target, _ in program.target_names {
-    if wanted.has(target) {
-      names.push(' ')
-      program.add_target_label(target, edit names)
+  topics
+}
+
+fn names_of(program: Program, wanted: Span) -> Rows<u8> {
+  claim are_names(program, wanted, result.all)
+
+  var names = Rows<u8>.new(), name = List<u8>()
+  for number in 0..wanted.end {
+    invariant names.all.size == number
+      and are_names(program, Span { ..wanted, end: number }, names.all)
+
+    name.clear()
+    if wanted.has(Target(number)) {
+      name.push(' ')
+      program.add_target_label(Target(number), edit name)
     }
 
-    name_bounds.push(names.size)
+    names.push(name)
   }
 
-  Listing { lines: take @lines, heads: take @heads, topics, targets, names, name_bounds }
+  names
 }
 
 // Prints the lines of all the parts, in order.
@@ -179,12 +266,23 @@ fn Batches.text(self, listings: [Listing], batch: Int) -> List<u8> {
 
 // `set` is only scratch space.
 fn Listing.add_topic(self, topic: u32, edit set: SparseSet, edit out: List<u8>) {
-  for at in @topics[topic].first_line..@topics[topic].end_line {
-    out.extend(@heads[@lines[at].start..(@lines.get(at + 1)?.start else @heads.size)])
-    out.extend(" ->")
-    @targets.spell_out(@lines[at].set, edit set)
-    set.each_member(target => out.extend(@names[@name_bounds[target]..@name_bounds[target + 1]]))
-    if set.is_empty() { out.extend(" nothing") }
-    out.push('\n')
+  for at in @topics[topic].first_line..@topics[topic].end_line { @add_line(at, edit set, edit out) }
+}
+
+fn Listing.add_line(self, at: Int, edit set: SparseSet, edit out: List<u8>) {
+  // A line names just the wanted targets that can be derived for its reference.
+  claim out == old out + @lines[at].head + wording.of_targets(@program, set.members())
+  claim every target: Target {
+    set.members().has(u32(target)) == is_due(@program, @wanted, @lines[at].place, target)
   }
+
+  out.extend(@heads.at(at))
+  out.extend(" ->")
+  @targets.spell_out(@sets[at], edit set)
+  prove every number in set.members() { @wanted.has(Target(number)) }
+  proof names_word_their_targets(@program, @wanted, @names.all, set.members())
+  size_without_names = out.size
+  set.add_names(@names, edit out)
+  if out.size == size_without_names { out.extend(" nothing") }
+  out.push('\n')
 }

@@ -97,7 +97,7 @@ fn Program.owner_of(self, local: Place, guess: FunctionId?) -> Int {
 }
 
 // Adds the label of one of its own variables.
-pub fn Function.add_label(self, program: Program, variable: Place, edit out: List<u8>) {
+fn Function.add_label(self, program: Program, variable: Place, edit out: List<u8>) {
   out.extend(@name)
   out.push('.')
   out.extend(program.place_names[variable])
@@ -151,8 +151,19 @@ pub fn Program.end_of_locals(self, function: Int) -> Int {
 
 // Returns the places in the order that they're printed in.
 pub fn Program.places_by_label(self) -> List<Place> {
+  claim every place: Place {
+    if @has(place) { result.has(place) }
+  }
+
   var places = List.filled_by(@place_names.size, number => Place(number))
+  spec unsorted = places
+  prove every place: Place {
+    if @has(place) { unsorted[Int(place)] == place }
+  }
+
   for at, function in @functions {
+    invariant is_permutation(places, unsorted)
+
     places[Int(function.first_place)..@end_of_locals(at)].sort_by(place => @place_names[place])
   }
 

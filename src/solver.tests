@@ -21,11 +21,10 @@ fn labels(program: Program, solution: Solution) -> List<List<Text>> {
   nodes = List.filled_by(program.place_names.size, n => solution.layout.nodes.of(Place(n)))
   sets = Targets.new(solution, nodes, Span.all(program))
   List.filled_by(nodes.size, n => {
-    var set = SparseSet.new(), found = List<Text>()
+    var set = SparseSet.new()
     sets.spell_out(n, edit set)
     expect set.is_empty() == (solution.members(nodes[n]).count == 0)
-    set.each_member(target => found.push(program.target_label(Target(target))))
-    found.sorted()
+    sparse_set.list_of(set).map(target => program.target_label(Target(target))).sorted()
   })
 }
 

@@ -1,5 +1,6 @@
 // A set of u32s, kept as a bit set without its empty words. A set of a few numbers takes a few
 // bytes however large they are, and a dense one is combined with another 32 numbers at a time.
+import ./rows { Rows }
 
 // The members from 32 * index up to 32 * index + 31.
 pub data Block { index: u32, bits: u32 }
@@ -39,15 +40,71 @@ pub fn SparseSet.clear(edit self) { @blocks.clear() }
 
 pub fn SparseSet.count(self) -> Int { @blocks.sum(block => Int(block.bits.count_ones())) }
 
-// Visits the members from the smallest up.
-pub fn SparseSet.each_member<E>(self, visit: fn(u32) fails E) {
-  for block in @blocks {
-    var bits = block.bits
-    while bits != 0 {
-      visit(block.index * 32 + u32(bits.trailing_zeros()))
-      bits &= bits - 1
-    }
+// The members, in the order that they're printed in.
+pub spec fn SparseSet.members(self) -> [u32] { members_of(@blocks) }
+
+pub spec fn members_of(blocks: [Block]) -> [u32] {
+  claim every number: u32 { result.has(number) == is_in(blocks, number) }
+
+  last = blocks.last() else return []
+  members_of(blocks[..blocks.size - 1]) + last.members_below(32)
+}
+
+pub spec fn Block.members_below(self, bit: Int) -> [u32] {
+  require 0 <= bit <= 32
+  claim every number: u32 { result.has(number) == (@has(number) and (number & 31) < bit) }
+
+  if bit == 0 { return [] }
+  earlier = @members_below(bit - 1)
+  if u32.of(Int(@index) * 32 + bit - 1) is some(number) and @has(number) {
+    earlier + [number]
+  } else {
+    earlier
   }
+}
+
+pub spec fn named(numbers: [u32], names: [List<u8>]) -> [u8] {
+  numbers.flat_map(number => names.get(number) else [])
+}
+
+// Adds each member's row of `names`, from the smallest member up.
+pub inline fn SparseSet.add_names(self, names: Rows<u8>, edit out: List<u8>) {
+  claim out == old out + named(@members(), names.all)
+
+  for at, block in @blocks {
+    invariant out == old out + named(members_of(@blocks[..at]), names.all)
+
+    block.add_names(names, edit out)
+  }
+}
+
+inline fn Block.add_names(self, names: Rows<u8>, edit out: List<u8>) {
+  claim out == old out + named(@members_below(32), names.all)
+
+  var bits = @bits
+  spec var done = 0
+  while bits != 0 {
+    invariant 0 <= done <= 32 and u64(bits) == (u64(@bits) >> done) << done
+    invariant out == old out + named(@members_below(done), names.all)
+
+    bit = bits.trailing_zeros()
+    number = @index * 32 + u32(bit)
+    proof @clear_bits_add_nothing(done, bit)
+    prove @members_below(bit + 1) == @members_below(done) + [number]
+    out.extend(names.at(number))
+    bits &= bits - 1
+    spec done = bit + 1
+  }
+
+  proof @clear_bits_add_nothing(done, 32)
+}
+
+proof fn Block.clear_bits_add_nothing(self, first: Int, end: Int) {
+  require 0 <= first <= end <= 32, (u64(@bits) >> first) << first == (u64(@bits) >> end) << end
+  decreases end
+  claim @members_below(end) == @members_below(first)
+
+  if first < end { @clear_bits_add_nothing(first, end - 1) }
 }
 
 // Returns whether the number is new.

@@ -7,10 +7,10 @@ fn set_of(numbers: [u32]) -> SparseSet {
   set
 }
 
-fn SparseSet.list(self) -> List<u32> {
-  var members = List<u32>()
-  @each_member(number => members.push(number))
-  members
+pub fn list_of(set: SparseSet) -> List<u32> {
+  set.blocks.flat_map(block => {
+    List.filled_by(32, bit => block.index * 32 + u32(bit)).filter(number => set.contains(number))
+  })
 }
 
 test "adding one at a time agrees with a Set" (numbers: List<Small>) {
@@ -21,7 +21,7 @@ test "adding one at a time agrees with a Set" (numbers: List<Small>) {
     model.add(number)
   }
 
-  expect set.list() == model.keys().sorted() and set.count() == model.size
+  expect list_of(set) == model.keys().sorted() and set.count() == model.size
 }
 
 test "adding in batches agrees with a Set" (batches: List<List<Small>>) {
@@ -34,4 +34,11 @@ test "adding in batches agrees with a Set" (batches: List<List<Small>>) {
   }
 }
 
-expect set_of([0xffff_ffff, 32, 31, 0]).list() == [0, 31, 32, 0xffff_ffff]
+expect list_of(set_of([0xffff_ffff, 32, 31, 0])) == [0, 31, 32, 0xffff_ffff]
+
+test "members are named once each, from the smallest up" (numbers: List<Small>) {
+  var names = Rows<u8>.new(), out = List<u8>()
+  for number in 0..640 { names.push(" {number}") }
+  set_of(numbers.map(number => u32(number))).add_names(names, edit out)
+  expect out.utf8_lossy() == Set.of(numbers).keys().sorted().map(number => " {number}").join("")
+}

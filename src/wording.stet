@@ -1,7 +1,7 @@
-// What an explanation has to say, byte for byte. None of this runs. The code in report.stet
-// prepares and shares pieces of text, and is proved to give the same bytes.
+// What the answers have to say, byte for byte. None of this runs. The code in report.stet and
+// listing.stet prepares and shares pieces of text, and is proved to give the same bytes.
 import ./chain { Chain, Step }
-import ./program { FactId, Program }
+import ./program { FactId, Program, Target }
 
 pub const conclusion_width = 40
 
@@ -66,4 +66,14 @@ pub spec fn of_other_store(program: Program, store: FactId) -> [u8] {
 pub spec fn citation(program: Program, id: FactId) -> [u8] {
   fact = program.facts.get(Int(id)) else return []
   fact.citation() + ['\n']
+}
+
+// The rest of a line of `points-to` or `calls`, after its reference or its call.
+pub spec fn of_targets(program: Program, targets: [u32]) -> [u8] {
+  names = target_names(program, targets)
+  " ->".bytes + (if names.is_empty() { " nothing".bytes } else { names }) + ['\n']
+}
+
+pub spec fn target_names(program: Program, targets: [u32]) -> [u8] {
+  targets.flat_map(number => [' '] + program.target_words(Target(number)))
 }

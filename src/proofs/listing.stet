@@ -1,0 +1,52 @@
+// The terms in which a listing's claims are stated.
+part of listing
+
+// What a line begins with, and the reference whose targets it names.
+pub spec data Line { head: List<u8>, place: Place }
+
+pub spec fn is_due(program: Program, wanted: Span, place: Place, target: Target) -> Bool {
+  wanted.has(target) and is_derivable(program, place, target)
+}
+
+// A place has a line, or points nowhere.
+pub spec fn is_listed(program: Program, lines: [Line], place: Place) -> Bool {
+  (any line in lines { line.place == place })
+    or every target: Target { not is_derivable(program, place, target) }
+}
+
+pub spec fn Line.has_label(self, program: Program) -> Bool {
+  any likely_owner: FunctionId { @head == program.place_words(@place, likely_owner) }
+}
+
+// Has a line for an indirect call, and none for any other fact.
+pub spec fn call_line(fact: Fact) -> List<Line> {
+  if fact.action is :call_through(place, _) { [Line { head: fact.citation(), place }] } else { [] }
+}
+
+spec fn have_heads(lines: [Line], heads: Rows<u8>) -> Bool {
+  heads.all.size == lines.size and every at, line in lines { heads.all[at] == line.head }
+}
+
+spec fn are_names(program: Program, wanted: Span, names: [List<u8>]) -> Bool {
+  every target: Target {
+    if wanted.has(target) {
+      Int(target) < names.size and names[Int(target)] == [' '] + program.target_words(target)
+    }
+  }
+}
+
+spec fn Draft.has_nodes_from(self, program: Program, solution: Solution) -> Bool {
+  every at, line in @lines {
+    program.has(line.place) and @nodes.get(@sets[at]) == solution.layout.nodes.node_of(line.place)
+  }
+}
+
+proof fn names_word_their_targets(
+  program: Program,
+  wanted: Span,
+  names: [List<u8>],
+  numbers: [u32],
+) {
+  require are_names(program, wanted, names), every number in numbers { wanted.has(Target(number)) }
+  claim sparse_set.named(numbers, names) == wording.target_names(program, numbers)
+}
