@@ -56,8 +56,8 @@ pub fn Hubs.group_of(self, hub: NodeId) -> u32 {
 fn hubs_behind(solution: Solution, starts: [NodeId]) -> Set<NodeId> {
   var nodes = Set<NodeId>(), done = 0
   for node in starts {
-    add_hubs_in(solution, node, edit nodes)
-    if solution.is_hub(node) { nodes.add(node) }
+    // A node may be given many times, and a large one must be read only once.
+    if solution.is_large(node) { nodes.add(node) } else { add_hubs_in(solution, node, edit nodes) }
   }
 
   while done < nodes.size {

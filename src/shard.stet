@@ -66,10 +66,6 @@ pub spec fn Shard.members_of(self, layout: Layout, node: NodeId) -> [Member] {
   if layout.owner(node) == @number { entry.members.items() } else { [] }
 }
 
-pub fn Shard.is_hub(self, layout: Layout, node: NodeId) -> Bool {
-  @entries[@slot(layout, node)].is_hub
-}
-
 pub inline fn Shard.list_successors(self, layout: Layout, node: NodeId, edit list: List<u32>) {
   proved require @is_allowed(layout)
   claim every to in list { layout.allows_edge(node, NodeId(to)) }

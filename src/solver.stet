@@ -351,8 +351,8 @@ pub fn Solution.members(self, node: NodeId) -> read Members {
   @shards[@layout.owner(node)].members(@layout, node)
 }
 
-pub fn Solution.is_hub(self, node: NodeId) -> Bool {
-  @shards[@layout.owner(node)].is_hub(@layout, node)
+pub fn Solution.is_large(self, node: NodeId) -> Bool {
+  @members(node).count > @layout.tuning.hub_size
 }
 
 // Whether a node has the target itself, and not by way of a hub.

@@ -109,7 +109,7 @@ fn list_parts(
   claim make_up(solution, wanted, hub_sets, parts, node)
 
   parts.clear()
-  if solution.is_hub(node) {
+  if solution.is_large(node) {
     parts.push(:hubs(hubs.group_of(node)))
   } else {
     add_parts(solution, hubs, wanted, node, edit parts)
