@@ -1,9 +1,10 @@
 // Reads one line of a facts file. Names stay as text here, and loading.stet numbers them.
+import ./grammar
 
 // The variable that holds what a function returns. It's a keyword, so no other can have its name.
 pub const result_name = "return"
 
-const blank = ascii_set(" \t")
+pub const blank = ascii_set(" \t")
 
 pub const word_bytes =
   ascii_set_where(c => c is 'a'..='z' | 'A'..='Z' | '0'..='9' | '_' | '$' | '@')
@@ -27,6 +28,9 @@ pub fn is_global(variable: Str) -> Bool { variable.starts_with("@") }
 
 // Returns the function that a line is about, and what the line says of it.
 pub fn parse(line: Str) -> (Str, Statement) {
+  claim succeeds == grammar.is_fact(line)
+  claim if succeeds { grammar.is_name(result.0) }
+
   var reader = Reader { line, at: line.skip(0, blank) }
   is_declaration = reader.accept_keyword("fn")
   function = reader.name()
@@ -42,6 +46,8 @@ type Reader { line: Str, at: Int }
 fn Reader.declaration(edit self) -> Statement { :declare(@list(allows_numbers: false)) }
 
 fn Reader.statement(edit self) -> Statement {
+  claim grammar.statement(@line, old @at) == if succeeds { @at } else { none }
+
   if @accept('*') {
     pointer = @name()
     @demand('=')
@@ -59,6 +65,8 @@ fn Reader.statement(edit self) -> Statement {
 
 // Reads what follows `to =`.
 fn Reader.assignment(edit self, to: Str) -> Statement {
+  claim grammar.assignment(@line, old @at) == if succeeds { @at } else { none }
+
   if @accept('*') { return :load(to, @name()) }
   if @accept('&') { return :address(to, @name()) }
   if @is_at('(') { return @indirect_call(to) }
@@ -69,6 +77,8 @@ fn Reader.assignment(edit self, to: Str) -> Statement {
 }
 
 fn Reader.indirect_call(edit self, to: Str?) -> Statement {
+  claim grammar.indirect_call(@line, old @at) == if succeeds { @at } else { none }
+
   @demand('(')
   @demand('*')
   pointer = @name()
@@ -77,10 +87,15 @@ fn Reader.indirect_call(edit self, to: Str?) -> Statement {
 }
 
 fn Reader.list(edit self, allows_numbers: Bool) -> List<Str> {
+  claim grammar.list(@line, old @at, allows_numbers) == if succeeds { @at } else { none }
+
   var items = List<Str>()
   @demand('(')
   if @accept(')') { return items }
   loop {
+    invariant grammar.items(@line, @at, allows_numbers)
+      == grammar.list(@line, old @at, allows_numbers)
+
     items.push(if allows_numbers { @value() } else { @name() })
     if @accept(')') { return items }
     if not @accept(',') { fail @error("',' or ')'") }
@@ -88,6 +103,9 @@ fn Reader.list(edit self, allows_numbers: Bool) -> List<Str> {
 }
 
 fn Reader.name(edit self) -> Str {
+  claim grammar.name(@line, old @at) == if succeeds { @at } else { none }
+  claim if succeeds { grammar.is_name(result) }
+
   if @line.get(@at) is some(byte) and byte.is_digit() { fail @error("a name") }
   @value()
 }
@@ -95,6 +113,9 @@ fn Reader.name(edit self) -> Str {
 // Reads a name or a number. Nothing can be assigned to a number, so later stages can treat it as a
 // variable that points nowhere.
 fn Reader.value(edit self) -> Str {
+  claim grammar.value(@line, old @at) == if succeeds { @at } else { none }
+  claim if succeeds { result.bytes == grammar.word(@line, old @at) }
+
   word = word_at(@line, @at)
   if word is "" | "fn" | "new" | "return" { fail @error("a name") }
   @advance(word.size)
@@ -102,12 +123,18 @@ fn Reader.value(edit self) -> Str {
 }
 
 fn Reader.accept_keyword(edit self, keyword: Str) -> Bool {
+  require keyword.size > 0
+  claim grammar.keyword(@line, old @at, keyword) == if result { @at } else { none }
+  claim result or @at == old @at
+
   if word_at(@line, @at) != keyword { return false }
   @advance(keyword.size)
   true
 }
 
 fn Reader.demand(edit self, symbol: u8) {
+  claim grammar.symbol(@line, old @at, symbol) == if succeeds { @at } else { none }
+
   if not @accept(symbol) { fail @error("'{Char(symbol)}'") }
 }
 
