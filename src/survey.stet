@@ -3,6 +3,7 @@
 // so a question about an object needs only the part that allocates it.
 import graph { UnionFind }
 import parallel
+import ./grammar
 import ./mistakes
 import ./scanning { Passage, Scanner }
 import ./syntax
@@ -42,6 +43,11 @@ type Mention { hash: u64, function: u32 }
 
 // Each piece has to hold whole lines.
 pub fn Survey.new(texts: [Str]) -> Survey {
+  // A file is refused if the grammar refuses any of its lines.
+  claim if succeeds {
+    every text in texts { grammar.accepts_up_to(text, text.size) }
+  }
+
   var pieces = parallel.map(texts, Piece.new) catch _ {
     mistakes.check(texts)  // A piece can't tell its lines' numbers.
     panic("the check reads the same lines")
@@ -72,6 +78,8 @@ pub fn Survey.new(texts: [Str]) -> Survey {
 }
 
 simd fn Piece.new(text: Str) -> Piece {
+  claim if succeeds { grammar.accepts_up_to(text, text.size) }
+
   var piece = Piece { text, buckets: List.filled(bucket_count, Bucket {}) }, calls = UnionFind.new()
   var scanner = Scanner.new(Passage { text, size: text.size, first_line: 0 })
   var name: Str = "", function = u32(0)
