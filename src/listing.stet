@@ -229,7 +229,7 @@ pub fn print(listings: [Listing]) {
 // Batch n has the topics in order[bounds[n]..bounds[n + 1]], each with the number of its part.
 type Batches { order: List<(u32, u32)>, bounds: List<Int> }
 
-fn Batches.new(listings: [Listing]) -> Batches {
+fn Batches.new(listings: [Listing]) -> Batches uses nothing {
   var order = List<(u32, u32)>()
   for part, listing in listings {
     for topic in 0..listing.topics.size { order.push((u32(part), u32(topic))) }

@@ -26,7 +26,7 @@ type Variable = local(u32) | global(u32)
 type Pointee = object(u32) | function(FunctionId)
 
 // The sections have to include all those of each function that they name.
-pub fn program_of(sections: [Section]) -> Program {
+pub fn program_of(sections: [Section]) -> Program uses nothing {
   functions = in_order(sections.map(section => section.function))
   var by_function = List.filled(functions.size, List<u32>())
   for at, section in sections {

@@ -97,3 +97,14 @@ test "it does so for odd lines, and for many functions" {
 
   expect describe(load(text)) == describe(plain_loading.load(text))
 }
+
+fn without_line_numbers(take program: Program) -> Program {
+  for edit fact in program.facts { fact.line_number = 0 }
+  program
+}
+
+test "the order of the lines changes only their numbers" (seed: u32, order: u32) {
+  source = model.random_model(seed, 200)
+  (text, reordered) = (source.file(0), source.file(order))
+  expect without_line_numbers(load(reordered)) == without_line_numbers(load(text))
+}

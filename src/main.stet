@@ -5,7 +5,7 @@ import io
 import parallel
 import system
 import ./excerpt { Excerpt }
-import ./listing
+import ./listing { Listing }
 import ./loading
 import ./reading
 import ./report
@@ -39,41 +39,45 @@ fn read_facts(file: cli.FileOrDash) -> List<Text> {
   }
 }
 
-fn survey_of(pieces: [Text]) -> Survey {
+fn survey_of(pieces: [Text]) -> Survey uses nothing {
   Survey.new(pieces.map(piece => piece[..])) catch e {
     fail Failure.bad_facts("line {e.line_number}: {e.message}")
   }
 }
 
 // Checks the whole file, and keeps only the part that allocates the object.
-fn read_part(file: cli.FileOrDash, object: Str) -> Excerpt {
-  pieces = read_facts(file)
+fn part_with(pieces: [Text], object: Str) -> Excerpt uses nothing {
   Excerpt.new(survey_of(pieces).part_with(object))
 }
 
+fn listings_of(pieces: [Text], wants_calls: Bool) -> List<Listing> uses nothing {
+  parallel.map(survey_of(pieces).all_parts(), sections => {
+    program = loading.program_of(sections)
+    solution = solver.solve(program)
+    if wants_calls {
+      listing.of_calls(program, solution)
+    } else {
+      listing.of_references(program, solution)
+    }
+  })
+}
+
+// Each step between reading and printing says `uses nothing`. Such code can't tell how many threads
+// there are or which ran first, so its result depends on the facts alone.
 fn run(options: Options) {
   if options.threads is some(count) { cores.at_most(count) }
   cores.use_huge_pages()
 
   match options.command {
     :writers(facts, name) => {
-      part = read_part(facts, name)
+      part = part_with(read_facts(facts), name)
       program = loading.program_of(part.sections())
       object = program.find_object(name) else fail Failure.bad_facts("no fact allocates {name}")
       report.writers_of(program, solver.solve(program), object)
     }
     :points_to(facts) | :calls(facts) => {
       pieces = read_facts(facts)
-      wants_calls = options.command is :calls(_)
-      listing.print(parallel.map(survey_of(pieces).all_parts(), sections => {
-        program = loading.program_of(sections)
-        solution = solver.solve(program)
-        if wants_calls {
-          listing.of_calls(program, solution)
-        } else {
-          listing.of_references(program, solution)
-        }
-      }))
+      listing.print(listings_of(pieces, wants_calls: options.command is :calls(_)))
     }
   }
 }

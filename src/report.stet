@@ -8,7 +8,7 @@ import ./program { FactId, Program, Target }
 import ./routes { Tree }
 import ./rows { Rows }
 import ./rules { may_change }
-import ./solver { Solution }
+import ./solver { Flows, Solution }
 import ./wording
 import ./writers { Explainer, Picker, Writer }
 
@@ -38,18 +38,33 @@ pub fn writers_of(program: Program, take solution: Solution, object: Target) {
   proved require solution.is_exact(program)
 
   found = writers.find(program, solution, object)
-  network = Network.new(program, solution.into_flows())
-  tree = Tree.new(network, object)
   name = program.target_label(object)
   io.write_stdout("{found.size.with_noun("function", "functions")} may change {name}\n")
 
   batch_size = max(found.size.ceil_div(most_groups), smallest_group).ceil_div(batches_in_group)
-  groups = parallel.map(found.chunks(batch_size * batches_in_group).list(), own => {
-    Group.new(program, Explainer.new(program, network, tree, own.map(writer => writer.stores[0])))
-  })
-
+  groups = groups_for(
+    program,
+    solution.into_flows(),
+    object,
+    found.chunks(batch_size * batches_in_group).list(),
+  )
   output.print_in_order(found.size.ceil_div(batch_size), batch => {
     groups[batch / batches_in_group].text_for(program, found.chunk_up_to(batch, batch_size))
+  })
+}
+
+fn groups_for(
+  program: Program,
+  take flows: Flows,
+  object: Target,
+  shares: [[Writer]],
+) -> List<Group> uses nothing {
+  claim every group in result { group.is_for(program) and group.explainer.object == object }
+
+  network = Network.new(program, flows)
+  tree = Tree.new(network, object)
+  parallel.map(shares, own => {
+    Group.new(program, Explainer.new(program, network, tree, own.map(writer => writer.stores[0])))
   })
 }
 

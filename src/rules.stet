@@ -73,6 +73,32 @@ pub spec fn binds(program: Program, world: World, id: CallId, callee: Function) 
   passes_arguments and includes(world, to, callee.result)
 }
 
+// Reordering the facts, or repeating some, doesn't change what can be derived.
+pub proof fn order_changes_nothing(program: Program, reordered: Program) {
+  require identical(reordered, Program { ..program, facts: reordered.facts })
+  require every fact in program.facts {
+    any other in reordered.facts { other.action == fact.action }
+  }
+
+  require every fact in reordered.facts {
+    any other in program.facts { other.action == fact.action }
+  }
+
+  claim every place: Place {
+    every target: Target {
+      is_derivable(reordered, place, target) == is_derivable(program, place, target)
+    }
+  }
+
+  prove every world: World {
+    every action: Action {
+      obeys(reordered, world, action) == obeys(program, world, action)
+    }
+  }
+
+  prove every world: World { obeys_all(reordered, world) == obeys_all(program, world) }
+}
+
 pub spec fn least_world(program: Program) -> World {
   opaque
 

@@ -37,7 +37,7 @@ pub type Solution {
 // Each shard has an outbox for the round that's running, and one that the others are reading.
 type Post { mail: List<Outbox>, outboxes: List<Outbox> }
 
-pub fn solve(program: Program, tuning: Tuning = Tuning {}) -> Solution {
+pub fn solve(program: Program, tuning: Tuning = Tuning {}) -> Solution uses nothing {
   // A place points to just what can be derived for it, however the work is divided.
   claim result.is_exact(program)
 

@@ -10,7 +10,7 @@ import ./targets { Span, Targets }
 
 pub data Writer { function: FunctionId, stores: List<FactId> }
 
-pub fn find(program: Program, solution: Solution, object: Target) -> List<Writer> {
+pub fn find(program: Program, solution: Solution, object: Target) -> List<Writer> uses nothing {
   proved require solution.is_exact(program)
 
   // A store is listed just if it may change the object, and then it's under its own function.
