@@ -1,6 +1,8 @@
 // A first reading of a facts file, on all cores. It checks every line, and divides the functions
 // into parts that share no function, object or global. Nothing can flow from one part to another,
 // so a question about an object needs only the part that allocates it.
+part proofs/survey
+
 import graph { UnionFind }
 import parallel
 import ./grammar
@@ -12,8 +14,10 @@ import ./syntax
 pub data Section { function: Str, passage: Passage }
 
 // The pieces' functions are numbered one piece after another, so a function has a number for each
-// piece that names it. `parts` gives each of those numbers the lowest one in its part.
+// piece that names it. `parts` gives each group's number the lowest one in its part.
 pub type Survey { pieces: List<Piece>, parts: List<u32> }
+  // All the functions that were seen to mention a function, an object or a global are in one part.
+  claim every bucket in 0..bucket_count { are_parted_by_name(@pieces, @parts, bucket) }
 
 // Names are dealt into buckets by their hashes, and each bucket is matched up on its own thread.
 const bucket_count = 16
@@ -36,6 +40,7 @@ type Declarations = missing | one | several
 type Run { start: Int, line: Int, function: u32 }
 
 type Bucket { functions: List<Mention> = [], shared: List<Mention> = [] }
+type Sort = functions | shared
 
 // Names are matched by their hashes. If two have the same one, their parts are solved together,
 // which is no less right.
@@ -64,17 +69,44 @@ pub fn Survey.new(texts: [Str]) -> Survey {
   matches = parallel.filled_by(bucket_count, bucket => match_names(pieces, bucket))
   if not matches.all(found => found.is_plainly_right) { mistakes.check(texts) }
 
-  var parts = UnionFind.new()
-  for found in matches {
-    for (a, b) in found.pairs { _ = parts.union(a, b) }
+  parts = join(matches, function_count)
+  Survey { pieces, parts }
+}
+
+// Gives each group the lowest number that it's paired with, however indirectly.
+fn join(matches: [Matches], count: Int) -> List<u32> {
+  require matches.all(found => found.pairs.all(((a, b)) => a < count and b < count))
+  claim every found in matches {
+    every (a, b) in found.pairs { are_together(result, a, b) }
   }
 
-  var labels = List<u32>()
-  for piece in pieces {
-    for function in 0..piece.functions.size { labels.push(u32(parts.find(piece.group(function)))) }
+  var sets = UnionFind.new()
+  for at, found in matches {
+    invariant every done in matches[..at] { are_joined(sets, done.pairs) }
+
+    add_pairs(found.pairs, edit sets)
   }
 
-  Survey { pieces, parts: labels }
+  spec joined = sets
+  var parts = List<u32>()
+  for group in 0..count {
+    invariant parts.size == group and sets.has_same_roots(joined)
+    invariant every done, part in parts { part == joined.smallest_in_set(done) }
+
+    parts.push(u32(sets.find(group)))
+  }
+
+  parts
+}
+
+fn add_pairs(pairs: [(u32, u32)], edit sets: UnionFind) {
+  claim are_joined(sets, pairs) and stay_joined(old sets, sets)
+
+  for at, (a, b) in pairs {
+    invariant are_joined(sets, pairs[..at]) and stay_joined(old sets, sets)
+
+    _ = sets.union(a, b)
+  }
 }
 
 simd fn Piece.new(text: Str) -> Piece {
@@ -130,8 +162,17 @@ fn Piece.mention(edit self, hash: u64, function: u32) {
   @buckets[bucket_of(hash)].shared.push(Mention { hash, function })
 }
 
+fn Piece.mentions(self, bucket: Int, sort: Sort) -> [Mention] {
+  found = @buckets.get(bucket) else return []
+  if sort is :functions { found.functions } else { found.shared }
+}
+
 // Returns the survey's number for the group that one of this piece's functions is in.
-fn Piece.group(self, function: Int) -> u32 { u32(@first_function + @groups[function]) }
+fn Piece.group(self, function: Int) -> u32 {
+  claim result == @group_number(function)
+
+  u32(@first_function + @groups[function])
+}
 
 fn Declarations.add(edit self, more: Declarations) {
   if more is not :missing {
@@ -143,34 +184,71 @@ fn Declarations.add(edit self, more: Declarations) {
 // declared once, and has a hash of its own.
 type Matches { pairs: List<(u32, u32)>, is_plainly_right: Bool }
 
-type Sighting { name: Str, group: u32, declarations: Declarations }
+type Sighting { name: Str, declarations: Declarations }
 
 fn match_names(pieces: [Piece], bucket: Int) -> Matches {
-  var pairs = List<(u32, u32)>(), has_clash = false
-  var functions = Map<u64, Sighting>(), shared = Map<u64, u32>()
-  functions.reserve(pieces.sum(piece => piece.buckets[bucket].functions.size))
-  shared.reserve(pieces.sum(piece => piece.buckets[bucket].shared.size))
-  for piece in pieces {
-    for Mention { hash, function } in piece.buckets[bucket].functions {
-      (name, group, count) =
-        (piece.functions.key_at(function), piece.group(function), functions.size)
-      at = functions.position_or_insert(hash, Sighting { name, group, declarations: :missing })
-      edit first = functions.value_at(at)
-      first.declarations.add(piece.functions.value_at(function))
-      if at == count { continue }
-      has_clash |= first.name != name
-      pairs.push((first.group, group))
+  claim are_paired_by_name(pieces, result.pairs, bucket, :functions)
+  claim are_paired_by_name(pieces, result.pairs, bucket, :shared)
+
+  var pairs = List<(u32, u32)>()
+  add_matches(pieces, bucket, :functions, edit pairs)
+  add_matches(pieces, bucket, :shared, edit pairs)
+  Matches { pairs, is_plainly_right: is_plainly_right(pieces, bucket) }
+}
+
+// Pairs the group of each mention with that of the first to have its hash.
+fn add_matches(pieces: [Piece], bucket: Int, sort: Sort, edit pairs: List<(u32, u32)>) {
+  claim are_paired_by_name(pieces, pairs, bucket, sort)
+  claim every pair in old pairs { pairs.has(pair) }
+
+  var firsts = Map<u64, u32>()
+  firsts.reserve(pieces.sum(piece => piece.mentions(bucket, sort).size))
+  for at, piece in pieces {
+    invariant every done in pieces[..at] {
+      are_matched(done, done.mentions(bucket, sort), firsts, pairs)
     }
 
-    for mention in piece.buckets[bucket].shared {
-      group = piece.group(mention.function)
-      first = shared.get_or_insert(mention.hash, group)
-      if first != group { pairs.push((first, group)) }
+    invariant every pair in old pairs { pairs.has(pair) }
+
+    piece.match_up(piece.mentions(bucket, sort), edit firsts, edit pairs)
+  }
+}
+
+fn Piece.match_up(
+  self,
+  mentions: [Mention],
+  edit firsts: Map<u64, u32>,
+  edit pairs: List<(u32, u32)>,
+) {
+  claim are_matched(self, mentions, firsts, pairs)
+  claim every pair in old pairs { pairs.has(pair) }
+  claim keeps_entries(old firsts, firsts)
+
+  for at, mention in mentions {
+    invariant are_matched(self, mentions[..at], firsts, pairs) and keeps_entries(old firsts, firsts)
+    invariant every pair in old pairs { pairs.has(pair) }
+
+    group = @group(mention.function)
+    first = firsts.get_or_insert(mention.hash, group)
+    if first != group { pairs.push((first, group)) }
+  }
+}
+
+fn is_plainly_right(pieces: [Piece], bucket: Int) -> Bool {
+  var functions = Map<u64, Sighting>()
+  functions.reserve(pieces.sum(piece => piece.buckets[bucket].functions.size))
+  for piece in pieces {
+    for Mention { hash, function } in piece.buckets[bucket].functions {
+      name = piece.functions.key_at(function)
+      count = functions.size
+      at = functions.position_or_insert(hash, Sighting { name, declarations: :missing })
+      edit first = functions.value_at(at)
+      if at < count and first.name != name { return false }
+      first.declarations.add(piece.functions.value_at(function))
     }
   }
 
-  are_declared_once = functions.all((_, first) => first.declarations is :one)
-  Matches { pairs, is_plainly_right: are_declared_once and not has_clash }
+  functions.all((_, first) => first.declarations is :one)
 }
 
 // Returns the sections of the part that allocates an object, in the file's order.
@@ -227,9 +305,7 @@ pub fn Survey.all_parts(self, least_size: Int = 64 * 1024) -> List<List<Section>
   batches
 }
 
-fn Survey.part_of(self, piece: Piece, function: u32) -> u32 {
-  @parts[piece.first_function + function]
-}
+fn Survey.part_of(self, piece: Piece, function: u32) -> u32 { @parts[piece.group(function)] }
 
 fn Piece.run_size(self, at: Int) -> Int {
   (@runs.get(at + 1)?.start else @text.size) - @runs[at].start

@@ -1,4 +1,8 @@
+import ./loading
+import ./model
 import ./plain_loading
+import ./solver
+import ./writers
 
 // Cuts the text into pieces of this many lines.
 fn pieces_of(text: Str, lines_in_piece: Int) -> List<Text> {
@@ -29,6 +33,26 @@ test "names that only look alike don't join parts" {
   expect part_of_box("a = f", "p = main", size) == "main"
   expect part_of_box("@x = p", "a = new @x", size) == "main"
   expect part_of_box("@x = p", "@y = Box", size) == "main"
+}
+
+test "each object's part has all of its writers" (seed: u32, size: u8, lines_in_piece: u8) {
+  // With so few facts for each function, a part often hangs together by just one of them.
+  var source = model.random_model(seed, 200)
+  source.rules.truncate(10 + Int(size) % 50)
+  world = source.solve()
+
+  // The quick readings leave the end of a piece to the grammar, so a comment goes there.
+  texts = pieces_of(source.file(seed), 1 + lines_in_piece % 30)
+    .map(piece => "{piece}\n{"#".repeat(150)}\n")
+  survey = Survey.new(texts.map(piece => piece[..]))
+  for (_, rule) in source.rules {
+    :allocate(_, name) = rule else continue
+    program = loading.program_of(survey.part_with(name))
+    object = program.find_object(name) else panic("the part allocates it")
+    found = writers.find(program, solver.solve(program), object)
+    expect found.map(writer => "{program.functions[writer.function].name}")
+      == source.writers(world, name)
+  }
 }
 
 test "a section has its function's consecutive lines, and their numbers" {
