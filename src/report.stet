@@ -108,13 +108,31 @@ fn Group.text_for(self, program: Program, batch: [Writer]) -> List<u8> {
     every store in writer.stores { may_change(program, store, @explainer.object) }
   }
 
+  // The text is just each writer in turn, with a chain that passed the check.
+  claim any chains: List<Chain> {
+    explain(program, @explainer.object, chains, batch)
+      and result == wording.of_writers(program, chains, batch)
+  }
+
   var out = List<u8>(), picker = Picker.new(@explainer)
-  for writer in batch {
+  spec var chains: List<Chain> = []
+  for at, writer in batch {
+    invariant explain(program, @explainer.object, chains, batch[..at])
+    invariant out == wording.of_writers(program, chains, batch)
+
     explained = @explainer.explain(program, writer.stores[0], edit picker)
     @add_writer(program, explained, picker.positions, writer.stores[1..], edit out)
+    prove identical((chains + [explained])[..at], chains)
+    spec chains = chains + [explained]
   }
 
   out
+}
+
+spec fn explain(program: Program, object: Target, chains: [Chain], batch: [Writer]) -> Bool {
+  chains.size == batch.size and every at, chain in chains {
+    chain.is_valid(program) and chain.object == object and batch[at].stores.first() == chain.store
+  }
 }
 
 fn Group.add_writer(

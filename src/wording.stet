@@ -2,8 +2,17 @@
 // listing.stet prepares and shares pieces of text, and is proved to give the same bytes.
 import ./chain { Chain, Step }
 import ./program { FactId, Program, Target }
+import ./writers { Writer }
 
 pub const conclusion_width = 40
+
+// As many of the writers as there are chains.
+pub spec fn of_writers(program: Program, chains: [Chain], found: [Writer]) -> [u8] {
+  chain = chains.last() else return []
+  writer = found.get(chains.size - 1) else return []
+  of_writers(program, chains[..chains.size - 1], found)
+    + of_writer(program, chain, writer.stores[min(1, writer.stores.size)..])
+}
 
 // A writer's name, the chain for its first store, and its other stores.
 pub spec fn of_writer(program: Program, chain: Chain, other_stores: [FactId]) -> [u8] {
