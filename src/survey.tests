@@ -28,6 +28,20 @@ test "functions are in one part if they share a function, an object or a global"
   }
 }
 
+test "a global joins parts wherever it stands in a line, however that line is read" {
+  use = each([
+    "fn h(@x)", "fn h(a, @x)", "h: @x = new Other", "h: @x = &h", "h: @x = a", "h: a = @x",
+    "h: @x = *a", "h: a = *@x", "h: *@x = a", "h: *a = @x", "h: return @x", "h: @x = h()",
+    "h: h(@x)", "h: h(0, @x)", "h: @x = (*a)()", "h: (*@x)()", "h: (*a)(@x)", "h: (*a)(0, @x)",
+  ])
+
+  // Only a line that's far enough from the end of its piece is read quickly.
+  declaration = if use.starts_with("fn") { "" } else { "fn h()" }
+  piece = "{declaration}\n{use}\n{"#".repeat(each(0, 150))}"
+  sections = Survey.new(["fn main()\nmain: @x = new Box\n", piece[..]]).part_with("Box")
+  expect sections.map(section => section.function) == ["main", "h"]
+}
+
 test "names that only look alike don't join parts" {
   size = each(1, 2, 9)
   expect part_of_box("a = f", "p = main", size) == "main"
