@@ -78,8 +78,6 @@ fn port_passes(program: Program, solution: Solution, port: Port) -> Bool {
 
     is_new = compared.add(u32(nodes.of(other)))
     if is_new and not link_passes(solution, port.role.link(port.place, other)) { return false }
-    prove carries(solution, port.role.link(port.place, other))
-    prove is_linked_to(program, solution, port, members.items()[position])
   }
 
   true

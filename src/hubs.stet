@@ -112,10 +112,7 @@ fn list_named(solution: Solution, nodes: Set<NodeId>, at: u32, edit named: List<
   members = solution.members(nodes.key_at(at))
   proof solution.a_set_is_its_members(nodes.key_at(at))
   for position in 0..Int(members.count) {
-    invariant every other in named { covers(solution, nodes, at, other) }
-
     :hub(hub) = solution.layout.meaning(members.at(position)) else continue
-    prove solution.covers(nodes.key_at(at), hub)
     named.push(position_of(nodes, hub))
   }
 }

@@ -70,7 +70,6 @@ pub fn of_references(program: Program, solution: Solution) -> Listing {
   var draft = Draft.new(solution), head = List<u8>(), function = -1
   places = program.places_by_label()
   for at, place in places {
-    invariant draft.has_nodes_from(program, solution)
     invariant every done in places[..at] { is_listed(program, draft.lines, done) }
     invariant every line in draft.lines { line.has_label(program) }
 
@@ -96,10 +95,7 @@ pub fn of_calls(program: Program, solution: Solution) -> Listing {
   claim result.lines == program.facts.flat_map(fact => call_line(fact))
 
   var draft = Draft.new(solution), head = List<u8>()
-  for at, fact in program.facts {
-    invariant draft.has_nodes_from(program, solution)
-    invariant draft.lines == program.facts[..at].flat_map(done => call_line(done))
-
+  for fact in program.facts {
     :call_through(pointer, _) = fact.action else continue
     draft.add_topic(Subject { kind: :function, name: program.functions[fact.function].name })
     head.clear()
@@ -280,7 +276,6 @@ fn Listing.add_line(self, at: Int, edit set: SparseSet, edit out: List<u8>) {
   out.extend(" ->")
   @targets.spell_out(@sets[at], edit set)
   prove every number in set.members() { @wanted.has(Target(number)) }
-  proof names_word_their_targets(@program, @wanted, @names.all, set.members())
   size_without_names = out.size
   set.add_names(@names, edit out)
   if out.size == size_without_names { out.extend(" nothing") }

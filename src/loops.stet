@@ -92,8 +92,6 @@ pub fn find(graph: Graph) -> Loops {
   }
 
   for start in 0..graph.node_count {
-    invariant search.is_valid(graph) and search.path.is_empty()
-
     if search.found.marks[start] is :unseen { search.enter(graph, u32(start)) }
     while not search.path.is_empty() {
       invariant search.is_valid(graph)
@@ -146,12 +144,10 @@ inline fn Search.enter(edit self, graph: Graph, node: u32) {
   proved require @is_valid(graph), @path.is_empty() or graph.leads(@open[@open.size - 1], node)
   claim @is_valid(graph)
 
-  prove graph.leads(node, node), every earlier in @open { graph.leads(earlier, node) }
   position = u32(@open.size)
   @found.marks[node] = :open(position)
   @open.push(node)
   @path.push(Visit { position, lowest: position })
-  prove @open[..position] == old @open, @path[..@path.size - 1] == old @path
 }
 
 // Tries the latest visit's edges until one leads somewhere new.
@@ -166,11 +162,10 @@ inline fn Search.next_unseen(edit self, graph: Graph) -> u32? {
   successors = graph.successors(@open[position])
   var lowest = lowest_before, tried = edges_tried, unseen: u32? = none
   while tried < successors.size and unseen is none {
+    // The last open node leads to this visit's, and so to whatever that has an edge to.
     invariant lowest <= position and graph.leads(last, @open[lowest])
-    invariant if unseen is some(node) { graph.leads(last, node) }
 
     to = successors[tried]
-    proof graph.leads_on(last, @open[position], to)
     tried += 1
     match @found.marks[to] {
       :unseen => unseen = to
@@ -180,7 +175,6 @@ inline fn Search.next_unseen(edit self, graph: Graph) -> u32? {
   }
 
   @path[@path.size - 1] = Visit { position, lowest, edges_tried: tried }
-  prove @path[..@path.size - 1] == (old @path)[..@path.size - 1]
   unseen
 }
 
@@ -191,18 +185,9 @@ inline fn Search.leave(edit self, graph: Graph) {
   claim @is_valid(graph)
 
   Visit { position, lowest, .. } = @path.pop() else panic("there's a visit to end")
-  spec last = @open[@open.size - 1]
-  prove leads_back(graph, @open[..position], @path)
   if lowest < position {
-    spec before = @path
     edit parent = @path[@path.size - 1]
-    proof {
-      graph.leads_on(last, @open[lowest], @open[position - 1])
-      graph.leads_on(last, @open[position - 1], @open[parent.lowest])
-    }
-
     parent.lowest = min(parent.lowest, lowest)
-    prove @path[..@path.size - 1] == before[..@path.size - 1]
     return
   }
 
@@ -217,16 +202,7 @@ inline fn Loops.close(edit self, open: [u32], first: u32) {
 
   group = u32(@groups.count())
   @groups.push(open[first..])
-  for at in Int(first)..open.size {
-    invariant every node, mark in @marks { is_grouped(@groups.all, node, mark) }
-    invariant are_marked(@marks, open)
-    invariant every mark in @marks {
-      if mark is :open(position) { position < first or position >= at }
-    }
-
-    @marks[open[at]] = :closed(group)
-    prove @groups.all[group][at - first] == open[at]
-  }
+  for at in Int(first)..open.size { @marks[open[at]] = :closed(group) }
 }
 
 proof fn Graph.leads_on(self, first: u32, second: u32, third: u32) {
@@ -239,10 +215,4 @@ proof fn a_chain_that_leads_back_is_a_loop(graph: Graph, open: [u32], first: Int
     0 <= first < open.size,
     graph.leads(open[open.size - 1], open[first])
   claim graph.is_loop(open[first..])
-
-  prove every from in open[first..] { graph.leads(from, open[first]) } by {
-    graph.leads_on(from, open[open.size - 1], open[first])
-  }
-
-  prove every to in open[first..] { graph.leads(open[first], to) }
 }

@@ -43,8 +43,6 @@ pub proof fn mail_stays_allowed(outbox: Outbox, earlier: Layout, later: Layout) 
   require outbox.is_allowed(earlier), later.extends(earlier)
 
   claim outbox.is_allowed(later)
-
-  later.allows_all_of(earlier)
 }
 
 pub fn Outbox.new(layout: Layout) -> Outbox {
@@ -95,8 +93,6 @@ pub fn Outbox.clear(edit self, layout: Layout) {
   claim if (old self).is_allowed(layout) { @is_allowed(layout) }
 
   while @addressees != 0 {
-    invariant if (old self).is_allowed(layout) { @is_allowed(layout) }
-
     edit bundle = @by_shard[@addressees.trailing_zeros()]
     bundle.edges.clear()
     bundle.news.clear()

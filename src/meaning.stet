@@ -78,8 +78,6 @@ pub proof fn Solution.a_set_is_its_members(self, node: NodeId) {
   prove every depth: Depth { @names_are_held(node, depth.hubs) } by {
     @one_hub_deeper(node, depth.hubs)
   }
-
-  @one_hub_deeper(node, 0)
 }
 
 spec fn Solution.names_are_held(self, node: NodeId, hubs: Int) -> Bool {

@@ -162,9 +162,6 @@ pub fn Nodes.hand_over_ports(edit self, follower: NodeId, leader: NodeId, edit m
   @heads[leader].level = min(@heads[leader].level, head.level)
   var next = head.first_port
   while next is some(id) {
-    invariant is_for(@ports, @bounds, next, Int(leader))
-    invariant @keeps_bounds_of(old self), @allows_moves(moves)
-
     next = @ports[id].next
     moves.push(@hand_over(id, leader))
   }

@@ -157,9 +157,6 @@ pub fn Program.places_by_label(self) -> List<Place> {
 
   var places = List.filled_by(@place_names.size, number => Place(number))
   spec unsorted = places
-  prove every place: Place {
-    if @has(place) { unsorted[Int(place)] == place }
-  }
 
   for at, function in @functions {
     invariant is_permutation(places, unsorted)

@@ -73,6 +73,7 @@ fn Group.new(program: Program, take explainer: Explainer) -> Group {
 
   var phrases = Rows<u8>.new(), words = List<u8>()
   for at in 0..explainer.known.size {
+    // The phrases keep pace with the known steps.
     invariant are_worded(program, explainer, phrases, at)
 
     prefetch(program, explainer, at)
@@ -122,7 +123,6 @@ fn Group.text_for(self, program: Program, batch: [Writer]) -> List<u8> {
 
     explained = @explainer.explain(program, writer.stores[0], edit picker)
     @add_writer(program, explained, picker.positions, writer.stores[1..], edit out)
-    prove identical((chains + [explained])[..at], chains)
     spec chains = chains + [explained]
   }
 
@@ -169,10 +169,7 @@ fn Group.add_steps(self, program: Program, steps: [Step], positions: [u32], edit
   claim out == old out + wording.of_steps(program, steps, steps.size)
 
   for at, step in steps {
-    invariant out == old out + wording.of_steps(program, steps, at)
-
     position = Int(positions[at])
-    prove @explainer.knows(position, step)
     add_step(
       program,
       at + 1,
@@ -201,9 +198,7 @@ inline fn add_step(
   out.extend_number(number, 10)
   out.extend(". ")
   out.extend(conclusion)
-  spec unpadded = out
   out.grow_to(padded_size, ' ')
-  prove out == unpadded + repeated_byte(' ', padded_size - unpadded.size)
   add_premises(step, edit out)
   out.extend(citation)
 }
@@ -250,9 +245,7 @@ fn add_ending(program: Program, explained: Chain, edit out: List<u8>) {
 fn add_other_stores(program: Program, stores: [FactId], edit out: List<u8>) {
   claim out == old out + stores.flat_map(store => wording.of_other_store(program, store))
 
-  for at, store in stores {
-    invariant out == old out + stores[..at].flat_map(done => wording.of_other_store(program, done))
-
+  for store in stores {
     out.extend("  And at ")
     add_citation(program, store, edit out)
   }

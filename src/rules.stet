@@ -89,14 +89,6 @@ pub proof fn order_changes_nothing(program: Program, reordered: Program) {
       is_derivable(reordered, place, target) == is_derivable(program, place, target)
     }
   }
-
-  prove every world: World {
-    every action: Action {
-      obeys(reordered, world, action) == obeys(program, world, action)
-    }
-  }
-
-  prove every world: World { obeys_all(reordered, world) == obeys_all(program, world) }
 }
 
 pub spec fn least_world(program: Program) -> World {

@@ -93,7 +93,6 @@ inline fn is_local_statement(bytes: [u8], newline: Int) -> Bool {
   window = Window { text: "", bytes, breaks }
   prove has_bit(breaks, 63),
     every at in 0..32 { has_bit(breaks, at) == not local_bytes.has(bytes[at]) }
-  prove every at in 32..63 { not has_bit(breaks, at) }
   is_store = bytes[2] == '*'
   left = 2 + Int(is_store)
   left_end = window.word_end(left)
@@ -107,11 +106,7 @@ inline fn is_local_statement(bytes: [u8], newline: Int) -> Bool {
     & window.is_value(right, right_end)
     & (right_end == newline)
     & (not is_wrong_load)
-  prove if is_right {
-    is_local(bytes, left, left_end) and is_local(bytes, right, newline)
-  }
 
-  prove if is_right { is_local_move(bytes, left_end, newline) }
   is_right
 }
 
@@ -175,7 +170,6 @@ inline fn usual_line(text: Str, at: Int) -> (Line, Int)? {
   size = newline - Int(bytes[newline - 1] == '\r')
   breaks = masks.bitmask_x64(k => not syntax.word_bytes.has(bytes[k])) | (1 << 63)
   window = Window { text: text[at..], bytes, breaks }
-  prove window.shows(size)
   line = try window.line(size)
   proof a_whole_fact_is_accepted(text, at, window.bytes[..size], newline)
   (line, newline + 1)
@@ -194,7 +188,6 @@ inline fn Window.line(self, size: Int) -> Line? {
   line = Line { text: @text[..size], kind: :assign, function: @text[..function_end] }
   whole = try @statement(line, function_end + 2)
   proof a_statement_is_a_fact(@bytes[..size], function_end)
-  prove whole.function.bytes == @bytes[0..function_end]
   whole
 }
 
@@ -259,7 +252,6 @@ inline fn Window.declaration(self, size: Int) -> Line? {
   }
 
   arguments = try @list(end, size, allows_numbers: false)
-  prove @text.bytes[3..end] == @bytes[3..end]
   Line { text: @text[..size], kind: :declare, function: @text[3..end], arguments }
 }
 
@@ -302,7 +294,6 @@ inline fn Window.call(self, line: Line, at: Int) -> Line? {
   end = @word_end(start)
   if not @is_name(start, end) or (is_indirect and not @has(end, ")")) { return none }
 
-  proof @a_word_is_a_token(size, start, end)
   arguments = try @list(end + Int(is_indirect), line.text.size, allows_numbers: true)
   proof a_call_is_a_statement(@bytes[..size], at, start, end, end + Int(is_indirect))
   kind: Kind = if is_indirect { :call_through } else { :call }
@@ -321,7 +312,6 @@ inline fn Window.list(self, at: Int, size: Int, allows_numbers: Bool) -> Str? {
 
   var start = at + 1
   loop {
-    invariant at < start <= size
     invariant if @is_token(start) and grammar.items(@bytes[..size], start, allows_numbers) == size {
       grammar.list(@bytes[..size], at, allows_numbers) == size
     }

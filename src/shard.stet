@@ -252,7 +252,6 @@ inline fn Entry.merge(
   @is_hub &= @members.count > layout.tuning.hub_size
   prove every member in @members.items() { layout.allows_member(leader, member) }
   prove every to in @successors.items() { layout.allows_edge(leader, NodeId(to)) }
-  prove layout.allows_edge(leader, node)
   if leader == node { return }
 
   for position in 0..Int(@members.count) {

@@ -128,10 +128,6 @@ pub inline fn SmallSet.rename_all<n>(edit self, rename: fn(u32) -> u32?) {
 
   before = replace(edit self, SmallSet.new())
   for position in 0..Int(before.count) {
-    invariant every number in @items() {
-      any earlier in before.items() { rename(earlier) == number }
-    }
-
     if rename(before.at(position)) is some(number) { @add(number) }
   }
 }

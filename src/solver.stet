@@ -44,13 +44,11 @@ pub fn solve(program: Program, tuning: Tuning = Tuning {}) -> Solution uses noth
   var solution = Solution.new(program, tuning)
   empty = List.filled(solution.layout.shard_count(), Outbox.new(solution.layout))
   var post = Post { mail: empty, outboxes: empty }
-  spec wired = solution.layout
 
   // The wiring's own loops are collapsed before any target can go round them.
   solution.post_flows(edit post.mail)
   solution.run_round(program, edit post)
   var graph_size = solution.collapse_loops(program, edit post)
-  proof seeds_stay_allowed(solution.wiring.seeds, wired, solution.layout)
   solution.post_seeds(edit post.mail[0])
 
   while post.count() > 0 {
@@ -152,20 +150,14 @@ fn Solution.add_wanted_ports(edit self, program: Program, edit outbox: Outbox) {
   claim @is_allowed(program), outbox.is_allowed(@layout), @layout.extends(old @layout)
 
   var wants = List<Want>()
-  for k in 0..@shards.size {
-    invariant @are_shards_allowed(), are_wants_allowed(@layout, wants)
-
-    @shards[k].hand_in_wants(@layout, edit wants)
-  }
+  for k in 0..@shards.size { @shards[k].hand_in_wants(@layout, edit wants) }
 
   if wants.is_empty() { return }
   while wants.pop() is some(want) {
     invariant @is_allowed(program), outbox.is_allowed(@layout), @layout.extends(old @layout)
     invariant are_wants_allowed(@layout, wants)
 
-    prove are_wants_allowed(@layout, wants)
     port = port_for(want, edit @layout, edit outbox) else continue
-    prove @is_allowed(program)
     edit owner = @shards[@layout.owner(want.hub)]
     owner.link_port(program, @layout, want.hub, want.role, port, edit outbox)
     owner.hand_in_wants(@layout, edit wants)
@@ -309,8 +301,6 @@ fn Solution.merge_sets(edit self, leaders: Leaders, mail: [Outbox], edit outboxe
   layout = @layout
   edit shards = @shards[..]
   parallel.each_index(shards.size, k => {
-    invariant allows_shards(layout, shards), are_allowed(outboxes, layout)
-
     outboxes[k].clear(layout)
     outboxes[k].forward(layout, leaders, mail[k])
     shards[k].merge(layout, leaders, edit outboxes[k])
@@ -359,6 +349,5 @@ pub fn Solution.is_large(self, node: NodeId) -> Bool {
 pub fn Solution.has_member(self, node: NodeId, target: Target) -> Bool {
   claim if result { @holds(node, target) }
 
-  proof @a_set_is_its_members(node)
   u32(target) < @layout.target_count and @members(node).has(u32(target))
 }

@@ -71,11 +71,7 @@ pub spec fn named(numbers: [u32], names: [List<u8>]) -> [u8] {
 pub inline fn SparseSet.add_names(self, names: Rows<u8>, edit out: List<u8>) {
   claim out == old out + named(@members(), names.all)
 
-  for at, block in @blocks {
-    invariant out == old out + named(members_of(@blocks[..at]), names.all)
-
-    block.add_names(names, edit out)
-  }
+  for block in @blocks { block.add_names(names, edit out) }
 }
 
 inline fn Block.add_names(self, names: Rows<u8>, edit out: List<u8>) {
@@ -160,16 +156,12 @@ inline fn merge(edit blocks: List<Block>, added: [Block]) {
   var unmoved = blocks.size, left = added.size
   blocks.extend(added)
   while left > 0 {
-    invariant blocks.size == old blocks.size + added.size
-      and unmoved <= old blocks.size
-      and left <= added.size
     invariant blocks[..unmoved] == (old blocks)[..unmoved]
     invariant every block: Block {
       blocks[unmoved + left..].has(block)
         == ((old blocks)[unmoved..].has(block) or added[left..].has(block))
     }
 
-    spec merged = blocks[unmoved + left..]
     if unmoved > 0 and blocks[unmoved - 1].index > added[left - 1].index {
       unmoved -= 1
       blocks[unmoved + left] = blocks[unmoved]
@@ -177,8 +169,6 @@ inline fn merge(edit blocks: List<Block>, added: [Block]) {
       left -= 1
       blocks[unmoved + left] = added[left]
     }
-
-    prove blocks[unmoved + left..] == [blocks[unmoved + left]] + merged
   }
 }
 

@@ -102,11 +102,7 @@ fn join(matches: [Matches], count: Int) -> List<u32> {
 fn add_pairs(pairs: [(u32, u32)], edit sets: UnionFind) {
   claim are_joined(sets, pairs) and stay_joined(old sets, sets)
 
-  for at, (a, b) in pairs {
-    invariant are_joined(sets, pairs[..at]) and stay_joined(old sets, sets)
-
-    _ = sets.union(a, b)
-  }
+  for (a, b) in pairs { _ = sets.union(a, b) }
 }
 
 simd fn Piece.new(text: Str) -> Piece {
@@ -208,8 +204,6 @@ fn add_matches(pieces: [Piece], bucket: Int, sort: Sort, edit pairs: List<(u32, 
       are_matched(done, done.mentions(bucket, sort), firsts, pairs)
     }
 
-    invariant every pair in old pairs { pairs.has(pair) }
-
     piece.match_up(piece.mentions(bucket, sort), edit firsts, edit pairs)
   }
 }
@@ -224,10 +218,7 @@ fn Piece.match_up(
   claim every pair in old pairs { pairs.has(pair) }
   claim keeps_entries(old firsts, firsts)
 
-  for at, mention in mentions {
-    invariant are_matched(self, mentions[..at], firsts, pairs) and keeps_entries(old firsts, firsts)
-    invariant every pair in old pairs { pairs.has(pair) }
-
+  for mention in mentions {
     group = @group(mention.function)
     first = firsts.get_or_insert(mention.hash, group)
     if first != group { pairs.push((first, group)) }

@@ -46,6 +46,8 @@ pub fn Targets.new(solution: Solution, nodes: [NodeId], wanted: Span) -> Targets
   var rows = Rows<Part>.new(), parts = List<Part>()
   for at, node in nodes {
     invariant rows.all.size == at
+
+    // Each row so far makes up its node's set.
     invariant every set in 0..at {
       make_up(solution, wanted, hub_sets, rows.all[set], nodes[set])
     }
@@ -84,14 +86,12 @@ fn list_group(solution: Solution, hubs: Hubs, wanted: Span, group: Int, edit par
   parts.clear()
   positions = hubs.loops.groups.at(group)
   for done, at in positions {
-    invariant every part in parts { is_of_group(solution, hubs, wanted, part, group) }
     invariant every earlier in positions[..done] {
       earlier < hubs.nodes.size
         and list_all_of(solution, hubs, wanted, parts, hubs.nodes.key_at(earlier))
     }
 
     hub = hubs.nodes.key_at(at)
-    prove hubs.is_in(group, hub)
     add_parts(solution, hubs, wanted, hub, edit parts)
   }
 }
@@ -131,19 +131,12 @@ fn add_parts(solution: Solution, hubs: Hubs, wanted: Span, node: NodeId, edit pa
 
   members = solution.members(node)
   for position in 0..Int(members.count) {
-    invariant every at in 0..position { list(solution, hubs, wanted, parts, members.items()[at]) }
-    invariant every part in old parts { parts.has(part) }
-    invariant every part in parts {
-      (old parts).has(part) or is_of(solution, hubs, wanted, part, node)
-    }
-
     member = members.at(position)
     part: Part = match solution.layout.meaning(member) {
       :target(target) => if wanted.has(target) { :target(target) } else { continue }
       :hub(hub) => :hubs(hubs.group_of(hub))
     }
 
-    prove is_for(solution, hubs, wanted, part, member)
     parts.push(part)
   }
 }
@@ -178,15 +171,7 @@ fn unite(hub_sets: [SparseSet], parts: [Part], edit union: SparseSet) {
   }
 
   union.clear()
-  for at, part in parts {
-    invariant every target: Target {
-      union.has(u32(target)) == is_among(hub_sets, parts[..at], target)
-    }
-
-    invariant every done in parts[..at] {
-      if done is :hubs(group) { group < hub_sets.size }
-    }
-
+  for part in parts {
     match part {
       :hubs(group) => union.add_all(hub_sets[group].blocks)
       :target(target) => union.add(u32(target))

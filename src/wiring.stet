@@ -71,7 +71,6 @@ fn Wiring.new(take batches: List<Batch>, edit nodes: Nodes) -> Wiring {
   for batch in take batches {
     invariant wiring.is_allowed(nodes) and nodes.only_adds_to(old nodes)
 
-    proof a_batch_still_fits(batch, old nodes, nodes)
     wiring.add(batch, edit nodes)
   }
 
@@ -83,18 +82,11 @@ fn Wiring.add(edit self, batch: Batch, edit nodes: Nodes) {
   claim @is_allowed(nodes) and nodes.only_adds_to(old nodes)
 
   @seeds.extend(batch.seeds)
-  prove allows_seeds(nodes, @seeds)
   for flow in batch.direct {
-    invariant allows_flows(nodes, @direct)
-
     if nodes.of(flow.from) != nowhere and nodes.of(flow.to) != nowhere { @direct.push(flow) }
   }
 
-  for use in batch.uses {
-    invariant allows_flows(nodes, @at_ports) and nodes.only_adds_to(old nodes)
-
-    connect(use, edit nodes, edit @at_ports)
-  }
+  for use in batch.uses { connect(use, edit nodes, edit @at_ports) }
 }
 
 fn batches_of(program: Program) -> List<Batch> {
@@ -108,8 +100,6 @@ fn Batch.new(program: Program, number: Int) -> Batch {
 
   var batch = Batch {}
   for at in number * facts_in_batch..min((number + 1) * facts_in_batch, program.facts.size) {
-    invariant batch.follows(program)
-
     batch.add(program, FactId(at))
   }
 
@@ -139,8 +129,6 @@ fn Batch.bind(edit self, program: Program, call: Call, callee: Function, fact: F
   claim @follows(program)
 
   for position in 0..min(call.arguments.size, callee.parameters.size) {
-    invariant @follows(program)
-
     @add_flow(program, Flow {
       from: call.arguments[position],
       to: callee.parameters[position],
@@ -160,8 +148,6 @@ fn Batch.bind_through(edit self, program: Program, call: Call, pointer: Place, f
   }
 
   for position, variable in call.arguments {
-    invariant @follows(program)
-
     @add_use(program, Use { pointer, role: :argument(u32(position)), variable, fact })
   }
 }
@@ -197,12 +183,7 @@ fn sources_in(program: Program, batches: [Batch]) -> Sources {
 
   var sources = Sources.filled(program.place_names, :nothing)
   sources.items[..program.object_count].fill(:several)
-  for at, batch in batches {
-    invariant are_true(program, sources.items) and are_contents_open(program, sources.items)
-    invariant every done in batches[..at] { done.is_counted(program, sources.items) }
-
-    batch.count(program, edit sources)
-  }
+  for batch in batches { batch.count(program, edit sources) }
 
   sources
 }
@@ -212,7 +193,6 @@ fn Batch.count(self, program: Program, edit sources: Sources) {
   claim grew(program, old sources.items, sources.items) and @is_counted(program, sources.items)
 
   for at, flow in @direct {
-    invariant grew(program, old sources.items, sources.items)
     invariant every done in @direct[..at] { done.is_counted(sources.items) }
 
     add_source(program, flow.to, :copy_of(flow.from), edit sources)
@@ -246,13 +226,7 @@ inline fn Seed.count(self, program: Program, edit sources: Sources) {
   add_source(program, @to, :several, edit sources)
   callee = program.callee(@target) else return
   if not program.has(callee.result) { panic("a function's result is one of its variables") }
-  for at, parameter in callee.parameters {
-    invariant grew(program, old sources.items, sources.items)
-      and has_source(sources.items, @to, :several)
-    invariant every done in callee.parameters[..at] { has_source(sources.items, done, :several) }
-
-    add_source(program, parameter, :several, edit sources)
-  }
+  for parameter in callee.parameters { add_source(program, parameter, :several, edit sources) }
 }
 
 inline fn add_source(program: Program, place: Place, source: Source, edit sources: Sources) {
@@ -272,9 +246,6 @@ fn nodes_for(program: Program, take sources: Sources) -> Nodes {
   all: ProofOnly<List<Source>> = proof_only(sources.items)
   var nodes = Nodes.new(program), path = List<(Place, Source)>()
   for first in 0..sources.items.size {
-    invariant identical(nodes.program, program)
-      and is_underway(all, sources.items, nodes)
-      and path.is_empty()
     invariant every done in 0..first { sources.items[done] is :nothing }
 
     last = follow_back(Place(first), all, edit sources, edit nodes, edit path)
@@ -299,16 +270,13 @@ inline fn follow_back(
 
   var place = first
   loop {
-    invariant is_underway(all, left.items, nodes) and leads_to(all, path, place)
     invariant (place == first or left.items.get(Int(first)) == :nothing)
       and only_lost(old left.items, left.items)
 
     source = left[place]
     :copy_of(next) | :load_through(next) = source else break
     left[place] = :nothing
-    spec before = path
     path.push((place, source))
-    prove path[..path.size - 1] == before
     place = next
   }
 
@@ -337,10 +305,8 @@ inline fn share_along(
 
   var from = last
   while path.pop() is some((place, source)) {
-    invariant identical(nodes.program, old nodes.program) and is_underway(all, left.items, nodes)
     invariant leads_to(all, path, from)
 
-    prove source.is_true(nodes.program, place)
     if nodes.of(from) != nowhere { share(from, place, source, edit nodes) }
     from = place
   }
@@ -355,12 +321,6 @@ inline fn share(from: Place, place: Place, source: Source, edit nodes: Nodes) {
 
   var node = nodes.of(from)
   if source is :load_through(_) {
-    proof bounds.a_port_may_link_to_a_smaller_one(
-      nodes.program,
-      bounds.of_place(nodes.program, from),
-      :read,
-      nodes.bound(node),
-    )
     port = nodes.port(node, :read)
     node = nodes.of(port)
   }

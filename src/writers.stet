@@ -49,7 +49,6 @@ fn stores_to(program: Program, solution: Solution, object: Target) -> List<FactI
     }
 
     sets.spell_out(at, edit set)
-    prove set.has(u32(object)) == may_change(program, store.fact, object)
     if set.contains(u32(object)) { found.push(store.fact) }
   }
 
@@ -63,8 +62,6 @@ fn all_stores(program: Program) -> List<Store> {
 
   var stores = List<Store>()
   for at, fact in program.facts {
-    invariant every store: Store { stores.has(store) == store.is_among(program.facts[..at]) }
-
     if fact.action is :store(pointer, _) { stores.push(Store { fact: FactId(at), pointer }) }
   }
 
@@ -85,19 +82,9 @@ fn by_function(program: Program, stores: [FactId]) -> List<Writer> {
 
   var writers = List<Writer>(), start = 0
   while start < stores.size {
-    invariant every store: FactId {
-      (any writer in writers { writer.stores.has(store) }) == stores[..start].has(store)
-    }
-
-    invariant every writer in writers { writer.owns_its_stores(program) }
-
     function = program.facts[stores[start]].function
     var end = start + 1
-    while end < stores.size and program.facts[stores[end]].function == function {
-      invariant every at in start..end { program.facts.get(Int(stores[at]))?.function == function }
-
-      end += 1
-    }
+    while end < stores.size and program.facts[stores[end]].function == function { end += 1 }
 
     writers.push(Writer { function, stores: stores[start..end] })
     start = end
@@ -231,8 +218,6 @@ fn Explainer.steps_behind(self, last: Int, edit picker: Picker) -> List<Step> {
   picker.positions.clear()
   picker.stack.push(u32(last))
   while picker.stack.last() is some(position) {
-    invariant @has_at(picker.positions, steps)
-
     step = @known.value_at(position)
     if step.source is some(at) and picker.numbers[at] is none {
       picker.stack.push(u32(at))

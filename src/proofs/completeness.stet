@@ -65,12 +65,9 @@ proof fn obedient_sets_are_complete(program: Program, solution: Solution) {
   claim solution.is_complete(program)
 
   world = rules.everything().filter(known => solution.points(known.place, known.target))
-  prove is_world_of(solution, world)
   prove every fact in program.facts { rules.obeys(program, world, fact.action) } by {
     the_world_obeys(program, solution, world, fact.action)
   }
-
-  prove rules.obeys_all(program, world)
 }
 
 proof fn the_world_obeys(program: Program, solution: Solution, world: World, action: Action) {
@@ -89,8 +86,6 @@ proof fn the_world_obeys(program: Program, solution: Solution, world: World, act
     prove every at, argument in call.arguments {
       at <= u32.max_value()
         and reaches_all(program, solution, pointer, :argument(u32(at)), argument)
-    } by {
-      a_user_reaches_all(program, solution, pointer, :argument(u32(at)), argument)
     }
   }
 }

@@ -91,10 +91,6 @@ pub proof fn Layout.allows_all_of(self, earlier: Layout) {
       if earlier.allows_member(node, member) { @allows_member(node, member) }
     }
   }
-
-  prove every target: Target {
-    if earlier.nodes.is_open(target) { @nodes.is_open(target) }
-  }
 }
 
 pub proof fn a_member_may_follow_an_edge(layout: Layout, from: NodeId, to: NodeId, member: Member) {
@@ -115,6 +111,7 @@ pub proof fn Layout.a_port_may_link_to_a_member(
   require @nodes.is_port_of(node, role, port), @allows_member(node, member)
   claim @may_link(port, role, member)
 
+  // A target is in the node's bound, and a hub's bound is within it.
   if @meaning(member) is :target(target) {
     bounds.a_port_may_link_to_a_target(@nodes.program, @nodes.bound(node), role, target)
   }

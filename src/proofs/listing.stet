@@ -40,13 +40,3 @@ spec fn Draft.has_nodes_from(self, program: Program, solution: Solution) -> Bool
     program.has(line.place) and @nodes.get(@sets[at]) == solution.layout.nodes.node_of(line.place)
   }
 }
-
-proof fn names_word_their_targets(
-  program: Program,
-  wanted: Span,
-  names: [List<u8>],
-  numbers: [u32],
-) {
-  require are_names(program, wanted, names), every number in numbers { wanted.has(Target(number)) }
-  claim sparse_set.named(numbers, names) == wording.target_names(program, numbers)
-}

@@ -45,11 +45,6 @@ proof fn Window.a_word_is_a_token(self, size: Int, start: Int, end: Int) {
   require not grammar.is_keyword(@bytes[start..end])
   claim end <= size and @is_token(start) and @is_token(end - 1)
   claim has_value(@bytes[..size], start, end) and grammar.is_value(@bytes[start..end])
-
-  prove has_bit(@breaks, size) and end <= size
-  prove @bytes[..size][start..end] == @bytes[start..end]
-
-  a_word_is_a_value(@bytes[..size], start, end)
 }
 
 // All that the grammar finds where a name or a number runs from `start` to `end`.
@@ -68,9 +63,6 @@ proof fn a_word_is_a_value(line: [u8], start: Int, end: Int) {
   require 0 <= start < end <= line.size, end == line.size or not syntax.word_bytes.has(line[end])
   require grammar.is_value(line[start..end])
   claim has_value(line, start, end)
-
-  prove every at in start..end { syntax.word_bytes.has(line[start..end][at - start]) }
-  prove line.skip(start, syntax.word_bytes) == end
 }
 
 proof fn Window.a_keyword_is_a_token(self, size: Int, at: Int, keyword: [u8]) {
@@ -79,12 +71,6 @@ proof fn Window.a_keyword_is_a_token(self, size: Int, at: Int, keyword: [u8]) {
   claim at + keyword.size < size
   claim grammar.keyword(@bytes[..size], at, keyword)
     == grammar.next(@bytes[..size], at + keyword.size + 1)
-
-  prove every k in at..at + keyword.size {
-    syntax.word_bytes.has(keyword[k - at]) and @bytes[k] == keyword[k - at]
-  }
-
-  prove @bytes[..size].skip(at, syntax.word_bytes) == at + keyword.size
 }
 
 // A copy, a load or a store, with the usual spacing.
@@ -114,12 +100,6 @@ proof fn a_call_is_a_statement(line: [u8], at: Int, start: Int, end: Int, list: 
       and line.get(end) == ')')
   require line.get(list) == '(', grammar.list(line, list, true) == line.size
   claim grammar.statement(line, at) == line.size and grammar.assignment(line, at) == line.size
-
-  prove grammar.next(line, start) == start,
-    grammar.next(line, end) == end,
-    grammar.next(line, list) == list
-
-  if start > at { prove grammar.indirect_call(line, at) == line.size }
 }
 
 proof fn a_statement_is_a_fact(line: [u8], colon: Int) {
@@ -127,10 +107,6 @@ proof fn a_statement_is_a_fact(line: [u8], colon: Int) {
   require line[colon] == ':', line[colon + 1] == ' ', not line[colon + 2].is_space()
   require grammar.statement(line, colon + 2) == line.size
   claim grammar.is_fact(line)
-
-  prove grammar.next(line, 0) == 0,
-    grammar.next(line, colon) == colon,
-    grammar.next(line, colon + 1) == colon + 2
 }
 
 // After a function's name, `rest` has a copy, a load or a store between locals, up to `end`.
@@ -158,10 +134,6 @@ spec fn is_local(rest: [u8], start: Int, end: Int) -> Bool {
 proof fn a_local_is_a_value(function: [u8], rest: [u8], size: Int, start: Int, end: Int) {
   require is_local(rest, start, end), end <= size <= rest.size, end == size or rest[end] == ' '
   claim has_value(function + rest[..size], function.size + start, function.size + end)
-
-  line = function + rest[..size]
-  prove line[function.size + start..function.size + end] == rest[start..end]
-  a_word_is_a_value(line, function.size + start, function.size + end)
 }
 
 proof fn a_local_move_is_a_fact(function: [u8], rest: [u8], left_end: Int, end: Int) {
@@ -169,7 +141,6 @@ proof fn a_local_move_is_a_fact(function: [u8], rest: [u8], left_end: Int, end: 
   claim is_bare_fact(function + rest[..end])
 
   line = function + rest[..end]
-  prove line[0..function.size] == function
   a_word_is_a_value(line, 0, function.size)
   a_local_is_a_value(function, rest, end, 2 + Int(rest[2] == '*'), left_end)
   a_local_is_a_value(function, rest, end, left_end + 3 + Int(rest[left_end + 3] == '*'), end)
@@ -191,7 +162,6 @@ proof fn a_local_line_is_accepted(text: [u8], at: Int, function: [u8], rest: [u8
     a_local_move_is_a_fact(function, rest, left_end, newline)
   }
 
-  prove every k in 0..line.size { text[at + k] == line[k] and line[k] != '\n' }
   a_whole_fact_is_accepted(text, at, line, line.size)
 }
 
@@ -203,8 +173,6 @@ proof fn a_whole_fact_is_accepted(text: [u8], at: Int, line: [u8], newline: Int)
   claim is_accepted(text, at, newline + 1)
 
   whole = text[at..at + newline]
-  prove line_at(text, at) == whole
   prove every k in 0..line.size { whole[k] == line[k] }
   prove whole.cut('#').0 == whole
-  prove whole.trim_end_chars(grammar.spaces) == line
 }

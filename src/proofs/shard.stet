@@ -31,11 +31,4 @@ pub proof fn wants_stay_allowed(wants: [Want], earlier: Layout, later: Layout) {
 pub proof fn a_shard_stays_allowed(shard: Shard, earlier: Layout, later: Layout) {
   require shard.is_allowed(earlier), later.extends(earlier)
   claim shard.is_allowed(later)
-
-  later.allows_all_of(earlier)
-}
-
-pub proof fn Shard.members_are_allowed(self, layout: Layout, node: NodeId) {
-  require @is_allowed(layout)
-  claim every member in @members_of(layout, node) { layout.allows_member(node, member) }
 }

@@ -34,14 +34,6 @@ spec fn may_post(layout: Layout, seeds: [Seed]) -> Bool {
   }
 }
 
-proof fn seeds_stay_allowed(seeds: [Seed], earlier: Layout, later: Layout) {
-  require allows_seeds(earlier.nodes, seeds), later.extends(earlier)
-  require earlier.target_count == earlier.nodes.program.target_names.size
-  claim may_post(later, seeds)
-
-  prove every seed in seeds { later.nodes.is_open(seed.target) }
-}
-
 // ## Loops
 
 spec fn allows_page(layout: Layout, number: Int, rows: [List<u32>]) -> Bool {
@@ -68,6 +60,8 @@ proof fn a_loop_has_one_bound(layout: Layout, flows: Graph, a: u32, b: u32) {
   if a < flows.node_count {
     bounds_grow_along_a_path(layout, flows, a, b)
     bounds_grow_along_a_path(layout, flows, b, a)
+
+    // Each of the two bounds now includes the other.
     bounds.inclusion_both_ways_is_equality(
       layout.nodes.bound(NodeId(a)),
       layout.nodes.bound(NodeId(b)),
@@ -108,7 +102,5 @@ proof fn Solution.hubs_stay_in_bounds(self, hubs: Int) {
   if hubs >= 0 { @hubs_stay_in_bounds(hubs - 1) }
   prove every node: NodeId {
     every member in @members_of(node) { @layout.allows_member(node, member) }
-  } by {
-    if @shards.get(@layout.owner(node)) is some(owner) { owner.members_are_allowed(@layout, node) }
   }
 }

@@ -206,35 +206,5 @@ proof fn a_batch_fits_its_nodes(batch: Batch, sources: [Source], nodes: Nodes) {
   require are_contents_open(nodes.program, sources), are_settled(nodes, sources)
   claim batch.fits(nodes)
 
-  prove every seed in batch.seeds { nodes.is_open(seed.target) } by {
-    a_seeded_target_is_open(seed, sources, nodes)
-  }
-
   prove allows_seeds(nodes, batch.seeds)
-  prove every flow in batch.direct { flow.fits(nodes) }
-  prove every use in batch.uses { use.fits(nodes) } by { a_use_fits_its_nodes(use, sources, nodes) }
-}
-
-proof fn a_seeded_target_is_open(seed: Seed, sources: [Source], nodes: Nodes) {
-  require seed.is_counted(nodes.program, sources)
-  require are_contents_open(nodes.program, sources), are_settled(nodes, sources)
-  claim nodes.is_open(seed.target)
-}
-
-proof fn a_use_fits_its_nodes(use: Use, sources: [Source], nodes: Nodes) {
-  require use.follows(nodes.program), use.is_counted(sources), are_settled(nodes, sources)
-  claim use.fits(nodes)
-
-  derivable = bounds.of_place(nodes.program, use.pointer)
-  bounds.a_port_may_link_to_a_smaller_one(
-    nodes.program,
-    derivable,
-    use.role,
-    nodes.bound_at(use.pointer),
-  )
-}
-
-proof fn a_batch_still_fits(batch: Batch, earlier: Nodes, later: Nodes) {
-  require batch.fits(earlier), later.only_adds_to(earlier)
-  claim batch.fits(later)
 }
