@@ -62,7 +62,7 @@ fn listings_of(pieces: [Text], wants_calls: Bool) -> List<Listing> uses nothing 
   })
 }
 
-// Each step between reading and printing says `uses nothing`. Such code can't tell how many threads
+// The steps between reading and printing say `uses nothing`. Such code can't tell how many threads
 // there are or which ran first, so its result depends on the facts alone.
 fn run(options: Options) {
   if options.threads is some(count) { cores.at_most(count) }

@@ -12,9 +12,20 @@ import ./sparse_set { SparseSet }
 // The targets from `first` up to `end`.
 pub data Span { first: Int, end: Int }
 
-pub fn Span.all(program: Program) -> Span { Span { first: 0, end: program.target_names.size } }
+pub fn Span.all(program: Program) -> Span {
+  claim every target: Target {
+    result.has(target) == (Int(target) < program.target_names.size)
+  }
+
+  Span { first: 0, end: program.target_names.size }
+}
 
 pub fn Span.functions(program: Program) -> Span {
+  claim every target: Target {
+    result.has(target)
+      == (Int(target) < program.target_names.size and program.contents(target) is none)
+  }
+
   Span { first: program.object_count, end: program.target_names.size }
 }
 
@@ -117,7 +128,11 @@ fn list_parts(
   }
 
   prove make_up(solution, wanted, hub_sets, parts, node)
+
+  // Either way the parts are right, and the rest only tidies them.
+  prove make_up(solution, wanted, hub_sets, parts, node)
   parts.retain(part => not (part is :hubs(group) and hub_sets[group].is_empty()))
+  prove make_up(solution, wanted, hub_sets, parts, node)  // An empty part added nothing.
   prove make_up(solution, wanted, hub_sets, parts, node)
   put_in_order(edit parts)
 }

@@ -14,7 +14,7 @@ pub data Flow { from: Place, to: Place, fact: FactId }
 // A fact that points a place straight at a target.
 pub data Seed { to: Place, target: Target, fact: FactId }
 
-// Flows from places that point nowhere are left out.
+// Flows to or from places that point nowhere are left out.
 pub data Wiring {
   seeds: List<Seed>,
   direct: List<Flow>,    // copies, and the arguments and results of direct calls
