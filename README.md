@@ -46,19 +46,39 @@ There's one on each line, in any order, and `#` starts a comment.
 Names are made of ASCII letters, digits, `_`, `$` and `@`. A variable belongs to its function, unless it begins with `@`. A number is a value that points nowhere, as in `*p = 0`. As usual for this analysis, it doesn't tell apart an object's fields, or the calls of one function.
 
 ## What's proved and what's tested
-- **Proved:** if a chain passes the check in src/chain.stet, then each of its conclusions can be derived from the loaded facts, and it ends at a store that may change the object.
-- **Checked on every run:** each chain has to pass that check before it's printed. If one didn't, the program would stop.
-- **Only tested:** reading the facts, choosing the part to load, matching each name to its variable, object or function, and wording the output; that the answer has all that's derivable and nothing else, including indirect calls' targets; that a chain is always found; and that the facts' order and the thread count change nothing but the line numbers that are cited. Random programs are compared with a plain model (src/model.tests), the loader with a plain one (src/plain_loading.tests), and the quick reading of a line with the grammar. The scripts in test/ run the built program on real threads, compare it with a second model, and check each printed step against the facts' text, on up to two million facts.
+"Derivable" means by Andersen's rules, as src/rules.stet states them, from the facts of a part once it has been loaded. The proofs are about runs that give an answer. That a run ends, and doesn't stop at a check, is only tested.
+
+**Proved**
+- The solver finds nothing that isn't derivable, however it's divided into shards, and whichever sets it shares or collapses. So no line of `points-to` or `calls` names a target that can't reach its reference, and every store that `writers` lists, including an "And at" line, may change the object.
+- If a solution passes the check in src/completeness.stet, it has all that's derivable. Then each reference that points somewhere and each indirect call is given a line, that line names all of its targets or callees, and each store that may change the object is put under its own function.
+- If a chain passes the check in src/chain.stet, each step follows from one fact and earlier steps, and it ends at a store that may change the object. The text for a writer is, byte for byte, what src/wording.stet makes of the chain that was checked.
+- A file is refused if the grammar in src/grammar.stet refuses any line of the pieces that it was read in, whether that line is parsed, read quickly or skipped over.
+- Reordering or repeating loaded facts doesn't change what's derivable.
+- Functions that the survey has noted as mentioning the same name are put in one part.
+
+**Checked on every run**
+- Each solution and each chain has to pass its check before it's used. If one didn't, the program would stop. So it's checked, and not proved, that the solver leaves nothing out.
+
+**Checked by the compiler**
+- Surveying, loading, solving, explaining and wording use no port, so their results can't depend on the number of threads or their timing.
+
+**Only tested**
+- Cutting the file into pieces, taking the right names from a line, refusing an undeclared or redeclared function, and matching each name to its variable, object or function.
+- Choosing the part to load: that the survey notes every shared name and joins the calls within a piece, that a part's lines are all copied out, and that nothing flows between parts.
+- That a chain is always found, and that the lines and writers are sorted, dealt into batches and each printed once.
+- That the lines' order changes neither how names are numbered nor which chains are found, but only the line numbers that are cited.
+
+Random programs are compared with a plain model (src/model.tests), the loader with a plain one (src/plain_loading.tests), and the quick reading of a line with the parser. The scripts in test/ run the built program on real threads. On up to two million facts, they check each printed step against the facts' text, and compare every writer, store and line of `points-to` and `calls` with a second solver's.
 
 ## Speed
 These are on four cores, with programs from test/generate.py and the output thrown away.
 
 | Shape | Facts | `writers` | `calls` | `points-to` |
 |-|-:|-:|-:|-:|
-| modules | 2,000,000 | 0.09 s, 85 MB | 0.21 s, 120 MB | 0.44 s, 175 MB |
-| modules | 20,000,000 | 0.93 s, 740 MB | 2.3 s, 1.1 GB | |
-| tangle | 200,000 | 0.09 s, 65 MB | 0.06 s, 55 MB | 0.32 s, 60 MB |
-| tangle | 2,000,000 | 1.1 s, 460 MB | 0.67 s, 440 MB | |
+| modules | 2,000,000 | 0.09 s, 85 MB | 0.22 s, 115 MB | 0.42 s, 165 MB |
+| modules | 20,000,000 | 0.98 s, 740 MB | 2.3 s, 1.0 GB | |
+| tangle | 200,000 | 0.08 s, 65 MB | 0.05 s, 55 MB | 0.28 s, 65 MB |
+| tangle | 2,000,000 | 1.2 s, 460 MB | 0.73 s, 440 MB | |
 
 A large set is stored once, and other sets refer to it, so in these shapes the cost grows little faster than the facts. `points-to` has to spell the sets out, and prints 2.8 GB and 4.3 GB here. A file whose lines are shuffled takes about three times as long, and four times the memory. The search for loops uses one thread, and the search for chains at most four.
 
@@ -69,7 +89,11 @@ A large set is stored once, and other sets refer to it, so in these shapes the c
 | survey, mistakes, excerpt | Check every line, divide the program into independent parts, and copy one out |
 | loading, program | Number one part's names and facts, in an order that doesn't depend on the file's |
 | wiring, ports | Turn facts into flows between nodes |
-| solver, shard, mail, layout, small_set | Run the rounds and collapse the loops. Start with solver.stet. |
+| solver, shard, mail, layout, loops | Run the rounds and collapse the loops. Start with solver.stet. |
+| completeness | Check that a solution leaves nothing out |
 | network, routes, writers, chain | Find the writers, build their chains and check them |
-| targets, sparse_set, listing | Spell out the sets for `points-to` and `calls` |
+| hubs, targets, listing | Spell out the sets, and make the lines of `points-to` and `calls` |
 | main, report, output | The command line and the output |
+| small_set, sparse_set, rows | Containers |
+| rules, grammar, wording, meaning | Say what's derivable, what a line and an answer look like, and what a solution means. These are only for claims. |
+| bounds, proofs/ | The proofs' own terms and lemmas. bounds.stet says why the solver finds nothing extra. |
