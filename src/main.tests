@@ -130,3 +130,11 @@ test "a reader that goes away ends the tool with 141" with scenarios {
     expect process.wait_for_exit(1m) == 141
   })
 }
+
+test "a comment doesn't hide the facts after a lone CR" with scenarios {
+  with_tool(() => {
+    expect run_command("writers - Box", input: "fn f()\nf: p = new Box # é\rf: *p = 0\n")
+      == refused(1, "line 2: expected LF after the CR at column 19")
+    expect run_command("calls -", input: bank.replace("\n", "\r")).exit_code == 1
+  })
+}
