@@ -16,9 +16,14 @@ pub const spaces = ascii_set_where(c => c.is_space())
 
 pub spec fn accepts(whole_line: [u8]) -> Bool {
   opaque
-  line = whole_line.cut('#').0.trim_end_chars(spaces)
+  (code, comment) = whole_line.cut('#')
+  if comment is some(words) and hides_a_line(words) { return false }
+  line = code.trim_end_chars(spaces)
   line.is_empty() or is_fact(line)
 }
+
+// An editor may show what follows a CR as a line of its own.
+pub spec fn hides_a_line(comment: [u8]) -> Bool { comment.trim_end_chars(spaces).has('\r') }
 
 pub spec fn is_fact(line: [u8]) -> Bool { fact(line, next(line, 0)) == line.size }
 

@@ -50,6 +50,20 @@ test "a mistake is reported with its line" {
   expect complaint("fn f(a)\nfn f( a )") == "accepted"
 }
 
+test "however its lines end, a file is refused or all of its facts are loaded" (
+  lines: List<(u8, u8)>,
+) {
+  var text = "fn f()\n", has_lone_cr = false
+  for at, (comment, choice) in lines {
+    ending = ["\n", "\r\n", "\r\r\n", "\n# note\r\n", "\r", "\n# note\r"][choice % 6]
+    has_lone_cr |= ending.ends_with("\r")
+    text.add("f: *p = {at}{["", "#", " # why "][comment % 3]}{ending}")
+  }
+
+  if has_lone_cr and complaint(text) != "accepted" { return }
+  expect load(text).facts.size == lines.size
+}
+
 // Describes all of a program, by its labels and not its numbers.
 fn describe(program: Program) -> List<Text> {
   var parts = program.places_by_label().map(place => program.place_label(place))
