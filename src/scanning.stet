@@ -127,6 +127,10 @@ fn any_line(text: Str, at: Int, line_number: Int) -> (Line, Int) {
   claim if succeeds { is_reading(text, at, result.0, result.1) }
 
   whole = text[at..].cut('\n').0
+  if syntax.lone_cr_column(whole) is some(column) {
+    fail LoadError { line_number, message: "expected LF after the CR at column {column}" }
+  }
+
   code = syntax.without_comment(whole)
   if code.is_empty() {
     return (Line { text: "", kind: :declare, function: "" }, whole.size + 1)

@@ -24,6 +24,16 @@ pub data SyntaxError { expected: Text, column: Int }
 // Returns the line without its comment and the spaces at its end.
 pub fn without_comment(line: Str) -> Str { line.cut('#').0.trim_end() }
 
+// Finds a CR in the middle of a comment, where it would hide the facts that follow it.
+pub fn lone_cr_column(line: Str) -> Int? {
+  claim (result is not none)
+    == (line.bytes.cut('#').1 is some(words) and grammar.hides_a_line(words))
+
+  (code, some(comment)) = line.cut('#') else return none
+  at = try comment.trim_end().find('\r')
+  code.char_count() + comment[..at].char_count() + 2
+}
+
 pub fn is_global(variable: Str) -> Bool { variable.starts_with("@") }
 
 // Returns the function that a line is about, and what the line says of it.
