@@ -1,5 +1,6 @@
 // These tests run the real main on a simulated machine.
-import server/scenarios { CommandResult, run_command, start_command, write_file }
+import sim
+import server/scenarios { CommandResult, main_host, run_command, start_command, write_file }
 import ./model
 
 const bank: Str = embed "../examples/bank.facts"
@@ -136,5 +137,28 @@ test "a comment doesn't hide the facts after a lone CR" with scenarios {
     expect run_command("writers - Box", input: "fn f()\nf: p = new Box # é\rf: *p = 0\n")
       == refused(1, "line 2: expected LF after the CR at column 19")
     expect run_command("calls -", input: bank.replace("\n", "\r")).exit_code == 1
+  })
+}
+
+// Does what an editor's safe save does. Whoever has the old file open can still read all of it.
+fn replace_facts(contents: Str) {
+  write_file("newer", contents)
+  main_host().edit_disk(disk => {
+    with Fs = edit disk { expect Fs.rename(:path("newer"), :path("facts")) is :done }
+  })
+}
+
+test "a large file that's replaced by a longer one isn't cut short" with scenarios {
+  start = "fn f()\nf: p = new Box\n{"#".repeat(300_000)}"
+  with_tool(() => {
+    write_file("facts", "{start}\nf: *p = 0\n")
+    (outcome, _) = sim.pause_at_file_operation(
+      each(1..=6),
+      1m,
+      () => run_command("writers facts Box"),
+      _ => replace_facts("{start} and some more words\nf: *p = 0\n"),
+    )
+
+    expect outcome.stdout.starts_with("1 function may change Box")
   })
 }
