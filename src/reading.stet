@@ -9,11 +9,27 @@ const default_piece_size = 256 * 1024
 
 // Reads standard input if there's no path.
 pub fn read_pieces(path: Path?, piece_size: Int = default_piece_size) -> List<Text> {
-  var reader = io.reader_or_stdin(path)
-  if path is some(name) and reader.size() is some(size) and size > piece_size {
-    return read_at_once(io.open(name), size, piece_size)
+  if path is some(name) { return read_file(io.open(name), piece_size) }
+  file = io.open_stdin() else return read_in_order(io.stdin(), piece_size)
+  read_file(file, piece_size)
+}
+
+// Fails if the file is written meanwhile, since its pieces may then be from different versions.
+fn read_file(file: io.File, piece_size: Int) -> List<Text> {
+  before = file.stat()
+  if before.kind is not :file { return read_in_order(file.reader(), piece_size) }
+
+  pieces = if before.size > piece_size {
+    read_at_once(file, before.size, piece_size)
+  } else {
+    read_in_order(file.reader(), piece_size)
   }
 
+  if file.stat() != before { fail file.error(:changed) }
+  pieces
+}
+
+fn read_in_order(take reader: io.Reader, piece_size: Int) -> List<Text> {
   var pieces = List<List<u8>>()
   while reader.fill(piece_size) > 0 {
     var piece = copy reader.buffered().first_items(piece_size)
@@ -45,7 +61,7 @@ fn read_at_once(file: io.File, size: Int, piece_size: Int) -> List<Text> {
   }
 
   cores.map(bounds, ((from, to)) => {
-    bytes = file.read_exact(from, to - from) else fail file.error(:busy)  // It has shrunk.
+    bytes = file.read_exact(from, to - from) else fail file.error(:changed)  // It has shrunk.
     bytes.into_text() else fail NotText {}
   })
 }

@@ -17,7 +17,7 @@ def writers(lines, threads):
 
 
 def writers_by_path(lines):
-    """A large file is read on all cores, unlike standard input."""
+    """A large file is read on all cores, unlike a pipe."""
     with tempfile.NamedTemporaryFile("w") as file:
         file.write("\n".join(lines))
         file.flush()
