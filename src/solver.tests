@@ -102,6 +102,23 @@ test "a large set is sent as one hub, and loads through it take a link for each 
   expect solution.opened.size == 3 * 50
 }
 
+test "a large set that's three loads deep isn't copied to each of its readers" {
+  var text = "fn f()\n"
+  for n in 0..100 {
+    text.add("f: all = a{n}_0\nf: p{n}_0 = all\nf: p{n}_0 = new own{n}\nf: a{n}_0 = new o{n}_0\n")
+    for k in 1..=3 {
+      text.add("f: a{n}_{k} = new o{n}_{k}\nf: *a{n}_{k - 1} = a{n}_{k}\n")
+      text.add("f: p{n}_{k} = *p{n}_{k - 1}\n")
+    }
+  }
+
+  program = loading.load(text)
+  solution = solve(program)
+  reader = Place(program.place_names.find("p7_3") else panic("there's no p7_3"))
+  expect labels(program, solution)[Int(reader)].size == 100
+  expect solution.members(solution.layout.nodes.of(reader)).count == 1
+}
+
 test "walking a circular list of hubs comes to an end" {
   var text = "fn f()\nf: p = *p\n"
   for n in 0..20 {
