@@ -92,7 +92,28 @@ def nested(size):
         yield from [f"main: n{n} = new o{n}", f"main: *n{n} = n{n + 1}", f"main: p{n + 1} = *p{n}"]
 
 
-SHAPES = {shape.__name__: shape for shape in [modules, tangle, chain, ladder, ring, handlers, nested]}
+def layers(size, depth=3):
+    """Many lists of one depth, and as many readers, which each load their way down all of them."""
+    yield from ["fn main()", f"main: a0_{depth} = new Config", f"main: *p0_{depth} = 0"]
+    for n in range(size // (3 * depth + 4)):
+        yield from [f"main: a{n}_0 = new o{n}_0", f"main: all = a{n}_0"]
+        yield from [f"main: p{n}_0 = all", f"main: p{n}_0 = new own{n}"]
+        for k in range(1, depth + 1):
+            yield from [f"main: a{n}_{k} = new o{n}_{k}", f"main: *a{n}_{k - 1} = a{n}_{k}"]
+            yield f"main: p{n}_{k} = *p{n}_{k - 1}"
+
+
+def late_layers(size):
+    """The readers of `layers` get the lists only after one of them has been all the way down."""
+    for line in layers(size):
+        yield line if line.startswith("main: p0_") else line.replace("= all", "= later")
+    yield from ["main: *p0_3 = all", "main: later = *a0_3"]
+
+
+SHAPES = {
+    shape.__name__: shape
+    for shape in [modules, tangle, chain, ladder, ring, handlers, nested, layers, late_layers]
+}
 
 if __name__ == "__main__":
     print("\n".join(SHAPES[sys.argv[1]](int(sys.argv[2]))))

@@ -38,6 +38,8 @@ for shape, size, writer_count in [
     (generate.ring, 200_000, 1),
     (generate.handlers, 100_000, 25_000),
     (generate.nested, 150_000, 1),
+    (generate.layers, 20_000, 1),
+    (generate.late_layers, 20_000, 1),
 ]:
     lines = list(shape(size))
     output = writers(lines, threads=1)
