@@ -21,6 +21,10 @@ pub data Tuning {
   hub_size: u32 = 8,  // a node with more members than this is a hub
   hub_levels: u8 = 3,  // unless its level is this high, so that ports can't breed forever
 
+  // Copying a large set to many nodes costs far more than a port does. So what's loaded through a
+  // hub may be one too up to this level, if it has more than `hub_size` successors.
+  load_levels: u8 = 16,
+
   // A search for loops reads the whole graph. So the next one waits until the rounds have done this
   // much work for each of its nodes and edges, which keeps the searches to a share of the time.
   patience: Int = 1,
@@ -59,8 +63,15 @@ pub fn Layout.node_at(self, shard: Int, slot: Int) -> NodeId {
 
 fn Layout.within_stripe(self, number: Int) -> Int { number & ((1 << @tuning.stripe_bits) - 1) }
 
-pub fn Layout.may_be_hub(self, node: NodeId) -> Bool {
-  @nodes.heads[node].level < @tuning.hub_levels
+pub inline fn Layout.is_hub(self, node: NodeId, members: u32, successors: u32) -> Bool {
+  levels = if successors > @tuning.hub_size { @tuning.load_levels } else { @tuning.hub_levels }
+  members > @tuning.hub_size and @nodes.heads[node].level < levels
+}
+
+// Only loads use the levels from `hub_levels` on, or the ports would multiply at each of them.
+pub fn Layout.port_level(self, hub: NodeId, role: Role) -> u8 {
+  level = @nodes.heads[hub].level + 1
+  if role is :read or level < @tuning.hub_levels { level } else { max(level, @tuning.load_levels) }
 }
 
 pub fn Layout.hub_member(self, hub: NodeId) -> Member { @target_count + u32(hub) }

@@ -16,8 +16,8 @@ pub const nowhere = NodeId(0)
 
 pub type Role = read | write | result | argument(position: u32)
 
-// `level` is 0 for a node that the facts call for. A port that the solver adds is one level above
-// its node.
+// `level` is 0 for a node that the facts call for. A port that the solver adds is at least one
+// level above its node.
 pub data Head { first_port: PortId? = none, level: u8 = 0 }
 
 // A port whose role was doubled in a merge stays with the follower, which has no places any more.

@@ -125,7 +125,8 @@ inline fn Shard.learn(edit self, layout: Layout, node: NodeId, member: Member) {
   if entry.members.add(member) and was_idle { @queue.push(node) }
 }
 
-// Returns whether the edge is new. If so, it carries all that its source has sent.
+// Returns whether the edge is new. If so, it carries all that its source has sent. It does that by
+// a hub even if the source has only now got enough successors to be one.
 inline fn Shard.join(edit self, layout: Layout, edge: Edge, edit outbox: Outbox) -> Bool {
   proved require @is_allowed(layout), outbox.is_allowed(layout)
   proved require layout.allows_edge(edge.from, edge.to)
@@ -135,10 +136,11 @@ inline fn Shard.join(edit self, layout: Layout, edge: Edge, edit outbox: Outbox)
   if not @entries[slot].successors.add(u32(edge.to)) { return false }
 
   @new_edges += 1
-  if @entries[slot].is_hub {
+  (sent, successors) = (@entries[slot].sent, @entries[slot].successors.count)
+  if @entries[slot].is_hub or layout.is_hub(edge.from, sent, successors) {
     @deliver(layout, edge.to, layout.hub_member(edge.from), edit outbox)
   } else {
-    for position in 0..Int(@entries[slot].sent) {
+    for position in 0..Int(sent) {
       @deliver(layout, edge.to, @entries[slot].members.at(position), edit outbox)
     }
   }
@@ -172,7 +174,7 @@ inline fn Shard.send(
   }
 
   if @entries[slot].is_hub { return }
-  is_hub = end > layout.tuning.hub_size and layout.may_be_hub(node)
+  is_hub = layout.is_hub(node, end, @entries[slot].successors.count)
   @entries[slot].is_hub = is_hub
   for at in 0..Int(@entries[slot].successors.count) {
     to = NodeId(@entries[slot].successors.at(at))

@@ -173,7 +173,7 @@ fn port_for(want: Want, edit layout: Layout, edit outbox: Outbox) -> Place? {
   claim if result is some(port) { layout.nodes.is_port_of(want.hub, want.role, port) }
 
   count = layout.nodes.count()
-  port = layout.nodes.port(want.hub, want.role, layout.nodes.heads[want.hub].level + 1)
+  port = layout.nodes.port(want.hub, want.role, layout.port_level(want.hub, want.role))
   prove layout.extends(old layout)
   outbox.request(layout, Request { link: want.role.link(want.port, port), through: none })
   if layout.nodes.count() > count { port } else { none }

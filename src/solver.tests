@@ -7,11 +7,13 @@ import ./targets { Span, Targets }
 
 // Random programs are small, so they need small stripes and hubs to use those as a large one would.
 pub fn small_tuning(choice: Int, patience: Int) -> Tuning {
+  hub_levels = u8([3, 1, 0, 3][choice / 32 % 4])
   Tuning {
     shard_bits: choice % 4,
     stripe_bits: choice / 4 % 2,
     hub_size: u32([0, 1, 2, 8][choice / 8 % 4]),
-    hub_levels: u8([3, 1, 0, 3][choice / 32 % 4]),
+    hub_levels,
+    load_levels: hub_levels + u8([0, 4][choice / 128 % 2]),
     patience,
   }
 }
@@ -129,6 +131,21 @@ test "walking a circular list of hubs comes to an end" {
   solution = solve(program, Tuning { hub_size: 0, patience: 1 << 30 })
   p = Place(program.place_names.find("p") else panic("there's no p"))
   expect labels(program, solution)[Int(p)].size == 20
+}
+
+test "ports don't multiply at each level when a circle is walked by both loads and calls" {
+  var text = "fn f()\nf: p = *p\nf: p = (*p)()\n"
+  for n in 0..20 {
+    next = (n + 1) % 20
+    text.add("fn h{n}()\nf: p = @n{n}\nf: @n{n} = new o{n}\nf: @n{n} = &h{n}\n")
+    text.add("f: *@n{n} = @n{next}\nh{n}: return @n{next}\n")
+  }
+
+  program = loading.load(text)
+  tuning = Tuning { hub_size: 0, patience: 1 << 30 }
+  fewer = solve(program, Tuning { ..tuning, load_levels: 5 }).layout.nodes.ports.size
+  more = solve(program, Tuning { ..tuning, load_levels: 10 }).layout.nodes.ports.size
+  expect fewer < more < 3 * fewer
 }
 
 test "when two pointers are collapsed, so is all that's loaded through them" {
