@@ -35,3 +35,28 @@ test "copies are preferred to a shorter route through a pointer" {
   facts = ["a = new Box", "p = new Cell", "*p = a", "goal = *p", "b = a", "c = b", "goal = c"]
   expect route(facts) == ["a = new Box", "b = a", "c = b", "goal = c"]
 }
+
+test "short routes through the heap don't each cost a search of all the copies" {
+  var text = "fn f()\n"
+  for n in 0..2000 {
+    text.add("f: a{n} = new o{n}\nf: all = a{n}\nf: copy{n} = all\n")
+    text.add("f: box{n} = new box{n}\nf: *box{n} = a{n}\nf: goal{n} = *box{n}\n")
+    text.add("f: default = box{n}\nf: goal{n} = default\n")
+  }
+
+  program = loading.load(text)
+  network = Network.new(program, solver.solve(program).into_flows())
+  var finder = Finder.new(network), visits = 0
+  for n in 0..100 {
+    object = program.find_object("o{n}") else panic("it's allocated")
+    goal = Place(program.place_names.find("goal{n}") else panic("it's assigned"))
+    found = finder.route(network, object, goal, u32.max_value(), _ => {
+      visits += 1
+      false
+    })
+
+    expect found.size == 3
+  }
+
+  expect visits / 100 < 1000
+}
