@@ -110,9 +110,19 @@ def late_layers(size):
     yield from ["main: *p0_3 = all", "main: later = *a0_3"]
 
 
+def registry(size):
+    """Each callback gets to its call through a box. At both ends, copies lead all over the program."""
+    yield from ["fn main()", "main: @config = new Config"]
+    for n in range(size // 12):
+        yield from [f"fn h{n}(p)", f"h{n}: *p = 0", f"fn f{n}()"]
+        yield from [f"f{n}: own = &h{n}", f"f{n}: @all = own", f"f{n}: any = @all"]
+        yield from [f"f{n}: box = new Box{n}", f"f{n}: *box = own", f"f{n}: hook = *box"]
+        yield from [f"f{n}: @default = box", f"f{n}: hook = @default", f"f{n}: (*hook)(@config)"]
+
+
 SHAPES = {
     shape.__name__: shape
-    for shape in [modules, tangle, chain, ladder, ring, handlers, nested, layers, late_layers]
+    for shape in [modules, tangle, chain, ladder, ring, handlers, nested, layers, late_layers, registry]
 }
 
 if __name__ == "__main__":

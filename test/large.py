@@ -40,6 +40,7 @@ for shape, size, writer_count in [
     (generate.nested, 150_000, 1),
     (generate.layers, 20_000, 1),
     (generate.late_layers, 20_000, 1),
+    (generate.registry, 60_000, 5_000),
 ]:
     lines = list(shape(size))
     output = writers(lines, threads=1)
