@@ -25,4 +25,4 @@
 - `&` only takes a function. A variable whose address is taken has to be written as an object.
 - A function may be declared twice only with the same parameters. A repeated fact is cited by its first line.
 - Output is sorted by name or by a fact's text, and never by line. A writer's chain is for the first of its stores in that order.
-- A chain prefers plain copies and calls to routes through pointers, but it isn't always the shortest.
+- A chain prefers plain copies and calls to routes through pointers, unless looking for them takes too long. It isn't always the shortest.

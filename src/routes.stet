@@ -82,7 +82,7 @@ pub fn Tree.route(
 }
 
 // Scratch space for finding one route at a time.
-pub type Finder { ahead: Search, behind: Search }
+pub type Finder { ahead: Search, behind: Search, spare_turns: Int }
 
 // A search that spreads breadth first. The first `done` turns have been taken.
 type Search { reached: List<u64>, turns: List<Turn> = [], done: Int = 0 }
@@ -93,9 +93,13 @@ type Turn { arc: Arc, parent: u32, first_untried: u32 = 0 }
 
 const arcs_in_turn = 4
 
+// There may be no route by direct flows alone, and making sure could take a search of the whole
+// program for each step. So such searches share their turns, and each route adds only this many.
+const direct_turns_for_route = 256
+
 pub fn Finder.new(network: Network) -> Finder {
   search = Search { reached: List.filled(network.place_count.ceil_div(64), u64(0)) }
-  Finder { ahead: search, behind: search }
+  Finder { ahead: search, behind: search, spare_turns: network.place_count }
 }
 
 // Returns a route that takes `target` to `goal` by flows before `limit`. It starts at the target's
@@ -108,33 +112,37 @@ pub fn Finder.route(
   limit: FlowId,
   is_explained: fn(Place) -> Bool,
 ) -> List<Crossing> {
-  for tried in [network.direct_count, limit] {
-    @ahead.restart(network.origin(target))
-    @behind.restart(goal)
-    meeting = @search(network, tried, is_explained) else continue
+  @spare_turns += direct_turns_for_route
+  direct = @search(network, target, goal, network.direct_count, @spare_turns, is_explained)
+  @spare_turns -= @ahead.done
+  meeting = direct
+    else @search(network, target, goal, limit, Int.max_value(), is_explained)
+    else panic("the solver's flows explain all that it found")
 
-    var path = List<Arc>(), start = meeting
-    @ahead.walk_back(meeting, (arc, from) => {
-      path.push(arc)
-      start = from
-    })
+  var path = List<Arc>(), start = meeting
+  @ahead.walk_back(meeting, (arc, from) => {
+    path.push(arc)
+    start = from
+  })
 
-    path.reverse()
-    @behind.walk_back(meeting, (arc, to) => path.push(Arc { place: to, flow: arc.flow }))
-    return network.crossings(start, path)
-  }
-
-  panic("the solver's flows explain all that it found")
+  path.reverse()
+  @behind.walk_back(meeting, (arc, to) => path.push(Arc { place: to, flow: arc.flow }))
+  network.crossings(start, path)
 }
 
 // Searches from both ends in turn, and returns where they meet.
 fn Finder.search(
   edit self,
   network: Network,
+  target: Target,
+  goal: Place,
   limit: FlowId,
+  most_turns: Int,
   is_explained: fn(Place) -> Bool,
 ) -> Place? {
-  while not @ahead.is_over() and not @behind.is_over() {
+  @ahead.restart(network.origin(target))
+  @behind.restart(goal)
+  while @ahead.done < most_turns and not @ahead.is_over() and not @behind.is_over() {
     meeting = @behind.advance(
       network.backward,
       limit,
