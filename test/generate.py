@@ -120,9 +120,19 @@ def registry(size):
         yield from [f"f{n}: @default = box", f"f{n}: hook = @default", f"f{n}: (*hook)(@config)"]
 
 
+def funnel(size):
+    """Many writers get Config by one long chain, so the answer is far larger than the facts."""
+    yield from chain(size // 3)
+    yield f"main: @config = v{size // 3}"
+    for n in range(size // 3):
+        yield from [f"fn w{n}()", f"w{n}: *@config = 0"]
+
+
 SHAPES = {
     shape.__name__: shape
-    for shape in [modules, tangle, chain, ladder, ring, handlers, nested, layers, late_layers, registry]
+    for shape in [
+        modules, tangle, chain, ladder, ring, handlers, nested, layers, late_layers, registry, funnel
+    ]
 }
 
 if __name__ == "__main__":

@@ -10,28 +10,29 @@ import generate
 
 
 def measure(arguments):
-    """Returns what one run used."""
-    command = [os.environ["PROGRAM"], *arguments, "--threads", "1"]
-    run = subprocess.Popen(command, stdout=subprocess.DEVNULL)
-    _, run.returncode, usage = os.wait4(run.pid, 0)
-    assert run.returncode == 0, arguments
-    return usage
+    """Returns the seconds and kilobytes that a run takes, for up to 200 MB of its answer."""
+    run = subprocess.Popen([os.environ["PROGRAM"], *arguments, "-j", "1"], stdout=subprocess.PIPE)
+    with run.stdout:
+        is_cut_short = all(run.stdout.read(1_000_000) for _ in range(200))
+    _, status, usage = os.wait4(run.pid, 0)
+    run.returncode = os.waitstatus_to_exitcode(status)
+    assert run.returncode == (141 if is_cut_short else 0), arguments
+    return usage.ru_utime + usage.ru_stime, usage.ru_maxrss
 
 
 def complaint(shape, command, *operands):
-    seconds = []
+    times = []
     for size in [50_000, 400_000]:
         with open("facts", "w") as file:
             file.writelines(f"{line}\n" for line in shape(size))
-        runs = [measure([command, "facts", *operands]) for _ in range(3)]
-        seconds.append(min(usage.ru_utime + usage.ru_stime for usage in runs))
-        kilobytes = max(usage.ru_maxrss for usage in runs)
+        seconds, kilobytes = measure([command, "facts", *operands])
         if kilobytes > 40_000 + size:
             return f"{kilobytes // 1000} MB for {size} facts"
+        times.append(seconds)
 
     # Eight times the facts take 8 to 15 times as long, or 64 times if the cost is quadratic.
-    if seconds[1] > 1 + 24 * seconds[0]:
-        return f"{seconds[0]:.2f} s grew to {seconds[1]:.2f} s"
+    if times[1] > 1 + 24 * times[0]:
+        return f"{times[0]:.2f} s grew to {times[1]:.2f} s"
 
 
 shapes = generate.SHAPES | {f"{n} layers": partial(generate.layers, depth=n) for n in [2, 4, 7, 15]}

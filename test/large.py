@@ -41,6 +41,7 @@ for shape, size, writer_count in [
     (generate.layers, 20_000, 1),
     (generate.late_layers, 20_000, 1),
     (generate.registry, 60_000, 5_000),
+    (generate.funnel, 1_200, 401),
 ]:
     lines = list(shape(size))
     output = writers(lines, threads=1)
