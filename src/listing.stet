@@ -222,8 +222,8 @@ pub fn print(listings: [Listing]) {
   output.print_in_order(batches.count(), batch => batches.text(listings, batch))
 }
 
-// Batch n has the topics in order[bounds[n]..bounds[n + 1]], each with the number of its part.
-type Batches { order: List<(u32, u32)>, bounds: List<Int> }
+// A batch is a range of `order`, which has each topic with the number of its part.
+type Batches { order: List<(u32, u32)>, ranges: List<(Int, Int)> }
 
 fn Batches.new(listings: [Listing]) -> Batches uses nothing {
   var order = List<(u32, u32)>()
@@ -237,25 +237,16 @@ fn Batches.new(listings: [Listing]) -> Batches uses nothing {
     (Int(subject.kind), subject.name)
   })
 
-  var bounds: List<Int> = [0], weight = 0
-  for at, (part, topic) in order {
-    weight += listings[part].topics[topic].weight
-    if weight >= batch_weight or at + 1 == order.size {
-      bounds.push(at + 1)
-      weight = 0
-    }
-  }
-
-  Batches { order, bounds }
+  weights = order.map(((part, topic)) => listings[part].topics[topic].weight)
+  Batches { order, ranges: output.batches(weights, batch_weight) }
 }
 
-fn Batches.count(self) -> Int { @bounds.size - 1 }
+fn Batches.count(self) -> Int { @ranges.size }
 
 fn Batches.text(self, listings: [Listing], batch: Int) -> List<u8> {
   var out = List<u8>(), set = SparseSet.new()
-  for (part, topic) in @order[@bounds[batch]..@bounds[batch + 1]] {
-    listings[part].add_topic(topic, edit set, edit out)
-  }
+  (first, end) = @ranges[batch]
+  for (part, topic) in @order[first..end] { listings[part].add_topic(topic, edit set, edit out) }
 
   out
 }

@@ -16,7 +16,7 @@ import ./writers { Explainer, Picker, Writer }
 // groups affect which chains are found, so they mustn't depend on the number of threads.
 const most_groups = 4
 const smallest_group = 256
-const batches_in_group = 32
+const steps_in_batch = 10_000
 
 // Many chains share a step, so each step's words are put together once.
 type Group { explainer: Explainer, phrases: Rows<u8> }
@@ -41,16 +41,29 @@ pub fn writers_of(program: Program, take solution: Solution, object: Target) {
   name = program.target_label(object)
   io.write_stdout("{found.size.with_noun("function", "functions")} may change {name}\n")
 
-  batch_size = max(found.size.ceil_div(most_groups), smallest_group).ceil_div(batches_in_group)
-  groups = groups_for(
-    program,
-    solution.into_flows(),
-    object,
-    found.chunks(batch_size * batches_in_group).list(),
-  )
-  output.print_in_order(found.size.ceil_div(batch_size), batch => {
-    groups[batch / batches_in_group].text_for(program, found.chunk_up_to(batch, batch_size))
+  shares = found.chunks(max(found.size.ceil_div(most_groups), smallest_group)).list()
+  groups = groups_for(program, solution.into_flows(), object, shares)
+  batches = batches_for(program, groups, shares)
+  output.print_in_order(batches.size, number => {
+    Batch { group, first, end } = batches[number]
+    groups[group].text_for(program, shares[group][first..end])
   })
+}
+
+// A range of one group's writers, whose text is in memory at once.
+type Batch { group: Int, first: Int, end: Int }
+
+// Chains that share steps each print them, so the whole text can be far larger than the program.
+fn batches_for(program: Program, groups: [Group], shares: [[Writer]]) -> List<Batch> uses nothing {
+  var batches = List<Batch>()
+  for group, share in shares {
+    sizes = groups[group].explainer.most_steps(program, share.map(writer => writer.stores[0]))
+    for (first, end) in output.batches(sizes, steps_in_batch) {
+      batches.push(Batch { group, first, end })
+    }
+  }
+
+  batches
 }
 
 fn groups_for(
@@ -115,7 +128,7 @@ fn Group.text_for(self, program: Program, batch: [Writer]) -> List<u8> {
       and result == wording.of_writers(program, chains, batch)
   }
 
-  var out = List<u8>(), picker = Picker.new(@explainer)
+  var out = List<u8>(), picker = Picker.new()
   spec var chains: List<Chain> = []
   for at, writer in batch {
     invariant explain(program, @explainer.object, chains, batch[..at])

@@ -119,21 +119,36 @@ pub fn Explainer.new(
 
 // Scratch space for picking out one chain's steps. `positions` says where those of the latest chain
 // are in `known`, and `numbers` has the reverse.
-pub type Picker { pub readonly positions: List<u32>, numbers: List<u32?>, stack: List<u32> }
+pub type Picker { pub readonly positions: List<u32>, numbers: Map<u32, u32>, stack: List<u32> }
 
-pub fn Picker.new(explainer: Explainer) -> Picker {
-  Picker { positions: [], numbers: List.filled(explainer.known.size, none), stack: [] }
-}
+pub fn Picker.new() -> Picker { Picker { positions: [], numbers: Map(), stack: [] } }
 
 // Returns the chain for one of the stores that it was made for.
 pub fn Explainer.explain(self, program: Program, store: FactId, edit picker: Picker) -> Chain {
   claim result.is_valid(program) and result.store == store and result.object == @object
   claim @has_at(picker.positions, result.steps)
 
-  goal = PointsTo { place: pointer_of(program, store), target: @object }
-  found = Chain { steps: @steps_behind(@position(goal), edit picker), store, object: @object }
+  steps = @steps_behind(@last_step(program, store), edit picker)
+  found = Chain { steps, store, object: @object }
   if not found.is_valid(program) { panic("an explanation failed its check") }
   found
+}
+
+// Returns a limit on the length of each store's chain. A step that it uses twice counts twice.
+pub fn Explainer.most_steps(self, program: Program, stores: [FactId]) -> List<Int> {
+  var counts = List<Int>()
+  for _, step in @known {
+    var count = 1
+    if step.source is some(at) { count += counts[at] }
+    if step.pointer is some(at) { count += counts[at] }
+    counts.push(min(count, counts.size + 1))
+  }
+
+  stores.map(store => counts[@last_step(program, store)])
+}
+
+fn Explainer.last_step(self, program: Program, store: FactId) -> Int {
+  @position(PointsTo { place: pointer_of(program, store), target: @object })
 }
 
 // Whether each step has the conclusion and the fact of the known step at its position.
@@ -214,14 +229,14 @@ fn Explainer.steps_behind(self, last: Int, edit picker: Picker) -> List<Step> {
 
   var steps = List<Step>()
   steps.reserve(picker.positions.size)
-  for position in picker.positions { picker.numbers[position] = none }
+  picker.numbers.clear()
   picker.positions.clear()
   picker.stack.push(u32(last))
   while picker.stack.last() is some(position) {
     step = @known.value_at(position)
-    if step.source is some(at) and picker.numbers[at] is none {
+    if step.source is some(at) and not picker.numbers.has(u32(at)) {
       picker.stack.push(u32(at))
-    } else if step.pointer is some(at) and picker.numbers[at] is none {
+    } else if step.pointer is some(at) and not picker.numbers.has(u32(at)) {
       picker.stack.push(u32(at))
     } else {
       picker.numbers[position] = u32(steps.size)
@@ -235,4 +250,6 @@ fn Explainer.steps_behind(self, last: Int, edit picker: Picker) -> List<Step> {
   steps
 }
 
-fn Picker.number(self, position: Int) -> Int { @numbers[position] else panic("it has been picked") }
+fn Picker.number(self, position: Int) -> Int {
+  @numbers.get(u32(position)) else panic("it has been picked")
+}

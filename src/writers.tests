@@ -17,10 +17,12 @@ fn expect_every_writer_explained(source: model.Model, tuning: Tuning) {
 
     stores = found.flat_map(writer => writer.stores)
     explainer = Explainer.new(program, network, tree, stores)
-    var picker = Picker.new(explainer)
-    for store in stores {
+    var picker = Picker.new()
+    most_steps = explainer.most_steps(program, stores)
+    for at, store in stores {
       explained = explainer.explain(program, store, edit picker)
       expect explained.is_valid(program)
+      expect explained.steps.size <= most_steps[at]
       for step in explained.steps {
         PointsTo { place, target } = step.conclusion
         expect world.of(program.place_label(place)).has(program.target_label(target))
