@@ -31,6 +31,7 @@ pub inline fn Rows.at<T>(self, number: Int) -> [T] {
 
 pub inline fn Rows.push<T>(edit self, row: [T]) {
   claim identical(@all, old @all + [row])
+  claim never panics
 
   @items.extend(row)
   @bounds.push(u32(@items.size))
