@@ -2,7 +2,7 @@
 
 pub type Rows<T: Plain + Equal> {
   items: List<T>,
-  bounds: List<u32>,
+  bounds: List<Size>,
   pub readonly all: ProofOnly<List<List<T>>>,
 }
   claim @bounds.size == @all.size + 1 and @bounds[@all.size] == @items.size
@@ -34,6 +34,6 @@ pub inline fn Rows.push<T>(edit self, row: [T]) {
   claim never panics
 
   @items.extend(row)
-  @bounds.push(u32(@items.size))
+  @bounds.push(@items.size)
   @all = proof_only(@all + [row])
 }
