@@ -78,6 +78,37 @@ test "no answer or chain depends on the order of the facts or the number of thre
   })
 }
 
+// Each stands in for the v of the model's variables. The long ones take lines past the quick
+// readings' windows, so that they differ only far from their start.
+const odd_stems = [
+  "$", "x@", "return$", "_an_old_and_rather_long_Name_",
+  "_a_name_that_is_long_enough_to_fill_the_whole_of_a_window_by_itself_",
+]
+
+fn disguised(facts: Str, stem: Str, gap: Str) -> Text {
+  var text = facts.replace("v", stem).replace("\n", "{gap}# f: *p = (@q)\r\n{gap}")
+  for symbol in [",", "(", ")", "*", "&", ":", "="] {
+    text = text.replace(symbol, gap + symbol + gap)
+  }
+
+  text
+}
+
+test "odd names, spacing and comments change nothing else" (seed: u32, order: u32, choice: u8)
+    with scenarios {
+  source = model.random_model(seed, 200)
+  (stem, gap) = (odd_stems[choice % 5], ["", " ", "\t"][choice % 3])
+  (odd, reordered) =
+    (disguised(source.file(0), stem, gap), disguised(source.file(order), stem, gap))
+  with_tool(() => {
+    found = run_command("points-to -", input: odd).stdout.replace(stem, "v")
+    expected = run_command("points-to -", input: source.file(0)).stdout
+    expect found.lines().sorted() == expected.lines().sorted()
+    expect answer_without_line_numbers("calls -", reordered)
+      == answer_without_line_numbers("calls -", odd)
+  })
+}
+
 test "points-to lists each reference that may point to something" with scenarios {
   expected = """
     *HookTable -> charge_fee()

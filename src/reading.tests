@@ -5,7 +5,12 @@ with Fs, Disk, FileInfo, FileControl = FakeDisk.new()
 test "the pieces are whole lines, and together they're the file" (lines: List<Text>, size: u8) {
   text = lines.join("\n")
   io.save("facts", text)
-  pieces = read_pieces("facts", 1 + size % 20)
+  pieces = if each(false, true) {
+    read_in_order(io.reader("facts"), 1 + size % 20)  // as a pipe is
+  } else {
+    read_pieces("facts", 1 + size % 20)
+  }
+
   expect pieces.join("").trim_suffix("\n") == text.trim_suffix("\n")
   for at in 1..pieces.size { expect pieces[at - 1].ends_with("\n") }
 }

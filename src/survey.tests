@@ -78,6 +78,30 @@ test "a section has its function's consecutive lines, and their numbers" {
   }) == ["f 2 fn f()\nf: a = b\n\n", "g 5 fn g()\n", "g 6 g: f()\n", "f 7 f: g()"]
 }
 
+test "each fact is cited by its own line, wherever blank lines and the ends of pieces fall" (
+  choices: List<u8>,
+  size: u8,
+) {
+  var text = "fn f()\n", expected = List<(Text, Int)>()
+  for at, choice in choices {
+    fact = "f: *p = {at}"
+    text.add(["\n", "\r\n", "{"#".repeat(150)}\n", "{fact}\n"][choice % 4])
+    if choice % 4 == 3 { expected.push((fact, at + 2)) }
+  }
+
+  texts = pieces_of(text, 1 + size % 8)
+  program = loading.program_of(Survey.new(texts.map(piece => piece[..])).all_parts()[0])
+  expect program.facts.map(fact => ("{fact.text}", fact.line_number)) == expected.sorted()
+}
+
+test "each of many objects is found in its own part" {
+  text = List.filled_by(2000, n => "fn f{n}()\nf{n}: p = new o{n}\n").join("")
+  survey = Survey.new([text])
+  for n in 0..2000 {
+    expect survey.part_with("o{n}").map(section => "{section.function}") == ["f{n}"]
+  }
+}
+
 test "parts are kept whole, and small ones are put together" {
   survey = Survey.new(["fn a()\nfn b()\nfn c()\nfn d()\nfn e()\nb: d()\nd: x = y\n"])
   names = survey.all_parts(10).map(part => part.map(section => section.function).join(""))
