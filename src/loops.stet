@@ -94,7 +94,7 @@ pub fn find(graph: Graph) -> Loops {
   for start in 0..graph.node_count {
     if search.found.marks[start] is :unseen { search.enter(graph, u32(start)) }
     while not search.path.is_empty() {
-      invariant search.is_valid(graph)
+      invariant search.is_valid(graph)  // Each open node leads to the later ones.
 
       if search.next_unseen(graph) is some(node) {
         search.enter(graph, node)
@@ -158,6 +158,8 @@ inline fn Search.next_unseen(edit self, graph: Graph) -> u32? {
 
   Visit { position, lowest: lowest_before, edges_tried } = @path[@path.size - 1]
   spec last = @open[@open.size - 1]
+
+  // The last open node leads back to the lowest, and from there on to this visit's.
   proof graph.leads_on(last, @open[lowest_before], @open[position])
   successors = graph.successors(@open[position])
   var lowest = lowest_before, tried = edges_tried, unseen: u32? = none
@@ -191,6 +193,7 @@ inline fn Search.leave(edit self, graph: Graph) {
     return
   }
 
+  // Each of these leads to the last, and that leads back to the first.
   proof a_chain_that_leads_back_is_a_loop(graph, @open, position)
   @found.close(@open, position)
   @open.truncate(position)

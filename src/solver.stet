@@ -174,7 +174,6 @@ fn port_for(want: Want, edit layout: Layout, edit outbox: Outbox) -> Place? {
 
   count = layout.nodes.count()
   port = layout.nodes.port(want.hub, want.role, layout.port_level(want.hub, want.role))
-  prove layout.extends(old layout)
   outbox.request(layout, Request { link: want.role.link(want.port, port), through: none })
   if layout.nodes.count() > count { port } else { none }
 }

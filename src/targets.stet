@@ -56,8 +56,6 @@ pub fn Targets.new(solution: Solution, nodes: [NodeId], wanted: Span) -> Targets
   hub_sets = sets_of(solution, hubs, wanted)
   var rows = Rows<Part>.new(), parts = List<Part>()
   for at, node in nodes {
-    invariant rows.all.size == at
-
     // Each row so far makes up its node's set.
     invariant every set in 0..at {
       make_up(solution, wanted, hub_sets, rows.all[set], nodes[set])
@@ -127,13 +125,10 @@ fn list_parts(
     proof a_node_is_its_parts(solution, hubs, wanted, hub_sets, parts, node)
   }
 
-  prove make_up(solution, wanted, hub_sets, parts, node)
-
   // Either way the parts are right, and the rest only tidies them.
   prove make_up(solution, wanted, hub_sets, parts, node)
   parts.retain(part => not (part is :hubs(group) and hub_sets[group].is_empty()))
   prove make_up(solution, wanted, hub_sets, parts, node)  // An empty part added nothing.
-  prove make_up(solution, wanted, hub_sets, parts, node)
   put_in_order(edit parts)
 }
 

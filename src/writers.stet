@@ -43,6 +43,7 @@ fn stores_to(program: Program, solution: Solution, object: Target) -> List<FactI
   sets = Targets.new(solution, nodes, Span.only(object))
   var found = List<FactId>(), set = SparseSet.new()
   for at, store in stores {
+    // So far, nothing extra has been found, and nothing has been missed.
     invariant every fact in found { may_change(program, fact, object) }
     invariant every done in stores[..at] {
       if may_change(program, done.fact, object) { found.has(done.fact) }

@@ -173,6 +173,5 @@ proof fn a_whole_fact_is_accepted(text: [u8], at: Int, line: [u8], newline: Int)
   claim is_accepted(text, at, newline + 1)
 
   whole = text[at..at + newline]
-  prove every k in 0..line.size { whole[k] == line[k] }
   prove whole.cut('#').0 == whole
 }
