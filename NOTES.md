@@ -6,7 +6,8 @@
 - Should code that nothing calls count? Here it does, since the facts name no entry point.
 - Should an indirect call reach a function with a different number of parameters? Here it does, since old C makes such calls and a missed writer is the worse mistake.
 - Must a writer's chain stay the same from one version to the next? Here it needn't: any valid chain will do, and which one is found depends on how the solver works.
-- SPEC.md doesn't say how large a large program is. It's taken to be a few million facts.
+- SPEC.md doesn't say how large a large program is. It's taken to be a few million facts. Must that hold in every shape? README.md lists four in which the cost is quadratic, and the first takes gigabytes at 50,000 facts.
+- Should a file with a byte-order mark, Latin-1 in a comment or lines that end in CR alone be read? Here it's refused.
 
 ## Rules that must always hold
 1. No function that could change my object is left out, and nor is anything else that follows from my facts.
@@ -22,7 +23,9 @@
 - A load or a store through a reference to a function does nothing, and nor does a call through a reference to an object.
 - In any call, arguments and parameters are paired from the left, and those left over are ignored.
 - A variable needs no declaration, and one that nothing is assigned to points nowhere.
+- Any value that begins with a digit is a number, such as `0x1f` or `2d_point`.
 - `&` only takes a function. A variable whose address is taken has to be written as an object.
-- A function may be declared twice only with the same parameters. A repeated fact is cited by its first line.
+- A function may be declared twice only with the same parameters. A repeated fact is cited by its first line, but one that's spaced differently is listed as another fact.
+- A file that's replaced by a rename during a run is read as it was when it was opened. One that's written in place is refused if its size or its time has changed.
 - Output is sorted by name or by a fact's text, and never by line. A writer's chain is for the first of its stores in that order.
 - A chain prefers plain copies and calls to routes through pointers, unless looking for them takes too long. It isn't always the shortest.

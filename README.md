@@ -46,7 +46,7 @@ There's one on each line, in any order, and `#` starts a comment. The file is UT
 Names are made of ASCII letters, digits, `_`, `$` and `@`. A variable belongs to its function, unless it begins with `@`. A number is a value that points nowhere, as in `*p = 0`. As usual for this analysis, it doesn't tell apart an object's fields, or the calls of one function.
 
 ## What's proved and what's tested
-"Derivable" means by Andersen's rules, as src/rules.stet states them, from the facts of a part once it has been loaded. The proofs are about runs that give an answer. That a run ends, and doesn't stop at a check, is only tested.
+"Derivable" means by Andersen's rules, as src/rules.stet states them, from the facts of a part once it has been loaded. Those rules share with the code how a target's number gives its contents or its function, and the grammar shares which bytes make up a name or a space. The proofs are about runs that give an answer. That a run ends, and doesn't stop at a check, is only tested.
 
 **Proved**
 - The solver finds nothing that isn't derivable, however it's divided into shards, and whichever sets it shares or collapses. So no line of `points-to` or `calls` names a target that can't reach its reference, and every store that `writers` lists, including an "And at" line, may change the object.
@@ -54,7 +54,8 @@ Names are made of ASCII letters, digits, `_`, `$` and `@`. A variable belongs to
 - If a chain passes the check in src/chain.stet, each step follows from one fact and earlier steps, and it ends at a store that may change the object. The text for a writer is, byte for byte, what src/wording.stet makes of the chain that was checked.
 - A file is refused if the grammar in src/grammar.stet refuses any line of the pieces that it was read in, whether that line is parsed, read quickly or skipped over.
 - Reordering or repeating loaded facts doesn't change what's derivable.
-- Functions that the survey has noted as mentioning the same name are put in one part.
+- Functions that the survey has noted as mentioning the same name are given the same part number.
+- The ranges that an answer is cut into for printing have no gap or overlap.
 
 **Checked on every run**
 - Each solution and each chain has to pass its check before it's used. If one didn't, the program would stop. So it's checked, and not proved, that the solver leaves nothing out.
@@ -63,12 +64,12 @@ Names are made of ASCII letters, digits, `_`, `$` and `@`. A variable belongs to
 - Surveying, loading, solving, explaining and wording use no port, so their results can't depend on the number of threads or their timing.
 
 **Only tested**
-- Cutting the file into pieces, taking the right names from a line, refusing an undeclared or redeclared function, and matching each name to its variable, object or function.
+- Noticing that the file has changed, cutting it into pieces, numbering its lines, taking the right names from a line, refusing an undeclared or redeclared function, and matching each name to its variable, object or function.
 - Choosing the part to load: that the survey notes every shared name and joins the calls within a piece, that a part's lines are all copied out, and that nothing flows between parts.
-- That a chain is always found, and that the lines and writers are sorted, dealt into batches and each printed once.
+- That a chain is always found, that the count of writers is right, and that the lines, their targets and the writers are sorted and each printed once.
 - That the lines' order changes neither how names are numbered nor which chains are found, but only the line numbers that are cited.
 
-Random programs are compared with a plain model (src/model.tests), the loader with a plain one (src/plain_loading.tests), and the quick reading of a line with the parser. The scripts in test/ run the built program on real threads. On up to two million facts, they check each printed step against the facts' text, and compare every writer, store and line of `points-to` and `calls` with a second solver's.
+Random programs are compared with a plain model (src/model.tests), the loader with a plain one (src/plain_loading.tests), and the quick reading of a line with the parser. The scripts in test/ run the built program on real threads. On up to two million facts, they check each printed step against the facts' text, and compare every writer, store and line of `points-to` and `calls` with a second solver's. test/growth.py checks that the time and memory of `writers` and `calls` keep in step with the facts, in each of the generator's shapes. slow/long_names.py needs 10 GB, so run it by hand, with the built program in `PROGRAM`.
 
 ## Speed
 These are on four cores, with programs from test/generate.py and the output thrown away.
@@ -81,6 +82,15 @@ These are on four cores, with programs from test/generate.py and the output thro
 | tangle | 2,000,000 | 1.2 s, 460 MB | 0.73 s, 440 MB | |
 
 A large set is stored once, and other sets refer to it, so in these shapes the cost grows little faster than the facts. `points-to` has to spell the sets out, and prints 2.8 GB and 4.3 GB here. A file whose lines are shuffled takes about three times as long, and four times the memory. The search for loops uses one thread, and the search for chains at most four.
+
+The cost can still grow with the square of the facts. These shapes are known to do that:
+
+| Shape | Example |
+|-|-|
+| Many functions each walk, by `p = *p`, one list whose every link is a different object | 8,000 functions and links take 12 s and 6.6 GB. |
+| Many references each reach a large set by 16 or more loads in a row | The set is copied to each. |
+| For `calls`, many different large sets of functions lead to a call | 133,000 functions, each adding to the set before it, take 0.8 GB. |
+| An indirect call has thousands of arguments | 100,000 take 15 s. |
 
 ## The code
 | In src/ | What it does |
