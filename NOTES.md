@@ -1,11 +1,6 @@
 # Notes
 
 ## Open questions
-- SPEC.md gives no format for the facts. They're written as C-like lines that each name their function, so that their order can't matter.
-- Is a function that only calls a writer a writer too? Here it isn't: a writer has a store of its own.
-- Should code that nothing calls count? Here it does, since the facts name no entry point.
-- Should an indirect call reach a function with a different number of parameters? Here it does, since old C makes such calls and a missed writer is the worse mistake.
-- Must a writer's chain stay the same from one version to the next? Here it needn't: any valid chain will do, and which one is found depends on how the solver works.
 - SPEC.md doesn't say how large a large program is. It's taken to be a few million facts. Must that hold in every shape? README.md lists four in which the cost is quadratic, and the first takes gigabytes at 50,000 facts.
 - Should a file with a byte-order mark, Latin-1 in a comment or lines that end in CR alone be read? Here it's refused.
 
@@ -18,6 +13,10 @@
 6. A line that can't be understood is refused, and never skipped.
 
 ## Other rules
+- The facts are C-like lines that each name their function, so that their order can't matter. README.md has the format.
+- A writer has a store of its own. A function that only calls a writer isn't one.
+- Code that nothing calls counts, since the facts name no entry point.
+- An indirect call reaches a function whatever its number of parameters, since old C makes such calls.
 - Allocations with the same name are the same object, even in different functions.
 - Any store counts as a change, even one whose value points nowhere. Allocating an object doesn't.
 - A load or a store through a reference to a function does nothing, and nor does a call through a reference to an object.
@@ -28,4 +27,5 @@
 - A function may be declared twice only with the same parameters. A repeated fact is cited by its first line, but one that's spaced differently is listed as another fact.
 - A file that's replaced by a rename during a run is read as it was when it was opened. One that's written in place is refused if its size or its time has changed.
 - Output is sorted by name or by a fact's text, and never by line. A writer's chain is for the first of its stores in that order.
+- Any valid chain will do for a writer, and it may change from one version to the next.
 - A chain prefers plain copies and calls to routes through pointers, unless looking for them takes too long. It isn't always the shortest.
