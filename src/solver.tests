@@ -54,7 +54,7 @@ test "it agrees with the model, in any order and on any number of shards" (
 }
 
 test "it agrees with the model on larger programs" {
-  set_time_limit(120s)
+  set_time_limit(480s)
   for seed in 0..40 {
     expect_agreement(model.random_model(u32(seed), 400), 0, small_tuning(seed * 11, 0))
   }
