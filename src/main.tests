@@ -219,3 +219,35 @@ test "whenever a file changes, the answer is for one whole version, or there's n
     expect outcome.exit_code == 0 and outcome.stdout.starts_with("1 function may change Box")
   })
 }
+
+const mark = "\u{feff}"
+
+test "a byte-order mark at the start is ignored" with scenarios {
+  expected = """
+    1 function may change Box
+
+    f
+      1. f.p -> Box                            by line 2: f: p = new Box
+      So it may change Box at line 3: f: *p = 0
+    """
+  with_tool(() => {
+    expect run_command("writers - Box", input: "{mark}fn f()\nf: p = new Box\nf: *p = 0\n")
+      == printed(expected)
+    write_file("a.facts", "{mark}# saved on Windows\r\nfn f()\r\nf: p = &f\r\nf: (*p)()\r\n")
+    expect run_command("calls a.facts") == printed("line 4: f: (*p)() -> f()")
+    expect run_command("calls -", input: mark) == CommandResult {}
+    expect run_command("calls -", input: "{mark}f: p.next = q")
+      == refused(1, "line 1: expected '=' at column 5")
+  })
+}
+
+test "a mark excuses no mistake, and any other outside a comment is one" with scenarios {
+  with_tool(() => {
+    expect run_command("writers - Box", input: "{mark}fn f()\nf: p = new Box\n{mark}f: *p = 0\n")
+      == refused(1, "line 3: expected a name at column 1")
+    expect run_command("calls -", input: "{mark}{mark}fn f()")
+      == refused(1, "line 1: expected a name at column 1")
+    expect run_command("writers - Box", input: "{mark}# old Mac\rfn f()\rf: p = new Box\r")
+      == refused(1, "line 1: expected LF after the CR at column 10")
+  })
+}
