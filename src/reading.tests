@@ -2,17 +2,27 @@ import system { FakeDisk }
 
 with Fs, Disk, FileInfo, FileControl = FakeDisk.new()
 
-test "the pieces are whole lines, and together they're the file" (lines: List<Text>, size: u8) {
-  text = lines.join("\n")
-  io.save("facts", text)
+const mark = "\u{feff}"
+
+// Returns the file's text, however it's read and wherever it's cut into pieces of whole lines.
+fn text_of(contents: [u8], size: u8) -> Text {
+  io.save("facts", contents)
   pieces = if each(false, true) {
     read_in_order(io.reader("facts"), 1 + size % 20)  // as a pipe is
   } else {
     read_pieces("facts", 1 + size % 20)
   }
 
-  expect pieces.join("").trim_suffix("\n") == text.trim_suffix("\n")
   for at in 1..pieces.size { expect pieces[at - 1].ends_with("\n") }
+  pieces.join("")
+}
+
+test "the pieces are whole lines, and together they're the file without a first mark" (
+  lines: List<(u8, Text)>,
+  size: u8,
+) {
+  text = lines.map(((marks, line)) => mark.repeat(marks % 3) + line).join("\n")
+  expect text_of(text, size).trim_suffix("\n") == text.trim_prefix(mark).trim_suffix("\n")
 }
 
 test "a byte that isn't UTF-8 is refused, in any piece" {
