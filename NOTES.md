@@ -2,7 +2,7 @@
 
 ## Open questions
 - SPEC.md doesn't say how large a large program is. It's taken to be a few million facts. Must that hold in every shape? README.md lists four in which the cost is quadratic, and the first takes gigabytes at 50,000 facts.
-- Should a file with a byte-order mark, Latin-1 in a comment or lines that end in CR alone be read? Here it's refused.
+- Should a file with Latin-1 in a comment or lines that end in CR alone be read? Here it's refused.
 
 ## Rules that must always hold
 1. No function that could change my object is left out, and nor is anything else that follows from my facts.

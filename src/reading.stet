@@ -7,6 +7,8 @@ pub data NotText {}
 // A piece this large stays in a core's cache, and is still worth a thread's while.
 const default_piece_size = 256 * 1024
 
+const byte_order_mark = "\u{feff}"
+
 // Reads standard input if there's no path.
 pub fn read_pieces(path: Path?, piece_size: Int = default_piece_size) -> List<Text> {
   if path is some(name) { return read_file(io.open(name), piece_size) }
@@ -39,7 +41,7 @@ fn read_in_order(take reader: io.Reader, piece_size: Int) -> List<Text> {
   }
 
   var texts = List<Text>()
-  for piece in take pieces { texts.push(piece.into_text() else fail NotText {}) }
+  for piece in take pieces { texts.push(decode(piece, is_first: texts.is_empty())) }
   texts
 }
 
@@ -62,6 +64,11 @@ fn read_at_once(file: io.File, size: Int, piece_size: Int) -> List<Text> {
 
   cores.map(bounds, ((from, to)) => {
     bytes = file.read_exact(from, to - from) else fail file.error(:changed)  // It has shrunk.
-    bytes.into_text() else fail NotText {}
+    decode(bytes, is_first: from == 0)
   })
+}
+
+fn decode(take piece: List<u8>, is_first: Bool) -> Text {
+  if is_first and piece.starts_with(byte_order_mark) { piece.remove_range(0, byte_order_mark.size) }
+  piece.into_text() else fail NotText {}
 }
