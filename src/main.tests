@@ -251,3 +251,26 @@ test "a mark excuses no mistake, and any other outside a comment is one" with sc
       == refused(1, "line 1: expected LF after the CR at column 10")
   })
 }
+
+// Each ? becomes an é in Latin-1, which isn't UTF-8.
+fn latin1(text: Str) -> List<u8> {
+  text.bytes.map(byte => if byte == '?' { 0xe9 } else { byte })
+}
+
+test "a byte that isn't UTF-8 is allowed in a comment, and is a mistake elsewhere" with scenarios {
+  expected = """
+    1 function may change Box
+
+    f
+      1. f.p -> Box                            by line 2: f: p = new Box
+      So it may change Box at line 3: f: *p = 0
+    """
+  with_tool(() => {
+    expect run_command("writers - Box", input: latin1("fn f()\nf: p = new Box # caf?\nf: *p = 0"))
+      == printed(expected)
+    expect run_command("writers - Box", input: latin1("fn f()\nf: p = new Box\nf: *p? = 0"))
+      == refused(1, "line 3: expected '=' at column 6")
+    expect run_command("writers - Box", input: latin1("fn f()\nf: p = new Box # ?\rf: *p = 0"))
+      == refused(1, "line 2: expected LF after the CR at column 19")
+  })
+}
