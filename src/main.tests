@@ -274,3 +274,37 @@ test "a byte that isn't UTF-8 is allowed in a comment, and is a mistake elsewher
       == refused(1, "line 2: expected LF after the CR at column 19")
   })
 }
+
+// Any one or more bytes from 0x80 up, which may be whole characters, parts of them or neither.
+fn strays(first: u8, rest: [u8]) -> List<u8> { ([first] + rest).map(byte => byte | 0x80) }
+
+test "whatever bytes are in comments, no fact is hidden or moved" (
+  seed: u32,
+  first: u8,
+  rest: List<u8>,
+) with scenarios {
+  facts = model.random_model(seed).file(seed)
+  commented = facts.bytes.replace("\n", concat(["#", strays(first, rest), "\n"]))
+  with_tool(() => {
+    for command in ["writers - o0", "points-to -", "calls -"] {
+      expect run_command(command, input: commented) == run_command(command, input: facts)
+    }
+  })
+}
+
+test "such bytes anywhere in a fact are refused with their line and column" (
+  position: u8,
+  first: u8,
+  rest: List<u8>,
+) with scenarios {
+  fact = "f: r = (*p)(a, 1)"
+  at = position % (fact.size + 1)
+  facts =
+    concat(["fn f() #", strays(first, rest), "\n", fact[..at], strays(first, rest), fact[at..]])
+  with_tool(() => {
+    outcome = run_command("calls -", input: facts)
+    expect outcome.exit_code == 1 and outcome.stdout.is_empty()
+    expect outcome.stderr.starts_with("whocan: line 2: ")
+    expect outcome.stderr.ends_with(" at column {at + 1}\n")
+  })
+}
