@@ -2,7 +2,6 @@
 
 ## Open questions
 - SPEC.md doesn't say how large a large program is. It's taken to be a few million facts. Must that hold in every shape? README.md lists four in which the cost is quadratic, and the first takes gigabytes at 50,000 facts.
-- Should a file with Latin-1 in a comment or lines that end in CR alone be read? Here it's refused.
 
 ## Rules that must always hold
 1. No function that could change my object is left out, and nor is anything else that follows from my facts.
@@ -11,6 +10,7 @@
 4. Every step of an explanation follows from one of my facts and from steps before it.
 5. An indirect call gets a target only when that function can reach the reference that's called.
 6. A line that can't be understood is refused, and never skipped.
+7. No byte-order mark or stray byte hides a fact, or shifts a line's number.
 
 ## Other rules
 - The facts are C-like lines that each name their function, so that their order can't matter. README.md has the format.
@@ -23,6 +23,7 @@
 - In any call, arguments and parameters are paired from the left, and those left over are ignored.
 - A variable needs no declaration, and one that nothing is assigned to points nowhere.
 - Any value that begins with a digit is a number, such as `0x1f` or `2d_point`.
+- Columns count characters. A stray byte in a comment counts as one, and so does a UTF-8 character that's cut short.
 - `&` only takes a function. A variable whose address is taken has to be written as an object.
 - A function may be declared twice only with the same parameters. A repeated fact is cited by its first line, but one that's spaced differently is listed as another fact.
 - A file that's replaced by a rename during a run is read as it was when it was opened. One that's written in place is refused if its size or its time has changed.

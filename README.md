@@ -29,7 +29,7 @@ The first of those prints this, where `->` means "may point to":
 Write `-` for the file to read standard input. It exits with 1 for a mistake in the facts or an unknown object, 2 for a wrong option or a file that can't be read or is written while it's being read, and 3 if output was lost.
 
 ## Facts
-There's one on each line, in any order, and `#` starts a comment. The file is UTF-8, and its lines end in LF or CR LF. One byte-order mark at its very start is ignored, and isn't counted in columns. A CR in the middle of a comment is refused, since facts may follow it.
+There's one on each line, in any order, and `#` starts a comment. Lines end in LF or CR LF. A comment may hold bytes that aren't UTF-8, and elsewhere they're a mistake like any other. One byte-order mark at the very start is ignored, and isn't counted in columns. A CR in the middle of a comment is refused, since facts may follow it.
 
 | Line | Meaning |
 |-|-|

@@ -31,12 +31,7 @@ Options is cli.Cli { threads as "-j --threads", command as "COMMAND" }
 type Failure = bad_facts(Text) | read_failed(Text)
 
 fn read_facts(file: cli.FileOrDash) -> List<Text> {
-  reading.read_pieces(file.path()) catch failure {
-    match failure {
-      io.Error(e) => fail Failure.read_failed("{e}")
-      reading.NotText(_) => fail Failure.bad_facts("the facts aren't UTF-8")
-    }
-  }
+  reading.read_pieces(file.path()) catch e { fail Failure.read_failed("{e}") }
 }
 
 fn survey_of(pieces: [Text]) -> Survey uses nothing {

@@ -147,7 +147,7 @@ test "each mistake has its message and exit code" with scenarios {
       == refused(1, "line 2: expected '=' at column 5")
     expect run_command("writers bank Saving") == refused(1, "no fact allocates Saving")
     write_file("binary", [u8(255)])
-    expect run_command("calls binary") == refused(1, "the facts aren't UTF-8")
+    expect run_command("calls binary") == refused(1, "line 1: expected a name at column 1")
     expect run_command("calls x") == refused(2, "\"x\": no such file or folder")
     expect run_command("calls bank --threads 0").exit_code == 2
     expect run_command("calls bank --threads 257").exit_code == 2

@@ -2,8 +2,6 @@
 import cores
 import io
 
-pub data NotText {}
-
 // A piece this large stays in a core's cache, and is still worth a thread's while.
 const default_piece_size = 256 * 1024
 
@@ -68,7 +66,8 @@ fn read_at_once(file: io.File, size: Int, piece_size: Int) -> List<Text> {
   })
 }
 
+// Bytes that aren't UTF-8 become U+FFFD, which the grammar allows only in a comment.
 fn decode(take piece: List<u8>, is_first: Bool) -> Text {
   if is_first and piece.starts_with(byte_order_mark) { piece.remove_range(0, byte_order_mark.size) }
-  piece.into_text() else fail NotText {}
+  piece.into_text_lossy()
 }

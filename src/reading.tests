@@ -25,7 +25,7 @@ test "the pieces are whole lines, and together they're the file without a first 
   expect text_of(text, size).trim_suffix("\n") == text.trim_prefix(mark).trim_suffix("\n")
 }
 
-test "a byte that isn't UTF-8 is refused, in any piece" {
-  io.save("facts", concat(["a\nb\nc\n", [u8(255)], "\nd\n"]))
-  expect read_pieces("facts", each(1, 3, 100)) fails NotText {}
+test "a byte that isn't UTF-8 leaves the rest as it is, in any piece" {
+  contents = concat(["a\nb\nc\n", [each(u8(0x80), 0xe9, 0xf0, 0xff)], "\nd\n"])
+  expect text_of(contents, each(0, 2, 19)) == "a\nb\nc\n\u{fffd}\nd\n"
 }
