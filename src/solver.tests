@@ -153,3 +153,26 @@ test "when two pointers are collapsed, so is all that's loaded through them" {
   expect groups(["a = new A", "b = new B", "a = b", "b = a"] + loads, patience: 1 << 30)
     == ["f.a f.b", "f.x f.y", "f.xx f.yy"]
 }
+
+// Returns how many members the nodes keep, when 100 functions each walk a list of 100 links.
+fn members_kept(walk: [Str]) -> Int {
+  var text = "fn f()\nf: @first = link0\n"
+  for n in 0..100 {
+    text.add("f: link{n} = new o{n}\nf: *link{n} = link{n + 1}\n")
+    text.add("fn walk{n}(p)\nf: walk{n}(@first)\n")
+    for fact in walk { text.add("walk{n}: {fact.replace("_", "{n}")}\n") }
+  }
+
+  program = loading.load(text)
+  solution = solve(program)
+  p = Place(program.place_names.find("p") else panic("there's no p"))
+  expect labels(program, solution)[Int(p)].count(label => label.starts_with("o")) == 100
+  List.filled_by(solution.layout.nodes.count(), n => Int(solution.members(NodeId(n)).count)).sum()
+}
+
+test "a structure isn't copied to each function that walks it" {
+  expect members_kept(["p = *p"]) < 2000
+  expect members_kept(["q = *p", "p = q"]) < 2000
+  expect members_kept(["q = *p", "walk_(q)"]) < 2000
+  expect members_kept(["p = *p", "p = new Own_"]) < 2000
+}
