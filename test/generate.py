@@ -1,6 +1,7 @@
 """Writes large made-up programs: python3 generate.py SHAPE SIZE > big.facts"""
 import random
 import sys
+from functools import partial
 
 
 def body(rng, name, callee, shared):
@@ -128,7 +129,29 @@ def funnel(size):
         yield from [f"fn w{n}()", f"w{n}: *@config = 0"]
 
 
-SHAPES = {
+def walks(size, children=4, walk=("p = *p",)):
+    """One tree whose last node is Config, and a function for each node that walks all of it."""
+    count = size // (7 + len(walk))
+    yield from ["fn main()", "main: @root = make0()", "walk0: *p = 0"]
+    for n in range(count):
+        node, parent = "Config" if n == count - 1 else f"Node{n}", f"make{(n - 1) // children}"
+        yield from [f"fn make{n}()", f"make{n}: x = new {node}", f"make{n}: return x"]
+        if n > 0:
+            yield from [f"{parent}: c{n} = make{n}()", f"{parent}: *x = c{n}"]
+        yield from [f"fn walk{n}(p)", f"main: walk{n}(@root)"]
+        yield from (f"walk{n}: {fact.format(n=n)}" for fact in walk)
+
+
+WALKS = {
+    "walks": walks,
+    "list_walks": partial(walks, children=1),
+    "two_step_walks": partial(walks, walk=["q = *p", "p = q"]),
+    "recursive_walks": partial(walks, walk=["q = *p", "walk{n}(q)"]),
+    "allocating_walks": partial(walks, walk=["p = *p", "p = new Own{n}"]),
+    "writing_walks": partial(walks, walk=["p = *p", "*p = 0"]),
+}
+
+SHAPES = WALKS | {
     shape.__name__: shape
     for shape in [
         modules, tangle, chain, ladder, ring, handlers, nested, layers, late_layers, registry, funnel
