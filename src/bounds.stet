@@ -77,6 +77,31 @@ pub spec fn may_pass(program: Program, pointer: Bound, role: Role, passed: Targe
   }
 }
 
+// Whether a walk that may hold this much can't get any further.
+pub spec fn is_closed(program: Program, bound: Bound) -> Bool {
+  bound.includes(of_port(program, bound, :read))
+}
+
+// All that's one or more loads away from a start.
+pub spec fn of_walk(program: Program, start: Bound) -> Bound {
+  opaque
+
+  claim result.targets.size == target_count(program)
+  claim every at, is_in in result.targets { is_in == may_reach(program, start, Target(at)) }
+
+  Bound {
+    targets: range_list(0, target_count(program)).map(at => may_reach(program, start, Target(at))),
+  }
+}
+
+pub spec fn may_reach(program: Program, start: Bound, target: Target) -> Bool {
+  every bound: Bound {
+    if bound.includes(of_port(program, start, :read)) and is_closed(program, bound) {
+      bound.has(target)
+    }
+  }
+}
+
 pub proof fn a_port_may_link_to_a_target(
   program: Program,
   pointer: Bound,

@@ -200,7 +200,21 @@ inline fn link_passes(solution: Solution, link: Link) -> Bool {
   claim if result { carries(solution, link) }
 
   (to, from) = (solution.layout.nodes.of(link.to), solution.layout.nodes.of(link.from))
-  to == from or has_all(solution, to, from)
+  to == from or has_all(solution, to, from) or a_hub_has_all(solution, to, from)
+}
+
+// A walker's port gets most of what it loads by way of a shared walk.
+fn a_hub_has_all(solution: Solution, to: NodeId, from: NodeId) -> Bool {
+  claim if result { solution.covers(to, from) }
+
+  proof solution.a_set_is_its_members(to)
+  members = solution.members(to)
+  for position in 0..Int(members.count) {
+    :hub(hub) = solution.layout.meaning(members.at(position)) else continue
+    if has_all(solution, hub, from) { return true }
+  }
+
+  false
 }
 
 // One set has all of another if it names it as a hub, or has each of its members.

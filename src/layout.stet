@@ -64,6 +64,8 @@ pub fn Layout.node_at(self, shard: Int, slot: Int) -> NodeId {
 fn Layout.within_stripe(self, number: Int) -> Int { number & ((1 << @tuning.stripe_bits) - 1) }
 
 pub inline fn Layout.is_hub(self, node: NodeId, members: u32, successors: u32) -> Bool {
+  if members > 0 and @nodes.heads[node].is_pinned { return true }
+
   levels = if successors > @tuning.hub_size { @tuning.load_levels } else { @tuning.hub_levels }
   members > @tuning.hub_size and @nodes.heads[node].level < levels
 }

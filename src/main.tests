@@ -308,3 +308,89 @@ test "such bytes anywhere in a fact are refused with their line and column" (
     expect outcome.stderr.ends_with(" at column {at + 1}\n")
   })
 }
+
+const tree = """
+  fn main()
+  main: root = new Root
+  main: left = new Left
+  main: right = new Right
+  main: leaf = new Leaf
+  main: *root = left
+  main: *root = right
+  main: *left = leaf
+  """
+
+test "a walker points to what it can reach from where it starts" with scenarios {
+  facts = """
+    {tree}
+    fn all(p)
+    main: all(root)
+    all: q = *p
+    all: p = q
+    fn own(p)
+    main: own(root)
+    own: p = new Spare
+    own: p = *p
+    fn part(p)
+    main: part(left)
+    part: q = *p
+    part: part(q)
+    """
+  expected = """
+    *Left -> Leaf
+    *Root -> Left Right
+    all.p -> Leaf Left Right Root
+    all.q -> Leaf Left Right
+    main.leaf -> Leaf
+    main.left -> Left
+    main.right -> Right
+    main.root -> Root
+    own.p -> Leaf Left Right Root Spare
+    part.p -> Leaf Left
+    part.q -> Leaf
+    """
+  with_tool(() => {
+    expect run_command("points-to -", input: facts) == printed(expected)
+  })
+}
+
+test "walkers that only write below their start don't change it" with scenarios {
+  var facts = "{tree}"
+  for n in 0..each(1, 20) {
+    facts.add("\nfn clear{n}(p)\nmain: clear{n}(root)")
+    facts.add("\nclear{n}: q = *p\nclear{n}: *q = 0\nclear{n}: clear{n}(q)")
+  }
+
+  expected = """
+    1 function may change Root
+
+    main
+      1. main.root -> Root                     by line 2: main: root = new Root
+      So it may change Root at line 6: main: *root = left
+      And at line 7: main: *root = right
+    """
+  with_tool(() => {
+    expect run_command("writers - Root", input: facts) == printed(expected)
+  })
+}
+
+test "a walker calls only the functions below its start" with scenarios {
+  facts = """
+    {tree}
+    fn hook()
+    main: h = &hook
+    main: *leaf = h
+    fn a(p)
+    main: a(root)
+    a: p = *p
+    a: (*p)()
+    fn b(p)
+    main: b(right)
+    b: p = *p
+    b: (*p)()
+    """
+  with_tool(() => {
+    expect run_command("calls -", input: facts)
+      == printed("line 15: a: (*p)() -> hook()\nline 19: b: (*p)() -> nothing")
+  })
+}

@@ -50,6 +50,47 @@ pub fn random_model(seed: u32, max_rules: Int = 90) -> Model {
   model
 }
 
+// A structure that may have loops and loose parts, and functions that walk it from a few starts.
+pub fn random_walks(seed: u32) -> Model {
+  var rng = random.new(seed), model = Model { parameters: Map(), rules: [] }
+  (link_count, start_count) = (3 + rng.below(10), 1 + rng.below(3))
+  model.parameters["main"] = []
+  for n in 0..link_count {
+    model.rules.push(("main", :allocate("@g{n}", "o{n}")))
+    model.rules.push(("main", :store("@g{rng.below(n + 1)}", "@g{rng.below(link_count)}")))
+  }
+
+  for n in 0..2 + rng.below(14) {
+    walker = "walk{n}"
+    model.parameters[walker] = ["p"]
+    model.rules.push(("main", :call(none, walker, ["@g{rng.below(start_count)}"])))
+    var rules: List<Rule> = match rng.below(4) {
+      0 => [:load("p", "p")]
+      1 => [:load("q", "p"), :assign("p", "q")]
+      2 => [:load("q", "p"), :call(none, walker, ["q"])]
+      else => [:load("q", "p"), :load("r", "q")]  // This one stops after two links.
+    }
+
+    names: List<Text> = ["p", "p", "q", "q", "r", "@g{rng.below(link_count)}"]
+    while rng.chance(0.4) {
+      (a, b) = (names[rng.below(names.size)], names[rng.below(names.size)])
+      rules.push(match rng.below(8) {
+        0 => :allocate(a, "own{n}")
+        1 => :address(a, walker)
+        2 | 3 => :assign(a, b)
+        4 => :load(a, b)
+        5 => :store(a, b)
+        6 => :store(a, "nothing")
+        else => :call_through(none, a, [b])
+      })
+    }
+
+    for rule in rules { model.rules.push((walker, rule)) }
+  }
+
+  model
+}
+
 fn random_variable(edit rng: random.Rng, count: Int) -> Text {
   if rng.chance(0.1) { "@g{rng.below(count)}" } else { "v{rng.below(count)}" }
 }

@@ -17,17 +17,19 @@ pub const nowhere = NodeId(0)
 pub type Role = read | write | result | argument(position: u32)
 
 // `level` is 0 for a node that the facts call for. A port that the solver adds is at least one
-// level above its node.
-pub data Head { first_port: PortId? = none, level: u8 = 0 }
+// level above its node. A pinned node is a hub as soon as it has a member.
+pub data Head { first_port: PortId? = none, level: u8 = 0, is_pinned: Bool = false }
 
 // A port whose role was doubled in a merge stays with the follower, which has no places any more.
 pub data Port { node: NodeId, role: Role, place: Place, next: PortId? }
 
-// `by_place` has the program's places, and then the ports.
+// `by_place` has the program's places, and then the made-up ones. `implied` has pairs of nodes that
+// need no edge, since a shared walk takes from the first and flows to the second (see walks.stet).
 pub type Nodes {
   pub readonly heads: List<Head>,
   pub readonly ports: List<Port>,
   by_place: SideTable<Place, NodeId>,
+  implied: Set<(NodeId, NodeId)> = Set(),
   pub readonly program: ProofOnly<Program>,
   pub readonly bounds: ProofOnly<List<Bound>>,
 }
@@ -119,6 +121,20 @@ pub fn Nodes.add(edit self, bound: ProofOnly<Bound>, level: u8 = 0) -> NodeId {
   NodeId(@heads.size - 1)
 }
 
+// Makes up a place, with a node of its own.
+pub fn Nodes.add_place(edit self, bound: ProofOnly<Bound>, level: u8 = 0) -> Place {
+  @by_place.push(@add(bound, level))
+  Place(@place_count() - 1)
+}
+
+pub fn Nodes.pin(edit self, node: NodeId) { @heads[node].is_pinned = true }
+
+pub fn Nodes.set_level(edit self, node: NodeId, level: u8) { @heads[node].level = level }
+
+pub fn Nodes.imply(edit self, link: Link) { @implied.add((@of(link.from), @of(link.to))) }
+
+pub fn Nodes.is_implied(self, link: Link) -> Bool { @implied.has((@of(link.from), @of(link.to))) }
+
 pub fn Nodes.find_port(self, node: NodeId, role: Role) -> Port? {
   claim if result is some(port) { @ports.has(port) and port.role == role }
   claim if result is some(port) { @is_port_of(node, role, port.place) }
@@ -140,8 +156,7 @@ pub fn Nodes.port(edit self, node: NodeId, role: Role, level: u8 = 0) -> Place {
 
   if @find_port(node, role) is some(port) { return port.place }
 
-  place = Place(@place_count())
-  @by_place.push(@add(proof_only(bounds.of_port(@program, @bound(node), role)), level))
+  place = @add_place(proof_only(bounds.of_port(@program, @bound(node), role)), level)
   @ports.push(Port { node, role, place, next: @heads[node].first_port })
   @heads[node].first_port = PortId(@ports.size - 1)
   place
@@ -160,6 +175,7 @@ pub fn Nodes.hand_over_ports(edit self, follower: NodeId, leader: NodeId, edit m
 
   head = replace(edit @heads[follower], Head {})
   @heads[leader].level = min(@heads[leader].level, head.level)
+  @heads[leader].is_pinned |= head.is_pinned
   var next = head.first_port
   while next is some(id) {
     next = @ports[id].next
@@ -189,6 +205,7 @@ pub fn Nodes.hand_over_places(edit self, leaders: Leaders) {
   claim @keeps_bounds_of(old self)
 
   for edit node in @by_place.items { node = leaders[node] }
+  @implied = Set.of(@implied.map(((from, to)) => (leaders[from], leaders[to])))
 }
 
 // A leader may have come to follow another. This points a node, and those on the way, at the last.

@@ -308,7 +308,9 @@ inline fn Shard.link(
       outbox.request(layout, Request { link: role.link(port, other), through: target })
     }
     :hub(hub) => if layout.nodes.find_port(hub, role) is some(other) {
-      outbox.request(layout, Request { link: role.link(port, other.place), through: none })
+      link = role.link(port, other.place)
+      if layout.nodes.heads[hub].is_pinned and layout.nodes.is_implied(link) { return }
+      outbox.request(layout, Request { link, through: none })
     } else {
       @wants.push(Want { hub, role, port })
     }

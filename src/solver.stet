@@ -4,9 +4,10 @@
 // in what the others found in the last round, spreads that among its own nodes, and posts only
 // what's new. It edits just that shard and its outbox.
 //
-// Two things keep the sets small. Between rounds, loops of flows are collapsed, so that each keeps
-// one set for all of its places. And a node whose set is large becomes a hub, which other sets name
-// in place of its members, and which has ports as an object has contents.
+// Three things keep the sets small. Between rounds, loops of flows are collapsed, so that each
+// keeps one set for all of its places. A node whose set is large becomes a hub, which other sets
+// name in place of its members, and which has ports as an object has contents. And references that
+// walk a structure from the same start share one walk (see walks.stet).
 part meaning, proofs/solver
 
 import parallel
@@ -20,6 +21,7 @@ import ./program { Place, Program, Target }
 import ./rows { Rows }
 import ./rules
 import ./shard { Members, Shard, Want, are_wants_allowed }
+import ./walks
 import ./wiring { Seed, Wiring, allows_seeds, wire }
 
 // A round with less mail than this is over before other threads could join it.
@@ -49,6 +51,7 @@ pub fn solve(program: Program, tuning: Tuning = Tuning {}) -> Solution uses noth
   solution.post_flows(edit post.mail)
   solution.run_round(program, edit post)
   var graph_size = solution.collapse_loops(program, edit post)
+  solution.share_walks(program, edit post.mail[0])
   solution.post_seeds(edit post.mail[0])
 
   while post.count() > 0 {
@@ -88,6 +91,17 @@ fn Solution.post_seeds(self, edit outbox: Outbox) {
   for seed in @wiring.seeds {
     outbox.tell(@layout, News { to: @layout.nodes.of(seed.to), member: u32(seed.target) })
   }
+}
+
+// The walks' links are opened before any through a target, so an explanation may always use them.
+fn Solution.share_walks(edit self, program: Program, edit outbox: Outbox) {
+  proved require @is_allowed(program), outbox.is_allowed(@layout)
+  proved require @wiring.is_allowed(@layout.nodes)
+  claim @is_allowed(program), outbox.is_allowed(@layout), @layout.extends(old @layout)
+
+  links = walks.share(@wiring, @layout.tuning, edit @layout.nodes)
+  for link in links { outbox.request(@layout, Request { link, through: none }) }
+  for edit shard in @shards { shard.make_room(@layout) }
 }
 
 fn Post.count(self) -> Int { @mail.sum(outbox => outbox.count) }

@@ -42,6 +42,13 @@ test "the writers are the model's, and each store has a valid chain" (
   )
 }
 
+test "the same holds for functions that share a walk" (seed: u32, choice: u8, is_patient: Bool) {
+  expect_every_writer_explained(
+    model.random_walks(seed),
+    solver.small_tuning(choice, Int(is_patient)),
+  )
+}
+
 test "the same holds in larger programs" {
   set_time_limit(120s)
   for seed in 0..20 {

@@ -42,13 +42,16 @@ for shape, size, writer_count in [
     (generate.late_layers, 20_000, 1),
     (generate.registry, 60_000, 5_000),
     (generate.funnel, 1_200, 401),
+    (generate.WALKS["list_walks"], 40_000, 1),
+    (generate.WALKS["recursive_walks"], 45_000, 1),
+    (generate.WALKS["writing_walks"], 45_000, 5_000),
 ]:
     lines = list(shape(size))
     output = writers(lines, threads=1)
     found = Facts(lines).check_chains(output, "Config")
-    assert found and writer_count in (None, len(found)), shape.__name__
-    assert writers_by_path(lines) == output, shape.__name__
+    assert found and writer_count in (None, len(found)), shape
+    assert writers_by_path(lines) == output, shape
 
     random.Random(1).shuffle(lines)
     shuffled = writers(lines, threads=4)
-    assert without_line_numbers(shuffled) == without_line_numbers(output), shape.__name__
+    assert without_line_numbers(shuffled) == without_line_numbers(output), shape

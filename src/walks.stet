@@ -1,0 +1,96 @@
+// Lets references that walk a structure from the same start share one walk of it.
+//
+// A walker is a node that takes what's loaded through it, as p does in `p = *p`. By itself, each
+// would find and keep all that it can reach. So a start that flows to many walkers gets a made-up
+// place, which has all that's one or more loads away from it, and which flows to their read ports.
+//
+// That place and the start are hubs however small they are, so the walkers never see their members.
+// And a walker's port isn't linked to theirs, since what's loaded through them comes by the walk.
+import ./bounds
+import ./layout { Tuning }
+import ./ports { Link, NodeId, Nodes }
+import ./program { Place }
+import ./wiring { Wiring }
+
+// A flow into a walker, other than from its own read port.
+type Entrance { start: NodeId, walker: NodeId }
+
+// Adds the shared walks, and returns the links that they need.
+pub fn share(wiring: Wiring, tuning: Tuning, edit nodes: Nodes) -> List<Link> {
+  entrances = entrances_to(walkers_in(wiring, nodes), wiring, nodes)
+  votes = votes_for_starts(entrances)
+  var links = List<Link>(), walks = Map<NodeId, Walk>()
+  for Entrance { start, walker } in entrances {
+    if votes[start] <= F64(tuning.hub_size) { continue }
+    if not walks.has(start) { walks[start] = Walk.new(start, edit nodes, edit links) }
+    walks[start].add(walker, tuning, edit nodes, edit links)
+  }
+
+  links
+}
+
+// Returns each walker, with the node of its read port.
+fn walkers_in(wiring: Wiring, nodes: Nodes) -> Map<NodeId, NodeId> {
+  var walkers = Map<NodeId, NodeId>()
+  for flows in [wiring.direct[..], wiring.at_ports[..]] {
+    for flow in flows {
+      (from, to) = (nodes.of(flow.from), nodes.of(flow.to))
+      if nodes.find_port(to, :read) is some(port) and nodes.of(port.place) == from {
+        walkers[to] = from
+      }
+    }
+  }
+
+  walkers
+}
+
+fn entrances_to(walkers: Map<NodeId, NodeId>, wiring: Wiring, nodes: Nodes) -> Set<Entrance> {
+  var entrances = Set<Entrance>()
+  for flows in [wiring.direct[..], wiring.at_ports[..]] {
+    for flow in flows {
+      walker = nodes.of(flow.to)
+      loaded = walkers.get(walker) else continue
+      start = nodes.of(flow.from)
+      if start != loaded and start != walker { entrances.add(Entrance { start, walker }) }
+    }
+  }
+
+  entrances
+}
+
+// Each walker divides one vote among its starts. A shared walk costs no more than any of its
+// walkers' own would, so one that needs several votes can't cost more than it replaces.
+fn votes_for_starts(entrances: Set<Entrance>) -> Map<NodeId, F64> {
+  var start_counts = Map<NodeId, Int>(), votes = Map<NodeId, F64>()
+  for entrance in entrances { start_counts.increment(entrance.walker) }
+  for Entrance { start, walker } in entrances {
+    votes.get_or_insert(start, 0.0) += 1.0 / F64(start_counts[walker])
+  }
+
+  votes
+}
+
+// `reached` takes from the start's read port, which is `first`, and from its own, which is `next`.
+type Walk { reached: Place, first: Place, next: Place }
+
+fn Walk.new(start: NodeId, edit nodes: Nodes, edit links: List<Link>) -> Walk {
+  first = nodes.port(start, :read)
+  reached = nodes.add_place(proof_only(bounds.of_walk(nodes.program, nodes.bound(start))))
+  next = nodes.port(nodes.of(reached), :read)
+  nodes.pin(start)
+  nodes.pin(nodes.of(reached))
+  links.push(Link { from: first, to: reached })
+  links.push(Link { from: next, to: reached })
+  Walk { reached, first, next }
+}
+
+fn Walk.add(self, walker: NodeId, tuning: Tuning, edit nodes: Nodes, edit links: List<Link>) {
+  port = nodes.port(walker, :read)
+  links.push(Link { from: @reached, to: port })
+  nodes.imply(Link { from: @first, to: port })
+  nodes.imply(Link { from: @next, to: port })
+
+  // As a hub, the port would get one of its own, which would go through the whole structure again.
+  loaded = nodes.of(port)
+  if nodes.find_port(loaded, :read) is none { nodes.set_level(loaded, tuning.hub_levels) }
+}

@@ -1,0 +1,26 @@
+import ./loading
+import ./wiring
+
+// Returns the number of walks that are shared, when each of `count` functions has these facts.
+fn walk_count(count: Int, facts: [Str]) -> Int {
+  var text = "fn f()\nf: @a = new A\nf: @b = new B\n"
+  for n in 0..count {
+    text.add("fn g{n}()\n")
+    for fact in facts { text.add("g{n}: {fact}\n") }
+  }
+
+  var (flows, nodes) = wiring.wire(loading.load(text))
+  _ = share(flows, Tuning {}, edit nodes)
+  nodes.heads.count(head => head.is_pinned) / 2
+}
+
+test "a walk is shared only by enough walkers" {
+  expect walk_count(8, ["p = @a", "p = *p"]) == 0
+  expect walk_count(9, ["p = @a", "p = *p"]) == 1
+  expect walk_count(50, ["p = @a", "p = new Own", "q = *p"]) == 0
+}
+
+test "walkers with several starts share a walk from each, if there are enough for each" {
+  expect walk_count(16, ["p = @a", "p = @b", "p = *p"]) == 0
+  expect walk_count(17, ["p = @a", "p = @b", "p = *p"]) == 2
+}
