@@ -124,6 +124,21 @@ pub proof fn a_port_may_link_to_a_smaller_one(
   claim may_link(role, of_port(program, pointer, role), of_port(program, smaller, role))
 }
 
+pub proof fn a_walk_goes_on(program: Program, start: Bound) {
+  claim of_walk(program, start).includes(of_port(program, start, :read))
+  claim is_closed(program, of_walk(program, start))
+}
+
+pub proof fn a_walker_loads_the_whole_walk(program: Program, start: Bound, walker: Bound) {
+  require walker.includes(start), is_closed(program, walker)
+  claim of_port(program, walker, :read).includes(of_walk(program, start))
+
+  loaded = of_port(program, walker, :read)
+  a_port_may_link_to_a_smaller_one(program, walker, :read, start)
+  a_port_may_link_to_a_smaller_one(program, walker, :read, loaded)
+  prove is_closed(program, loaded)
+}
+
 pub proof fn a_bound_includes_itself(bound: Bound) {
   about bound.includes(bound)
   claim bound.includes(bound)

@@ -6,6 +6,8 @@
 //
 // That place and the start are hubs however small they are, so the walkers never see their members.
 // And a walker's port isn't linked to theirs, since what's loaded through them comes by the walk.
+part proofs/walks
+
 import ./bounds
 import ./layout { Tuning }
 import ./ports { Link, NodeId, Nodes }
@@ -17,13 +19,20 @@ type Entrance { start: NodeId, walker: NodeId }
 
 // Adds the shared walks, and returns the links that they need.
 pub fn share(wiring: Wiring, tuning: Tuning, edit nodes: Nodes) -> List<Link> {
+  proved require wiring.is_allowed(nodes)
+  claim allows_links(nodes, result) and nodes.only_adds_to(old nodes)
+
   entrances = entrances_to(walkers_in(wiring, nodes), wiring, nodes)
   votes = votes_for_starts(entrances)
   var links = List<Link>(), walks = Map<NodeId, Walk>()
-  for Entrance { start, walker } in entrances {
+  for entrance in entrances {
+    invariant allows_links(nodes, links) and nodes.only_adds_to(old nodes)
+    invariant every from, walk in walks { walk.is_from(nodes, from) }
+
+    start = entrance.start
     if votes[start] <= F64(tuning.hub_size) { continue }
     if not walks.has(start) { walks[start] = Walk.new(start, edit nodes, edit links) }
-    walks[start].add(walker, tuning, edit nodes, edit links)
+    walks[start].add(entrance, tuning, edit nodes, edit links)
   }
 
   links
@@ -31,6 +40,9 @@ pub fn share(wiring: Wiring, tuning: Tuning, edit nodes: Nodes) -> List<Link> {
 
 // Returns each walker, with the node of its read port.
 fn walkers_in(wiring: Wiring, nodes: Nodes) -> Map<NodeId, NodeId> {
+  proved require wiring.is_allowed(nodes)
+  claim every walker, _ in result { is_walker(nodes, walker) }
+
   var walkers = Map<NodeId, NodeId>()
   for flows in [wiring.direct[..], wiring.at_ports[..]] {
     for flow in flows {
@@ -45,6 +57,9 @@ fn walkers_in(wiring: Wiring, nodes: Nodes) -> Map<NodeId, NodeId> {
 }
 
 fn entrances_to(walkers: Map<NodeId, NodeId>, wiring: Wiring, nodes: Nodes) -> Set<Entrance> {
+  proved require wiring.is_allowed(nodes), every walker, _ in walkers { is_walker(nodes, walker) }
+  claim every entrance in result { entrance.is_allowed(nodes) }
+
   var entrances = Set<Entrance>()
   for flows in [wiring.direct[..], wiring.at_ports[..]] {
     for flow in flows {
@@ -74,6 +89,11 @@ fn votes_for_starts(entrances: Set<Entrance>) -> Map<NodeId, F64> {
 type Walk { reached: Place, first: Place, next: Place }
 
 fn Walk.new(start: NodeId, edit nodes: Nodes, edit links: List<Link>) -> Walk {
+  proved require allows_links(nodes, links)
+  claim allows_links(nodes, links) and nodes.only_adds_to(old nodes)
+  claim result.is_from(nodes, start)
+
+  proof bounds.a_walk_goes_on(nodes.program, nodes.bound(start))
   first = nodes.port(start, :read)
   reached = nodes.add_place(proof_only(bounds.of_walk(nodes.program, nodes.bound(start))))
   next = nodes.port(nodes.of(reached), :read)
@@ -84,7 +104,13 @@ fn Walk.new(start: NodeId, edit nodes: Nodes, edit links: List<Link>) -> Walk {
   Walk { reached, first, next }
 }
 
-fn Walk.add(self, walker: NodeId, tuning: Tuning, edit nodes: Nodes, edit links: List<Link>) {
+fn Walk.add(self, entrance: Entrance, tuning: Tuning, edit nodes: Nodes, edit links: List<Link>) {
+  proved require allows_links(nodes, links)
+  proved require entrance.is_allowed(nodes), @is_from(nodes, entrance.start)
+  claim allows_links(nodes, links) and nodes.only_adds_to(old nodes)
+
+  Entrance { start, walker } = entrance
+  proof bounds.a_walker_loads_the_whole_walk(nodes.program, nodes.bound(start), nodes.bound(walker))
   port = nodes.port(walker, :read)
   links.push(Link { from: @reached, to: port })
   nodes.imply(Link { from: @first, to: port })
