@@ -133,10 +133,10 @@ pub proof fn a_walker_loads_the_whole_walk(program: Program, start: Bound, walke
   require walker.includes(start), is_closed(program, walker)
   claim of_port(program, walker, :read).includes(of_walk(program, start))
 
-  loaded = of_port(program, walker, :read)
   a_port_may_link_to_a_smaller_one(program, walker, :read, start)
-  a_port_may_link_to_a_smaller_one(program, walker, :read, loaded)
-  prove is_closed(program, loaded)
+
+  // What the walker loads is closed too, and the walk is the least that is.
+  prove is_closed(program, of_port(program, walker, :read))
 }
 
 pub proof fn a_bound_includes_itself(bound: Bound) {
