@@ -1,0 +1,26 @@
+#!/usr/bin/env python3
+"""Runs the built program, $PROGRAM, on 100,000 functions that walk as many nodes, on all cores.
+Each way of writing the walk has to find its writers in under 1 GB."""
+import os
+import subprocess
+
+import generate
+
+
+def first_line(*arguments):
+    with subprocess.Popen([os.environ["PROGRAM"], *arguments], stdout=subprocess.PIPE) as run:
+        line = run.stdout.readline().decode()
+        while run.stdout.read(1_000_000):
+            pass
+        _, status, usage = os.wait4(run.pid, 0)
+        run.returncode = os.waitstatus_to_exitcode(status)
+    assert run.returncode == 0 and usage.ru_maxrss < 1_000_000, (name, arguments, usage.ru_maxrss)
+    return line
+
+
+for name, shape in generate.WALKS.items():
+    with open("facts", "w") as file:
+        file.writelines(f"{line}\n" for line in shape(800_000 if name in ["walks", "list_walks"] else 900_000))
+    writers = "100,000 functions" if name == "writing_walks" else "1 function"
+    assert first_line("writers", "facts", "Config") == f"{writers} may change Config\n", name
+    assert first_line("calls", "facts") == "", name
