@@ -8,11 +8,12 @@
 // And a walker's port isn't linked to theirs, since what's loaded through them comes by the walk.
 part proofs/walks
 
+import parallel
 import ./bounds
 import ./layout { Tuning }
 import ./ports { Link, NodeId, Nodes }
 import ./program { Place }
-import ./wiring { Wiring }
+import ./wiring { Flow, Wiring }
 
 // A flow into a walker, other than from its own read port.
 type Entrance { start: NodeId, walker: NodeId }
@@ -38,43 +39,44 @@ pub fn share(wiring: Wiring, tuning: Tuning, edit nodes: Nodes) -> List<Link> {
   links
 }
 
-// Returns each walker, with the node of its read port.
-fn walkers_in(wiring: Wiring, nodes: Nodes) -> Map<NodeId, NodeId> {
+fn walkers_in(wiring: Wiring, nodes: Nodes) -> Set<NodeId> {
   proved require wiring.is_allowed(nodes)
-  claim every walker, _ in result { is_walker(nodes, walker) }
+  claim every walker in result { is_walker(nodes, walker) }
 
-  var walkers = Map<NodeId, NodeId>()
-  for flows in [wiring.direct[..], wiring.at_ports[..]] {
-    for flow in flows {
-      (from, to) = (nodes.of(flow.from), nodes.of(flow.to))
-      if nodes.find_port(to, :read) is some(port) and nodes.of(port.place) == from {
-        walkers[to] = from
-      }
-    }
-  }
-
+  var walkers = Set<NodeId>()
+  for flow in flows_where(wiring, flow => is_step(flow, nodes)) { walkers.add(nodes.of(flow.to)) }
   walkers
 }
 
-fn entrances_to(walkers: Map<NodeId, NodeId>, wiring: Wiring, nodes: Nodes) -> Set<Entrance> {
-  proved require wiring.is_allowed(nodes), every walker, _ in walkers { is_walker(nodes, walker) }
+fn entrances_to(walkers: Set<NodeId>, wiring: Wiring, nodes: Nodes) -> Set<Entrance> {
+  proved require wiring.is_allowed(nodes), every walker in walkers { is_walker(nodes, walker) }
   claim every entrance in result { entrance.is_allowed(nodes) }
 
+  flows = flows_where(wiring, flow => {
+    to = nodes.of(flow.to)
+    nodes.of(flow.from) != to and walkers.has(to) and not is_step(flow, nodes)
+  })
+
   var entrances = Set<Entrance>()
-  for flows in [wiring.direct[..], wiring.at_ports[..]] {
-    for flow in flows {
-      walker = nodes.of(flow.to)
-      loaded = walkers.get(walker) else continue
-      start = nodes.of(flow.from)
-      if start != loaded and start != walker { entrances.add(Entrance { start, walker }) }
-    }
+  for flow in flows {
+    entrances.add(Entrance { start: nodes.of(flow.from), walker: nodes.of(flow.to) })
   }
 
   entrances
 }
 
-// Each walker divides one vote among its starts. A shared walk costs no more than any of its
-// walkers' own would, so one that needs several votes can't cost more than it replaces.
+// Whether a flow takes what's loaded through a node back to that node.
+fn is_step(flow: Flow, nodes: Nodes) -> Bool {
+  port = nodes.find_port(nodes.of(flow.to), :read) else return false
+  nodes.of(port.place) == nodes.of(flow.from)
+}
+
+inline fn flows_where(wiring: Wiring, keep: pure fn(Flow) -> Bool) -> List<Flow> {
+  parallel.filter(wiring.direct, keep) + parallel.filter(wiring.at_ports, keep)
+}
+
+// Each walker divides one vote among its starts, or a few walkers with many starts would get a walk
+// from each, at far more cost than their own.
 fn votes_for_starts(entrances: Set<Entrance>) -> Map<NodeId, F64> {
   var start_counts = Map<NodeId, Int>(), votes = Map<NodeId, F64>()
   for entrance in entrances { start_counts.increment(entrance.walker) }
