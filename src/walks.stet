@@ -23,7 +23,7 @@ pub fn share(wiring: Wiring, tuning: Tuning, edit nodes: Nodes) -> List<Link> {
   proved require wiring.is_allowed(nodes)
   claim allows_links(nodes, result) and nodes.only_adds_to(old nodes)
 
-  entrances = entrances_to(walkers_in(wiring, nodes), wiring, nodes)
+  entrances = busiest(entrances_to(walkers_in(wiring, nodes), wiring, nodes))
   votes = votes_for_starts(entrances)
   var links = List<Link>(), walks = Map<NodeId, Walk>()
   for entrance in entrances {
@@ -75,9 +75,23 @@ inline fn flows_where(wiring: Wiring, keep: pure fn(Flow) -> Bool) -> List<Flow>
   parallel.filter(wiring.direct, keep) + parallel.filter(wiring.at_ports, keep)
 }
 
+// Keeps each walker's busiest start, and any that are half as busy. Walkers that have one in common
+// may later be merged through it, and then cost far less than a walk from each of the others.
+fn busiest(entrances: Set<Entrance>) -> List<Entrance> {
+  claim every entrance in result { entrances.has(entrance) }
+
+  var walker_counts = Map<NodeId, Int>(), most = Map<NodeId, Int>()
+  for entrance in entrances { walker_counts.increment(entrance.start) }
+  for Entrance { start, walker } in entrances {
+    most[walker] = max(most.get(walker) else 0, walker_counts[start])
+  }
+
+  entrances.keys().filter(entrance => 2 * walker_counts[entrance.start] >= most[entrance.walker])
+}
+
 // Each walker divides one vote among its starts, or a few walkers with many starts would get a walk
 // from each, at far more cost than their own.
-fn votes_for_starts(entrances: Set<Entrance>) -> Map<NodeId, F64> {
+fn votes_for_starts(entrances: [Entrance]) -> Map<NodeId, F64> {
   var start_counts = Map<NodeId, Int>(), votes = Map<NodeId, F64>()
   for entrance in entrances { start_counts.increment(entrance.walker) }
   for Entrance { start, walker } in entrances {
