@@ -180,3 +180,12 @@ test "a structure isn't copied to each function that walks it" {
   expect members_kept(["q = *p", "walk_(q)"]) < 2000
   expect members_kept(["p = *p", "p = new Own_"]) < 2000
 }
+
+test "nor is it if each function also walks a list of its own" {
+  var walk: List<Text> = ["p = *p", "p = own0"]
+  for k in 0..12 {
+    walk.extend(["own{k} = new Own_x{k}", "*own{k} = own{k + 1}"])
+  }
+
+  expect members_kept(walk.map(fact => fact[..])) < 8000
+}
