@@ -1,7 +1,7 @@
 # Notes
 
 ## Open questions
-- SPEC.md doesn't say how large a large program is. It's taken to be a few million facts. Must that hold in every shape? README.md lists four in which the cost is quadratic, and the first takes gigabytes at 50,000 facts.
+None.
 
 ## Rules that must always hold
 1. No function that could change my object is left out, and nor is anything else that follows from my facts.
@@ -11,8 +11,10 @@
 5. An indirect call gets a target only when that function can reach the reference that's called.
 6. A line that can't be understood is refused, and never skipped.
 7. No byte-order mark or stray byte hides a fact, or shifts a line's number.
+8. A function that walks a structure is given only what it can reach from where it starts, and all of that.
 
 ## Other rules
+- A large program is a few million facts in ordinary shapes, which include many functions walking one tree or list. There the time and memory of `writers` and `calls` keep in step with the facts. A rarer shape may be quadratic, if README.md lists it once it's known.
 - The facts are C-like lines that each name their function, so that their order can't matter. README.md has the format.
 - A writer has a store of its own. A function that only calls a writer isn't one.
 - Code that nothing calls counts, since the facts name no entry point.

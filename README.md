@@ -49,7 +49,7 @@ Names are made of ASCII letters, digits, `_`, `$` and `@`. A variable belongs to
 "Derivable" means by Andersen's rules, as src/rules.stet states them, from the facts of a part once it has been loaded. Those rules share with the code how a target's number gives its contents or its function, and the grammar shares which bytes make up a name or a space. The proofs are about runs that give an answer. That a run ends, and doesn't stop at a check, is only tested.
 
 **Proved**
-- The solver finds nothing that isn't derivable, however it's divided into shards, and whichever sets it shares or collapses. So no line of `points-to` or `calls` names a target that can't reach its reference, and every store that `writers` lists, including an "And at" line, may change the object.
+- The solver finds nothing that isn't derivable, however it's divided into shards, and whichever sets or walks it shares or collapses. So no line of `points-to` or `calls` names a target that can't reach its reference, and every store that `writers` lists, including an "And at" line, may change the object.
 - If a solution passes the check in src/completeness.stet, it has all that's derivable. Then each reference that points somewhere and each indirect call is given a line, that line names all of its targets or callees, and each store that may change the object is put under its own function.
 - If a chain passes the check in src/chain.stet, each step follows from one fact and earlier steps, and it ends at a store that may change the object. The text for a writer is, byte for byte, what src/wording.stet makes of the chain that was checked.
 - A file is refused if the grammar in src/grammar.stet refuses any line of the pieces that it was read in, whether that line is parsed, read quickly or skipped over.
@@ -64,12 +64,12 @@ Names are made of ASCII letters, digits, `_`, `$` and `@`. A variable belongs to
 - Surveying, loading, solving, explaining and wording use no port, so their results can't depend on the number of threads or their timing.
 
 **Only tested**
-- Noticing that the file has changed, cutting it into pieces, numbering its lines, taking the right names from a line, refusing an undeclared or redeclared function, and matching each name to its variable, object or function.
+- Noticing that the file has changed, cutting it into pieces, dropping its byte-order mark, decoding stray bytes, numbering its lines, taking the right names from a line, refusing an undeclared or redeclared function, and matching each name to its variable, object or function.
 - Choosing the part to load: that the survey notes every shared name and joins the calls within a piece, that a part's lines are all copied out, and that nothing flows between parts.
 - That a chain is always found, that the count of writers is right, and that the lines, their targets and the writers are sorted and each printed once.
 - That the lines' order changes neither how names are numbered nor which chains are found, but only the line numbers that are cited.
 
-Random programs are compared with a plain model (src/model.tests), the loader with a plain one (src/plain_loading.tests), and the quick reading of a line with the parser. The scripts in test/ run the built program on real threads. On up to two million facts, they check each printed step against the facts' text, and compare every writer, store and line of `points-to` and `calls` with a second solver's. test/growth.py checks that the time and memory of `writers` and `calls` keep in step with the facts, in each of the generator's shapes. slow/long_names.py needs 10 GB, so run it by hand, with the built program in `PROGRAM`.
+Random programs are compared with a plain model (src/model.tests), the loader with a plain one (src/plain_loading.tests), and the quick reading of a line with the parser. The scripts in test/ run the built program on real threads. On up to two million facts, they check each printed step against the facts' text, and compare every writer, store and line of `points-to` and `calls` with a second solver's. test/growth.py checks that the time and memory of `writers` and `calls` keep in step with the facts, in each of the generator's shapes, and test/walks.py that 100,000 walkers take under 1 GB. slow/long_names.py needs 10 GB, so run it by hand, with the built program in `PROGRAM`.
 
 ## Speed
 These are on four cores, with programs from test/generate.py and the output thrown away.
@@ -80,17 +80,24 @@ These are on four cores, with programs from test/generate.py and the output thro
 | modules | 20,000,000 | 0.98 s, 740 MB | 2.3 s, 1.0 GB | |
 | tangle | 200,000 | 0.08 s, 65 MB | 0.05 s, 55 MB | 0.28 s, 65 MB |
 | tangle | 2,000,000 | 1.2 s, 460 MB | 0.73 s, 440 MB | |
+| walks | 800,000 | 0.6 s, 225 MB | 0.5 s, 225 MB | |
+| writing_walks | 900,000 | 1.2 s, 320 MB | 0.6 s, 245 MB | |
 
-A large set is stored once, and other sets refer to it, so in these shapes the cost grows little faster than the facts. `points-to` has to spell the sets out, and prints 2.8 GB and 4.3 GB here. A file whose lines are shuffled takes about three times as long, and four times the memory. The search for loops uses one thread, and the search for chains at most four.
+A large set is stored once, and other sets refer to it. Functions that walk a tree or a list from the same reference share one walk. So in these shapes the cost grows little faster than the facts. `points-to` has to spell the sets out, and prints 2.8 GB and 4.3 GB here. A file whose lines are shuffled takes about three times as long, and four times the memory. The search for loops uses one thread, and the search for chains at most four.
 
 The cost can still grow with the square of the facts. These shapes are known to do that:
 
 | Shape | Example |
 |-|-|
-| Many functions each walk, by `p = *p`, one list whose every link is a different object | 8,000 functions and links take 12 s and 6.6 GB. |
+| Many functions walk one long list, each from a different link | 2,000 functions and links take 1.5 s and 170 MB. |
+| Many functions walk one structure, but each gets its start by `new`, by an indirect call, or through a variable of its own that has other sources too | 2,000 functions and nodes take 1 s and 330 MB. |
+| The same, but a step is two loads, or goes through a variable that has other sources too, as in `q = 0`, `q = *p` and `p = q` | 2,000 take 1 s and 340 MB. |
+| Many functions walk a second large structure too, but under half as many as walk the first | Each of them keeps all of the second. |
 | Many references each reach a large set by 16 or more loads in a row | The set is copied to each. |
 | For `calls`, many different large sets of functions lead to a call | 133,000 functions, each adding to the set before it, take 0.8 GB. |
 | An indirect call has thousands of arguments | 100,000 take 15 s. |
+
+The first four grow faster still if each function also stores an object of its own in the nodes. Then 200 can take over 8 s.
 
 ## The code
 | In src/ | What it does |
@@ -100,6 +107,7 @@ The cost can still grow with the square of the facts. These shapes are known to 
 | loading, program | Number one part's names and facts, in an order that doesn't depend on the file's |
 | wiring, ports | Turn facts into flows between nodes |
 | solver, shard, mail, layout, loops | Run the rounds and collapse the loops. Start with solver.stet. |
+| walks | Find the references that walk a structure from the same start, and give them one walk to share |
 | completeness | Check that a solution leaves nothing out |
 | network, routes, writers, chain | Find the writers, build their chains and check them |
 | hubs, targets, listing | Spell out the sets, and make the lines of `points-to` and `calls` |
