@@ -12,19 +12,23 @@ None.
 6. A line that can't be understood is refused, and never skipped.
 7. No byte-order mark or stray byte hides a fact, or shifts a line's number.
 8. A function that walks a structure is given only what it can reach from where it starts, and all of that.
+9. What's stored in one named field never comes out of a load of another, unless some other fact puts it there too.
+10. No function that could change the field I ask about is left out, whether it names the field or not.
 
 ## Other rules
-- A large program is a few million facts in ordinary shapes, which include many functions walking one tree or list. There the time and memory of `writers` and `calls` keep in step with the facts. A rarer shape may be quadratic, if README.md lists it once it's known.
+- A large program is a few million facts in ordinary shapes, which include thousands of field names, and many functions walking one tree or list. There the time and memory of `writers` and `calls` keep in step with the facts. A rarer shape may be quadratic, if README.md lists it once it's known.
 - The facts are C-like lines that each name their function, so that their order can't matter. README.md has the format.
 - A writer has a store of its own. A function that only calls a writer isn't one.
 - Code that nothing calls counts, since the facts name no entry point.
 - An indirect call reaches a function whatever its number of parameters, since old C makes such calls.
 - Allocations with the same name are the same object, even in different functions.
-- Any store counts as a change, even one whose value points nowhere. Allocating an object doesn't.
+- Any store counts as a change to its object, whatever its field, and even if its value points nowhere. Allocating an object doesn't.
 - A load or a store through a reference to a function does nothing, and nor does a call through a reference to an object.
 - In any call, arguments and parameters are paired from the left, and those left over are ignored.
 - A variable needs no declaration, and one that nothing is assigned to points nowhere.
 - Any value that begins with a digit is a number, such as `0x1f` or `2d_point`.
+- A field's name can't begin with a digit either, and `q = 0->a` is refused as `q = *0` is.
+- If `writers` is given both an unknown object and an unknown field, it reports the field.
 - Columns count characters. A stray byte in a comment counts as one, and so does a UTF-8 character that's cut short.
 - `&` only takes a function. A variable whose address is taken has to be written as an object.
 - A function may be declared twice only with the same parameters. A repeated fact is cited by its first line, but one that's spaced differently is listed as another fact.
