@@ -26,7 +26,7 @@ pub fn Chain.is_valid(self, program: Program) -> Bool {
 
 fn Chain.ends_at_store(self, program: Program) -> Bool {
   fact = program.facts.get(Int(@store)) else return false
-  fact.action is :store(pointer, _)
+  fact.action is :store(pointer, _, _)
     and @steps.last()?.conclusion == PointsTo { place: pointer, target: @object }
 }
 
@@ -48,7 +48,7 @@ fn copies(program: Program, action: Action, from: Place, to: Place) -> Bool {
     :assign(left, right) => left == to and right == from
     :call(function, call) => program.functions.get(Int(function)) is some(callee)
       and passes(program, call, callee, from, to)
-    :point(_, _) | :load(_, _) | :store(_, _) | :call_through(_, _) => false
+    :point(_, _) | :load(_, _, _) | :store(_, _, _) | :call_through(_, _) => false
   }
 }
 
@@ -60,9 +60,9 @@ fn copies_through(
   to: Place,
 ) -> Bool {
   match action {
-    :load(left, pointer) =>
+    :load(left, pointer, _) =>
       pointer == known.place and left == to and program.contents(known.target) == from
-    :store(pointer, right) =>
+    :store(pointer, right, _) =>
       pointer == known.place and right == from and program.contents(known.target) == to
     :call_through(pointer, call) => pointer == known.place
       and program.callee(known.target) is some(callee)

@@ -89,8 +89,8 @@ spec fn is_obeyed(program: Program, solution: Solution, action: Action) -> Bool 
   match action {
     :point(to, target) => solution.points(to, target)
     :assign(to, from) => carries(solution, Link { from, to })
-    :load(to, pointer) => has_role(solution, pointer, :read, to)
-    :store(pointer, from) => has_role(solution, pointer, :write, from)
+    :load(to, pointer, _) => has_role(solution, pointer, :read, to)
+    :store(pointer, from, _) => has_role(solution, pointer, :write, from)
     :call(function, id) => program.functions.get(Int(function)) is some(callee)
       and program.calls.get(Int(id)) is some(call)
       and is_bound(solution, call, callee)
@@ -105,8 +105,8 @@ inline fn action_passes(program: Program, solution: Solution, action: Action) ->
   match action {
     :point(to, target) => solution.has_member(solution.layout.nodes.of(to), target)
     :assign(to, from) => link_passes(solution, Link { from, to })
-    :load(to, pointer) => role_passes(solution, pointer, :read, to)
-    :store(pointer, from) => role_passes(solution, pointer, :write, from)
+    :load(to, pointer, _) => role_passes(solution, pointer, :read, to)
+    :store(pointer, from, _) => role_passes(solution, pointer, :write, from)
     :call(function, id) => call_passes(solution, program.calls[id], program.functions[function])
     :call_through(pointer, id) => indirect_call_passes(solution, program.calls[id], pointer)
   }

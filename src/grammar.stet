@@ -47,6 +47,10 @@ pub spec fn statement(line: [u8], at: Int) -> Int? {
   if keyword(line, at, "return") is some(after) { return value(line, after) }
 
   after = try name(line, at)
+  if has_arrow(line, after) {
+    return value(line, try symbol(line, try field(line, after), '='))
+  }
+
   if line.get(after) == '(' {
     list(line, after, true)
   } else {
@@ -65,7 +69,24 @@ pub spec fn assignment(line: [u8], at: Int) -> Int? {
   if keyword(line, at, "new") is some(after) { return name(line, after) }
 
   after = try value(line, at)
+  if has_arrow(line, after) and name(line, at) is not none { return field(line, after) }
   if line.get(after) == '(' { list(line, after, true) } else { after }
+}
+
+// An arrow and a field's name, which may be a keyword.
+pub spec fn field(line: [u8], at: Int) -> Int? {
+  opaque
+
+  claim spans(line, at, result)
+
+  if not has_arrow(line, at) { return none }
+  start = next(line, at + 2)
+  first = try word(line, start).first()
+  if first.is_digit() { none } else { next(line, start + word(line, start).size) }
+}
+
+pub spec fn has_arrow(line: [u8], at: Int) -> Bool {
+  line.get(at) == '-' and line.get(at + 1) == '>'
 }
 
 pub spec fn indirect_call(line: [u8], at: Int) -> Int? {

@@ -1,6 +1,8 @@
 // Turns the sections that a survey has checked into a Program, on all cores.
 import parallel
-import ./program { Action, Call, CallId, Fact, Function, FunctionId, Place, Program, Target }
+import ./program {
+  Action, Call, CallId, Fact, Field, Function, FunctionId, Place, Program, Target, any_field,
+}
 import ./scanning { Line, Scanner }
 import ./survey { Section }
 import ./syntax
@@ -8,7 +10,7 @@ import ./syntax
 const functions_in_batch = 64
 
 // A batch of functions, numbered as if it were the whole program. A Place is a position in
-// `variables`, and a Target in `targets`.
+// `variables`, a Target in `targets`, and a Field in `fields`.
 type Draft {
   facts: List<Fact> = [],
   calls: List<Call> = [],
@@ -18,6 +20,7 @@ type Draft {
   locals: List<Str> = [],
   globals: List<Str> = [],
   objects: List<Str> = [],
+  fields: List<Str> = [""],
   scope: Map<Str, Place> = Map(),  // the variables of the function that is being read
 }
 
@@ -42,6 +45,7 @@ pub fn program_of(sections: [Section]) -> Program uses nothing {
   })
 
   [objects, globals] = shared else panic("there are two")
+  fields = in_order([""] + drafts.flat_map(draft => draft.fields))
 
   var starts = List<Start>(), next = Start { place: objects.size + globals.size, call: 0 }
   for draft in drafts {
@@ -49,13 +53,14 @@ pub fn program_of(sections: [Section]) -> Program uses nothing {
     next = Start { place: next.place + draft.locals.size, call: next.call + draft.calls.size }
   }
 
-  drafts.parallel_each((at, edit draft) => draft.renumber(starts[at], objects, globals))
+  drafts.parallel_each((at, edit draft) => draft.renumber(starts[at], objects, globals, fields))
   var program = Program {
     facts: [],
     calls: [],
     functions: [],
     place_names: objects.keys() + globals.keys(),
     target_names: objects.keys() + functions.keys(),
+    field_names: fields.keys(),
     object_count: objects.size,
   }
 
@@ -123,8 +128,8 @@ inline fn Draft.action(edit self, line: Line, functions: Set<Str>) -> Action? {
   match line.kind {
     :declare => none
     :assign => :assign(@place(line.left), @place(line.right))
-    :load => :load(@place(line.left), @place(line.right))
-    :store => :store(@place(line.left), @place(line.right))
+    :load => :load(@place(line.left), @place(line.right), @field(line.field))
+    :store => :store(@place(line.left), @place(line.right), @field(line.field))
     :allocate => {
       @objects.push(line.right)
       :point(@place(line.left), @target(:object(u32(@objects.size - 1))))
@@ -141,6 +146,12 @@ inline fn Draft.action(edit self, line: Line, functions: Set<Str>) -> Action? {
 fn Draft.target(edit self, pointee: Pointee) -> Target {
   @targets.push(pointee)
   Target(@targets.size - 1)
+}
+
+inline fn Draft.field(edit self, take name: Str) -> Field {
+  if name.is_empty() { return any_field }
+  @fields.push(name)
+  Field(@fields.size - 1)
 }
 
 fn Draft.call(edit self, line: Line) -> CallId {
@@ -177,7 +188,13 @@ fn Draft.place(edit self, take name: Str) -> Place {
 // The numbers that a draft's first local and first call have in the program.
 type Start { place: Int, call: Int }
 
-fn Draft.renumber(edit self, start: Start, objects: Set<Str>, globals: Set<Str>) {
+fn Draft.renumber(
+  edit self,
+  start: Start,
+  objects: Set<Str>,
+  globals: Set<Str>,
+  all_fields: Set<Str>,
+) {
   places = SideTable<Place, Place>.filled_by(@variables, variable => match variable {
     :local(at) => Place(start.place + at)
     :global(at) => Place(objects.size + number_of(globals, @globals[at]))
@@ -188,12 +205,13 @@ fn Draft.renumber(edit self, start: Start, objects: Set<Str>, globals: Set<Str>)
     :function(id) => Target(objects.size + Int(id))
   })
 
+  fields = SideTable<Field, Field>.filled_by(@fields, name => Field(number_of(all_fields, name)))
   for edit fact in @facts {
     fact.action = match fact.action {
       :point(to, target) => :point(places[to], targets[target])
       :assign(to, from) => :assign(places[to], places[from])
-      :load(to, pointer) => :load(places[to], places[pointer])
-      :store(pointer, from) => :store(places[pointer], places[from])
+      :load(to, pointer, field) => :load(places[to], places[pointer], fields[field])
+      :store(pointer, from, field) => :store(places[pointer], places[from], fields[field])
       :call(function, call) => :call(function, CallId(start.call + Int(call)))
       :call_through(pointer, call) => :call_through(places[pointer], CallId(start.call + Int(call)))
     }

@@ -68,6 +68,7 @@ test "however its lines end, a file is refused or all of its facts are loaded" (
 fn describe(program: Program) -> List<Text> {
   var parts = program.places_by_label().map(place => program.place_label(place))
   for target: Target, _ in program.target_names { parts.push(program.target_label(target)) }
+  parts.push(program.field_names.join(" "))
   for function in program.functions {
     parts.push("{function.name} {labels(program, function.parameters + [function.result])}")
   }
@@ -77,8 +78,8 @@ fn describe(program: Program) -> List<Text> {
     parts.push(match fact.action {
       :point(to, target) => "point {labels(program, [to])} {Int(target)}"
       :assign(to, from) => "assign {labels(program, [to, from])}"
-      :load(to, pointer) => "load {labels(program, [to, pointer])}"
-      :store(pointer, from) => "store {labels(program, [pointer, from])}"
+      :load(to, pointer, field) => "load {labels(program, [to, pointer])} {Int(field)}"
+      :store(pointer, from, field) => "store {labels(program, [pointer, from])} {Int(field)}"
       :call(function, call) => "call {Int(function)} {call_labels(program, call)}"
       :call_through(pointer, call) => "{labels(program, [pointer])} {call_labels(program, call)}"
     })
@@ -106,6 +107,7 @@ test "it does so for odd lines, and for many functions" {
   for n in 0..3 * functions_in_batch {
     text.add("fn function_{n}(a)\nf: variable_{n} = function_{n}(@global_{n % 7}, 1)\n")
     text.add("function_{n}: a = new object_{n % 9}\nfunction_{n}: *a = @global_{n % 5}\n")
+    text.add("function_{n}: a->field_{n % 11} = 0\nfunction_{n}: b = @g -> field_{n}\n")
     text.add("function_{n}: b = &function_{n / 2}\nfunction_{n}: return b\nfunction_{n}: (*b)(a)\n")
   }
 

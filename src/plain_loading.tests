@@ -1,12 +1,12 @@
 // Turns the text of a facts file into a Program in the plain way, to compare with the real loader.
-import ./program { Action, Call, CallId, Fact, Function, FunctionId, Place, Program, Target }
+import ./program { Action, Call, CallId, Fact, Field, Function, FunctionId, Place, Program, Target }
 import ./scanning { LoadError }
 import ./syntax { Statement }
 
 type Line { number: Int, text: Str, function: Str, statement: Statement }
 
 // The names that all functions share. Each set is in sorted order.
-type Names { objects: Set<Str>, functions: Set<Str>, globals: Set<Str> }
+type Names { objects: Set<Str>, functions: Set<Str>, globals: Set<Str>, fields: Set<Str> }
 
 // One function's part of the file. `lines` has positions in the list of all lines.
 type Body { lines: List<Int>, parameters: List<Str>, locals: Set<Str> }
@@ -34,6 +34,7 @@ pub fn load(text: Str) -> Program {
     functions: List.filled_by(scopes.size, id => scopes[id].function(names.functions.key_at(id))),
     place_names,
     target_names: names.objects.keys() + names.functions.keys(),
+    field_names: names.fields.keys(),
     object_count: names.objects.size,
   }
 }
@@ -57,13 +58,20 @@ fn parse_lines(text: Str) -> List<Line> {
 
 fn shared_names(lines: [Line]) -> Names {
   var objects = Set<Str>(), functions = Set<Str>(), globals = Set<Str>()
+  var fields = Set<Str>.of([""])
   for line in lines {
     if line.statement is :declare(_) { functions.add(line.function) }
     if line.statement is :allocate(_, object) { objects.add(object) }
+    if line.statement is :load(_, _, field) | :store(_, _, field) { fields.add(field) }
     add_variables(line.statement, edit globals, syntax.is_global)
   }
 
-  Names { objects: in_order(objects), functions: in_order(functions), globals: in_order(globals) }
+  Names {
+    objects: in_order(objects),
+    functions: in_order(functions),
+    globals: in_order(globals),
+    fields: in_order(fields),
+  }
 }
 
 fn in_order(take names: Set<Str>) -> Set<Str> { Set.of(names.into_list().sorted()) }
@@ -124,8 +132,8 @@ fn Scope.action(self, line: Line, edit calls: List<Call>) -> Action? {
     :address(to, name) =>
       :point(@place(to), Target(@names.objects.size + @names.function(name, line)))
     :assign(to, from) => :assign(@place(to), @place(from))
-    :load(to, pointer) => :load(@place(to), @place(pointer))
-    :store(pointer, from) => :store(@place(pointer), @place(from))
+    :load(to, pointer, field) => :load(@place(to), @place(pointer), @field(field))
+    :store(pointer, from, field) => :store(@place(pointer), @place(from), @field(field))
     :call(to, name, arguments) =>
       :call(FunctionId(@names.function(name, line)), @call(to, arguments, edit calls))
     :call_through(to, pointer, arguments) =>
@@ -147,8 +155,10 @@ fn Scope.place(self, variable: Str) -> Place {
   }
 }
 
+fn Scope.field(self, name: Str) -> Field { Field(number_of(@names.fields, name)) }
+
 fn number_of(names: Set<Str>, name: Str) -> Int {
-  names.position(name) else panic("every object and variable has been collected")
+  names.position(name) else panic("every name has been collected")
 }
 
 fn add_variables(statement: Statement, edit variables: Set<Str>, is_wanted: fn(Str) -> Bool) {
@@ -157,7 +167,7 @@ fn add_variables(statement: Statement, edit variables: Set<Str>, is_wanted: fn(S
   (first, second): (Str?, Str?) = match statement {
     :declare(_) => (none, none)
     :allocate(to, _) | :address(to, _) => (to, none)
-    :assign(a, b) | :load(a, b) | :store(a, b) => (a, b)
+    :assign(a, b) | :load(a, b, _) | :store(a, b, _) => (a, b)
     :call(to, _, _) => (to, none)
     :call_through(to, pointer, _) => (to, pointer)
   }

@@ -1,14 +1,19 @@
 // The program under analysis, with a number for each name.
 //
-// Functions, objects, globals and facts are numbered in sorted order, and a function's variables as
-// they appear in its sorted facts. So the same lines in any order give the same Program, apart from
-// its line numbers. That's why no answer can depend on their order.
+// Functions, objects, globals, fields and facts are numbered in sorted order, and a function's
+// variables as they appear in its sorted facts. So the same lines in any order give the same
+// Program, apart from its line numbers. That's why no answer can depend on their order.
 
 // Something that holds references: a variable, or the contents of an object.
 pub type Place = index of Program.place_names
 
 // Something that a reference can point to. The objects come first, and then the functions.
 pub type Target = index of Program.target_names
+
+pub type Field = index of Program.field_names
+
+// The field of a load or a store by `*`, which may be any of them. Its name is empty.
+pub const any_field = Field(0)
 
 pub type FactId = index of Program.facts
 pub type CallId = index of Program.calls
@@ -19,8 +24,8 @@ pub data Call { arguments: List<Place>, result: Place? }
 pub type Action =
   | point(to: Place, target: Target)  // an allocation, or taking a function's address
   | assign(to: Place, from: Place)
-  | load(to: Place, pointer: Place)
-  | store(pointer: Place, from: Place)
+  | load(to: Place, pointer: Place, field: Field)
+  | store(pointer: Place, from: Place, field: Field)
   | call(function: FunctionId, call: CallId)
   | call_through(pointer: Place, call: CallId)
 
@@ -36,6 +41,7 @@ pub data Program {
   functions: List<Function>,
   place_names: List<Str>,
   target_names: List<Str>,
+  field_names: List<Str>,
   object_count: Size,
 }
 

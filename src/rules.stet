@@ -18,7 +18,7 @@ pub spec fn is_derivable(program: Program, place: Place, target: Target) -> Bool
 // Whether a fact is a store through a reference that may point to the object.
 pub spec fn may_change(program: Program, fact: FactId, object: Target) -> Bool {
   Int(fact) < program.facts.size
-    and program.facts[fact].action is :store(pointer, _)
+    and program.facts[fact].action is :store(pointer, _, _)
     and is_derivable(program, pointer, object)
 }
 
@@ -30,12 +30,12 @@ pub spec fn obeys(program: Program, world: World, action: Action) -> Bool {
   match action {
     :point(to, target) => points(world, to, target)
     :assign(to, from) => includes(world, to, from)
-    :load(to, pointer) => every target: Target {
+    :load(to, pointer, _) => every target: Target {
       if points(world, pointer, target) and program.contents(target) is some(from) {
         includes(world, to, from)
       }
     }
-    :store(pointer, from) => every target: Target {
+    :store(pointer, from, _) => every target: Target {
       if points(world, pointer, target) and program.contents(target) is some(to) {
         includes(world, to, from)
       }

@@ -1,5 +1,5 @@
-// Reads lines of facts quickly. A short line with the usual spacing is taken apart here, with few
-// branches. Any other goes to syntax.stet, which words the mistakes.
+// Reads lines of facts quickly. A short line with the usual spacing and no field is taken apart
+// here, with few branches. Any other goes to syntax.stet, which words the mistakes.
 part proofs/scanning
 
 import masks
@@ -10,8 +10,8 @@ pub data LoadError { line_number: Int, message: Text }
 
 pub type Kind =
   | assign        // function: left = right, or function: return right
-  | load          // function: left = *right
-  | store         // function: *left = right
+  | load          // function: left = *right, or function: left = right->field
+  | store         // function: *left = right, or function: left->field = right
   | declare       // fn function(arguments)
   | allocate      // function: left = new right
   | address       // function: left = &right
@@ -25,6 +25,7 @@ pub data Line {
   function: Str,
   left: Str = "",
   right: Str = "",
+  field: Str = "",
   arguments: Str = "",
 }
 
@@ -145,14 +146,15 @@ fn any_line(text: Str, at: Int, line_number: Int) -> (Line, Int) {
     :allocate(to, object) => (:allocate, to, object)
     :address(to, name) => (:address, to, name)
     :assign(to, from) => (:assign, to, from)
-    :load(to, pointer) => (:load, to, pointer)
-    :store(pointer, from) => (:store, pointer, from)
+    :load(to, pointer, _) => (:load, to, pointer)
+    :store(pointer, from, _) => (:store, pointer, from)
     :call(to, name, _) => (:call, to else "", name)
     :call_through(to, pointer, _) => (:call_through, to else "", pointer)
   }
 
+  field: Str = if statement is :load(_, _, name) | :store(_, _, name) { name } else { "" }
   arguments = (code.cut_last('(').1 else "").trim_suffix(")")
-  (Line { text: code.trim_start(), kind, function, left, right, arguments }, whole.size + 1)
+  (Line { text: code.trim_start(), kind, function, left, right, field, arguments }, whole.size + 1)
 }
 
 // A line's first 64 bytes are searched at once. The rest of the window lets any offset that's

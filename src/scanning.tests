@@ -28,6 +28,8 @@ const tokens = [
   "(",
   ")",
   ",",
+  "->",
+  "->x",
   "0",
   "x",
   "@",

@@ -9,13 +9,14 @@ pub const blank = ascii_set(" \t")
 pub const word_bytes =
   ascii_set_where(c => c is 'a'..='z' | 'A'..='Z' | '0'..='9' | '_' | '$' | '@')
 
+// `field` is empty in a load or a store by `*`.
 pub type Statement =
   | declare(parameters: List<Str>)                              // fn f(a, b)
   | allocate(to: Str, object: Str)                              // f: to = new object
   | address(to: Str, function: Str)                             // f: to = &function
   | assign(to: Str, from: Str)                                  // f: to = from
-  | load(to: Str, pointer: Str)                                 // f: to = *pointer
-  | store(pointer: Str, from: Str)                              // f: *pointer = from
+  | load(to: Str, pointer: Str, field: Str)                     // f: to = pointer->field
+  | store(pointer: Str, from: Str, field: Str)                  // f: pointer->field = from
   | call(to: Str?, function: Str, arguments: List<Str>)         // f: to = function(a, b)
   | call_through(to: Str?, pointer: Str, arguments: List<Str>)  // f: to = (*pointer)(a, b)
 
@@ -61,7 +62,7 @@ fn Reader.statement(edit self) -> Statement {
   if @accept('*') {
     pointer = @name()
     @demand('=')
-    return :store(pointer, @value())
+    return :store(pointer, @value(), "")
   }
 
   if @is_at('(') { return @indirect_call(none) }
@@ -69,6 +70,12 @@ fn Reader.statement(edit self) -> Statement {
 
   first = @name()
   if @is_at('(') { return :call(none, first, @list(allows_numbers: true)) }
+  if @is_at_arrow() {
+    field = @field()
+    @demand('=')
+    return :store(first, @value(), field)
+  }
+
   @demand('=')
   @assignment(first)
 }
@@ -77,13 +84,26 @@ fn Reader.statement(edit self) -> Statement {
 fn Reader.assignment(edit self, to: Str) -> Statement {
   claim grammar.assignment(@line, old @at) == if succeeds { @at } else { none }
 
-  if @accept('*') { return :load(to, @name()) }
+  if @accept('*') { return :load(to, @name(), "") }
   if @accept('&') { return :address(to, @name()) }
   if @is_at('(') { return @indirect_call(to) }
   if @accept_keyword("new") { return :allocate(to, @name()) }
 
   from = @value()
+  if @is_at_arrow() and not from[0].is_digit() { return :load(to, from, @field()) }
   if @is_at('(') { :call(to, from, @list(allows_numbers: true)) } else { :assign(to, from) }
+}
+
+// Reads an arrow and the field's name, which may be a keyword.
+fn Reader.field(edit self) -> Str {
+  require @is_at_arrow()
+  claim grammar.field(@line, old @at) == if succeeds { @at } else { none }
+
+  @advance(2)
+  word = word_at(@line, @at)
+  if word.is_empty() or word[0].is_digit() { fail @error("a name") }
+  @advance(word.size)
+  word
 }
 
 fn Reader.indirect_call(edit self, to: Str?) -> Statement {
@@ -155,6 +175,8 @@ fn Reader.accept(edit self, symbol: u8) -> Bool {
 }
 
 fn Reader.is_at(self, symbol: u8) -> Bool { @line.get(@at) == symbol }
+
+fn Reader.is_at_arrow(self) -> Bool { @is_at('-') and @line.get(@at + 1) == '>' }
 
 fn Reader.advance(edit self, size: Int) { @at = @line.skip(@at + size, blank) }
 

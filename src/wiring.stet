@@ -115,8 +115,8 @@ inline fn Batch.add(edit self, program: Program, fact: FactId) {
   match action {
     :point(to, target) => @add_seed(program, Seed { to, target, fact })
     :assign(to, from) => @add_flow(program, Flow { from, to, fact })
-    :load(variable, pointer) => @add_use(program, Use { pointer, role: :read, variable, fact })
-    :store(pointer, variable) => @add_use(program, Use { pointer, role: :write, variable, fact })
+    :load(variable, pointer, _) => @add_use(program, Use { pointer, role: :read, variable, fact })
+    :store(pointer, variable, _) => @add_use(program, Use { pointer, role: :write, variable, fact })
     :call(function, call) => @bind(program, program.calls[call], program.functions[function], fact)
     :call_through(pointer, call) => @bind_through(program, program.calls[call], pointer, fact)
   }

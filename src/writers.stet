@@ -34,7 +34,7 @@ fn stores_to(program: Program, solution: Solution, object: Target) -> List<FactI
 
   stores = all_stores(program)
   prove every fact: FactId {
-    if program.facts.get(Int(fact))?.action is some(:store(pointer, _)) {
+    if program.facts.get(Int(fact))?.action is some(:store(pointer, _, _)) {
       stores.has(Store { fact, pointer })
     }
   }
@@ -63,14 +63,16 @@ fn all_stores(program: Program) -> List<Store> {
 
   var stores = List<Store>()
   for at, fact in program.facts {
-    if fact.action is :store(pointer, _) { stores.push(Store { fact: FactId(at), pointer }) }
+    if fact.action is :store(pointer, _, _) { stores.push(Store { fact: FactId(at), pointer }) }
   }
 
   stores
 }
 
 spec fn Store.is_among(self, facts: [Fact]) -> Bool {
-  facts.get(Int(@fact)) is some(fact) and fact.action is :store(pointer, _) and pointer == @pointer
+  facts.get(Int(@fact)) is some(fact)
+    and fact.action is :store(pointer, _, _)
+    and pointer == @pointer
 }
 
 // A function's facts are consecutive.
@@ -164,7 +166,7 @@ pub spec fn Explainer.knows(self, position: Int, step: Step) -> Bool {
 }
 
 fn pointer_of(program: Program, fact: FactId) -> Place {
-  :load(_, pointer) | :store(pointer, _) | :call_through(pointer, _) =
+  :load(_, pointer, _) | :store(pointer, _, _) | :call_through(pointer, _) =
     program.facts[fact].action else panic("it goes through a pointer")
   pointer
 }

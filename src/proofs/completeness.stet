@@ -75,8 +75,8 @@ proof fn the_world_obeys(program: Program, solution: Solution, world: World, act
   require is_obeyed(program, solution, action)
   claim rules.obeys(program, world, action)
 
-  if action is :load(to, pointer) { a_user_reaches_all(program, solution, pointer, :read, to) }
-  if action is :store(pointer, from) {
+  if action is :load(to, pointer, _) { a_user_reaches_all(program, solution, pointer, :read, to) }
+  if action is :store(pointer, from, _) {
     a_user_reaches_all(program, solution, pointer, :write, from)
   }
 

@@ -51,8 +51,8 @@ proof fn a_fact_bounds_its_places(program: Program, fact: FactId) {
   spec action = program.facts[fact].action
   claim if action is :point(to, target) { is_derivable(program, to, target) }
   claim if action is :assign(to, from) { may_copy(program, from, to) }
-  claim if action is :load(to, pointer) { may_use(program, pointer, :read, to) }
-  claim if action is :store(pointer, from) { may_use(program, pointer, :write, from) }
+  claim if action is :load(to, pointer, _) { may_use(program, pointer, :read, to) }
+  claim if action is :store(pointer, from, _) { may_use(program, pointer, :write, from) }
   claim if action is :call(function, id)
       and program.calls.get(Int(id)) is some(call)
       and program.functions.get(Int(function)) is some(callee) {
