@@ -1,6 +1,6 @@
 // An explanation of why a store may change an object, and the check that each one has to pass. The
 // check reads only the facts, so it doesn't share the solver's mistakes.
-import ./program { Action, CallId, FactId, Function, Place, Program, Target }
+import ./program { Action, CallId, FactId, Function, Place, Program, Subject, may_be_same }
 import ./rules { PointsTo, World, is_derivable, obeys_all }
 
 // A conclusion, drawn from one fact and up to two earlier steps, which are named by position.
@@ -12,7 +12,7 @@ pub data Step {
 }
 
 // The last step shows that the store's pointer may point to the object.
-pub data Chain { steps: List<Step>, store: FactId, object: Target }
+pub data Chain { steps: List<Step>, store: FactId, subject: Subject }
 
 pub fn Chain.is_valid(self, program: Program) -> Bool {
   claim result == (@ends_at_store(program) and steps_follow(program, @steps, @steps.size))
@@ -26,8 +26,9 @@ pub fn Chain.is_valid(self, program: Program) -> Bool {
 
 fn Chain.ends_at_store(self, program: Program) -> Bool {
   fact = program.facts.get(Int(@store)) else return false
-  fact.action is :store(pointer, _, _)
-    and @steps.last()?.conclusion == PointsTo { place: pointer, target: @object }
+  fact.action is :store(pointer, _, field)
+    and may_be_same(field, @subject.field)
+    and @steps.last()?.conclusion == PointsTo { place: pointer, target: @subject.object }
 }
 
 fn follows(program: Program, earlier: [Step], step: Step) -> Bool {
@@ -85,14 +86,14 @@ spec fn steps_follow(program: Program, steps: [Step], count: Int) -> Bool {
 }
 
 // Every conclusion in a chain that passes the check can be derived from the facts, and its store
-// may change its object.
+// may change its subject.
 pub proof fn a_valid_chain_is_derivable(program: Program, chain: Chain) {
   require chain.is_valid(program)
   claim every step in chain.steps {
     is_derivable(program, step.conclusion.place, step.conclusion.target)
   }
 
-  claim rules.may_change(program, chain.store, chain.object)
+  claim rules.may_change(program, chain.store, chain.subject)
 
   prove every world: World {
     if obeys_all(program, world) {

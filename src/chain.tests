@@ -1,4 +1,5 @@
 import ./loading
+import ./program { Target }
 
 // This uses every kind of fact to get Box to the store on its last line.
 const sample = """
@@ -38,7 +39,11 @@ fn by_hand(program: Program) -> Chain {
     pointer,
   })
 
-  Chain { steps, store: fact_on(program, 12), object: target_named(program, "Box") }
+  Chain {
+    steps,
+    store: fact_on(program, 12),
+    subject: Subject { object: target_named(program, "Box") },
+  }
 }
 
 fn place_named(program: Program, label: Str) -> Place {
@@ -89,6 +94,17 @@ test "a chain has to end at its own store and object" {
   right = by_hand(program)
   expect not Chain { ..right, store: fact_on(program, 6) }.is_valid(program)
   expect not Chain { ..right, store: fact_on(program, 11) }.is_valid(program)
-  expect not Chain { ..right, object: target_named(program, "Cell") }.is_valid(program)
+  expect not Chain { ..right, subject: Subject { object: target_named(program, "Cell") } }.is_valid(
+    program
+  )
   expect not Chain { ..right, steps: [] }.is_valid(program)
+}
+
+test "a chain's store has to be one that may be to its field" {
+  (store, is_valid) = each(("*y", true), ("y->size", true), ("y->count", false))
+  text = sample.replace("*y", store)
+  var program = loading.load(text)
+  right = by_hand(program)
+  subject = Subject { ..right.subject, field: program.number_field("size") }
+  expect right.is_valid(program) and Chain { ..right, subject }.is_valid(program) == is_valid
 }

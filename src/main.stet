@@ -7,6 +7,7 @@ import system
 import ./excerpt { Excerpt }
 import ./listing { Listing }
 import ./loading
+import ./program { Subject }
 import ./reading
 import ./report
 import ./solver
@@ -22,7 +23,7 @@ data Options {
 }
 
 type Command =
-  | writers(facts: cli.FileOrDash, object: Text)  // list the functions that may change it, and why
+  | writers(facts: cli.FileOrDash, object: Text)  // list who may change it or OBJECT.FIELD, and why
   | points_to(facts: cli.FileOrDash)  // list what each reference may point to
   | calls(facts: cli.FileOrDash)  // list the functions that each indirect call may reach
 
@@ -41,8 +42,13 @@ fn survey_of(pieces: [Text]) -> Survey uses nothing {
 }
 
 // Checks the whole file, and keeps only the part that allocates the object.
-fn part_with(pieces: [Text], object: Str) -> Excerpt uses nothing {
-  Excerpt.new(survey_of(pieces).part_with(object))
+fn part_with(pieces: [Text], object: Str, field: Str?) -> Excerpt uses nothing {
+  survey = survey_of(pieces)
+  if field is some(name) and not survey.has_field(name) {
+    fail Failure.bad_facts("{object}.{name}: no fact loads or stores a field named \"{name}\"")
+  }
+
+  Excerpt.new(survey.part_with(object))
 }
 
 fn listings_of(pieces: [Text], wants_calls: Bool) -> List<Listing> uses nothing {
@@ -64,11 +70,13 @@ fn run(options: Options) {
   cores.use_huge_pages()
 
   match options.command {
-    :writers(facts, name) => {
-      part = part_with(read_facts(facts), name)
-      program = loading.program_of(part.sections())
+    :writers(facts, asked) => {
+      (name, field_name) = asked.cut('.')
+      part = part_with(read_facts(facts), name, field_name)
+      var program = loading.program_of(part.sections())
       object = program.find_object(name) else fail Failure.bad_facts("no fact allocates {name}")
-      report.writers_of(program, solver.solve(program), object)
+      subject = Subject { object, field: program.number_field(field_name else "") }
+      report.writers_of(program, solver.solve(program), subject)
     }
     :points_to(facts) | :calls(facts) => {
       pieces = read_facts(facts)

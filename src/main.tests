@@ -394,3 +394,85 @@ test "a walker calls only the functions below its start" with scenarios {
       == printed("line 15: a: (*p)() -> hook()\nline 19: b: (*p)() -> nothing")
   })
 }
+
+const settings = """
+  fn main()
+  main: @c = new Config
+  fn set_timeout()
+  set_timeout: @c->timeout = 30
+  set_timeout: @c->dirty = 1
+  fn rename()
+  rename: @c->path = 0
+  fn wipe()
+  wipe: *@c = 0
+  fn show()
+  show: t = @c->timeout
+  show: s = @c->size
+  """
+
+test "a field's writers are those that store to it or by *" with scenarios {
+  expected = """
+    2 functions may change Config.timeout
+
+    set_timeout
+      1. @c -> Config                          by line 2: main: @c = new Config
+      So it may change Config.timeout at line 4: set_timeout: @c->timeout = 30
+
+    wipe
+      1. @c -> Config                          by line 2: main: @c = new Config
+      So it may change Config.timeout at line 9: wipe: *@c = 0
+    """
+  with_tool(() => {
+    expect run_command("writers - Config.timeout", input: settings) == printed(expected)
+  })
+}
+
+test "a store to any field changes its object" with scenarios {
+  expected = """
+    3 functions may change Config
+
+    rename
+      1. @c -> Config                          by line 2: main: @c = new Config
+      So it may change Config at line 7: rename: @c->path = 0
+
+    set_timeout
+      1. @c -> Config                          by line 2: main: @c = new Config
+      So it may change Config at line 5: set_timeout: @c->dirty = 1
+      And at line 4: set_timeout: @c->timeout = 30
+
+    wipe
+      1. @c -> Config                          by line 2: main: @c = new Config
+      So it may change Config at line 9: wipe: *@c = 0
+    """
+  with_tool(() => {
+    expect run_command("writers - Config", input: settings) == printed(expected)
+  })
+}
+
+test "a field that no fact names is refused" with scenarios {
+  field = each("tiemout", "", "timeout.dirty", "timeout.", "Config", "wipe", "t")
+  with_tool(() => {
+    expect run_command("writers - Config.{field}", input: settings)
+      == refused(1, "Config.{field}: no fact loads or stores a field named \"{field}\"")
+    expect run_command("writers - Confg.timeout", input: settings)
+      == refused(1, "no fact allocates Confg")
+  })
+}
+
+test "a field may be named only in another part of the program" with scenarios {
+  facts = "fn f()\nf: p = new Box\nf: p->size = 0\nfn g()\ng: p = new Crate\ng: n = p->count\n"
+  expected = """
+    1 function may change Box.count
+
+    f
+      1. f.p -> Box                            by line 2: f: p = new Box
+      So it may change Box.count at line 7: f: *p = 0
+    """
+  with_tool(() => {
+    expect run_command("writers - Box.count", input: facts)
+      == printed("0 functions may change Box.count")
+    expect run_command("writers - Box.count", input: "{facts}f: *p = 0") == printed(expected)
+    expect run_command("points-to -", input: "fn f()\nf: p = new Box\nf: q = p->a->b\n")
+      == refused(1, "line 3: expected the end of the line at column 12")
+  })
+}

@@ -15,9 +15,15 @@ pub type Field = index of Program.field_names
 // The field of a load or a store by `*`, which may be any of them. Its name is empty.
 pub const any_field = Field(0)
 
+// Only two different names are sure to be different fields.
+pub fn may_be_same(a: Field, b: Field) -> Bool { a == b or a == any_field or b == any_field }
+
 pub type FactId = index of Program.facts
 pub type CallId = index of Program.calls
 pub type FunctionId = index of Program.functions
+
+// What `writers` is asked about. With `any_field`, that's the whole object.
+pub data Subject { object: Target, field: Field = any_field }
 
 pub data Call { arguments: List<Place>, result: Place? }
 
@@ -59,6 +65,12 @@ pub fn Program.callee(self, target: Target) -> read Function? {
 
 pub fn Program.find_object(self, name: Str) -> Target? {
   Target(try @target_names[..@object_count].find(name))
+}
+
+// A field that only other parts of the file name is given a number too.
+pub fn Program.number_field(edit self, take name: Str) -> Field {
+  @field_names.push_unique(name)
+  Field(@field_names.find(name) else panic("it's there now"))
 }
 
 // Adds `*object`, `@global` or `function.variable`. A right guess at the function saves a search.
@@ -137,6 +149,28 @@ pub spec fn Program.target_words(self, target: Target) -> [u8] {
   if Int(target) < @object_count { name.bytes } else { name.bytes + "()".bytes }
 }
 
+// Adds `.field`, or nothing for `any_field`.
+pub fn Program.add_field_label(self, field: Field, edit out: List<u8>) {
+  claim out == old out + @field_words(field)
+
+  if field == any_field { return }
+  out.push('.')
+  out.extend(@field_names[field])
+}
+
+pub spec fn Program.field_words(self, field: Field) -> [u8] {
+  opaque
+  name = @field_names.get(Int(field)) else return []
+  if field == any_field { [] } else { ['.'] + name.bytes }
+}
+
+pub fn Program.subject_label(self, subject: Subject) -> Text {
+  var label = List<u8>()
+  @add_target_label(subject.object, edit label)
+  @add_field_label(subject.field, edit label)
+  label.into_text_lossy()
+}
+
 pub fn Program.place_label(self, place: Place) -> Text {
   var label = List<u8>()
   @add_place_label(place, edit label)
@@ -144,9 +178,7 @@ pub fn Program.place_label(self, place: Place) -> Text {
 }
 
 pub fn Program.target_label(self, target: Target) -> Text {
-  var label = List<u8>()
-  @add_target_label(target, edit label)
-  label.into_text_lossy()
+  @subject_label(Subject { object: target })
 }
 
 pub fn Program.first_local(self) -> Int { @end_of_locals(-1) }

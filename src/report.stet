@@ -4,7 +4,7 @@ import parallel
 import ./chain { Chain, Step }
 import ./network { Network }
 import ./output
-import ./program { FactId, Program, Target }
+import ./program { FactId, Program, Subject }
 import ./routes { Tree }
 import ./rows { Rows }
 import ./rules { may_change }
@@ -33,16 +33,16 @@ spec fn Group.is_for(self, program: Program) -> Bool {
   are_worded(program, @explainer, @phrases, @explainer.known.size)
 }
 
-// Prints each function that may change the object, with a chain for one of its stores.
-pub fn writers_of(program: Program, take solution: Solution, object: Target) {
+// Prints each function that may change the subject, with a chain for one of its stores.
+pub fn writers_of(program: Program, take solution: Solution, subject: Subject) {
   proved require solution.is_exact(program)
 
-  found = writers.find(program, solution, object)
-  name = program.target_label(object)
+  found = writers.find(program, solution, subject)
+  name = program.subject_label(subject)
   io.write_stdout("{found.size.with_noun("function", "functions")} may change {name}\n")
 
   shares = found.chunks(max(found.size.ceil_div(most_groups), smallest_group)).list()
-  groups = groups_for(program, solution.into_flows(), object, shares)
+  groups = groups_for(program, solution.into_flows(), subject, shares)
   batches = batches_for(program, groups, shares)
   output.print_in_order(batches.size, number => {
     Batch { group, first, end } = batches[number]
@@ -69,20 +69,23 @@ fn batches_for(program: Program, groups: [Group], shares: [[Writer]]) -> List<Ba
 fn groups_for(
   program: Program,
   take flows: Flows,
-  object: Target,
+  subject: Subject,
   shares: [[Writer]],
 ) -> List<Group> uses nothing {
-  claim every group in result { group.is_for(program) and group.explainer.object == object }
+  claim every group in result { group.is_for(program) and group.explainer.subject == subject }
 
   network = Network.new(program, flows)
-  tree = Tree.new(network, object)
+  tree = Tree.new(network, subject.object)
   parallel.map(shares, own => {
-    Group.new(program, Explainer.new(program, network, tree, own.map(writer => writer.stores[0])))
+    Group.new(
+      program,
+      Explainer.new(program, network, tree, subject.field, own.map(writer => writer.stores[0])),
+    )
   })
 }
 
 fn Group.new(program: Program, take explainer: Explainer) -> Group {
-  claim result.is_for(program) and result.explainer.object == explainer.object
+  claim result.is_for(program) and result.explainer.subject == explainer.subject
 
   var phrases = Rows<u8>.new(), words = List<u8>()
   for at in 0..explainer.known.size {
@@ -119,19 +122,19 @@ inline fn prefetch(program: Program, explainer: Explainer, at: Int) {
 fn Group.text_for(self, program: Program, batch: [Writer]) -> List<u8> {
   proved require @is_for(program)
   proved require every writer in batch {
-    every store in writer.stores { may_change(program, store, @explainer.object) }
+    every store in writer.stores { may_change(program, store, @explainer.subject) }
   }
 
   // The text is just each writer in turn, with a chain that passed the check.
   claim any chains: List<Chain> {
-    explain(program, @explainer.object, chains, batch)
+    explain(program, @explainer.subject, chains, batch)
       and result == wording.of_writers(program, chains, batch)
   }
 
   var out = List<u8>(), picker = Picker.new()
   spec var chains: List<Chain> = []
   for at, writer in batch {
-    invariant explain(program, @explainer.object, chains, batch[..at])
+    invariant explain(program, @explainer.subject, chains, batch[..at])
     invariant out == wording.of_writers(program, chains, batch)
 
     explained = @explainer.explain(program, writer.stores[0], edit picker)
@@ -142,9 +145,9 @@ fn Group.text_for(self, program: Program, batch: [Writer]) -> List<u8> {
   out
 }
 
-spec fn explain(program: Program, object: Target, chains: [Chain], batch: [Writer]) -> Bool {
+spec fn explain(program: Program, subject: Subject, chains: [Chain], batch: [Writer]) -> Bool {
   chains.size == batch.size and every at, chain in chains {
-    chain.is_valid(program) and chain.object == object and batch[at].stores.first() == chain.store
+    chain.is_valid(program) and chain.subject == subject and batch[at].stores.first() == chain.store
   }
 }
 
@@ -158,7 +161,7 @@ fn Group.add_writer(
 ) {
   proved require @is_for(program), @explainer.has_at(positions, explained.steps)
   proved require explained.is_valid(program)
-  proved require every store in other_stores { may_change(program, store, explained.object) }
+  proved require every store in other_stores { may_change(program, store, explained.subject) }
 
   // What's printed is the chain that was checked.
   claim out == old out + wording.of_writer(program, explained, other_stores)
@@ -250,7 +253,8 @@ fn add_ending(program: Program, explained: Chain, edit out: List<u8>) {
   claim out == old out + wording.ending(program, explained)
 
   out.extend("  So it may change ")
-  program.add_target_label(explained.object, edit out)
+  program.add_target_label(explained.subject.object, edit out)
+  program.add_field_label(explained.subject.field, edit out)
   out.extend(" at ")
   add_citation(program, explained.store, edit out)
 }

@@ -1,6 +1,8 @@
 // Andersen's rules, which say what follows from a program's facts. Every claim about an answer is
 // stated in these terms. None of this runs.
-import ./program { Action, CallId, FactId, Function, Place, Program, Target }
+import ./program {
+  Action, CallId, FactId, Field, Function, Place, Program, Subject, Target, any_field,
+}
 
 pub data PointsTo { place: Place, target: Target }
 
@@ -15,11 +17,18 @@ pub spec fn is_derivable(program: Program, place: Place, target: Target) -> Bool
   }
 }
 
-// Whether a fact is a store through a reference that may point to the object.
-pub spec fn may_change(program: Program, fact: FactId, object: Target) -> Bool {
+// Whether a fact is a store through a reference that may point to the object, and may be to the
+// field.
+pub spec fn may_change(program: Program, fact: FactId, subject: Subject) -> Bool {
   Int(fact) < program.facts.size
-    and program.facts[fact].action is :store(pointer, _, _)
-    and is_derivable(program, pointer, object)
+    and program.facts[fact].action is :store(pointer, _, field)
+    and is_derivable(program, pointer, subject.object)
+    and may_meet(field, subject.field)
+}
+
+// Two accesses to an object may be to the same field, unless they name different ones.
+pub spec fn may_meet(a: Field, b: Field) -> Bool {
+  not (a != any_field and b != any_field and a != b)
 }
 
 pub spec fn obeys_all(program: Program, world: World) -> Bool {

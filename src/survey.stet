@@ -30,6 +30,7 @@ type Piece {
   first_function: Int = 0,
   runs: List<Run> = [],
   functions: Map<Str, Declarations> = Map(),
+  fields: Set<Str> = Set(),
   groups: List<u32> = [],  // for each function, the lowest that calls in this piece join it to
   buckets: List<Bucket>,
 }
@@ -119,6 +120,7 @@ simd fn Piece.new(text: Str) -> Piece {
     }
 
     if syntax.is_global(line.left) { piece.mention(hash_of(line.left), function) }
+    if not line.field.is_empty() { piece.fields.add(line.field) }
     match line.kind {
       :assign | :load | :store | :call_through => if syntax.is_global(line.right) {
         piece.mention(hash_of(line.right), function)
@@ -241,6 +243,9 @@ fn is_plainly_right(pieces: [Piece], bucket: Int) -> Bool {
 
   functions.all((_, first) => first.declarations is :one)
 }
+
+// Whether any fact loads or stores a field of this name.
+pub fn Survey.has_field(self, name: Str) -> Bool { @pieces.any(piece => piece.fields.has(name)) }
 
 // Returns the sections of the part that allocates an object, in the file's order.
 pub fn Survey.part_with(self, object: Str) -> List<Section> {

@@ -63,7 +63,8 @@ pub spec fn premises(step: Step) -> [u8] {
 
 pub spec fn ending(program: Program, chain: Chain) -> [u8] {
   "  So it may change ".bytes
-    + program.target_words(chain.object)
+    + program.target_words(chain.subject.object)
+    + program.field_words(chain.subject.field)
     + " at ".bytes
     + citation(program, chain.store)
 }

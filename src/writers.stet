@@ -1,7 +1,7 @@
-// Finds the functions that may change an object, and explains each.
+// Finds the functions that may change an object or one of its fields, and explains each.
 import ./chain { Chain, Step }
 import ./network { Crossing, FlowId, Network }
-import ./program { Fact, FactId, FunctionId, Place, Program, Target }
+import ./program { Fact, FactId, Field, FunctionId, Place, Program, Subject, Target, may_be_same }
 import ./routes { Finder, Tree }
 import ./rules { PointsTo, may_change }
 import ./solver { Solution }
@@ -10,17 +10,17 @@ import ./targets { Span, Targets }
 
 pub data Writer { function: FunctionId, stores: List<FactId> }
 
-pub fn find(program: Program, solution: Solution, object: Target) -> List<Writer> uses nothing {
+pub fn find(program: Program, solution: Solution, subject: Subject) -> List<Writer> uses nothing {
   proved require solution.is_exact(program)
 
-  // A store is listed just if it may change the object, and then it's under its own function.
+  // A store is listed just if it may change the subject, and then it's under its own function.
   claim every store: FactId {
-    (any writer in result { writer.stores.has(store) }) == may_change(program, store, object)
+    (any writer in result { writer.stores.has(store) }) == may_change(program, store, subject)
   }
 
   claim every writer in result { writer.owns_its_stores(program) }
 
-  by_function(program, stores_to(program, solution, object))
+  by_function(program, stores_to(program, solution, subject))
 }
 
 pub spec fn Writer.owns_its_stores(self, program: Program) -> Bool {
@@ -28,42 +28,46 @@ pub spec fn Writer.owns_its_stores(self, program: Program) -> Bool {
     and every store in @stores { program.facts.get(Int(store))?.function == @function }
 }
 
-fn stores_to(program: Program, solution: Solution, object: Target) -> List<FactId> {
+fn stores_to(program: Program, solution: Solution, subject: Subject) -> List<FactId> {
   proved require solution.is_exact(program)
-  claim every store: FactId { result.has(store) == may_change(program, store, object) }
+  claim every store: FactId { result.has(store) == may_change(program, store, subject) }
 
   stores = all_stores(program)
   prove every fact: FactId {
-    if program.facts.get(Int(fact))?.action is some(:store(pointer, _, _)) {
-      stores.has(Store { fact, pointer })
+    if program.facts.get(Int(fact))?.action is some(:store(pointer, _, field)) {
+      stores.has(Store { fact, pointer, field })
     }
   }
 
   nodes = stores.map(store => solution.node_for(program, store.pointer))
-  sets = Targets.new(solution, nodes, Span.only(object))
+  sets = Targets.new(solution, nodes, Span.only(subject.object))
   var found = List<FactId>(), set = SparseSet.new()
   for at, store in stores {
     // So far, nothing extra has been found, and nothing has been missed.
-    invariant every fact in found { may_change(program, fact, object) }
+    invariant every fact in found { may_change(program, fact, subject) }
     invariant every done in stores[..at] {
-      if may_change(program, done.fact, object) { found.has(done.fact) }
+      if may_change(program, done.fact, subject) { found.has(done.fact) }
     }
 
     sets.spell_out(at, edit set)
-    if set.contains(u32(object)) { found.push(store.fact) }
+    if set.contains(u32(subject.object)) and may_be_same(store.field, subject.field) {
+      found.push(store.fact)
+    }
   }
 
   found
 }
 
-type Store { fact: FactId, pointer: Place }
+type Store { fact: FactId, pointer: Place, field: Field }
 
 fn all_stores(program: Program) -> List<Store> {
   claim every store: Store { result.has(store) == store.is_among(program.facts) }
 
   var stores = List<Store>()
   for at, fact in program.facts {
-    if fact.action is :store(pointer, _, _) { stores.push(Store { fact: FactId(at), pointer }) }
+    if fact.action is :store(pointer, _, field) {
+      stores.push(Store { fact: FactId(at), pointer, field })
+    }
   }
 
   stores
@@ -71,8 +75,9 @@ fn all_stores(program: Program) -> List<Store> {
 
 spec fn Store.is_among(self, facts: [Fact]) -> Bool {
   facts.get(Int(@fact)) is some(fact)
-    and fact.action is :store(pointer, _, _)
+    and fact.action is :store(pointer, _, field)
     and pointer == @pointer
+    and field == @field
 }
 
 // A function's facts are consecutive.
@@ -98,7 +103,7 @@ fn by_function(program: Program, stores: [FactId]) -> List<Writer> {
 
 // `known` has the steps that have been worked out, for chains to share. Each comes after those that
 // it relies on, and names them by their positions there.
-pub type Explainer { pub readonly object: Target, pub readonly known: Map<PointsTo, Step> }
+pub type Explainer { pub readonly subject: Subject, pub readonly known: Map<PointsTo, Step> }
 
 // Pointers can depend on each other to any depth, so the work is kept on a stack of these.
 type Task = derive(PointsTo, limit: FlowId) | record(Crossing, Target)
@@ -108,11 +113,13 @@ pub fn Explainer.new(
   program: Program,
   network: Network,
   tree: Tree,
+  field: Field,
   stores: [FactId],
 ) -> Explainer {
-  claim result.object == tree.target
+  claim result.subject == Subject { object: tree.target, field }
 
-  var explainer = Explainer { object: tree.target, known: Map() }, finder = Finder.new(network)
+  var explainer = Explainer { subject: Subject { object: tree.target, field }, known: Map() }
+  var finder = Finder.new(network)
   for store in stores {
     explainer.derive(program, network, tree, pointer_of(program, store), edit finder)
   }
@@ -128,11 +135,11 @@ pub fn Picker.new() -> Picker { Picker { positions: [], numbers: Map(), stack: [
 
 // Returns the chain for one of the stores that it was made for.
 pub fn Explainer.explain(self, program: Program, store: FactId, edit picker: Picker) -> Chain {
-  claim result.is_valid(program) and result.store == store and result.object == @object
+  claim result.is_valid(program) and result.store == store and result.subject == @subject
   claim @has_at(picker.positions, result.steps)
 
   steps = @steps_behind(@last_step(program, store), edit picker)
-  found = Chain { steps, store, object: @object }
+  found = Chain { steps, store, subject: @subject }
   if not found.is_valid(program) { panic("an explanation failed its check") }
   found
 }
@@ -151,7 +158,7 @@ pub fn Explainer.most_steps(self, program: Program, stores: [FactId]) -> List<In
 }
 
 fn Explainer.last_step(self, program: Program, store: FactId) -> Int {
-  @position(PointsTo { place: pointer_of(program, store), target: @object })
+  @position(PointsTo { place: pointer_of(program, store), target: @subject.object })
 }
 
 // Whether each step has the conclusion and the fact of the known step at its position.
@@ -182,8 +189,8 @@ fn Explainer.derive(
   edit finder: Finder,
 ) {
   var tasks = List<Task>()
-  route = tree.route(network, goal, place => @known.has(PointsTo { place, target: @object }))
-  plan(program, route, @object, edit tasks)
+  route = tree.route(network, goal, place => @known.has(PointsTo { place, target: tree.target }))
+  plan(program, route, tree.target, edit tasks)
   while tasks.pop() is some(task) {
     match task {
       :record(crossed, target) => @record(program, crossed, target)

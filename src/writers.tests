@@ -1,6 +1,7 @@
 import ./layout { Tuning }
 import ./loading
 import ./model
+import ./program { any_field }
 
 fn expect_every_writer_explained(source: model.Model, tuning: Tuning) {
   world = source.solve()
@@ -11,12 +12,12 @@ fn expect_every_writer_explained(source: model.Model, tuning: Tuning) {
   for number in 0..program.object_count {
     object = Target(number)
     tree = Tree.new(network, object)
-    found = find(program, solution, object)
+    found = find(program, solution, Subject { object })
     expect found.map(writer => "{program.functions[writer.function].name}")
       == source.writers(world, program.target_names[object])
 
     stores = found.flat_map(writer => writer.stores)
-    explainer = Explainer.new(program, network, tree, stores)
+    explainer = Explainer.new(program, network, tree, any_field, stores)
     var picker = Picker.new()
     most_steps = explainer.most_steps(program, stores)
     for at, store in stores {
