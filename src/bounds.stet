@@ -3,9 +3,9 @@
 // Each node is given a bound when it's made, which is the most that it may ever hold. A place's is
 // what can be derived for it, and a port's is worked out from its node's. Every member, edge and
 // piece of mail is then proved to be allowed by the bounds.
-import ./ports { Role }
-import ./program { Place, Program, Target }
-import ./rules { is_derivable }
+import ./ports { Cell, Role }
+import ./program { Field, Place, Program, Target, any_field }
+import ./rules { is_derivable, is_derivable_in }
 
 // A set of targets, with a Bool for each.
 pub spec data Bound { targets: List<Bool> }
@@ -48,6 +48,24 @@ pub spec fn of_place(program: Program, place: Place) -> Bound {
   }
 }
 
+pub spec fn of_cell(program: Program, cell: Cell) -> Bound {
+  opaque
+
+  claim result.targets.size == target_count(program)
+  claim every at, is_in in result.targets { is_in == may_keep(program, cell, Target(at)) }
+
+  Bound {
+    targets: range_list(0, target_count(program)).map(at => may_keep(program, cell, Target(at))),
+  }
+}
+
+pub spec fn may_keep(program: Program, cell: Cell, kept: Target) -> Bool {
+  any field: Field {
+    (cell.field == field or cell.field == any_field)
+      and is_derivable_in(program, cell.contents, field, kept)
+  }
+}
+
 pub spec fn of_port(program: Program, pointer: Bound, role: Role) -> Bound {
   opaque
 
@@ -65,13 +83,15 @@ pub spec fn may_pass(program: Program, pointer: Bound, role: Role, passed: Targe
   if role.is_read() {
     any target: Target {
       pointer.has(target)
-        and role.place_in(program, target) is some(place)
-        and is_derivable(program, place, passed)
+        and ((role.place_in(program, target) is some(place)
+            and is_derivable(program, place, passed))
+          or (role.cell_in(program, target) is some(cell) and may_keep(program, cell, passed)))
     }
   } else {
     every target: Target {
-      if pointer.has(target) and role.place_in(program, target) is some(place) {
-        is_derivable(program, place, passed)
+      if pointer.has(target) {
+        (if role.place_in(program, target) is some(place) { is_derivable(program, place, passed) })
+          and (if role.cell_in(program, target) is some(cell) { may_keep(program, cell, passed) })
       }
     }
   }
@@ -111,6 +131,10 @@ pub proof fn a_port_may_link_to_a_target(
   require pointer.has(target)
   claim if role.place_in(program, target) is some(place) {
     may_link(role, of_port(program, pointer, role), of_place(program, place))
+  }
+
+  claim if role.cell_in(program, target) is some(cell) {
+    may_link(role, of_port(program, pointer, role), of_cell(program, cell))
   }
 }
 

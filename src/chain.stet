@@ -1,7 +1,9 @@
 // An explanation of why a store may change an object, and the check that each one has to pass. The
 // check reads only the facts, so it doesn't share the solver's mistakes.
-import ./program { Action, CallId, FactId, Function, Place, Program, Subject, may_be_same }
-import ./rules { PointsTo, World, is_derivable, obeys_all }
+import ./program {
+  Action, CallId, FactId, Field, Function, Place, Program, Subject, any_field, may_be_same,
+}
+import ./rules { PointsTo, World, is_derivable_in, obeys_all }
 
 // A conclusion, drawn from one fact and up to two earlier steps, which are named by position.
 pub data Step {
@@ -33,15 +35,29 @@ fn Chain.ends_at_store(self, program: Program) -> Bool {
 
 fn follows(program: Program, earlier: [Step], step: Step) -> Bool {
   fact = program.facts.get(Int(step.fact)) else return false
-  PointsTo { place: to, target } = step.conclusion
+  PointsTo { place: to, target, field } = step.conclusion
+  if field != stored_field(fact.action) { return false }
+
   source_at = step.source else return step.pointer is none and fact.action == :point(to, target)
   source = earlier.get(source_at) else return false
-  if source.conclusion.target != target { return false }
+  if source.conclusion.target != target or not may_take_from(fact.action, source.conclusion.field) {
+    return false
+  }
 
   from = source.conclusion.place
   pointer_at = step.pointer else return copies(program, fact.action, from, to)
   pointer = earlier.get(pointer_at) else return false
-  copies_through(program, fact.action, pointer.conclusion, from, to)
+  pointer.conclusion.field == any_field
+    and copies_through(program, fact.action, pointer.conclusion, from, to)
+}
+
+// Only a store puts anything in a named field, and only a load takes anything from one.
+fn stored_field(action: Action) -> Field {
+  if action is :store(_, _, field) { field } else { any_field }
+}
+
+fn may_take_from(action: Action, stored: Field) -> Bool {
+  if action is :load(_, _, field) { may_be_same(field, stored) } else { stored == any_field }
 }
 
 fn copies(program: Program, action: Action, from: Place, to: Place) -> Bool {
@@ -90,7 +106,7 @@ spec fn steps_follow(program: Program, steps: [Step], count: Int) -> Bool {
 pub proof fn a_valid_chain_is_derivable(program: Program, chain: Chain) {
   require chain.is_valid(program)
   claim every step in chain.steps {
-    is_derivable(program, step.conclusion.place, step.conclusion.target)
+    is_derivable_in(program, step.conclusion.place, step.conclusion.field, step.conclusion.target)
   }
 
   claim rules.may_change(program, chain.store, chain.subject)

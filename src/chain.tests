@@ -108,3 +108,23 @@ test "a chain's store has to be one that may be to its field" {
   subject = Subject { ..right.subject, field: program.number_field("size") }
   expect right.is_valid(program) and Chain { ..right, subject }.is_valid(program) == is_valid
 }
+
+test "a step takes from just the field that was stored to, and only if its load may be of that" {
+  (store, load) = (each("*cell", "cell->x", "cell->y"), each("*cell", "cell->x", "cell->y"))
+  text = sample.replace("*cell = a", "{store} = a").replace("b = *cell", "b = {load}")
+  program = loading.load(text)
+  for at in 0..9 {
+    for field: Field, name in program.field_names {
+      var changed = by_hand(program)
+      changed.steps[at].conclusion.field = field
+      is_stored_there = if store == "*cell" {
+        name == ""
+      } else {
+        at == 2 and store == "cell->{name}"
+      }
+
+      expect changed.is_valid(program)
+        == (is_stored_there and (store == load or store == "*cell" or load == "*cell"))
+    }
+  }
+}

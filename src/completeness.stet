@@ -5,8 +5,8 @@ part proofs/completeness
 
 import parallel
 import ./layout { Member }
-import ./ports { Link, NodeId, Port, Role }
-import ./program { Action, Call, Function, Place, Program, Target }
+import ./ports { Cell, Link, NodeId, Port, Role }
+import ./program { Action, Call, Field, Function, Place, Program, Target, any_field }
 import ./rules { PointsTo, World }
 import ./small_set { SmallSet }
 import ./solver { Solution }
@@ -14,6 +14,7 @@ import ./solver { Solution }
 pub fn passes(program: Program, solution: Solution) -> Bool {
   claim if result { solution.is_complete(program) }
 
+  if not (program.has_fields() or solution.layout.nodes.cells.is_empty()) { return false }
   if not ports_pass(program, solution) { return false }
   proof ports_stand_for_their_targets(program, solution)
   if not facts_pass(program, solution) { return false }
@@ -41,7 +42,7 @@ inline fn all_pass<T>(items: [T], passes_one: pure fn(T) -> Bool) -> Bool {
   parallel.find_where(items, item => not passes_one(item)) is none
 }
 
-// A port is linked to the place that has its role in each member of its node.
+// A port is linked to the place and the cell that have its role in each member of its node.
 spec fn is_linked(program: Program, solution: Solution, port: Port) -> Bool {
   opaque
   every member in solution.members_of(port.node) { is_linked_to(program, solution, port, member) }
@@ -49,9 +50,7 @@ spec fn is_linked(program: Program, solution: Solution, port: Port) -> Bool {
 
 spec fn is_linked_to(program: Program, solution: Solution, port: Port, member: Member) -> Bool {
   match solution.layout.meaning(member) {
-    :target(target) => port.role.place_in(program, target) is none
-      or (port.role.place_in(program, target) is some(other)
-        and carries(solution, port.role.link(port.place, other)))
+    :target(target) => reaches(program, solution, port.place, port.role, target)
     :hub(hub) => uses_port(solution, hub, port.role, port.place)
   }
 }
@@ -61,26 +60,51 @@ fn port_passes(program: Program, solution: Solution, port: Port) -> Bool {
 
   // Many members may lead to one node, and comparing its set for each could take quadratic time.
   var compared = SmallSet<4>.new()
-  nodes = solution.layout.nodes
   members = solution.members(port.node)
   for position in 0..Int(members.count) {
     invariant every at in 0..position { is_linked_to(program, solution, port, members.items()[at]) }
-    invariant every place: Place {
-      if compared.items().has(u32(nodes.node_of(place))) {
-        carries(solution, port.role.link(port.place, place))
-      }
+    invariant are_linked(solution, port, compared.items())
+
+    meaning = solution.layout.meaning(members.at(position))
+    if meaning is :target(target) and port.role.cell_in(program, target) is some(cell) {
+      place = solution.layout.nodes.cells.get(cell) else return false
+      if not end_passes(solution, port, place, edit compared) { return false }
     }
 
-    other = match solution.layout.meaning(members.at(position)) {
+    other = match meaning {
       :target(target) => port.role.place_in(program, target) else continue
       :hub(hub) => port_of(solution, hub, port.role) else return false
     }
 
-    is_new = compared.add(u32(nodes.of(other)))
-    if is_new and not link_passes(solution, port.role.link(port.place, other)) { return false }
+    if not end_passes(solution, port, other, edit compared) { return false }
   }
 
   true
+}
+
+// A port is linked to each place that has one of these nodes.
+spec fn are_linked(solution: Solution, port: Port, nodes: [u32]) -> Bool {
+  every place: Place {
+    if nodes.has(u32(solution.layout.nodes.node_of(place))) {
+      carries(solution, port.role.link(port.place, place))
+    }
+  }
+}
+
+inline fn end_passes(
+  solution: Solution,
+  port: Port,
+  other: Place,
+  edit compared: SmallSet<4>,
+) -> Bool {
+  proved require are_linked(solution, port, compared.items())
+  claim if result {
+    are_linked(solution, port, compared.items())
+      and carries(solution, port.role.link(port.place, other))
+  }
+
+  is_new = compared.add(u32(solution.layout.nodes.of(other)))
+  not is_new or link_passes(solution, port.role.link(port.place, other))
 }
 
 // This is what rules.obeys asks, with a pointer's port in place of its targets.
@@ -89,8 +113,13 @@ spec fn is_obeyed(program: Program, solution: Solution, action: Action) -> Bool 
   match action {
     :point(to, target) => solution.points(to, target)
     :assign(to, from) => carries(solution, Link { from, to })
-    :load(to, pointer, _) => has_role(solution, pointer, :read, to)
-    :store(pointer, from, _) => has_role(solution, pointer, :write, from)
+    :load(to, pointer, field) => has_role(solution, pointer, Role.of_load(program, field), to)
+    :store(pointer, from, field) => if field == any_field {
+      has_role(solution, pointer, :write, from)
+    } else {
+      has_role(solution, pointer, :write_field(field), from)
+        and has_role(solution, pointer, :write_field(any_field), from)
+    }
     :call(function, id) => program.functions.get(Int(function)) is some(callee)
       and program.calls.get(Int(id)) is some(call)
       and is_bound(solution, call, callee)
@@ -105,8 +134,13 @@ inline fn action_passes(program: Program, solution: Solution, action: Action) ->
   match action {
     :point(to, target) => solution.has_member(solution.layout.nodes.of(to), target)
     :assign(to, from) => link_passes(solution, Link { from, to })
-    :load(to, pointer, _) => role_passes(solution, pointer, :read, to)
-    :store(pointer, from, _) => role_passes(solution, pointer, :write, from)
+    :load(to, pointer, field) => role_passes(solution, pointer, Role.of_load(program, field), to)
+    :store(pointer, from, field) => if field == any_field {
+      role_passes(solution, pointer, :write, from)
+    } else {
+      role_passes(solution, pointer, :write_field(field), from)
+        and role_passes(solution, pointer, :write_field(any_field), from)
+    }
     :call(function, id) => call_passes(solution, program.calls[id], program.functions[function])
     :call_through(pointer, id) => indirect_call_passes(solution, program.calls[id], pointer)
   }

@@ -25,3 +25,13 @@ test "a solution that overlooked any one fact is refused" {
   fewer.facts.remove(each(0..10))
   expect not passes(program, solver.solve(fewer))
 }
+
+test "so is one that took a field for another" {
+  facts = "fn f()\nf: p = new Box\nf: p->a = p\nf: q = p->a\nf: r = *p\nf: s = p->b"
+  program = loading.load(facts)
+  expect passes(program, solver.solve(program))
+
+  (right, wrong) = each(("p->a = p", "p->b = p"), ("q = p->a", "q = p->b"), ("*p", "p->b"))
+  other = facts.replace(right, wrong)
+  expect not passes(program, solver.solve(loading.load(other)))
+}

@@ -4,10 +4,10 @@ part proofs/listing
 
 import parallel
 import ./output
-import ./ports { NodeId }
-import ./program { Fact, FunctionId, Place, Program, Target }
+import ./ports { Cell, NodeId }
+import ./program { Fact, Field, FunctionId, Place, Program, Target, any_field }
 import ./rows { Rows }
-import ./rules { is_derivable }
+import ./rules { is_derivable_in }
 import ./solver { Solution }
 import ./sparse_set { SparseSet }
 import ./targets { Span, Targets }
@@ -31,7 +31,7 @@ pub type Listing {
   claim are_names(@program, @wanted, @names.all)
   claim every at, line in @lines {
     every target: Target {
-      @targets.has(@sets[at], target) == is_due(@program, @wanted, line.place, target)
+      @targets.has(@sets[at], target) == is_due(@program, @wanted, line, target)
     }
   }
 
@@ -60,9 +60,11 @@ pub fn of_references(program: Program, solution: Solution) -> Listing {
   proved require solution.is_exact(program)
   claim identical(result.program, program) and result.wanted == Span.all(program)
 
-  // Each reference that may point to something has a line, and each line has its reference's label.
+  // Each reference or field that may point to something has a line, and each line has its label.
   claim every place: Place {
-    if program.has(place) { is_listed(program, result.lines, place) }
+    every field: Field {
+      if program.has(place) { is_listed(program, result.lines, place, field) }
+    }
   }
 
   claim every line in result.lines { line.has_label(program) }
@@ -70,7 +72,7 @@ pub fn of_references(program: Program, solution: Solution) -> Listing {
   var draft = Draft.new(solution), head = List<u8>(), function = -1
   places = program.places_by_label()
   for at, place in places {
-    invariant every done in places[..at] { is_listed(program, draft.lines, done) }
+    invariant every done in places[..at] { is_listed(program, draft.lines, done, any_field) }
     invariant every line in draft.lines { line.has_label(program) }
 
     if at < program.first_local() {
@@ -81,7 +83,29 @@ pub fn of_references(program: Program, solution: Solution) -> Listing {
       draft.add_topic(Subject { kind: :function, name: program.functions[function].name })
     }
 
-    draft.add_reference(program, solution, place, FunctionId(max(function, 0)), edit head)
+    draft.add_reference(
+      program,
+      solution,
+      place,
+      any_field,
+      FunctionId(max(function, 0)),
+      edit head,
+    )
+  }
+
+  // Topics are sorted by subject before they're printed, so these follow their objects' own lines.
+  cells = solution.layout.nodes.cells.keys().sorted_by(cell => (cell.contents, cell.field))
+  for at, cell in cells {
+    invariant every done in places { is_listed(program, draft.lines, done, any_field) }
+    invariant every done in cells[..at] {
+      done.field == any_field or is_listed(program, draft.lines, done.contents, done.field)
+    }
+
+    invariant every line in draft.lines { line.has_label(program) }
+
+    if cell.field == any_field { continue }
+    draft.add_topic(Subject { kind: :object, name: program.place_names[cell.contents] })
+    draft.add_reference(program, solution, cell.contents, cell.field, FunctionId(0), edit head)
   }
 
   draft.finish(program, solution, Span.all(program))
@@ -100,7 +124,7 @@ pub fn of_calls(program: Program, solution: Solution) -> Listing {
     draft.add_topic(Subject { kind: :function, name: program.functions[fact.function].name })
     head.clear()
     fact.add_citation(edit head)
-    draft.add_line(program, solution, head, pointer)
+    draft.add_line(program, solution, head, pointer, any_field)
   }
 
   draft.finish(program, solution, Span.functions(program))
@@ -114,26 +138,35 @@ fn Draft.add_topic(edit self, take subject: Subject) {
   @topics.push(Topic { subject, first_line: @sets.size, end_line: @sets.size })
 }
 
-// Adds a line, unless the place points nowhere. `head` is only scratch space.
+// Adds a line, unless the place or its field points nowhere. `head` is only scratch space.
 inline fn Draft.add_reference(
   edit self,
   program: Program,
   solution: Solution,
   place: Place,
+  field: Field,
   likely_owner: FunctionId,
   edit head: List<u8>,
 ) {
   proved require solution.is_exact(program), @has_nodes_from(program, solution)
-  claim @has_nodes_from(program, solution) and is_listed(program, @lines, place)
+  claim @has_nodes_from(program, solution) and is_listed(program, @lines, place, field)
   claim @lines == old @lines
-    or @lines == old @lines + [Line { head: program.place_words(place, likely_owner), place }]
+    or @lines
+      == old @lines + [
+        Line {
+          head: program.place_words(place, likely_owner) + program.field_words(field),
+          place,
+          field,
+        },
+      ]
 
-  node = solution.node_for(program, place)
+  node = solution.node_for(program, place, field)
   proof solution.a_set_is_its_members(node)
   if solution.members(node).count == 0 { return }
   head.clear()
   program.add_place_label(place, edit head, likely_owner)
-  @add_line(program, solution, head, place)
+  program.add_field_label(field, edit head)
+  @add_line(program, solution, head, place, field)
 }
 
 inline fn Draft.add_line(
@@ -142,11 +175,12 @@ inline fn Draft.add_line(
   solution: Solution,
   head: [u8],
   place: Place,
+  field: Field,
 ) {
   proved require @has_nodes_from(program, solution)
-  claim @has_nodes_from(program, solution) and @lines == old @lines + [Line { head, place }]
+  claim @has_nodes_from(program, solution) and @lines == old @lines + [Line { head, place, field }]
 
-  node = solution.node_for(program, place)
+  node = solution.node_for(program, place, field)
   set = @by_node[node] else u32(@nodes.size)
   if set == @nodes.size {
     @nodes.push(node)
@@ -155,7 +189,7 @@ inline fn Draft.add_line(
 
   @heads.push(head)
   @sets.push(set)
-  @lines = proof_only(@lines + [Line { head, place }])
+  @lines = proof_only(@lines + [Line { head, place, field }])
   @topics[@topics.size - 1].end_line = @sets.size
 }
 
@@ -260,7 +294,7 @@ fn Listing.add_line(self, at: Int, edit set: SparseSet, edit out: List<u8>) {
   // A line names just the wanted targets that can be derived for its reference.
   claim out == old out + @lines[at].head + wording.of_targets(@program, set.members())
   claim every target: Target {
-    set.members().has(u32(target)) == is_due(@program, @wanted, @lines[at].place, target)
+    set.members().has(u32(target)) == is_due(@program, @wanted, @lines[at], target)
   }
 
   out.extend(@heads.at(at))

@@ -22,10 +22,12 @@ fn expected(text: Str, world: model.World) -> Text {
   targets = List.filled_by(program.target_names.size, n => program.target_label(Target(n)))
   var lines = ""
   for place: Place, _ in program.place_names {
-    label = program.place_label(place)
-    own = world.of(label)
-    if not own.is_empty() {
-      lines.add("{label} -> {targets.filter(t => own.has(t)).join(" ")}\n")
+    for field in program.field_names {
+      label = program.place_label(place) + if field.is_empty() { "" } else { ".{field}" }
+      own = world.of(label)
+      if not own.is_empty() {
+        lines.add("{label} -> {targets.filter(t => own.has(t)).join(" ")}\n")
+      }
     }
   }
 
@@ -36,6 +38,16 @@ test "the lines of several parts are merged in order" (seed: u32, tuning: u8) {
   // With so few facts for each function, they often fall into several parts.
   var source = model.random_model(seed, 200)
   source.rules.truncate(5 + Int(tuning) % 40)
+  text = source.file(seed)
+  expect references(text, tuning) == expected(text, source.solve())
+}
+
+test "each field has just what was stored in it by name, and follows its object" (
+  seed: u32,
+  fields: u32,
+  tuning: u8,
+) {
+  source = model.random_model(seed).with_fields(fields)
   text = source.file(seed)
   expect references(text, tuning) == expected(text, source.solve())
 }

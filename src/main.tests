@@ -67,8 +67,10 @@ test "no answer or chain depends on the order of the facts or the number of thre
   seed: u32,
   order: u32,
   more_threads: u8,
+  has_fields: Bool,
 ) with scenarios {
   var source = model.random_model(seed, 200)
+  if has_fields { source = source.with_fields(seed) }
   source.rules.push(("f0", :allocate("v0", "o0")))
   with_tool(() => {
     for command in ["writers - o0", "points-to -", "calls -"] {
@@ -474,5 +476,133 @@ test "a field may be named only in another part of the program" with scenarios {
     expect run_command("writers - Box.count", input: "{facts}f: *p = 0") == printed(expected)
     expect run_command("points-to -", input: "fn f()\nf: p = new Box\nf: q = p->a->b\n")
       == refused(1, "line 3: expected the end of the line at column 12")
+  })
+}
+
+test "each object keeps its fields apart" with scenarios {
+  facts = """
+    fn main()
+    main: app = new App
+    main: c = new Config
+    main: l = new Log
+    main: u = new Unknown
+    main: app->log = l
+    main: app -> config = c
+    main: *app = u
+    main: x = app->config
+    main: y = app->other
+    main: z = *app
+    main: c->log = app
+    main: w = c->log
+    main: v = l->log
+    """
+  expected = """
+    *App -> Unknown
+    *App.config -> Config
+    *App.log -> Log
+    *Config.log -> App
+    main.app -> App
+    main.c -> Config
+    main.l -> Log
+    main.u -> Unknown
+    main.w -> App
+    main.x -> Config Unknown
+    main.y -> Unknown
+    main.z -> Config Log Unknown
+    """
+  with_tool(() => {
+    expect run_command("points-to -", input: facts) == printed(expected)
+  })
+}
+
+test "a call through a field reaches only what was stored there" with scenarios {
+  facts = """
+    fn main()
+    main: t = new Timer
+    main: a = &tick
+    main: b = &stop
+    main: t->fn = a
+    main: t->new = b
+    main: run(t)
+    fn tick()
+    fn stop()
+    fn run(t)
+    run: f = t->fn
+    run: (*f)()
+    run: g = *t
+    run: (*g)()
+    run: f->next = f
+    run: h = f->next
+    run: (*h)()
+    """
+  expected = """
+    line 12: run: (*f)() -> tick()
+    line 14: run: (*g)() -> stop() tick()
+    line 17: run: (*h)() -> nothing
+    """
+  with_tool(() => {
+    expect run_command("calls -", input: facts) == printed(expected)
+  })
+}
+
+test "a walk by one field leaves the others alone" with scenarios {
+  facts = """
+    fn main()
+    main: a = new A
+    main: b = new B
+    main: c = new C
+    main: d = new Data
+    main: e = new Extra
+    main: a->next = b
+    main: b->next = c
+    main: b->data = d
+    main: d->next = e
+    main: along(a)
+    main: everywhere(a)
+    fn along(p)
+    along: p = p->next
+    along: d = p->data
+    fn everywhere(p)
+    everywhere: p = *p
+    """
+  expected = """
+    *A.next -> B
+    *B.data -> Data
+    *B.next -> C
+    *Data.next -> Extra
+    along.d -> Data
+    along.p -> A B C
+    everywhere.p -> A B C Data Extra
+    main.a -> A
+    main.b -> B
+    main.c -> C
+    main.d -> Data
+    main.e -> Extra
+    """
+  with_tool(() => {
+    expect run_command("points-to -", input: facts) == printed(expected)
+  })
+}
+
+test "a load's step cites the field that its target was stored in" with scenarios {
+  (store, cited, load) = each(
+    ("app->config", "*App.config", "app->config"),
+    ("app->config", "*App.config", "*app"),
+    ("*app", "*App", "app->config"),
+  )
+
+  facts = "fn f()\nf: app = new App\nf: c = new Config\nf: {store} = c\nf: x = {load}\nf: x->n = 0"
+  expected = """
+    1 function may change Config.n
+
+    f
+      1. f.c -> Config                         by line 3: f: c = new Config
+      2. f.app -> App                          by line 2: f: app = new App
+      3. {"{cited} -> Config".pad_end(37)} by 1, 2 and line 4: f: {store} = c
+      4. f.x -> Config                         by 3, 2 and line 5: f: x = {load}
+      So it may change Config.n at line 6: f: x->n = 0
+    """
+  with_tool(() => {
+    expect run_command("writers - Config.n", input: facts) == printed(expected)
   })
 }

@@ -1,7 +1,7 @@
 // What a solution says, for claims to use. None of this runs.
 part of solver
 
-// A place points to just what can be derived for it.
+// A place or a field points to just what can be derived for it.
 pub spec fn Solution.is_exact(self, program: Program) -> Bool {
   @is_complete(program) and @is_sound(program)
 }
@@ -10,7 +10,9 @@ pub spec fn Solution.is_exact(self, program: Program) -> Bool {
 pub spec fn Solution.is_complete(self, program: Program) -> Bool {
   every place: Place {
     every target: Target {
-      if rules.is_derivable(program, place, target) { @points(place, target) }
+      every field: Field {
+        if rules.is_derivable_in(program, place, field, target) { @points_in(place, field, target) }
+      }
     }
   }
 }
@@ -19,8 +21,10 @@ pub spec fn Solution.is_complete(self, program: Program) -> Bool {
 pub spec fn Solution.is_sound(self, program: Program) -> Bool {
   every place: Place {
     every target: Target {
-      if program.has(place) and @points(place, target) {
-        rules.is_derivable(program, place, target)
+      every field: Field {
+        if program.has(place) and @points_in(place, field, target) {
+          rules.is_derivable_in(program, place, field, target)
+        }
       }
     }
   }
@@ -28,6 +32,10 @@ pub spec fn Solution.is_sound(self, program: Program) -> Bool {
 
 pub spec fn Solution.points(self, place: Place, target: Target) -> Bool {
   @holds(@layout.nodes.node_of(place), target)
+}
+
+pub spec fn Solution.points_in(self, place: Place, field: Field, target: Target) -> Bool {
+  @layout.nodes.node_with(place, field) is some(node) and @holds(node, target)
 }
 
 // Hubs may name each other to any depth, and in loops.

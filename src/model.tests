@@ -8,6 +8,8 @@ pub type Rule =
   | assign(to: Text, from: Text)
   | load(to: Text, pointer: Text)
   | store(pointer: Text, from: Text)
+  | load_field(to: Text, pointer: Text, field: Text)
+  | store_field(pointer: Text, field: Text, from: Text)
   | call(to: Text?, function: Text, arguments: List<Text>)
   | call_through(to: Text?, pointer: Text, arguments: List<Text>)
 
@@ -15,7 +17,7 @@ pub type Rule =
 pub data Model { parameters: Map<Text, List<Text>>, rules: List<(Text, Rule)> }
 
 // What each reference may point to, under the names that the command prints.
-pub type World { targets: Map<Text, Set<Text>> }
+pub type World { targets: Map<Text, Set<Text>>, fields: Set<Text> }
 
 // The same seed gives the same program. Some are sparse, and in some nearly everything is one loop.
 pub fn random_model(seed: u32, max_rules: Int = 90) -> Model {
@@ -91,6 +93,41 @@ pub fn random_walks(seed: u32) -> Model {
   model
 }
 
+const field_names = ["a", "new", "b", "@g0", "return", "o0", "c", "d", "e", "f0", "g", "h"]
+
+// Gives a field to most or all of the loads and stores. There may be one name, or many.
+pub fn Model.with_fields(take self, seed: u32) -> Model {
+  var rng = random.new(seed)
+  (count, share) = ([1, 2, 2, 3, 4, 12][rng.below(6)], [0.5, 0.8, 1.0][rng.below(3)])
+  var rules = List<(Text, Rule)>()
+  for (function, rule) in @rules {
+    if rule is not :load(_, _) | :store(_, _) or not rng.chance(share) {
+      rules.push((function, rule))
+      continue
+    }
+
+    for _ in 0..1 + rng.below(2) {
+      field = field_names[rng.below(count)]
+      if rule is :load(to, pointer) { rules.push((function, :load_field(to, pointer, field))) }
+      if rule is :store(pointer, from) {
+        rules.push((function, :store_field(pointer, field, from)))
+      }
+    }
+  }
+
+  Model { parameters: take @parameters, rules }
+}
+
+// Returns the names of the fields that are loaded or stored.
+pub fn Model.fields(self) -> Set<Text> {
+  var names = Set<Text>()
+  for (_, rule) in @rules {
+    if rule is :load_field(_, _, name) | :store_field(_, name, _) { names.add(name) }
+  }
+
+  names
+}
+
 fn random_variable(edit rng: random.Rng, count: Int) -> Text {
   if rng.chance(0.1) { "@g{rng.below(count)}" } else { "v{rng.below(count)}" }
 }
@@ -112,6 +149,8 @@ fn Rule.code(self) -> Text {
     :assign(to, from) => "{to} = {from}"
     :load(to, pointer) => "{to} = *{pointer}"
     :store(pointer, from) => "*{pointer} = {from}"
+    :load_field(to, pointer, field) => "{to} = {pointer}->{field}"
+    :store_field(pointer, field, from) => "{pointer}->{field} = {from}"
     :call(to, function, arguments) => call_code(to, function, arguments)
     :call_through(to, pointer, arguments) => call_code(to, "(*{pointer})", arguments)
   }
@@ -124,7 +163,7 @@ fn call_code(to: Text?, callee: Str, arguments: [Text]) -> Text {
 
 // Applies every rule until none adds anything.
 pub fn Model.solve(self) -> World {
-  var world = World { targets: Map() }
+  var world = World { targets: Map(), fields: @fields() }
   loop {
     before = copy world
     for (function, rule) in @rules { @apply(edit world, function, rule) }
@@ -139,6 +178,14 @@ fn Model.apply(self, edit world: World, owner: Str, rule: Rule) {
     :assign(to, from) => world.include(full_name(owner, to), full_name(owner, from))
     :load(to, pointer) => for object in world.objects(full_name(owner, pointer)) {
       world.include(full_name(owner, to), "*{object}")
+      for field in world.fields.keys() { world.include(full_name(owner, to), "*{object}.{field}") }
+    }
+    :load_field(to, pointer, field) => for object in world.objects(full_name(owner, pointer)) {
+      world.include(full_name(owner, to), "*{object}.{field}")
+      world.include(full_name(owner, to), "*{object}")
+    }
+    :store_field(pointer, field, from) => for object in world.objects(full_name(owner, pointer)) {
+      world.include("*{object}.{field}", full_name(owner, from))
     }
     :store(pointer, from) => for object in world.objects(full_name(owner, pointer)) {
       world.include("*{object}", full_name(owner, from))
@@ -158,10 +205,12 @@ fn Model.apply(self, edit world: World, owner: Str, rule: Rule) {
 }
 
 // Returns the functions with a store through a reference that may point to the object, sorted.
-pub fn Model.writers(self, world: World, object: Str) -> List<Text> {
+// If a field is given, a store to another doesn't count.
+pub fn Model.writers(self, world: World, object: Str, field: Str = "") -> List<Text> {
   @parameters.keys().sorted().filter(function => @rules.any(((owner, rule)) => {
     owner == function
-      and rule is :store(pointer, _)
+      and not (rule is :store_field(_, other, _) and field != "" and other != field)
+      and rule is :store(pointer, _) | :store_field(pointer, _, _)
       and world.of(full_name(owner, pointer)).has(object)
   }))
 }

@@ -15,7 +15,7 @@ pub data Arc { place: Place, flow: FlowId }
 // The arcs of place n are arcs[starts[n]..starts[n + 1]], in order of their flows.
 pub type Arcs { starts: List<u32>, arcs: List<Arc> }
 
-// Each target has an origin, a made-up place after the ports, which flows to its seeds.
+// Each target has an origin, a made-up place after the ports and cells, which flows to its seeds.
 pub type Network {
   flows: Flows,
   first_port: Place,
@@ -26,8 +26,8 @@ pub type Network {
   pub readonly backward: Arcs,
 }
 
-// A step from one of the program's places, or an origin, to another. If its fact goes through a
-// pointer, that has to point to `through`, and the flows before `limit` are enough to show it.
+// A step from one of the program's places, a cell or an origin to another. If its fact goes through
+// a pointer, that has to point to `through`, and the flows before `limit` are enough to show it.
 pub data Crossing { from: Place, to: Place, fact: FactId, through: Target?, limit: FlowId }
 
 pub fn Network.new(program: Program, take flows: Flows) -> Network {
@@ -87,12 +87,12 @@ pub inline fn Arcs.prefetch(self, place: Place) { @arcs.prefetch(@starts[Int(pla
 
 pub fn Network.origin(self, target: Target) -> Place { Place(@first_origin + Int(target)) }
 
-pub fn Network.is_port(self, place: Place) -> Bool {
+pub fn Network.is_made_up(self, place: Place) -> Bool {
   @first_port <= place and Int(place) < @first_origin
 }
 
 // Turns a path into crossings. Where it runs through ports, one of its flows there has the fact,
-// and another has the target.
+// and another has the target. So a made-up place that it reaches with both is a cell.
 pub fn Network.crossings(self, start: Place, path: [Arc]) -> List<Crossing> {
   var found = List<Crossing>(), from = start, limit = u32(0)
   var fact: FactId? = none, through: Target? = none
@@ -100,7 +100,7 @@ pub fn Network.crossings(self, start: Place, path: [Arc]) -> List<Crossing> {
     limit = max(limit, arc.flow)
     fact = @fact(arc.flow) else fact
     through = @through(arc.flow) else through
-    if @is_port(arc.place) { continue }
+    if @is_made_up(arc.place) and (fact is none or through is none) { continue }
     cited = fact else panic("a way through ports starts or ends with a fact")
     found.push(Crossing { from, to: arc.place, fact: cited, through, limit })
     (from, fact, through, limit) = (arc.place, none, none, 0)

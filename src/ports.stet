@@ -3,10 +3,12 @@
 // A port is a made-up place that all uses of one kind through a node share. For example, every load
 // through a pointer copies from that pointer's `read` port, and the contents of each of its objects
 // flow into that port. So a pointer needs a flow for each use and each target, and not each pair.
+//
+// A cell is a made-up place for one field of one object. It's added only once a port needs it.
 part proofs/ports
 
 import ./bounds { Bound }
-import ./program { Place, Program, Target }
+import ./program { Field, Place, Program, Target, any_field }
 
 pub type NodeId = index of Nodes.heads
 pub type PortId = index of Nodes.ports
@@ -14,7 +16,18 @@ pub type PortId = index of Nodes.ports
 // The node of the places that plainly point nowhere. It has no edges, so it's never merged.
 pub const nowhere = NodeId(0)
 
-pub type Role = read | write | result | argument(position: u32)
+// `read` and `write` use just an object's contents. `read_field` takes from them and from a cell,
+// and `write_field` gives only to a cell.
+pub type Role =
+  | read
+  | write
+  | read_field(Field)
+  | write_field(Field)
+  | result
+  | argument(position: u32)
+
+// The cell for `any_field` is given all that's stored in the object by name, for loads by `*`.
+pub data Cell { contents: Place, field: Field }
 
 // `level` is 0 for a node that the facts call for. A port that the solver adds is at least one
 // level above its node. A pinned node is a hub as soon as it has a member.
@@ -28,6 +41,7 @@ pub data Port { node: NodeId, role: Role, place: Place, next: PortId? }
 pub type Nodes {
   pub readonly heads: List<Head>,
   pub readonly ports: List<Port>,
+  pub readonly cells: Map<Cell, Place> = Map(),
   by_place: SideTable<Place, NodeId>,
   implied: Set<(NodeId, NodeId)> = Set(),
   pub readonly program: ProofOnly<Program>,
@@ -48,6 +62,10 @@ pub type Nodes {
       and @bounds[Int(@by_place[port.place])]
         == bounds.of_port(@program, @bounds[Int(port.node)], port.role)
   }
+  claim every cell, place in @cells {
+    @program.place_names.size <= Int(place) < @by_place.items.size
+      and @bounds[Int(@by_place[place])] == bounds.of_cell(@program, cell)
+  }
   // The ports on a node's list are for its bound.
   claim every node, head in @heads { is_for(@ports, @bounds, head.first_port, node) }
   claim every port in @ports { is_for(@ports, @bounds, port.next, Int(port.node)) }
@@ -61,7 +79,19 @@ spec fn is_for(ports: [Port], by_node: [Bound], listed: PortId?, node: Int) -> B
 pub data Link { from: Place, to: Place }
 
 // Whether targets flow out of the place that has this role, and not into it.
-pub fn Role.is_read(self) -> Bool { self is :read | :result }
+pub fn Role.is_read(self) -> Bool { @is_load() or self is :result }
+
+pub fn Role.is_load(self) -> Bool { self is :read | :read_field(_) }
+
+// A program without fields needs no cells.
+pub fn Role.of_load(program: Program, field: Field) -> Role {
+  if field == any_field and not program.has_fields() { :read } else { :read_field(field) }
+}
+
+// Returns none if the role uses no cell.
+pub fn Role.field(self) -> Field? {
+  if self is :read_field(field) | :write_field(field) { field } else { none }
+}
 
 // Returns the link between a port and the place that has its role in a target or another node.
 pub fn Role.link(self, port: Place, other: Place) -> Link {
@@ -71,10 +101,15 @@ pub fn Role.link(self, port: Place, other: Place) -> Link {
 // Returns none if the target has nothing in that role, as when a function is loaded from.
 pub fn Role.place_in(self, program: Program, target: Target) -> Place? {
   match self {
-    :read | :write => program.contents(target)
+    :read | :write | :read_field(_) => program.contents(target)
+    :write_field(_) => none
     :result => (try program.callee(target)).result
     :argument(position) => (try program.callee(target)).parameters.get(position)
   }
+}
+
+pub fn Role.cell_in(self, program: Program, target: Target) -> Cell? {
+  Cell { field: try @field(), contents: try program.contents(target) }
 }
 
 // At first, every place points nowhere.
@@ -99,6 +134,12 @@ pub fn Nodes.of(self, place: Place) -> NodeId { @by_place[place] }
 
 pub spec fn Nodes.node_of(self, place: Place) -> NodeId {
   @by_place.items.get(Int(place)) else nowhere
+}
+
+// The node for one of a place's fields, or with `any_field` for the place itself.
+pub spec fn Nodes.node_with(self, place: Place, field: Field) -> NodeId? {
+  if field == any_field { return @node_of(place) }
+  @node_of(try @cells.get(Cell { contents: place, field }))
 }
 
 // Gives one of the program's places its node.
@@ -159,6 +200,18 @@ pub fn Nodes.port(edit self, node: NodeId, role: Role, level: u8 = 0) -> Place {
   place = @add_place(proof_only(bounds.of_port(@program, @bound(node), role)), level)
   @ports.push(Port { node, role, place, next: @heads[node].first_port })
   @heads[node].first_port = PortId(@ports.size - 1)
+  place
+}
+
+// Finds the cell's place, or adds it with a node of its own.
+pub fn Nodes.cell(edit self, cell: Cell) -> Place {
+  claim @has_place(result) and @bound_at(result) == bounds.of_cell(@program, cell)
+  claim @only_adds_to(old self)
+
+  if @cells.get(cell) is some(place) { return place }
+
+  place = @add_place(proof_only(bounds.of_cell(@program, cell)))
+  @cells[cell] = place
   place
 }
 

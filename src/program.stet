@@ -4,7 +4,8 @@
 // variables as they appear in its sorted facts. So the same lines in any order give the same
 // Program, apart from its line numbers. That's why no answer can depend on their order.
 
-// Something that holds references: a variable, or the contents of an object.
+// Something that holds references: a variable, or the contents of an object. Those are only what's
+// stored in it by `*`, and its named fields are kept beside them.
 pub type Place = index of Program.place_names
 
 // Something that a reference can point to. The objects come first, and then the functions.
@@ -52,6 +53,8 @@ pub data Program {
 }
 
 pub fn Program.has(self, place: Place) -> Bool { Int(place) < @place_names.size }
+
+pub fn Program.has_fields(self) -> Bool { @field_names.size > 1 }
 
 // Returns none for a function, which has nothing to load or store.
 pub fn Program.contents(self, target: Target) -> Place? {

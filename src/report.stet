@@ -224,6 +224,7 @@ inline fn add_conclusion(program: Program, step: Step, edit out: List<u8>) {
 
   owner = program.facts[step.fact].function
   program.add_place_label(step.conclusion.place, edit out, likely_owner: owner)
+  program.add_field_label(step.conclusion.field, edit out)
   out.extend(" -> ")
   program.add_target_label(step.conclusion.target, edit out)
 }

@@ -4,16 +4,22 @@ import ./program {
   Action, CallId, FactId, Field, Function, Place, Program, Subject, Target, any_field,
 }
 
-pub data PointsTo { place: Place, target: Target }
+// An object's contents are kept apart by the field that they were stored in, which is `any_field`
+// for a store by `*`. A variable has only that one.
+pub data PointsTo { place: Place, target: Target, field: Field = any_field }
 
 // Some conclusions, of any number.
 pub type World = SpecSet<PointsTo>
 
-// What can be derived is just what's in every world that obeys all of the facts.
 pub spec fn is_derivable(program: Program, place: Place, target: Target) -> Bool {
+  is_derivable_in(program, place, any_field, target)
+}
+
+// What can be derived is just what's in every world that obeys all of the facts.
+pub spec fn is_derivable_in(program: Program, place: Place, field: Field, target: Target) -> Bool {
   opaque
   every world: World {
-    if obeys_all(program, world) { points(world, place, target) }
+    if obeys_all(program, world) { points_in(world, place, field, target) }
   }
 }
 
@@ -39,14 +45,14 @@ pub spec fn obeys(program: Program, world: World, action: Action) -> Bool {
   match action {
     :point(to, target) => points(world, to, target)
     :assign(to, from) => includes(world, to, from)
-    :load(to, pointer, _) => every target: Target {
-      if points(world, pointer, target) and program.contents(target) is some(from) {
-        includes(world, to, from)
+    :load(to, pointer, field) => every target: Target {
+      if points(world, pointer, target) and program.contents(target) is some(contents) {
+        loads(world, to, contents, field)
       }
     }
-    :store(pointer, from, _) => every target: Target {
-      if points(world, pointer, target) and program.contents(target) is some(to) {
-        includes(world, to, from)
+    :store(pointer, from, field) => every target: Target {
+      if points(world, pointer, target) and program.contents(target) is some(contents) {
+        stores(world, contents, field, from)
       }
     }
     :call(function, call) => if program.functions.get(Int(function)) is some(callee) {
@@ -63,7 +69,27 @@ pub spec fn obeys(program: Program, world: World, action: Action) -> Bool {
 }
 
 pub spec fn points(world: World, place: Place, target: Target) -> Bool {
-  world.has(PointsTo { place, target })
+  points_in(world, place, any_field, target)
+}
+
+pub spec fn points_in(world: World, place: Place, field: Field, target: Target) -> Bool {
+  world.has(PointsTo { place, target, field })
+}
+
+pub spec fn loads(world: World, to: Place, contents: Place, field: Field) -> Bool {
+  every stored: Field {
+    every target: Target {
+      if may_meet(stored, field) and points_in(world, contents, stored, target) {
+        points(world, to, target)
+      }
+    }
+  }
+}
+
+pub spec fn stores(world: World, contents: Place, field: Field, from: Place) -> Bool {
+  every target: Target {
+    if points(world, from, target) { points_in(world, contents, field, target) }
+  }
 }
 
 pub spec fn includes(world: World, to: Place, from: Place) -> Bool {
@@ -95,7 +121,10 @@ pub proof fn order_changes_nothing(program: Program, reordered: Program) {
 
   claim every place: Place {
     every target: Target {
-      is_derivable(reordered, place, target) == is_derivable(program, place, target)
+      every field: Field {
+        is_derivable_in(reordered, place, field, target)
+          == is_derivable_in(program, place, field, target)
+      }
     }
   }
 }
@@ -105,11 +134,13 @@ pub spec fn least_world(program: Program) -> World {
 
   claim every place: Place {
     every target: Target {
-      points(result, place, target) == is_derivable(program, place, target)
+      every field: Field {
+        points_in(result, place, field, target) == is_derivable_in(program, place, field, target)
+      }
     }
   }
 
-  everything().filter(known => is_derivable(program, known.place, known.target))
+  everything().filter(known => is_derivable_in(program, known.place, known.field, known.target))
 }
 
 // Applying a fact to what's derivable gives nothing more.
@@ -124,16 +155,24 @@ pub spec fn everything() -> World {
 
   claim every known: PointsTo { result.has(known) }
 
-  first_conclusions(1 << 64)
+  first_conclusions(1 << 96)
 }
 
 spec fn first_conclusions(count: Int) -> World {
-  require 0 <= count <= 1 << 64
+  require 0 <= count <= 1 << 96
   claim every known: PointsTo {
-    if Int(known.place) * (1 << 32) + Int(known.target) < count { result.has(known) }
+    if Int(known.field) * (1 << 64) + Int(known.place) * (1 << 32) + Int(known.target) < count {
+      result.has(known)
+    }
   }
 
   if count == 0 { return SpecSet<PointsTo>() }
-  last = PointsTo { place: Place((count - 1) / (1 << 32)), target: Target((count - 1) % (1 << 32)) }
+  rest = (count - 1) % (1 << 64)
+  last = PointsTo {
+    place: Place(rest / (1 << 32)),
+    target: Target(rest % (1 << 32)),
+    field: Field((count - 1) / (1 << 64)),
+  }
+
   first_conclusions(count - 1).with_key(last)
 }

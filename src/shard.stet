@@ -1,7 +1,7 @@
 // A share of the nodes, which one thread owns for a round (see solver.stet).
 part proofs/shard
 
-import ./layout { Layout, Member }
+import ./layout { Layout, Meaning, Member }
 import ./mail { Edge, News, Outbox, Request }
 import ./ports { Leaders, NodeId, Role }
 import ./program { Place, Program }
@@ -18,8 +18,8 @@ type Entry {
   is_hub: Bool = false,
 }
 
-// A port that has to be linked to a hub's, which that hub doesn't have yet.
-pub data Want { hub: NodeId, role: Role, port: Place }
+// A port that has to be linked to a hub's port or an object's cell, which doesn't exist yet.
+pub data Want { member: Meaning, role: Role, port: Place }
 
 pub type Shard {
   number: Int,
@@ -223,7 +223,10 @@ pub simd fn Shard.merge(edit self, layout: Layout, leaders: Leaders, edit outbox
     entry.merge(layout, leaders, layout.node_at(@number, slot), edit outbox)
   }
 
-  for edit want in @wants { want.hub = leaders[want.hub] }
+  for edit want in @wants {
+    if want.member is :hub(hub) { want.member = :hub(leaders[hub]) }
+  }
+
   (@new_edges, @work) = (0, 0)
 }
 
@@ -300,19 +303,28 @@ inline fn Shard.link(
   edit outbox: Outbox,
 ) {
   proved require @is_allowed(layout), outbox.is_allowed(layout)
-  proved require layout.is_for(program), layout.may_link(port, role, member)
+  proved require layout.is_for(program), layout.may_link(port, role, layout.meaning(member))
   claim @is_allowed(layout), outbox.is_allowed(layout)
 
   match layout.meaning(member) {
-    :target(target) => if role.place_in(program, target) is some(other) {
-      outbox.request(layout, Request { link: role.link(port, other), through: target })
+    :target(target) => {
+      if role.place_in(program, target) is some(other) {
+        outbox.request(layout, Request { link: role.link(port, other), through: target })
+      }
+
+      cell = role.cell_in(program, target) else return
+      if layout.nodes.cells.get(cell) is some(other) {
+        outbox.request(layout, Request { link: role.link(port, other), through: target })
+      } else {
+        @wants.push(Want { member: :target(target), role, port })
+      }
     }
     :hub(hub) => if layout.nodes.find_port(hub, role) is some(other) {
       link = role.link(port, other.place)
       if layout.nodes.heads[hub].is_pinned and layout.nodes.is_implied(link) { return }
       outbox.request(layout, Request { link, through: none })
     } else {
-      @wants.push(Want { hub, role, port })
+      @wants.push(Want { member: :hub(hub), role, port })
     }
   }
 }

@@ -16,8 +16,8 @@ import ./completeness
 import ./layout { Layout, Member, Tuning }
 import ./loops { Graph }
 import ./mail { Edge, News, Outbox, Request, are_allowed }
-import ./ports { Leaders, Link, Move, NodeId }
-import ./program { Place, Program, Target }
+import ./ports { Cell, Leaders, Link, Move, NodeId, Role }
+import ./program { Field, Place, Program, Target, any_field }
 import ./rows { Rows }
 import ./rules
 import ./shard { Members, Shard, Want, are_wants_allowed }
@@ -171,24 +171,52 @@ fn Solution.add_wanted_ports(edit self, program: Program, edit outbox: Outbox) {
     invariant @is_allowed(program), outbox.is_allowed(@layout), @layout.extends(old @layout)
     invariant are_wants_allowed(@layout, wants)
 
-    port = port_for(want, edit @layout, edit outbox) else continue
-    edit owner = @shards[@layout.owner(want.hub)]
-    owner.link_port(program, @layout, want.hub, want.role, port, edit outbox)
-    owner.hand_in_wants(@layout, edit wants)
+    match want.member {
+      :target(target) => link_cell(program, target, want.role, want.port, edit @layout, edit outbox)
+      :hub(hub) => {
+        port = port_for(hub, want.role, want.port, edit @layout, edit outbox) else continue
+        edit owner = @shards[@layout.owner(hub)]
+        owner.link_port(program, @layout, hub, want.role, port, edit outbox)
+        owner.hand_in_wants(@layout, edit wants)
+      }
+    }
   }
 
   for edit shard in @shards { shard.make_room(@layout) }
 }
 
-// Links a port to the hub's that it wants. Returns the hub's port if that's new.
-fn port_for(want: Want, edit layout: Layout, edit outbox: Outbox) -> Place? {
-  proved require layout.allows_use(want.hub, want.role, want.port), outbox.is_allowed(layout)
+// Links a port to its cell in one of its node's targets.
+fn link_cell(
+  program: Program,
+  target: Target,
+  role: Role,
+  port: Place,
+  edit layout: Layout,
+  edit outbox: Outbox,
+) {
+  proved require layout.is_for(program), layout.may_link(port, role, :target(target))
+  proved require outbox.is_allowed(layout)
   claim layout.extends(old layout), outbox.is_allowed(layout)
-  claim if result is some(port) { layout.nodes.is_port_of(want.hub, want.role, port) }
+
+  cell = layout.nodes.cell(role.cell_in(program, target) else return)
+  outbox.request(layout, Request { link: role.link(port, cell), through: target })
+}
+
+// Links a port to the hub's that it wants. Returns the hub's port if that's new.
+fn port_for(
+  hub: NodeId,
+  role: Role,
+  user: Place,
+  edit layout: Layout,
+  edit outbox: Outbox,
+) -> Place? {
+  proved require layout.may_link(user, role, :hub(hub)), outbox.is_allowed(layout)
+  claim layout.extends(old layout), outbox.is_allowed(layout)
+  claim if result is some(port) { layout.nodes.is_port_of(hub, role, port) }
 
   count = layout.nodes.count()
-  port = layout.nodes.port(want.hub, want.role, layout.port_level(want.hub, want.role))
-  outbox.request(layout, Request { link: want.role.link(want.port, port), through: none })
+  port = layout.nodes.port(hub, role, layout.port_level(hub, role))
+  outbox.request(layout, Request { link: role.link(user, port), through: none })
   if layout.nodes.count() > count { port } else { none }
 }
 
@@ -333,7 +361,7 @@ fn Solution.link_adopted_ports(edit self, program: Program, moves: [Move], edit 
   }
 }
 
-// What explanations need of a solution. `place_count` includes the ports.
+// What explanations need of a solution. `place_count` includes the ports and the cells.
 pub data Flows { wiring: Wiring, opened: List<Request>, place_count: Size }
 
 // Frees the sets.
@@ -341,11 +369,17 @@ pub fn Solution.into_flows(take self) -> Flows {
   Flows { place_count: @layout.nodes.place_count(), wiring: take @wiring, opened: take @opened }
 }
 
-pub inline fn Solution.node_for(self, program: Program, place: Place) -> NodeId {
+pub inline fn Solution.node_for(
+  self,
+  program: Program,
+  place: Place,
+  field: Field = any_field,
+) -> NodeId {
   require program.has(place)
-  claim result == @layout.nodes.node_of(place)
+  claim result == @layout.nodes.node_with(place, field)
 
-  @layout.nodes.of(place)
+  nodes = @layout.nodes
+  nodes.of(if field == any_field { place } else { nodes.cells[Cell { contents: place, field }] })
 }
 
 pub fn Solution.members(self, node: NodeId) -> read Members {

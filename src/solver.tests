@@ -64,6 +64,10 @@ test "a walker gets all that it can reach from its starts, and no more" (seed: u
   expect_agreement(model.random_walks(seed), seed, small_tuning(choice, 0))
 }
 
+test "it keeps fields apart as the model does" (seed: u32, fields: u32, choice: u8) {
+  expect_agreement(model.random_model(seed).with_fields(fields), seed, small_tuning(choice, 0))
+}
+
 test "there may be more shards than places" {
   for seed in 0..3 {
     expect_agreement(model.random_model(u32(seed)), 0, Tuning { shard_bits: 6, stripe_bits: 0 })

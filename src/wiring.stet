@@ -5,7 +5,7 @@ part proofs/wiring
 import parallel
 import ./bounds
 import ./ports { Link, NodeId, Nodes, Role, nowhere }
-import ./program { Action, Call, FactId, Function, Place, Program, Target }
+import ./program { Action, Call, FactId, Function, Place, Program, Target, any_field }
 import ./rules { is_derivable }
 
 // Whatever `from` may point to, `to` may too, because of a fact.
@@ -29,7 +29,7 @@ type Batch { seeds: List<Seed> = [], direct: List<Flow> = [], uses: List<Use> = 
 
 const facts_in_batch = 4096
 
-type Source = nothing | copy_of(Place) | load_through(Place) | several
+type Source = nothing | copy_of(Place) | load_through(Place, Role) | several
 type Sources = SideTable<Place, Source>
 
 pub fn wire(program: Program) -> (Wiring, Nodes) {
@@ -115,8 +115,14 @@ inline fn Batch.add(edit self, program: Program, fact: FactId) {
   match action {
     :point(to, target) => @add_seed(program, Seed { to, target, fact })
     :assign(to, from) => @add_flow(program, Flow { from, to, fact })
-    :load(variable, pointer, _) => @add_use(program, Use { pointer, role: :read, variable, fact })
-    :store(pointer, variable, _) => @add_use(program, Use { pointer, role: :write, variable, fact })
+    :load(variable, pointer, field) =>
+      @add_use(program, Use { pointer, role: Role.of_load(program, field), variable, fact })
+    :store(pointer, variable, field) => if field == any_field {
+      @add_use(program, Use { pointer, role: :write, variable, fact })
+    } else {
+      @add_use(program, Use { pointer, role: :write_field(field), variable, fact })
+      @add_use(program, Use { pointer, role: :write_field(any_field), variable, fact })
+    }
     :call(function, call) => @bind(program, program.calls[call], program.functions[function], fact)
     :call_through(pointer, call) => @bind_through(program, program.calls[call], pointer, fact)
   }
@@ -203,8 +209,8 @@ fn Batch.count(self, program: Program, edit sources: Sources) {
     invariant grew(program, with_flows, sources.items)
     invariant every done in @uses[..at] { done.is_counted(sources.items) }
 
-    if use.role is :read {
-      add_source(program, use.variable, :load_through(use.pointer), edit sources)
+    if use.role.is_load() {
+      add_source(program, use.variable, :load_through(use.pointer, use.role), edit sources)
     }
 
     if use.role is :result { add_source(program, use.variable, :several, edit sources) }
@@ -274,7 +280,7 @@ inline fn follow_back(
       and only_lost(old left.items, left.items)
 
     source = left[place]
-    :copy_of(next) | :load_through(next) = source else break
+    :copy_of(next) | :load_through(next, _) = source else break
     left[place] = :nothing
     path.push((place, source))
     place = next
@@ -314,14 +320,13 @@ inline fn share_along(
 
 inline fn share(from: Place, place: Place, source: Source, edit nodes: Nodes) {
   proved require nodes.program.has(place), source.is_true(nodes.program, place)
-  proved require source == :copy_of(from) or source == :load_through(from),
-    nodes.node_of(from) != nowhere
+  proved require source.comes_from(from), nodes.node_of(from) != nowhere
   claim identical(nodes.program, old nodes.program) and is_settled(nodes, place, source)
   claim (old nodes).node_of(place) == nowhere and only_settles(old nodes, nodes, place)
 
   var node = nodes.of(from)
-  if source is :load_through(_) {
-    port = nodes.port(node, :read)
+  if source is :load_through(_, role) {
+    port = nodes.port(node, role)
     node = nodes.of(port)
   }
 

@@ -49,6 +49,7 @@ pub spec fn of_step(program: Program, number: Int, step: Step) -> [u8] {
 pub spec fn conclusion(program: Program, step: Step) -> [u8] {
   fact = program.facts.get(Int(step.fact)) else return []
   program.place_words(step.conclusion.place, fact.function)
+    + program.field_words(step.conclusion.field)
     + " -> ".bytes
     + program.target_words(step.conclusion.target)
 }

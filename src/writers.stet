@@ -106,7 +106,7 @@ fn by_function(program: Program, stores: [FactId]) -> List<Writer> {
 pub type Explainer { pub readonly subject: Subject, pub readonly known: Map<PointsTo, Step> }
 
 // Pointers can depend on each other to any depth, so the work is kept on a stack of these.
-type Task = derive(PointsTo, limit: FlowId) | record(Crossing, Target)
+type Task = derive(PointsTo, limit: FlowId) | record(Crossing, source: PointsTo)
 
 // Works out the steps for some of the stores that `find` returned.
 pub fn Explainer.new(
@@ -193,7 +193,7 @@ fn Explainer.derive(
   plan(program, route, tree.target, edit tasks)
   while tasks.pop() is some(task) {
     match task {
-      :record(crossed, target) => @record(program, crossed, target)
+      :record(crossed, source) => @record(program, crossed, source)
       :derive(wanted, limit) => if not @known.has(wanted) {
         target = wanted.target
         found = finder.route(network, target, wanted.place, limit, place => {
@@ -207,8 +207,14 @@ fn Explainer.derive(
 }
 
 fn plan(program: Program, route: [Crossing], target: Target, edit tasks: List<Task>) {
-  for crossed in reverse route {
-    tasks.push(:record(crossed, target))
+  for at, crossed in reverse route {
+    source = if at == 0 {
+      PointsTo { place: crossed.from, target }
+    } else {
+      outcome(program, route[at - 1], target)
+    }
+
+    tasks.push(:record(crossed, source))
     if condition(program, crossed) is some(needed) { tasks.push(:derive(needed, crossed.limit)) }
   }
 }
@@ -219,12 +225,24 @@ fn condition(program: Program, crossed: Crossing) -> PointsTo? {
   PointsTo { place: pointer_of(program, crossed.fact), target }
 }
 
-fn Explainer.record(edit self, program: Program, crossed: Crossing, target: Target) {
-  conclusion = PointsTo { place: crossed.to, target }
+// A store may lead to a cell, and then what it shows is about the field that it names.
+fn outcome(program: Program, crossed: Crossing, target: Target) -> PointsTo {
+  :store(_, _, field) = program.facts[crossed.fact].action
+    else return PointsTo { place: crossed.to, target }
+  object = crossed.through else panic("a store goes through a pointer")
+  PointsTo {
+    place: program.contents(object) else panic("only an object is stored to"),
+    target,
+    field,
+  }
+}
+
+fn Explainer.record(edit self, program: Program, crossed: Crossing, from: PointsTo) {
+  conclusion = outcome(program, crossed, from.target)
   if @known.has(conclusion) { return }
 
   is_first = program.facts[crossed.fact].action is :point(_, _)
-  source: Int? = if is_first { none } else { @position(PointsTo { place: crossed.from, target }) }
+  source: Int? = if is_first { none } else { @position(from) }
   pointer = condition(program, crossed).map(needed => @position(needed))
   @known[conclusion] = Step { conclusion, fact: crossed.fact, source, pointer }
 }

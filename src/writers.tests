@@ -16,6 +16,12 @@ fn expect_every_writer_explained(source: model.Model, tuning: Tuning) {
     expect found.map(writer => "{program.functions[writer.function].name}")
       == source.writers(world, program.target_names[object])
 
+    for field: Field, name in program.field_names {
+      own = find(program, solution, Subject { object, field })
+      expect own.map(writer => "{program.functions[writer.function].name}")
+        == source.writers(world, program.target_names[object], name)
+    }
+
     stores = found.flat_map(writer => writer.stores)
     explainer = Explainer.new(program, network, tree, any_field, stores)
     var picker = Picker.new()
@@ -25,8 +31,9 @@ fn expect_every_writer_explained(source: model.Model, tuning: Tuning) {
       expect explained.is_valid(program)
       expect explained.steps.size <= most_steps[at]
       for step in explained.steps {
-        PointsTo { place, target } = step.conclusion
-        expect world.of(program.place_label(place)).has(program.target_label(target))
+        PointsTo { place, target, field } = step.conclusion
+        suffix = if field == any_field { "" } else { ".{program.field_names[field]}" }
+        expect world.of(program.place_label(place) + suffix).has(program.target_label(target))
       }
     }
   }
@@ -46,6 +53,13 @@ test "the writers are the model's, and each store has a valid chain" (
 test "the same holds for functions that share a walk" (seed: u32, choice: u8, is_patient: Bool) {
   expect_every_writer_explained(
     model.random_walks(seed),
+    solver.small_tuning(choice, Int(is_patient)),
+  )
+}
+
+test "the same holds with fields" (seed: u32, fields: u32, choice: u8, is_patient: Bool) {
+  expect_every_writer_explained(
+    model.random_model(seed).with_fields(fields),
     solver.small_tuning(choice, Int(is_patient)),
   )
 }

@@ -1,7 +1,7 @@
 // Why a solution that passes the check has all that's derivable.
 part of completeness
 
-// Whether `user` is linked to the place that has the role in the target, if there is one.
+// Whether `user` is linked to the place and the cell that have the role in the target, if any do.
 spec fn reaches(
   program: Program,
   solution: Solution,
@@ -9,8 +9,13 @@ spec fn reaches(
   role: Role,
   target: Target,
 ) -> Bool {
-  other = role.place_in(program, target) else return true
-  carries(solution, role.link(user, other))
+  if role.place_in(program, target) is some(other)
+      and not carries(solution, role.link(user, other)) {
+    return false
+  }
+
+  cell = role.cell_in(program, target) else return true
+  solution.layout.nodes.cells.get(cell) is some(place) and carries(solution, role.link(user, place))
 }
 
 spec fn ports_reach_their_targets(program: Program, solution: Solution) -> Bool {

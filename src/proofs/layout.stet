@@ -45,15 +45,16 @@ pub spec fn Layout.allows_member(self, node: NodeId, member: Member) -> Bool {
   }
 }
 
-// Whether a port may be linked to the place that has its role in a member.
-pub spec fn Layout.may_link(self, port: Place, role: Role, member: Member) -> Bool {
+// Whether a port may be linked to the place and the cell that have its role in a member.
+pub spec fn Layout.may_link(self, port: Place, role: Role, member: Meaning) -> Bool {
   opaque
-  match @meaning(member) {
-    :target(target) => if role.place_in(@nodes.program, target) is some(other) {
+  match member {
+    :target(target) => (if role.place_in(@nodes.program, target) is some(other) {
       @allows_link(role.link(port, other))
-    } else {
-      true
-    }
+    })
+      and (if role.cell_in(@nodes.program, target) is some(cell) {
+        @nodes.allows_cell(cell, role, port)
+      })
     :hub(hub) => @allows_use(hub, role, port)
   }
 }
@@ -109,7 +110,7 @@ pub proof fn Layout.a_port_may_link_to_a_member(
   member: Member,
 ) {
   require @nodes.is_port_of(node, role, port), @allows_member(node, member)
-  claim @may_link(port, role, member)
+  claim @may_link(port, role, @meaning(member))
 
   // A target is in the node's bound, and a hub's bound is within it.
   if @meaning(member) is :target(target) {

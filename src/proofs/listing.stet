@@ -1,21 +1,23 @@
 // The terms in which a listing's claims are stated.
 part of listing
 
-// What a line begins with, and the reference whose targets it names.
-pub spec data Line { head: List<u8>, place: Place }
+// What a line begins with, and the reference or field whose targets it names.
+pub spec data Line { head: List<u8>, place: Place, field: Field = any_field }
 
-pub spec fn is_due(program: Program, wanted: Span, place: Place, target: Target) -> Bool {
-  wanted.has(target) and is_derivable(program, place, target)
+pub spec fn is_due(program: Program, wanted: Span, line: Line, target: Target) -> Bool {
+  wanted.has(target) and is_derivable_in(program, line.place, line.field, target)
 }
 
-// A place has a line, or points nowhere.
-pub spec fn is_listed(program: Program, lines: [Line], place: Place) -> Bool {
-  (any line in lines { line.place == place })
-    or every target: Target { not is_derivable(program, place, target) }
+// A place or its field has a line, or points nowhere.
+pub spec fn is_listed(program: Program, lines: [Line], place: Place, field: Field) -> Bool {
+  (any line in lines { line.place == place and line.field == field })
+    or every target: Target { not is_derivable_in(program, place, field, target) }
 }
 
 pub spec fn Line.has_label(self, program: Program) -> Bool {
-  any likely_owner: FunctionId { @head == program.place_words(@place, likely_owner) }
+  any likely_owner: FunctionId {
+    @head == program.place_words(@place, likely_owner) + program.field_words(@field)
+  }
 }
 
 // Has a line for an indirect call, and none for any other fact.
@@ -37,6 +39,8 @@ spec fn are_names(program: Program, wanted: Span, names: [List<u8>]) -> Bool {
 
 spec fn Draft.has_nodes_from(self, program: Program, solution: Solution) -> Bool {
   every at, line in @lines {
-    program.has(line.place) and @nodes.get(@sets[at]) == solution.layout.nodes.node_of(line.place)
+    program.has(line.place)
+      and @nodes.get(@sets[at]) is some(node)
+      and solution.layout.nodes.node_with(line.place, line.field) == node
   }
 }

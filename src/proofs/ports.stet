@@ -75,6 +75,10 @@ pub spec fn Nodes.allows_use(self, node: NodeId, role: Role, user: Place) -> Boo
     and bounds.may_link(role, @bound_at(user), bounds.of_port(@program, @bound(node), role))
 }
 
+pub spec fn Nodes.allows_cell(self, cell: Cell, role: Role, port: Place) -> Bool {
+  @has_place(port) and bounds.may_link(role, @bound_at(port), bounds.of_cell(@program, cell))
+}
+
 pub spec fn Nodes.may_merge(self, follower: NodeId, leader: NodeId) -> Bool {
   @has(follower) and @has(leader) and @bound(follower) == @bound(leader)
 }

@@ -12,7 +12,7 @@ spec fn are_entries_allowed(layout: Layout, shard: Int, entries: [Entry]) -> Boo
 
 pub spec fn are_wants_allowed(layout: Layout, wants: [Want]) -> Bool {
   opaque
-  every want in wants { layout.allows_use(want.hub, want.role, want.port) }
+  every want in wants { layout.may_link(want.port, want.role, want.member) }
 }
 
 spec fn Entry.is_allowed(self, layout: Layout, node: NodeId) -> Bool {

@@ -51,8 +51,16 @@ proof fn a_fact_bounds_its_places(program: Program, fact: FactId) {
   spec action = program.facts[fact].action
   claim if action is :point(to, target) { is_derivable(program, to, target) }
   claim if action is :assign(to, from) { may_copy(program, from, to) }
-  claim if action is :load(to, pointer, _) { may_use(program, pointer, :read, to) }
-  claim if action is :store(pointer, from, _) { may_use(program, pointer, :write, from) }
+  claim if action is :load(to, pointer, field) {
+    may_use(program, pointer, Role.of_load(program, field), to)
+  }
+
+  claim if action is :store(pointer, from, field) {
+    may_use(program, pointer, :write_field(field), from)
+      and may_use(program, pointer, :write_field(any_field), from)
+      and (field != any_field or may_use(program, pointer, :write, from))
+  }
+
   claim if action is :call(function, id)
       and program.calls.get(Int(id)) is some(call)
       and program.functions.get(Int(function)) is some(callee) {
@@ -71,9 +79,14 @@ proof fn a_fact_bounds_its_places(program: Program, fact: FactId) {
 spec fn Source.is_true(self, program: Program, place: Place) -> Bool {
   match self {
     :copy_of(from) => program.has(from) and may_copy(program, from, place)
-    :load_through(pointer) => program.has(pointer) and may_use(program, pointer, :read, place)
+    :load_through(pointer, role) =>
+      program.has(pointer) and role.is_load() and may_use(program, pointer, role, place)
     :nothing | :several => true
   }
+}
+
+spec fn Source.comes_from(self, place: Place) -> Bool {
+  self is :copy_of(from) | :load_through(from, _) and from == place
 }
 
 spec fn are_true(program: Program, sources: [Source]) -> Bool {
@@ -117,9 +130,9 @@ spec fn Flow.is_counted(self, sources: [Source]) -> Bool {
 
 spec fn Use.is_counted(self, sources: [Source]) -> Bool {
   match @role {
-    :read => has_source(sources, @variable, :load_through(@pointer))
+    :read | :read_field(_) => has_source(sources, @variable, :load_through(@pointer, @role))
     :result => has_source(sources, @variable, :several)
-    :write | :argument(_) => true
+    :write | :write_field(_) | :argument(_) => true
   }
 }
 
@@ -132,8 +145,8 @@ spec fn is_settled(nodes: Nodes, place: Place, source: Source) -> Bool {
     :nothing => true
     :several => nodes.bound_at(place) == bounds.of_place(nodes.program, place)
     :copy_of(from) => nodes.node_of(from) == nodes.node_of(place)
-    :load_through(pointer) => nodes.node_of(pointer) != nowhere
-      and nodes.bound_at(place) == bounds.of_port(nodes.program, nodes.bound_at(pointer), :read)
+    :load_through(pointer, role) => nodes.node_of(pointer) != nowhere
+      and nodes.bound_at(place) == bounds.of_port(nodes.program, nodes.bound_at(pointer), role)
   }
 }
 
@@ -158,7 +171,7 @@ spec fn only_lost(earlier: [Source], later: [Source]) -> Bool {
 spec fn leads_to(all: [Source], path: [(Place, Source)], end: Place) -> Bool {
   (place, source) = path.last() else return true
   all.get(Int(place)) == source
-    and (source == :copy_of(end) or source == :load_through(end))
+    and source.comes_from(end)
     and leads_to(all, path[..path.size - 1], place)
 }
 
