@@ -25,6 +25,9 @@ pub data Tuning {
   // hub may be one too up to this level, if it has more than `hub_size` successors.
   load_levels: u8 = 16,
 
+  // A node's ports for fields are kept on a list up to this many, and in a table after that.
+  listed_fields: u8 = 8,
+
   // A search for loops reads the whole graph. So the next one waits until the rounds have done this
   // much work for each of its nodes and edges, which keeps the searches to a share of the time.
   patience: Int = 1,
@@ -71,9 +74,19 @@ pub inline fn Layout.is_hub(self, node: NodeId, members: u32, successors: u32) -
 }
 
 // Only loads use the levels from `hub_levels` on, or the ports would multiply at each of them.
-pub fn Layout.port_level(self, hub: NodeId, role: Role) -> u8 {
-  level = @nodes.heads[hub].level + 1
-  if role is :read or level < @tuning.hub_levels { level } else { max(level, @tuning.load_levels) }
+// Loads of several fields would too, so each further field of a hub uses those levels up faster.
+// And a user that has waited for a lower hub is probably going round a loop, so it skips to the
+// last.
+pub fn Layout.port_level(self, hub: NodeId, role: Role, user: Place) -> u8 {
+  head = @nodes.heads[hub]
+  level = head.level + 1
+  goes_round = @nodes.heads[@nodes.of(user)].lowest_wanted < head.level
+  if role is :read_field(_) and goes_round and level < @tuning.load_levels {
+    return @tuning.load_levels - 1
+  }
+
+  if role is :read or level < @tuning.hub_levels { return level }
+  if role.is_load() { level + 2 * head.field_ports } else { max(level, @tuning.load_levels) }
 }
 
 pub fn Layout.hub_member(self, hub: NodeId) -> Member { @target_count + u32(hub) }

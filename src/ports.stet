@@ -31,16 +31,29 @@ pub data Cell { contents: Place, field: Field }
 
 // `level` is 0 for a node that the facts call for. A port that the solver adds is at least one
 // level above its node. A pinned node is a hub as soon as it has a member.
-pub data Head { first_port: PortId? = none, level: u8 = 0, is_pinned: Bool = false }
+// `field_ports` counts the ports for fields on its list.
+pub data Head {
+  first_port: PortId? = none,
+  level: u8 = 0,
+  is_pinned: Bool = false,
+  field_ports: u8 = 0,
+  // for a port, the lowest level of a hub that it has waited for
+  lowest_wanted: u8 = u8.max_value(),
+}
 
 // A port whose role was doubled in a merge stays with the follower, which has no places any more.
 pub data Port { node: NodeId, role: Role, place: Place, next: PortId? }
 
 // `by_place` has the program's places, and then the made-up ones. `implied` has pairs of nodes that
 // need no edge, since a shared walk takes from the first and flows to the second (see walks.stet).
+//
+// A node may have thousands of ports for fields. Only `most_listed` go on its list, and the rest
+// are spare ports, which are looked up by role.
 pub type Nodes {
   pub readonly heads: List<Head>,
   pub readonly ports: List<Port>,
+  pub readonly spare_ports: Map<NodeId, Map<Role, PortId>> = Map(),
+  most_listed: u8,
   pub readonly cells: Map<Cell, Place> = Map(),
   by_place: SideTable<Place, NodeId>,
   implied: Set<(NodeId, NodeId)> = Set(),
@@ -69,6 +82,11 @@ pub type Nodes {
   // The ports on a node's list are for its bound.
   claim every node, head in @heads { is_for(@ports, @bounds, head.first_port, node) }
   claim every port in @ports { is_for(@ports, @bounds, port.next, Int(port.node)) }
+  claim every node, by_role in @spare_ports { are_for(@ports, @bounds, by_role, Int(node)) }
+
+spec fn are_for(ports: [Port], by_node: [Bound], by_role: Map<Role, PortId>, node: Int) -> Bool {
+  every _, id in by_role { is_for(ports, by_node, id, node) }
+}
 
 spec fn is_for(ports: [Port], by_node: [Bound], listed: PortId?, node: Int) -> Bool {
   id = listed else return true
@@ -113,13 +131,14 @@ pub fn Role.cell_in(self, program: Program, target: Target) -> Cell? {
 }
 
 // At first, every place points nowhere.
-pub fn Nodes.new(program: Program) -> Nodes {
+pub fn Nodes.new(program: Program, most_listed: u8) -> Nodes {
   claim identical(result.program, program)
   claim every place: Place { result.node_of(place) == nowhere }
 
   Nodes {
     heads: [Head {}],
     ports: [],
+    most_listed,
     by_place: SideTable.with_size(program.place_names.size, nowhere),
     program: proof_only(program),
     bounds: proof_only([bounds.nothing(program)]),
@@ -172,6 +191,11 @@ pub fn Nodes.pin(edit self, node: NodeId) { @heads[node].is_pinned = true }
 
 pub fn Nodes.set_level(edit self, node: NodeId, level: u8) { @heads[node].level = level }
 
+pub fn Nodes.note_want(edit self, user: Place, hub: NodeId) {
+  node = @of(user)
+  @heads[node].lowest_wanted = min(@heads[node].lowest_wanted, @heads[hub].level)
+}
+
 pub fn Nodes.imply(edit self, link: Link) { @implied.add((@of(link.from), @of(link.to))) }
 
 pub fn Nodes.is_implied(self, link: Link) -> Bool { @implied.has((@of(link.from), @of(link.to))) }
@@ -188,7 +212,14 @@ pub fn Nodes.find_port(self, node: NodeId, role: Role) -> Port? {
     next = @ports[id].next
   }
 
-  none
+  if not @is_spare(node, role) { return none }
+  port = @ports[try (try @spare_ports.get(node)).get(role)]
+  if port.role == role { port } else { none }
+}
+
+// Whether a port that the node doesn't list would be a spare one.
+fn Nodes.is_spare(self, node: NodeId, role: Role) -> Bool {
+  @heads[node].field_ports == @most_listed and role.field() is not none
 }
 
 // Finds the port, or adds it with a node of its own.
@@ -198,9 +229,20 @@ pub fn Nodes.port(edit self, node: NodeId, role: Role, level: u8 = 0) -> Place {
   if @find_port(node, role) is some(port) { return port.place }
 
   place = @add_place(proof_only(bounds.of_port(@program, @bound(node), role)), level)
-  @ports.push(Port { node, role, place, next: @heads[node].first_port })
-  @heads[node].first_port = PortId(@ports.size - 1)
+  @ports.push(Port { node, role, place, next: none })
+  @attach(PortId(@ports.size - 1))
   place
+}
+
+// Puts a port on its node's list, or among its spare ones.
+fn Nodes.attach(edit self, id: PortId) {
+  Port { node, role, .. } = @ports[id]
+  if @is_spare(node, role) {
+    @spare_ports.get_or_insert(node, Map())[role] = id
+  } else {
+    @ports[id].next = replace(edit @heads[node].first_port, id)
+    if role.field() is not none { @heads[node].field_ports += 1 }
+  }
 }
 
 // Finds the cell's place, or adds it with a node of its own.
@@ -234,6 +276,9 @@ pub fn Nodes.hand_over_ports(edit self, follower: NodeId, leader: NodeId, edit m
     next = @ports[id].next
     moves.push(@hand_over(id, leader))
   }
+
+  spare = @spare_ports.swap_remove(follower) else return
+  for _, id in spare { moves.push(@hand_over(id, leader)) }
 }
 
 fn Nodes.hand_over(edit self, id: PortId, leader: NodeId) -> Move {
@@ -247,9 +292,9 @@ fn Nodes.hand_over(edit self, id: PortId, leader: NodeId) -> Move {
   port = @ports[id]
   if @find_port(leader, port.role) is some(kept) { return :doubled(kept.place, port.place) }
 
-  adopted = Port { ..port, node: leader, next: @heads[leader].first_port }
+  adopted = Port { ..port, node: leader, next: none }
   @ports[id] = adopted
-  @heads[leader].first_port = id
+  @attach(id)
   :adopted(adopted)
 }
 

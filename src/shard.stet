@@ -173,6 +173,13 @@ inline fn Shard.send(
     next = port.next
   }
 
+  if layout.nodes.spare_ports.get(node) is some(spare) {
+    for _, id in spare {
+      port = layout.nodes.ports[id]
+      @link_port(program, layout, node, port.role, port.place, edit outbox, first)
+    }
+  }
+
   if @entries[slot].is_hub { return }
   is_hub = layout.is_hub(node, end, @entries[slot].successors.count)
   @entries[slot].is_hub = is_hub

@@ -78,7 +78,7 @@ fn Solution.new(program: Program, tuning: Tuning) -> Solution {
   claim result.is_allowed(program), result.wiring.is_allowed(result.layout.nodes)
   claim result.layout.target_count == program.target_names.size
 
-  (wiring, nodes) = wire(program)
+  (wiring, nodes) = wire(program, tuning.listed_fields)
   layout = Layout.new(nodes, program.target_names.size, tuning)
   shards = parallel.filled_by(layout.shard_count(), number => Shard.new(number, layout))
   Solution { wiring, layout, shards }
@@ -215,7 +215,8 @@ fn port_for(
   claim if result is some(port) { layout.nodes.is_port_of(hub, role, port) }
 
   count = layout.nodes.count()
-  port = layout.nodes.port(hub, role, layout.port_level(hub, role))
+  layout.nodes.note_want(user, hub)
+  port = layout.nodes.port(hub, role, layout.port_level(hub, role, user))
   outbox.request(layout, Request { link: role.link(user, port), through: none })
   if layout.nodes.count() > count { port } else { none }
 }

@@ -14,6 +14,7 @@ pub fn small_tuning(choice: Int, patience: Int) -> Tuning {
     hub_size: u32([0, 1, 2, 8][choice / 8 % 4]),
     hub_levels,
     load_levels: hub_levels + u8([0, 4][choice / 128 % 2]),
+    listed_fields: u8([0, 1, 2, 8, 1][choice % 5]),
     patience,
   }
 }
@@ -192,4 +193,20 @@ test "nor is it if each function also walks a list of its own" {
   }
 
   expect members_kept(walk.map(fact => fact[..])) < 8000
+}
+
+test "ports don't multiply at each level when a graph is walked by several fields" {
+  var text = "fn f()\n"
+  for n in 0..20 {
+    text.add("f: @all = n{n}\nf: n{n} = new o{n}\n")
+    for k in 1..=3 { text.add("f: n{n}->f{k} = n{(n + k) % 20}\n") }
+  }
+
+  for n in 0..9 {
+    text.add("f: p{n} = @all\nf: q{n} = 0\nf: p{n} = q{n}\n")
+    for k in 1..=3 { text.add("f: q{n} = p{n}->f{k}\n") }
+  }
+
+  // Each walker has ports for three levels, and a fourth would make it 120 each.
+  expect solve(loading.load(text)).layout.nodes.ports.size < 9 * 60
 }

@@ -10,7 +10,7 @@ fn walk_count(count: Int, facts: [Str]) -> Int {
     for fact in facts { text.add("g{n}: {fact.replace("_", "{n / 20}")}\n") }
   }
 
-  var (flows, nodes) = wiring.wire(loading.load(text))
+  var (flows, nodes) = wiring.wire(loading.load(text), Tuning {}.listed_fields)
   _ = share(flows, Tuning {}, edit nodes)
   nodes.heads.count(head => head.is_pinned) / 2
 }

@@ -32,13 +32,13 @@ const facts_in_batch = 4096
 type Source = nothing | copy_of(Place) | load_through(Place, Role) | several
 type Sources = SideTable<Place, Source>
 
-pub fn wire(program: Program) -> (Wiring, Nodes) {
+pub fn wire(program: Program, listed_fields: u8) -> (Wiring, Nodes) {
   claim identical(result.1.program, program) and result.0.is_allowed(result.1)
 
   batches = batches_of(program)
   sources = sources_in(program, batches)
   spec all_sources = sources.items
-  var nodes = nodes_for(program, sources)
+  var nodes = nodes_for(program, sources, listed_fields)
   prove every batch in batches { batch.fits(nodes) } by {
     a_batch_fits_its_nodes(batch, all_sources, nodes)
   }
@@ -244,13 +244,13 @@ inline fn add_source(program: Program, place: Place, source: Source, edit source
 
 // Follows each place's only source back as far as it goes. If that leads round in a loop, nothing
 // can enter the loop, so its places are rightly left pointing nowhere.
-fn nodes_for(program: Program, take sources: Sources) -> Nodes {
+fn nodes_for(program: Program, take sources: Sources, listed_fields: u8) -> Nodes {
   proved require are_true(program, sources.items)
   claim identical(result.program, program)
   claim are_settled(result, sources.items)
 
   all: ProofOnly<List<Source>> = proof_only(sources.items)
-  var nodes = Nodes.new(program), path = List<(Place, Source)>()
+  var nodes = Nodes.new(program, listed_fields), path = List<(Place, Source)>()
   for first in 0..sources.items.size {
     invariant every done in 0..first { sources.items[done] is :nothing }
 

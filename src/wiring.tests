@@ -4,7 +4,7 @@ import ./loading
 fn groups(facts: [Str]) -> List<Text> {
   text = "fn f()\nfn g(x)\n" + facts.map(fact => "f: {fact}").join("\n")
   program = loading.load(text)
-  (_, nodes) = wire(program)
+  (_, nodes) = wire(program, listed_fields: 8)
   program.places_by_label()
     .filter(place => Int(place) >= program.object_count and nodes.of(place) != nowhere)
     .group_by(place => nodes.of(place))
@@ -33,6 +33,6 @@ test "what nothing can enter points nowhere" {
 test "uses of one kind share a port" {
   text = "fn f()\nf: p = new Box\nf: q = p\nf: *p = p\nf: *q = q\nf: a = *p\nf: *p = 0\nf: b = *x"
   program = loading.load(text)
-  (wiring, nodes) = wire(program)
+  (wiring, nodes) = wire(program, listed_fields: 8)
   expect wiring.at_ports.size == 3 and nodes.ports.map(port => port.role) == [:read, :write]
 }
