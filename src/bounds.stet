@@ -98,27 +98,26 @@ pub spec fn may_pass(program: Program, pointer: Bound, role: Role, passed: Targe
 }
 
 // Whether a walk that may hold this much can't get any further.
-pub spec fn is_closed(program: Program, bound: Bound) -> Bool {
-  bound.includes(of_port(program, bound, :read))
+pub spec fn is_closed(program: Program, bound: Bound, steps: [Role]) -> Bool {
+  every step in steps { bound.includes(of_port(program, bound, step)) }
 }
 
-// All that's one or more loads away from a start.
-pub spec fn of_walk(program: Program, start: Bound) -> Bound {
+// A start, and all that's any number of steps away from it.
+pub spec fn of_walk(program: Program, start: Bound, steps: [Role]) -> Bound {
   opaque
 
   claim result.targets.size == target_count(program)
-  claim every at, is_in in result.targets { is_in == may_reach(program, start, Target(at)) }
+  claim every at, is_in in result.targets { is_in == may_reach(program, start, steps, Target(at)) }
 
   Bound {
-    targets: range_list(0, target_count(program)).map(at => may_reach(program, start, Target(at))),
+    targets: range_list(0, target_count(program))
+      .map(at => may_reach(program, start, steps, Target(at))),
   }
 }
 
-pub spec fn may_reach(program: Program, start: Bound, target: Target) -> Bool {
+pub spec fn may_reach(program: Program, start: Bound, steps: [Role], target: Target) -> Bool {
   every bound: Bound {
-    if bound.includes(of_port(program, start, :read)) and is_closed(program, bound) {
-      bound.has(target)
-    }
+    if bound.includes(start) and is_closed(program, bound, steps) { bound.has(target) }
   }
 }
 
@@ -148,19 +147,20 @@ pub proof fn a_port_may_link_to_a_smaller_one(
   claim may_link(role, of_port(program, pointer, role), of_port(program, smaller, role))
 }
 
-pub proof fn a_walk_goes_on(program: Program, start: Bound) {
-  claim of_walk(program, start).includes(of_port(program, start, :read))
-  claim is_closed(program, of_walk(program, start))
+pub proof fn a_walk_goes_on(program: Program, start: Bound, steps: [Role]) {
+  require start.targets.size == target_count(program), every step in steps { step.is_load() }
+  claim of_walk(program, start, steps).includes(start)
+  claim is_closed(program, of_walk(program, start, steps), steps)
 }
 
-pub proof fn a_walker_loads_the_whole_walk(program: Program, start: Bound, walker: Bound) {
-  require walker.includes(start), is_closed(program, walker)
-  claim of_port(program, walker, :read).includes(of_walk(program, start))
-
-  a_port_may_link_to_a_smaller_one(program, walker, :read, start)
-
-  // What the walker loads is closed too, and the walk is the least that is.
-  prove is_closed(program, of_port(program, walker, :read))
+pub proof fn a_walker_has_the_whole_walk(
+  program: Program,
+  start: Bound,
+  steps: [Role],
+  walker: Bound,
+) {
+  require walker.includes(start), is_closed(program, walker, steps), steps.size > 0
+  claim walker.includes(of_walk(program, start, steps))
 }
 
 pub proof fn a_bound_includes_itself(bound: Bound) {

@@ -69,6 +69,10 @@ test "it keeps fields apart as the model does" (seed: u32, fields: u32, choice: 
   expect_agreement(model.random_model(seed).with_fields(fields), seed, small_tuning(choice, 0))
 }
 
+test "a walker by fields gets just what it can reach by them" (seed: u32, fields: u32, choice: u8) {
+  expect_agreement(model.random_walks(seed).with_fields(fields), seed, small_tuning(choice, 0))
+}
+
 test "there may be more shards than places" {
   for seed in 0..3 {
     expect_agreement(model.random_model(u32(seed)), 0, Tuning { shard_bits: 6, stripe_bits: 0 })
@@ -164,10 +168,11 @@ test "when two pointers are collapsed, so is all that's loaded through them" {
 }
 
 // Returns how many members the nodes keep, when 100 functions each walk a list of 100 links.
-fn members_kept(walk: [Str]) -> Int {
+fn members_kept(walk: [Str], links: [Str] = ["*link_"]) -> Int {
   var text = "fn f()\nf: @first = link0\n"
   for n in 0..100 {
-    text.add("f: link{n} = new o{n}\nf: *link{n} = link{n + 1}\n")
+    text.add("f: link{n} = new o{n}\n")
+    text.add("f: {links[n % links.size].replace("_", "{n}")} = link{n + 1}\n")
     text.add("fn walk{n}(p)\nf: walk{n}(@first)\n")
     for fact in walk { text.add("walk{n}: {fact.replace("_", "{n}")}\n") }
   }
@@ -184,6 +189,16 @@ test "a structure isn't copied to each function that walks it" {
   expect members_kept(["q = *p", "p = q"]) < 2000
   expect members_kept(["q = *p", "walk_(q)"]) < 2000
   expect members_kept(["p = *p", "p = new Own_"]) < 2000
+}
+
+test "nor is it if they walk by fields" {
+  expect members_kept(["p = p->next"], ["link_->next"]) < 2000
+  expect members_kept(["p = *p"], ["link_->next"]) < 2000
+  expect members_kept(["p = p->next"], ["link_->next", "*link_"]) < 2000
+
+  sides: List<Str> = ["link_->left", "link_->right"]
+  expect members_kept(["p = p->left", "p = p->right"], sides) < 2000
+  expect members_kept(["l = p->left", "walk_(l)", "r = p->right", "walk_(r)"], sides) < 2000
 }
 
 test "nor is it if each function also walks a list of its own" {

@@ -1,74 +1,112 @@
 // Lets references that walk a structure from the same start share one walk of it.
 //
-// A walker is a node that takes what's loaded through it, as p does in `p = *p`. By itself, each
-// would find and keep all that it can reach. So a start that flows to many walkers gets a made-up
-// place, which has all that's one or more loads away from it, and which flows to their read ports.
+// A walker is a node that takes what's loaded through it, as p does in `p = *p` or `p = p->next`.
+// Those loads are its steps. By itself, each would find and keep all that it can reach. So a start
+// that flows to many walkers with the same steps gets a made-up place for each step, which has all
+// that's reached by ending with that step, and which flows to their ports for it.
 //
-// That place and the start are hubs however small they are, so the walkers never see their members.
-// And a walker's port isn't linked to theirs, since what's loaded through them comes by the walk.
+// Those places and the start are hubs however small they are, so the walkers never see their
+// members. And a walker's ports aren't linked to theirs, since all of that comes by the walk.
 part proofs/walks
 
 import parallel
 import ./bounds
 import ./layout { Tuning }
-import ./ports { Link, NodeId, Nodes }
+import ./ports { Link, NodeId, Nodes, Role }
 import ./program { Place }
 import ./wiring { Flow, Wiring }
 
-// A flow into a walker, other than from its own read port.
-type Entrance { start: NodeId, walker: NodeId }
+// Each walker's steps, in order of their fields.
+type Walkers = Map<NodeId, List<Role>>
+
+// Walkers have the same `gait` if they have the same steps.
+type Start { node: NodeId, gait: u32 }
+
+// A flow into a walker, other than by one of its steps.
+type Entrance { start: Start, walker: NodeId }
+
+// The load that each node is a port for, if any.
+type Loads = SideTable<NodeId, Role?>
 
 // Adds the shared walks, and returns the links that they need.
 pub fn share(wiring: Wiring, tuning: Tuning, edit nodes: Nodes) -> List<Link> {
   proved require wiring.is_allowed(nodes)
   claim allows_links(nodes, result) and nodes.only_adds_to(old nodes)
 
-  entrances = busiest(entrances_to(walkers_in(wiring, nodes), wiring, nodes))
+  loads = loads_in(nodes)
+  walkers = walkers_in(wiring, nodes, loads)
+  entrances = busiest(entrances_to(walkers, wiring, nodes, loads))
   votes = votes_for_starts(entrances)
-  var links = List<Link>(), walks = Map<NodeId, Walk>()
+  var links = List<Link>(), walks = Map<Start, Walk>()
   for entrance in entrances {
     invariant allows_links(nodes, links) and nodes.only_adds_to(old nodes)
-    invariant every from, walk in walks { walk.is_from(nodes, from) }
+    invariant every from, walk in walks { walk.is_from(nodes, from.node) }
 
     start = entrance.start
     if votes[start] <= F64(tuning.hub_size) { continue }
-    if not walks.has(start) { walks[start] = Walk.new(start, edit nodes, edit links) }
-    walks[start].add(entrance, tuning, edit nodes, edit links)
+    steps = walkers[entrance.walker]
+    if not walks.has(start) {
+      walks[start] = Walk.new(start.node, steps, tuning, edit nodes, edit links)
+    }
+
+    walks[start].add(entrance, steps, tuning, edit nodes, edit links)
   }
 
   links
 }
 
-fn walkers_in(wiring: Wiring, nodes: Nodes) -> Set<NodeId> {
-  proved require wiring.is_allowed(nodes)
-  claim every walker in result { is_walker(nodes, walker) }
+fn loads_in(nodes: Nodes) -> Loads {
+  var loads = Loads.with_size(nodes.count(), none)
+  for port in nodes.ports {
+    if port.role.is_load() { loads[nodes.of(port.place)] = port.role }
+  }
 
-  var walkers = Set<NodeId>()
-  for flow in flows_where(wiring, flow => is_step(flow, nodes)) { walkers.add(nodes.of(flow.to)) }
+  loads
+}
+
+fn walkers_in(wiring: Wiring, nodes: Nodes, loads: Loads) -> Walkers {
+  proved require wiring.is_allowed(nodes)
+  claim every walker, steps in result { is_walker(nodes, walker, steps) }
+
+  var walkers = Walkers()
+  for flow in flows_where(wiring, flow => step_of(flow, nodes, loads) is not none) {
+    step = step_of(flow, nodes, loads) else continue
+    walkers.get_or_insert(nodes.of(flow.to), []).push(step)
+  }
+
+  for _, edit steps in walkers {
+    steps.sort_by_int(step => step.field().map(field => Int(field)) else 0)
+    steps.dedup()
+  }
+
   walkers
 }
 
-fn entrances_to(walkers: Set<NodeId>, wiring: Wiring, nodes: Nodes) -> Set<Entrance> {
-  proved require wiring.is_allowed(nodes), every walker in walkers { is_walker(nodes, walker) }
-  claim every entrance in result { entrance.is_allowed(nodes) }
+fn entrances_to(walkers: Walkers, wiring: Wiring, nodes: Nodes, loads: Loads) -> Set<Entrance> {
+  proved require wiring.is_allowed(nodes)
+  claim every entrance in result { nodes.allows_edge(entrance.start.node, entrance.walker) }
 
   flows = flows_where(wiring, flow => {
     to = nodes.of(flow.to)
-    nodes.of(flow.from) != to and walkers.has(to) and not is_step(flow, nodes)
+    nodes.of(flow.from) != to and walkers.has(to) and step_of(flow, nodes, loads) is none
   })
 
-  var entrances = Set<Entrance>()
+  var numbers = Map<List<Role>, u32>(), entrances = Set<Entrance>()
+  gaits = walkers.map((_, steps) => numbers.get_or_insert(steps, u32(numbers.size)))
   for flow in flows {
-    entrances.add(Entrance { start: nodes.of(flow.from), walker: nodes.of(flow.to) })
+    walker = nodes.of(flow.to)
+    gait = gaits[walkers.position(walker) else panic("it flows to a walker")]
+    entrances.add(Entrance { start: Start { node: nodes.of(flow.from), gait }, walker })
   }
 
   entrances
 }
 
-// Whether a flow takes what's loaded through a node back to that node.
-fn is_step(flow: Flow, nodes: Nodes) -> Bool {
-  port = nodes.find_port(nodes.of(flow.to), :read) else return false
-  nodes.of(port.place) == nodes.of(flow.from)
+// Returns the load by which a flow takes what's loaded through a node back to that node.
+fn step_of(flow: Flow, nodes: Nodes, loads: Loads) -> Role? {
+  role = try loads[nodes.of(flow.from)]
+  port = try nodes.find_port(nodes.of(flow.to), role)
+  if role.is_load() and nodes.of(port.place) == nodes.of(flow.from) { role } else { none }
 }
 
 inline fn flows_where(wiring: Wiring, keep: pure fn(Flow) -> Bool) -> List<Flow> {
@@ -80,7 +118,7 @@ inline fn flows_where(wiring: Wiring, keep: pure fn(Flow) -> Bool) -> List<Flow>
 fn busiest(entrances: Set<Entrance>) -> List<Entrance> {
   claim every entrance in result { entrances.has(entrance) }
 
-  var walker_counts = Map<NodeId, Int>(), most = Map<NodeId, Int>()
+  var walker_counts = Map<Start, Int>(), most = Map<NodeId, Int>()
   for entrance in entrances { walker_counts.increment(entrance.start) }
   for Entrance { start, walker } in entrances {
     most[walker] = max(most.get(walker) else 0, walker_counts[start])
@@ -91,8 +129,8 @@ fn busiest(entrances: Set<Entrance>) -> List<Entrance> {
 
 // Each walker divides one vote among its starts, or a few walkers with many starts would get a walk
 // from each, at far more cost than their own.
-fn votes_for_starts(entrances: [Entrance]) -> Map<NodeId, F64> {
-  var start_counts = Map<NodeId, Int>(), votes = Map<NodeId, F64>()
+fn votes_for_starts(entrances: [Entrance]) -> Map<Start, F64> {
+  var start_counts = Map<NodeId, Int>(), votes = Map<Start, F64>()
   for entrance in entrances { start_counts.increment(entrance.walker) }
   for Entrance { start, walker } in entrances {
     votes.get_or_insert(start, 0.0) += 1.0 / F64(start_counts[walker])
@@ -101,38 +139,64 @@ fn votes_for_starts(entrances: [Entrance]) -> Map<NodeId, F64> {
   votes
 }
 
-// `reached` takes from the start's read port, which is `first`, and from its own, which is `next`.
-type Walk { reached: Place, first: Place, next: Place }
+// `reached` has a place for each step. `sources` has the start's node, and then those of the
+// places.
+type Walk { steps: List<Role>, reached: List<Place>, sources: List<NodeId> }
 
-fn Walk.new(start: NodeId, edit nodes: Nodes, edit links: List<Link>) -> Walk {
+fn Walk.new(
+  start: NodeId,
+  steps: [Role],
+  tuning: Tuning,
+  edit nodes: Nodes,
+  edit links: List<Link>,
+) -> Walk {
   proved require allows_links(nodes, links)
   claim allows_links(nodes, links) and nodes.only_adds_to(old nodes)
   claim result.is_from(nodes, start)
 
-  proof bounds.a_walk_goes_on(nodes.program, nodes.bound(start))
-  first = nodes.port(start, :read)
-  reached = nodes.add_place(proof_only(bounds.of_walk(nodes.program, nodes.bound(start))))
-  next = nodes.port(nodes.of(reached), :read)
-  nodes.pin(start)
-  nodes.pin(nodes.of(reached))
-  links.push(Link { from: first, to: reached })
-  links.push(Link { from: next, to: reached })
-  Walk { reached, first, next }
+  var walk = Walk { steps, reached: [], sources: [start] }
+  for step in steps {
+    place =
+      nodes.add_place(proof_only(bounds.of_port(nodes.program, walk.bound(nodes, start), step)))
+    walk.reached.push(place)
+    walk.sources.push(nodes.of(place))
+  }
+
+  // The ports may be hubs, but not theirs in turn, which would multiply with each step.
+  level = max(tuning.hub_levels, 1) - 1
+  for source in walk.sources {
+    nodes.pin(source)
+    for at, step in steps {
+      links.push(Link { from: nodes.port(source, step, level), to: walk.reached[at] })
+    }
+  }
+
+  walk
 }
 
-fn Walk.add(self, entrance: Entrance, tuning: Tuning, edit nodes: Nodes, edit links: List<Link>) {
+fn Walk.add(
+  self,
+  entrance: Entrance,
+  steps: [Role],
+  tuning: Tuning,
+  edit nodes: Nodes,
+  edit links: List<Link>,
+) {
+  require steps == @steps
   proved require allows_links(nodes, links)
-  proved require entrance.is_allowed(nodes), @is_from(nodes, entrance.start)
   claim allows_links(nodes, links) and nodes.only_adds_to(old nodes)
 
-  Entrance { start, walker } = entrance
-  proof bounds.a_walker_loads_the_whole_walk(nodes.program, nodes.bound(start), nodes.bound(walker))
-  port = nodes.port(walker, :read)
-  links.push(Link { from: @reached, to: port })
-  nodes.imply(Link { from: @first, to: port })
-  nodes.imply(Link { from: @next, to: port })
+  for at, step in @steps {
+    port = nodes.port(entrance.walker, step)
+    links.push(Link { from: @reached[at], to: port })
+    for source in @sources {
+      nodes.imply(Link { from: nodes.port(source, step), to: port })
+    }
 
-  // As a hub, the port would get one of its own, which would go through the whole structure again.
-  loaded = nodes.of(port)
-  if nodes.find_port(loaded, :read) is none { nodes.set_level(loaded, tuning.hub_levels) }
+    // As a hub, the port would get its own, which would go through the whole structure again.
+    loaded = nodes.of(port)
+    if steps.all(next => nodes.find_port(loaded, next) is none) {
+      nodes.set_level(loaded, tuning.hub_levels)
+    }
+  }
 }

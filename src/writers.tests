@@ -57,9 +57,15 @@ test "the same holds for functions that share a walk" (seed: u32, choice: u8, is
   )
 }
 
-test "the same holds with fields" (seed: u32, fields: u32, choice: u8, is_patient: Bool) {
+test "the same holds with fields" (
+  seed: u32,
+  fields: u32,
+  walks: Bool,
+  choice: u8,
+  is_patient: Bool,
+) {
   expect_every_writer_explained(
-    model.random_model(seed).with_fields(fields),
+    (if walks { model.random_walks(seed) } else { model.random_model(seed) }).with_fields(fields),
     solver.small_tuning(choice, Int(is_patient)),
   )
 }

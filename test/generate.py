@@ -129,7 +129,7 @@ def funnel(size):
         yield from [f"fn w{n}()", f"w{n}: *@config = 0"]
 
 
-def walks(size, children=4, walk=("p = *p",)):
+def walks(size, children=4, walk=("p = *p",), links=("*x",)):
     """One tree whose last node is Config, and a function for each node that walks all of it."""
     count = size // (7 + len(walk))
     yield from ["fn main()", "main: @root = make0()", "walk0: *p = 0"]
@@ -137,10 +137,13 @@ def walks(size, children=4, walk=("p = *p",)):
         node, parent = "Config" if n == count - 1 else f"Node{n}", f"make{(n - 1) // children}"
         yield from [f"fn make{n}()", f"make{n}: x = new {node}", f"make{n}: return x"]
         if n > 0:
-            yield from [f"{parent}: c{n} = make{n}()", f"{parent}: *x = c{n}"]
+            yield from [f"{parent}: c{n} = make{n}()", f"{parent}: {links[n % len(links)]} = c{n}"]
         yield from [f"fn walk{n}(p)", f"main: walk{n}(@root)"]
         yield from (f"walk{n}: {fact.format(n=n)}" for fact in walk)
 
+
+field_list = partial(walks, children=1, links=["x->next"])
+field_tree = partial(walks, children=2, links=["x->left", "x->right"])
 
 WALKS = {
     "walks": walks,
@@ -149,6 +152,12 @@ WALKS = {
     "recursive_walks": partial(walks, walk=["q = *p", "walk{n}(q)"]),
     "allocating_walks": partial(walks, walk=["p = *p", "p = new Own{n}"]),
     "writing_walks": partial(walks, walk=["p = *p", "*p = 0"]),
+    "next_walks": partial(field_list, walk=["p = p->next"]),
+    "two_step_next_walks": partial(field_list, walk=["q = p->next", "p = q"]),
+    "cast_walks": partial(field_list, walk=["p = *p"]),
+    "binary_walks": partial(field_tree, walk=["p = p->left", "p = p->right"]),
+    "writing_binary_walks": partial(field_tree, walk=["p = p->left", "p = p->right", "p->count = 0"]),
+    "recursive_binary_walks": partial(field_tree, walk=["l = p->left", "walk{n}(l)", "r = p->right", "walk{n}(r)"]),
 }
 
 SHAPES = WALKS | {

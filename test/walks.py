@@ -19,8 +19,9 @@ def first_line(*arguments):
 
 
 for name, shape in generate.WALKS.items():
+    facts_in_walk = len(getattr(shape, "keywords", {}).get("walk", ["p = *p"]))
     with open("facts", "w") as file:
-        file.writelines(f"{line}\n" for line in shape(800_000 if name in ["walks", "list_walks"] else 900_000))
-    writers = "100,000 functions" if name == "writing_walks" else "1 function"
+        file.writelines(f"{line}\n" for line in shape(100_000 * (7 + facts_in_walk)))
+    writers = "100,000 functions" if name.startswith("writing") else "1 function"
     assert first_line("writers", "facts", "Config") == f"{writers} may change Config\n", name
     assert first_line("calls", "facts") == "", name
