@@ -4,8 +4,9 @@
 part proofs/completeness
 
 import parallel
+import ./crowds { Crowd }
 import ./layout { Member }
-import ./ports { Cell, Link, NodeId, Port, Role }
+import ./ports { Link, NodeId, Port, Role }
 import ./program { Action, Call, Field, Function, Place, Program, Target, any_field }
 import ./rules { PointsTo, World }
 import ./small_set { SmallSet }
@@ -15,19 +16,52 @@ pub fn passes(program: Program, solution: Solution) -> Bool {
   claim if result { solution.is_complete(program) }
 
   if not (program.has_fields() or solution.layout.nodes.cells.is_empty()) { return false }
-  if not ports_pass(program, solution) { return false }
+  census = crowds.census(program, solution)
+  if not all_pass(census, crowd => crowd_passes(program, solution, crowd)) { return false }
+  if not ports_pass(program, solution, census) { return false }
   proof ports_stand_for_their_targets(program, solution)
   if not facts_pass(program, solution) { return false }
   proof obedient_sets_are_complete(program, solution)
   true
 }
 
-fn ports_pass(program: Program, solution: Solution) -> Bool {
-  claim if result {
-    every port in solution.layout.nodes.ports { is_linked(program, solution, port) }
-  }
+fn ports_pass(program: Program, solution: Solution, census: [Crowd]) -> Bool {
+  positions = Map.of_pairs(List.filled_by(census.size, at => (census[at].node, at)))
+  all_pass(solution.layout.nodes.ports, port => {
+    (positions.get(port.node) is some(at) and census[at].has_port(port))
+      or port_passes(program, solution, port)
+  })
+}
 
-  all_pass(solution.layout.nodes.ports, port => port_passes(program, solution, port))
+fn crowd_passes(program: Program, solution: Solution, crowd: Crowd) -> Bool {
+  crowd.objects.all(object => cells_pass(program, solution, crowd, object))
+    and crowd.ports.all((role, port) => {
+      crowd.larger.all(hub => use_passes(solution, hub, role, port))
+        and (not role.is_read() or use_passes(solution, crowd.node, :read, port))
+        and crowd.owners(role, solution.detail)
+          .all(object => has_cell(program, solution, object, role))
+    })
+}
+
+fn has_cell(program: Program, solution: Solution, object: Target, role: Role) -> Bool {
+  role.cell_in(program, object) is some(cell) and solution.layout.nodes.find_cell(cell) is not none
+}
+
+fn cells_pass(program: Program, solution: Solution, crowd: Crowd, object: Target) -> Bool {
+  contents = program.contents(object) else return true
+  cells = solution.layout.nodes.cells.get(contents) else return true
+  cells.all((field, cell) => {
+    [Role.read_field(field), Role.write_field(field)].all(role => {
+      port = crowd.ports.get(role) else return true
+      link_passes(solution, role.link(port, cell))
+    })
+  })
+}
+
+fn use_passes(solution: Solution, node: NodeId, role: Role, user: Place) -> Bool {
+  claim if result { uses_port(solution, node, role, user) }
+
+  port_of(solution, node, role) is some(port) and link_passes(solution, role.link(user, port))
 }
 
 fn facts_pass(program: Program, solution: Solution) -> Bool {
@@ -67,7 +101,7 @@ fn port_passes(program: Program, solution: Solution, port: Port) -> Bool {
 
     meaning = solution.layout.meaning(members.at(position))
     if meaning is :target(target) and port.role.cell_in(program, target) is some(cell) {
-      place = solution.layout.nodes.cells.get(cell) else return false
+      place = solution.layout.nodes.find_cell(cell) else return false
       if not end_passes(solution, port, place, edit compared) { return false }
     }
 

@@ -27,7 +27,9 @@ test "a solution that overlooked any one fact is refused" {
 }
 
 test "so is one that took a field for another" {
-  facts = "fn f()\nf: p = new Box\nf: p->a = p\nf: q = p->a\nf: r = *p\nf: s = p->b"
+  // With these, p is a crowd.
+  more = "\nf: p = new B\nf: p = new C\nf: t = p->c\nf: u = p->d\nf: v = p->e"
+  facts = "fn f()\nf: p = new Box\nf: p->a = p\nf: q = p->a\nf: r = *p\nf: s = p->b{each("", more)}"
   program = loading.load(facts)
   expect passes(program, solver.solve(program))
 

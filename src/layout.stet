@@ -26,7 +26,8 @@ pub data Tuning {
   load_levels: u8 = 16,
 
   // A node's ports for fields are kept on a list up to this many, and in a table after that.
-  listed_fields: u8 = 8,
+  listed_fields: u8 = 4,
+  crowd_size: u32 = 2,  // a node with such a table and more members than this becomes a crowd
 
   // A search for loops reads the whole graph. So the next one waits until the rounds have done this
   // much work for each of its nodes and edges, which keeps the searches to a share of the time.

@@ -4,7 +4,7 @@ part proofs/listing
 
 import parallel
 import ./output
-import ./ports { Cell, NodeId }
+import ./ports { NodeId }
 import ./program { Fact, Field, FunctionId, Place, Program, Target, any_field }
 import ./rows { Rows }
 import ./rules { is_derivable_in }
@@ -57,7 +57,7 @@ type Draft {
   }
 
 pub fn of_references(program: Program, solution: Solution) -> Listing {
-  proved require solution.is_exact(program)
+  proved require solution.is_exact(program), solution.detail is :fields
   claim identical(result.program, program) and result.wanted == Span.all(program)
 
   // Each reference or field that may point to something has a line, and each line has its label.
@@ -94,7 +94,7 @@ pub fn of_references(program: Program, solution: Solution) -> Listing {
   }
 
   // Topics are sorted by subject before they're printed, so these follow their objects' own lines.
-  cells = solution.layout.nodes.cells.keys().sorted_by(cell => (cell.contents, cell.field))
+  cells = solution.layout.nodes.cells_in_order()
   for at, cell in cells {
     invariant every done in places { is_listed(program, draft.lines, done, any_field) }
     invariant every done in cells[..at] {

@@ -9,7 +9,7 @@ fn references(text: Str, tuning: Int) -> Text {
   survey = Survey.new([text])
   listings = survey.all_parts(least_size: 1).map(sections => {
     program = loading.program_of(sections)
-    of_references(program, solver.solve(program, solver.small_tuning(tuning, patience: 1)))
+    of_references(program, solver.solve(program, solver.small_tuning(tuning, patience: 1), :fields))
   })
 
   batches = Batches.new(listings)
@@ -47,7 +47,12 @@ test "each field has just what was stored in it by name, and follows its object"
   fields: u32,
   tuning: u8,
 ) {
-  source = model.random_model(seed).with_fields(fields)
+  source = if fields % 2 == 0 {
+    model.random_crowds(seed)
+  } else {
+    model.random_model(seed).with_fields(fields)
+  }
+
   text = source.file(seed)
   expect references(text, tuning) == expected(text, source.solve())
 }

@@ -1,8 +1,8 @@
 // What one shard sends to the others in a round. Only the sender writes it, and the others read it
 // in the next round, so it needs no lock.
 import ./layout { Layout, Member }
-import ./ports { Leaders, Link, NodeId, nowhere }
-import ./program { Target }
+import ./ports { Leaders, Link, NodeId, Role, nowhere }
+import ./program { Program, Target }
 
 pub data News { to: NodeId, member: Member }
 
@@ -82,6 +82,29 @@ pub inline fn Outbox.request(edit self, layout: Layout, request: Request) {
   owner = layout.owner(from)
   @by_shard[owner].requests.push(request)
   @note(owner)
+}
+
+// Links a node's ports to the cells that one of its targets already has.
+pub fn Outbox.link_cells(
+  edit self,
+  program: Program,
+  layout: Layout,
+  node: NodeId,
+  target: Target,
+) {
+  proved require @is_allowed(layout),
+    layout.is_for(program),
+    layout.nodes.allows_target(node, target)
+  claim @is_allowed(layout)
+
+  contents = program.contents(target) else return
+  cells = layout.nodes.cells.get(contents) else return
+  for field, cell in cells {
+    for role in [Role.read_field(field), Role.write_field(field)] {
+      port = layout.nodes.find_port(node, role) else continue
+      @request(layout, Request { link: role.link(port.place, cell), through: target })
+    }
+  }
 }
 
 inline fn Outbox.note(edit self, owner: Int) {

@@ -54,11 +54,10 @@ fn part_with(pieces: [Text], object: Str, field: Str?) -> Excerpt uses nothing {
 fn listings_of(pieces: [Text], wants_calls: Bool) -> List<Listing> uses nothing {
   parallel.map(survey_of(pieces).all_parts(), sections => {
     program = loading.program_of(sections)
-    solution = solver.solve(program)
     if wants_calls {
-      listing.of_calls(program, solution)
+      listing.of_calls(program, solver.solve(program))
     } else {
-      listing.of_references(program, solution)
+      listing.of_references(program, solver.solve(program, detail: :fields))
     }
   })
 }

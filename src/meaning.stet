@@ -1,7 +1,7 @@
 // What a solution says, for claims to use. None of this runs.
 part of solver
 
-// A place or a field points to just what can be derived for it.
+// A place points to just what can be derived for it, and so does a field if those were asked for.
 pub spec fn Solution.is_exact(self, program: Program) -> Bool {
   @is_complete(program) and @is_sound(program)
 }
@@ -11,7 +11,10 @@ pub spec fn Solution.is_complete(self, program: Program) -> Bool {
   every place: Place {
     every target: Target {
       every field: Field {
-        if rules.is_derivable_in(program, place, field, target) { @points_in(place, field, target) }
+        if (field == any_field or @detail is :fields)
+            and rules.is_derivable_in(program, place, field, target) {
+          @points_in(place, field, target)
+        }
       }
     }
   }

@@ -93,6 +93,28 @@ pub fn random_walks(seed: u32) -> Model {
   model
 }
 
+// Some pointers that each have a few of the objects, or all of another's, and use many fields.
+pub fn random_crowds(seed: u32) -> Model {
+  var rng = random.new(seed), rules = List<Rule>()
+  (objects, pointers, fields) = (2 + rng.below(20), 2 + rng.below(8), 1 + rng.below(10))
+  for n in 0..pointers {
+    for _ in 0..rng.below(objects) { rules.push(:allocate("p{n}", "o{rng.below(objects)}")) }
+    if rng.chance(0.4) { rules.push(:assign("p{n}", "p{rng.below(pointers)}")) }
+    for k in 0..rng.below(8) {
+      (own, field) = ("v{n}_{k}", "a{rng.below(fields)}")
+      rules.extend(match rng.below(16) {
+        0..=5 => [Rule.allocate(own, "w{n}_{k}"), :store_field("p{n}", field, own)]
+        6..=11 => [Rule.load_field(own, "p{n}", field), :store(own, "0")]
+        12 => [Rule.allocate(own, "w{n}_{k}"), :store("p{n}", own)]
+        13 => [Rule.load(own, "p{n}"), :store(own, "0")]
+        else => [Rule.load_field(own, "p{n}", field), :assign("p{rng.below(pointers)}", own)]
+      })
+    }
+  }
+
+  Model { parameters: Map.of_pairs([("f", [])]), rules: rules.map(rule => ("f", rule)) }
+}
+
 const field_names = ["a", "new", "b", "@g0", "return", "o0", "c", "d", "e", "f0", "g", "h"]
 
 // Gives a field to most or all of the loads and stores. There may be one name, or many.

@@ -54,7 +54,7 @@ pub type Nodes {
   pub readonly ports: List<Port>,
   pub readonly spare_ports: Map<NodeId, Map<Role, PortId>> = Map(),
   most_listed: u8,
-  pub readonly cells: Map<Cell, Place> = Map(),
+  pub readonly cells: Map<Place, Map<Field, Place>> = Map(),
   by_place: SideTable<Place, NodeId>,
   implied: Set<(NodeId, NodeId)> = Set(),
   pub readonly program: ProofOnly<Program>,
@@ -75,9 +75,11 @@ pub type Nodes {
       and @bounds[Int(@by_place[port.place])]
         == bounds.of_port(@program, @bounds[Int(port.node)], port.role)
   }
-  claim every cell, place in @cells {
-    @program.place_names.size <= Int(place) < @by_place.items.size
-      and @bounds[Int(@by_place[place])] == bounds.of_cell(@program, cell)
+  claim every contents, by_field in @cells {
+    every field, place in by_field {
+      @program.place_names.size <= Int(place) < @by_place.items.size
+        and @bounds[Int(@by_place[place])] == bounds.of_cell(@program, Cell { contents, field })
+    }
   }
   // The ports on a node's list are for its bound.
   claim every node, head in @heads { is_for(@ports, @bounds, head.first_port, node) }
@@ -158,7 +160,7 @@ pub spec fn Nodes.node_of(self, place: Place) -> NodeId {
 // The node for one of a place's fields, or with `any_field` for the place itself.
 pub spec fn Nodes.node_with(self, place: Place, field: Field) -> NodeId? {
   if field == any_field { return @node_of(place) }
-  @node_of(try @cells.get(Cell { contents: place, field }))
+  @node_of(try @find_cell(Cell { contents: place, field }))
 }
 
 // Gives one of the program's places its node.
@@ -217,6 +219,26 @@ pub fn Nodes.find_port(self, node: NodeId, role: Role) -> Port? {
   if port.role == role { port } else { none }
 }
 
+// Returns all of a node's ports for fields.
+pub fn Nodes.field_ports(self, node: NodeId) -> Map<Role, Place> {
+  claim every role, place in result { @is_port_of(node, role, place) and role.field() is not none }
+
+  var found = Map<Role, Place>()
+  @each_port(node, port => if port.role.field() is not none { found[port.role] = port.place })
+  found
+}
+
+pub inline fn Nodes.each_port(self, node: NodeId, visit: fn(Port)) {
+  var next = @heads[node].first_port
+  while next is some(id) {
+    visit(@ports[id])
+    next = @ports[id].next
+  }
+
+  spare = @spare_ports.get(node) else return
+  for _, id in spare { visit(@ports[id]) }
+}
+
 // Whether a port that the node doesn't list would be a spare one.
 fn Nodes.is_spare(self, node: NodeId, role: Role) -> Bool {
   @heads[node].field_ports == @most_listed and role.field() is not none
@@ -245,15 +267,31 @@ fn Nodes.attach(edit self, id: PortId) {
   }
 }
 
+pub fn Nodes.find_cell(self, cell: Cell) -> Place? {
+  (try @cells.get(cell.contents)).get(cell.field)
+}
+
+pub fn Nodes.cells_in_order(self) -> List<Cell> {
+  claim every cell: Cell { result.has(cell) == (@find_cell(cell) is not none) }
+
+  var all = List<Cell>()
+  for contents, by_field in @cells {
+    for field, _ in by_field { all.push(Cell { contents, field }) }
+  }
+
+  all.sort_by(cell => (cell.contents, cell.field))
+  all
+}
+
 // Finds the cell's place, or adds it with a node of its own.
 pub fn Nodes.cell(edit self, cell: Cell) -> Place {
   claim @has_place(result) and @bound_at(result) == bounds.of_cell(@program, cell)
   claim @only_adds_to(old self)
 
-  if @cells.get(cell) is some(place) { return place }
+  if @find_cell(cell) is some(place) { return place }
 
   place = @add_place(proof_only(bounds.of_cell(@program, cell)))
-  @cells[cell] = place
+  @cells.get_or_insert(cell.contents, Map())[cell.field] = place
   place
 }
 

@@ -10,12 +10,14 @@ import ./small_set { SmallSet }
 pub type Members = SmallSet<8>
 
 // The first `sent` members have been passed to the node's ports, and to its successors too, unless
-// it's a hub. Then they've been sent the hub itself.
+// it's a hub. Then they've been sent the hub itself. A node that has ever been a crowd stays in the
+// census (see crowds.stet).
 type Entry {
   members: Members = SmallSet.new(),
   successors: SmallSet<4> = SmallSet.new(),
   sent: u32 = 0,
   is_hub: Bool = false,
+  is_crowd: Bool = false,
 }
 
 // A port that has to be linked to a hub's port or an object's cell, which doesn't exist yet.
@@ -59,6 +61,10 @@ inline fn Shard.slot(self, layout: Layout, node: NodeId) -> Int {
 
 pub fn Shard.members(self, layout: Layout, node: NodeId) -> read Members {
   @entries[@slot(layout, node)].members
+}
+
+pub fn Shard.is_crowd(self, layout: Layout, node: NodeId) -> Bool {
+  @entries[@slot(layout, node)].is_crowd
 }
 
 pub spec fn Shard.members_of(self, layout: Layout, node: NodeId) -> [Member] {
@@ -173,7 +179,13 @@ inline fn Shard.send(
     next = port.next
   }
 
-  if layout.nodes.spare_ports.get(node) is some(spare) {
+  if @leaves_to_census(layout, node) {
+    // Without this, a walk through a crowd would have to wait for a census at each step.
+    for position in first..end {
+      :target(target) = layout.meaning(@entries[slot].members.at(position)) else continue
+      outbox.link_cells(program, layout, node, target)
+    }
+  } else if layout.nodes.spare_ports.get(node) is some(spare) {
     for _, id in spare {
       port = layout.nodes.ports[id]
       @link_port(program, layout, node, port.role, port.place, edit outbox, first)
@@ -193,6 +205,17 @@ inline fn Shard.send(
       }
     }
   }
+}
+
+// Whether a node's ports for fields are too many to link to its members. If so, it's now a crowd.
+inline fn Shard.leaves_to_census(edit self, layout: Layout, node: NodeId) -> Bool {
+  proved require @is_allowed(layout)
+  claim @is_allowed(layout)
+
+  edit entry = @entries[@slot(layout, node)]
+  is_crowded = entry.members.count > layout.tuning.crowd_size and layout.nodes.spare_ports.has(node)
+  entry.is_crowd |= is_crowded
+  is_crowded
 }
 
 inline fn Shard.deliver(
@@ -293,6 +316,7 @@ pub inline fn Shard.link_port(
   claim @is_allowed(layout), outbox.is_allowed(layout)
 
   slot = @slot(layout, node)
+  if role.field() is not none and @leaves_to_census(layout, node) { return }
   for position in first..@entries[slot].members.count {
     member = @entries[slot].members.at(position)
     proof layout.a_port_may_link_to_a_member(node, role, port, member)
@@ -320,7 +344,7 @@ inline fn Shard.link(
       }
 
       cell = role.cell_in(program, target) else return
-      if layout.nodes.cells.get(cell) is some(other) {
+      if layout.nodes.find_cell(cell) is some(other) {
         outbox.request(layout, Request { link: role.link(port, other), through: target })
       } else {
         @wants.push(Want { member: :target(target), role, port })

@@ -7,16 +7,18 @@
 // Three things keep the sets small. Between rounds, loops of flows are collapsed, so that each
 // keeps one set for all of its places. A node whose set is large becomes a hub, which other sets
 // name in place of its members, and which has ports as an object has contents. And references that
-// walk a structure from the same start share one walk (see walks.stet).
+// walk a structure from the same start share one walk (see walks.stet). A large set that's used
+// with many fields is a crowd, whose objects share their cells (see crowds.stet).
 part meaning, proofs/solver
 
 import parallel
 import ./bounds
 import ./completeness
+import ./crowds
 import ./layout { Layout, Member, Tuning }
 import ./loops { Graph }
 import ./mail { Edge, News, Outbox, Request, are_allowed }
-import ./ports { Cell, Leaders, Link, Move, NodeId, Role }
+import ./ports { Leaders, Link, Move, NodeId, Role }
 import ./program { Field, Place, Program, Target, any_field }
 import ./rows { Rows }
 import ./rules
@@ -27,23 +29,29 @@ import ./wiring { Seed, Wiring, allows_seeds, wire }
 // A round with less mail than this is over before other threads could join it.
 const mail_for_threads = 256
 
+// The set of each field of each object is found only if it's asked for, since there may be far more
+// of those than there are facts.
+pub type Detail = references | fields
+
 // `opened` has the links that were added. Each follows from the wiring and the links before it, so
 // an explanation that works back through them can't go in a circle.
 pub type Solution {
   wiring: Wiring,
   pub readonly layout: Layout,
   pub readonly opened: List<Request> = [],
+  pub readonly detail: Detail,
   shards: List<Shard>,
 }
 
 // Each shard has an outbox for the round that's running, and one that the others are reading.
 type Post { mail: List<Outbox>, outboxes: List<Outbox> }
 
-pub fn solve(program: Program, tuning: Tuning = Tuning {}) -> Solution uses nothing {
+pub fn solve(program: Program, tuning: Tuning = Tuning {}, detail: Detail = :references) -> Solution
+    uses nothing {
   // A place points to just what can be derived for it, however the work is divided.
-  claim result.is_exact(program)
+  claim result.is_exact(program) and result.detail == detail
 
-  var solution = Solution.new(program, tuning)
+  var solution = Solution.new(program, tuning, detail)
   empty = List.filled(solution.layout.shard_count(), Outbox.new(solution.layout))
   var post = Post { mail: empty, outboxes: empty }
 
@@ -54,6 +62,7 @@ pub fn solve(program: Program, tuning: Tuning = Tuning {}) -> Solution uses noth
   solution.share_walks(program, edit post.mail[0])
   solution.post_seeds(edit post.mail[0])
 
+  var opened_at_census: Int? = none
   while post.count() > 0 {
     invariant solution.is_allowed(program), post.is_allowed(solution.layout)
 
@@ -61,12 +70,17 @@ pub fn solve(program: Program, tuning: Tuning = Tuning {}) -> Solution uses noth
     may_have_loops = solution.shards.any(shard => shard.new_edges > 0)
     if may_have_loops and solution.shards.sum(shard => shard.work) >= tuning.patience * graph_size {
       graph_size = solution.collapse_loops(program, edit post)
+      opened_at_census = none
     } else if post.count() > 0 {
       continue
     }
 
     // Most hubs are soon merged with one that has ports, so new ports wait as long as they can.
     solution.add_wanted_ports(program, edit post.mail[0])
+    if post.count() == 0 and opened_at_census != solution.opened.size {
+      opened_at_census = solution.opened.size
+      solution.link_crowds(program, edit post.mail[0])
+    }
   }
 
   proof solution.bounds_make_it_sound(program)
@@ -74,14 +88,14 @@ pub fn solve(program: Program, tuning: Tuning = Tuning {}) -> Solution uses noth
   solution
 }
 
-fn Solution.new(program: Program, tuning: Tuning) -> Solution {
+fn Solution.new(program: Program, tuning: Tuning, detail: Detail) -> Solution {
   claim result.is_allowed(program), result.wiring.is_allowed(result.layout.nodes)
   claim result.layout.target_count == program.target_names.size
 
   (wiring, nodes) = wire(program, tuning.listed_fields)
   layout = Layout.new(nodes, program.target_names.size, tuning)
   shards = parallel.filled_by(layout.shard_count(), number => Shard.new(number, layout))
-  Solution { wiring, layout, shards }
+  Solution { wiring, layout, detail, shards }
 }
 
 fn Solution.post_seeds(self, edit outbox: Outbox) {
@@ -165,8 +179,28 @@ fn Solution.add_wanted_ports(edit self, program: Program, edit outbox: Outbox) {
 
   var wants = List<Want>()
   for k in 0..@shards.size { @shards[k].hand_in_wants(@layout, edit wants) }
+  if not wants.is_empty() { @grant(program, wants, edit outbox) }
+}
 
-  if wants.is_empty() { return }
+fn Solution.link_crowds(edit self, program: Program, edit outbox: Outbox) {
+  proved require @is_allowed(program), outbox.is_allowed(@layout)
+  claim @is_allowed(program), outbox.is_allowed(@layout), @layout.extends(old @layout)
+
+  census = crowds.census(program, self)
+  for crowd in census { @grant(program, crowd.wants(@detail), edit outbox) }
+  for crowd in census {
+    for object in crowd.objects { outbox.link_cells(program, @layout, crowd.node, object) }
+  }
+
+  // A long chain of loads through small crowds would need a census for each, so they get rarer.
+  size = @layout.tuning.crowd_size
+  @layout.tuning.crowd_size = size.saturating_add(size / 8 + 1)
+}
+
+fn Solution.grant(edit self, program: Program, take wants: List<Want>, edit outbox: Outbox) {
+  proved require @is_allowed(program), outbox.is_allowed(@layout), are_wants_allowed(@layout, wants)
+  claim @is_allowed(program), outbox.is_allowed(@layout), @layout.extends(old @layout)
+
   while wants.pop() is some(want) {
     invariant @is_allowed(program), outbox.is_allowed(@layout), @layout.extends(old @layout)
     invariant are_wants_allowed(@layout, wants)
@@ -380,13 +414,17 @@ pub inline fn Solution.node_for(
   claim result == @layout.nodes.node_with(place, field)
 
   nodes = @layout.nodes
-  nodes.of(if field == any_field { place } else { nodes.cells[Cell { contents: place, field }] })
+  nodes.of(if field == any_field { place } else { nodes.cells[place][field] })
 }
 
 pub fn Solution.members(self, node: NodeId) -> read Members {
   claim result.items() == @members_of(node)
 
   @shards[@layout.owner(node)].members(@layout, node)
+}
+
+pub fn Solution.is_crowd(self, node: NodeId) -> Bool {
+  @shards[@layout.owner(node)].is_crowd(@layout, node)
 }
 
 pub fn Solution.is_large(self, node: NodeId) -> Bool {

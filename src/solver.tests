@@ -15,6 +15,7 @@ pub fn small_tuning(choice: Int, patience: Int) -> Tuning {
     hub_levels,
     load_levels: hub_levels + u8([0, 4][choice / 128 % 2]),
     listed_fields: u8([0, 1, 2, 8, 1][choice % 5]),
+    crowd_size: u32([0, 1, 2][choice % 3]),
     patience,
   }
 }
@@ -71,6 +72,10 @@ test "it keeps fields apart as the model does" (seed: u32, fields: u32, choice: 
 
 test "a walker by fields gets just what it can reach by them" (seed: u32, fields: u32, choice: u8) {
   expect_agreement(model.random_walks(seed).with_fields(fields), seed, small_tuning(choice, 0))
+}
+
+test "crowds pass on just what their common objects would" (seed: u32, choice: u8) {
+  expect_agreement(model.random_crowds(seed), seed, small_tuning(choice, 0))
 }
 
 test "there may be more shards than places" {

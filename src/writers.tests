@@ -70,6 +70,13 @@ test "the same holds with fields" (
   )
 }
 
+test "and with crowds" (seed: u32, choice: u8, is_patient: Bool) {
+  expect_every_writer_explained(
+    model.random_crowds(seed),
+    solver.small_tuning(choice, Int(is_patient)),
+  )
+}
+
 test "the same holds in larger programs" {
   set_time_limit(120s)
   for seed in 0..20 {

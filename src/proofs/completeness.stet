@@ -15,7 +15,7 @@ spec fn reaches(
   }
 
   cell = role.cell_in(program, target) else return true
-  solution.layout.nodes.cells.get(cell) is some(place) and carries(solution, role.link(user, place))
+  solution.layout.nodes.find_cell(cell) is some(place) and carries(solution, role.link(user, place))
 }
 
 spec fn ports_reach_their_targets(program: Program, solution: Solution) -> Bool {

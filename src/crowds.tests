@@ -1,0 +1,28 @@
+import ./loading
+import ./solver
+
+// Two pointers share half of their 100 objects. One stores to 50 fields, and the other loads them.
+fn two_crowds() -> Text {
+  var text = "fn f()\nf: value = new Value\n"
+  for n in 0..100 { text.add("f: p = new o{n}\nf: q = new o{n + 50}\n") }
+  for n in 0..50 { text.add("f: p->a{n} = value\nf: x{n} = q->a{n}\n") }
+  text
+}
+
+fn cell_count(solution: Solution) -> Int { solution.layout.nodes.cells_in_order().size }
+
+test "crowds need cells in only a few of their objects" {
+  text = two_crowds()
+  program = loading.load(text)
+  solution = solver.solve(program)
+  x = Place(program.place_names.find("x7") else panic("there's no x7"))
+  value = program.find_object("Value") else panic("there's no Value")
+  expect solution.has_member(solution.node_for(program, x), value)
+  expect census(program, solution).map(crowd => crowd.stand_ins.size) == [1, 2]
+  expect cell_count(solution) <= 3 * 51
+}
+
+test "every field that's stored to has a cell, if fields are asked for" {
+  text = two_crowds()
+  expect cell_count(solver.solve(loading.load(text), detail: :fields)) == 100 * 51 + 50
+}
