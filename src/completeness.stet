@@ -1,12 +1,13 @@
 // The check that a solution leaves nothing out, which each one has to pass. It goes through the
 // facts again, and tests that the sets obey each. So it trusts nothing about how they were found:
-// not the wiring, the nodes that places share, the mail or the collapsing of loops.
+// not the wiring, the nodes that places share, the mail or the collapsing of loops. It
+// takes a census of the crowds for itself, which is proved to leave out none of their objects.
 part proofs/completeness
 
 import parallel
 import ./crowds { Crowd }
 import ./layout { Member }
-import ./ports { Link, NodeId, Port, Role }
+import ./ports { Cell, Link, NodeId, Port, Role }
 import ./program { Action, Call, Field, Function, Place, Program, Target, any_field }
 import ./rules { PointsTo, World }
 import ./small_set { SmallSet }
@@ -15,17 +16,18 @@ import ./solver { Solution }
 pub fn passes(program: Program, solution: Solution) -> Bool {
   claim if result { solution.is_complete(program) }
 
-  if not (program.has_fields() or solution.layout.nodes.cells.is_empty()) { return false }
   census = crowds.census(program, solution)
-  if not all_pass(census, crowd => crowd_passes(program, solution, crowd)) { return false }
+  if not crowds_pass(program, solution, census) { return false }
   if not ports_pass(program, solution, census) { return false }
-  proof ports_stand_for_their_targets(program, solution)
+  proof ports_stand_for_their_targets(program, solution, census)
   if not facts_pass(program, solution) { return false }
-  proof obedient_sets_are_complete(program, solution)
+  proof obedient_sets_are_complete(program, solution, census)
   true
 }
 
 fn ports_pass(program: Program, solution: Solution, census: [Crowd]) -> Bool {
+  claim if result { are_all_linked(program, solution, census) }
+
   positions = Map.of_pairs(List.filled_by(census.size, at => (census[at].node, at)))
   all_pass(solution.layout.nodes.ports, port => {
     (positions.get(port.node) is some(at) and census[at].has_port(port))
@@ -33,29 +35,93 @@ fn ports_pass(program: Program, solution: Solution, census: [Crowd]) -> Bool {
   })
 }
 
+fn crowds_pass(program: Program, solution: Solution, census: [Crowd]) -> Bool {
+  claim if result {
+    every crowd in census { is_served(program, solution, crowd) }
+  }
+
+  all_pass(census, crowd => crowd_passes(program, solution, crowd))
+}
+
+// A crowd's ports are linked to the cells that its objects have, and its stand-ins have them all.
+spec fn is_served(program: Program, solution: Solution, crowd: Crowd) -> Bool {
+  opaque
+  (every object in crowd.found.objects { has_linked_cells(program, solution, crowd, object) })
+    and (every role, port in crowd.ports { has_its_wants(program, solution, crowd, role, port) })
+}
+
 fn crowd_passes(program: Program, solution: Solution, crowd: Crowd) -> Bool {
-  crowd.objects.all(object => cells_pass(program, solution, crowd, object))
-    and crowd.ports.all((role, port) => {
-      crowd.larger.all(hub => use_passes(solution, hub, role, port))
-        and (not role.is_read() or use_passes(solution, crowd.node, :read, port))
-        and crowd.owners(role, solution.detail)
-          .all(object => has_cell(program, solution, object, role))
+  claim if result { is_served(program, solution, crowd) }
+
+  for object in crowd.found.objects {
+    if not cells_pass(program, solution, crowd, object) { return false }
+  }
+
+  for role, port in crowd.ports {
+    if not wants_pass(program, solution, crowd, role, port) { return false }
+  }
+
+  true
+}
+
+spec fn has_its_wants(
+  program: Program,
+  solution: Solution,
+  crowd: Crowd,
+  role: Role,
+  port: Place,
+) -> Bool {
+  (every hub in crowd.found.larger { uses_port(solution, hub, role, port) })
+    and (not role.is_read() or uses_port(solution, crowd.node, :read, port))
+    and (every object in crowd.owners(role, solution.detail) {
+      has_cell(program, solution, object, role)
     })
+}
+
+fn wants_pass(program: Program, solution: Solution, crowd: Crowd, role: Role, port: Place) -> Bool {
+  claim if result { has_its_wants(program, solution, crowd, role, port) }
+
+  crowd.found.larger.all(hub => use_passes(solution, hub, role, port))
+    and (not role.is_read() or use_passes(solution, crowd.node, :read, port))
+    and crowd.owners(role, solution.detail).all(object => has_cell(program, solution, object, role))
 }
 
 fn has_cell(program: Program, solution: Solution, object: Target, role: Role) -> Bool {
   role.cell_in(program, object) is some(cell) and solution.layout.nodes.find_cell(cell) is not none
 }
 
+spec fn has_linked_cells(
+  program: Program,
+  solution: Solution,
+  crowd: Crowd,
+  object: Target,
+) -> Bool {
+  every role, port in crowd.ports {
+    if role.cell_in(program, object) is some(cell)
+        and solution.layout.nodes.find_cell(cell) is some(place) {
+      carries(solution, role.link(port, place))
+    }
+  }
+}
+
 fn cells_pass(program: Program, solution: Solution, crowd: Crowd, object: Target) -> Bool {
+  claim if result { has_linked_cells(program, solution, crowd, object) }
+
   contents = program.contents(object) else return true
   cells = solution.layout.nodes.cells.get(contents) else return true
-  cells.all((field, cell) => {
-    [Role.read_field(field), Role.write_field(field)].all(role => {
-      port = crowd.ports.get(role) else return true
-      link_passes(solution, role.link(port, cell))
-    })
-  })
+  for field, cell in cells {
+    if crowd.ports.get(:read_field(field)) is some(to)
+        and not link_passes(solution, Link { from: cell, to }) {
+      return false
+    }
+
+    if crowd.ports.get(:write_field(field)) is some(from)
+        and not link_passes(solution, Link { from, to: cell }) {
+      return false
+    }
+  }
+
+  true
 }
 
 fn use_passes(solution: Solution, node: NodeId, role: Role, user: Place) -> Bool {
@@ -84,7 +150,13 @@ spec fn is_linked(program: Program, solution: Solution, port: Port) -> Bool {
 
 spec fn is_linked_to(program: Program, solution: Solution, port: Port, member: Member) -> Bool {
   match solution.layout.meaning(member) {
-    :target(target) => reaches(program, solution, port.place, port.role, target)
+    :target(target) => reaches_place(program, solution, port.place, port.role, target)
+      and if port.role.cell_in(program, target) is some(cell) {
+        solution.layout.nodes.find_cell(cell) is some(place)
+          and carries(solution, port.role.link(port.place, place))
+      } else {
+        true
+      }
     :hub(hub) => uses_port(solution, hub, port.role, port.place)
   }
 }
@@ -151,7 +223,8 @@ spec fn is_obeyed(program: Program, solution: Solution, action: Action) -> Bool 
     :store(pointer, from, field) => if field == any_field {
       has_role(solution, pointer, :write, from)
     } else {
-      has_role(solution, pointer, :write_field(field), from)
+      program.has_fields()
+        and has_role(solution, pointer, :write_field(field), from)
         and has_role(solution, pointer, :write_field(any_field), from)
     }
     :call(function, id) => program.functions.get(Int(function)) is some(callee)
@@ -172,7 +245,8 @@ inline fn action_passes(program: Program, solution: Solution, action: Action) ->
     :store(pointer, from, field) => if field == any_field {
       role_passes(solution, pointer, :write, from)
     } else {
-      role_passes(solution, pointer, :write_field(field), from)
+      program.has_fields()
+        and role_passes(solution, pointer, :write_field(field), from)
         and role_passes(solution, pointer, :write_field(any_field), from)
     }
     :call(function, id) => call_passes(solution, program.calls[id], program.functions[function])

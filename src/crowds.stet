@@ -10,75 +10,153 @@
 part proofs/crowds
 
 import parallel
+import ./bounds
+import ./layout { Layout, Meaning }
 import ./ports { NodeId, Port, Role }
 import ./program { Place, Program, Target }
-import ./shard { Want }
+import ./shard { Want, are_wants_allowed }
 import ./solver { Detail, Solution }
 
-// `hubs` has its node and the hubs that it leads to, and `objects` has their objects. But a large
-// hub with more members than its node is left in `larger`, to be a crowd that many can share.
 pub data Crowd {
   node: NodeId,
   ports: Map<Role, Place>,
-  hubs: Set<NodeId>,
-  larger: Set<NodeId> = Set(),
-  objects: List<Target> = [],
-  stand_ins: List<Target> = [],
+  found: Found,
+  stand_ins: Set<Target> = Set(),
 }
+
+// `hubs` has a crowd's node and the hubs that it leads to, and `objects` has their objects. But a
+// large hub with more members than that node is left in `larger`, to be a crowd that many can
+// share.
+pub data Found { hubs: Set<NodeId>, larger: Set<NodeId> = Set(), objects: Set<Target> = Set() }
+
+// Objects are in one class if they're in just the same crowds so far. It's named for the last of
+// those, and the object's stand-in there.
+type Class { crowd: Int, stand_in: Target }
 
 // A crowd has more stand-ins the later it comes, so those with the most ports come first.
 pub fn census(program: Program, solution: Solution) -> List<Crowd> {
+  claim every crowd in result { crowd.is_right(program, solution) }
+  claim share_stand_ins(result)
+
   spare_ports = solution.layout.nodes.spare_ports
   var nodes = spare_ports.keys().filter(node => solution.is_crowd(node))
   if nodes.is_empty() { return [] }
 
   nodes.sort_by_int(node => -spare_ports[node].size)
-  var crowds = parallel.map(nodes, node => Crowd.new(program, solution, node))
-  var classes = List.filled(program.object_count, 0), count = 1
-  for edit crowd in crowds { crowd.pick_stand_ins(edit classes, edit count) }
+  var classes = List.filled(program.object_count, Class { crowd: -1, stand_in: Target(0) })
+  var crowds = List<Crowd>()
+  for crowd in take parallel.map(nodes, node => Crowd.new(program, solution, node)) {
+    invariant every done in crowds { done.is_right(program, solution) }
+    invariant share_stand_ins(crowds) and are_classes_of(classes, crowds)
+
+    add_with_stand_ins(crowd, edit classes, edit crowds)
+  }
+
   crowds
 }
 
 fn Crowd.new(program: Program, solution: Solution, node: NodeId) -> Crowd {
-  var crowd = Crowd { node, ports: solution.layout.nodes.field_ports(node), hubs: Set.of([node]) }
-  var objects = Set<Target>()
-  var done = 0
+  claim result.is_right(program, solution)
 
   // A small hub is quicker to go through than to share.
   most_members = max(solution.members(node).count, 8 * solution.layout.tuning.hub_size)
-  while done < crowd.hubs.size {
-    members = solution.members(copy crowd.hubs.key_at(done))
+  var found = Found { hubs: Set.of([node]) }, done = 0
+  while done < found.hubs.size {
+    invariant found.hubs.has(node) and found.is_within(solution, node)
+    invariant every at in 0..done { found.has_all_of(program, solution, found.hubs.key_at(at)) }
+
+    found.add_members(program, solution, copy found.hubs.key_at(done), most_members)
     done += 1
-    for position in 0..Int(members.count) {
-      match solution.layout.meaning(members.at(position)) {
-        :target(target) => if program.contents(target) is not none { objects.add(target) }
-        :hub(hub) => if solution.members(hub).count > most_members {
-          crowd.larger.add(hub)
-        } else {
-          crowd.hubs.add(hub)
-        }
+  }
+
+  Crowd { node, ports: solution.layout.nodes.field_ports(node), found }
+}
+
+fn Found.add_members(
+  edit self,
+  program: Program,
+  solution: Solution,
+  node: NodeId,
+  most_members: u32,
+) {
+  claim @has_all_of(program, solution, node) and @only_adds_to(old self)
+  claim every root: NodeId {
+    if (old self).is_within(solution, root) and (old @hubs).has(node) { @is_within(solution, root) }
+  }
+
+  members = solution.members(node)
+  for position in 0..Int(members.count) {
+    match solution.layout.meaning(members.at(position)) {
+      :target(target) => if program.contents(target) is not none { @objects.add(target) }
+      :hub(hub) => if solution.members(hub).count > most_members {
+        @larger.add(hub)
+      } else {
+        @hubs.add(hub)
       }
     }
   }
-
-  crowd.objects = objects.into_list()
-  crowd
 }
 
-// Picks one object from each class that the crowd has any of, and then divides those classes in
-// two. Objects are in one class if they're in the same crowds so far.
-fn Crowd.pick_stand_ins(edit self, edit classes: [Int], edit count: Int) {
-  var inside = Map<Int, Int>()
-  for object in @objects {
-    class = classes[Int(object)]
-    if not inside.has(class) {
-      inside[class] = count
-      count += 1
-      @stand_ins.push(object)
+// Picks a stand-in from each class that the crowd has any of, and then divides those classes in
+// two.
+fn add_with_stand_ins(take crowd: Crowd, edit classes: [Class], edit crowds: List<Crowd>) {
+  proved require share_stand_ins(crowds), are_classes_of(classes, crowds)
+  claim share_stand_ins(crowds) and are_classes_of(classes, crowds)
+  claim crowds.size == old crowds.size + 1
+  claim every object in crowds[crowds.size - 1].stand_ins { (old crowd).found.objects.has(object) }
+  claim identical(
+    crowds,
+    old crowds + [Crowd { ..old crowd, stand_ins: crowds[crowds.size - 1].stand_ins }],
+  )
+
+  picked = stand_ins_for(crowd.found.objects, classes)
+  divide(picked, crowds.size, edit classes)
+  crowds.push(Crowd { ..crowd, stand_ins: Set.of(picked.values()) })
+}
+
+fn divide(picked: Map<Target, Target>, crowd: Int, edit classes: [Class]) {
+  claim every object: Target {
+    classes.get(Int(object))
+      == if picked.get(object) is some(stand_in) {
+        Class { crowd, stand_in }
+      } else {
+        (old classes).get(Int(object))
+      }
+  }
+
+  claim every at, class in classes { class.crowd == crowd or class == (old classes)[at] }
+
+  for object, stand_in in picked {
+    invariant every other: Target {
+      classes.get(Int(other))
+        == if not _rest.has(other) and picked.get(other) is some(own) {
+          Class { crowd, stand_in: own }
+        } else {
+          (old classes).get(Int(other))
+        }
     }
 
-    classes[Int(object)] = inside[class]
+    classes[Int(object)] = Class { crowd, stand_in }
   }
+}
+
+// Gives each object the first of them that's in its class.
+fn stand_ins_for(objects: Set<Target>, classes: [Class]) -> Map<Target, Target> {
+  claim every object: Target { result.has(object) == objects.has(object) }
+  claim every object, stand_in in result {
+    objects.has(stand_in) and are_alike(classes, object, stand_in)
+  }
+
+  var firsts = Map<Class, Target>(), picked = Map<Target, Target>()
+  for object in objects {
+    invariant every class, first in firsts {
+      objects.has(first) and classes.get(Int(first)) == class
+    }
+
+    picked[object] = firsts.get_or_insert(classes[Int(object)], object)
+  }
+
+  picked
 }
 
 pub fn Crowd.has_port(self, port: Port) -> Bool {
@@ -86,16 +164,21 @@ pub fn Crowd.has_port(self, port: Port) -> Bool {
 }
 
 // Returns the objects that need a cell for a port.
-pub fn Crowd.owners(self, role: Role, detail: Detail) -> [Target] {
-  if detail is :fields and not role.is_read() { @objects } else { @stand_ins }
+pub fn Crowd.owners(self, role: Role, detail: Detail) -> read Set<Target> {
+  if detail is :fields and not role.is_read() { @found.objects } else { @stand_ins }
 }
 
 // Returns what its ports need, apart from their links to the cells that exist.
-pub fn Crowd.wants(self, detail: Detail) -> List<Want> {
+pub fn Crowd.wants(self, solution: Solution) -> List<Want> {
+  proved require @is_allowed(solution.layout)
+  claim are_wants_allowed(solution.layout, result)
+
   var wants = List<Want>()
   for role, port in @ports {
-    for hub in @larger { wants.push(Want { member: :hub(hub), role, port }) }
-    for object in @owners(role, detail) { wants.push(Want { member: :target(object), role, port }) }
+    for hub in @found.larger { wants.push(Want { member: :hub(hub), role, port }) }
+    for object in @owners(role, solution.detail) {
+      wants.push(Want { member: :target(object), role, port })
+    }
 
     // What was stored by `*` comes by one ordinary port.
     if role.is_read() { wants.push(Want { member: :hub(@node), role: :read, port }) }

@@ -149,6 +149,7 @@ inline fn Draft.add_reference(
   edit head: List<u8>,
 ) {
   proved require solution.is_exact(program), @has_nodes_from(program, solution)
+  proved require solution.keeps_field(field)
   claim @has_nodes_from(program, solution) and is_listed(program, @lines, place, field)
   claim @lines == old @lines
     or @lines
@@ -177,7 +178,7 @@ inline fn Draft.add_line(
   place: Place,
   field: Field,
 ) {
-  proved require @has_nodes_from(program, solution)
+  proved require @has_nodes_from(program, solution), solution.keeps_field(field)
   claim @has_nodes_from(program, solution) and @lines == old @lines + [Line { head, place, field }]
 
   node = solution.node_for(program, place, field)

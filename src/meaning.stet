@@ -11,13 +11,16 @@ pub spec fn Solution.is_complete(self, program: Program) -> Bool {
   every place: Place {
     every target: Target {
       every field: Field {
-        if (field == any_field or @detail is :fields)
-            and rules.is_derivable_in(program, place, field, target) {
+        if @keeps_field(field) and rules.is_derivable_in(program, place, field, target) {
           @points_in(place, field, target)
         }
       }
     }
   }
+}
+
+pub spec fn Solution.keeps_field(self, field: Field) -> Bool {
+  field == any_field or @detail is :fields
 }
 
 // There's nothing that doesn't follow from the facts.

@@ -221,22 +221,24 @@ pub fn Nodes.find_port(self, node: NodeId, role: Role) -> Port? {
 
 // Returns all of a node's ports for fields.
 pub fn Nodes.field_ports(self, node: NodeId) -> Map<Role, Place> {
-  claim every role, place in result { @is_port_of(node, role, place) and role.field() is not none }
+  claim @are_field_ports(node, result)
 
-  var found = Map<Role, Place>()
-  @each_port(node, port => if port.role.field() is not none { found[port.role] = port.place })
-  found
-}
-
-pub inline fn Nodes.each_port(self, node: NodeId, visit: fn(Port)) {
-  var next = @heads[node].first_port
+  var found = Map<Role, Place>(), next = @heads[node].first_port
   while next is some(id) {
-    visit(@ports[id])
+    invariant @may_list(node, next) and @are_field_ports(node, found)
+
+    if @ports[id].role.field() is not none { found[@ports[id].role] = @ports[id].place }
     next = @ports[id].next
   }
 
-  spare = @spare_ports.get(node) else return
-  for _, id in spare { visit(@ports[id]) }
+  spare = @spare_ports.get(node) else return found
+  for _, id in spare {
+    invariant @are_field_ports(node, found)
+
+    if @ports[id].role.field() is not none { found[@ports[id].role] = @ports[id].place }
+  }
+
+  found
 }
 
 // Whether a port that the node doesn't list would be a spare one.
@@ -272,11 +274,17 @@ pub fn Nodes.find_cell(self, cell: Cell) -> Place? {
 }
 
 pub fn Nodes.cells_in_order(self) -> List<Cell> {
-  claim every cell: Cell { result.has(cell) == (@find_cell(cell) is not none) }
+  claim every cell: Cell {
+    if @find_cell(cell) is not none { result.has(cell) }
+  }
 
   var all = List<Cell>()
   for contents, by_field in @cells {
-    for field, _ in by_field { all.push(Cell { contents, field }) }
+    invariant every cell: Cell {
+      if @find_cell(cell) is not none and not _rest.has(cell.contents) { all.has(cell) }
+    }
+
+    all.append(by_field.keys().map(field => Cell { contents, field }))
   }
 
   all.sort_by(cell => (cell.contents, cell.field))

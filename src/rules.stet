@@ -129,6 +129,31 @@ pub proof fn order_changes_nothing(program: Program, reordered: Program) {
   }
 }
 
+// A named field has only what some store to that very field puts there.
+pub proof fn a_field_has_only_its_own_stores(program: Program, known: PointsTo) {
+  require known.field != any_field, is_derivable_in(program, known.place, known.field, known.target)
+  claim any fact in program.facts { puts(program, fact.action, known) }
+
+  // Otherwise the facts would be obeyed without it.
+  without = least_world(program).filter(other => other != known)
+  prove every at, fact in program.facts {
+    puts(program, fact.action, known) or obeys(program, without, fact.action)
+  } by {
+    the_least_world_obeys(program, at)
+  }
+
+  prove not obeys_all(program, without)
+}
+
+spec fn puts(program: Program, action: Action, known: PointsTo) -> Bool {
+  action is :store(pointer, from, field)
+    and field == known.field
+    and is_derivable(program, from, known.target)
+    and any object: Target {
+      is_derivable(program, pointer, object) and program.contents(object) == known.place
+    }
+}
+
 pub spec fn least_world(program: Program) -> World {
   opaque
 
@@ -144,9 +169,9 @@ pub spec fn least_world(program: Program) -> World {
 }
 
 // Applying a fact to what's derivable gives nothing more.
-pub proof fn the_least_world_obeys(program: Program, fact: FactId) {
-  require Int(fact) < program.facts.size
-  claim obeys(program, least_world(program), program.facts[fact].action)
+pub proof fn the_least_world_obeys(program: Program, at: Int) {
+  require 0 <= at < program.facts.size
+  claim obeys(program, least_world(program), program.facts[at].action)
 }
 
 // The world that has every conclusion, for a proof to pick from.

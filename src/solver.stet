@@ -187,9 +187,16 @@ fn Solution.link_crowds(edit self, program: Program, edit outbox: Outbox) {
   claim @is_allowed(program), outbox.is_allowed(@layout), @layout.extends(old @layout)
 
   census = crowds.census(program, self)
-  for crowd in census { @grant(program, crowd.wants(@detail), edit outbox) }
+  prove @keeps_to_bounds()
   for crowd in census {
-    for object in crowd.objects { outbox.link_cells(program, @layout, crowd.node, object) }
+    invariant @is_allowed(program), outbox.is_allowed(@layout), @layout.extends(old @layout)
+    invariant every one in census { one.is_allowed(@layout) }
+
+    @grant(program, crowd.wants(self), edit outbox)
+  }
+
+  for crowd in census {
+    for object in crowd.found.objects { outbox.link_cells(program, @layout, crowd.node, object) }
   }
 
   // A long chain of loads through small crowds would need a census for each, so they get rarer.

@@ -70,16 +70,21 @@ fn walkers_in(wiring: Wiring, nodes: Nodes, loads: Loads) -> Walkers {
 
   var walkers = Walkers()
   for flow in flows_where(wiring, flow => step_of(flow, nodes, loads) is not none) {
+    invariant every walker, steps in walkers { is_walker(nodes, walker, steps) }
+
     step = step_of(flow, nodes, loads) else continue
     walkers.get_or_insert(nodes.of(flow.to), []).push(step)
   }
 
-  for _, edit steps in walkers {
-    steps.sort_by_int(step => step.field().map(field => Int(field)) else 0)
-    steps.dedup()
-  }
-
+  for _, edit steps in walkers { put_in_order(edit steps) }
   walkers
+}
+
+fn put_in_order(edit steps: List<Role>) {
+  claim every step: Role { steps.has(step) == (old steps).has(step) }
+
+  steps.sort_by_int(step => step.field().map(field => Int(field)) else 0)
+  steps.dedup()
 }
 
 fn entrances_to(walkers: Walkers, wiring: Wiring, nodes: Nodes, loads: Loads) -> Set<Entrance> {
@@ -104,6 +109,10 @@ fn entrances_to(walkers: Walkers, wiring: Wiring, nodes: Nodes, loads: Loads) ->
 
 // Returns the load by which a flow takes what's loaded through a node back to that node.
 fn step_of(flow: Flow, nodes: Nodes, loads: Loads) -> Role? {
+  claim if result is some(step) and nodes.allows_link(Link { from: flow.from, to: flow.to }) {
+    is_step(nodes, nodes.node_of(flow.to), step)
+  }
+
   role = try loads[nodes.of(flow.from)]
   port = try nodes.find_port(nodes.of(flow.to), role)
   if role.is_load() and nodes.of(port.place) == nodes.of(flow.from) { role } else { none }
@@ -150,14 +159,20 @@ fn Walk.new(
   edit nodes: Nodes,
   edit links: List<Link>,
 ) -> Walk {
-  proved require allows_links(nodes, links)
+  proved require allows_links(nodes, links), may_walk(nodes, start, steps)
   claim allows_links(nodes, links) and nodes.only_adds_to(old nodes)
   claim result.is_from(nodes, start)
 
+  proof bounds.a_walk_goes_on(nodes.program, nodes.bound(start), steps)
+  whole: ProofOnly<bounds.Bound> =
+    proof_only(bounds.of_walk(nodes.program, nodes.bound(start), steps))
   var walk = Walk { steps, reached: [], sources: [start] }
-  for step in steps {
-    place =
-      nodes.add_place(proof_only(bounds.of_port(nodes.program, walk.bound(nodes, start), step)))
+  for at, step in steps {
+    invariant nodes.only_adds_to(old nodes) and walk.steps == steps
+    invariant have_steps(nodes, walk.reached, steps[..at], whole)
+    invariant are_within(nodes, walk.sources, whole)
+
+    place = nodes.add_place(proof_only(bounds.of_port(nodes.program, whole, step)))
     walk.reached.push(place)
     walk.sources.push(nodes.of(place))
   }
@@ -165,13 +180,35 @@ fn Walk.new(
   // The ports may be hubs, but not theirs in turn, which would multiply with each step.
   level = max(tuning.hub_levels, 1) - 1
   for source in walk.sources {
-    nodes.pin(source)
-    for at, step in steps {
-      links.push(Link { from: nodes.port(source, step, level), to: walk.reached[at] })
-    }
+    invariant allows_links(nodes, links) and nodes.only_adds_to(old nodes)
+    invariant have_steps(nodes, walk.reached, steps, whole)
+      and are_within(nodes, walk.sources, whole)
+
+    walk.take_from(source, level, whole, edit nodes, edit links)
   }
 
   walk
+}
+
+fn Walk.take_from(
+  self,
+  source: NodeId,
+  level: u8,
+  whole: ProofOnly<bounds.Bound>,
+  edit nodes: Nodes,
+  edit links: List<Link>,
+) {
+  proved require allows_links(nodes, links), have_steps(nodes, @reached, @steps, whole)
+  proved require nodes.has(source), whole.includes(nodes.bound(source))
+  claim allows_links(nodes, links) and nodes.only_adds_to(old nodes)
+
+  nodes.pin(source)
+  for at, step in @steps {
+    invariant allows_links(nodes, links) and nodes.only_adds_to(old nodes)
+
+    proof bounds.a_port_may_link_to_a_smaller_one(nodes.program, whole, step, nodes.bound(source))
+    links.push(Link { from: nodes.port(source, step, level), to: @reached[at] })
+  }
 }
 
 fn Walk.add(
@@ -183,20 +220,36 @@ fn Walk.add(
   edit links: List<Link>,
 ) {
   require steps == @steps
-  proved require allows_links(nodes, links)
+  proved require allows_links(nodes, links), @is_from(nodes, entrance.start.node)
+  proved require nodes.allows_edge(entrance.start.node, entrance.walker),
+    is_walker(nodes, entrance.walker, steps)
   claim allows_links(nodes, links) and nodes.only_adds_to(old nodes)
 
-  for at, step in @steps {
+  spec start = nodes.bound(entrance.start.node)
+  spec walker = nodes.bound(entrance.walker)
+  spec whole = bounds.of_walk(nodes.program, start, steps)
+  proof bounds.a_walker_has_the_whole_walk(nodes.program, start, steps, walker)
+  for at, step in steps {
+    invariant allows_links(nodes, links) and nodes.only_adds_to(old nodes)
+
+    proof bounds.a_port_may_link_to_a_smaller_one(nodes.program, walker, step, whole)
     port = nodes.port(entrance.walker, step)
     links.push(Link { from: @reached[at], to: port })
-    for source in @sources {
-      nodes.imply(Link { from: nodes.port(source, step), to: port })
-    }
+    @imply_links(step, port, edit nodes)
 
     // As a hub, the port would get its own, which would go through the whole structure again.
     loaded = nodes.of(port)
     if steps.all(next => nodes.find_port(loaded, next) is none) {
       nodes.set_level(loaded, tuning.hub_levels)
     }
+  }
+}
+
+fn Walk.imply_links(self, step: Role, port: Place, edit nodes: Nodes) {
+  claim nodes.only_adds_to(old nodes)
+
+  for source in @sources {
+    own = nodes.find_port(source, step) else panic("a walk's sources have a port for each step")
+    nodes.imply(Link { from: own.place, to: port })
   }
 }

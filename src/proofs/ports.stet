@@ -64,6 +64,10 @@ pub spec fn Nodes.is_port_of(self, node: NodeId, role: Role, port: Place) -> Boo
     and @bound_at(port) == bounds.of_port(@program, @bound(node), role)
 }
 
+pub spec fn Nodes.are_field_ports(self, node: NodeId, by_role: Map<Role, Place>) -> Bool {
+  every role, port in by_role { role.field() is not none and @is_port_of(node, role, port) }
+}
+
 pub spec fn Nodes.may_list(self, node: NodeId, port: PortId?) -> Bool {
   is_for(@ports, @bounds, port, Int(node))
 }

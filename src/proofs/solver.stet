@@ -7,6 +7,13 @@ spec fn Solution.is_allowed(self, program: Program) -> Bool {
 
 spec fn Solution.are_shards_allowed(self) -> Bool { allows_shards(@layout, @shards) }
 
+pub spec fn Solution.keeps_to_bounds(self) -> Bool {
+  opaque
+  every node: NodeId {
+    every member in @members_of(node) { @layout.allows_member(node, member) }
+  }
+}
+
 spec fn allows_shards(layout: Layout, shards: [Shard]) -> Bool {
   opaque
   every one in shards { one.is_allowed(layout) }

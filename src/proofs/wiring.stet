@@ -71,7 +71,7 @@ proof fn a_fact_bounds_its_places(program: Program, fact: FactId) {
     may_bind_through(program, call, pointer)
   }
 
-  rules.the_least_world_obeys(program, fact)
+  rules.the_least_world_obeys(program, Int(fact))
 }
 
 // ## Each place's sources
