@@ -59,7 +59,7 @@ fn Crowd.new(program: Program, solution: Solution, node: NodeId) -> Crowd {
   claim result.is_right(program, solution)
 
   // A small hub is quicker to go through than to share.
-  most_members = max(solution.members(node).count, 8 * solution.layout.tuning.hub_size)
+  most_members = max(solution.members(node).count, solution.layout.large_size())
   var found = Found { hubs: Set.of([node]) }, done = 0
   while done < found.hubs.size {
     invariant found.hubs.has(node) and found.is_within(solution, node)

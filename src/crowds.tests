@@ -26,3 +26,13 @@ test "every field that's stored to has a cell, if fields are asked for" {
   text = two_crowds()
   expect cell_count(solver.solve(loading.load(text), detail: :fields)) == 100 * 51 + 50
 }
+
+test "a walk through a crowd doesn't need a census for each step" {
+  var text = "fn f()\nf: p = n0\nf: p = p->next\n"
+  for n in 0..300 {
+    text.add("f: n{n} = new o{n}\nf: n{n}->next = n{n + 1}\nf: x{n} = p->a{n}\n")
+  }
+
+  // Each census adds at least one to this.
+  expect solver.solve(loading.load(text)).layout.tuning.eager_links < 8
+}

@@ -27,20 +27,32 @@ pub data Tuning {
 
   // A node's ports for fields are kept on a list up to this many, and in a table after that.
   listed_fields: u8 = 4,
-  crowd_size: u32 = 2,  // a node with such a table and more members than this becomes a crowd
+  crowd_size: u32 = 2,   // a node with such a table and more members than this becomes a crowd
+  eager_links: u32 = 0,  // unless linking those ports to its members takes no more than this
 
   // A search for loops reads the whole graph. So the next one waits until the rounds have done this
   // much work for each of its nodes and edges, which keeps the searches to a share of the time.
   patience: Int = 1,
 }
 
-pub data Layout { nodes: Nodes, target_count: u32, shard_bits: ShardBits, tuning: Tuning }
+pub data Layout {
+  nodes: Nodes,
+  target_count: u32,
+  shard_bits: ShardBits,
+  tuning: Tuning,
+  has_fields: Bool,
+}
 
-pub fn Layout.new(take nodes: Nodes, target_count: Size, tuning: Tuning) -> Layout {
+pub fn Layout.new(
+  take nodes: Nodes,
+  target_count: Size,
+  tuning: Tuning,
+  has_fields: Bool,
+) -> Layout {
   claim identical(result.nodes, nodes) and result.target_count == target_count
 
   shard_bits = tuning.shard_bits else min(u64(nodes.count() / 8192).bit_width(), 6)
-  Layout { nodes, target_count: u32(target_count), shard_bits, tuning }
+  Layout { nodes, target_count: u32(target_count), shard_bits, tuning, has_fields }
 }
 
 pub fn Layout.shard_count(self) -> Size { 1 << @shard_bits }
@@ -70,9 +82,26 @@ fn Layout.within_stripe(self, number: Int) -> Int { number & ((1 << @tuning.stri
 pub inline fn Layout.is_hub(self, node: NodeId, members: u32, successors: u32) -> Bool {
   if members > 0 and @nodes.heads[node].is_pinned { return true }
 
-  levels = if successors > @tuning.hub_size { @tuning.load_levels } else { @tuning.hub_levels }
-  members > @tuning.hub_size and @nodes.heads[node].level < levels
+  if members <= @tuning.hub_size { return false }
+
+  // A hub may need a port for each field, so then a port is one only if that saves much copying.
+  level = @nodes.heads[node].level
+  if @has_fields and level > 0 {
+    is_huge = members > 8 * @large_size() and (level == 1 or successors > @tuning.hub_size)
+    return level < @tuning.load_levels and (is_huge or successors > 4 * @large_size())
+  }
+
+  level < if successors > @tuning.hub_size { @tuning.load_levels } else { @tuning.hub_levels }
 }
+
+// A census knows nothing of shared walks, so a walker is a crowd only once it has many members.
+pub inline fn Layout.is_crowded(self, node: NodeId, members: u32) -> Bool {
+  spare = @nodes.spare_ports.get(node) else return false
+  most = if @nodes.heads[node].shares_walk { @large_size() } else { @tuning.crowd_size }
+  members > most and spare.size > @tuning.eager_links / members
+}
+
+pub fn Layout.large_size(self) -> u32 { 8 * @tuning.hub_size }
 
 // Only loads use the levels from `hub_levels` on, or the ports would multiply at each of them.
 // Loads of several fields would too, so each further field of a hub uses those levels up faster.
@@ -82,11 +111,8 @@ pub fn Layout.port_level(self, hub: NodeId, role: Role, user: Place) -> u8 {
   head = @nodes.heads[hub]
   level = head.level + 1
   goes_round = @nodes.heads[@nodes.of(user)].lowest_wanted < head.level
-  if role is :read_field(_) and goes_round and level < @tuning.load_levels {
-    return @tuning.load_levels - 1
-  }
-
-  if role is :read or level < @tuning.hub_levels { return level }
+  if @has_fields and goes_round and level < @tuning.load_levels { return @tuning.load_levels - 1 }
+  if level < @tuning.hub_levels { return level }
   if role.is_load() { level + 2 * head.field_ports } else { max(level, @tuning.load_levels) }
 }
 

@@ -36,6 +36,7 @@ pub data Head {
   first_port: PortId? = none,
   level: u8 = 0,
   is_pinned: Bool = false,
+  shares_walk: Bool = false,
   field_ports: u8 = 0,
   // for a port, the lowest level of a hub that it has waited for
   lowest_wanted: u8 = u8.max_value(),
@@ -53,6 +54,7 @@ pub type Nodes {
   pub readonly heads: List<Head>,
   pub readonly ports: List<Port>,
   pub readonly spare_ports: Map<NodeId, Map<Role, PortId>> = Map(),
+  pub readonly watchers: Watchers = Map(),
   most_listed: u8,
   pub readonly cells: Map<Place, Map<Field, Place>> = Map(),
   by_place: SideTable<Place, NodeId>,
@@ -85,6 +87,21 @@ pub type Nodes {
   claim every node, head in @heads { is_for(@ports, @bounds, head.first_port, node) }
   claim every port in @ports { is_for(@ports, @bounds, port.next, Int(port.node)) }
   claim every node, by_role in @spare_ports { are_for(@ports, @bounds, by_role, Int(node)) }
+  claim may_watch(@bounds, @watchers)
+
+// The crowds that each node was part of at the latest census (see crowds.stet).
+pub type Watchers = Map<NodeId, List<NodeId>>
+
+spec fn may_watch(by_node: [Bound], watchers: Watchers) -> Bool {
+  every hub, crowds in watchers {
+    every crowd in crowds {
+      hub == crowd
+        or (by_node.get(Int(crowd)) is some(whole)
+          and by_node.get(Int(hub)) is some(own)
+          and whole.includes(own))
+    }
+  }
+}
 
 spec fn are_for(ports: [Port], by_node: [Bound], by_role: Map<Role, PortId>, node: Int) -> Bool {
   every _, id in by_role { is_for(ports, by_node, id, node) }
@@ -191,11 +208,21 @@ pub fn Nodes.add_place(edit self, bound: ProofOnly<Bound>, level: u8 = 0) -> Pla
 
 pub fn Nodes.pin(edit self, node: NodeId) { @heads[node].is_pinned = true }
 
+pub fn Nodes.note_walker(edit self, node: NodeId) { @heads[node].shares_walk = true }
+
 pub fn Nodes.set_level(edit self, node: NodeId, level: u8) { @heads[node].level = level }
 
 pub fn Nodes.note_want(edit self, user: Place, hub: NodeId) {
   node = @of(user)
   @heads[node].lowest_wanted = min(@heads[node].lowest_wanted, @heads[hub].level)
+}
+
+pub fn Nodes.forget_watchers(edit self) { @watchers.clear() }
+
+pub fn Nodes.watch(edit self, hub: NodeId, crowd: NodeId) {
+  proved require hub == crowd or @allows_edge(hub, crowd)
+
+  @watchers.get_or_insert(hub, []).push(crowd)
 }
 
 pub fn Nodes.imply(edit self, link: Link) { @implied.add((@of(link.from), @of(link.to))) }

@@ -179,16 +179,18 @@ inline fn Shard.send(
     next = port.next
   }
 
-  if @leaves_to_census(layout, node) {
-    // Without this, a walk through a crowd would have to wait for a census at each step.
-    for position in first..end {
-      :target(target) = layout.meaning(@entries[slot].members.at(position)) else continue
-      outbox.link_cells(program, layout, node, target)
-    }
-  } else if layout.nodes.spare_ports.get(node) is some(spare) {
+  if layout.nodes.spare_ports.get(node) is some(spare) and not @leaves_to_census(layout, node) {
     for _, id in spare {
       port = layout.nodes.ports[id]
       @link_port(program, layout, node, port.role, port.place, edit outbox, first)
+    }
+  }
+
+  // Without this, a walk through a crowd would have to wait for a census at each step.
+  if layout.nodes.watchers.get(node) is some(crowds) {
+    for position in first..end {
+      :target(target) = layout.meaning(@entries[slot].members.at(position)) else continue
+      for crowd in crowds { outbox.link_cells(program, layout, crowd, target) }
     }
   }
 
@@ -213,7 +215,7 @@ inline fn Shard.leaves_to_census(edit self, layout: Layout, node: NodeId) -> Boo
   claim @is_allowed(layout)
 
   edit entry = @entries[@slot(layout, node)]
-  is_crowded = entry.members.count > layout.tuning.crowd_size and layout.nodes.spare_ports.has(node)
+  is_crowded = layout.is_crowded(node, entry.members.count)
   entry.is_crowd |= is_crowded
   is_crowded
 }

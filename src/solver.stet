@@ -93,7 +93,7 @@ fn Solution.new(program: Program, tuning: Tuning, detail: Detail) -> Solution {
   claim result.layout.target_count == program.target_names.size
 
   (wiring, nodes) = wire(program, tuning.listed_fields)
-  layout = Layout.new(nodes, program.target_names.size, tuning)
+  layout = Layout.new(nodes, program.target_names.size, tuning, program.has_fields())
   shards = parallel.filled_by(layout.shard_count(), number => Shard.new(number, layout))
   Solution { wiring, layout, detail, shards }
 }
@@ -195,13 +195,18 @@ fn Solution.link_crowds(edit self, program: Program, edit outbox: Outbox) {
     @grant(program, crowd.wants(self), edit outbox)
   }
 
+  @layout.nodes.forget_watchers()
   for crowd in census {
+    invariant @is_allowed(program), outbox.is_allowed(@layout), @layout.extends(old @layout)
+    invariant every one in census { one.is_allowed(@layout) }
+
+    for hub in crowd.found.hubs { @layout.nodes.watch(hub, crowd.node) }
     for object in crowd.found.objects { outbox.link_cells(program, @layout, crowd.node, object) }
   }
 
   // A long chain of loads through small crowds would need a census for each, so they get rarer.
-  size = @layout.tuning.crowd_size
-  @layout.tuning.crowd_size = size.saturating_add(size / 8 + 1)
+  links = @layout.tuning.eager_links
+  @layout.tuning.eager_links = links.saturating_add(links / 8 + 1)
 }
 
 fn Solution.grant(edit self, program: Program, take wants: List<Want>, edit outbox: Outbox) {

@@ -204,6 +204,9 @@ test "nor is it if they walk by fields" {
   sides: List<Str> = ["link_->left", "link_->right"]
   expect members_kept(["p = p->left", "p = p->right"], sides) < 2000
   expect members_kept(["l = p->left", "walk_(l)", "r = p->right", "walk_(r)"], sides) < 2000
+
+  reads = ["a", "b", "c", "d"].map(field => "{field} = p->{field}")
+  expect members_kept(["p = p->left", "p = p->right"] + reads.map(fact => fact[..]), sides) < 2000
 }
 
 test "nor is it if each function also walks a list of its own" {

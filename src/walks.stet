@@ -46,7 +46,7 @@ pub fn share(wiring: Wiring, tuning: Tuning, edit nodes: Nodes) -> List<Link> {
     if votes[start] <= F64(tuning.hub_size) { continue }
     steps = walkers[entrance.walker]
     if not walks.has(start) {
-      walks[start] = Walk.new(start.node, steps, tuning, edit nodes, edit links)
+      walks[start] = Walk.new(start.node, steps, edit nodes, edit links)
     }
 
     walks[start].add(entrance, steps, tuning, edit nodes, edit links)
@@ -152,13 +152,7 @@ fn votes_for_starts(entrances: [Entrance]) -> Map<Start, F64> {
 // places.
 type Walk { steps: List<Role>, reached: List<Place>, sources: List<NodeId> }
 
-fn Walk.new(
-  start: NodeId,
-  steps: [Role],
-  tuning: Tuning,
-  edit nodes: Nodes,
-  edit links: List<Link>,
-) -> Walk {
+fn Walk.new(start: NodeId, steps: [Role], edit nodes: Nodes, edit links: List<Link>) -> Walk {
   proved require allows_links(nodes, links), may_walk(nodes, start, steps)
   claim allows_links(nodes, links) and nodes.only_adds_to(old nodes)
   claim result.is_from(nodes, start)
@@ -177,14 +171,12 @@ fn Walk.new(
     walk.sources.push(nodes.of(place))
   }
 
-  // The ports may be hubs, but not theirs in turn, which would multiply with each step.
-  level = max(tuning.hub_levels, 1) - 1
   for source in walk.sources {
     invariant allows_links(nodes, links) and nodes.only_adds_to(old nodes)
     invariant have_steps(nodes, walk.reached, steps, whole)
       and are_within(nodes, walk.sources, whole)
 
-    walk.take_from(source, level, whole, edit nodes, edit links)
+    walk.take_from(source, whole, edit nodes, edit links)
   }
 
   walk
@@ -193,7 +185,6 @@ fn Walk.new(
 fn Walk.take_from(
   self,
   source: NodeId,
-  level: u8,
   whole: ProofOnly<bounds.Bound>,
   edit nodes: Nodes,
   edit links: List<Link>,
@@ -207,7 +198,7 @@ fn Walk.take_from(
     invariant allows_links(nodes, links) and nodes.only_adds_to(old nodes)
 
     proof bounds.a_port_may_link_to_a_smaller_one(nodes.program, whole, step, nodes.bound(source))
-    links.push(Link { from: nodes.port(source, step, level), to: @reached[at] })
+    links.push(Link { from: nodes.port(source, step, level: 1), to: @reached[at] })
   }
 }
 
@@ -229,6 +220,7 @@ fn Walk.add(
   spec walker = nodes.bound(entrance.walker)
   spec whole = bounds.of_walk(nodes.program, start, steps)
   proof bounds.a_walker_has_the_whole_walk(nodes.program, start, steps, walker)
+  nodes.note_walker(entrance.walker)
   for at, step in steps {
     invariant allows_links(nodes, links) and nodes.only_adds_to(old nodes)
 
