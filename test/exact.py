@@ -11,9 +11,8 @@ from itertools import zip_longest
 
 import generate
 from fixpoint import Fixpoint, parts
-from reference import full_name
+from reference import full_name, stores_in
 
-STORE = re.compile(r"(\w+): \*(\S+) =")
 INDIRECT_CALL = re.compile(r"(\w+): .*\(\*(\S+)\)\(")
 
 
@@ -35,15 +34,15 @@ def check(shape, size):
     references, calls, stores = [], set(), set()
     for part in parts(lines):
         solved = Fixpoint(part)
-        references += [(place, solved, bits) for place, bits in solved.sets.items() if bits]
+        references += [(place, solved, bits) for place, bits in solved.references()]
         functions = sum(bit for target, bit in solved.bit.items() if target.endswith("()"))
         for line in part:
-            if use := STORE.match(line) or INDIRECT_CALL.match(line):
+            if use := INDIRECT_CALL.match(line):
                 bits = solved.sets[full_name(*use.groups())]
-                if use.re is INDIRECT_CALL:
-                    calls.add((use[1], line, worded(solved, bits & functions) or "nothing"))
-                elif bits & solved.bit.get("Config", 0):
-                    stores.add((use[1], line))
+                calls.add((use[1], line, worded(solved, bits & functions) or "nothing"))
+        for line, function, pointer, _ in stores_in(part):
+            if solved.sets[pointer] & solved.bit.get("Config", 0):
+                stores.add((function, line))
 
     references.sort(key=lambda row: row[0].split("."))
     with tempfile.NamedTemporaryFile("w") as file:

@@ -5,7 +5,7 @@ from collections import defaultdict, deque
 from functools import cache
 from itertools import compress
 
-from reference import CALL, full_name
+from reference import CALL, access, full_name
 
 OWNER = re.compile(r"(?:fn )?(\w+)")
 SHARED_NAME = re.compile(r"@\w+|new \w+|(?<=&)\w+|\b\w+(?=\()")
@@ -43,6 +43,7 @@ class Fixpoint:
     def __init__(self, lines):
         declarations = [re.findall(r"\w+", line) for line in lines if line.startswith("fn ")]
         self.parameters = {words[1]: words[2:] for words in declarations}
+        self.has_fields = any("->" in line for line in lines)
         self.copies = defaultdict(list)
         self.seeds, self.reads, self.writes = [], [], []
         for line in lines:
@@ -58,7 +59,8 @@ class Fixpoint:
             news = [*self.read_through_pointers(), *self.write_through_pointers()]
 
     def add(self, function, code):
-        """A role is "*" for an object's contents, "return", or the position of a parameter."""
+        """A role is "return", the position of a parameter, or what follows `*object` in a place's
+        name. The made-up field `.*` has all that's stored by name."""
         if call := "(" in code and CALL.fullmatch(code):
             result, pointer, callee, arguments = call.groups()
             for role, argument in enumerate(re.findall(r"[@\w]+", arguments)):
@@ -73,11 +75,14 @@ class Fixpoint:
             return
 
         left, right = code.replace("return ", "return = ").split(" = ")
-        to, source = full_name(function, left.lstrip("*")), full_name(function, right.lstrip("*"))
-        if left[0] == "*":
-            self.writes.append((to, "*", source))
-        elif right[0] == "*":
-            self.reads.append((source, "*", to))
+        (to, stored), (source, loaded) = access(left), access(right)
+        to, source = full_name(function, to), full_name(function, source)
+        if stored is not None:
+            self.writes += [(to, role, source) for role in ([stored, ".*"] if stored else [""])]
+        elif loaded is not None:
+            self.reads.append((source, "", to))
+            if self.has_fields:
+                self.reads.append((source, loaded or ".*", to))
         elif right[0] == "&":
             self.seeds.append((to, f"{right[1:]}()"))
         elif right.startswith("new "):
@@ -87,10 +92,11 @@ class Fixpoint:
 
     def place_in(self, target, role):
         function = target.removesuffix("()")
-        if (role == "*") != (function == target):
+        is_for_objects = isinstance(role, str) and role != "return"
+        if is_for_objects != (function == target):
             return None
-        if role == "*":
-            return f"*{target}"
+        if is_for_objects:
+            return f"*{target}{role}"
         names = ["return"] if role == "return" else self.parameters[function][role:]
         return full_name(function, names[0]) if names else None
 
@@ -137,6 +143,10 @@ class Fixpoint:
                         pending[(role, *half)] |= written
                 elif place := self.place_in(self.targets[first + bits.bit_length() - 1], role):
                     yield place, written
+
+    def references(self):
+        """Yields each place that `points-to` has a line for, with its set."""
+        return ((place, bits) for place, bits in self.sets.items() if bits and not place.endswith(".*"))
 
     def names(self, bits):
         return list(compress(self.targets, f"{bits:b}"[::-1].encode().translate(DIGIT_VALUES)))

@@ -1,5 +1,6 @@
 """Writes large made-up programs: python3 generate.py SHAPE SIZE > big.facts"""
 import random
+import re
 import sys
 from functools import partial
 
@@ -142,6 +143,47 @@ def walks(size, children=4, walk=("p = *p",), links=("*x",)):
         yield from (f"walk{n}: {fact.format(n=n)}" for fact in walk)
 
 
+def with_fields(shape, names, share=0.95):
+    """Gives a share of a shape's loads and stores a field, from as many names."""
+
+    def lines(size):
+        rng = random.Random(2)
+        for line in shape(size):
+            if "*" in line and "(" not in line and rng.random() < share:
+                line = re.sub(r"\*(\S+)", rf"\1->f{rng.randrange(names)}", line)
+            yield line
+
+    return lines
+
+
+def big_struct(size, names=10_000):
+    """One object with thousands of fields. Each is set by one function and used by many."""
+    yield from ["fn main()", "main: @app = new App", "main: config = new Config", "main: @app->f0 = config"]
+    for n in range(size // 4):
+        yield from [f"fn f{n}()", f"f{n}: p = @app->f{n % names}", f"f{n}: p->count = 0"]
+        if n < names:
+            yield from [f"f{n}: own = new o{n}", f"f{n}: @app->f{n} = own"]
+
+
+def container(size, names=10_000):
+    """A list that every object is put in, and a walker for each, which uses one of many fields."""
+    yield from walks(size * 2 // 3, 1, ["p = p->next", "own = new Own{n}"], ["x->next"])
+    for n in range(size * 2 // 27):
+        yield from [f"walk{n}: q = p->f{n % names}", f"walk{n}: q->f{n % 7} = own"]
+        yield f"make{n}: x->f{n % names} = @root" if n % 2 else f"make{n}: y = x->f{n % names}"
+
+
+def wide_nested(size, objects=9, fields=5):
+    """Like `nested`, but each link may be any of several objects, which have several fields."""
+    last = size // (objects + 2 * fields)
+    yield from ["fn main()", "main: p0 = n0", f"main: n{last} = new Config", f"main: p{last}->f0 = 0"]
+    for n in range(last):
+        yield from (f"main: n{n} = new o{n}_{k}" for k in range(objects))
+        yield from (f"main: n{n}->f{k} = n{n + 1}" for k in range(fields))
+        yield from (f"main: x{n}_{k} = p{n}->f{k}" for k in range(1, fields))
+        yield f"main: p{n + 1} = p{n}->f0"
+
+
 field_list = partial(walks, children=1, links=["x->next"])
 field_tree = partial(walks, children=2, links=["x->left", "x->right"])
 
@@ -157,10 +199,21 @@ WALKS = {
     "cast_walks": partial(field_list, walk=["p = *p"]),
     "binary_walks": partial(field_tree, walk=["p = p->left", "p = p->right"]),
     "writing_binary_walks": partial(field_tree, walk=["p = p->left", "p = p->right", "p->count = 0"]),
+    "reading_binary_walks": partial(field_tree, walk=["p = p->left", "p = p->right", *(f"{x} = p->{x}" for x in "abc")]),
     "recursive_binary_walks": partial(field_tree, walk=["l = p->left", "walk{n}(l)", "r = p->right", "walk{n}(r)"]),
 }
 
-SHAPES = WALKS | {
+WITH_FIELDS = {
+    "field_modules": with_fields(modules, 10_000),
+    "field_tangle": with_fields(tangle, 10_000),
+    "few_field_tangle": with_fields(tangle, 8),
+    "field_nested": with_fields(nested, 1),
+    "field_layers": with_fields(partial(layers, depth=7), 1, share=1),
+    "big_struct": big_struct,
+    "container": container,
+}
+
+SHAPES = WALKS | WITH_FIELDS | {
     shape.__name__: shape
     for shape in [
         modules, tangle, chain, ladder, ring, handlers, nested, layers, late_layers, registry, funnel

@@ -45,6 +45,13 @@ for shape, size, writer_count in [
     (generate.WALKS["list_walks"], 40_000, 1),
     (generate.WALKS["recursive_walks"], 45_000, 1),
     (generate.WALKS["writing_walks"], 45_000, 5_000),
+    (generate.WALKS["next_walks"], 40_000, 1),
+    (generate.WALKS["writing_binary_walks"], 50_000, 5_000),
+    (generate.SHAPES["field_modules"], 200_000, None),
+    (generate.SHAPES["field_tangle"], 40_000, None),
+    (generate.big_struct, 80_000, 2),
+    (generate.container, 40_000, None),
+    (generate.wide_nested, 200_000, 1),
 ]:
     lines = list(shape(size))
     output = writers(lines, threads=1)

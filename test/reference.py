@@ -4,11 +4,27 @@ from collections import defaultdict
 
 CALL = re.compile(r"(?:(\S+) = )?(?:\(\*(\S+)\)|(\w+))\((.*)\)")
 STEP = re.compile(r"  (\d+)\. (\S+) -> (\S+) +by (?:([\d, ]+) and )?line (\d+): (.*)")
-STORE = re.compile(r"  So it may change (\S+) at line (\d+): ((\w+): \*(\S+) = \S+)")
+STORE = re.compile(r"  So it may change (\S+) at line (\d+): ((\w+): (\S+) = \S+)")
 
 
 def full_name(function, variable):
     return variable if variable[0] == "@" else f"{function}.{variable}"
+
+
+def access(operand):
+    """Returns an operand's variable, and "" for `*`, ".name" for a field or None for neither."""
+    if operand[0] == "*":
+        return operand[1:], ""
+    variable, arrow, field = operand.partition("->")
+    return variable, f".{field}" if arrow else None
+
+
+def stores_in(lines):
+    """Yields each store with its function, its pointer and its field."""
+    for line in lines:
+        if store := re.match(r"(\w+): (\*\S+|\S+->\S+) =", line):
+            pointer, field = access(store[2])
+            yield line, store[1], full_name(store[1], pointer), field
 
 
 class Facts:
@@ -16,6 +32,7 @@ class Facts:
         self.lines = lines
         declarations = [re.findall(r"\w+", line) for line in lines if line.startswith("fn ")]
         self.parameters = {words[1]: words[2:] for words in declarations}
+        self.fields = defaultdict(set)  # those of each object that have been stored to so far
 
     def rule(self, line):
         """Returns a fact's pointer, or None, and a function from that pointer's target to the
@@ -35,11 +52,21 @@ class Facts:
             return pointer and full_name(function, pointer), bindings
 
         left, right = code.replace("return ", "return = ").split(" = ")
-        a, b = full_name(function, left.lstrip("*")), full_name(function, right.lstrip("*"))
-        if left[0] == "*":
-            return a, lambda target: [] if target.endswith("()") else [(b, f"*{target}")]
-        if right[0] == "*":
-            return b, lambda target: [] if target.endswith("()") else [(f"*{target}", a)]
+        (a, stored), (b, loaded) = access(left), access(right)
+        a, b = full_name(function, a), full_name(function, b)
+
+        def stores(target):
+            self.fields[target].add(stored)
+            return [] if target.endswith("()") else [(b, f"*{target}{stored}")]
+
+        def loads(target):
+            fields = ["", loaded] if loaded else ["", *self.fields[target]]
+            return [] if target.endswith("()") else [(f"*{target}{field}", a) for field in fields]
+
+        if stored is not None:
+            return a, stores
+        if loaded is not None:
+            return b, loads
         if right[0] == "&":
             b = f"{right}()"
         if right.startswith("new "):
@@ -74,6 +101,8 @@ class Facts:
                 shown[number] = (place, target)
             changed, line, text, function, pointer = STORE.fullmatch(last).groups()
             assert (changed, function, text) == (name, writer, self.lines[int(line) - 1]), last
-            assert shown[str(len(steps))] == (full_name(function, pointer), name), last
+            (pointer, stored), (object_name, _, asked) = access(pointer), name.partition(".")
+            assert stored is not None and (not asked or stored in ["", f".{asked}"]), last
+            assert shown[str(len(steps))] == (full_name(function, pointer), object_name), last
             writers.append(writer)
         return writers

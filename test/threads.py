@@ -7,7 +7,7 @@ import subprocess
 
 import generate
 from fixpoint import Fixpoint
-from reference import Facts, full_name
+from reference import Facts, stores_in
 
 
 def run(lines, *arguments):
@@ -15,11 +15,16 @@ def run(lines, *arguments):
     return subprocess.check_output(command, input="\n".join(lines), text=True, timeout=300)
 
 
-for lines in [list(generate.modules(12_000)), list(generate.tangle(4_000))]:
+for lines in map(list, [
+    generate.modules(12_000),
+    generate.tangle(4_000),
+    generate.with_fields(generate.modules, 12)(12_000),
+    generate.with_fields(generate.tangle, 30)(4_000),
+]):
     facts = Facts(lines)
     world = facts.solve()
-    stores = re.findall(r"^(\w+): \*(\S+) =", "\n".join(lines), re.MULTILINE)
-    writers = sorted({f for f, pointer in stores if "Config" in world.get(full_name(f, pointer), [])})
+    stores = [(f, field) for _, f, pointer, field in stores_in(lines) if "Config" in world.get(pointer, [])]
+    writers = sorted({f for f, _ in stores})
     calls = {
         line: {t for t in world.get(facts.rule(line)[0], []) if t.endswith("()")} or {"nothing"}
         for line in lines
@@ -29,7 +34,7 @@ for lines in [list(generate.modules(12_000)), list(generate.tangle(4_000))]:
 
     # exact.py relies on the quicker solver, so that has to agree too.
     quick = Fixpoint(lines)
-    assert {place: set(quick.names(bits)) for place, bits in quick.sets.items() if bits} == world
+    assert {place: set(quick.names(bits)) for place, bits in quick.references()} == world
 
     for threads in ["1", "2", "3", "4", "16"]:
         random.Random(threads).shuffle(lines)
@@ -39,3 +44,7 @@ for lines in [list(generate.modules(12_000)), list(generate.tangle(4_000))]:
         assert {call: set(callees.split()) for call, callees in rows} == calls
         output = run(lines, "writers", "-", "Config", "-j", threads)
         assert Facts(lines).check_chains(output, "Config") == writers
+        if field := max(field for _, field in stores):
+            output = run(lines, "writers", "-", f"Config{field}", "-j", threads)
+            expected = sorted({f for f, stored in stores if stored in ["", field]})
+            assert Facts(lines).check_chains(output, f"Config{field}") == expected

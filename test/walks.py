@@ -1,6 +1,7 @@
 #!/usr/bin/env python3
 """Runs the built program, $PROGRAM, on 100,000 functions that walk as many nodes, on all cores.
-Each way of writing the walk has to find its writers in under 1 GB."""
+Each way of writing the walk has to find its writers in under 1 GB, and so do two million ordinary
+facts with 10,000 field names."""
 import os
 import subprocess
 
@@ -25,3 +26,10 @@ for name, shape in generate.WALKS.items():
     writers = "100,000 functions" if name.startswith("writing") else "1 function"
     assert first_line("writers", "facts", "Config") == f"{writers} may change Config\n", name
     assert first_line("calls", "facts") == "", name
+
+name = "field_modules"
+with open("facts", "w") as file:
+    file.writelines(f"{line}\n" for line in generate.SHAPES[name](2_000_000))
+assert first_line("writers", "facts", "Config").endswith(" functions may change Config\n")
+assert first_line("writers", "facts", "Config.f1").endswith(" functions may change Config.f1\n")
+assert first_line("calls", "facts").startswith("line ")
