@@ -81,14 +81,16 @@ fn Layout.within_stripe(self, number: Int) -> Int { number & ((1 << @tuning.stri
 
 pub inline fn Layout.is_hub(self, node: NodeId, members: u32, successors: u32) -> Bool {
   if members > 0 and @nodes.heads[node].is_pinned { return true }
-
   if members <= @tuning.hub_size { return false }
 
   // A hub may need a port for each field, so then a port is one only if that saves much copying.
   level = @nodes.heads[node].level
   if @has_fields and level > 0 {
     is_huge = members > 8 * @large_size() and (level == 1 or successors > @tuning.hub_size)
-    return level < @tuning.load_levels and (is_huge or successors > 4 * @large_size())
+    is_swollen = members > @target_count  // by other hubs, so one more would only swell the rest
+    return level < @tuning.load_levels
+      and (is_huge or successors > 4 * @large_size())
+      and not is_swollen
   }
 
   level < if successors > @tuning.hub_size { @tuning.load_levels } else { @tuning.hub_levels }
