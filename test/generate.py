@@ -194,6 +194,9 @@ WALKS = {
     "recursive_walks": partial(walks, walk=["q = *p", "walk{n}(q)"]),
     "allocating_walks": partial(walks, walk=["p = *p", "p = new Own{n}"]),
     "writing_walks": partial(walks, walk=["p = *p", "*p = 0"]),
+}
+
+FIELD_WALKS = {
     "next_walks": partial(field_list, walk=["p = p->next"]),
     "two_step_next_walks": partial(field_list, walk=["q = p->next", "p = q"]),
     "cast_walks": partial(field_list, walk=["p = *p"]),
@@ -203,7 +206,9 @@ WALKS = {
     "recursive_binary_walks": partial(field_tree, walk=["l = p->left", "walk{n}(l)", "r = p->right", "walk{n}(r)"]),
 }
 
-WITH_FIELDS = {
+WALKS |= FIELD_WALKS
+
+WITH_FIELDS = FIELD_WALKS | {
     "field_modules": with_fields(modules, 10_000),
     "field_tangle": with_fields(tangle, 10_000),
     "few_field_tangle": with_fields(tangle, 8),

@@ -1,6 +1,6 @@
 #!/usr/bin/env python3
-"""Runs the built program, $PROGRAM, on every shape. Its memory and its processor time have to
-keep in step with the facts."""
+"""Runs the built program, $PROGRAM, on every shape without fields. Its memory and its processor
+time have to keep in step with the facts."""
 import os
 import subprocess
 import sys
@@ -35,11 +35,16 @@ def complaint(shape, command, *operands):
         return f"{times[0]:.2f} s grew to {times[1]:.2f} s"
 
 
-shapes = generate.SHAPES | {f"{n} layers": partial(generate.layers, depth=n) for n in [2, 4, 7, 15]}
-complaints = [
-    f"{name}, {arguments[0]}: {found}"
-    for name, shape in shapes.items()
-    for arguments in [["writers", "Config"], ["calls"]]
-    if (found := complaint(shape, *arguments))
-]
-sys.exit("\n".join(complaints) or None)
+def check(shapes):
+    complaints = [
+        f"{name}, {arguments[0]}: {found}"
+        for name, shape in shapes.items()
+        for arguments in [["writers", "Config"], ["calls"]]
+        if (found := complaint(shape, *arguments))
+    ]
+    sys.exit("\n".join(complaints) or None)
+
+
+if __name__ == "__main__":
+    plain = {name: shape for name, shape in generate.SHAPES.items() if name not in generate.WITH_FIELDS}
+    check(plain | {f"{n} layers": partial(generate.layers, depth=n) for n in [2, 4, 7, 15]})
