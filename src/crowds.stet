@@ -46,6 +46,7 @@ pub fn census(program: Program, solution: Solution) -> List<Crowd> {
   var classes = List.filled(program.object_count, Class { crowd: -1, stand_in: Target(0) })
   var crowds = List<Crowd>()
   for crowd in take parallel.map(nodes, node => Crowd.new(program, solution, node)) {
+    // The classes tell apart any two objects that some crowd so far does.
     invariant every done in crowds { done.is_right(program, solution) }
     invariant share_stand_ins(crowds) and are_classes_of(classes, crowds)
 

@@ -141,8 +141,6 @@ pub proof fn a_field_has_only_its_own_stores(program: Program, known: PointsTo) 
   } by {
     the_least_world_obeys(program, at)
   }
-
-  prove not obeys_all(program, without)
 }
 
 spec fn puts(program: Program, action: Action, known: PointsTo) -> Bool {

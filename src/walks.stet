@@ -162,9 +162,7 @@ fn Walk.new(start: NodeId, steps: [Role], edit nodes: Nodes, edit links: List<Li
     proof_only(bounds.of_walk(nodes.program, nodes.bound(start), steps))
   var walk = Walk { steps, reached: [], sources: [start] }
   for at, step in steps {
-    invariant nodes.only_adds_to(old nodes) and walk.steps == steps
     invariant have_steps(nodes, walk.reached, steps[..at], whole)
-    invariant are_within(nodes, walk.sources, whole)
 
     place = nodes.add_place(proof_only(bounds.of_port(nodes.program, whole, step)))
     walk.reached.push(place)
@@ -172,7 +170,6 @@ fn Walk.new(start: NodeId, steps: [Role], edit nodes: Nodes, edit links: List<Li
   }
 
   for source in walk.sources {
-    invariant allows_links(nodes, links) and nodes.only_adds_to(old nodes)
     invariant have_steps(nodes, walk.reached, steps, whole)
       and are_within(nodes, walk.sources, whole)
 
@@ -195,8 +192,6 @@ fn Walk.take_from(
 
   nodes.pin(source)
   for at, step in @steps {
-    invariant allows_links(nodes, links) and nodes.only_adds_to(old nodes)
-
     proof bounds.a_port_may_link_to_a_smaller_one(nodes.program, whole, step, nodes.bound(source))
     links.push(Link { from: nodes.port(source, step, level: 1), to: @reached[at] })
   }
@@ -222,8 +217,6 @@ fn Walk.add(
   proof bounds.a_walker_has_the_whole_walk(nodes.program, start, steps, walker)
   nodes.note_walker(entrance.walker)
   for at, step in steps {
-    invariant allows_links(nodes, links) and nodes.only_adds_to(old nodes)
-
     proof bounds.a_port_may_link_to_a_smaller_one(nodes.program, walker, step, whole)
     port = nodes.port(entrance.walker, step)
     links.push(Link { from: @reached[at], to: port })

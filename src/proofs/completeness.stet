@@ -298,6 +298,13 @@ proof fn crowds_meet_at_a_stand_in(
 
   (earlier, later) = (census[min(writer, reader)], census[max(writer, reader)])
   prove any stand_in in later.stand_ins { earlier.found.objects.has(stand_in) }
+
+  // The later crowd has a port for the field, so its stand-ins have the cell.
+  prove every stand_in in later.stand_ins {
+    if later.ports.has(:write_field(field)) or later.ports.has(:read_field(field)) {
+      has_cell(program, solution, stand_in, :read_field(field))
+    }
+  }
 }
 
 // What's stored by name is kept twice: for its own field, and for loads by `*`.
