@@ -28,7 +28,7 @@ None.
 - A variable needs no declaration, and one that nothing is assigned to points nowhere.
 - Any value that begins with a digit is a number, such as `0x1f` or `2d_point`.
 - A field's name can't begin with a digit either, and `q = 0->a` is refused as `q = *0` is.
-- If `writers` is given both an unknown object and an unknown field, it reports the field.
+- If `writers` is given both an unknown object and an unknown field, it reports the field. `Config.` and `Config.a.b` are reported as unknown fields.
 - Columns count characters. A stray byte in a comment counts as one, and so does a UTF-8 character that's cut short.
 - `&` only takes a function. A variable whose address is taken has to be written as an object.
 - A function may be declared twice only with the same parameters. A repeated fact is cited by its first line, but one that's spaced differently is listed as another fact.

@@ -3,6 +3,7 @@ Tells you which functions may change an object in a large program, and gives a c
 
     stet build -o tmp/whocan
     tmp/whocan writers examples/bank.facts Savings   # who may change it, and why
+    tmp/whocan writers app.facts Config.timeout      # the same, for one of its fields
     tmp/whocan points-to examples/bank.facts         # what each reference may point to
     tmp/whocan calls examples/bank.facts --threads 2 # what each indirect call may reach
 
@@ -26,7 +27,7 @@ The first of those prints this, where `->` means "may point to":
       2. deposit.account -> Savings            by 1 and line 6: main: deposit(savings, 100)
       So it may change Savings at line 14: deposit: *account = amount
 
-Write `-` for the file to read standard input. It exits with 1 for a mistake in the facts or an unknown object, 2 for a wrong option or a file that can't be read or is written while it's being read, and 3 if output was lost.
+Write `-` for the file to read standard input. It exits with 1 for a mistake in the facts, an unknown object or a field that no fact names, 2 for a wrong option or a file that can't be read or is written while it's being read, and 3 if output was lost.
 
 ## Facts
 There's one on each line, in any order, and `#` starts a comment. Lines end in LF or CR LF. A comment may hold bytes that aren't UTF-8, and elsewhere they're a mistake like any other. One byte-order mark at the very start is ignored, and isn't counted in columns. A CR in the middle of a comment is refused, since facts may follow it.
@@ -37,21 +38,46 @@ There's one on each line, in any order, and `#` starts a comment. Lines end in L
 | `f: p = new Box` | In f, p is given the object Box. |
 | `f: p = &g` | p is given the function g. Without the `&`, g would be a variable. |
 | `f: p = q` | A copy |
-| `f: p = *q` | A load |
-| `f: *p = q` | A store, which makes f a writer of each object that p may point to |
+| `f: p = q->a` | A load of what was stored in the field a, or by `*` |
+| `f: p = *q` | A load of all that was stored, in any field |
+| `f: p->a = q` | A store to the field a, which makes f a writer of each object that p may point to |
+| `f: *p = q` | A store that may be to any field, as by a cast or a memcpy |
 | `f: r = g(a, b)` | A call. `r =` may be left out. |
 | `f: r = (*p)(a, b)` | An indirect call |
 | `f: return p` | f may return p. |
 
-Names are made of ASCII letters, digits, `_`, `$` and `@`. A variable belongs to its function, unless it begins with `@`. A number is a value that points nowhere, as in `*p = 0`. As usual for this analysis, it doesn't tell apart an object's fields, or the calls of one function.
+Names are made of ASCII letters, digits, `_`, `$` and `@`. A variable belongs to its function, unless it begins with `@`. A number is a value that points nowhere, as in `*p = 0`. As usual for this analysis, it doesn't tell apart the calls of one function.
+
+### Fields
+A field's name is any name, even `fn`, `new` or `return`. It needs no declaration, and means the same in every function. Spaces may surround `->`.
+
+`writers FACTS Config` counts a store to any field. `writers FACTS Config.timeout` lists only the stores to `timeout` and those by `*`. In `points-to` and in chains, `*App.config` has what was stored in that field by name, and `*App` only what was stored by `*`.
+
+A field anywhere but in those two facts is refused. Write these instead, with a new `t` each time:
+
+| For | Write |
+|-|-|
+| `q = p->a->b` | `t = p->a` and `q = t->b` |
+| `p->a->b = q` | `t = p->a` and `t->b = q` |
+| `q = *p->a` | `t = p->a` and `q = *t` |
+| `*p->a = q` | `t = p->a` and `*t = q` |
+| `p->a = q->b` | `t = q->b` and `p->a = t` |
+| `p->a = new Box` | `t = new Box` and `p->a = t`, and likewise for `&g`, `*q` or a call |
+| `g(p->a)`, `return p->a` | `t = p->a`, and then `g(t)` or `return t` |
+| `p->a()` | `t = p->a` and `(*t)()` |
+| `p->a.b = q`, `p->a[i] = q` | `p->a = q`, if a is a struct or an array inside the object. A load is `q = p->a`. |
+| `q = &p->a` | `q = p`, and then use only `*` through q and its copies, as below |
+
+A pointer into an object has to point to that object, so `&p->a` is `p`, and not `p->a`. `*q = 0` then counts as a store to each of its fields, a among them. Write C's `q->b = 0` as `*q = 0` too, wherever q may be such a pointer, even in a function that it's passed to. `q->b` would be taken for the outer object's own field b, and so be left out of the writers of a.
 
 ## What's proved and what's tested
-"Derivable" means by Andersen's rules, as src/rules.stet states them, from the facts of a part once it has been loaded. Those rules share with the code how a target's number gives its contents or its function, and the grammar shares which bytes make up a name or a space. The proofs are about runs that give an answer. That a run ends, and doesn't stop at a check, is only tested.
+"Derivable" means by Andersen's rules with fields, as src/rules.stet states them, from the facts of a part once it has been loaded. Those rules share with the code how a target's number gives its contents or its function, and the grammar shares which bytes make up a name or a space. The proofs are about runs that give an answer. That a run ends, and doesn't stop at a check, is only tested.
 
 **Proved**
-- The solver finds nothing that isn't derivable, however it's divided into shards, and whichever sets or walks it shares or collapses. So no line of `points-to` or `calls` names a target that can't reach its reference, and every store that `writers` lists, including an "And at" line, may change the object.
-- If a solution passes the check in src/completeness.stet, it has all that's derivable. Then each reference that points somewhere and each indirect call is given a line, that line names all of its targets or callees, and each store that may change the object is put under its own function.
-- If a chain passes the check in src/chain.stet, each step follows from one fact and earlier steps, and it ends at a store that may change the object. The text for a writer is, byte for byte, what src/wording.stet makes of the chain that was checked.
+- The solver finds nothing that isn't derivable, however it's divided into shards, and whichever sets or walks it shares or collapses. So no line of `points-to` or `calls` names a target that can't reach its reference, and every store that `writers` lists, including an "And at" line, may change the object, or the field if one was asked about.
+- A named field has only what some store to that very field puts there. By the rules, a load of a field takes only from that field and from what was stored by `*`.
+- If a solution passes the check in src/completeness.stet, it has all that's derivable for each variable and each `*Object`, and for `points-to` each field too. Then each reference or field that points somewhere and each indirect call is given a line, that line names all of its targets or callees, and each store that may change the object or the field, by name or by `*`, is put under its own function.
+- If a chain passes the check in src/chain.stet, each step follows from one fact and earlier steps, and it ends at a store that may change the object or the field. The text for a writer is, byte for byte, what src/wording.stet makes of the chain that was checked.
 - A file is refused if the grammar in src/grammar.stet refuses any line of the pieces that it was read in, whether that line is parsed, read quickly or skipped over.
 - Reordering or repeating loaded facts doesn't change what's derivable.
 - Functions that the survey has noted as mentioning the same name are given the same part number.
@@ -64,12 +90,13 @@ Names are made of ASCII letters, digits, `_`, `$` and `@`. A variable belongs to
 - Surveying, loading, solving, explaining and wording use no port, so their results can't depend on the number of threads or their timing.
 
 **Only tested**
-- Noticing that the file has changed, cutting it into pieces, dropping its byte-order mark, decoding stray bytes, numbering its lines, taking the right names from a line, refusing an undeclared or redeclared function, and matching each name to its variable, object or function.
+- Noticing that the file has changed, cutting it into pieces, dropping its byte-order mark, decoding stray bytes, numbering its lines, taking the right names from a line, refusing an undeclared or redeclared function, and matching each name to its variable, object, field or function.
+- Taking `Config.timeout` apart, and refusing a field that no fact names.
 - Choosing the part to load: that the survey notes every shared name and joins the calls within a piece, that a part's lines are all copied out, and that nothing flows between parts.
 - That a chain is always found, that the count of writers is right, and that the lines, their targets and the writers are sorted and each printed once.
 - That the lines' order changes neither how names are numbered nor which chains are found, but only the line numbers that are cited.
 
-Random programs are compared with a plain model (src/model.tests), the loader with a plain one (src/plain_loading.tests), and the quick reading of a line with the parser. The scripts in test/ run the built program on real threads. On up to two million facts, they check each printed step against the facts' text, and compare every writer, store and line of `points-to` and `calls` with a second solver's. test/growth.py checks that the time and memory of `writers` and `calls` keep in step with the facts, in each of the generator's shapes, and test/walks.py that 100,000 walkers take under 1 GB. slow/long_names.py needs 10 GB, so run it by hand, with the built program in `PROGRAM`.
+Random programs are compared with a plain model (src/model.tests), the loader with a plain one (src/plain_loading.tests), and the quick reading of a line with the parser. The scripts in test/ run the built program on real threads. On up to two million facts, they check each printed step against the facts' text, and compare every writer, store and line of `points-to` and `calls` with a second solver's. With fields, that comparison is on up to 12,000 facts, and on 600,000 in slow/exact_fields.py. test/growth.py and test/field_growth.py check that the time and memory of `writers` and `calls` keep in step with the facts, in the generator's shapes. test/walks.py checks that 100,000 walkers take under 1 GB, as do two million facts with 10,000 field names. The scripts in slow/ take minutes or 10 GB, so run them by hand, with the built program in `PROGRAM`.
 
 ## Speed
 These are on four cores, with programs from test/generate.py and the output thrown away.
@@ -82,8 +109,14 @@ These are on four cores, with programs from test/generate.py and the output thro
 | tangle | 2,000,000 | 1.2 s, 460 MB | 0.73 s, 440 MB | |
 | walks | 800,000 | 0.6 s, 225 MB | 0.5 s, 225 MB | |
 | writing_walks | 900,000 | 1.2 s, 320 MB | 0.6 s, 245 MB | |
+| field_modules | 2,000,000 | 0.7 s, 125 MB | 1.0 s, 175 MB | |
+| field_tangle | 2,000,000 | 9.5 s, 950 MB | 4.6 s, 840 MB | |
+| next_walks | 800,000 | 0.9 s, 370 MB | 0.7 s, 365 MB | |
+| binary_walks | 900,000 | 0.9 s, 400 MB | 0.9 s, 400 MB | |
 
-A large set is stored once, and other sets refer to it. Functions that walk a tree or a list from the same reference share one walk. So in these shapes the cost grows little faster than the facts. `points-to` has to spell the sets out, and prints 2.8 GB and 4.3 GB here. A file whose lines are shuffled takes about three times as long, and four times the memory. The search for loops uses one thread, and the search for chains at most four.
+A large set is stored once, and other sets refer to it. Functions that walk a tree or a list from the same reference, by the same fields, share one walk. A large set that's used with many fields keeps them in only a few of its objects. So in these shapes the cost grows little faster than the facts. `points-to` has to spell the sets out, and prints 2.8 GB and 4.3 GB here. A file whose lines are shuffled takes about three times as long, and four times the memory. The search for loops uses one thread, and the search for chains at most four.
+
+The last four rows have fields, and were timed on a machine that's about a third slower. The first two of them have 10,000 names. With fields, the answer itself can be far larger. `points-to` has a line for each field of each object, which for field_modules is well over 100 GB. In field_tangle, `writers` prints about 2 GB. If that shape has no `*` at all, chains run to thousands of steps, and `writers` takes 16 s and 1.4 GB.
 
 The cost can still grow with the square of the facts. These shapes are known to do that:
 
@@ -93,11 +126,13 @@ The cost can still grow with the square of the facts. These shapes are known to 
 | Many functions walk one structure, but each gets its start by `new`, by an indirect call, or through a variable of its own that has other sources too | 2,000 functions and nodes take 1 s and 330 MB. |
 | The same, but a step is two loads, or goes through a variable that has other sources too, as in `q = 0`, `q = *p` and `p = q` | 2,000 take 1 s and 340 MB. |
 | Many functions walk a second large structure too, but under half as many as walk the first | Each of them keeps all of the second. |
-| Many references each reach a large set by 16 or more loads in a row | The set is copied to each. |
+| Many functions walk one structure, but few of them by just the same fields | 2,000 functions and nodes take 5 s and 1.4 GB. |
+| Many references each reach a large set by 16 or more loads in a row, or by as few as 3 if several fields are loaded on the way | The set is copied to each. |
+| Each set in a long row adds to the one before it, and is used with a field of its own | 2,000 take 2 s and 110 MB. |
 | For `calls`, many different large sets of functions lead to a call | 133,000 functions, each adding to the set before it, take 0.8 GB. |
 | An indirect call has thousands of arguments | 100,000 take 15 s. |
 
-The first four grow faster still if each function also stores an object of its own in the nodes. Then 200 can take over 8 s.
+The first five grow faster still if each function also stores an object of its own in the nodes. Then 200 can take over 8 s. With fields, hundreds of large sets that all flow into each other can also be costly. The 2,400 such programs that were tried, of up to 3,000 facts, each took under a second, but there's no proof of a limit.
 
 ## The code
 | In src/ | What it does |
@@ -108,6 +143,7 @@ The first four grow faster still if each function also stores an object of its o
 | wiring, ports | Turn facts into flows between nodes |
 | solver, shard, mail, layout, loops | Run the rounds and collapse the loops. Start with solver.stet. |
 | walks | Find the references that walk a structure from the same start, and give them one walk to share |
+| crowds | Let a large set that's used with many fields keep them in only a few of its objects |
 | completeness | Check that a solution leaves nothing out |
 | network, routes, writers, chain | Find the writers, build their chains and check them |
 | hubs, targets, listing | Spell out the sets, and make the lines of `points-to` and `calls` |
