@@ -41,6 +41,7 @@ pub data Layout {
   shard_bits: ShardBits,
   tuning: Tuning,
   has_fields: Bool,
+  most_ports: Int,  // with fields, a port of a port that's added beyond this many is never a hub
 }
 
 pub fn Layout.new(
@@ -52,7 +53,8 @@ pub fn Layout.new(
   claim identical(result.nodes, nodes) and result.target_count == target_count
 
   shard_bits = tuning.shard_bits else min(u64(nodes.count() / 8192).bit_width(), 6)
-  Layout { nodes, target_count: u32(target_count), shard_bits, tuning, has_fields }
+  most_ports = 2 * nodes.count()
+  Layout { nodes, target_count: u32(target_count), shard_bits, tuning, has_fields, most_ports }
 }
 
 pub fn Layout.shard_count(self) -> Size { 1 << @shard_bits }
@@ -112,6 +114,10 @@ pub fn Layout.large_size(self) -> u32 { 8 * @tuning.hub_size }
 pub fn Layout.port_level(self, hub: NodeId, role: Role, user: Place) -> u8 {
   head = @nodes.heads[hub]
   level = head.level + 1
+  if @has_fields and level > 1 and @nodes.ports.size > @most_ports {
+    return max(level, @tuning.load_levels)
+  }
+
   goes_round = @nodes.heads[@nodes.of(user)].lowest_wanted < head.level
   if @has_fields and goes_round and level < @tuning.load_levels { return @tuning.load_levels - 1 }
   if level < @tuning.hub_levels { return level }

@@ -233,3 +233,8 @@ test "ports don't multiply at each level when a graph is walked by several field
   // Each walker has ports for three levels, and a fourth would make it 120 each.
   expect solve(loading.load(text)).layout.nodes.ports.size < 9 * 60
 }
+
+test "nor do they multiply when every set is a hub" {
+  seed: u32 = 2_074_569_388
+  expect_agreement(model.random_model(seed).with_fields(seed), seed, small_tuning(226, 0))
+}

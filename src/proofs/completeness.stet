@@ -291,20 +291,45 @@ proof fn crowds_meet_at_a_stand_in(
     0 <= reader < census.size,
     are_all_served(program, solution, census)
   require census[writer].found.objects.has(object), census[reader].found.objects.has(object)
-  claim if census[writer].ports.get(:write_field(field)) is some(from)
-      and census[reader].ports.get(:read_field(field)) is some(to) {
-    carries(solution, Link { from, to })
-  }
+  claim are_joined(solution, census[writer], census[reader], field)
 
   (earlier, later) = (census[min(writer, reader)], census[max(writer, reader)])
   prove any stand_in in later.stand_ins { earlier.found.objects.has(stand_in) }
 
-  // The later crowd has a port for the field, so its stand-ins have the cell.
   prove every stand_in in later.stand_ins {
-    if later.ports.has(:write_field(field)) or later.ports.has(:read_field(field)) {
-      has_cell(program, solution, stand_in, :read_field(field))
+    if earlier.found.objects.has(stand_in) {
+      are_joined(solution, census[writer], census[reader], field)
     }
+  } by {
+    a_cell_joins_two_crowds(program, solution, census[writer], census[reader], field, stand_in)
   }
+}
+
+spec fn are_joined(solution: Solution, writer: Crowd, reader: Crowd, field: Field) -> Bool {
+  from = writer.ports.get(:write_field(field)) else return true
+  to = reader.ports.get(:read_field(field)) else return true
+  carries(solution, Link { from, to })
+}
+
+proof fn a_cell_joins_two_crowds(
+  program: Program,
+  solution: Solution,
+  writer: Crowd,
+  reader: Crowd,
+  field: Field,
+  object: Target,
+) {
+  require is_served(program, solution, writer), is_served(program, solution, reader)
+  require writer.found.objects.has(object), reader.found.objects.has(object)
+  require writer.stand_ins.has(object) or reader.stand_ins.has(object)
+  claim are_joined(solution, writer, reader, field)
+
+  from = writer.ports.get(:write_field(field)) else return
+  to = reader.ports.get(:read_field(field)) else return
+  prove has_cell(program, solution, object, :read_field(field))
+  cell = Role.read_field(field).cell_in(program, object) else return
+  place = solution.layout.nodes.find_cell(cell) else return
+  prove carries(solution, Link { from, to: place }), carries(solution, Link { from: place, to })
 }
 
 // What's stored by name is kept twice: for its own field, and for loads by `*`.
