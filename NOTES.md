@@ -1,7 +1,7 @@
 # Notes
 
 ## Open questions
-None.
+- What should `--skip` show for a writer that gets the object only through a skipped function, such as a setter that only tests call? Every chain for it cites a skipped line, which the ticket forbids. But leaving it out would break rules 1 and 10, and leaving out steps would break rule 4. So for now it keeps its block, with a whole chain that does cite skipped lines.
 
 ## Rules that must always hold
 1. No function that could change my object is left out, and nor is anything else that follows from my facts.
@@ -14,9 +14,11 @@ None.
 8. A function that walks a structure is given only what it can reach from where it starts, and all of that.
 9. What's stored in one named field never comes out of a load of another, unless some other fact puts it there too.
 10. No function that could change the field I ask about is left out, whether it names the field or not.
+11. Reordering or repeating the `--skip` options doesn't change the answer.
+12. Without `--skip`, I get the answer that I'd get if there were no such option, and as fast.
 
 ## Other rules
-- A large program is a few million facts in ordinary shapes, which include thousands of field names, and many functions walking one tree or list. There the time and memory of `writers` and `calls` keep in step with the facts. A rarer shape may be quadratic, if README.md lists it once it's known.
+- A large program is a few million facts in ordinary shapes, which include thousands of field names, and many functions walking one tree or list, but not one tangle with no `*` at all. There the time and memory of `writers` and `calls` keep in step with the facts. A rarer shape may be quadratic, if README.md lists it once it's known.
 - The facts are C-like lines that each name their function, so that their order can't matter. README.md has the format.
 - A writer has a store of its own. A function that only calls a writer isn't one.
 - Code that nothing calls counts, since the facts name no entry point.
@@ -33,6 +35,9 @@ None.
 - `&` only takes a function. A variable whose address is taken has to be written as an object.
 - A function may be declared twice only with the same parameters. A repeated fact is cited by its first line, but one that's spaced differently is listed as another fact.
 - A file that's replaced by a rename during a run is read as it was when it was opened. One that's written in place is refused if its size or its time has changed.
-- Output is sorted by name or by a fact's text, and never by line. A writer's chain is for the first of its stores in that order.
+- Output is sorted by name or by a fact's text, and never by line. A writer's chain is for the first of its stores in that order. With `--skip`, it's for the first that can be explained without a skipped line, if any can, and the "And at" lines still have all the others.
+- `--skip` changes what's shown, and not what follows from the facts. A skipped writer is counted, and named on the last line.
+- A skipped function's lines are those that begin with its name. Another function's call to it may be cited.
+- A prefix may match a function anywhere in the file, even one that has nothing to do with the object. If several match none, they're all named, sorted and each once.
 - Any valid chain will do for a writer, and it may change from one version to the next.
 - A chain prefers plain copies and calls to routes through pointers, unless looking for them takes too long. It isn't always the shortest.
