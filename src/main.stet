@@ -10,24 +10,30 @@ import ./loading
 import ./program { Subject }
 import ./reading
 import ./report
+import ./skipping { Skips }
 import ./solver
 import ./survey { Survey }
 
 // The runtime starts at most 256 threads.
 type ThreadCount = Int where 1 <= it <= 256
 
+type Prefix = Text where not it.is_empty(), "can't be empty"
+
 // Works out what each reference in a program may point to, and who can change an object.
 data Options {
   threads: ThreadCount?,  // the most threads to use (default: one for each core)
+  skip: List<Prefix>,     // for writers, skip the functions whose names begin with this
   command: Command,
-}
+} where skip.is_empty() or command is :writers(_, _), "--skip is only for writers"
 
 type Command =
   | writers(facts: cli.FileOrDash, object: Text)  // list who may change it or OBJECT.FIELD, and why
   | points_to(facts: cli.FileOrDash)  // list what each reference may point to
   | calls(facts: cli.FileOrDash)  // list the functions that each indirect call may reach
 
-Options is cli.Cli { threads as "-j --threads", command as "COMMAND" }
+Options is cli.Cli {
+  threads as "-j --threads", skip as "--skip PREFIX", command as "COMMAND"
+}
 
 type Failure = bad_facts(Text) | read_failed(Text)
 
@@ -75,7 +81,7 @@ fn run(options: Options) {
       var program = loading.program_of(part.sections())
       object = program.find_object(name) else fail Failure.bad_facts("no fact allocates {name}")
       subject = Subject { object, field: program.number_field(field_name else "") }
-      report.writers_of(program, solver.solve(program), subject)
+      report.writers_of(program, solver.solve(program), subject, Skips.new(program, options.skip))
     }
     :points_to(facts) | :calls(facts) => {
       pieces = read_facts(facts)

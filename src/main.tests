@@ -606,3 +606,112 @@ test "a load's step cites the field that its target was stored in" with scenario
     expect run_command("writers - Config.n", input: facts) == printed(expected)
   })
 }
+
+const cluttered = """
+  fn main()
+  main: @c = new Config
+  fn test_b()
+  test_b: *@c = 0
+  test_b: @c->path = 0
+  fn test_a()
+  test_a: @c->path = 0
+  fn test_read()
+  test_read: t = @c->timeout
+  fn latest_value()
+  latest_value: @c->timeout = 1
+  fn Test_old()
+  Test_old: @c->path = 1
+  fn debug()
+  debug: @c->dirty = 1
+  """
+
+test "a skipped writer is counted and named, but has no block" with scenarios {
+  skips = each(
+    "--skip test_ --skip debug --skip test_a",
+    "--skip test_a --skip debug --skip test_ --skip debug",
+  )
+
+  expected = """
+    5 functions may change Config
+
+    Test_old
+      1. @c -> Config                          by line 2: main: @c = new Config
+      So it may change Config at line 13: Test_old: @c->path = 1
+
+    latest_value
+      1. @c -> Config                          by line 2: main: @c = new Config
+      So it may change Config at line 11: latest_value: @c->timeout = 1
+
+    Skipped: debug test_a test_b
+    """
+  with_tool(() => {
+    expect run_command("writers - Config {skips}", input: cluttered) == printed(expected)
+  })
+}
+
+test "--skip works for a field, and may stand wherever --threads may" with scenarios {
+  command = each(
+    "writers --skip debug - Config.timeout --skip test_",
+    "--skip debug writers - --skip=test_ Config.timeout",
+    "--skip test_ -j 2 --skip debug writers - Config.timeout",
+  )
+
+  expected = """
+    2 functions may change Config.timeout
+
+    latest_value
+      1. @c -> Config                          by line 2: main: @c = new Config
+      So it may change Config.timeout at line 11: latest_value: @c->timeout = 1
+
+    Skipped: test_b
+    """
+  with_tool(() => {
+    expect run_command(command, input: cluttered) == printed(expected)
+  })
+}
+
+const two_parts = """
+  fn f()
+  f: p = new Box
+  f: *p = 0
+  fn test_other()
+  test_other: q = new Crate
+  test_other: *q = 0
+  """
+
+test "none of the writers may be skipped, or all of them" with scenarios {
+  expected = """
+    1 function may change Box
+
+    f
+      1. f.p -> Box                            by line 2: f: p = new Box
+      So it may change Box at line 3: f: *p = 0
+    """
+  with_tool(() => {
+    expect run_command("writers - Box --skip test_", input: two_parts) == printed(expected)
+    expect run_command("writers - Crate --skip test_", input: two_parts)
+      == printed("1 function may change Crate\n\nSkipped: test_other")
+  })
+}
+
+test "an empty prefix is a wrong option, and so is --skip with another command" with scenarios {
+  command = each(
+    "writers - Box --skip ''",
+    "writers - Box --skip test_ --skip=",
+    "writers - Box --skip",
+    "calls - --skip test_",
+    "--skip test_ points-to -",
+  )
+
+  with_tool(() => {
+    outcome = run_command(command, input: each(two_parts, "not a fact"))
+    expect outcome.exit_code == 2 and outcome.stdout.is_empty()
+    expect outcome.stderr.contains("--skip")
+  })
+}
+
+test "the help has --skip" with scenarios {
+  with_tool(() => {
+    expect run_command(each("--help", "writers --help")).stdout.contains("--skip PREFIX")
+  })
+}

@@ -4,10 +4,11 @@ import parallel
 import ./chain { Chain, Step }
 import ./network { Network }
 import ./output
-import ./program { FactId, Program, Subject }
+import ./program { FactId, FunctionId, Program, Subject }
 import ./routes { Tree }
 import ./rows { Rows }
 import ./rules { may_change }
+import ./skipping { Skips }
 import ./solver { Flows, Solution }
 import ./wording
 import ./writers { Explainer, Picker, Writer }
@@ -33,21 +34,37 @@ spec fn Group.is_for(self, program: Program) -> Bool {
   are_worded(program, @explainer, @phrases, @explainer.known.size)
 }
 
-// Prints each function that may change the subject, with a chain for one of its stores.
-pub fn writers_of(program: Program, take solution: Solution, subject: Subject) {
+// Prints each function that may change the subject, with a chain for one of its stores. One that's
+// skipped is only named.
+pub fn writers_of(program: Program, take solution: Solution, subject: Subject, skips: Skips) {
   proved require solution.is_exact(program)
 
   found = writers.find(program, solution, subject)
   name = program.subject_label(subject)
   io.write_stdout("{found.size.with_noun("function", "functions")} may change {name}\n")
 
-  shares = found.chunks(max(found.size.ceil_div(most_groups), smallest_group)).list()
+  (shown, skipped) = skips.set_apart(found)
+  shares = shown.chunks(max(shown.size.ceil_div(most_groups), smallest_group)).list()
   groups = groups_for(program, solution.into_flows(), subject, shares)
   batches = batches_for(program, groups, shares)
   output.print_in_order(batches.size, number => {
     Batch { group, first, end } = batches[number]
     groups[group].text_for(program, shares[group][first..end])
   })
+
+  if not skipped.is_empty() { io.write_stdout(skipped_line(program, skipped)) }
+}
+
+fn skipped_line(program: Program, skipped: [FunctionId]) -> List<u8> {
+  var out = List<u8>()
+  out.extend("\nSkipped:")
+  for function in skipped {
+    out.push(' ')
+    out.extend(program.functions[function].name)
+  }
+
+  out.push('\n')
+  out
 }
 
 // A range of one group's writers, whose text is in memory at once.
