@@ -47,14 +47,23 @@ fn survey_of(pieces: [Text]) -> Survey uses nothing {
   }
 }
 
-// Checks the whole file, and keeps only the part that allocates the object.
-fn part_with(pieces: [Text], object: Str, field: Str?) -> Excerpt uses nothing {
+// Checks the whole file, and keeps only the part that allocates the object. Also returns the
+// prefixes that no function in the file begins with.
+fn part_with(pieces: [Text], object: Str, field: Str?, prefixes: [Text]) -> (Excerpt, List<Text>)
+    uses nothing {
   survey = survey_of(pieces)
   if field is some(name) and not survey.has_field(name) {
     fail Failure.bad_facts("{object}.{name}: no fact loads or stores a field named \"{name}\"")
   }
 
-  Excerpt.new(survey.part_with(object))
+  (Excerpt.new(survey.part_with(object)), prefixes.filter(prefix => not survey.has_prefix(prefix)))
+}
+
+fn refuse_typos(prefixes: [Text]) {
+  if prefixes.is_empty() { return }
+  var quoted = prefixes.sorted().map(prefix => "\"{prefix}\"")
+  quoted.dedup()
+  fail Failure.bad_facts("--skip: no function's name begins with {quoted.join(" or ")}")
 }
 
 fn listings_of(pieces: [Text], wants_calls: Bool) -> List<Listing> uses nothing {
@@ -77,9 +86,10 @@ fn run(options: Options) {
   match options.command {
     :writers(facts, asked) => {
       (name, field_name) = asked.cut('.')
-      part = part_with(read_facts(facts), name, field_name)
+      (part, typos) = part_with(read_facts(facts), name, field_name, options.skip)
       var program = loading.program_of(part.sections())
       object = program.find_object(name) else fail Failure.bad_facts("no fact allocates {name}")
+      refuse_typos(typos)
       subject = Subject { object, field: program.number_field(field_name else "") }
       report.writers_of(program, solver.solve(program), subject, Skips.new(program, options.skip))
     }

@@ -715,3 +715,37 @@ test "the help has --skip" with scenarios {
     expect run_command(each("--help", "writers --help")).stdout.contains("--skip PREFIX")
   })
 }
+
+test "a prefix that no function begins with is refused" with scenarios {
+  prefix = each("tset_", "Test_", "other", "test_other2", "Crate", "q", "fn", "é")
+  with_tool(() => {
+    expect run_command("writers - Box --skip test_ --skip {prefix}", input: two_parts)
+      == refused(1, "--skip: no function's name begins with \"{prefix}\"")
+  })
+}
+
+test "several such prefixes are all named, whatever their order" with scenarios {
+  skips = each("--skip a --skip f --skip b", "--skip b --skip a --skip b")
+  with_tool(() => {
+    expect run_command("writers - Box {skips}", input: two_parts)
+      == refused(1, "--skip: no function's name begins with \"a\" or \"b\"")
+  })
+}
+
+test "a prefix may match only a declaration, in a later piece of the file" with scenarios {
+  with_tool(() => {
+    write_file("facts", "{two_parts}\n{"#".repeat(300_000)}\nfn unused()")
+    expect run_command("writers facts Box --skip unused") == run_command("writers facts Box")
+  })
+}
+
+test "mistakes in the facts, the object or the field come before a prefix's" with scenarios {
+  with_tool(() => {
+    expect run_command("writers - Box --skip g", input: "{two_parts}\nf: g()")
+      == refused(1, "line 7: no fn line declares g")
+    expect run_command("writers - Bax --skip g", input: two_parts)
+      == refused(1, "no fact allocates Bax")
+    expect run_command("writers - Box.a --skip g", input: two_parts)
+      == refused(1, "Box.a: no fact loads or stores a field named \"a\"")
+  })
+}

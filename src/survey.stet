@@ -247,6 +247,11 @@ fn is_plainly_right(pieces: [Piece], bucket: Int) -> Bool {
 // Whether any fact loads or stores a field of this name.
 pub fn Survey.has_field(self, name: Str) -> Bool { @pieces.any(piece => piece.fields.has(name)) }
 
+// Whether any function's name begins with this. A survey only succeeds if they're all declared.
+pub fn Survey.has_prefix(self, prefix: Str) -> Bool {
+  @pieces.any(piece => piece.functions.any((name, _) => name.starts_with(prefix)))
+}
+
 // Returns the sections of the part that allocates an object, in the file's order.
 pub fn Survey.part_with(self, object: Str) -> List<Section> {
   hash = object_hash(object)
