@@ -749,3 +749,135 @@ test "mistakes in the facts, the object or the field come before a prefix's" wit
       == refused(1, "Box.a: no fact loads or stores a field named \"a\"")
   })
 }
+
+const setter = """
+  fn main()
+  main: c = new Config
+  main: reload(c)
+  fn reload(c)
+  reload: set_timeout(c, 30)
+  fn set_timeout(c, n)
+  set_timeout: c->timeout = n
+  fn test_timeout()
+  test_timeout: c = new Config
+  test_timeout: c->timeout = 1
+  test_timeout: set_timeout(c, 5)
+  """
+
+test "a chain goes round a skipped function" with scenarios {
+  expected = """
+    2 functions may change Config.timeout
+
+    set_timeout
+      1. main.c -> Config                      by line 2: main: c = new Config
+      2. reload.c -> Config                    by 1 and line 3: main: reload(c)
+      3. set_timeout.c -> Config               by 2 and line 5: reload: set_timeout(c, 30)
+      So it may change Config.timeout at line 7: set_timeout: c->timeout = n
+
+    Skipped: test_timeout
+    """
+  with_tool(() => {
+    expect run_command("writers - Config.timeout --skip test_", input: setter) == printed(expected)
+  })
+}
+
+test "a writer that only a skipped function leads to is still listed and explained" with scenarios {
+  facts = "{setter}\nfn wipe(c)\nwipe: *c = 0\ntest_timeout: wipe(c)"
+  expected = """
+    3 functions may change Config.timeout
+
+    set_timeout
+      1. main.c -> Config                      by line 2: main: c = new Config
+      2. reload.c -> Config                    by 1 and line 3: main: reload(c)
+      3. set_timeout.c -> Config               by 2 and line 5: reload: set_timeout(c, 30)
+      So it may change Config.timeout at line 7: set_timeout: c->timeout = n
+
+    wipe
+      1. test_timeout.c -> Config              by line 9: test_timeout: c = new Config
+      2. wipe.c -> Config                      by 1 and line 14: test_timeout: wipe(c)
+      So it may change Config.timeout at line 13: wipe: *c = 0
+
+    Skipped: test_timeout
+    """
+  with_tool(() => {
+    expect run_command("writers - Config.timeout --skip test_", input: facts) == printed(expected)
+  })
+}
+
+test "a chain is for the first store that needs no skipped line" with scenarios {
+  facts = """
+    fn f(a, b)
+    f: *a = 0
+    f: *a = 1
+    f: *c = 0
+    f: *c = 1
+    f: c = new Box
+    fn test()
+    test: p = new Box
+    test: f(p)
+    """
+  expected = """
+    1 function may change Box
+
+    f
+      1. f.c -> Box                            by line 6: f: c = new Box
+      So it may change Box at line 4: f: *c = 0
+      And at line 2: f: *a = 0
+      And at line 3: f: *a = 1
+      And at line 5: f: *c = 1
+    """
+  with_tool(() => {
+    expect run_command("writers - Box --skip test", input: facts) == printed(expected)
+  })
+}
+
+// Returns the facts that a block cites, in order.
+fn cited_in(block: Str) -> List<Text> {
+  block.lines().filter_map(line => (try line.cut_text("line ").1).cut(' ').1.map(fact => "{fact}"))
+}
+
+fn stores_in(block: Str) -> List<Text> {
+  cited_in(block.cut_text("So it may").1 else panic("each block has a store")).sorted()
+}
+
+test "--skip loses no writer or store, and a skipped line is cited only where the model needs one" (
+  seed: u32,
+  choices: (u8, u8),
+  size: u8,
+  has_fields: Bool,
+) with scenarios {
+  var source = model.random_model(seed, 60 + size)
+  if has_fields { source = source.with_fields(seed) }
+  source.rules.push(("f0", :allocate("v0", "o0")))
+  field = source.fields().keys().get(seed % 3) else ""
+  command = if field == "" { "writers - o0" } else { "writers - o0.{field}" }
+
+  (a, b) = ("f{choices.0 % source.parameters.size}", "f{choices.1 % source.parameters.size}")
+  all = source.writers(source.solve(), "o0", field)
+  skipped = all.filter(name => name.starts_with(a) or name.starts_with(b))
+  rest = source.without([a, b])
+  clear = rest.writers(rest.solve(), "o0", field)
+  with_tool(() => {
+    plain = run_command(command, input: source.file(0)).stdout
+      .trim()
+      .split_text("\n\n")
+      .map(part => "{part}")
+    answer = run_command("{command} --skip {a} --skip {b}", input: source.file(0)).stdout
+    var parts = answer.trim().split_text("\n\n").map(part => "{part}")
+    expect parts.remove(0) == plain[0]
+    if not skipped.is_empty() { expect parts.pop() == "Skipped: {skipped.join(" ")}" }
+
+    expect parts.map(block => "{block.cut('\n').0}") == all.filter(name => not skipped.has(name))
+    for block in parts {
+      name = "{block.cut('\n').0}"
+      expect stores_in(block) == stores_in(plain[1 + (all.find(name) else panic("it's a writer"))])
+      expect cited_in(block).any(fact => fact.starts_with(a) or fact.starts_with(b))
+        != clear.has(name)
+    }
+
+    expect answer_without_line_numbers(
+      "{command} --skip {b} --skip {a} --skip {b} -j 3",
+      source.file(seed),
+    ) == answer_without_line_numbers("{command} --skip {a} --skip {b} -j 1", source.file(0))
+  })
+}

@@ -237,6 +237,12 @@ pub fn Model.writers(self, world: World, object: Str, field: Str = "") -> List<T
   }))
 }
 
+// Returns the program without the facts of the functions that begin with any of the prefixes.
+pub fn Model.without(self, prefixes: [Text]) -> Model {
+  rules = @rules.filter(((owner, _)) => not prefixes.any(prefix => owner.starts_with(prefix)))
+  Model { parameters: @parameters, rules }
+}
+
 fn full_name(function: Str, variable: Str) -> Text {
   if variable.starts_with("@") { variable } else { "{function}.{variable}" }
 }

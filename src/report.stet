@@ -1,6 +1,5 @@
 // Words the answer to `writers`, and prints it.
 import io
-import parallel
 import ./chain { Chain, Step }
 import ./network { Network }
 import ./output
@@ -43,13 +42,15 @@ pub fn writers_of(program: Program, take solution: Solution, subject: Subject, s
   name = program.subject_label(subject)
   io.write_stdout("{found.size.with_noun("function", "functions")} may change {name}\n")
 
-  (shown, skipped) = skips.set_apart(found)
+  flows = solution.into_flows()
+  var (shown, skipped) = skips.set_apart(found)
+  bypass = skips.bypass(program, subject, edit shown)
   shares = shown.chunks(max(shown.size.ceil_div(most_groups), smallest_group)).list()
-  groups = groups_for(program, solution.into_flows(), subject, shares)
+  groups = groups_for(program, flows, bypass, subject, shares)
   batches = batches_for(program, groups, shares)
   output.print_in_order(batches.size, number => {
     Batch { group, first, end } = batches[number]
-    groups[group].text_for(program, shares[group][first..end])
+    groups[group].text_for(program, skips, shares[group][first..end])
   })
 
   if not skipped.is_empty() { io.write_stdout(skipped_line(program, skipped)) }
@@ -86,23 +87,45 @@ fn batches_for(program: Program, groups: [Group], shares: [[Writer]]) -> List<Ba
 fn groups_for(
   program: Program,
   take flows: Flows,
+  take bypass: Flows?,
   subject: Subject,
   shares: [[Writer]],
 ) -> List<Group> uses nothing {
   claim every group in result { group.is_for(program) and group.explainer.subject == subject }
 
-  network = Network.new(program, flows)
-  tree = Tree.new(network, subject.object)
-  parallel.map(shares, own => {
-    Group.new(
-      program,
-      Explainer.new(program, network, tree, subject.field, own.map(writer => writer.stores[0])),
-    )
-  })
+  var groups = shares.map(_ => Group { explainer: Explainer.new(subject), phrases: Rows.new() })
+  match take bypass {
+    none => add_writers(program, flows, subject, shares, _ => true, edit groups)
+    some(clear) => {
+      // Those that need no skipped line come first, so that they can't share a step that cites one.
+      add_writers(program, clear, subject, shares, writer => not writer.needs_skipped, edit groups)
+      add_writers(program, flows, subject, shares, writer => writer.needs_skipped, edit groups)
+    }
+  }
+
+  groups.parallel_each((_, edit group) => group.phrases = phrases_for(program, group.explainer))
+  groups
 }
 
-fn Group.new(program: Program, take explainer: Explainer) -> Group {
-  claim result.is_for(program) and result.explainer.subject == explainer.subject
+// Has each group work out the steps for some of the writers in its share.
+fn add_writers(
+  program: Program,
+  take flows: Flows,
+  subject: Subject,
+  shares: [[Writer]],
+  is_wanted: fn(Writer) -> Bool,
+  edit groups: [Group],
+) {
+  stores = shares.map(own => own.filter(is_wanted).map(writer => writer.stores[0]))
+  if stores.all(own => own.is_empty()) { return }
+
+  network = Network.new(program, flows)
+  tree = Tree.new(network, subject.object)
+  groups.parallel_each((at, edit group) => group.explainer.add(program, network, tree, stores[at]))
+}
+
+fn phrases_for(program: Program, explainer: Explainer) -> Rows<u8> {
+  claim are_worded(program, explainer, result, explainer.known.size)
 
   var phrases = Rows<u8>.new(), words = List<u8>()
   for at in 0..explainer.known.size {
@@ -119,7 +142,7 @@ fn Group.new(program: Program, take explainer: Explainer) -> Group {
     phrases.push(words)
   }
 
-  Group { explainer, phrases }
+  phrases
 }
 
 // Steps cite facts from all over the program. So a later step's fact and name are fetched early,
@@ -136,7 +159,7 @@ inline fn prefetch(program: Program, explainer: Explainer, at: Int) {
   program.place_names[near.conclusion.place].bytes.prefetch(0)
 }
 
-fn Group.text_for(self, program: Program, batch: [Writer]) -> List<u8> {
+fn Group.text_for(self, program: Program, skips: Skips, batch: [Writer]) -> List<u8> {
   proved require @is_for(program)
   proved require every writer in batch {
     every store in writer.stores { may_change(program, store, @explainer.subject) }
@@ -155,6 +178,10 @@ fn Group.text_for(self, program: Program, batch: [Writer]) -> List<u8> {
     invariant out == wording.of_writers(program, chains, batch)
 
     explained = @explainer.explain(program, writer.stores[0], edit picker)
+    if not writer.needs_skipped and skips.are_cited_in(program, explained) {
+      panic("a chain cites a skipped line that it doesn't need")
+    }
+
     @add_writer(program, explained, picker.positions, writer.stores[1..], edit out)
     spec chains = chains + [explained]
   }

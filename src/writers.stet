@@ -8,7 +8,9 @@ import ./solver { Solution }
 import ./sparse_set { SparseSet }
 import ./targets { Span, Targets }
 
-pub data Writer { function: FunctionId, stores: List<FactId> }
+// Its chain is for its first store. It needs a skipped function if none of its stores can be
+// explained without one.
+pub data Writer { function: FunctionId, stores: List<FactId>, needs_skipped: Bool = false }
 
 pub fn find(program: Program, solution: Solution, subject: Subject) -> List<Writer> uses nothing {
   proved require solution.is_exact(program)
@@ -28,7 +30,7 @@ pub spec fn Writer.owns_its_stores(self, program: Program) -> Bool {
     and every store in @stores { program.facts.get(Int(store))?.function == @function }
 }
 
-fn stores_to(program: Program, solution: Solution, subject: Subject) -> List<FactId> {
+pub fn stores_to(program: Program, solution: Solution, subject: Subject) -> List<FactId> {
   proved require solution.is_exact(program)
   claim every store: FactId { result.has(store) == may_change(program, store, subject) }
 
@@ -108,23 +110,18 @@ pub type Explainer { pub readonly subject: Subject, pub readonly known: Map<Poin
 // Pointers can depend on each other to any depth, so the work is kept on a stack of these.
 type Task = derive(PointsTo, limit: FlowId) | record(Crossing, source: PointsTo)
 
-// Works out the steps for some of the stores that `find` returned.
-pub fn Explainer.new(
-  program: Program,
-  network: Network,
-  tree: Tree,
-  field: Field,
-  stores: [FactId],
-) -> Explainer {
-  claim result.subject == Subject { object: tree.target, field }
+pub fn Explainer.new(subject: Subject) -> Explainer { Explainer { subject, known: Map() } }
 
-  var explainer = Explainer { subject: Subject { object: tree.target, field }, known: Map() }
+// Works out the steps for some stores, which the network has to bring the object to. Steps that
+// are known already stay as they are, and are used again even if they came from another network.
+pub fn Explainer.add(edit self, program: Program, network: Network, tree: Tree, stores: [FactId]) {
+  require tree.target == @subject.object
+  claim @subject == old @subject
+
   var finder = Finder.new(network)
   for store in stores {
-    explainer.derive(program, network, tree, pointer_of(program, store), edit finder)
+    @derive(program, network, tree, pointer_of(program, store), edit finder)
   }
-
-  explainer
 }
 
 // Scratch space for picking out one chain's steps. `positions` says where those of the latest chain
@@ -133,7 +130,7 @@ pub type Picker { pub readonly positions: List<u32>, numbers: Map<u32, u32>, sta
 
 pub fn Picker.new() -> Picker { Picker { positions: [], numbers: Map(), stack: [] } }
 
-// Returns the chain for one of the stores that it was made for.
+// Returns the chain for one of the stores that were added.
 pub fn Explainer.explain(self, program: Program, store: FactId, edit picker: Picker) -> Chain {
   claim result.is_valid(program) and result.store == store and result.subject == @subject
   claim @has_at(picker.positions, result.steps)

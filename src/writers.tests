@@ -23,8 +23,8 @@ fn expect_every_writer_explained(source: model.Model, tuning: Tuning) {
     }
 
     stores = found.flat_map(writer => writer.stores)
-    explainer = Explainer.new(program, network, tree, any_field, stores)
-    var picker = Picker.new()
+    var explainer = Explainer.new(Subject { object }), picker = Picker.new()
+    explainer.add(program, network, tree, stores)
     most_steps = explainer.most_steps(program, stores)
     for at, store in stores {
       explained = explainer.explain(program, store, edit picker)
