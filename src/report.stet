@@ -44,7 +44,14 @@ pub fn writers_of(program: Program, take solution: Solution, subject: Subject, s
 
   flows = solution.into_flows()
   var (shown, skipped) = skips.set_apart(found)
+  prove every writer in shown { may_be_shown(program, skips, subject, writer) }
+  spec unmarked = shown
   bypass = skips.bypass(program, subject, edit shown)
+  prove every at, writer in shown {
+    may_be_shown(program, skips, subject, unmarked[at])
+      and may_be_shown(program, skips, subject, writer)
+  }
+
   shares = shown.chunks(max(shown.size.ceil_div(most_groups), smallest_group)).list()
   groups = groups_for(program, flows, bypass, subject, shares)
   batches = batches_for(program, groups, shares)
@@ -161,20 +168,18 @@ inline fn prefetch(program: Program, explainer: Explainer, at: Int) {
 
 fn Group.text_for(self, program: Program, skips: Skips, batch: [Writer]) -> List<u8> {
   proved require @is_for(program)
-  proved require every writer in batch {
-    every store in writer.stores { may_change(program, store, @explainer.subject) }
-  }
+  proved require every writer in batch { may_be_shown(program, skips, @explainer.subject, writer) }
 
-  // The text is just each writer in turn, with a chain that passed the check.
+  // The text is just each writer in turn, with a chain that passed the checks.
   claim any chains: List<Chain> {
-    explain(program, @explainer.subject, chains, batch)
+    explain(program, skips, @explainer.subject, chains, batch)
       and result == wording.of_writers(program, chains, batch)
   }
 
   var out = List<u8>(), picker = Picker.new()
   spec var chains: List<Chain> = []
   for at, writer in batch {
-    invariant explain(program, @explainer.subject, chains, batch[..at])
+    invariant explain(program, skips, @explainer.subject, chains, batch[..at])
     invariant out == wording.of_writers(program, chains, batch)
 
     explained = @explainer.explain(program, writer.stores[0], edit picker)
@@ -189,9 +194,26 @@ fn Group.text_for(self, program: Program, skips: Skips, batch: [Writer]) -> List
   out
 }
 
-spec fn explain(program: Program, subject: Subject, chains: [Chain], batch: [Writer]) -> Bool {
+spec fn may_be_shown(program: Program, skips: Skips, subject: Subject, writer: Writer) -> Bool {
+  opaque
+  writer.owns_its_stores(program)
+    and not skips.has(writer.function)
+    and skips.is_rightly_marked(program, subject, writer)
+    and every store in writer.stores { may_change(program, store, subject) }
+}
+
+spec fn explain(
+  program: Program,
+  skips: Skips,
+  subject: Subject,
+  chains: [Chain],
+  batch: [Writer],
+) -> Bool {
   chains.size == batch.size and every at, chain in chains {
-    chain.is_valid(program) and chain.subject == subject and batch[at].stores.first() == chain.store
+    chain.is_valid(program)
+      and chain.subject == subject
+      and batch[at].stores.first() == chain.store
+      and (batch[at].needs_skipped or skips.are_avoided_by(program, chain))
   }
 }
 

@@ -20,7 +20,7 @@ pub fn find(program: Program, solution: Solution, subject: Subject) -> List<Writ
     (any writer in result { writer.stores.has(store) }) == may_change(program, store, subject)
   }
 
-  claim every writer in result { writer.owns_its_stores(program) }
+  claim every writer in result { writer.owns_its_stores(program) and not writer.needs_skipped }
 
   by_function(program, stores_to(program, solution, subject))
 }
@@ -28,6 +28,10 @@ pub fn find(program: Program, solution: Solution, subject: Subject) -> List<Writ
 pub spec fn Writer.owns_its_stores(self, program: Program) -> Bool {
   not @stores.is_empty()
     and every store in @stores { program.facts.get(Int(store))?.function == @function }
+}
+
+pub spec fn Writer.is_reordered_from(self, other: Writer) -> Bool {
+  @function == other.function and is_permutation(@stores, other.stores)
 }
 
 pub fn stores_to(program: Program, solution: Solution, subject: Subject) -> List<FactId> {
@@ -88,7 +92,7 @@ fn by_function(program: Program, stores: [FactId]) -> List<Writer> {
     (any writer in result { writer.stores.has(store) }) == stores.has(store)
   }
 
-  claim every writer in result { writer.owns_its_stores(program) }
+  claim every writer in result { writer.owns_its_stores(program) and not writer.needs_skipped }
 
   var writers = List<Writer>(), start = 0
   while start < stores.size {
