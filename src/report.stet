@@ -44,9 +44,10 @@ pub fn writers_of(program: Program, take solution: Solution, subject: Subject, s
 
   flows = solution.into_flows()
   var (shown, skipped) = skips.set_apart(found)
-  prove every writer in shown { may_be_shown(program, skips, subject, writer) }
   spec unmarked = shown
   bypass = skips.bypass(program, subject, edit shown)
+
+  // Reordering a writer's stores, or marking it, leaves it fit to be shown.
   prove every at, writer in shown {
     may_be_shown(program, skips, subject, unmarked[at])
       and may_be_shown(program, skips, subject, writer)

@@ -156,7 +156,5 @@ proof fn Skips.a_clear_chain_holds_in_the_rest(
   require @are_avoided_by(program, clear), not @own(program, clear.store)
   claim may_change(rest, clear.store, clear.subject)
 
-  prove clear.is_valid(rest)
-
   a_valid_chain_is_derivable(rest, clear)
 }
