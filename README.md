@@ -4,6 +4,7 @@ Tells you which functions may change an object in a large program, and gives a c
     stet build -o tmp/whocan
     tmp/whocan writers examples/bank.facts Savings   # who may change it, and why
     tmp/whocan writers app.facts Config.timeout      # the same, for one of its fields
+    tmp/whocan writers app.facts Config --skip test_ # without the functions named test_...
     tmp/whocan points-to examples/bank.facts         # what each reference may point to
     tmp/whocan calls examples/bank.facts --threads 2 # what each indirect call may reach
 
@@ -27,7 +28,18 @@ The first of those prints this, where `->` means "may point to":
       2. deposit.account -> Savings            by 1 and line 6: main: deposit(savings, 100)
       So it may change Savings at line 14: deposit: *account = amount
 
-Write `-` for the file to read standard input. It exits with 1 for a mistake in the facts, an unknown object or a field that no fact names, 2 for a wrong option or a file that can't be read or is written while it's being read, and 3 if output was lost.
+Write `-` for the file to read standard input. It exits with 1 for a mistake in the facts, an unknown object, a field that no fact names or a prefix that no function has, 2 for a wrong option or a file that can't be read or is written while it's being read, and 3 if output was lost.
+
+## Skipping functions
+`--skip PREFIX` skips each function whose name begins with the prefix, matching case. It's only for `writers`, and may be repeated:
+
+    tmp/whocan writers app.facts Config.timeout --skip test_ --skip debug_
+
+A skipped writer gets no block, but the heading counts it, and a last line names it, as in `Skipped: debug_dump test_timeout`. The other writers' chains go round the skipped functions' lines. If a writer has several stores, its chain is for the first where that can be done.
+
+There's one exception. If a writer gets the object only through a skipped function, as a setter that only tests call does, it's still listed, and its chain does cite skipped lines. So when you see one cited, that writer can't get the object without them.
+
+A prefix that no function in the file begins with is refused as a typo, after any mistake in the facts, the object or the field. An empty one is a wrong option.
 
 ## Facts
 There's one on each line, in any order, and `#` starts a comment. Lines end in LF or CR LF. A comment may hold bytes that aren't UTF-8, and elsewhere they're a mistake like any other. One byte-order mark at the very start is ignored, and isn't counted in columns. A CR in the middle of a comment is refused, since facts may follow it.
@@ -78,6 +90,8 @@ A pointer into an object has to point to that object, so `&p->a` is `p`, and not
 - A named field has only what some store to that very field puts there. By the rules, a load of a field takes only from that field and from what was stored by `*`.
 - If a solution passes the check in src/completeness.stet, it has all that's derivable for each variable and each `*Object`, and for `points-to` each field too. Then each reference or field that points somewhere and each indirect call is given a line, that line names all of its targets or callees, and each store that may change the object or the field, by name or by `*`, is put under its own function.
 - If a chain passes the check in src/chain.stet, each step follows from one fact and earlier steps, and it ends at a store that may change the object or the field. The text for a writer is, byte for byte, what src/wording.stet makes of the chain that was checked.
+- A loaded function is skipped just if its name begins with one of the prefixes, whatever their order. Each writer is either set apart as skipped or keeps all of its stores, and a skipped one gets no block.
+- A writer's chain is allowed to cite a skipped line only if every valid chain for each of its stores does.
 - A file is refused if the grammar in src/grammar.stet refuses any line of the pieces that it was read in, whether that line is parsed, read quickly or skipped over.
 - Reordering or repeating loaded facts doesn't change what's derivable.
 - Functions that the survey has noted as mentioning the same name are given the same part number.
@@ -85,6 +99,7 @@ A pointer into an object has to point to that object, so `&p->a` is `p`, and not
 
 **Checked on every run**
 - Each solution and each chain has to pass its check before it's used. If one didn't, the program would stop. So it's checked, and not proved, that the solver leaves nothing out.
+- A chain cites no skipped line, unless it's allowed to as above.
 
 **Checked by the compiler**
 - Surveying, loading, solving, explaining and wording use no port, so their results can't depend on the number of threads or their timing.
@@ -92,11 +107,12 @@ A pointer into an object has to point to that object, so `&p->a` is `p`, and not
 **Only tested**
 - Noticing that the file has changed, cutting it into pieces, dropping its byte-order mark, decoding stray bytes, numbering its lines, taking the right names from a line, refusing an undeclared or redeclared function, and matching each name to its variable, object, field or function.
 - Taking `Config.timeout` apart, and refusing a field that no fact names.
+- Reading `--skip`, refusing a prefix that no function has, the words of the `Skipped:` line, which store a chain is for, and that the options' order changes no chain.
 - Choosing the part to load: that the survey notes every shared name and joins the calls within a piece, that a part's lines are all copied out, and that nothing flows between parts.
 - That a chain is always found, that the count of writers is right, and that the lines, their targets and the writers are sorted and each printed once.
 - That the lines' order changes neither how names are numbered nor which chains are found, but only the line numbers that are cited.
 
-Random programs are compared with a plain model (src/model.tests), the loader with a plain one (src/plain_loading.tests), and the quick reading of a line with the parser. The scripts in test/ run the built program on real threads. On up to two million facts, they check each printed step against the facts' text, and compare every writer, store and line of `points-to` and `calls` with a second solver's. With fields, that comparison is on up to 12,000 facts, and on 600,000 in slow/exact_fields.py. test/growth.py and test/field_growth.py check that the time and memory of `writers` and `calls` keep in step with the facts, in the generator's shapes. test/walks.py checks that 100,000 walkers take under 1 GB, as do two million facts with 10,000 field names. The scripts in slow/ take minutes or 10 GB, so run them by hand, with the built program in `PROGRAM`.
+Random programs are compared with a plain model (src/model.tests), the loader with a plain one (src/plain_loading.tests), and the quick reading of a line with the parser. The scripts in test/ run the built program on real threads. On up to two million facts, they check each printed step against the facts' text, and compare every writer, store and line of `points-to` and `calls` with a second solver's. With fields, that comparison is on up to 12,000 facts, and on 600,000 in slow/exact_fields.py. test/skip.py does the same for `--skip`, where the second solver says which chains need a skipped line. test/growth.py and test/field_growth.py check that the time and memory of `writers` and `calls` keep in step with the facts, in the generator's shapes. test/walks.py checks that 100,000 walkers take under 1 GB, as do two million facts with 10,000 field names. The scripts in slow/ take minutes or 10 GB, so run them by hand, with the built program in `PROGRAM`.
 
 ## Speed
 These are on four cores, with programs from test/generate.py and the output thrown away.
@@ -117,6 +133,8 @@ These are on four cores, with programs from test/generate.py and the output thro
 A large set is stored once, and other sets refer to it. Functions that walk a tree or a list from the same reference, by the same fields, share one walk. A large set that's used with many fields keeps them in only a few of its objects. So in these shapes the cost grows little faster than the facts. `points-to` has to spell the sets out, and prints 2.8 GB and 4.3 GB here. A file whose lines are shuffled takes about three times as long, and four times the memory. The search for loops uses one thread, and the search for chains at most four.
 
 The last four rows have fields, and were timed on a machine that's about a third slower. The first two of them have 10,000 names. With fields, the answer itself can be far larger. `points-to` has a line for each field of each object, which for field_modules is well over 100 GB. In field_tangle, `writers` prints about 2 GB. If that shape has no `*` at all, chains run to thousands of steps, and `writers` takes 16 s and 1.4 GB.
+
+If `--skip` matches a function in the object's part, that part is solved a second time, so `writers` takes about twice as long and up to a third more memory. On two million facts, that's 0.3 s for modules, 4.5 s and 660 MB for tangle, and 15 to 20 s and 1.1 GB for field_tangle, all on the slower machine. Each prefix is compared with each function, so 5,000 prefixes add about 3 s.
 
 The cost can still grow with the square of the facts. These shapes are known to do that:
 
@@ -146,6 +164,7 @@ The first five grow faster still if each function also stores an object of its o
 | crowds | Let a large set that's used with many fields keep them in only a few of its objects |
 | completeness | Check that a solution leaves nothing out |
 | network, routes, writers, chain | Find the writers, build their chains and check them |
+| skipping | Set the skipped writers apart, and solve again without the skipped lines |
 | hubs, targets, listing | Spell out the sets, and make the lines of `points-to` and `calls` |
 | main, report, output | The command line and the output |
 | small_set, sparse_set, rows | Containers |
