@@ -83,33 +83,35 @@ A field anywhere but in those two facts is refused. Write these instead, with a 
 A pointer into an object has to point to that object, so `&p->a` is `p`, and not `p->a`. `*q = 0` then counts as a store to each of its fields, a among them. Write C's `q->b = 0` as `*q = 0` too, wherever q may be such a pointer, even in a function that it's passed to. `q->b` would be taken for the outer object's own field b, and so be left out of the writers of a.
 
 ## What's proved and what's tested
-"Derivable" means by Andersen's rules with fields, as src/rules.stet states them, from the facts of a part once it has been loaded. Those rules share with the code how a target's number gives its contents or its function, and the grammar shares which bytes make up a name or a space. The proofs are about runs that give an answer. That a run ends, and doesn't stop at a check, is only tested.
+The program divides a file into parts that share no function, object or global, and loads those that it needs. The proofs about answers start from a loaded part, and "derivable" means that it follows from that part's facts by Andersen's rules with fields, in src/rules.stet. Those rules rely on the program's own numbering of objects and functions, and the grammar on its lists of the bytes in a name or a space.
+
+The proofs are about runs that give an answer. That a good file always gets one is only tested, and so are time and memory.
 
 **Proved**
-- The solver finds nothing that isn't derivable, however it's divided into shards, and whichever sets or walks it shares or collapses. So no line of `points-to` or `calls` names a target that can't reach its reference, and every store that `writers` lists, including an "And at" line, may change the object, or the field if one was asked about.
+- Nothing is found that isn't derivable, however the work is divided. So no line of `points-to` or `calls` names a target that can't reach its reference. Every store that `writers` lists, including an "And at" line, may change the object or field that you asked about.
 - A named field has only what some store to that very field puts there. By the rules, a load of a field takes only from that field and from what was stored by `*`.
-- If a solution passes the check in src/completeness.stet, it has all that's derivable for each variable and each `*Object`, and for `points-to` each field too. Then each reference or field that points somewhere and each indirect call is given a line, that line names all of its targets or callees, and each store that may change the object or the field, by name or by `*`, is put under its own function.
-- If a chain passes the check in src/chain.stet, each step follows from one fact and earlier steps, and it ends at a store that may change the object or the field. The text for a writer is, byte for byte, what src/wording.stet makes of the chain that was checked.
-- A loaded function is skipped just if its name begins with one of the prefixes, whatever their order. Each writer is either set apart as skipped or keeps all of its stores, and a skipped one gets no block.
-- A writer's chain is allowed to cite a skipped line only if every valid chain for each of its stores does.
-- A file is refused if the grammar in src/grammar.stet refuses any line of the pieces that it was read in, whether that line is parsed, read quickly or skipped over.
+- If a solution passes its check (src/completeness.stet), nothing derivable is left out of it. A line is then prepared for each indirect call, and for each reference or field that points somewhere, with all of its callees or targets. Each store that may change the object or the field, by name or by `*`, is put under its own function.
+- If a chain passes its check (src/chain.stet), each step follows from one fact and earlier steps, and it ends at a store that may change the object or the field. A writer's block shows exactly the chain that was checked.
+- A function is skipped if, and only if, its name begins with one of the prefixes. A skipped writer is set apart for the `Skipped:` line, and gets no block. Any other writer keeps all of its stores.
+- A writer's chain is allowed to cite a skipped line only if none of its stores has a valid chain without one.
+- A file is refused if any line that was read from it breaks the grammar (src/grammar.stet).
 - Reordering or repeating loaded facts doesn't change what's derivable.
-- Functions that the survey has noted as mentioning the same name are given the same part number.
-- The ranges that an answer is cut into for printing have no gap or overlap.
+- Functions that were seen to mention the same function, object or global are put in the same part.
 
 **Checked on every run**
 - Each solution and each chain has to pass its check before it's used. If one didn't, the program would stop. So it's checked, and not proved, that the solver leaves nothing out.
 - A chain cites no skipped line, unless it's allowed to as above.
 
 **Checked by the compiler**
-- Surveying, loading, solving, explaining and wording use no port, so their results can't depend on the number of threads or their timing.
+- The code between reading the file and printing the answer can't see the number of threads or their timing, so its results can't depend on them.
 
 **Only tested**
 - Noticing that the file has changed, cutting it into pieces, dropping its byte-order mark, decoding stray bytes, numbering its lines, taking the right names from a line, refusing an undeclared or redeclared function, and matching each name to its variable, object, field or function.
 - Taking `Config.timeout` apart, and refusing a field that no fact names.
 - Reading `--skip`, refusing a prefix that no function has, the words of the `Skipped:` line, which store a chain is for, and that the options' order changes no chain.
-- Choosing the part to load: that the survey notes every shared name and joins the calls within a piece, that a part's lines are all copied out, and that nothing flows between parts.
-- That a chain is always found, that the count of writers is right, and that the lines, their targets and the writers are sorted and each printed once.
+- Choosing the part to load: that every shared name and call is seen, that all of a part's lines are loaded, and that nothing flows between parts.
+- That a chain is always found, and that the count of writers is right.
+- Printing: that no line or writer that was found is lost on its way to the output, and that the lines, their targets and the writers are sorted and each printed once.
 - That the lines' order changes neither how names are numbered nor which chains are found, but only the line numbers that are cited.
 
 Random programs are compared with a plain model (src/model.tests), the loader with a plain one (src/plain_loading.tests), and the quick reading of a line with the parser. The scripts in test/ run the built program on real threads. On up to two million facts, they check each printed step against the facts' text, and compare every writer, store and line of `points-to` and `calls` with a second solver's. With fields, that comparison is on up to 12,000 facts, and on 600,000 in slow/exact_fields.py. test/skip.py does the same for `--skip`, where the second solver says which chains need a skipped line. test/growth.py and test/field_growth.py check that the time and memory of `writers` and `calls` keep in step with the facts, in the generator's shapes. test/walks.py checks that 100,000 walkers take under 1 GB, as do two million facts with 10,000 field names. The scripts in slow/ take minutes or 10 GB, so run them by hand, with the built program in `PROGRAM`.
