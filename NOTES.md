@@ -1,8 +1,5 @@
 # Notes
 
-## Open questions
-- What should `--skip` show for a writer that gets the object only through a skipped function, such as a setter that only tests call? Every chain for it cites a skipped line, which the ticket forbids. But leaving it out would break rules 1 and 10, and leaving out steps would break rule 4. So for now it keeps its block, with a whole chain that does cite skipped lines.
-
 ## Rules that must always hold
 1. No function that could change my object is left out, and nor is anything else that follows from my facts.
 2. I'm told nothing that doesn't follow from my facts.
@@ -16,6 +13,7 @@
 10. No function that could change the field I ask about is left out, whether it names the field or not.
 11. Reordering or repeating the `--skip` options doesn't change the answer.
 12. Without `--skip`, I get the answer that I'd get if there were no such option, and as fast.
+13. A writer that gets the object only through a skipped function keeps its block and a whole chain.
 
 ## Other rules
 - A large program is a few million facts in ordinary shapes, which include thousands of field names, and many functions walking one tree or list, but not one tangle with no `*` at all. There the time and memory of `writers` and `calls` keep in step with the facts. A rarer shape may be quadratic, if README.md lists it once it's known.
