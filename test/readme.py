@@ -30,9 +30,24 @@ def expect_writer(asked, *functions):
     assert name in output.splitlines(), (lines, output)
 
 
-# strcpy(p->a, s), where a is an array
-expect_writer("Box.a", ["f()", "p = new Box", *written("g(p->a)", "an array")], ["g(q)", "*q = 0"])
+# However a pointer to a part of Box gets out, as to strcpy, a store through it changes that part.
+for kind, statement in [
+    *(("an array", c) for c in ["g(p->a)", "q = p->a", "q = &p->a[i]", "return p->a", "r->b = p->a"]),
+    *((kind, c) for kind in ["a struct", "a union"] for c in ["g(&p->a)", "q = &p->a"]),
+]:
+    uses = ["g(q)", "returned = f()", "g(returned)", "stored = r->b", "g(stored)"]
+    facts = ["p = new Box", "r = new Other", *written(statement, kind), *uses]
+    for asked in ["Box", "Box.a"]:
+        expect_writer(asked, ["f()", *facts], ["g(q)", "*q = 0"])
 
-# A pointer is stored in one member of a union, and loaded from another.
-union = written("p->a = q", "a union's member") + written("r = p->b", "a union's member")
-expect_writer("Box", ["f()", "q = new Box", "p = new U", *union, "*r = 0"])
+# However a struct that points to Box is copied out of p, the copy points to Box too.
+for kind in ["a struct", "a union"]:
+    for statement in ["g(p->a)", "q = p->a", "return p->a", "r->b = p->a", "*r = p->a"]:
+        facts = ["box = new Box", "p = new Outer", "p->a = box", "r = new Other"]
+        expect_writer("Box", ["f()", *facts, *written(statement, kind), *uses], ["g(q)", "*q = 0"])
+
+# What's stored in one member of a union comes out of any.
+for store in ["p->a = q", "p->b = q", "*p = q"]:
+    for load in ["r = p->a", "r = p->b", "r = *p"]:
+        union = written(store, "a union's member") + written(load, "a union's member")
+        expect_writer("Box", ["f()", "q = new Box", "p = new U", *union, "*r = 0"])
