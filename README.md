@@ -65,7 +65,7 @@ A field's name is any name, even `fn`, `new` or `return`. It needs no declaratio
 
 `writers FACTS Config` counts a store to any field. `writers FACTS Config.timeout` lists only the stores to `timeout` and those by `*`. In `points-to` and in chains, `*App.config` has what was stored in that field by name, and `*App` only what was stored by `*`.
 
-A field anywhere but in those two facts is refused. Write these instead, with a new `t` each time:
+A field anywhere but in those two facts is refused. Write these instead, with a new `t` each time. If the field is an array, a struct or a union, look in the next section first.
 
 | For | Write |
 |-|-|
@@ -81,6 +81,31 @@ A field anywhere but in those two facts is refused. Write these instead, with a 
 | `q = &p->a` | `q = p`, and then use only `*` through q and its copies, as below |
 
 A pointer into an object has to point to that object, so `&p->a` is `p`, and not `p->a`. `*q = 0` then counts as a store to each of its fields, a among them. Write C's `q->b = 0` as `*q = 0` too, wherever q may be such a pointer, even in a function that it's passed to. `q->b` would be taken for the outer object's own field b, and so be left out of the writers of a.
+
+### Arrays, structs and unions inside an object
+C's `p->a` doesn't always load a pointer, and the facts can't show that. If you write it as a load when it isn't one, a writer is lost without warning.
+
+| If a is | For | Write |
+|-|-|-|
+| an array | `g(p->a)` | `g(p)` |
+| an array | `q = p->a`, `q = &p->a[i]` | `q = p` |
+| an array | `return p->a` | `return p` |
+| an array | `r->b = p->a` | `r->b = p` |
+| a struct or a union | `g(&p->a)` | `g(p)` |
+| a struct or a union | `q = &p->a` | `q = p` |
+| a struct or a union | `g(p->a)` | `t = p->a` and `g(t)` |
+| a struct or a union | `q = p->a` | `q = p->a` |
+| a struct or a union | `return p->a` | `t = p->a` and `return t` |
+| a struct or a union | `r->b = p->a` | `t = p->a` and `r->b = t` |
+| a struct or a union | `*r = p->a` | `t = p->a` and `*r = t` |
+| a union's member, as b is | `p->a = q`, `p->b = q` | `p->value = q` |
+| a union's member, as b is | `r = p->a`, `r = p->b` | `r = p->value` |
+
+**An array's name is its address,** even with no `&`. So `strcpy(p->name, s)` is `strcpy(p, 0)`. The first six rows each make a pointer into the object, so use only `*` through it, wherever it goes. If that leaves no fact that names the field, ask about the whole object.
+
+**A struct that's passed or assigned whole is a copy,** and one variable stands for all the pointers in it. So after `q = p->a`, write C's `q.b` as just `q`. Copying into the field is a store, so `p->a = *r` is `t = *r` and `p->a = t`. If the copy's own address is taken, or an array in it is passed on, it has to be an object: `q = new Copy`, `t = p->a` and `*q = t`.
+
+**A union's members are one field.** Give them all one name, such as `value`, in every function, or use `*` for them all. That goes for an unnamed union inside a struct too. If the union is the field a, then `p->a.b` is `p->a` for each member b.
 
 ## What's proved and what's tested
 The program divides a file into parts that share no function, object or global, and loads those that it needs. The proofs about answers start from a loaded part, and "derivable" means that it follows from that part's facts by Andersen's rules with fields, in src/rules.stet. Those rules rely on the program's own numbering of objects and functions, and the grammar on its lists of the bytes in a name or a space.
@@ -114,7 +139,7 @@ The proofs are about runs that give an answer. That a good file always gets one 
 - Printing: that no line or writer that was found is lost on its way to the output, and that the lines, their targets and the writers are sorted and each printed once.
 - That the lines' order changes neither how names are numbered nor which chains are found, but only the line numbers that are cited.
 
-Random programs are compared with a plain model (src/model.tests), the loader with a plain one (src/plain_loading.tests), and the quick reading of a line with the parser. The scripts in test/ run the built program on real threads. On up to two million facts, they check each printed step against the facts' text, and compare every writer, store and line of `points-to` and `calls` with a second solver's. With fields, that comparison is on up to 12,000 facts, and on 600,000 in slow/exact_fields.py. test/skip.py does the same for `--skip`, where the second solver says which chains need a skipped line. test/growth.py and test/field_growth.py check that the time and memory of `writers` and `calls` keep in step with the facts, in the generator's shapes. test/walks.py checks that 100,000 walkers take under 1 GB, as do two million facts with 10,000 field names. The scripts in slow/ take minutes or 10 GB, so run them by hand, with the built program in `PROGRAM`.
+Random programs are compared with a plain model (src/model.tests), the loader with a plain one (src/plain_loading.tests), and the quick reading of a line with the parser. The scripts in test/ run the built program on real threads. On up to two million facts, they check each printed step against the facts' text, and compare every writer, store and line of `points-to` and `calls` with a second solver's. With fields, that comparison is on up to 12,000 facts, and on 600,000 in slow/exact_fields.py. test/skip.py does the same for `--skip`, where the second solver says which chains need a skipped line. test/growth.py and test/field_growth.py check that the time and memory of `writers` and `calls` keep in step with the facts, in the generator's shapes. test/walks.py checks that 100,000 walkers take under 1 GB, as do two million facts with 10,000 field names. test/readme.py writes C by the table of arrays, structs and unions, and checks that the writer is found. The scripts in slow/ take minutes or 10 GB, so run them by hand, with the built program in `PROGRAM`.
 
 ## Speed
 These are on four cores, with programs from test/generate.py and the output thrown away.

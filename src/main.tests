@@ -881,3 +881,49 @@ test "--skip loses no writer or store, and a skipped line is cited only where th
     ) == answer_without_line_numbers("{command} --skip {a} --skip {b} -j 1", source.file(0))
   })
 }
+
+test "an array that's passed on as README.md says keeps its writer" with scenarios {
+  facts = """
+    fn f()
+    f: p = new Box
+    f: strcpy(p, 0)
+    f: c = p->name
+    fn strcpy(d, s)
+    strcpy: *d = 0
+    """
+  expected = """
+    1 function may change Box.name
+
+    strcpy
+      1. f.p -> Box                            by line 2: f: p = new Box
+      2. strcpy.d -> Box                       by 1 and line 3: f: strcpy(p, 0)
+      So it may change Box.name at line 6: strcpy: *d = 0
+    """
+  with_tool(() => {
+    expect run_command("writers - Box.name", input: facts) == printed(expected)
+  })
+}
+
+test "so does a union whose members have one name" with scenarios {
+  facts = """
+    fn f()
+    f: p = new Box
+    f: u = new U
+    f: u->value = p
+    f: q = u->value
+    f: *q = 0
+    """
+  expected = """
+    1 function may change Box
+
+    f
+      1. f.p -> Box                            by line 2: f: p = new Box
+      2. f.u -> U                              by line 3: f: u = new U
+      3. *U.value -> Box                       by 1, 2 and line 4: f: u->value = p
+      4. f.q -> Box                            by 3, 2 and line 5: f: q = u->value
+      So it may change Box at line 6: f: *q = 0
+    """
+  with_tool(() => {
+    expect run_command("writers - Box", input: facts) == printed(expected)
+  })
+}

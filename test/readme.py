@@ -11,9 +11,10 @@ ROWS = [line[2:-2].split(" | ") for line in README.splitlines() if line.startswi
 
 def written(statement, kind):
     """Follows a row for that kind of field, or else a general one. With neither, C is a fact."""
-    for prefix in [[kind], []]:
+    for is_general in [False, True]:
         for *start, forms, advice in (row for row in ROWS if len(row) > 1):
-            if start == prefix and f"`{statement}`" in forms:
+            applies = not start if is_general else start and start[0].startswith(kind)
+            if applies and f"`{statement}`" in forms:
                 facts = re.findall(r"`(.*?)`", advice)
                 return facts[:2] if facts[0].startswith("t = ") else facts[:1]
     return [statement]
@@ -33,18 +34,17 @@ def expect_writer(asked, *functions):
 # However a pointer to a part of Box gets out, as to strcpy, a store through it changes that part.
 for kind, statement in [
     *(("an array", c) for c in ["g(p->a)", "q = p->a", "q = &p->a[i]", "return p->a", "r->b = p->a"]),
-    *((kind, c) for kind in ["a struct", "a union"] for c in ["g(&p->a)", "q = &p->a"]),
+    *(("a struct", c) for c in ["g(&p->a)", "q = &p->a"]),
 ]:
     uses = ["g(q)", "returned = f()", "g(returned)", "stored = r->b", "g(stored)"]
-    facts = ["p = new Box", "r = new Other", *written(statement, kind), *uses]
+    facts = ["p = new Box", "r = new Other", "first = p->a", *written(statement, kind), *uses]
     for asked in ["Box", "Box.a"]:
         expect_writer(asked, ["f()", *facts], ["g(q)", "*q = 0"])
 
 # However a struct that points to Box is copied out of p, the copy points to Box too.
-for kind in ["a struct", "a union"]:
-    for statement in ["g(p->a)", "q = p->a", "return p->a", "r->b = p->a", "*r = p->a"]:
-        facts = ["box = new Box", "p = new Outer", "p->a = box", "r = new Other"]
-        expect_writer("Box", ["f()", *facts, *written(statement, kind), *uses], ["g(q)", "*q = 0"])
+for statement in ["g(p->a)", "q = p->a", "return p->a", "r->b = p->a", "*r = p->a"]:
+    facts = ["box = new Box", "p = new Outer", "p->a = box", "r = new Other"]
+    expect_writer("Box", ["f()", *facts, *written(statement, "a struct"), *uses], ["g(q)", "*q = 0"])
 
 # What's stored in one member of a union comes out of any.
 for store in ["p->a = q", "p->b = q", "*p = q"]:
