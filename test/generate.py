@@ -184,6 +184,18 @@ def wide_nested(size, objects=9, fields=5):
         yield f"main: p{n + 1} = p{n}->f0"
 
 
+def app(functions, names, allocations, tested=0, loads=3):
+    """One big struct is passed everywhere. A percentage of the functions have a test that makes its own."""
+    below = random.Random(1).randrange
+    yield from ["fn main()", "main: f0(app)", *(f"main: app = new App{k}" for k in range(allocations))]
+    for n in range(functions):
+        yield from [f"fn f{n}(app)", f"f{n}: o = new O{n}", f"f{n}: app->m{below(names)} = o"]
+        yield from (f"f{n}: x{k} = app->m{below(names)}" for k in range(loads))
+        yield from (f"f{below(n)}: f{n}(app)" for _ in range(2 if n else 0))
+        if n % 100 < tested:
+            yield from [f"fn test_{n}()", f"test_{n}: a = new Mock{n}", f"test_{n}: f{n}(a)"]
+
+
 field_list = partial(walks, children=1, links=["x->next"])
 field_tree = partial(walks, children=2, links=["x->left", "x->right"])
 
