@@ -109,6 +109,15 @@ fn cells_pass(program: Program, solution: Solution, crowd: Crowd, object: Target
 
   contents = program.contents(object) else return true
   cells = solution.layout.nodes.cells.get(contents) else return true
+  if crowd.ports.size < cells.size {
+    for role, port in crowd.ports {
+      cell = cells.get(role.field() else continue) else continue
+      if not link_passes(solution, role.link(port, cell)) { return false }
+    }
+
+    return true
+  }
+
   for field, cell in cells {
     if crowd.ports.get(:read_field(field)) is some(to)
         and not link_passes(solution, Link { from: cell, to }) {

@@ -36,3 +36,16 @@ test "a walk through a crowd doesn't need a census for each step" {
   // Each census adds at least one to this.
   expect solver.solve(loading.load(text)).layout.tuning.eager_links < 8
 }
+
+test "a crowd that's passed on doesn't make a crowd of each function that gets it" {
+  var text = "fn main()\nmain: g0(app)\n"
+  for n in 0..each(3..=9) { text.add("main: app = new App{n}\n") }
+  for n in 0..20 {
+    text.add("fn g{n}(app)\ng{n}: app = 0\n")
+    if n > 0 { text.add("g{n - 1}: g{n}(app)\n") }
+    for k in 0..5 { text.add("g{n}: x{k} = app->a{n}_{k}\n") }
+  }
+
+  program = loading.load(text)
+  expect census(program, solver.solve(program)).size == 1
+}

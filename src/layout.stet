@@ -83,7 +83,7 @@ fn Layout.within_stripe(self, number: Int) -> Int { number & ((1 << @tuning.stri
 
 pub inline fn Layout.is_hub(self, node: NodeId, members: u32, successors: u32) -> Bool {
   if members > 0 and @nodes.heads[node].is_pinned { return true }
-  if members <= @tuning.hub_size { return false }
+  if members <= @tuning.hub_size { return @would_spread_crowds(node, members, successors) }
 
   // A hub may need a port for each field, so then a port is one only if that saves much copying.
   level = @nodes.heads[node].level
@@ -96,6 +96,14 @@ pub inline fn Layout.is_hub(self, node: NodeId, members: u32, successors: u32) -
   }
 
   level < if successors > @tuning.hub_size { @tuning.load_levels } else { @tuning.hub_levels }
+}
+
+// Even a small set is a hub if it's a crowd or goes to many nodes, when each copy could be a crowd.
+inline fn Layout.would_spread_crowds(self, node: NodeId, members: u32, successors: u32) -> Bool {
+  @has_fields
+    and members > @tuning.crowd_size
+    and @nodes.heads[node].level == 0
+    and (successors > @tuning.hub_size or @is_crowded(node, members))
 }
 
 // A census knows nothing of shared walks, so a walker is a crowd only once it has many members.

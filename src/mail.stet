@@ -99,6 +99,17 @@ pub fn Outbox.link_cells(
 
   contents = program.contents(target) else return
   cells = layout.nodes.cells.get(contents) else return
+
+  // Either may have thousands of fields while the other has a few, so go through the fewer.
+  if layout.nodes.field_port_count(node) < cells.size {
+    for role, port in layout.nodes.field_ports(node) {
+      cell = cells.get(role.field() else continue) else continue
+      @request(layout, Request { link: role.link(port, cell), through: target })
+    }
+
+    return
+  }
+
   for field, cell in cells {
     for role in [Role.read_field(field), Role.write_field(field)] {
       port = layout.nodes.find_port(node, role) else continue

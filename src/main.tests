@@ -927,3 +927,40 @@ test "so does a union whose members have one name" with scenarios {
     expect run_command("writers - Box", input: facts) == printed(expected)
   })
 }
+
+test "a struct that's allocated in three places keeps them apart" with scenarios {
+  facts = """
+    fn main()
+    main: app = new App0
+    main: app = new App1
+    main: app = new App2
+    main: f0(app)
+    main: one = new App1
+    main: s = new Spare
+    main: one->m2 = s
+    main: two = new App2
+    main: x = two->m1
+    main: y = two->m2
+    fn f0(app)
+    f0: o = new O0
+    f0: app->m1 = o
+    f0: x = app->m2
+    """
+  expected = """
+    *App0.m1 -> O0
+    *App1.m1 -> O0
+    *App1.m2 -> Spare
+    *App2.m1 -> O0
+    f0.app -> App0 App1 App2
+    f0.o -> O0
+    f0.x -> Spare
+    main.app -> App0 App1 App2
+    main.one -> App1
+    main.s -> Spare
+    main.two -> App2
+    main.x -> O0
+    """
+  with_tool(() => {
+    expect run_command("points-to -", input: facts) == printed(expected)
+  })
+}

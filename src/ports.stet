@@ -246,6 +246,10 @@ pub fn Nodes.find_port(self, node: NodeId, role: Role) -> Port? {
   if port.role == role { port } else { none }
 }
 
+pub fn Nodes.field_port_count(self, node: NodeId) -> Int {
+  Int(@heads[node].field_ports) + (@spare_ports.get(node)?.size else 0)
+}
+
 // Returns all of a node's ports for fields.
 pub fn Nodes.field_ports(self, node: NodeId) -> Map<Role, Place> {
   claim @are_field_ports(node, result)
