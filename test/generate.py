@@ -184,6 +184,32 @@ def wide_nested(size, objects=9, fields=5):
         yield f"main: p{n + 1} = p{n}->f0"
 
 
+def hand_me_downs(functions, seed=1, slot="*p"):
+    """Each function hangs a new object on its argument, loads from it, and passes one of the three on."""
+    below = random.Random(seed).randrange
+    yield from ["fn main()", "main: p = new Config", "main: f0(p)"]
+    for n in range(functions):
+        yield from [f"fn f{n}(p)", f"f{n}: n = new O{n}", f"f{n}: {slot} = n", f"f{n}: x = {slot}"]
+        yield from (f"f{below(n)}: f{n}({'pnx'[below(3)]})" for _ in range(2 if n else 0))
+
+
+def structs(functions, copiers):
+    """Fifty struct types of eight fields. `copiers` is the percentage of functions that call memcpy."""
+    below = random.Random(1).randrange
+    yield from ["fn memcpy(d, s)", "memcpy: t = *s", "memcpy: *d = t"]
+
+    def callee(kind):
+        return f"f{below(functions // 50) * 50 + kind % 50}"
+
+    for n in range(functions):
+        t, stored, loaded = n % 50, below(8), below(8)
+        facts = [f"n = new O{n}", f"a->m{t}_{stored} = n", f"{callee(t * 8 + stored)}(n)"]
+        facts += [f"c = a->m{t}_{loaded}", f"{callee(t * 8 + loaded)}(c)"]
+        facts += [f"{callee(t)}(@g{t})"] * (below(4) == 0) + [f"@g{t} = a"] * (below(5) == 0)
+        facts += [f"memcpy(a, @g{t})"] * (below(100) < copiers)
+        yield from [f"fn f{n}(a)", *(f"f{n}: {fact}" for fact in facts)]
+
+
 def app(functions, names, allocations, tested=0, loads=3):
     """One big struct is passed everywhere. A percentage of the functions have a test that makes its own."""
     below = random.Random(1).randrange
