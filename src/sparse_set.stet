@@ -4,6 +4,7 @@ import ./rows { Rows }
 
 // The members from 32 * index up to 32 * index + 31.
 pub data Block { index: u32, bits: u32 }
+Block is Ordered
 
 // The blocks are in order of index, and none is empty. Blocks that are passed in have to be too.
 pub type SparseSet { pub readonly blocks: List<Block> }
@@ -21,6 +22,12 @@ pub spec fn Block.has(self, number: u32) -> Bool {
 
 pub fn SparseSet.new() -> SparseSet { SparseSet { blocks: [] } }
 
+pub fn SparseSet.only(number: u32) -> SparseSet {
+  claim every other: u32 { result.has(other) == (other == number) }
+
+  SparseSet { blocks: [block_of(number)] }
+}
+
 fn block_of(number: u32) -> Block {
   claim every other: u32 { result.has(other) == (other == number) }
 
@@ -34,6 +41,151 @@ pub fn SparseSet.contains(self, number: u32) -> Bool {
   claim result == @has(number)
 
   @blocks.any(block => block.index == number >> 5 and (block.bits >> (number & 31)) & 1 == 1)
+}
+
+// Returns whether it has the number. Unlike `contains`, this is quick in a large set, and unproved.
+pub fn SparseSet.search(self, number: u32) -> Bool {
+  wanted = block_of(number)
+  at = @blocks.partition_point(block => block.index < wanted.index)
+  holds(@blocks, at, wanted.index) and (@blocks[at].bits & wanted.bits) != 0
+}
+
+// Only a true answer is proved, since a false one can only lead to more work.
+pub fn SparseSet.has_all(self, other: SparseSet) -> Bool {
+  claim if result {
+    every number: u32 {
+      if other.has(number) { @has(number) }
+    }
+  }
+
+  var at = 0
+  for done, block in other.blocks {
+    invariant every number: u32 {
+      if is_in(other.blocks[..done], number) { @has(number) }
+    }
+
+    at = seek(@blocks, at, block.index)
+    if not holds(@blocks, at, block.index) or not @blocks[at].covers(block) { return false }
+    at += 1
+  }
+
+  true
+}
+
+inline fn Block.covers(self, other: Block) -> Bool {
+  require @index == other.index
+  claim every number: u32 {
+    if result and other.has(number) { @has(number) }
+  }
+
+  (other.bits & ~@bits) == 0
+}
+
+// Returns the members that both have.
+pub fn SparseSet.common(self, other: SparseSet) -> SparseSet {
+  claim every number: u32 {
+    if result.has(number) { @has(number) and other.has(number) }
+  }
+
+  var blocks = List<Block>(), at = 0
+  for block in @blocks {
+    invariant every number: u32 {
+      if is_in(blocks, number) { @has(number) and other.has(number) }
+    }
+
+    at = seek(other.blocks, at, block.index)
+    if not holds(other.blocks, at, block.index) { continue }
+    both = block.masked(other.blocks[at].bits)
+    if both.bits != 0 { blocks.push(both) }
+    at += 1
+  }
+
+  SparseSet { blocks }
+}
+
+// Whether it has a member in common with the block that has its index and these bits.
+pub inline fn Block.overlaps(self, bits: u32) -> Bool {
+  require @index < 1 << 27
+  claim result == any number: u32 { @has(number) and Block { index: @index, bits }.has(number) }
+
+  both = @bits & bits
+  spec first = @index * 32 + u32(both.trailing_zeros() & 31)
+  prove if both != 0 { @has(first) and Block { index: @index, bits }.has(first) }
+  both != 0
+}
+
+inline fn Block.masked(self, bits: u32) -> Block {
+  claim every number: u32 {
+    result.has(number) == (@has(number) and Block { index: @index, bits }.has(number))
+  }
+
+  Block { index: @index, bits: @bits & bits }
+}
+
+// Returns the members from `first` up to `end`.
+pub fn SparseSet.within(self, first: Int, end: Int) -> SparseSet {
+  claim every number: u32 {
+    result.has(number) == (@has(number) and first <= number < end)
+  }
+
+  var blocks = List<Block>()
+  for done, block in @blocks {
+    invariant every number: u32 {
+      is_in(blocks, number) == (is_in(@blocks[..done], number) and first <= number < end)
+    }
+
+    kept = block.within(first, end)
+    if kept.bits != 0 { blocks.push(kept) }
+  }
+
+  SparseSet { blocks }
+}
+
+inline fn Block.within(self, first: Int, end: Int) -> Block {
+  claim every number: u32 {
+    result.has(number) == (@has(number) and first <= number < end)
+  }
+
+  Block { index: @index, bits: @bits & @bits_below(end) & ~@bits_below(first) }
+}
+
+// Returns a bit for each number in the block's range that's below `end`.
+inline fn Block.bits_below(self, end: Int) -> u32 {
+  claim every number: u32 {
+    if @index == number >> 5 { ((result >> (number & 31)) & 1 == 1) == (number < end) }
+  }
+
+  start = Int(@index) * 32
+  if end <= start { return 0 }
+  if end >= start + 32 { u32.max_value() } else { (u32(1) << (end - start)) - 1 }
+}
+
+// Returns the members, from the smallest up.
+pub fn SparseSet.list(self) -> List<u32> {
+  claim every number: u32 { result.has(number) == @has(number) }
+
+  var numbers = List<u32>()
+  for done, block in @blocks {
+    invariant every number: u32 { numbers.has(number) == is_in(@blocks[..done], number) }
+
+    block.list(edit numbers)
+  }
+
+  numbers
+}
+
+inline fn Block.list(self, edit numbers: List<u32>) {
+  claim every number: u32 {
+    numbers.has(number) == ((old numbers).has(number) or @has(number))
+  }
+
+  for bit in 0..32 {
+    invariant every number: u32 {
+      numbers.has(number) == ((old numbers).has(number) or (@has(number) and (number & 31) < bit))
+    }
+
+    if (@bits >> bit) & 1 == 1 { numbers.push(@index * 32 + u32(bit)) }
+  }
 }
 
 pub fn SparseSet.clear(edit self) { @blocks.clear() }

@@ -1,7 +1,7 @@
 // This spans some 20 blocks, so that numbers often share one, and often don't.
-type Small = u32 where it < 640
+pub type Small = u32 where it < 640
 
-fn set_of(numbers: [u32]) -> SparseSet {
+pub fn set_of(numbers: [u32]) -> SparseSet {
   var set = SparseSet.new()
   for number in numbers { set.add(number) }
   set
@@ -41,4 +41,19 @@ test "members are named once each, from the smallest up" (numbers: List<Small>) 
   for number in 0..640 { names.push(" {number}") }
   set_of(numbers.map(number => u32(number))).add_names(names, edit out)
   expect out.utf8_lossy() == Set.of(numbers).keys().sorted().map(number => " {number}").join("")
+}
+
+test "comparing and narrowing sets agree with a Set" (
+  a: List<Small>,
+  b: List<Small>,
+  ends: (Small, Small),
+) {
+  (first, second) = (a.map(number => u32(number)), b.map(number => u32(number)))
+  (one, other) = (set_of(first), set_of(second))
+  expect one.list() == Set.of(first).keys().sorted()
+  expect one.common(other) == set_of(first.filter(number => second.has(number)))
+  expect one.within(ends.0, ends.1) == set_of(first.filter(number => ends.0 <= number < ends.1))
+  expect one.has_all(other) == second.all(number => first.has(number))
+  expect set_of(first + second).has_all(other)
+  for number in first + second { expect one.search(number) == first.has(number) }
 }
