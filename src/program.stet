@@ -54,6 +54,8 @@ pub data Program {
 
 pub fn Program.has(self, place: Place) -> Bool { Int(place) < @place_names.size }
 
+pub fn Program.is_variable(self, place: Place) -> Bool { @object_count <= Int(place) and @has(place) }
+
 pub fn Program.has_fields(self) -> Bool { @field_names.size > 1 }
 
 // Returns none for a function, which has nothing to load or store.
