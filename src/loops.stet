@@ -15,7 +15,7 @@ pub spec fn Graph.has_edge(self, from: u32, to: u32) -> Bool {
     and successors.has(to)
 }
 
-inline fn Graph.successors(self, from: u32) -> [u32] {
+pub inline fn Graph.successors(self, from: u32) -> [u32] {
   claim every to in result { @leads(from, to) }
 
   @pages[from / nodes_in_page].at(from % nodes_in_page)

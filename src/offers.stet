@@ -63,7 +63,7 @@ pub fn Offers.all(take leaves: List<Offers>) -> Offers {
   tree_of(leaves)
 }
 
-spec fn has_just(whole: Offers, parts: [Offers]) -> Bool {
+pub spec fn has_just(whole: Offers, parts: [Offers]) -> Bool {
   every via: u32 {
     every value: u32 {
       whole.has(via, value) == any part in parts { part.has(via, value) }

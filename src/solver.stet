@@ -33,6 +33,10 @@ const mail_for_threads = 256
 // of those than there are facts.
 pub type Detail = references | fields
 
+pub fn Detail.keeps(self, program: Program, place: Place, field: Field) -> Bool {
+  self is :fields or (field == any_field and program.is_variable(place))
+}
+
 // `opened` has the links that were added. Each follows from the wiring and the links before it, so
 // an explanation that works back through them can't go in a circle.
 pub type Solution {

@@ -343,6 +343,11 @@ inline fn holds(blocks: [Block], at: Int, index: u32) -> Bool {
 // Returns the first position from `start` on whose index is at least `index`. The stride doubles,
 // so that adding a few numbers to a large set doesn't read all of it.
 inline fn seek(blocks: [Block], start: Int, index: u32) -> Int {
+  // In sets of a like size, it's usually one of the first two.
+  if start + 1 < blocks.size and blocks[start + 1].index >= index {
+    return start + Int(blocks[start].index < index)
+  }
+
   var at = start, stride = 1
   while at + stride <= blocks.size and blocks[at + stride - 1].index < index {
     at += stride
