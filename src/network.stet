@@ -28,7 +28,7 @@ pub type Network {
 
 // A step from one of the program's places, a cell or an origin to another. If its fact goes through
 // a pointer, that has to point to `through`, and the flows before `limit` are enough to show it.
-pub data Crossing { from: Place, to: Place, fact: FactId, through: Target?, limit: FlowId }
+pub data Crossing { from: Place, to: Place, fact: FactId, through: Target?, limit: FlowId = 0 }
 
 pub fn Network.new(program: Program, take flows: Flows) -> Network {
   first_origin = flows.place_count

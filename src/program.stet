@@ -54,7 +54,9 @@ pub data Program {
 
 pub fn Program.has(self, place: Place) -> Bool { Int(place) < @place_names.size }
 
-pub fn Program.is_variable(self, place: Place) -> Bool { @object_count <= Int(place) and @has(place) }
+pub fn Program.is_variable(self, place: Place) -> Bool {
+  @object_count <= Int(place) and @has(place)
+}
 
 pub fn Program.has_fields(self) -> Bool { @field_names.size > 1 }
 

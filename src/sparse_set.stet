@@ -188,6 +188,11 @@ inline fn Block.list(self, edit numbers: List<u32>) {
   }
 }
 
+pub fn SparseSet.first(self) -> u32? {
+  block = try @blocks.first()
+  block.index * 32 + u32(block.bits.trailing_zeros())
+}
+
 pub fn SparseSet.clear(edit self) { @blocks.clear() }
 
 pub fn SparseSet.count(self) -> Int { @blocks.sum(block => Int(block.bits.count_ones())) }

@@ -51,6 +51,7 @@ test "comparing and narrowing sets agree with a Set" (
   (first, second) = (a.map(number => u32(number)), b.map(number => u32(number)))
   (one, other) = (set_of(first), set_of(second))
   expect one.list() == Set.of(first).keys().sorted()
+  expect one.first() == first.min()
   expect one.common(other) == set_of(first.filter(number => second.has(number)))
   expect one.within(ends.0, ends.1) == set_of(first.filter(number => ends.0 <= number < ends.1))
   expect one.has_all(other) == second.all(number => first.has(number))

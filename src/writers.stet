@@ -2,6 +2,7 @@
 import ./chain { Chain, Step }
 import ./network { Crossing, FlowId, Network }
 import ./program { Fact, FactId, Field, FunctionId, Place, Program, Subject, Target, may_be_same }
+import ./retracing { Trail }
 import ./routes { Finder, Tree }
 import ./rules { PointsTo, may_change }
 import ./solver { Solution }
@@ -109,7 +110,8 @@ fn by_function(program: Program, stores: [FactId]) -> List<Writer> {
 
 // `known` has the steps that have been worked out, for chains to share. Each comes after those that
 // it relies on, and names them by their positions there.
-pub type Explainer { pub readonly subject: Subject, pub readonly known: Map<PointsTo, Step> }
+pub type Explainer { pub readonly subject: Subject, pub readonly known: Known }
+pub type Known = Map<PointsTo, Step>
 
 // Pointers can depend on each other to any depth, so the work is kept on a stack of these.
 type Task = derive(PointsTo, limit: FlowId) | record(Crossing, source: PointsTo)
@@ -124,8 +126,32 @@ pub fn Explainer.add(edit self, program: Program, network: Network, tree: Tree, 
 
   var finder = Finder.new(network)
   for store in stores {
-    @derive(program, network, tree, pointer_of(program, store), edit finder)
+    goal = pointer_of(program, store)
+    route = tree.route(network, goal, place => @known.has(PointsTo { place, target: tree.target }))
+    @follow(program, route, (wanted, limit, known) => {
+      target = wanted.target
+      finder.route(network, target, wanted.place, limit, place => known.has(PointsTo {
+        place,
+        target,
+      }))
+    })
   }
+}
+
+// Does what `add` does, for a program that the dense solver solved.
+pub fn Explainer.retrace(edit self, program: Program, trail: Trail, stores: [FactId]) {
+  claim @subject == old @subject
+
+  for store in stores {
+    goal = PointsTo { place: pointer_of(program, store), target: @subject.object }
+    route = route_on(program, trail, goal, @known)
+    @follow(program, route, (wanted, _, known) => route_on(program, trail, wanted, known))
+  }
+}
+
+fn route_on(program: Program, trail: Trail, wanted: PointsTo, known: Known) -> List<Crossing> {
+  target = wanted.target
+  trail.route(program, target, wanted.place, place => known.has(PointsTo { place, target }))
 }
 
 // Scratch space for picking out one chain's steps. `positions` says where those of the latest chain
@@ -179,29 +205,22 @@ fn pointer_of(program: Program, fact: FactId) -> Place {
   pointer
 }
 
-// A route may cross a flow that was opened through a pointer, and then that pointer's target needs
-// a route too. It has one among earlier flows, so this comes to an end.
-fn Explainer.derive(
+// Records the steps of the object's route. That may cross a flow that was opened through a pointer,
+// and then that pointer's target needs a route too. It has one among earlier flows, so this comes
+// to an end.
+fn Explainer.follow(
   edit self,
   program: Program,
-  network: Network,
-  tree: Tree,
-  goal: Place,
-  edit finder: Finder,
+  route: [Crossing],
+  find_route: fn(PointsTo, FlowId, Known) -> List<Crossing>,
 ) {
   var tasks = List<Task>()
-  route = tree.route(network, goal, place => @known.has(PointsTo { place, target: tree.target }))
-  plan(program, route, tree.target, edit tasks)
+  plan(program, route, @subject.object, edit tasks)
   while tasks.pop() is some(task) {
     match task {
       :record(crossed, source) => @record(program, crossed, source)
       :derive(wanted, limit) => if not @known.has(wanted) {
-        target = wanted.target
-        found = finder.route(network, target, wanted.place, limit, place => {
-          @known.has(PointsTo { place, target })
-        })
-
-        plan(program, found, target, edit tasks)
+        plan(program, find_route(wanted, limit, @known), wanted.target, edit tasks)
       }
     }
   }
