@@ -33,8 +33,16 @@ pub data Found { hubs: Set<NodeId>, larger: Set<NodeId> = Set(), objects: Set<Ta
 // those, and the object's stand-in there.
 type Class { crowd: Int, stand_in: Target }
 
-// A crowd has more stand-ins the later it comes, so those with the most ports come first.
-pub fn census(program: Program, solution: Solution) -> List<Crowd> {
+// The work is added up after each batch of this many crowds.
+const crowds_in_batch = 256
+
+// A crowd has more stand-ins the later it comes, so those with the most ports come first. The rest
+// are left out once the crowds' work comes to more than `most_work`.
+pub fn census(
+  program: Program,
+  solution: Solution,
+  most_work: Int = Int.max_value(),
+) -> List<Crowd> {
   claim every crowd in result { crowd.is_right(program, solution) }
   claim share_stand_ins(result)
 
@@ -44,16 +52,29 @@ pub fn census(program: Program, solution: Solution) -> List<Crowd> {
 
   nodes.sort_by_int(node => -spare_ports[node].size)
   var classes = List.filled(program.object_count, Class { crowd: -1, stand_in: Target(0) })
-  var crowds = List<Crowd>()
-  for crowd in take parallel.map(nodes, node => Crowd.new(program, solution, node)) {
-    // The classes tell apart any two objects that some crowd so far does.
+  var crowds = List<Crowd>(), work = 0
+  while crowds.size < nodes.size and work <= most_work {
     invariant every done in crowds { done.is_right(program, solution) }
     invariant share_stand_ins(crowds) and are_classes_of(classes, crowds)
 
-    add_with_stand_ins(crowd, edit classes, edit crowds)
+    batch = nodes[crowds.size..].first_items(crowds_in_batch)
+    for crowd in take parallel.map(batch, node => Crowd.new(program, solution, node)) {
+      // The classes tell apart any two objects that some crowd so far does.
+      invariant every done in crowds { done.is_right(program, solution) }
+      invariant share_stand_ins(crowds) and are_classes_of(classes, crowds)
+
+      add_with_stand_ins(crowd, edit classes, edit crowds)
+      work += crowds[crowds.size - 1].work(solution.detail)
+    }
   }
 
   crowds
+}
+
+// About how many members were read to find it, and how many wants it has.
+pub fn Crowd.work(self, detail: Detail) -> Int {
+  owners = if detail is :fields { @found.objects.size } else { @stand_ins.size }
+  @found.hubs.size + @found.objects.size + (@ports.size + 1) * (@found.larger.size + owners + 1)
 }
 
 fn Crowd.new(program: Program, solution: Solution, node: NodeId) -> Crowd {

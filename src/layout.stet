@@ -33,6 +33,11 @@ pub data Tuning {
   // A search for loops reads the whole graph. So the next one waits until the rounds have done this
   // much work for each of its nodes and edges, which keeps the searches to a share of the time.
   patience: Int = 1,
+
+  // The solver gives up once it has handled about this many members and links. But a deep program
+  // takes many light rounds however it's solved, so some work in each round is free.
+  allowance: Int = Int.max_value(),
+  free_work: Int = 8192,
 }
 
 pub data Layout {
@@ -58,6 +63,10 @@ pub fn Layout.new(
 }
 
 pub fn Layout.shard_count(self) -> Size { 1 << @shard_bits }
+
+// The shards can't see each other's work during a round, so each may use only part of the
+// allowance.
+pub fn Layout.round_allowance(self) -> Int { @tuning.allowance >> min(@shard_bits, 4) }
 
 pub fn Layout.owner(self, node: NodeId) -> Int {
   (Int(node) >> @tuning.stripe_bits) & (@shard_count() - 1)

@@ -3,12 +3,12 @@
 part proofs/listing
 
 import parallel
+import ./analysis { Analysis }
 import ./output
 import ./ports { NodeId }
 import ./program { Fact, Field, FunctionId, Place, Program, Target, any_field }
 import ./rows { Rows }
 import ./rules { is_derivable_in }
-import ./solver { Solution }
 import ./sparse_set { SparseSet }
 import ./targets { Span, Targets }
 import ./wording
@@ -56,8 +56,8 @@ type Draft {
     if known is some(set) { set < @nodes.size and Int(@nodes[set]) == node }
   }
 
-pub fn of_references(program: Program, solution: Solution) -> Listing {
-  proved require solution.is_exact(program), solution.detail is :fields
+pub fn of_references(program: Program, solved: Analysis) -> Listing {
+  proved require solved.is_exact(program), solved.detail() is :fields
   claim identical(result.program, program) and result.wanted == Span.all(program)
 
   // Each reference or field that may point to something has a line, and each line has its label.
@@ -69,7 +69,7 @@ pub fn of_references(program: Program, solution: Solution) -> Listing {
 
   claim every line in result.lines { line.has_label(program) }
 
-  var draft = Draft.new(solution), head = List<u8>(), function = -1
+  var draft = Draft.new(solved), head = List<u8>(), function = -1
   places = program.places_by_label()
   for at, place in places {
     invariant every done in places[..at] { is_listed(program, draft.lines, done, any_field) }
@@ -83,18 +83,11 @@ pub fn of_references(program: Program, solution: Solution) -> Listing {
       draft.add_topic(Subject { kind: :function, name: program.functions[function].name })
     }
 
-    draft.add_reference(
-      program,
-      solution,
-      place,
-      any_field,
-      FunctionId(max(function, 0)),
-      edit head,
-    )
+    draft.add_reference(program, solved, place, any_field, FunctionId(max(function, 0)), edit head)
   }
 
   // Topics are sorted by subject before they're printed, so these follow their objects' own lines.
-  cells = solution.layout.nodes.cells_in_order()
+  cells = solved.cells_in_order(program)
   for at, cell in cells {
     invariant every done in places { is_listed(program, draft.lines, done, any_field) }
     invariant every done in cells[..at] {
@@ -105,33 +98,33 @@ pub fn of_references(program: Program, solution: Solution) -> Listing {
 
     if cell.field == any_field { continue }
     draft.add_topic(Subject { kind: :object, name: program.place_names[cell.contents] })
-    draft.add_reference(program, solution, cell.contents, cell.field, FunctionId(0), edit head)
+    draft.add_reference(program, solved, cell.contents, cell.field, FunctionId(0), edit head)
   }
 
-  draft.finish(program, solution, Span.all(program))
+  draft.finish(program, solved, Span.all(program))
 }
 
-pub fn of_calls(program: Program, solution: Solution) -> Listing {
-  proved require solution.is_exact(program)
+pub fn of_calls(program: Program, solved: Analysis) -> Listing {
+  proved require solved.is_exact(program)
   claim identical(result.program, program) and result.wanted == Span.functions(program)
 
   // Each indirect call has a line, which cites it and is about the reference that it calls.
   claim result.lines == program.facts.flat_map(fact => call_line(fact))
 
-  var draft = Draft.new(solution), head = List<u8>()
+  var draft = Draft.new(solved), head = List<u8>()
   for fact in program.facts {
     :call_through(pointer, _) = fact.action else continue
     draft.add_topic(Subject { kind: :function, name: program.functions[fact.function].name })
     head.clear()
     fact.add_citation(edit head)
-    draft.add_line(program, solution, head, pointer, any_field)
+    draft.add_line(program, solved, head, pointer, any_field)
   }
 
-  draft.finish(program, solution, Span.functions(program))
+  draft.finish(program, solved, Span.functions(program))
 }
 
-fn Draft.new(solution: Solution) -> Draft {
-  Draft { by_node: SideTable.with_size(solution.layout.nodes.count(), none) }
+fn Draft.new(solved: Analysis) -> Draft {
+  Draft { by_node: SideTable.with_size(solved.node_count(), none) }
 }
 
 fn Draft.add_topic(edit self, take subject: Subject) {
@@ -142,15 +135,14 @@ fn Draft.add_topic(edit self, take subject: Subject) {
 inline fn Draft.add_reference(
   edit self,
   program: Program,
-  solution: Solution,
+  solved: Analysis,
   place: Place,
   field: Field,
   likely_owner: FunctionId,
   edit head: List<u8>,
 ) {
-  proved require solution.is_exact(program), @has_nodes_from(program, solution)
-  proved require solution.keeps_field(field)
-  claim @has_nodes_from(program, solution) and is_listed(program, @lines, place, field)
+  proved require solved.is_exact(program), @has_nodes_from(program, solved)
+  claim @has_nodes_from(program, solved) and is_listed(program, @lines, place, field)
   claim @lines == old @lines
     or @lines
       == old @lines + [
@@ -161,27 +153,26 @@ inline fn Draft.add_reference(
         },
       ]
 
-  node = solution.node_for(program, place, field)
-  proof solution.a_set_is_its_members(node)
-  if solution.members(node).count == 0 { return }
+  node = solved.node_for(program, place, field)
+  if solved.is_empty(node) { return }
   head.clear()
   program.add_place_label(place, edit head, likely_owner)
   program.add_field_label(field, edit head)
-  @add_line(program, solution, head, place, field)
+  @add_line(program, solved, head, place, field)
 }
 
 inline fn Draft.add_line(
   edit self,
   program: Program,
-  solution: Solution,
+  solved: Analysis,
   head: [u8],
   place: Place,
   field: Field,
 ) {
-  proved require @has_nodes_from(program, solution), solution.keeps_field(field)
-  claim @has_nodes_from(program, solution) and @lines == old @lines + [Line { head, place, field }]
+  proved require @has_nodes_from(program, solved)
+  claim @has_nodes_from(program, solved) and @lines == old @lines + [Line { head, place, field }]
 
-  node = solution.node_for(program, place, field)
+  node = solved.node_for(program, place, field)
   set = @by_node[node] else u32(@nodes.size)
   if set == @nodes.size {
     @nodes.push(node)
@@ -194,11 +185,11 @@ inline fn Draft.add_line(
   @topics[@topics.size - 1].end_line = @sets.size
 }
 
-fn Draft.finish(take self, program: Program, solution: Solution, wanted: Span) -> Listing {
-  proved require solution.is_exact(program), @has_nodes_from(program, solution)
+fn Draft.finish(take self, program: Program, solved: Analysis, wanted: Span) -> Listing {
+  proved require solved.is_exact(program), @has_nodes_from(program, solved)
   claim identical(result.program, program) and result.wanted == wanted and result.lines == @lines
 
-  targets = Targets.new(solution, @nodes, wanted)
+  targets = solved.targets(@nodes, wanted)
   Listing {
     topics: weigh(take @topics, @sets, targets),
     lines: @lines,

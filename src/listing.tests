@@ -1,3 +1,4 @@
+import ./dense
 import ./loading
 import ./model
 import ./plain_loading
@@ -6,10 +7,18 @@ import ./survey { Survey }
 
 // Returns what `points-to` prints if each part is solved by itself.
 fn references(text: Str, tuning: Int) -> Text {
+  is_dense = each(false, true)
   survey = Survey.new([text])
   listings = survey.all_parts(least_size: 1).map(sections => {
     program = loading.program_of(sections)
-    of_references(program, solver.solve(program, solver.small_tuning(tuning, patience: 1), :fields))
+    of_references(
+      program,
+      if is_dense {
+        :dense(dense.solve(program, :fields, dense.plenty) else panic("there's plenty"), :fields)
+      } else {
+        :sparse(solver.solve(program, solver.small_tuning(tuning, patience: 1), :fields))
+      },
+    )
   })
 
   batches = Batches.new(listings)

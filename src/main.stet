@@ -4,6 +4,7 @@ import cores
 import io
 import parallel
 import system
+import ./analysis
 import ./excerpt { Excerpt }
 import ./listing { Listing }
 import ./loading
@@ -11,7 +12,6 @@ import ./program { Subject }
 import ./reading
 import ./report
 import ./skipping { Skips }
-import ./solver
 import ./survey { Survey }
 
 // The runtime starts at most 256 threads.
@@ -70,9 +70,9 @@ fn listings_of(pieces: [Text], wants_calls: Bool) -> List<Listing> uses nothing 
   parallel.map(survey_of(pieces).all_parts(), sections => {
     program = loading.program_of(sections)
     if wants_calls {
-      listing.of_calls(program, solver.solve(program))
+      listing.of_calls(program, analysis.of(program))
     } else {
-      listing.of_references(program, solver.solve(program, detail: :fields))
+      listing.of_references(program, analysis.of(program, detail: :fields))
     }
   })
 }
@@ -91,7 +91,7 @@ fn run(options: Options) {
       object = program.find_object(name) else fail Failure.bad_facts("no fact allocates {name}")
       refuse_typos(typos)
       subject = Subject { object, field: program.number_field(field_name else "") }
-      report.writers_of(program, solver.solve(program), subject, Skips.new(program, options.skip))
+      report.writers_of(program, analysis.of(program), subject, Skips.new(program, options.skip))
     }
     :points_to(facts) | :calls(facts) => {
       pieces = read_facts(facts)

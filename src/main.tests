@@ -964,3 +964,112 @@ test "a struct that's allocated in three places keeps them apart" with scenarios
     expect run_command("points-to -", input: facts) == printed(expected)
   })
 }
+
+test "what's hung on an argument and loaded from it is passed on" with scenarios {
+  facts = """
+    fn main()
+    main: p = new Config
+    main: f0(p)
+    fn f0(p)
+    f0: n = new O0
+    f0: *p = n
+    f0: x = *p
+    f0: f1(n)
+    f0: f2(x)
+    fn f1(p)
+    f1: n = new O1
+    f1: *p = n
+    f1: x = *p
+    f1: f2(n)
+    fn f2(p)
+    f2: n = new O2
+    f2: *p = n
+    f2: x = *p
+    """
+  expected = """
+    *Config -> O0
+    *O0 -> O1 O2
+    *O1 -> O2
+    f0.n -> O0
+    f0.p -> Config
+    f0.x -> O0
+    f1.n -> O1
+    f1.p -> O0
+    f1.x -> O1 O2
+    f2.n -> O2
+    f2.p -> O0 O1
+    f2.x -> O1 O2
+    main.p -> Config
+    """
+  with_tool(() => {
+    expect run_command("points-to -", input: facts) == printed(expected)
+  })
+}
+
+test "memcpy lets a call through any field reach what was copied" with scenarios {
+  facts = """
+    fn memcpy(d, s)
+    memcpy: t = *s
+    memcpy: *d = t
+    fn start()
+    fn stop()
+    fn main()
+    main: a = new A
+    main: b = new B
+    main: c = new C
+    main: f = &start
+    main: g = &stop
+    main: a->open = f
+    main: c->close = g
+    main: memcpy(b, a)
+    main: x = b->close
+    main: (*x)()
+    main: y = a->close
+    main: (*y)()
+    main: z = c->close
+    main: (*z)()
+    """
+  expected = """
+    line 16: main: (*x)() -> start()
+    line 18: main: (*y)() -> nothing
+    line 20: main: (*z)() -> stop()
+    """
+  with_tool(() => {
+    expect run_command("calls -", input: facts) == printed(expected)
+  })
+}
+
+test "a test's own struct gets only the fields that are set below it" with scenarios {
+  facts = """
+    fn main()
+    main: app = new App0
+    main: f0(app)
+    fn f0(app)
+    f0: o = new O0
+    f0: app->m1 = o
+    f0: f1(app)
+    fn f1(app)
+    f1: o = new O1
+    f1: app->m2 = o
+    fn test_1()
+    test_1: a = new Mock1
+    test_1: f1(a)
+    test_1: x = a->m1
+    test_1: y = a->m2
+    """
+  expected = """
+    *App0.m1 -> O0
+    *App0.m2 -> O1
+    *Mock1.m2 -> O1
+    f0.app -> App0
+    f0.o -> O0
+    f1.app -> App0 Mock1
+    f1.o -> O1
+    main.app -> App0
+    test_1.a -> Mock1
+    test_1.y -> O1
+    """
+  with_tool(() => {
+    expect run_command("points-to -", input: facts) == printed(expected)
+  })
+}

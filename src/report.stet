@@ -1,14 +1,15 @@
 // Words the answer to `writers`, and prints it.
 import io
+import ./analysis { Analysis, Evidence }
 import ./chain { Chain, Step }
 import ./network { Network }
 import ./output
 import ./program { FactId, FunctionId, Program, Subject }
+import ./retracing { Trail }
 import ./routes { Tree }
 import ./rows { Rows }
 import ./rules { may_change }
 import ./skipping { Skips }
-import ./solver { Flows, Solution }
 import ./wording
 import ./writers { Explainer, Picker, Writer }
 
@@ -35,14 +36,14 @@ spec fn Group.is_for(self, program: Program) -> Bool {
 
 // Prints each function that may change the subject, with a chain for one of its stores. One that's
 // skipped is only named.
-pub fn writers_of(program: Program, take solution: Solution, subject: Subject, skips: Skips) {
-  proved require solution.is_exact(program)
+pub fn writers_of(program: Program, take solved: Analysis, subject: Subject, skips: Skips) {
+  proved require solved.is_exact(program)
 
-  found = writers.find(program, solution, subject)
+  found = writers.find(program, solved, subject)
   name = program.subject_label(subject)
   io.write_stdout("{found.size.with_noun("function", "functions")} may change {name}\n")
 
-  flows = solution.into_flows()
+  evidence = solved.into_evidence()
   var (shown, skipped) = skips.set_apart(found)
   spec unmarked = shown
   bypass = skips.bypass(program, subject, edit shown)
@@ -54,7 +55,7 @@ pub fn writers_of(program: Program, take solution: Solution, subject: Subject, s
   }
 
   shares = shown.chunks(max(shown.size.ceil_div(most_groups), smallest_group)).list()
-  groups = groups_for(program, flows, bypass, subject, shares)
+  groups = groups_for(program, evidence, bypass, subject, shares)
   batches = batches_for(program, groups, shares)
   output.print_in_order(batches.size, number => {
     Batch { group, first, end } = batches[number]
@@ -94,8 +95,8 @@ fn batches_for(program: Program, groups: [Group], shares: [[Writer]]) -> List<Ba
 
 fn groups_for(
   program: Program,
-  take flows: Flows,
-  take bypass: Flows?,
+  take evidence: Evidence,
+  take bypass: Evidence?,
   subject: Subject,
   shares: [[Writer]],
 ) -> List<Group> uses nothing {
@@ -103,11 +104,11 @@ fn groups_for(
 
   var groups = shares.map(_ => Group { explainer: Explainer.new(subject), phrases: Rows.new() })
   match take bypass {
-    none => add_writers(program, flows, subject, shares, _ => true, edit groups)
+    none => add_writers(program, evidence, subject, shares, _ => true, edit groups)
     some(clear) => {
       // Those that need no skipped line come first, so that they can't share a step that cites one.
       add_writers(program, clear, subject, shares, writer => not writer.needs_skipped, edit groups)
-      add_writers(program, flows, subject, shares, writer => writer.needs_skipped, edit groups)
+      add_writers(program, evidence, subject, shares, writer => writer.needs_skipped, edit groups)
     }
   }
 
@@ -118,7 +119,7 @@ fn groups_for(
 // Has each group work out the steps for some of the writers in its share.
 fn add_writers(
   program: Program,
-  take flows: Flows,
+  take evidence: Evidence,
   subject: Subject,
   shares: [[Writer]],
   is_wanted: fn(Writer) -> Bool,
@@ -127,9 +128,19 @@ fn add_writers(
   stores = shares.map(own => own.filter(is_wanted).map(writer => writer.stores[0]))
   if stores.all(own => own.is_empty()) { return }
 
-  network = Network.new(program, flows)
-  tree = Tree.new(network, subject.object)
-  groups.parallel_each((at, edit group) => group.explainer.add(program, network, tree, stores[at]))
+  match take evidence {
+    :flows(flows) => {
+      network = Network.new(program, flows)
+      tree = Tree.new(network, subject.object)
+      groups.parallel_each((at, edit group) => {
+        group.explainer.add(program, network, tree, stores[at])
+      })
+    }
+    :rounds(closure) => {
+      trail = Trail.new(closure)
+      groups.parallel_each((at, edit group) => group.explainer.retrace(program, trail, stores[at]))
+    }
+  }
 }
 
 fn phrases_for(program: Program, explainer: Explainer) -> Rows<u8> {

@@ -8,6 +8,10 @@ import ./transfers { feeds, may_have }
 // `blocks` limits how many are in memory at once.
 pub data Allowance { rounds: Int, steps: Int, blocks: Int }
 
+pub fn Allowance.times(self, scale: Int) -> Allowance {
+  Allowance { rounds: scale * @rounds, steps: scale * @steps, blocks: scale * @blocks }
+}
+
 // `ids` has a set for each place, and then for each origin. `steps` leaves out the pool's work.
 pub data Sets { pool: Pool, ids: List<SetId>, allowance: Allowance, steps: Int = 0 }
 

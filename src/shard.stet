@@ -139,6 +139,7 @@ inline fn Shard.join(edit self, layout: Layout, edge: Edge, edit outbox: Outbox)
   claim @is_allowed(layout), outbox.is_allowed(layout)
 
   slot = @slot(layout, edge.from)
+  if outbox.gives_up(layout.round_allowance()) { return false }
   if not @entries[slot].successors.add(u32(edge.to)) { return false }
 
   @new_edges += 1
@@ -174,6 +175,7 @@ inline fn Shard.send(
   while next is some(id) {
     invariant @is_allowed(layout), outbox.is_allowed(layout), layout.nodes.may_list(node, next)
 
+    if outbox.gives_up(layout.round_allowance()) { return }
     port = layout.nodes.ports[id]
     @link_port(program, layout, node, port.role, port.place, edit outbox, first)
     next = port.next
@@ -181,6 +183,7 @@ inline fn Shard.send(
 
   if layout.nodes.spare_ports.get(node) is some(spare) and not @leaves_to_census(layout, node) {
     for _, id in spare {
+      if outbox.gives_up(layout.round_allowance()) { return }
       port = layout.nodes.ports[id]
       @link_port(program, layout, node, port.role, port.place, edit outbox, first)
     }
@@ -190,6 +193,8 @@ inline fn Shard.send(
   if layout.nodes.watchers.get(node) is some(crowds) {
     for position in first..end {
       :target(target) = layout.meaning(@entries[slot].members.at(position)) else continue
+      if outbox.gives_up(layout.round_allowance()) { return }
+      outbox.charge(crowds.size)
       for crowd in crowds { outbox.link_cells(program, layout, crowd, target) }
     }
   }
@@ -198,6 +203,7 @@ inline fn Shard.send(
   is_hub = layout.is_hub(node, end, @entries[slot].successors.count)
   @entries[slot].is_hub = is_hub
   for at in 0..Int(@entries[slot].successors.count) {
+    if outbox.gives_up(layout.round_allowance()) { return }
     to = NodeId(@entries[slot].successors.at(at))
     if is_hub {
       @deliver(layout, to, layout.hub_member(node), edit outbox)
@@ -231,6 +237,7 @@ inline fn Shard.deliver(
   proved require layout.allows_member(to, member)
   claim @is_allowed(layout), outbox.is_allowed(layout)
 
+  outbox.charge(1)
   if layout.owner(to) != @number {
     outbox.tell(layout, News { to, member })
   } else if member != layout.hub_member(to) {
@@ -339,6 +346,7 @@ inline fn Shard.link(
   proved require layout.is_for(program), layout.may_link(port, role, layout.meaning(member))
   claim @is_allowed(layout), outbox.is_allowed(layout)
 
+  outbox.charge(1)
   match layout.meaning(member) {
     :target(target) => {
       if role.place_in(program, target) is some(other) {

@@ -2,10 +2,10 @@
 //
 // The writers are still those of the whole program. To find chains that cite no skipped line, the
 // program is solved a second time, without those lines.
+import ./analysis { Evidence }
 import ./chain { Chain, a_valid_chain_is_derivable }
 import ./program { Fact, FactId, FunctionId, Program, Subject }
 import ./rules { may_change }
-import ./solver { Flows }
 import ./writers { Writer }
 
 pub type Skips { functions: Set<FunctionId> }
@@ -60,9 +60,9 @@ pub fn Skips.set_apart(self, take found: List<Writer>) -> (List<Writer>, List<Fu
   (found, skipped)
 }
 
-// Returns the flows that need no skipped line, or none if there's nothing to avoid. A writer that
-// they can explain has such a store put first, and any other is marked.
-pub fn Skips.bypass(self, program: Program, subject: Subject, edit shown: [Writer]) -> Flows?
+// Returns evidence that needs no skipped line, or none if there's nothing to avoid. A writer that
+// it can explain has such a store put first, and any other is marked.
+pub fn Skips.bypass(self, program: Program, subject: Subject, edit shown: [Writer]) -> Evidence?
     uses nothing {
   proved require every writer in shown {
     writer.owns_its_stores(program) and not @has(writer.function) and not writer.needs_skipped
@@ -76,8 +76,8 @@ pub fn Skips.bypass(self, program: Program, subject: Subject, edit shown: [Write
 
   if @functions.is_empty() or shown.is_empty() { return none }
   rest = @rest_of(program)
-  solution = solver.solve(rest)
-  clear = Set.of(writers.stores_to(rest, solution, subject))
+  solved = analysis.of(rest)
+  clear = Set.of(writers.stores_to(rest, solved, subject))
   prove every chain: Chain {
     if chain.is_valid(program)
         and chain.subject == subject
@@ -90,7 +90,7 @@ pub fn Skips.bypass(self, program: Program, subject: Subject, edit shown: [Write
   }
 
   for edit writer in shown { lead_with_one_of(clear, edit writer) }
-  solution.into_flows()
+  solved.into_evidence()
 }
 
 pub spec fn Skips.is_rightly_marked(
@@ -124,7 +124,7 @@ fn lead_with_one_of(clear: Set<FactId>, edit writer: Writer) {
 }
 
 // Each skipped fact becomes a copy of a variable to itself, which says nothing. So everything keeps
-// its number, and the flows that are found here can be cited in the whole program.
+// its number, and what's found here can be cited in the whole program.
 fn Skips.rest_of(self, program: Program) -> Program {
   claim @leave(program, result)
 

@@ -29,6 +29,9 @@ import ./wiring { Seed, Wiring, allows_seeds, wire }
 // A round with less mail than this is over before other threads could join it.
 const mail_for_threads = 256
 
+// Adding a node costs about as much as handling this many members or links.
+const node_work = 8
+
 // The set of each field of each object is found only if it's asked for, since there may be far more
 // of those than there are facts.
 pub type Detail = references | fields
@@ -50,10 +53,10 @@ pub type Solution {
 // Each shard has an outbox for the round that's running, and one that the others are reading.
 type Post { mail: List<Outbox>, outboxes: List<Outbox> }
 
-pub fn solve(program: Program, tuning: Tuning = Tuning {}, detail: Detail = :references) -> Solution
-    uses nothing {
+// Returns none if it would take more than the tuning's allowance.
+pub fn attempt(program: Program, tuning: Tuning, detail: Detail) -> Solution? uses nothing {
   // A place points to just what can be derived for it, however the work is divided.
-  claim result.is_exact(program) and result.detail == detail
+  claim if result is some(solution) { solution.is_exact(program) and solution.detail == detail }
 
   var solution = Solution.new(program, tuning, detail)
   empty = List.filled(solution.layout.shard_count(), Outbox.new(solution.layout))
@@ -66,11 +69,12 @@ pub fn solve(program: Program, tuning: Tuning = Tuning {}, detail: Detail = :ref
   solution.share_walks(program, edit post.mail[0])
   solution.post_seeds(edit post.mail[0])
 
-  var opened_at_census: Int? = none
+  var opened_at_census: Int? = none, meter = Meter {}
   while post.count() > 0 {
     invariant solution.is_allowed(program), post.is_allowed(solution.layout)
 
     solution.run_round(program, edit post)
+    if meter.runs_out(post, tuning) { return none }
     may_have_loops = solution.shards.any(shard => shard.new_edges > 0)
     if may_have_loops and solution.shards.sum(shard => shard.work) >= tuning.patience * graph_size {
       graph_size = solution.collapse_loops(program, edit post)
@@ -87,6 +91,7 @@ pub fn solve(program: Program, tuning: Tuning = Tuning {}, detail: Detail = :ref
     }
   }
 
+  if meter.runs_out(post, tuning) { return none }
   proof solution.bounds_make_it_sound(program)
   if not completeness.passes(program, solution) { panic("a solution failed its check") }
   solution
@@ -94,7 +99,7 @@ pub fn solve(program: Program, tuning: Tuning = Tuning {}, detail: Detail = :ref
 
 fn Solution.new(program: Program, tuning: Tuning, detail: Detail) -> Solution {
   claim result.is_allowed(program), result.wiring.is_allowed(result.layout.nodes)
-  claim result.layout.target_count == program.target_names.size
+  claim result.layout.target_count == program.target_names.size, result.detail == detail
 
   (wiring, nodes) = wire(program, tuning.listed_fields)
   layout = Layout.new(nodes, program.target_names.size, tuning, program.has_fields())
@@ -123,6 +128,24 @@ fn Solution.share_walks(edit self, program: Program, edit outbox: Outbox) {
 }
 
 fn Post.count(self) -> Int { @mail.sum(outbox => outbox.count) }
+
+// `owed` is the part of the work so far that counts against the allowance.
+type Meter { work: Int = 0, owed: Int = 0 }
+
+// Adds the work since the last round, and returns whether the solver has to give up.
+fn Meter.runs_out(edit self, post: Post, tuning: Tuning) -> Bool {
+  var work = 0
+  for outboxes in [post.mail[..], post.outboxes[..]] {
+    for outbox in outboxes {
+      if outbox.has_given_up { return true }
+      work += outbox.total_work()
+    }
+  }
+
+  @owed = max(@owed + (work - @work) - tuning.free_work, 0)
+  @work = work
+  @owed > tuning.allowance
+}
 
 fn Solution.post_flows(self, edit mail: [Outbox]) {
   proved require @wiring.is_allowed(@layout.nodes), are_allowed(mail, @layout)
@@ -190,7 +213,9 @@ fn Solution.link_crowds(edit self, program: Program, edit outbox: Outbox) {
   proved require @is_allowed(program), outbox.is_allowed(@layout)
   claim @is_allowed(program), outbox.is_allowed(@layout), @layout.extends(old @layout)
 
-  census = crowds.census(program, self)
+  census = crowds.census(program, self, @layout.tuning.allowance)
+  outbox.charge(census.sum(crowd => crowd.work(@detail)))
+  if outbox.gives_up(@layout.tuning.allowance) { return }
   prove @keeps_to_bounds()
   for crowd in census {
     invariant @is_allowed(program), outbox.is_allowed(@layout), @layout.extends(old @layout)
@@ -204,6 +229,7 @@ fn Solution.link_crowds(edit self, program: Program, edit outbox: Outbox) {
     invariant @is_allowed(program), outbox.is_allowed(@layout), @layout.extends(old @layout)
     invariant every one in census { one.is_allowed(@layout) }
 
+    if outbox.gives_up(@layout.tuning.allowance) { return }
     for hub in crowd.found.hubs { @layout.nodes.watch(hub, crowd.node) }
     for object in crowd.found.objects { outbox.link_cells(program, @layout, crowd.node, object) }
   }
@@ -221,6 +247,7 @@ fn Solution.grant(edit self, program: Program, take wants: List<Want>, edit outb
     invariant @is_allowed(program), outbox.is_allowed(@layout), @layout.extends(old @layout)
     invariant are_wants_allowed(@layout, wants)
 
+    if outbox.gives_up(@layout.tuning.allowance) { break }
     match want.member {
       :target(target) => link_cell(program, target, want.role, want.port, edit @layout, edit outbox)
       :hub(hub) => {
@@ -248,7 +275,9 @@ fn link_cell(
   proved require outbox.is_allowed(layout)
   claim layout.extends(old layout), outbox.is_allowed(layout)
 
+  count = layout.nodes.count()
   cell = layout.nodes.cell(role.cell_in(program, target) else return)
+  outbox.charge(node_work * (layout.nodes.count() - count))
   outbox.request(layout, Request { link: role.link(port, cell), through: target })
 }
 
@@ -267,6 +296,7 @@ fn port_for(
   count = layout.nodes.count()
   layout.nodes.note_want(user, hub)
   port = layout.nodes.port(hub, role, layout.port_level(hub, role, user))
+  outbox.charge(node_work * (layout.nodes.count() - count))
   outbox.request(layout, Request { link: role.link(user, port), through: none })
   if layout.nodes.count() > count { port } else { none }
 }
@@ -407,6 +437,7 @@ fn Solution.link_adopted_ports(edit self, program: Program, moves: [Move], edit 
     invariant @are_shards_allowed(), outbox.is_allowed(@layout)
 
     :adopted(port) = move else continue
+    if outbox.gives_up(@layout.tuning.allowance) { return }
     edit owner = @shards[@layout.owner(port.node)]
     owner.link_port(program, @layout, port.node, port.role, port.place, edit outbox)
   }

@@ -5,6 +5,14 @@ import ./program { Place, Target }
 import ./sparse_set { SparseSet }
 import ./targets { Span, Targets }
 
+pub fn solve(
+  program: Program,
+  tuning: Tuning = Tuning {},
+  detail: Detail = :references,
+) -> Solution {
+  attempt(program, tuning, detail) else panic("its allowance has no end")
+}
+
 // Random programs are small, so they need small stripes and hubs to use those as a large one would.
 pub fn small_tuning(choice: Int, patience: Int) -> Tuning {
   hub_levels = u8([3, 1, 0, 3][choice / 32 % 4])
@@ -237,4 +245,34 @@ test "ports don't multiply at each level when a graph is walked by several field
 test "nor do they multiply when every set is a hub" {
   seed: u32 = 2_074_569_388
   expect_agreement(model.random_model(seed).with_fields(seed), seed, small_tuning(226, 0))
+}
+
+test "wherever its allowance runs out, it gives the right answer or none" (
+  seed: u32,
+  choice: u8,
+  allowance: u16,
+  has_crowds: Bool,
+) {
+  source = if has_crowds { model.random_crowds(seed) } else { model.random_walks(seed) }
+  text = source.file(seed)
+  program = loading.load(text)
+  tuning = small_tuning(choice, 1)
+  solution = attempt(
+    program,
+    Tuning { ..tuning, allowance: allowance % 4096, free_work: 0 },
+    :references,
+  ) else return
+  expect labels(program, solution) == labels(program, solve(program, tuning))
+}
+
+test "it gives up on work that comes all at once, but not on as much that's spread over many rounds" {
+  var wide = "fn f()\nf: p = new o0\n", deep = "fn f()\nf: p0 = n0\n"
+  for n in 0..2000 {
+    wide.add("f: q{n} = p\nf: q{n} = new o{n}\nf: x{n} = *q{n}\n")
+    deep.add("f: n{n} = new o{n}\nf: *n{n} = n{n + 1}\nf: p{n + 1} = *p{n}\n")
+  }
+
+  tuning = Tuning { allowance: 8000, free_work: 32 }
+  expect attempt(loading.load(wide), tuning, :references) is none
+  expect attempt(loading.load(deep), tuning, :references) is not none
 }

@@ -1,8 +1,8 @@
+import ./analysis
 import ./loading
 import ./model
 import ./plain_loading
 import ./program { Subject }
-import ./solver
 import ./writers
 
 // Cuts the text into pieces of this many lines.
@@ -64,7 +64,7 @@ test "each object's part has all of its writers" (seed: u32, size: u8, lines_in_
     :allocate(_, name) = rule else continue
     program = loading.program_of(survey.part_with(name))
     object = program.find_object(name) else panic("the part allocates it")
-    found = writers.find(program, solver.solve(program), Subject { object })
+    found = writers.find(program, analysis.of(program), Subject { object })
     expect found.map(writer => "{program.functions[writer.function].name}")
       == source.writers(world, name)
   }

@@ -68,6 +68,23 @@ pub fn Targets.new(solution: Solution, nodes: [NodeId], wanted: Span) -> Targets
   Targets { hub_counts: hub_sets.map(set => set.count()), hub_sets, parts: rows }
 }
 
+pub fn Targets.of_sets(take sets: List<SparseSet>) -> Targets {
+  claim every at, set in old sets {
+    every target: Target { result.has(at, target) == set.has(u32(target)) }
+  }
+
+  var rows = Rows<Part>.new()
+  for at in 0..sets.size {
+    invariant rows.all.size == at and every done in 0..at {
+      done <= u32.max_value() and rows.all[done] == [Part.hubs(u32(done))]
+    }
+
+    rows.push([:hubs(u32(at))])
+  }
+
+  Targets { hub_counts: sets.map(set => set.count()), hub_sets: sets, parts: rows }
+}
+
 fn sets_of(solution: Solution, hubs: Hubs, wanted: Span) -> List<SparseSet> {
   proved require hubs.have_equal_groups(solution)
   claim are_exact(solution, hubs, wanted, result) and result.size == hubs.loops.groups.all.size

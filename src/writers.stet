@@ -1,11 +1,11 @@
 // Finds the functions that may change an object or one of its fields, and explains each.
+import ./analysis { Analysis }
 import ./chain { Chain, Step }
 import ./network { Crossing, FlowId, Network }
 import ./program { Fact, FactId, Field, FunctionId, Place, Program, Subject, Target, may_be_same }
 import ./retracing { Trail }
 import ./routes { Finder, Tree }
 import ./rules { PointsTo, may_change }
-import ./solver { Solution }
 import ./sparse_set { SparseSet }
 import ./targets { Span, Targets }
 
@@ -13,8 +13,8 @@ import ./targets { Span, Targets }
 // explained without one.
 pub data Writer { function: FunctionId, stores: List<FactId>, needs_skipped: Bool = false }
 
-pub fn find(program: Program, solution: Solution, subject: Subject) -> List<Writer> uses nothing {
-  proved require solution.is_exact(program)
+pub fn find(program: Program, solved: Analysis, subject: Subject) -> List<Writer> uses nothing {
+  proved require solved.is_exact(program)
 
   // A store is listed just if it may change the subject, and then it's under its own function.
   claim every store: FactId {
@@ -23,7 +23,7 @@ pub fn find(program: Program, solution: Solution, subject: Subject) -> List<Writ
 
   claim every writer in result { writer.owns_its_stores(program) and not writer.needs_skipped }
 
-  by_function(program, stores_to(program, solution, subject))
+  by_function(program, stores_to(program, solved, subject))
 }
 
 pub spec fn Writer.owns_its_stores(self, program: Program) -> Bool {
@@ -35,8 +35,8 @@ pub spec fn Writer.is_reordered_from(self, other: Writer) -> Bool {
   @function == other.function and is_permutation(@stores, other.stores)
 }
 
-pub fn stores_to(program: Program, solution: Solution, subject: Subject) -> List<FactId> {
-  proved require solution.is_exact(program)
+pub fn stores_to(program: Program, solved: Analysis, subject: Subject) -> List<FactId> {
+  proved require solved.is_exact(program)
   claim every store: FactId { result.has(store) == may_change(program, store, subject) }
 
   stores = all_stores(program)
@@ -46,8 +46,8 @@ pub fn stores_to(program: Program, solution: Solution, subject: Subject) -> List
     }
   }
 
-  nodes = stores.map(store => solution.node_for(program, store.pointer))
-  sets = Targets.new(solution, nodes, Span.only(subject.object))
+  nodes = stores.map(store => solved.node_for(program, store.pointer))
+  sets = solved.targets(nodes, Span.only(subject.object))
   var found = List<FactId>(), set = SparseSet.new()
   for at, store in stores {
     // So far, nothing extra has been found, and nothing has been missed.

@@ -2,6 +2,7 @@ import ./layout { Tuning }
 import ./loading
 import ./model
 import ./program { any_field }
+import ./solver
 
 fn expect_every_writer_explained(source: model.Model, tuning: Tuning) {
   world = source.solve()
@@ -9,15 +10,16 @@ fn expect_every_writer_explained(source: model.Model, tuning: Tuning) {
   program = loading.load(text)
   solution = solver.solve(program, tuning)
   network = Network.new(program, (copy solution).into_flows())
+  solved = Analysis.sparse(solution)
   for number in 0..program.object_count {
     object = Target(number)
     tree = Tree.new(network, object)
-    found = find(program, solution, Subject { object })
+    found = find(program, solved, Subject { object })
     expect found.map(writer => "{program.functions[writer.function].name}")
       == source.writers(world, program.target_names[object])
 
     for field: Field, name in program.field_names {
-      own = find(program, solution, Subject { object, field })
+      own = find(program, solved, Subject { object, field })
       expect own.map(writer => "{program.functions[writer.function].name}")
         == source.writers(world, program.target_names[object], name)
     }

@@ -37,11 +37,11 @@ spec fn are_names(program: Program, wanted: Span, names: [List<u8>]) -> Bool {
   }
 }
 
-spec fn Draft.has_nodes_from(self, program: Program, solution: Solution) -> Bool {
+spec fn Draft.has_nodes_from(self, program: Program, solved: Analysis) -> Bool {
   every at, line in @lines {
     program.has(line.place)
-      and solution.keeps_field(line.field)
+      and solved.detail().keeps(program, line.place, line.field)
       and @nodes.get(@sets[at]) is some(node)
-      and solution.layout.nodes.node_with(line.place, line.field) == node
+      and solved.node_with(program, line.place, line.field) == node
   }
 }

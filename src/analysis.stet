@@ -1,0 +1,167 @@
+// Solves a program by whichever of the two solvers can, and gives one face to their answers.
+//
+// The sparse one (solver.stet) lets a large set stand for its members, and so keeps in step with
+// millions of facts. But where sets overlap in many ways, a few thousand can swamp it. The dense
+// one (dense.stet) minds that much less, but reads all of its sets in each round, and needs a round
+// for each load in a row. Nothing tells beforehand which is better. So they take turns, with a
+// larger allowance each time. Allowances count work and not time, so the same one wins on any
+// machine.
+import ./dense { Closure }
+import ./layout { Tuning }
+import ./ports { Cell, NodeId }
+import ./program { Field, Place, Program, Target, any_field }
+import ./rules { is_derivable_in }
+import ./sets { Allowance }
+import ./solver { Detail, Flows, Solution }
+import ./targets { Span, Targets }
+import ./pool
+
+// In a dense one, each different set counts as a node.
+pub type Analysis = sparse(Solution) | dense(Closure, Detail)
+
+// What explanations need of an analysis.
+pub type Evidence = flows(Flows) | rounds(Closure)
+
+pub fn of(program: Program, detail: Detail = :references) -> Analysis uses nothing {
+  // A place points to just what can be derived for it, whichever solver gets there.
+  claim result.is_exact(program) and result.detail() == detail
+
+  // Ordinary programs take under 40 units for each fact, so most never get to the dense solver. Its
+  // first turn is some seconds and under 1 GB, or more for a very large program.
+  facts = program.facts.size
+  sparse = Tuning { allowance: 2_000_000 + 48 * facts }
+  take_turns(program, detail, sparse, Allowance {
+    rounds: 32,
+    steps: 8_000_000_000 + 4000 * facts,
+    blocks: 80_000_000 + 40 * facts,
+  })
+}
+
+const growth = 4
+
+fn take_turns(program: Program, detail: Detail, sparse: Tuning, first: Allowance) -> Analysis {
+  claim result.is_exact(program) and result.detail() == detail
+
+  var scale = 1
+  loop {
+    tuning = Tuning { ..sparse, allowance: scale * sparse.allowance }
+    if solver.attempt(program, tuning, detail) is some(solution) { return :sparse(solution) }
+
+    if dense.solve(program, detail, first.times(scale)) is some(closure) {
+      return :dense(closure, detail)
+    }
+
+    scale *= growth
+  }
+}
+
+pub fn Analysis.detail(self) -> Detail {
+  match self {
+    :sparse(solution) => solution.detail
+    :dense(_, detail) => detail
+  }
+}
+
+// Each variable points to just what can be derived for it, and so does each field and each object's
+// contents, if those were asked for.
+pub spec fn Analysis.is_exact(self, program: Program) -> Bool {
+  every place: Place {
+    every field: Field {
+      every target: Target {
+        if program.has(place) and @detail().keeps(program, place, field) {
+          (@node_with(program, place, field) is some(node) and @holds(node, target))
+            == is_derivable_in(program, place, field, target)
+        }
+      }
+    }
+  }
+}
+
+pub spec fn Analysis.node_with(self, program: Program, place: Place, field: Field) -> NodeId? {
+  match self {
+    :sparse(solution) => solution.layout.nodes.node_with(place, field)
+    :dense(closure, _) => NodeId(closure.set_for(program, place, field))
+  }
+}
+
+pub spec fn Analysis.holds(self, node: NodeId, target: Target) -> Bool {
+  match self {
+    :sparse(solution) => solution.holds(node, target)
+    :dense(closure, _) => closure.sets.pool.has(u32(node), u32(target))
+  }
+}
+
+pub inline fn Analysis.node_for(
+  self,
+  program: Program,
+  place: Place,
+  field: Field = any_field,
+) -> NodeId {
+  require program.has(place), @detail().keeps(program, place, field)
+  claim result == @node_with(program, place, field)
+
+  match self {
+    :sparse(solution) => solution.node_for(program, place, field)
+    :dense(closure, _) => NodeId(closure.set_for(program, place, field))
+  }
+}
+
+pub fn Analysis.node_count(self) -> Size {
+  match self {
+    :sparse(solution) => solution.layout.nodes.count()
+    :dense(closure, _) => closure.sets.pool.size()
+  }
+}
+
+pub inline fn Analysis.is_empty(self, node: NodeId) -> Bool {
+  claim every target: Target { not (result and @holds(node, target)) }
+
+  match self {
+    :sparse(solution) => {
+      proof solution.a_set_is_its_members(node)
+      solution.members(node).count == 0
+    }
+    :dense(_, _) => u32(node) == pool.empty
+  }
+}
+
+pub fn Analysis.cells_in_order(self, program: Program) -> List<Cell> {
+  claim every cell: Cell {
+    every target: Target {
+      if cell.field != any_field
+          and @node_with(program, cell.contents, cell.field) is some(node)
+          and @holds(node, target) {
+        result.has(cell)
+      }
+    }
+  }
+
+  match self {
+    :sparse(solution) => solution.layout.nodes.cells_in_order()
+    :dense(closure, _) => closure.cells.keys().sorted_by(cell => (cell.contents, cell.field))
+  }
+}
+
+pub fn Analysis.targets(self, nodes: [NodeId], wanted: Span) -> Targets {
+  // Set n has just the wanted targets of nodes[n].
+  claim every set, node in nodes {
+    every target: Target {
+      result.has(set, target) == (wanted.has(target) and @holds(node, target))
+    }
+  }
+
+  match self {
+    :sparse(solution) => Targets.new(solution, nodes, wanted)
+    :dense(closure, _) => Targets.of_sets(List.filled_by(nodes.size, at => {
+      closure.sets.pool.at(u32(nodes[at])).within(wanted.first, wanted.end)
+    }))
+  }
+}
+
+// Frees what explanations don't need.
+pub fn Analysis.into_evidence(take self) -> Evidence {
+  match take self {
+    :sparse(solution) => :flows(solution.into_flows())
+    :dense(closure, _) => :rounds(closure)
+  }
+}

@@ -1,0 +1,35 @@
+import ./dense { any_model }
+import ./loading
+import ./program { Subject }
+import ./writers
+
+fn little(allowance: Int) -> Tuning { Tuning { allowance, free_work: 0 } }
+
+test "however little the solvers may do at first, one of them finds the model's writers" (
+  seed: u32,
+  kind: u8,
+  sparse: u8,
+  steps: u16,
+) {
+  source = any_model(seed, kind)
+  world = source.solve()
+  text = source.file(seed)
+  program = loading.load(text)
+  first = Allowance { rounds: 1, steps: 1 + 16 * Int(steps), blocks: 1000 }
+  solved = take_turns(program, :references, little(1 + Int(sparse)), first)
+  for number in 0..program.object_count {
+    for field: Field, name in program.field_names {
+      found = writers.find(program, solved, Subject { object: Target(number), field })
+      expect found.map(writer => "{program.functions[writer.function].name}")
+        == source.writers(world, program.target_names[number], name)
+    }
+  }
+}
+
+test "the dense solver gets a turn only if the sparse one gives up, and may give up too" {
+  program = loading.load("fn f()\nf: p = new A\nf: q = new B\nf: *p = q\nf: p = *p")
+  expect of(program) is :sparse(_)
+  expect take_turns(program, :references, little(1), dense.plenty) is :dense(_, _)
+  expect take_turns(program, :references, little(1), Allowance { ..dense.plenty, steps: 0 })
+    is :sparse(_)
+}
