@@ -52,6 +52,7 @@ for shape, size, writer_count in [
     (generate.big_struct, 80_000, 2),
     (generate.container, 40_000, None),
     (generate.wide_nested, 200_000, 1),
+    (generate.hand_me_downs, 2000, 108),
 ]:
     lines = list(shape(size))
     output = writers(lines, threads=1)

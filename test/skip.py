@@ -36,6 +36,7 @@ def writers_without(lines, asked, prefixes):
 for shape, size, asked, prefixes, has_clear in [
     (generate.modules, 2_000_000, "Config", tuple(f"m{m}_f{f}" for m in range(0, 2000, 20) for f in [1, 25]), True),
     (generate.tangle, 100_000, "Config", ("m0_f1", "m0_f25"), True),
+    (generate.hand_me_downs, 1000, "Config", ("f1", "f25"), True),
     (generate.with_fields(generate.tangle, 8), 20_000, "Config.f1", ("m0_f3", "m0_f25"), True),
     (generate.with_fields(generate.tangle, 8), 20_000, "Config.f1", ("m0_f1", "m0_f25"), False),
 ]:
