@@ -17,6 +17,8 @@
 
 ## Other rules
 - A large program is a few million facts in ordinary shapes, which include thousands of field names, and many functions walking one tree or list, but not one tangle with no `*` at all. There the time and memory of `writers` and `calls` keep in step with the facts. A rarer shape may be quadratic, if README.md lists it once it's known.
+- A struct that's passed everywhere costs about the same whether 1 or 100 places allocate it.
+- Programs whose sets overlap in many ways may cost more than in step with the facts. But at the sizes in slow/overlaps.py, `writers` and `calls` take under 15 s and 1.5 GB on four cores, or twice as long and a third more memory with `--skip`.
 - The facts are C-like lines that each name their function, so that their order can't matter. README.md has the format.
 - A writer has a store of its own. A function that only calls a writer isn't one.
 - Code that nothing calls counts, since the facts name no entry point.

@@ -1,5 +1,5 @@
 # whocan
-Tells you which functions may change an object in a large program, and gives a chain of facts for each. It runs Andersen's points-to analysis. Each thread owns a shard of the variables, the threads exchange only new facts between rounds, and loops of copies are collapsed as they appear. Every line is checked, but `writers` solves only the part of the program that shares functions, objects or globals with the object.
+Tells you which functions may change an object in a large program, and gives a chain of facts for each. It runs Andersen's points-to analysis. Each thread owns a shard of the variables, the threads exchange only new facts between rounds, and loops of copies are collapsed as they appear. If the sets overlap in too many ways for that to be quick, it turns to a second solver that compares whole sets of bits. Every line is checked, but `writers` solves only the part of the program that shares functions, objects or globals with the object.
 
     stet build -o tmp/whocan
     tmp/whocan writers examples/bank.facts Savings   # who may change it, and why
@@ -113,9 +113,9 @@ The program divides a file into parts that share no function, object or global, 
 The proofs are about runs that give an answer. That a good file always gets one is only tested, and so are time and memory.
 
 **Proved**
-- Nothing is found that isn't derivable, however the work is divided. So no line of `points-to` or `calls` names a target that can't reach its reference. Every store that `writers` lists, including an "And at" line, may change the object or field that you asked about.
+- Nothing is found that isn't derivable, whichever solver answers and however the work is divided. So no line of `points-to` or `calls` names a target that can't reach its reference. Every store that `writers` lists, including an "And at" line, may change the object or field that you asked about.
 - A named field has only what some store to that very field puts there. By the rules, a load of a field takes only from that field and from what was stored by `*`.
-- If a solution passes its check (src/completeness.stet), nothing derivable is left out of it. A line is then prepared for each indirect call, and for each reference or field that points somewhere, with all of its callees or targets. Each store that may change the object or the field, by name or by `*`, is put under its own function.
+- If a solution passes its check (src/completeness.stet, or the end of `solve` in src/dense.stet), nothing derivable is left out of it. A line is then prepared for each indirect call, and for each reference or field that points somewhere, with all of its callees or targets. Each store that may change the object or the field, by name or by `*`, is put under its own function.
 - If a chain passes its check (src/chain.stet), each step follows from one fact and earlier steps, and it ends at a store that may change the object or the field. A writer's block shows exactly the chain that was checked.
 - A function is skipped if, and only if, its name begins with one of the prefixes. A skipped writer is set apart for the `Skipped:` line, and gets no block. Any other writer keeps all of its stores.
 - A writer's chain is allowed to cite a skipped line only if none of its stores has a valid chain without one.
@@ -124,7 +124,7 @@ The proofs are about runs that give an answer. That a good file always gets one 
 - Functions that were seen to mention the same function, object or global are put in the same part.
 
 **Checked on every run**
-- Each solution and each chain has to pass its check before it's used. If one didn't, the program would stop. So it's checked, and not proved, that the solver leaves nothing out.
+- Each solution and each chain has to pass its check before it's used. If one didn't, the program would stop. So it's checked, and not proved, that the solvers leave nothing out.
 - A chain cites no skipped line, unless it's allowed to as above.
 
 **Checked by the compiler**
@@ -135,11 +135,12 @@ The proofs are about runs that give an answer. That a good file always gets one 
 - Taking `Config.timeout` apart, and refusing a field that no fact names.
 - Reading `--skip`, refusing a prefix that no function has, the words of the `Skipped:` line, which store a chain is for, and that the options' order changes no chain.
 - Choosing the part to load: that every shared name and call is seen, that all of a part's lines are loaded, and that nothing flows between parts.
+- That a solver gives up in good time when it's the wrong one for a program.
 - That a chain is always found, and that the count of writers is right.
 - Printing: that no line or writer that was found is lost on its way to the output, and that the lines, their targets and the writers are sorted and each printed once.
 - That the lines' order changes neither how names are numbered nor which chains are found, but only the line numbers that are cited.
 
-Random programs are compared with a plain model (src/model.tests), the loader with a plain one (src/plain_loading.tests), and the quick reading of a line with the parser. The scripts in test/ run the built program on real threads. On up to two million facts, they check each printed step against the facts' text, and compare every writer, store and line of `points-to` and `calls` with a second solver's. With fields, that comparison is on up to 12,000 facts, and on 600,000 in slow/exact_fields.py. test/skip.py does the same for `--skip`, where the second solver says which chains need a skipped line. test/growth.py and test/field_growth.py check that the time and memory of `writers` and `calls` keep in step with the facts, in the generator's shapes. test/walks.py checks that 100,000 walkers take under 1 GB, as do two million facts with 10,000 field names. test/readme.py writes C by the table of arrays, structs and unions, and checks that the writer is found. The scripts in slow/ take minutes or 10 GB, so run them by hand, with the built program in `PROGRAM`.
+Random programs are compared with a plain model (src/model.tests), the loader with a plain one (src/plain_loading.tests), and the quick reading of a line with the parser. The scripts in test/ run the built program on real threads. On up to two million facts, they check each printed step against the facts' text, and compare every writer, store and line of `points-to` and `calls` with those of a solver in Python. With fields, that comparison is on up to 12,000 facts, and on 600,000 in slow/exact_fields.py. test/skip.py does the same for `--skip`, where that solver says which chains need a skipped line. test/growth.py and test/field_growth.py check that the time and memory of `writers` and `calls` keep in step with the facts, in the generator's shapes. test/walks.py checks that 100,000 walkers take under 1 GB, as do two million facts with 10,000 field names. test/allocations.py checks that a big struct costs about the same with 1 to 100 allocations. test/overlaps.py runs the shapes whose sets overlap, within limits on time and memory. test/drawn.py draws such shapes at random, and compares their answers with Python's too. test/readme.py writes C by the table of arrays, structs and unions, and checks that the writer is found. The scripts in slow/ take minutes or 10 GB, so run them by hand, with the built program in `PROGRAM`.
 
 ## Speed
 These are on four cores, with programs from test/generate.py and the output thrown away.
@@ -161,23 +162,45 @@ A large set is stored once, and other sets refer to it. Functions that walk a tr
 
 The last four rows have fields, and were timed on a machine that's about a third slower. The first two of them have 10,000 names. With fields, the answer itself can be far larger. `points-to` has a line for each field of each object, which for field_modules is well over 100 GB. In field_tangle, `writers` prints about 2 GB. If that shape has no `*` at all, chains run to thousands of steps, and `writers` takes 16 s and 1.4 GB.
 
+### Sets that overlap in many ways
+In some programs, thousands of sets each have much in common with the others, and none can stand for the rest. The first solver counts its work, and gives up on those. The second keeps each different set as bits, and needs a round for each load in a row. It gives up too if it must, and then they take turns, with four times the allowance each time. So a program that the first could just have finished may take up to about five times as long as it needs. The counts don't depend on the machine.
+
+These cost more than in step with the facts. They're from test/generate.py's functions, on a machine that takes about twice as long as the one for the rows with fields. `calls` costs about as much as `writers`.
+
+| Shape | Function | Facts | `writers` |
+|-|-|-:|-:|
+| Each function hangs a new object on its argument, loads from it, and passes one of the three on | `hand_me_downs(2000)` | 12,000 | 0.3 s, 85 MB |
+| | `hand_me_downs(8000)` | 48,000 | 2.8 s, 165 MB |
+| | `hand_me_downs(16_000)` | 96,000 | 35 s, 460 MB |
+| Fifty struct types, and a memcpy that 1% of the functions call | `structs(15_000, 1)` | 97,000 | 2.7 s, 385 MB |
+| | `structs(30_000, 1)` | 194,000 | 11 s, 1.4 GB |
+| The same with no call of memcpy | `structs(40_000, 0)` | 258,000 | 7 s, 425 MB |
+| | `structs(80_000, 0)` | 516,000 | 38 s, 1.8 GB |
+| One big struct is passed everywhere, and a quarter of the functions have a test that makes its own | `app(32_000, 500, 1, 25)` | 280,000 | 2 s, 460 MB |
+| | `app(128_000, 500, 1, 25)` | 1,120,000 | 20 s, 4.7 GB |
+
+Without those tests, the big struct does keep in step. `app(250_000, 10_000, n)` is two million facts, and takes 3.5 to 5 s and at most 1 GB for n from 1 to 100 allocations.
+
+### Skipping
 If `--skip` matches a function in the object's part, that part is solved a second time, so `writers` takes about twice as long and up to a third more memory. On two million facts, that's 0.3 s for modules, 4.5 s and 660 MB for tangle, and 15 to 20 s and 1.1 GB for field_tangle, all on the slower machine. Each prefix is compared with each function, so 5,000 prefixes add about 3 s.
 
-The cost can still grow with the square of the facts. These shapes are known to do that:
+### Other costly shapes
+The cost can still grow with the square of the facts. These shapes are known to do that. The examples that say "slowest" are from the machine in the table above.
 
 | Shape | Example |
 |-|-|
 | Many functions walk one long list, each from a different link | 2,000 functions and links take 1.5 s and 170 MB. |
-| Many functions walk one structure, but each gets its start by `new`, by an indirect call, or through a variable of its own that has other sources too | 2,000 functions and nodes take 1 s and 330 MB. |
-| The same, but a step is two loads, or goes through a variable that has other sources too, as in `q = 0`, `q = *p` and `p = q` | 2,000 take 1 s and 340 MB. |
+| Many functions walk one structure, but each gets its start by `new`, by an indirect call, or through a variable of its own that has other sources too | 2,000 functions and links of a list take 2.6 s and 280 MB (slowest). |
+| The same, but a step is two loads, or goes through a variable that has other sources too, as in `q = 0`, `q = *p` and `p = q` | 2,000 take 3.3 s and 310 MB (slowest). |
 | Many functions walk a second large structure too, but under half as many as walk the first | Each of them keeps all of the second. |
-| Many functions walk one structure, but few of them by just the same fields | 2,000 functions and nodes take 5 s and 1.4 GB. |
+| Many functions walk one structure, but few of them by just the same fields | 20,000 functions and nodes of a tree take 1.9 s and 600 MB (slowest). |
+| Many functions walk one long list, and each has an inner loop over the rest of it | 2,000 take 8 s and 640 MB (slowest). |
 | Many references each reach a large set by 16 or more loads in a row, or by as few as 3 if several fields are loaded on the way | The set is copied to each. |
-| Each set in a long row adds to the one before it, and is used with a field of its own | 2,000 take 2 s and 110 MB. |
+| Each set in a long row adds to the one before it, and is used with a field of its own | 20,000 take 0.7 s and 280 MB (slowest). |
 | For `calls`, many different large sets of functions lead to a call | 133,000 functions, each adding to the set before it, take 0.8 GB. |
 | An indirect call has thousands of arguments | 100,000 take 15 s. |
 
-The first five grow faster still if each function also stores an object of its own in the nodes. Then 200 can take over 8 s. With fields, hundreds of large sets that all flow into each other can also be costly. The 2,400 such programs that were tried, of up to 3,000 facts, each took under a second, but there's no proof of a limit.
+The first five grow faster still if each function also stores an object of its own in the nodes. Then 400 on a list take 2.7 s and 340 MB (slowest). The worst programs are both deep and overlapping, since neither solver suits them.
 
 ## The code
 | In src/ | What it does |
@@ -185,15 +208,17 @@ The first five grow faster still if each function also stores an object of its o
 | reading, syntax, scanning | Read the file in pieces, and take its lines apart |
 | survey, mistakes, excerpt | Check every line, divide the program into independent parts, and copy one out |
 | loading, program | Number one part's names and facts, in an order that doesn't depend on the file's |
+| analysis | Have the two solvers take turns, and give one face to their answers |
 | wiring, ports | Turn facts into flows between nodes |
-| solver, shard, mail, layout, loops | Run the rounds and collapse the loops. Start with solver.stet. |
+| solver, shard, mail, layout, loops | The first solver, which runs the rounds and collapses the loops. Start with solver.stet. |
 | walks | Find the references that walk a structure from the same start, and give them one walk to share |
 | crowds | Let a large set that's used with many fields keep them in only a few of its objects |
 | completeness | Check that a solution leaves nothing out |
-| network, routes, writers, chain | Find the writers, build their chains and check them |
+| dense, transfers, channels, offers, sets, pool | The second solver, for sets that overlap. Start with dense.stet. |
+| network, routes, retracing, writers, chain | Find the writers, build their chains and check them |
 | skipping | Set the skipped writers apart, and solve again without the skipped lines |
 | hubs, targets, listing | Spell out the sets, and make the lines of `points-to` and `calls` |
 | main, report, output | The command line and the output |
 | small_set, sparse_set, rows | Containers |
 | rules, grammar, wording, meaning | Say what's derivable, what a line and an answer look like, and what a solution means. These are only for claims. |
-| bounds, proofs/ | The proofs' own terms and lemmas. bounds.stet says why the solver finds nothing extra. |
+| bounds, proofs/ | The proofs' own terms and lemmas. bounds.stet says why the first solver finds nothing extra. |

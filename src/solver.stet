@@ -9,6 +9,8 @@
 // name in place of its members, and which has ports as an object has contents. And references that
 // walk a structure from the same start share one walk (see walks.stet). A large set that's used
 // with many fields is a crowd, whose objects share their cells (see crowds.stet).
+//
+// Where sets overlap in many ways none of that helps, and this gives up (see analysis.stet).
 part meaning, proofs/solver
 
 import parallel
