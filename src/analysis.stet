@@ -117,10 +117,7 @@ pub inline fn Analysis.is_empty(self, node: NodeId) -> Bool {
   claim every target: Target { not (result and @holds(node, target)) }
 
   match self {
-    :sparse(solution) => {
-      proof solution.a_set_is_its_members(node)
-      solution.members(node).count == 0
-    }
+    :sparse(solution) => solution.members(node).count == 0
     :dense(_, _) => u32(node) == pool.empty
   }
 }

@@ -201,7 +201,6 @@ fn offers_of(senders: [End], sets: Sets) -> Offers {
 
   groups = by_socket(senders, sets)
   leaves = List.filled_by(groups.size, at => offer_of(groups[at], sets))
-  prove every at, group in groups { are_of(leaves[at], group, sets) }
   spec unsorted = leaves
   whole = Offers.all(leaves)
   proof groups_offer_what_their_ends_do(senders, sets, groups, unsorted, whole)

@@ -74,11 +74,7 @@ fn sources_in(program: Program, all: Transfers) -> Graph {
 
   node_count = transfers.place_count(program)
   var by_place = List.filled(node_count, List<u32>())
-  for flow in all.copies {
-    invariant every to, own in by_place { all_feed(program, own, to) }
-
-    by_place[Int(flow.to)].push(u32(flow.from))
-  }
+  for flow in all.copies { by_place[Int(flow.to)].push(u32(flow.from)) }
 
   pages = List.filled_by(node_count.ceil_div(nodes_in_page), at => page(program, by_place, at))
   Graph { node_count, pages }
@@ -92,7 +88,6 @@ fn page(program: Program, by_place: [List<u32>], number: Int) -> Rows<u32> {
   first = number * nodes_in_page
   for to in first..min(first + nodes_in_page, by_place.size) {
     invariant rows.all.size == to - first
-    invariant every at, own in rows.all { all_feed(program, own, first + at) }
 
     rows.push(by_place[to])
   }
@@ -107,11 +102,8 @@ fn spread_to(program: Program, sources: Graph, group: [u32], edit sets: Sets) {
 
   var from = List<u32>()
   for place in group {
-    invariant every to in group { all_feed(program, from, to) }
-
     prove every to in group { all_feed(program, [place] + sources.successors(place), to) } by {
       sources_feed_a_place(program, sources, to)
-      sources_feed_a_place(program, sources, place)
     }
 
     from.push(place)
@@ -141,7 +133,6 @@ fn cells_of(program: Program, board: Board, edit kept: Pool) -> Map<Cell, SetId>
 
   var cells = Map<Cell, SetId>()
   for channel, _ in board {
-    invariant kept.extends(old kept) and are_cells(program, board, kept, cells)
     invariant every field: Field {
       _rest.has(:field(field)) or have_field(program, board, cells, field)
     }

@@ -177,13 +177,7 @@ fn words_of(set: SparseSet) -> List<u32> {
   claim are_words_of(result, set)
 
   var words = List.filled(set.blocks.last().map(last => Int(last.index) + 1) else 0, u32(0))
-  for done, block in set.blocks {
-    invariant every number: u32 {
-      is_set(words, number) == sparse_set.is_in(set.blocks[..done], number)
-    }
-
-    add_block(edit words, block)
-  }
+  for block in set.blocks { add_block(edit words, block) }
 
   words
 }

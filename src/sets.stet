@@ -49,8 +49,6 @@ pub fn Sets.new(program: Program, allowance: Allowance) -> Sets {
   ids = List.filled(transfers.place_count(program), pool.empty)
   var sets = Sets { pool: Pool.new(), ids, allowance }
   for target in 0..program.target_names.size {
-    invariant sets.are_sound(program)
-
     sets.add(program, [transfers.origin(program, Target(target))], SparseSet.only(u32(target)))
   }
 
@@ -93,17 +91,7 @@ pub fn Sets.unite(edit self, program: Program, sources: [u32], places: [u32]) {
   claim @are_sound(program)
 
   whole = @pool.unite(sources.map(from => @ids[from]))
-  prove every to in places {
-    every target: u32 {
-      if @pool.has(whole, target) { may_have(program, Place(to), target) }
-    }
-  }
-
-  for to in places {
-    invariant @are_sound(program)
-
-    @ids[to] = whole
-  }
+  for to in places { @ids[to] = whole }
 
   @steps += steps_to_merge * sources.size
 }

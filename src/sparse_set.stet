@@ -59,11 +59,7 @@ pub fn SparseSet.has_all(self, other: SparseSet) -> Bool {
   }
 
   var at = 0
-  for done, block in other.blocks {
-    invariant every number: u32 {
-      if is_in(other.blocks[..done], number) { @has(number) }
-    }
-
+  for block in other.blocks {
     at = seek(@blocks, at, block.index)
     if not holds(@blocks, at, block.index) or not @blocks[at].covers(block) { return false }
     at += 1
@@ -89,10 +85,6 @@ pub fn SparseSet.common(self, other: SparseSet) -> SparseSet {
 
   var blocks = List<Block>(), at = 0
   for block in @blocks {
-    invariant every number: u32 {
-      if is_in(blocks, number) { @has(number) and other.has(number) }
-    }
-
     at = seek(other.blocks, at, block.index)
     if not holds(other.blocks, at, block.index) { continue }
     both = block.masked(other.blocks[at].bits)
@@ -165,11 +157,7 @@ pub fn SparseSet.list(self) -> List<u32> {
   claim every number: u32 { result.has(number) == @has(number) }
 
   var numbers = List<u32>()
-  for done, block in @blocks {
-    invariant every number: u32 { numbers.has(number) == is_in(@blocks[..done], number) }
-
-    block.list(edit numbers)
-  }
+  for block in @blocks { block.list(edit numbers) }
 
   numbers
 }

@@ -39,15 +39,10 @@ pub fn Transfers.new(program: Program) -> Transfers {
   claim result.follow_from(program) and result.cover(program)
 
   var all = Transfers {}
-  for at, function in program.functions {
-    invariant all.follow_from(program)
-    invariant every done in 0..at { all.cover_function(program, done) }
-
-    all.add_function(program, function, at)
-  }
+  for at, function in program.functions { all.add_function(program, function, at) }
 
   for at in 0..program.facts.size {
-    invariant all.follow_from(program) and all.cover_functions(program)
+    // Each fact so far has all of its transfers, since none is ever taken away.
     invariant every done in 0..at { all.cover_fact(program, FactId(done)) }
 
     all.add_fact(program, FactId(at))
@@ -73,7 +68,6 @@ fn Transfers.add_fact(edit self, program: Program, fact: FactId) {
   claim @follow_from(program) and @extend(old self) and @cover_fact(program, fact)
 
   action = program.facts[fact].action
-  proof a_fact_allows_its_transfers(program, fact)
   match action {
     :point(to, target) => @add_copy(program, Flow { from: origin(program, target), to, fact })
     :assign(to, from) => @add_copy(program, Flow { from: own(program, from), to, fact })

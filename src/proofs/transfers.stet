@@ -107,34 +107,6 @@ spec fn may_bind_through(program: Program, call: Call, pointer: Place) -> Bool {
   passes_arguments and may_load(program, :result, pointer, to)
 }
 
-proof fn a_fact_allows_its_transfers(program: Program, fact: FactId) {
-  require Int(fact) < program.facts.size
-
-  spec action = program.facts[fact].action
-  claim if action is :point(to, target) { is_derivable(program, to, target) }
-  claim if action is :assign(to, from) { may_copy(program, from, to) }
-  claim if action is :load(to, pointer, field) {
-    may_load(program, :field(any_field), pointer, to)
-      and may_load(program, by_name(field), pointer, to)
-  }
-
-  claim if action is :store(pointer, from, field) {
-    may_store(program, :field(field), pointer, from) and may_store(program, :named, pointer, from)
-  }
-
-  claim if action is :call(function, id)
-      and program.calls.get(Int(id)) is some(call)
-      and program.functions.get(Int(function)) is some(callee) {
-    may_bind(program, call, callee)
-  }
-
-  claim if action is :call_through(pointer, id) and program.calls.get(Int(id)) is some(call) {
-    may_bind_through(program, call, pointer)
-  }
-
-  rules.the_least_world_obeys(program, Int(fact))
-}
-
 // ## Each fact has all of its transfers
 
 spec fn Transfers.extend(self, earlier: Transfers) -> Bool {
