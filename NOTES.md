@@ -1,25 +1,18 @@
 # Notes
 
 ## Rules that must always hold
-1. No function that could change my object is left out, and nor is anything else that follows from my facts.
-2. I'm told nothing that doesn't follow from my facts.
-3. I get the same answer however my facts are ordered, and however many threads I use.
+1. No function that could change the object or the field that I ask about is left out, whether it names the field or not. Nor is anything else that follows from my facts.
+2. I'm told nothing that doesn't follow from my facts. So an indirect call gets a target only when that function can reach the reference that's called, and a function that walks a structure gets only what it can reach from where it starts.
+3. I get the same answer however my facts are ordered, however many threads I use, and however I reorder or repeat the `--skip` options.
 4. Every step of an explanation follows from one of my facts and from steps before it.
-5. An indirect call gets a target only when that function can reach the reference that's called.
-6. A line that can't be understood is refused, and never skipped.
-7. No byte-order mark or stray byte hides a fact, or shifts a line's number.
-8. A function that walks a structure is given only what it can reach from where it starts, and all of that.
-9. What's stored in one named field never comes out of a load of another, unless some other fact puts it there too.
-10. No function that could change the field I ask about is left out, whether it names the field or not.
-11. Reordering or repeating the `--skip` options doesn't change the answer.
-12. Without `--skip`, I get the answer that I'd get if there were no such option, and as fast.
-13. A writer that gets the object only through a skipped function keeps its block and a whole chain.
+5. A line that can't be understood is refused, and never skipped. No byte-order mark or stray byte hides a fact, or shifts a line's number.
+6. What's stored in one named field never comes out of a load of another, unless some other fact puts it there too.
+7. A writer that gets the object only through a skipped function keeps its block and a whole chain.
 
 ## Other rules
 - A large program is a few million facts in ordinary shapes, which include thousands of field names, and many functions walking one tree or list, but not one tangle with no `*` at all. There the time and memory of `writers` and `calls` keep in step with the facts. A rarer shape may be quadratic, if README.md lists it once it's known.
 - A struct that's passed everywhere costs about the same whether 1 or 100 places allocate it.
 - Programs whose sets overlap in many ways may cost more than in step with the facts. But at the sizes in slow/overlaps.py, `writers` and `calls` take under 15 s and 1.5 GB on four cores, or twice as long and a third more memory with `--skip`.
-- The facts are C-like lines that each name their function, so that their order can't matter. README.md has the format.
 - A writer has a store of its own. A function that only calls a writer isn't one.
 - Code that nothing calls counts, since the facts name no entry point.
 - An indirect call reaches a function whatever its number of parameters, since old C makes such calls.
