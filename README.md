@@ -1,5 +1,5 @@
 # whocan
-Tells you which functions may change an object in a large program, and gives a chain of facts for each. It runs Andersen's points-to analysis. Each thread owns a shard of the variables, the threads exchange only new facts between rounds, and loops of copies are collapsed as they appear. If the sets overlap in too many ways for that to be quick, it turns to a second solver that compares whole sets of bits. Every line is checked, but `writers` solves only the part of the program that shares functions, objects or globals with the object.
+Tells you which functions may change an object in a large program, and gives a chain of facts for each. It runs Andersen's points-to analysis. Each thread owns a shard of the variables, the threads exchange only new facts between rounds, and loops of copies are collapsed as they appear. If the sets overlap in too many ways for that to be quick, it turns to the bitset solver that compares whole sets of bits. Every line is checked, but `writers` solves only the part of the program that shares functions, objects or globals with the object.
 
     stet build -o tmp/whocan
     tmp/whocan writers examples/bank.facts Savings   # who may change it, and why
@@ -115,7 +115,7 @@ The proofs are about runs that give an answer. That a good file always gets one 
 **Proved**
 - Nothing is found that isn't derivable, whichever solver answers and however the work is divided. So no line of `points-to` or `calls` names a target that can't reach its reference. Every store that `writers` lists, including an "And at" line, may change the object or field that you asked about.
 - A named field has only what some store to that very field puts there. By the rules, a load of a field takes only from that field and from what was stored by `*`.
-- If a solution passes its check (src/completeness.stet, or the end of `solve` in src/dense.stet), nothing derivable is left out of it. A line is then prepared for each indirect call, and for each reference or field that points somewhere, with all of its callees or targets. Each store that may change the object or the field, by name or by `*`, is put under its own function.
+- If a solution passes its check (src/hub/completeness.stet, or the end of `solve` in src/bitset/bitset_solver.stet), nothing derivable is left out of it. A line is then prepared for each indirect call, and for each reference or field that points somewhere, with all of its callees or targets. Each store that may change the object or the field, by name or by `*`, is put under its own function.
 - If a chain passes its check (src/chain.stet), each step follows from one fact and earlier steps, and it ends at a store that may change the object or the field. A writer's block shows exactly the chain that was checked.
 - A function is skipped if, and only if, its name begins with one of the prefixes. A skipped writer is set apart for the `Skipped:` line, and gets no block. Any other writer keeps all of its stores.
 - A writer's chain is allowed to cite a skipped line only if none of its stores has a valid chain without one.
@@ -163,7 +163,7 @@ A large set is stored once, and other sets refer to it. Functions that walk a tr
 The last four rows have fields, and were timed on a machine that's about a third slower. The first two of them have 10,000 names. With fields, the answer itself can be far larger. `points-to` has a line for each field of each object, which for field_modules is well over 100 GB. In field_tangle, `writers` prints about 2 GB. If that shape has no `*` at all, chains run to thousands of steps, and `writers` takes 16 s and 1.4 GB.
 
 ### Sets that overlap in many ways
-In some programs, thousands of sets each have much in common with the others, and none can stand for the rest. The first solver counts its work, and gives up on those. The second keeps each different set as bits, and needs a round for each load in a row. It gives up too if it must, and then they take turns, with four times the allowance each time. So a program that the first could just have finished may take up to about five times as long as it needs. The counts don't depend on the machine.
+In some programs, thousands of sets each have much in common with the others, and none can stand for the rest. The hub solver counts its work, and gives up on those. The bitset solver keeps each different set as bits, and needs a round for each load in a row. It gives up too if it must, and then they take turns, with four times the allowance each time. So a program that the hub solver could just have finished may take up to about five times as long as it needs. The counts don't depend on the machine.
 
 These cost more than in step with the facts. They're from test/generate.py's functions, on a machine that takes about twice as long as the one for the rows with fields. `calls` costs about as much as `writers`.
 
@@ -210,15 +210,15 @@ The first five grow faster still if each function also stores an object of its o
 | loading, program | Number one part's names and facts, in an order that doesn't depend on the file's |
 | analysis | Have the two solvers take turns, and give one face to their answers |
 | wiring, ports | Turn facts into flows between nodes |
-| solver, shard, mail, layout, loops | The first solver, which runs the rounds and collapses the loops. Start with solver.stet. |
+| solver, shard, mail, layout, loops | The hub solver, which runs the rounds and collapses the loops. Start with hub/hub_solver.stet. |
 | walks | Find the references that walk a structure from the same start, and give them one walk to share |
 | crowds | Let a large set that's used with many fields keep them in only a few of its objects |
 | completeness | Check that a solution leaves nothing out |
-| dense, transfers, channels, offers, sets, pool | The second solver, for sets that overlap. Start with dense.stet. |
+| dense, transfers, channels, offers, sets, pool | The bitset solver, for sets that overlap. Start with bitset/bitset_solver.stet. |
 | network, routes, retracing, writers, chain | Find the writers, build their chains and check them |
 | skipping | Set the skipped writers apart, and solve again without the skipped lines |
 | hubs, targets, listing | Spell out the sets, and make the lines of `points-to` and `calls` |
 | main, report, output | The command line and the output |
 | small_set, sparse_set, rows | Containers |
 | rules, grammar, wording, meaning | Say what's derivable, what a line and an answer look like, and what a solution means. These are only for claims. |
-| bounds, proofs/ | The proofs' own terms and lemmas. bounds.stet says why the first solver finds nothing extra. |
+| bounds, proofs/ | The proofs' own terms and lemmas. bounds.stet says why the hub solver finds nothing extra. |

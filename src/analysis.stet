@@ -1,36 +1,35 @@
 // Solves a program by whichever of the two solvers can, and gives one face to their answers.
 //
-// The sparse one (solver.stet) lets a large set stand for its members, and so keeps in step with
-// millions of facts. But where sets overlap in many ways, a few thousand can swamp it. The dense
-// one (dense.stet) minds that much less, but reads all of its sets in each round, and needs a round
-// for each load in a row. Nothing tells beforehand which is better. So they take turns, with a
-// larger allowance each time. Allowances count work and not time, so the same one wins on any
-// machine.
-import ./dense { Closure }
-import ./layout { Tuning }
-import ./ports { Cell, NodeId }
+// The hub solver (hub/) lets a large set stand for its members, and so keeps in step with millions
+// of facts. But where sets overlap in many ways, a few thousand can swamp it. The bitset solver
+// (bitset/) minds that much less, but reads all of its sets in each round, and needs a round for
+// each load in a row. Nothing tells beforehand which is better. So they take turns, with a larger
+// allowance each time. Allowances count work and not time, so the same one wins on any machine.
+import ./bitset/bitset_solver { BitsetSolution }
+import ./bitset/pool
+import ./bitset/sets { Allowance }
+import ./hub/hub_solver { Detail, Flows, HubSolution }
+import ./hub/layout { Tuning }
+import ./hub/ports { Cell, NodeId }
 import ./program { Field, Place, Program, Target, any_field }
 import ./rules { is_derivable_in }
-import ./sets { Allowance }
-import ./solver { Detail, Flows, Solution }
 import ./targets { Span, Targets }
-import ./pool
 
-// In a dense one, each different set counts as a node.
-pub type Analysis = sparse(Solution) | dense(Closure, Detail)
+// For the bitset solver, each different set counts as a node.
+pub type Analysis = hub(HubSolution) | bitset(BitsetSolution, Detail)
 
 // What explanations need of an analysis.
-pub type Evidence = flows(Flows) | rounds(Closure)
+pub type Evidence = hub(Flows) | bitset(BitsetSolution)
 
 pub fn of(program: Program, detail: Detail = :references) -> Analysis uses nothing {
   // A place points to just what can be derived for it, whichever solver gets there.
   claim result.is_exact(program) and result.detail() == detail
 
-  // Ordinary programs take under 40 units for each fact, so most never get to the dense solver. Its
-  // first turn is some seconds and under 1 GB, or more for a very large program.
+  // Ordinary programs take under 40 units for each fact, so most never get to the bitset solver.
+  // Its first turn is some seconds and under 1 GB, or more for a very large program.
   facts = program.facts.size
-  sparse = Tuning { allowance: 2_000_000 + 48 * facts }
-  take_turns(program, detail, sparse, Allowance {
+  hub = Tuning { allowance: 2_000_000 + 48 * facts }
+  take_turns(program, detail, hub, Allowance {
     rounds: 32,
     steps: 8_000_000_000 + 4000 * facts,
     blocks: 80_000_000 + 40 * facts,
@@ -39,16 +38,16 @@ pub fn of(program: Program, detail: Detail = :references) -> Analysis uses nothi
 
 const growth = 4
 
-fn take_turns(program: Program, detail: Detail, sparse: Tuning, first: Allowance) -> Analysis {
+fn take_turns(program: Program, detail: Detail, hub: Tuning, first: Allowance) -> Analysis {
   claim result.is_exact(program) and result.detail() == detail
 
   var scale = 1
   loop {
-    tuning = Tuning { ..sparse, allowance: scale * sparse.allowance }
-    if solver.attempt(program, tuning, detail) is some(solution) { return :sparse(solution) }
+    tuning = Tuning { ..hub, allowance: scale * hub.allowance }
+    if hub_solver.attempt(program, tuning, detail) is some(solution) { return :hub(solution) }
 
-    if dense.solve(program, detail, first.times(scale)) is some(closure) {
-      return :dense(closure, detail)
+    if bitset_solver.solve(program, detail, first.times(scale)) is some(solution) {
+      return :bitset(solution, detail)
     }
 
     scale *= growth
@@ -57,8 +56,8 @@ fn take_turns(program: Program, detail: Detail, sparse: Tuning, first: Allowance
 
 pub fn Analysis.detail(self) -> Detail {
   match self {
-    :sparse(solution) => solution.detail
-    :dense(_, detail) => detail
+    :hub(solution) => solution.detail
+    :bitset(_, detail) => detail
   }
 }
 
@@ -79,15 +78,15 @@ pub spec fn Analysis.is_exact(self, program: Program) -> Bool {
 
 pub spec fn Analysis.node_with(self, program: Program, place: Place, field: Field) -> NodeId? {
   match self {
-    :sparse(solution) => solution.layout.nodes.node_with(place, field)
-    :dense(closure, _) => NodeId(closure.set_for(program, place, field))
+    :hub(solution) => solution.layout.nodes.node_with(place, field)
+    :bitset(solution, _) => NodeId(solution.set_for(program, place, field))
   }
 }
 
 pub spec fn Analysis.holds(self, node: NodeId, target: Target) -> Bool {
   match self {
-    :sparse(solution) => solution.holds(node, target)
-    :dense(closure, _) => closure.sets.pool.has(u32(node), u32(target))
+    :hub(solution) => solution.holds(node, target)
+    :bitset(solution, _) => solution.sets.pool.has(u32(node), u32(target))
   }
 }
 
@@ -101,15 +100,15 @@ pub inline fn Analysis.node_for(
   claim result == @node_with(program, place, field)
 
   match self {
-    :sparse(solution) => solution.node_for(program, place, field)
-    :dense(closure, _) => NodeId(closure.set_for(program, place, field))
+    :hub(solution) => solution.node_for(program, place, field)
+    :bitset(solution, _) => NodeId(solution.set_for(program, place, field))
   }
 }
 
 pub fn Analysis.node_count(self) -> Size {
   match self {
-    :sparse(solution) => solution.layout.nodes.count()
-    :dense(closure, _) => closure.sets.pool.size()
+    :hub(solution) => solution.layout.nodes.count()
+    :bitset(solution, _) => solution.sets.pool.size()
   }
 }
 
@@ -117,8 +116,8 @@ pub inline fn Analysis.is_empty(self, node: NodeId) -> Bool {
   claim every target: Target { not (result and @holds(node, target)) }
 
   match self {
-    :sparse(solution) => solution.members(node).count == 0
-    :dense(_, _) => u32(node) == pool.empty
+    :hub(solution) => solution.members(node).count == 0
+    :bitset(_, _) => u32(node) == pool.empty
   }
 }
 
@@ -134,8 +133,8 @@ pub fn Analysis.cells_in_order(self, program: Program) -> List<Cell> {
   }
 
   match self {
-    :sparse(solution) => solution.layout.nodes.cells_in_order()
-    :dense(closure, _) => closure.cells.keys().sorted_by(cell => (cell.contents, cell.field))
+    :hub(solution) => solution.layout.nodes.cells_in_order()
+    :bitset(solution, _) => solution.cells.keys().sorted_by(cell => (cell.contents, cell.field))
   }
 }
 
@@ -148,9 +147,9 @@ pub fn Analysis.targets(self, nodes: [NodeId], wanted: Span) -> Targets {
   }
 
   match self {
-    :sparse(solution) => Targets.new(solution, nodes, wanted)
-    :dense(closure, _) => Targets.of_sets(List.filled_by(nodes.size, at => {
-      closure.sets.pool.at(u32(nodes[at])).within(wanted.first, wanted.end)
+    :hub(solution) => Targets.new(solution, nodes, wanted)
+    :bitset(solution, _) => Targets.of_sets(List.filled_by(nodes.size, at => {
+      solution.sets.pool.at(u32(nodes[at])).within(wanted.first, wanted.end)
     }))
   }
 }
@@ -158,7 +157,7 @@ pub fn Analysis.targets(self, nodes: [NodeId], wanted: Span) -> Targets {
 // Frees what explanations don't need.
 pub fn Analysis.into_evidence(take self) -> Evidence {
   match take self {
-    :sparse(solution) => :flows(solution.into_flows())
-    :dense(closure, _) => :rounds(closure)
+    :hub(solution) => :hub(solution.into_flows())
+    :bitset(solution, _) => :bitset(solution)
   }
 }

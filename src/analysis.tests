@@ -1,4 +1,4 @@
-import ./dense { any_model }
+import ./bitset/bitset_solver { any_model }
 import ./loading
 import ./program { Subject }
 import ./writers
@@ -8,7 +8,7 @@ fn little(allowance: Int) -> Tuning { Tuning { allowance, free_work: 0 } }
 test "however little the solvers may do at first, one of them finds the model's writers" (
   seed: u32,
   kind: u8,
-  sparse: u8,
+  hub_work: u8,
   steps: u16,
 ) {
   source = any_model(seed, kind)
@@ -16,7 +16,7 @@ test "however little the solvers may do at first, one of them finds the model's 
   text = source.file(seed)
   program = loading.load(text)
   first = Allowance { rounds: 1, steps: 1 + 16 * Int(steps), blocks: 1000 }
-  solved = take_turns(program, :references, little(1 + Int(sparse)), first)
+  solved = take_turns(program, :references, little(1 + Int(hub_work)), first)
   for number in 0..program.object_count {
     for field: Field, name in program.field_names {
       found = writers.find(program, solved, Subject { object: Target(number), field })
@@ -26,10 +26,10 @@ test "however little the solvers may do at first, one of them finds the model's 
   }
 }
 
-test "the dense solver gets a turn only if the sparse one gives up, and may give up too" {
+test "the bitset solver gets a turn only if the hub solver gives up, and may give up too" {
   program = loading.load("fn f()\nf: p = new A\nf: q = new B\nf: *p = q\nf: p = *p")
-  expect of(program) is :sparse(_)
-  expect take_turns(program, :references, little(1), dense.plenty) is :dense(_, _)
-  expect take_turns(program, :references, little(1), Allowance { ..dense.plenty, steps: 0 })
-    is :sparse(_)
+  expect of(program) is :hub(_)
+  expect take_turns(program, :references, little(1), bitset_solver.plenty) is :bitset(_, _)
+  expect take_turns(program, :references, little(1), Allowance { ..bitset_solver.plenty, steps: 0 })
+    is :hub(_)
 }

@@ -1,5 +1,5 @@
 // An explanation of why a store may change an object, and the check that each one has to pass. The
-// check reads only the facts, so it doesn't share the solver's mistakes.
+// check reads only the facts, so it doesn't share either solver's mistakes.
 import ./program {
   Action, CallId, FactId, Field, Function, Place, Program, Subject, any_field, may_be_same,
 }

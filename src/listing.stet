@@ -4,8 +4,8 @@ part proofs/listing
 
 import parallel
 import ./analysis { Analysis }
+import ./hub/ports { NodeId }
 import ./output
-import ./ports { NodeId }
 import ./program { Fact, Field, FunctionId, Place, Program, Target, any_field }
 import ./rows { Rows }
 import ./rules { is_derivable_in }

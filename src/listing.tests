@@ -1,22 +1,25 @@
-import ./dense
+import ./bitset/bitset_solver
+import ./hub/hub_solver
 import ./loading
 import ./model
 import ./plain_loading
-import ./solver
 import ./survey { Survey }
 
 // Returns what `points-to` prints if each part is solved by itself.
 fn references(text: Str, tuning: Int) -> Text {
-  is_dense = each(false, true)
+  uses_bitsets = each(false, true)
   survey = Survey.new([text])
   listings = survey.all_parts(least_size: 1).map(sections => {
     program = loading.program_of(sections)
     of_references(
       program,
-      if is_dense {
-        :dense(dense.solve(program, :fields, dense.plenty) else panic("there's plenty"), :fields)
+      if uses_bitsets {
+        :bitset(
+          bitset_solver.solve(program, :fields, bitset_solver.plenty) else panic("there's plenty"),
+          :fields,
+        )
       } else {
-        :sparse(solver.solve(program, solver.small_tuning(tuning, patience: 1), :fields))
+        :hub(hub_solver.solve(program, hub_solver.small_tuning(tuning, patience: 1), :fields))
       },
     )
   })

@@ -1,12 +1,12 @@
 // Words the answer to `writers`, and prints it.
 import io
 import ./analysis { Analysis, Evidence }
+import ./bitset/retracing { Trail }
 import ./chain { Chain, Step }
-import ./network { Network }
+import ./hub/network { Network }
+import ./hub/routes { Tree }
 import ./output
 import ./program { FactId, FunctionId, Program, Subject }
-import ./retracing { Trail }
-import ./routes { Tree }
 import ./rows { Rows }
 import ./rules { may_change }
 import ./skipping { Skips }
@@ -129,15 +129,15 @@ fn add_writers(
   if stores.all(own => own.is_empty()) { return }
 
   match take evidence {
-    :flows(flows) => {
+    :hub(flows) => {
       network = Network.new(program, flows)
       tree = Tree.new(network, subject.object)
       groups.parallel_each((at, edit group) => {
         group.explainer.add(program, network, tree, stores[at])
       })
     }
-    :rounds(closure) => {
-      trail = Trail.new(closure)
+    :bitset(solution) => {
+      trail = Trail.new(solution)
       groups.parallel_each((at, edit group) => group.explainer.retrace(program, trail, stores[at]))
     }
   }

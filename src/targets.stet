@@ -1,12 +1,12 @@
 // Spells out a solution's sets, in which a hub stands for its members.
 part proofs/targets
 
-import ./hubs { Hubs }
-import ./layout { Member }
-import ./ports { NodeId }
+import ./hub/hub_solver { HubSolution }
+import ./hub/hubs { Hubs }
+import ./hub/layout { Member }
+import ./hub/ports { NodeId }
 import ./program { Program, Target }
 import ./rows { Rows }
-import ./solver { Solution }
 import ./sparse_set { SparseSet }
 
 // The targets from `first` up to `end`.
@@ -44,7 +44,7 @@ pub spec fn Targets.has(self, set: Int, target: Target) -> Bool {
   @parts.all.get(set) is some(parts) and is_among(@hub_sets, parts, target)
 }
 
-pub fn Targets.new(solution: Solution, nodes: [NodeId], wanted: Span) -> Targets {
+pub fn Targets.new(solution: HubSolution, nodes: [NodeId], wanted: Span) -> Targets {
   // Set n has just the wanted targets of nodes[n].
   claim every set, node in nodes {
     every target: Target {
@@ -85,7 +85,7 @@ pub fn Targets.of_sets(take sets: List<SparseSet>) -> Targets {
   Targets { hub_counts: sets.map(set => set.count()), hub_sets: sets, parts: rows }
 }
 
-fn sets_of(solution: Solution, hubs: Hubs, wanted: Span) -> List<SparseSet> {
+fn sets_of(solution: HubSolution, hubs: Hubs, wanted: Span) -> List<SparseSet> {
   proved require hubs.have_equal_groups(solution)
   claim are_exact(solution, hubs, wanted, result) and result.size == hubs.loops.groups.all.size
 
@@ -106,7 +106,7 @@ fn sets_of(solution: Solution, hubs: Hubs, wanted: Span) -> List<SparseSet> {
   sets
 }
 
-fn list_group(solution: Solution, hubs: Hubs, wanted: Span, group: Int, edit parts: List<Part>) {
+fn list_group(solution: HubSolution, hubs: Hubs, wanted: Span, group: Int, edit parts: List<Part>) {
   claim are_of_group(solution, hubs, wanted, parts, group)
 
   parts.clear()
@@ -123,7 +123,7 @@ fn list_group(solution: Solution, hubs: Hubs, wanted: Span, group: Int, edit par
 }
 
 fn list_parts(
-  solution: Solution,
+  solution: HubSolution,
   hubs: Hubs,
   wanted: Span,
   hub_sets: [SparseSet],
@@ -149,7 +149,13 @@ fn list_parts(
   put_in_order(edit parts)
 }
 
-fn add_parts(solution: Solution, hubs: Hubs, wanted: Span, node: NodeId, edit parts: List<Part>) {
+fn add_parts(
+  solution: HubSolution,
+  hubs: Hubs,
+  wanted: Span,
+  node: NodeId,
+  edit parts: List<Part>,
+) {
   claim list_all_of(solution, hubs, wanted, parts, node)
   claim every part in old parts { parts.has(part) }
   claim every part in parts {

@@ -1,10 +1,10 @@
 // Finds the functions that may change an object or one of its fields, and explains each.
 import ./analysis { Analysis }
+import ./bitset/retracing { Trail }
 import ./chain { Chain, Step }
-import ./network { Crossing, FlowId, Network }
+import ./hub/network { Crossing, FlowId, Network }
+import ./hub/routes { Finder, Tree }
 import ./program { Fact, FactId, Field, FunctionId, Place, Program, Subject, Target, may_be_same }
-import ./retracing { Trail }
-import ./routes { Finder, Tree }
 import ./rules { PointsTo, may_change }
 import ./sparse_set { SparseSet }
 import ./targets { Span, Targets }
@@ -138,7 +138,7 @@ pub fn Explainer.add(edit self, program: Program, network: Network, tree: Tree, 
   }
 }
 
-// Does what `add` does, for a program that the dense solver solved.
+// Does what `add` does, for a program that the bitset solver solved.
 pub fn Explainer.retrace(edit self, program: Program, trail: Trail, stores: [FactId]) {
   claim @subject == old @subject
 

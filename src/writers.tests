@@ -1,16 +1,16 @@
-import ./layout { Tuning }
+import ./hub/hub_solver
+import ./hub/layout { Tuning }
 import ./loading
 import ./model
 import ./program { any_field }
-import ./solver
 
 fn expect_every_writer_explained(source: model.Model, tuning: Tuning) {
   world = source.solve()
   text = source.file(0)
   program = loading.load(text)
-  solution = solver.solve(program, tuning)
+  solution = hub_solver.solve(program, tuning)
   network = Network.new(program, (copy solution).into_flows())
-  solved = Analysis.sparse(solution)
+  solved = Analysis.hub(solution)
   for number in 0..program.object_count {
     object = Target(number)
     tree = Tree.new(network, object)
@@ -48,14 +48,14 @@ test "the writers are the model's, and each store has a valid chain" (
 ) {
   expect_every_writer_explained(
     model.random_model(seed),
-    solver.small_tuning(choice, Int(is_patient)),
+    hub_solver.small_tuning(choice, Int(is_patient)),
   )
 }
 
 test "the same holds for functions that share a walk" (seed: u32, choice: u8, is_patient: Bool) {
   expect_every_writer_explained(
     model.random_walks(seed),
-    solver.small_tuning(choice, Int(is_patient)),
+    hub_solver.small_tuning(choice, Int(is_patient)),
   )
 }
 
@@ -68,14 +68,14 @@ test "the same holds with fields" (
 ) {
   expect_every_writer_explained(
     (if walks { model.random_walks(seed) } else { model.random_model(seed) }).with_fields(fields),
-    solver.small_tuning(choice, Int(is_patient)),
+    hub_solver.small_tuning(choice, Int(is_patient)),
   )
 }
 
 test "and with crowds" (seed: u32, choice: u8, is_patient: Bool) {
   expect_every_writer_explained(
     model.random_crowds(seed),
-    solver.small_tuning(choice, Int(is_patient)),
+    hub_solver.small_tuning(choice, Int(is_patient)),
   )
 }
 
@@ -84,7 +84,7 @@ test "the same holds in larger programs" {
   for seed in 0..20 {
     expect_every_writer_explained(
       model.random_model(u32(seed), 400),
-      solver.small_tuning(seed * 11, seed % 2),
+      hub_solver.small_tuning(seed * 11, seed % 2),
     )
   }
 }

@@ -13,7 +13,7 @@ spec fn is_among(hub_sets: [SparseSet], parts: [Part], target: Target) -> Bool {
 }
 
 spec fn make_up(
-  solution: Solution,
+  solution: HubSolution,
   wanted: Span,
   hub_sets: [SparseSet],
   parts: [Part],
@@ -25,7 +25,13 @@ spec fn make_up(
   }
 }
 
-spec fn is_exact(solution: Solution, hubs: Hubs, wanted: Span, group: Int, set: SparseSet) -> Bool {
+spec fn is_exact(
+  solution: HubSolution,
+  hubs: Hubs,
+  wanted: Span,
+  group: Int,
+  set: SparseSet,
+) -> Bool {
   opaque
   every hub: NodeId {
     every target: Target {
@@ -36,35 +42,53 @@ spec fn is_exact(solution: Solution, hubs: Hubs, wanted: Span, group: Int, set: 
   }
 }
 
-spec fn are_exact(solution: Solution, hubs: Hubs, wanted: Span, sets: [SparseSet]) -> Bool {
+spec fn are_exact(solution: HubSolution, hubs: Hubs, wanted: Span, sets: [SparseSet]) -> Bool {
   every group, set in sets { is_exact(solution, hubs, wanted, group, set) }
 }
 
 // Whether a part stands for a member.
-spec fn is_for(solution: Solution, hubs: Hubs, wanted: Span, part: Part, member: Member) -> Bool {
+spec fn is_for(
+  solution: HubSolution,
+  hubs: Hubs,
+  wanted: Span,
+  part: Part,
+  member: Member,
+) -> Bool {
   match solution.layout.meaning(member) {
     :target(target) => wanted.has(target) and part == :target(target)
     :hub(hub) => part is :hubs(group) and hubs.is_in(group, hub)
   }
 }
 
-spec fn is_of(solution: Solution, hubs: Hubs, wanted: Span, part: Part, node: NodeId) -> Bool {
+spec fn is_of(solution: HubSolution, hubs: Hubs, wanted: Span, part: Part, node: NodeId) -> Bool {
   any member in solution.members_of(node) { is_for(solution, hubs, wanted, part, member) }
 }
 
-spec fn is_of_group(solution: Solution, hubs: Hubs, wanted: Span, part: Part, group: Int) -> Bool {
+spec fn is_of_group(
+  solution: HubSolution,
+  hubs: Hubs,
+  wanted: Span,
+  part: Part,
+  group: Int,
+) -> Bool {
   any hub: NodeId {
     hubs.is_in(group, hub) and is_of(solution, hubs, wanted, part, hub)
   }
 }
 
-spec fn list(solution: Solution, hubs: Hubs, wanted: Span, parts: [Part], member: Member) -> Bool {
+spec fn list(
+  solution: HubSolution,
+  hubs: Hubs,
+  wanted: Span,
+  parts: [Part],
+  member: Member,
+) -> Bool {
   (solution.layout.meaning(member) is :target(target) and not wanted.has(target))
     or any part in parts { is_for(solution, hubs, wanted, part, member) }
 }
 
 spec fn list_all_of(
-  solution: Solution,
+  solution: HubSolution,
   hubs: Hubs,
   wanted: Span,
   parts: [Part],
@@ -74,7 +98,7 @@ spec fn list_all_of(
 }
 
 spec fn are_of_group(
-  solution: Solution,
+  solution: HubSolution,
   hubs: Hubs,
   wanted: Span,
   parts: [Part],
@@ -87,7 +111,7 @@ spec fn are_of_group(
 }
 
 proof fn a_node_is_its_parts(
-  solution: Solution,
+  solution: HubSolution,
   hubs: Hubs,
   wanted: Span,
   sets: [SparseSet],
@@ -104,7 +128,7 @@ proof fn a_node_is_its_parts(
 
 // The next group's hubs may name each other, but that adds nothing to what else they name.
 proof fn a_group_is_its_other_parts(
-  solution: Solution,
+  solution: HubSolution,
   hubs: Hubs,
   wanted: Span,
   earlier: [SparseSet],
@@ -115,7 +139,9 @@ proof fn a_group_is_its_other_parts(
   require every target: Target { set.has(u32(target)) == is_among(earlier, parts, target) }
   claim is_exact(solution, hubs, wanted, earlier.size, set)
 
-  prove every depth: solver.Depth { reach(solution, hubs, wanted, earlier, parts, depth.hubs) } by {
+  prove every depth: hub_solver.Depth {
+    reach(solution, hubs, wanted, earlier, parts, depth.hubs)
+  } by {
     parts_reach_through_hubs(solution, hubs, wanted, earlier, parts, depth.hubs)
   }
 
@@ -131,7 +157,7 @@ proof fn a_group_is_its_other_parts(
 }
 
 spec fn is_next_group(
-  solution: Solution,
+  solution: HubSolution,
   hubs: Hubs,
   wanted: Span,
   earlier: [SparseSet],
@@ -145,7 +171,7 @@ spec fn is_next_group(
 }
 
 spec fn holds_its_parts(
-  solution: Solution,
+  solution: HubSolution,
   hubs: Hubs,
   wanted: Span,
   sets: [SparseSet],
@@ -161,7 +187,7 @@ spec fn holds_its_parts(
 }
 
 spec fn reach(
-  solution: Solution,
+  solution: HubSolution,
   hubs: Hubs,
   wanted: Span,
   earlier: [SparseSet],
@@ -180,7 +206,7 @@ spec fn reach(
 }
 
 proof fn parts_reach_through_hubs(
-  solution: Solution,
+  solution: HubSolution,
   hubs: Hubs,
   wanted: Span,
   earlier: [SparseSet],

@@ -1,0 +1,43 @@
+import ../loading
+import ../model
+
+pub const plenty = Allowance { rounds: 1000, steps: 1 << 40, blocks: 1 << 30 }
+
+// Draws from each of the model's kinds of program, with or without fields.
+pub fn any_model(seed: u32, kind: u8) -> model.Model {
+  source = match kind % 4 {
+    0 => model.random_walks(seed)
+    1 => model.random_crowds(seed)
+    else => model.random_model(seed, 60 + kind)
+  }
+
+  if kind / 4 % 2 == 0 { source } else { source.with_fields(seed) }
+}
+
+test "each reference and field points to just what it does in the model" (seed: u32, kind: u8) {
+  source = any_model(seed, kind)
+  world = source.solve()
+  text = source.file(seed)
+  program = loading.load(text)
+  detail = each(Detail.all)
+  solution = solve(program, detail, plenty) else panic("there's plenty")
+  for place: Place, _ in program.place_names {
+    for field: Field, name in program.field_names {
+      if not detail.keeps(program, place, field) { continue }
+      found = solution.sets.pool.at(solution.set_for(program, place, field)).list()
+      expect found.map(target => program.target_label(Target(target))).sorted()
+        == world.of(program.place_label(place) + if name == "" { "" } else { ".{name}" })
+    }
+  }
+}
+
+test "it gives up if any part of its allowance is too small" {
+  program = loading.load("fn f()\nf: p = new A\nf: q = new B\nf: *p = q\nf: p = *p")
+  expect solve(program, :references, Allowance { ..plenty, rounds: 3 }) is not none
+  little = each(
+    Allowance { ..plenty, rounds: 1 },
+    Allowance { ..plenty, steps: 100 },
+    Allowance { ..plenty, blocks: 3 },
+  )
+  expect solve(program, :references, little) is none
+}

@@ -1,167 +1,0 @@
-// Says where each node's set is kept, and which nodes may be hubs. Every shard reads it, and none
-// changes it.
-part proofs/layout
-
-import ./bounds
-import ./ports { Leaders, NodeId, Nodes, Role }
-import ./program { Place, Target }
-
-// A target's number, or above those, a hub's. A hub stands for all of its own members.
-pub type Member = u32
-
-// There are 2^n shards, so that a u64 has a bit for each.
-pub type ShardBits = Int where 0 <= it <= 6
-type StripeBits = Int where 0 <= it <= 16
-
-// These change how the work is done, and never what a place may point to. None comes from the
-// number of threads, so the same flows are added in the same order on any machine.
-pub data Tuning {
-  shard_bits: ShardBits? = none,  // by default, it grows with the program
-  stripe_bits: StripeBits = 9,  // nodes are dealt out to the shards 2^n at a time
-  hub_size: u32 = 8,  // a node with more members than this is a hub
-  hub_levels: u8 = 3,  // unless its level is this high, so that ports can't breed forever
-
-  // Copying a large set to many nodes costs far more than a port does. So what's loaded through a
-  // hub may be one too up to this level, if it has more than `hub_size` successors.
-  load_levels: u8 = 16,
-
-  // A node's ports for fields are kept on a list up to this many, and in a table after that.
-  listed_fields: u8 = 4,
-  crowd_size: u32 = 2,   // a node with such a table and more members than this becomes a crowd
-  eager_links: u32 = 0,  // unless linking those ports to its members takes no more than this
-
-  // A search for loops reads the whole graph. So the next one waits until the rounds have done this
-  // much work for each of its nodes and edges, which keeps the searches to a share of the time.
-  patience: Int = 1,
-
-  // The solver gives up once it has handled about this many members and links. But a deep program
-  // takes many light rounds however it's solved, so some work in each round is free.
-  allowance: Int = Int.max_value(),
-  free_work: Int = 8192,
-}
-
-pub data Layout {
-  nodes: Nodes,
-  target_count: u32,
-  shard_bits: ShardBits,
-  tuning: Tuning,
-  has_fields: Bool,
-  most_ports: Int,  // with fields, a port of a port that's added beyond this many is never a hub
-}
-
-pub fn Layout.new(
-  take nodes: Nodes,
-  target_count: Size,
-  tuning: Tuning,
-  has_fields: Bool,
-) -> Layout {
-  claim identical(result.nodes, nodes) and result.target_count == target_count
-
-  shard_bits = tuning.shard_bits else min(u64(nodes.count() / 8192).bit_width(), 6)
-  most_ports = 2 * nodes.count()
-  Layout { nodes, target_count: u32(target_count), shard_bits, tuning, has_fields, most_ports }
-}
-
-pub fn Layout.shard_count(self) -> Size { 1 << @shard_bits }
-
-// The shards can't see each other's work during a round, so each may use only part of the
-// allowance.
-pub fn Layout.round_allowance(self) -> Int { @tuning.allowance >> min(@shard_bits, 4) }
-
-pub fn Layout.owner(self, node: NodeId) -> Int {
-  (Int(node) >> @tuning.stripe_bits) & (@shard_count() - 1)
-}
-
-// Returns the node's position within its shard.
-pub fn Layout.slot(self, node: NodeId) -> Int {
-  claim @node_in(@owner(node), result) == node
-
-  stripe = Int(node) >> (@tuning.stripe_bits + @shard_bits)
-  (stripe << @tuning.stripe_bits) | @within_stripe(Int(node))
-}
-
-pub fn Layout.node_at(self, shard: Int, slot: Int) -> NodeId {
-  require 0 <= shard < @shard_count(), 0 <= slot <= u32.max_value()
-  claim result == @node_in(shard, slot)
-
-  stripe = ((slot >> @tuning.stripe_bits) << @shard_bits) | shard
-  NodeId((stripe << @tuning.stripe_bits) | @within_stripe(slot))
-}
-
-fn Layout.within_stripe(self, number: Int) -> Int { number & ((1 << @tuning.stripe_bits) - 1) }
-
-pub inline fn Layout.is_hub(self, node: NodeId, members: u32, successors: u32) -> Bool {
-  if members > 0 and @nodes.heads[node].is_pinned { return true }
-  if members <= @tuning.hub_size { return @would_spread_crowds(node, members, successors) }
-
-  // A hub may need a port for each field, so then a port is one only if that saves much copying.
-  level = @nodes.heads[node].level
-  if @has_fields and level > 0 {
-    is_huge = members > 8 * @large_size() and (level == 1 or successors > @tuning.hub_size)
-    is_swollen = members > @target_count  // by other hubs, so one more would only swell the rest
-    return level < @tuning.load_levels
-      and (is_huge or successors > 4 * @large_size())
-      and not is_swollen
-  }
-
-  level < if successors > @tuning.hub_size { @tuning.load_levels } else { @tuning.hub_levels }
-}
-
-// Even a small set is a hub if it's a crowd or goes to many nodes, when each copy could be a crowd.
-inline fn Layout.would_spread_crowds(self, node: NodeId, members: u32, successors: u32) -> Bool {
-  @has_fields
-    and members > @tuning.crowd_size
-    and @nodes.heads[node].level == 0
-    and (successors > @tuning.hub_size or @is_crowded(node, members))
-}
-
-// A census knows nothing of shared walks, so a walker is a crowd only once it has many members.
-pub inline fn Layout.is_crowded(self, node: NodeId, members: u32) -> Bool {
-  spare = @nodes.spare_ports.get(node) else return false
-  most = if @nodes.heads[node].shares_walk { @large_size() } else { @tuning.crowd_size }
-  members > most and spare.size > @tuning.eager_links / members
-}
-
-pub fn Layout.large_size(self) -> u32 { 8 * @tuning.hub_size }
-
-// Only loads use the levels from `hub_levels` on, or the ports would multiply at each of them.
-// Loads of several fields would too, so each further field of a hub uses those levels up faster.
-// And a user that has waited for a lower hub is probably going round a loop, so it skips to the
-// last.
-pub fn Layout.port_level(self, hub: NodeId, role: Role, user: Place) -> u8 {
-  head = @nodes.heads[hub]
-  level = head.level + 1
-  if @has_fields and level > 1 and @nodes.ports.size > @most_ports {
-    return max(level, @tuning.load_levels)
-  }
-
-  goes_round = @nodes.heads[@nodes.of(user)].lowest_wanted < head.level
-  if @has_fields and goes_round and level < @tuning.load_levels { return @tuning.load_levels - 1 }
-  if level < @tuning.hub_levels { return level }
-  if role.is_load() { level + 2 * head.field_ports } else { max(level, @tuning.load_levels) }
-}
-
-pub fn Layout.hub_member(self, hub: NodeId) -> Member { @target_count + u32(hub) }
-
-pub type Meaning = target(Target) | hub(NodeId)
-
-pub inline fn Layout.meaning(self, member: Member) -> Meaning {
-  if member < @target_count {
-    :target(Target(member))
-  } else {
-    :hub(NodeId(member - @target_count))
-  }
-}
-
-// Returns what a member is called once each node has been merged into its leader.
-pub inline fn Layout.renamed(self, member: Member, leaders: Leaders) -> Member {
-  claim every node: NodeId {
-    if @nodes.allows_leaders(leaders)
-        and @allows_member(node, member)
-        and leaders.get(node) is some(leader) {
-      @allows_member(leader, result)
-    }
-  }
-
-  if @meaning(member) is :hub(hub) { @hub_member(leaders[hub]) } else { member }
-}

@@ -1,180 +1,0 @@
-// What one shard sends to the others in a round. Only the sender writes it, and the others read it
-// in the next round, so it needs no lock.
-import ./layout { Layout, Member }
-import ./ports { Leaders, Link, NodeId, Role, nowhere }
-import ./program { Program, Target }
-
-pub data News { to: NodeId, member: Member }
-
-// A link that a pointer's member calls for. `through` is none if it joins two ports.
-pub data Request { link: Link, through: Target? }
-
-// An edge for a flow that's already on record.
-pub data Edge { from: NodeId, to: NodeId }
-
-pub data Bundle { edges: List<Edge> = [], news: List<News> = [], requests: List<Request> = [] }
-
-// `addressees` has a bit for each shard whose bundle isn't empty. `work` counts the members and
-// links that its sender has handled since it was cleared, even those that needed no mail.
-pub type Outbox {
-  pub readonly by_shard: List<Bundle>,
-  pub readonly addressees: u64 = 0,
-  pub readonly count: Int = 0,
-  work: Int = 0,
-  earlier_work: Int = 0,
-  pub readonly has_given_up: Bool = false,
-}
-
-// The nodes' bounds allow all of its mail (see bounds.stet).
-pub spec fn Outbox.is_allowed(self, layout: Layout) -> Bool {
-  opaque
-  every bundle in @by_shard { bundle.is_allowed(layout) }
-}
-
-pub spec fn Bundle.is_allowed(self, layout: Layout) -> Bool {
-  (every edge in @edges { layout.allows_edge(edge.from, edge.to) })
-    and (every news in @news { layout.allows_member(news.to, news.member) })
-    and (every request in @requests { layout.allows_link(request.link) })
-}
-
-pub spec fn are_allowed(outboxes: [Outbox], layout: Layout) -> Bool {
-  every outbox in outboxes { outbox.is_allowed(layout) }
-}
-
-pub proof fn mail_stays_allowed(outbox: Outbox, earlier: Layout, later: Layout) {
-  about outbox.is_allowed(earlier), later.extends(earlier)
-
-  require outbox.is_allowed(earlier), later.extends(earlier)
-
-  claim outbox.is_allowed(later)
-}
-
-pub fn Outbox.new(layout: Layout) -> Outbox {
-  claim result.is_allowed(layout)
-
-  Outbox { by_shard: List.filled(layout.shard_count(), Bundle {}) }
-}
-
-pub inline fn Outbox.tell(edit self, layout: Layout, news: News) {
-  proved require @is_allowed(layout), layout.allows_member(news.to, news.member)
-  claim @is_allowed(layout)
-
-  if news.member == layout.hub_member(news.to) { return }
-  owner = layout.owner(news.to)
-  @by_shard[owner].news.push(news)
-  @note(owner)
-}
-
-pub inline fn Outbox.join(edit self, layout: Layout, edge: Edge) {
-  proved require @is_allowed(layout), layout.allows_edge(edge.from, edge.to)
-  claim @is_allowed(layout)
-
-  if edge.from == edge.to { return }
-  owner = layout.owner(edge.from)
-  @by_shard[owner].edges.push(edge)
-  @note(owner)
-}
-
-// A request goes to the owner of the link's source.
-pub inline fn Outbox.request(edit self, layout: Layout, request: Request) {
-  proved require @is_allowed(layout), layout.allows_link(request.link)
-  claim @is_allowed(layout)
-
-  @charge(1)
-  from = layout.nodes.of(request.link.from)
-  if from == nowhere or from == layout.nodes.of(request.link.to) { return }
-
-  owner = layout.owner(from)
-  @by_shard[owner].requests.push(request)
-  @note(owner)
-}
-
-// Links a node's ports to the cells that one of its targets already has.
-pub fn Outbox.link_cells(
-  edit self,
-  program: Program,
-  layout: Layout,
-  node: NodeId,
-  target: Target,
-) {
-  proved require @is_allowed(layout),
-    layout.is_for(program),
-    layout.nodes.allows_target(node, target)
-  claim @is_allowed(layout)
-
-  contents = program.contents(target) else return
-  cells = layout.nodes.cells.get(contents) else return
-
-  // Either may have thousands of fields while the other has a few, so go through the fewer.
-  port_count = layout.nodes.field_port_count(node)
-  @charge(min(port_count, cells.size))
-  if port_count < cells.size {
-    for role, port in layout.nodes.field_ports(node) {
-      cell = cells.get(role.field() else continue) else continue
-      @request(layout, Request { link: role.link(port, cell), through: target })
-    }
-
-    return
-  }
-
-  for field, cell in cells {
-    for role in [Role.read_field(field), Role.write_field(field)] {
-      port = layout.nodes.find_port(node, role) else continue
-      @request(layout, Request { link: role.link(port.place, cell), through: target })
-    }
-  }
-}
-
-pub inline fn Outbox.charge(edit self, work: Int) {
-  claim identical(@by_shard, old @by_shard)
-
-  @work += work
-}
-
-pub fn Outbox.total_work(self) -> Int { @earlier_work + @work }
-
-// Whether its sender has done more than `most_work`. If so, it may leave the rest undone, and the
-// solver will give no answer.
-pub inline fn Outbox.gives_up(edit self, most_work: Int) -> Bool {
-  claim identical(@by_shard, old @by_shard)
-
-  if @work > most_work { @has_given_up = true }
-  @has_given_up
-}
-
-inline fn Outbox.note(edit self, owner: Int) {
-  @addressees |= u64(1) << owner
-  @count += 1
-}
-
-pub fn Outbox.clear(edit self, layout: Layout) {
-  claim if (old self).is_allowed(layout) { @is_allowed(layout) }
-
-  while @addressees != 0 {
-    edit bundle = @by_shard[@addressees.trailing_zeros()]
-    bundle.edges.clear()
-    bundle.news.clear()
-    bundle.requests.clear()
-    @addressees &= @addressees - 1
-  }
-
-  @count = 0
-  @earlier_work += replace(edit @work, 0)
-}
-
-// Posts another outbox's mail again, now that nodes have been merged.
-pub fn Outbox.forward(edit self, layout: Layout, leaders: Leaders, stale: Outbox) {
-  proved require @is_allowed(layout), stale.is_allowed(layout), layout.nodes.allows_leaders(leaders)
-  claim @is_allowed(layout)
-
-  for bundle in stale.by_shard {
-    for request in bundle.requests { @request(layout, request) }
-    for edge in bundle.edges {
-      @join(layout, Edge { from: leaders[edge.from], to: leaders[edge.to] })
-    }
-
-    for news in bundle.news {
-      @tell(layout, News { to: leaders[news.to], member: layout.renamed(news.member, leaders) })
-    }
-  }
-}

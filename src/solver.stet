@@ -1,488 +1,0 @@
-// Andersen's points-to analysis, on several threads.
-//
-// The nodes are divided into shards, which work in rounds. In each, a thread owns a shard: it takes
-// in what the others found in the last round, spreads that among its own nodes, and posts only
-// what's new. It edits just that shard and its outbox.
-//
-// Three things keep the sets small. Between rounds, loops of flows are collapsed, so that each
-// keeps one set for all of its places. A node whose set is large becomes a hub, which other sets
-// name in place of its members, and which has ports as an object has contents. And references that
-// walk a structure from the same start share one walk (see walks.stet). A large set that's used
-// with many fields is a crowd, whose objects share their cells (see crowds.stet).
-//
-// Where sets overlap in many ways none of that helps, and this gives up (see analysis.stet).
-part meaning, proofs/solver
-
-import parallel
-import ./bounds
-import ./completeness
-import ./crowds
-import ./layout { Layout, Member, Tuning }
-import ./loops { Graph }
-import ./mail { Edge, News, Outbox, Request, are_allowed }
-import ./ports { Leaders, Link, Move, NodeId, Role }
-import ./program { Field, Place, Program, Target, any_field }
-import ./rows { Rows }
-import ./rules
-import ./shard { Members, Shard, Want, are_wants_allowed }
-import ./walks
-import ./wiring { Seed, Wiring, allows_seeds, wire }
-
-// A round with less mail than this is over before other threads could join it.
-const mail_for_threads = 256
-
-// Adding a node costs about as much as handling this many members or links.
-const node_work = 8
-
-// The set of each field of each object is found only if it's asked for, since there may be far more
-// of those than there are facts.
-pub type Detail = references | fields
-
-pub fn Detail.keeps(self, program: Program, place: Place, field: Field) -> Bool {
-  self is :fields or (field == any_field and program.is_variable(place))
-}
-
-// `opened` has the links that were added. Each follows from the wiring and the links before it, so
-// an explanation that works back through them can't go in a circle.
-pub type Solution {
-  wiring: Wiring,
-  pub readonly layout: Layout,
-  pub readonly opened: List<Request> = [],
-  pub readonly detail: Detail,
-  shards: List<Shard>,
-}
-
-// Each shard has an outbox for the round that's running, and one that the others are reading.
-type Post { mail: List<Outbox>, outboxes: List<Outbox> }
-
-// Returns none if it would take more than the tuning's allowance.
-pub fn attempt(program: Program, tuning: Tuning, detail: Detail) -> Solution? uses nothing {
-  // A place points to just what can be derived for it, however the work is divided.
-  claim if result is some(solution) { solution.is_exact(program) and solution.detail == detail }
-
-  var solution = Solution.new(program, tuning, detail)
-  empty = List.filled(solution.layout.shard_count(), Outbox.new(solution.layout))
-  var post = Post { mail: empty, outboxes: empty }
-
-  // The wiring's own loops are collapsed before any target can go round them.
-  solution.post_flows(edit post.mail)
-  solution.run_round(program, edit post)
-  var graph_size = solution.collapse_loops(program, edit post)
-  solution.share_walks(program, edit post.mail[0])
-  solution.post_seeds(edit post.mail[0])
-
-  var opened_at_census: Int? = none, meter = Meter {}
-  while post.count() > 0 {
-    invariant solution.is_allowed(program), post.is_allowed(solution.layout)
-
-    solution.run_round(program, edit post)
-    if meter.runs_out(post, tuning) { return none }
-    may_have_loops = solution.shards.any(shard => shard.new_edges > 0)
-    if may_have_loops and solution.shards.sum(shard => shard.work) >= tuning.patience * graph_size {
-      graph_size = solution.collapse_loops(program, edit post)
-      opened_at_census = none
-    } else if post.count() > 0 {
-      continue
-    }
-
-    // Most hubs are soon merged with one that has ports, so new ports wait as long as they can.
-    solution.add_wanted_ports(program, edit post.mail[0])
-    if post.count() == 0 and opened_at_census != solution.opened.size {
-      opened_at_census = solution.opened.size
-      solution.link_crowds(program, edit post.mail[0])
-    }
-  }
-
-  if meter.runs_out(post, tuning) { return none }
-  proof solution.bounds_make_it_sound(program)
-  if not completeness.passes(program, solution) { panic("a solution failed its check") }
-  solution
-}
-
-fn Solution.new(program: Program, tuning: Tuning, detail: Detail) -> Solution {
-  claim result.is_allowed(program), result.wiring.is_allowed(result.layout.nodes)
-  claim result.layout.target_count == program.target_names.size, result.detail == detail
-
-  (wiring, nodes) = wire(program, tuning.listed_fields)
-  layout = Layout.new(nodes, program.target_names.size, tuning, program.has_fields())
-  shards = parallel.filled_by(layout.shard_count(), number => Shard.new(number, layout))
-  Solution { wiring, layout, detail, shards }
-}
-
-fn Solution.post_seeds(self, edit outbox: Outbox) {
-  proved require may_post(@layout, @wiring.seeds), outbox.is_allowed(@layout)
-  claim outbox.is_allowed(@layout)
-
-  for seed in @wiring.seeds {
-    outbox.tell(@layout, News { to: @layout.nodes.of(seed.to), member: u32(seed.target) })
-  }
-}
-
-// The walks' links are opened before any through a target, so an explanation may always use them.
-fn Solution.share_walks(edit self, program: Program, edit outbox: Outbox) {
-  proved require @is_allowed(program), outbox.is_allowed(@layout)
-  proved require @wiring.is_allowed(@layout.nodes)
-  claim @is_allowed(program), outbox.is_allowed(@layout), @layout.extends(old @layout)
-
-  links = walks.share(@wiring, @layout.tuning, edit @layout.nodes)
-  for link in links { outbox.request(@layout, Request { link, through: none }) }
-  for edit shard in @shards { shard.make_room(@layout) }
-}
-
-fn Post.count(self) -> Int { @mail.sum(outbox => outbox.count) }
-
-// `owed` is the part of the work so far that counts against the allowance.
-type Meter { work: Int = 0, owed: Int = 0 }
-
-// Adds the work since the last round, and returns whether the solver has to give up.
-fn Meter.runs_out(edit self, post: Post, tuning: Tuning) -> Bool {
-  var work = 0
-  for outboxes in [post.mail[..], post.outboxes[..]] {
-    for outbox in outboxes {
-      if outbox.has_given_up { return true }
-      work += outbox.total_work()
-    }
-  }
-
-  @owed = max(@owed + (work - @work) - tuning.free_work, 0)
-  @work = work
-  @owed > tuning.allowance
-}
-
-fn Solution.post_flows(self, edit mail: [Outbox]) {
-  proved require @wiring.is_allowed(@layout.nodes), are_allowed(mail, @layout)
-  claim are_allowed(mail, @layout)
-
-  senders = mail.size
-  mail.parallel_each((k, edit outbox) => {
-    for flows in [@wiring.direct[..], @wiring.at_ports[..]] {
-      for flow in flows[flows.size * k / senders..flows.size * (k + 1) / senders] {
-        outbox.join(@layout, Edge {
-          from: @layout.nodes.of(flow.from),
-          to: @layout.nodes.of(flow.to),
-        })
-      }
-    }
-  })
-}
-
-fn Solution.run_round(edit self, program: Program, edit post: Post) {
-  proved require @is_allowed(program), post.is_allowed(@layout)
-  claim @is_allowed(program), post.is_allowed(@layout)
-
-  var busy: u64 = 0
-  for outbox in post.mail { busy |= outbox.addressees }
-  for edit outbox in post.outboxes { outbox.clear(@layout) }
-  prove are_allowed(post.outboxes, @layout)
-
-  is_large = post.count() >= mail_for_threads
-  layout = @layout
-  mail = post.mail
-  edit shards = @shards[..]
-  edit outboxes = post.outboxes[..]
-  if is_large {
-    parallel.each_index(shards.size, k => {
-      invariant allows_shards(layout, shards), are_allowed(outboxes, layout)
-
-      shards[k].run(program, layout, mail, edit outboxes[k])
-    })
-  }
-
-  while busy != 0 {
-    invariant allows_shards(layout, shards), are_allowed(outboxes, layout)
-
-    k = busy.trailing_zeros()
-    busy &= busy - 1
-    if not is_large { shards[k].run(program, layout, mail, edit outboxes[k]) }
-    @opened.extend(shards[k].opened)
-    shards[k].opened.clear()
-  }
-
-  swap(edit post.mail, edit post.outboxes)
-}
-
-// A hub's new port is linked to its members, and the hubs among those may then need one too.
-fn Solution.add_wanted_ports(edit self, program: Program, edit outbox: Outbox) {
-  proved require @is_allowed(program), outbox.is_allowed(@layout)
-  claim @is_allowed(program), outbox.is_allowed(@layout), @layout.extends(old @layout)
-
-  var wants = List<Want>()
-  for k in 0..@shards.size { @shards[k].hand_in_wants(@layout, edit wants) }
-  if not wants.is_empty() { @grant(program, wants, edit outbox) }
-}
-
-fn Solution.link_crowds(edit self, program: Program, edit outbox: Outbox) {
-  proved require @is_allowed(program), outbox.is_allowed(@layout)
-  claim @is_allowed(program), outbox.is_allowed(@layout), @layout.extends(old @layout)
-
-  census = crowds.census(program, self, @layout.tuning.allowance)
-  outbox.charge(census.sum(crowd => crowd.work(@detail)))
-  if outbox.gives_up(@layout.tuning.allowance) { return }
-  prove @keeps_to_bounds()
-  for crowd in census {
-    invariant @is_allowed(program), outbox.is_allowed(@layout), @layout.extends(old @layout)
-    invariant every one in census { one.is_allowed(@layout) }
-
-    @grant(program, crowd.wants(self), edit outbox)
-  }
-
-  @layout.nodes.forget_watchers()
-  for crowd in census {
-    invariant @is_allowed(program), outbox.is_allowed(@layout), @layout.extends(old @layout)
-    invariant every one in census { one.is_allowed(@layout) }
-
-    if outbox.gives_up(@layout.tuning.allowance) { return }
-    for hub in crowd.found.hubs { @layout.nodes.watch(hub, crowd.node) }
-    for object in crowd.found.objects { outbox.link_cells(program, @layout, crowd.node, object) }
-  }
-
-  // A long chain of loads through small crowds would need a census for each, so they get rarer.
-  links = @layout.tuning.eager_links
-  @layout.tuning.eager_links = links.saturating_add(links / 8 + 1)
-}
-
-fn Solution.grant(edit self, program: Program, take wants: List<Want>, edit outbox: Outbox) {
-  proved require @is_allowed(program), outbox.is_allowed(@layout), are_wants_allowed(@layout, wants)
-  claim @is_allowed(program), outbox.is_allowed(@layout), @layout.extends(old @layout)
-
-  while wants.pop() is some(want) {
-    invariant @is_allowed(program), outbox.is_allowed(@layout), @layout.extends(old @layout)
-    invariant are_wants_allowed(@layout, wants)
-
-    if outbox.gives_up(@layout.tuning.allowance) { break }
-    match want.member {
-      :target(target) => link_cell(program, target, want.role, want.port, edit @layout, edit outbox)
-      :hub(hub) => {
-        port = port_for(hub, want.role, want.port, edit @layout, edit outbox) else continue
-        edit owner = @shards[@layout.owner(hub)]
-        owner.link_port(program, @layout, hub, want.role, port, edit outbox)
-        owner.hand_in_wants(@layout, edit wants)
-      }
-    }
-  }
-
-  for edit shard in @shards { shard.make_room(@layout) }
-}
-
-// Links a port to its cell in one of its node's targets.
-fn link_cell(
-  program: Program,
-  target: Target,
-  role: Role,
-  port: Place,
-  edit layout: Layout,
-  edit outbox: Outbox,
-) {
-  proved require layout.is_for(program), layout.may_link(port, role, :target(target))
-  proved require outbox.is_allowed(layout)
-  claim layout.extends(old layout), outbox.is_allowed(layout)
-
-  count = layout.nodes.count()
-  cell = layout.nodes.cell(role.cell_in(program, target) else return)
-  outbox.charge(node_work * (layout.nodes.count() - count))
-  outbox.request(layout, Request { link: role.link(port, cell), through: target })
-}
-
-// Links a port to the hub's that it wants. Returns the hub's port if that's new.
-fn port_for(
-  hub: NodeId,
-  role: Role,
-  user: Place,
-  edit layout: Layout,
-  edit outbox: Outbox,
-) -> Place? {
-  proved require layout.may_link(user, role, :hub(hub)), outbox.is_allowed(layout)
-  claim layout.extends(old layout), outbox.is_allowed(layout)
-  claim if result is some(port) { layout.nodes.is_port_of(hub, role, port) }
-
-  count = layout.nodes.count()
-  layout.nodes.note_want(user, hub)
-  port = layout.nodes.port(hub, role, layout.port_level(hub, role, user))
-  outbox.charge(node_work * (layout.nodes.count() - count))
-  outbox.request(layout, Request { link: role.link(user, port), through: none })
-  if layout.nodes.count() > count { port } else { none }
-}
-
-// Merges the nodes of each loop into one. Returns the size of the graph that it searched.
-fn Solution.collapse_loops(edit self, program: Program, edit post: Post) -> Int {
-  proved require @is_allowed(program), post.is_allowed(@layout)
-  claim @is_allowed(program), post.is_allowed(@layout), @layout.extends(old @layout)
-
-  flows = @graph()
-  var leaders = @leaders_of(flows)
-  moves = @merge_nodes(edit leaders)
-  @merge_sets(leaders, post.mail, edit post.outboxes)
-  swap(edit post.mail, edit post.outboxes)
-  @link_adopted_ports(program, moves, edit post.mail[0])
-  flows.node_count + flows.edge_count()
-}
-
-fn Solution.graph(self) -> Graph {
-  proved require @are_shards_allowed()
-  claim allows_graph(@layout, result)
-
-  node_count = @layout.nodes.count()
-  pages = parallel.filled_by(node_count.ceil_div(loops.nodes_in_page), number => @page(number))
-  Graph { node_count, pages }
-}
-
-fn Solution.page(self, number: Int) -> Rows<u32> {
-  proved require @are_shards_allowed()
-  claim allows_page(@layout, number, result.all)
-
-  var page = Rows<u32>.new(), successors = List<u32>()
-  first = number * loops.nodes_in_page
-  for at in first..min(first + loops.nodes_in_page, @layout.nodes.count()) {
-    node = NodeId(at)
-    @shards[@layout.owner(node)].list_successors(@layout, node, edit successors)
-    page.push(successors)
-  }
-
-  page
-}
-
-// A loop's leader is the node with the most members, so that a large set never has to move.
-fn Solution.leaders_of(self, flows: Graph) -> Leaders {
-  proved require allows_graph(@layout, flows)
-  claim @layout.nodes.allows_leaders(result)
-
-  groups = loops.find(flows).groups
-  var leaders: Leaders = SideTable {
-    items: List.filled_by(flows.node_count, number => NodeId(number)),
-  }
-
-  for label in 0..groups.count() {
-    group = groups.at(label)
-    if group.size == 1 { continue }
-    leader = group.max_by(node => @members(NodeId(node)).count) else panic("it has several")
-    for node in group {
-      invariant @layout.nodes.allows_leaders(leaders)
-
-      proof a_loop_has_one_bound(@layout, flows, node, leader)
-      leaders[NodeId(node)] = NodeId(leader)
-    }
-  }
-
-  leaders
-}
-
-// Gives each follower's ports and places to its leader. Two ports for one role have the same set,
-// so their nodes are merged as well, and then a node never has more than one set for a role.
-fn Solution.merge_nodes(edit self, edit leaders: Leaders) -> List<Move> {
-  proved require @layout.nodes.allows_leaders(leaders)
-  claim @layout.extends(old @layout)
-  claim @layout.nodes.allows_leaders(leaders), @layout.nodes.allows_moves(result)
-
-  var followers = List<NodeId>(), moves = List<Move>()
-  for number, leader in leaders.items {
-    if Int(leader) != number { followers.push(NodeId(number)) }
-  }
-
-  while followers.pop() is some(follower) {
-    first_move = moves.size
-    @layout.nodes.hand_over_ports(
-      follower,
-      @layout.nodes.last_leader(edit leaders, follower),
-      edit moves,
-    )
-    for move in moves[first_move..] {
-      :doubled(kept, other) = move else continue
-      if @join_ports(kept, other, edit leaders) is some(next) { followers.push(next) }
-    }
-  }
-
-  for number in 0..leaders.items.size {
-    _ = @layout.nodes.last_leader(edit leaders, NodeId(number))
-  }
-
-  @layout.nodes.hand_over_places(leaders)
-  moves
-}
-
-// Makes one port's node follow the other's, and returns it, unless they share a leader already.
-fn Solution.join_ports(edit self, kept: Place, other: Place, edit leaders: Leaders) -> NodeId? {
-  proved require @layout.nodes.allows_leaders(leaders),
-    @layout.nodes.allows_move(:doubled(kept, other))
-  claim @layout.nodes.allows_leaders(leaders)
-
-  a = @layout.nodes.last_leader(edit leaders, @layout.nodes.of(kept))
-  b = @layout.nodes.last_leader(edit leaders, @layout.nodes.of(other))
-  if a == b { return none }
-
-  @opened.push(Request { link: Link { from: kept, to: other }, through: none })
-  @opened.push(Request { link: Link { from: other, to: kept }, through: none })
-  (leader, follower) = if @members(a).count >= @members(b).count { (a, b) } else { (b, a) }
-  leaders[follower] = leader
-  follower
-}
-
-// Posts each follower's set and edges to its leader, along with the mail that was on its way.
-fn Solution.merge_sets(edit self, leaders: Leaders, mail: [Outbox], edit outboxes: [Outbox]) {
-  proved require @are_shards_allowed(), are_allowed(outboxes, @layout)
-  proved require are_allowed(mail, @layout), @layout.nodes.allows_leaders(leaders)
-  claim @are_shards_allowed(), are_allowed(outboxes, @layout)
-
-  layout = @layout
-  edit shards = @shards[..]
-  parallel.each_index(shards.size, k => {
-    outboxes[k].clear(layout)
-    outboxes[k].forward(layout, leaders, mail[k])
-    shards[k].merge(layout, leaders, edit outboxes[k])
-  })
-}
-
-fn Solution.link_adopted_ports(edit self, program: Program, moves: [Move], edit outbox: Outbox) {
-  proved require @is_allowed(program), outbox.is_allowed(@layout), @layout.nodes.allows_moves(moves)
-  claim @is_allowed(program), outbox.is_allowed(@layout)
-
-  for move in moves {
-    invariant @are_shards_allowed(), outbox.is_allowed(@layout)
-
-    :adopted(port) = move else continue
-    if outbox.gives_up(@layout.tuning.allowance) { return }
-    edit owner = @shards[@layout.owner(port.node)]
-    owner.link_port(program, @layout, port.node, port.role, port.place, edit outbox)
-  }
-}
-
-// What explanations need of a solution. `place_count` includes the ports and the cells.
-pub data Flows { wiring: Wiring, opened: List<Request>, place_count: Size }
-
-// Frees the sets.
-pub fn Solution.into_flows(take self) -> Flows {
-  Flows { place_count: @layout.nodes.place_count(), wiring: take @wiring, opened: take @opened }
-}
-
-pub inline fn Solution.node_for(
-  self,
-  program: Program,
-  place: Place,
-  field: Field = any_field,
-) -> NodeId {
-  require program.has(place)
-  claim result == @layout.nodes.node_with(place, field)
-
-  nodes = @layout.nodes
-  nodes.of(if field == any_field { place } else { nodes.cells[place][field] })
-}
-
-pub fn Solution.members(self, node: NodeId) -> read Members {
-  claim result.items() == @members_of(node)
-
-  @shards[@layout.owner(node)].members(@layout, node)
-}
-
-pub fn Solution.is_crowd(self, node: NodeId) -> Bool {
-  @shards[@layout.owner(node)].is_crowd(@layout, node)
-}
-
-pub fn Solution.is_large(self, node: NodeId) -> Bool {
-  @members(node).count > @layout.tuning.hub_size
-}
-
-// Whether a node has the target itself, and not by way of a hub.
-pub fn Solution.has_member(self, node: NodeId, target: Target) -> Bool {
-  claim if result { @holds(node, target) }
-
-  u32(target) < @layout.target_count and @members(node).has(u32(target))
-}
