@@ -8,12 +8,13 @@
 import ./bitset/bitset_solver { BitsetSolution }
 import ./bitset/pool
 import ./bitset/sets { Allowance }
-import ./hub/hub_solver { Detail, Flows, HubSolution }
+import ./hub/hub_solver { Flows, HubSolution }
 import ./hub/layout { Tuning }
-import ./hub/ports { Cell, NodeId }
+import ./hub/ports { NodeId }
 import ./program { Field, Place, Program, Target, any_field }
 import ./rules { is_derivable_in }
-import ./targets { Span, Targets }
+import ./solving { Cell, Detail, Span }
+import ./targets { Targets }
 
 // For the bitset solver, each different set counts as a node.
 pub type Analysis = hub(HubSolution) | bitset(BitsetSolution, Detail)

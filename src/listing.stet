@@ -9,8 +9,9 @@ import ./output
 import ./program { Fact, Field, FunctionId, Place, Program, Target, any_field }
 import ./rows { Rows }
 import ./rules { is_derivable_in }
+import ./solving { Span }
 import ./sparse_set { SparseSet }
-import ./targets { Span, Targets }
+import ./targets { Targets }
 import ./wording
 
 // Lines are printed in batches that name about this many targets, and so fit in a core's cache.

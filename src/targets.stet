@@ -7,31 +7,8 @@ import ./hub/layout { Member }
 import ./hub/ports { NodeId }
 import ./program { Program, Target }
 import ./rows { Rows }
+import ./solving { Span }
 import ./sparse_set { SparseSet }
-
-// The targets from `first` up to `end`.
-pub data Span { first: Int, end: Int }
-
-pub fn Span.all(program: Program) -> Span {
-  claim every target: Target {
-    result.has(target) == (Int(target) < program.target_names.size)
-  }
-
-  Span { first: 0, end: program.target_names.size }
-}
-
-pub fn Span.functions(program: Program) -> Span {
-  claim every target: Target {
-    result.has(target)
-      == (Int(target) < program.target_names.size and program.contents(target) is none)
-  }
-
-  Span { first: program.object_count, end: program.target_names.size }
-}
-
-pub fn Span.only(target: Target) -> Span { Span { first: Int(target), end: Int(target) + 1 } }
-
-pub fn Span.has(self, target: Target) -> Bool { @first <= Int(target) < @end }
 
 // Some nodes' sets, in a form that outlives their solution. Each is the union of a row of parts, so
 // the targets of a group of hubs are stored once.

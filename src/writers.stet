@@ -2,12 +2,13 @@
 import ./analysis { Analysis }
 import ./bitset/retracing { Trail }
 import ./chain { Chain, Step }
-import ./hub/network { Crossing, FlowId, Network }
+import ./hub/network { Network }
 import ./hub/routes { Finder, Tree }
 import ./program { Fact, FactId, Field, FunctionId, Place, Program, Subject, Target, may_be_same }
 import ./rules { PointsTo, may_change }
+import ./solving { Crossing, Span, Stage, every_stage }
 import ./sparse_set { SparseSet }
-import ./targets { Span, Targets }
+import ./targets { Targets }
 
 // Its chain is for its first store. It needs a skipped function if none of its stores can be
 // explained without one.
@@ -114,7 +115,7 @@ pub type Explainer { pub readonly subject: Subject, pub readonly known: Known }
 pub type Known = Map<PointsTo, Step>
 
 // Pointers can depend on each other to any depth, so the work is kept on a stack of these.
-type Task = derive(PointsTo, limit: FlowId) | record(Crossing, source: PointsTo)
+type Task = derive(PointsTo, limit: Stage) | record(Crossing, source: PointsTo)
 
 pub fn Explainer.new(subject: Subject) -> Explainer { Explainer { subject, known: Map() } }
 
@@ -144,14 +145,24 @@ pub fn Explainer.retrace(edit self, program: Program, trail: Trail, stores: [Fac
 
   for store in stores {
     goal = PointsTo { place: pointer_of(program, store), target: @subject.object }
-    route = route_on(program, trail, goal, @known)
-    @follow(program, route, (wanted, _, known) => route_on(program, trail, wanted, known))
+    route = route_on(program, trail, goal, every_stage, @known)
+    @follow(
+      program,
+      route,
+      (wanted, limit, known) => route_on(program, trail, wanted, limit, known),
+    )
   }
 }
 
-fn route_on(program: Program, trail: Trail, wanted: PointsTo, known: Known) -> List<Crossing> {
+fn route_on(
+  program: Program,
+  trail: Trail,
+  wanted: PointsTo,
+  limit: Stage,
+  known: Known,
+) -> List<Crossing> {
   target = wanted.target
-  trail.route(program, target, wanted.place, place => known.has(PointsTo { place, target }))
+  trail.route(program, target, wanted.place, limit, place => known.has(PointsTo { place, target }))
 }
 
 // Scratch space for picking out one chain's steps. `positions` says where those of the latest chain
@@ -212,7 +223,7 @@ fn Explainer.follow(
   edit self,
   program: Program,
   route: [Crossing],
-  find_route: fn(PointsTo, FlowId, Known) -> List<Crossing>,
+  find_route: fn(PointsTo, Stage, Known) -> List<Crossing>,
 ) {
   var tasks = List<Task>()
   plan(program, route, @subject.object, edit tasks)

@@ -7,12 +7,11 @@
 part proofs/bitset_solver
 
 import parallel
-import ../hub/hub_solver { Detail }
-import ../hub/ports { Cell }
 import ../loops { Graph, nodes_in_page }
 import ../program { FactId, Field, Place, Program, Target, any_field }
 import ../rows { Rows }
 import ../rules { PointsTo, World, is_derivable_in }
+import ../solving { Cell, Detail }
 import ../sparse_set { SparseSet }
 import ./channels { Board, is_sent }
 import ./pool { Pool, SetId }

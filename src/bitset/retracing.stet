@@ -4,9 +4,8 @@
 // A place that first had a target after some round got it by copies from one that was handed it at
 // the start of that round. All that the handing over relied on was known a round earlier, so an
 // explanation that works back like this can't go in a circle.
-import ../hub/network { Crossing }
-import ../hub/wiring { Flow }
 import ../program { Place, Program, Target }
+import ../solving { Crossing, Flow, Stage }
 import ../sparse_set { SparseSet }
 import ./bitset_solver { BitsetSolution }
 import ./pool { SetId }
@@ -29,19 +28,21 @@ pub fn Trail.new(take solution: BitsetSolution) -> Trail {
   }
 }
 
-// Returns a route that takes `target` to `goal`. It starts at the target's origin or at a place
-// that's already explained. There has to be one.
+// Returns a route that takes `target` to `goal` in the rounds before `limit`. It starts at the
+// target's origin or at a place that's already explained. There has to be one.
 pub fn Trail.route(
   self,
   program: Program,
   target: Target,
   goal: Place,
+  limit: Stage,
   is_explained: fn(Place) -> Bool,
 ) -> List<Crossing> {
   origin = transfers.origin(program, target)
   var route = List<Crossing>(), place = goal
   while place != origin and not is_explained(place) {
-    stretch = @stretch_to(program, target, place, from => from == origin or is_explained(from))
+    stretch =
+      @stretch_to(program, target, place, limit, from => from == origin or is_explained(from))
     place = stretch[0].from
     route.append(stretch.reversed())
   }
@@ -56,9 +57,10 @@ fn Trail.stretch_to(
   program: Program,
   target: Target,
   goal: Place,
+  limit: Stage,
   is_start: fn(Place) -> Bool,
 ) -> List<Crossing> {
-  round = @solution.history.partition_point(ids => not @has(ids, goal, target))
+  round = @solution.history.first_items(limit).partition_point(ids => not @has(ids, goal, target))
 
   // This searches back along the copies, and keeps the one that leads on from each place.
   var onward = Map<Place, Flow?>(), done = 0
@@ -105,7 +107,7 @@ fn Trail.handing_to(
     for sender in @senders.get(receiver.channel) else continue {
       if not @has(ids, sender.variable, target) { continue }
       through = reached.common(@set(ids, sender.pointer)).first() else continue
-      return way_between(program, sender, receiver, Target(through))
+      return way_between(program, sender, receiver, Target(through), u32(round + 1))
     }
   }
 
@@ -113,14 +115,20 @@ fn Trail.handing_to(
 }
 
 // A call takes one step, and a store and a load take one each.
-fn way_between(program: Program, sender: End, receiver: End, through: Target) -> List<Crossing> {
+fn way_between(
+  program: Program,
+  sender: End,
+  receiver: End,
+  through: Target,
+  limit: Stage,
+) -> List<Crossing> {
   (from, to) = (sender.variable, receiver.variable)
   fact = receiver.fact else sender.fact else panic("only one end is a function's")
-  contents = program.contents(through) else return [Crossing { from, to, fact, through }]
+  contents = program.contents(through) else return [Crossing { from, to, fact, through, limit }]
   store = sender.fact else panic("an object has no end of its own")
   [
-    Crossing { from, to: contents, fact: store, through },
-    Crossing { from: contents, to, fact, through },
+    Crossing { from, to: contents, fact: store, through, limit },
+    Crossing { from: contents, to, fact, through, limit },
   ]
 }
 

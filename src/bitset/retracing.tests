@@ -1,5 +1,6 @@
 import ../loading
 import ../program { FactId, Subject }
+import ../solving { every_stage }
 import ../writers { Explainer, Picker }
 import ./bitset_solver { any_model, plenty }
 
@@ -33,7 +34,7 @@ fn route(facts: [Str], explained: Str = "") -> List<Text> {
   box = program.find_object("Box") else panic("there's no Box")
   goal = Place(program.place_names.find("goal") else panic("there's no goal"))
   start = program.place_names.find(explained)
-  found = trail_of(program).route(program, box, goal, place => start == Int(place))
+  found = trail_of(program).route(program, box, goal, every_stage, place => start == Int(place))
   found.map(crossed => "{program.facts[crossed.fact].text.trim_prefix("f: ")}")
 }
 

@@ -9,9 +9,9 @@
 // there, and a function's end of a channel has its origin for a pointer.
 part proofs/transfers
 
-import ../hub/wiring { Flow }
 import ../program { Action, Call, FactId, Field, Function, Place, Program, Target, any_field }
 import ../rules { is_derivable, is_derivable_in }
+import ../solving { Flow }
 
 // `field(any_field)` has the stores by `*`, and `named` has all the others, for loads by `*`.
 pub type Channel = field(Field) | named | argument(position: u32) | result

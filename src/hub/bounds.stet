@@ -5,7 +5,8 @@
 // piece of mail is then proved to be allowed by the bounds.
 import ../program { Field, Place, Program, Target, any_field }
 import ../rules { is_derivable, is_derivable_in }
-import ./ports { Cell, Role }
+import ../solving { Cell }
+import ./ports { Role }
 
 // A set of targets, with a Bool for each.
 pub spec data Bound { targets: List<Bool> }

@@ -8,10 +8,11 @@ import parallel
 import ../program { Action, Call, Field, Function, Place, Program, Target, any_field }
 import ../rules { PointsTo, World }
 import ../small_set { SmallSet }
+import ../solving { Cell }
 import ./crowds { Crowd }
 import ./hub_solver { HubSolution }
 import ./layout { Member }
-import ./ports { Cell, Link, NodeId, Port, Role }
+import ./ports { Link, NodeId, Port, Role }
 
 pub fn passes(program: Program, solution: HubSolution) -> Bool {
   claim if result { solution.is_complete(program) }

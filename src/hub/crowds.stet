@@ -11,8 +11,9 @@ part proofs/crowds
 
 import parallel
 import ../program { Place, Program, Target }
+import ../solving { Detail }
 import ./bounds
-import ./hub_solver { Detail, HubSolution }
+import ./hub_solver { HubSolution }
 import ./layout { Layout, Meaning }
 import ./ports { NodeId, Port, Role }
 import ./shard { Want, are_wants_allowed }

@@ -18,6 +18,7 @@ import ../loops { Graph }
 import ../program { Field, Place, Program, Target, any_field }
 import ../rows { Rows }
 import ../rules
+import ../solving { Detail }
 import ./bounds
 import ./completeness
 import ./crowds
@@ -33,14 +34,6 @@ const mail_for_threads = 256
 
 // Adding a node costs about as much as handling this many members or links.
 const node_work = 8
-
-// The set of each field of each object is found only if it's asked for, since there may be far more
-// of those than there are facts.
-pub type Detail = references | fields
-
-pub fn Detail.keeps(self, program: Program, place: Place, field: Field) -> Bool {
-  self is :fields or (field == any_field and program.is_variable(place))
-}
 
 // `opened` has the links that were added. Each follows from the wiring and the links before it, so
 // an explanation that works back through them can't go in a circle.

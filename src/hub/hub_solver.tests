@@ -1,8 +1,9 @@
 import ../loading
 import ../model
 import ../program { Place, Target }
+import ../solving { Span }
 import ../sparse_set { SparseSet }
-import ../targets { Span, Targets }
+import ../targets { Targets }
 import ./ports
 
 pub fn solve(

@@ -2,12 +2,13 @@
 // their nodes, so a route through a collapsed loop is spelled out.
 import parallel
 import ../program { FactId, Place, Program, Target }
+import ../solving { Crossing, Stage }
 import ./hub_solver { Flows }
 import ./ports { Link }
 
 // Flows are numbered so that each follows from those before it: the seeds and the direct flows come
 // first, then those at ports, and then the links that the hub solver opened.
-pub type FlowId = u32
+pub type FlowId = Stage
 
 // One end of a flow, as it's seen from the other.
 pub data Arc { place: Place, flow: FlowId }
@@ -25,10 +26,6 @@ pub type Network {
   pub readonly forward: Arcs,
   pub readonly backward: Arcs,
 }
-
-// A step from one of the program's places, a cell or an origin to another. If its fact goes through
-// a pointer, that has to point to `through`, and the flows before `limit` are enough to show it.
-pub data Crossing { from: Place, to: Place, fact: FactId, through: Target?, limit: FlowId = 0 }
 
 pub fn Network.new(program: Program, take flows: Flows) -> Network {
   first_origin = flows.place_count

@@ -4,10 +4,12 @@
 // through a pointer copies from that pointer's `read` port, and the contents of each of its objects
 // flow into that port. So a pointer needs a flow for each use and each target, and not each pair.
 //
-// A cell is a made-up place for one field of one object. It's added only once a port needs it.
+// A cell is a made-up place for one field of one object. It's added only once a port needs it. The
+// cell for `any_field` is given all that's stored in the object by name, for loads by `*`.
 part proofs/ports
 
 import ../program { Field, Place, Program, Target, any_field }
+import ../solving { Cell }
 import ./bounds { Bound }
 
 pub type NodeId = index of Nodes.heads
@@ -25,9 +27,6 @@ pub type Role =
   | write_field(Field)
   | result
   | argument(position: u32)
-
-// The cell for `any_field` is given all that's stored in the object by name, for loads by `*`.
-pub data Cell { contents: Place, field: Field }
 
 // `level` is 0 for a node that the facts call for. A port that the hub solver adds is at least one
 // level above its node. A pinned node is a hub as soon as it has a member.

@@ -1,7 +1,8 @@
 // Finds routes by which a target gets to places. Each flow through a pointer needs an explanation
 // of its own, so both ways of searching prefer direct flows.
 import ../program { Place, Target }
-import ./network { Arc, Arcs, Crossing, FlowId, Network }
+import ../solving { Crossing }
+import ./network { Arc, Arcs, FlowId, Network }
 
 // Routes for one target to every place that may point to it.
 // `came_from` has the arc that leads back from each of those places.

@@ -1,4 +1,5 @@
 import ../loading
+import ../solving { every_stage }
 import ./hub_solver
 
 // Returns the facts on the route that takes Box to f.goal, which both ways of searching must find.
@@ -12,7 +13,7 @@ fn route(facts: [Str], explained: Str = "") -> List<Text> {
   start = program.place_names.find(explained)
 
   var finder = Finder.new(network)
-  found = finder.route(network, box, goal, u32.max_value(), place => start == Int(place))
+  found = finder.route(network, box, goal, every_stage, place => start == Int(place))
   expect found == Tree.new(network, box).route(network, goal, place => start == Int(place))
   found.map(crossed => "{program.facts[crossed.fact].text.trim_prefix("f: ")}")
 }
@@ -50,7 +51,7 @@ test "short routes through the heap don't each cost a search of all the copies" 
   for n in 0..100 {
     object = program.find_object("o{n}") else panic("it's allocated")
     goal = Place(program.place_names.find("goal{n}") else panic("it's assigned"))
-    found = finder.route(network, object, goal, u32.max_value(), _ => {
+    found = finder.route(network, object, goal, every_stage, _ => {
       visits += 1
       false
     })

@@ -11,10 +11,11 @@ part proofs/walks
 
 import parallel
 import ../program { Place }
+import ../solving { Flow }
 import ./bounds
 import ./layout { Tuning }
 import ./ports { Link, NodeId, Nodes, Role }
-import ./wiring { Flow, Wiring }
+import ./wiring { Wiring }
 
 // Each walker's steps, in order of their fields.
 type Walkers = Map<NodeId, List<Role>>

@@ -5,11 +5,9 @@ part proofs/wiring
 import parallel
 import ../program { Action, Call, FactId, Function, Place, Program, Target, any_field }
 import ../rules { is_derivable }
+import ../solving { Flow }
 import ./bounds
 import ./ports { Link, NodeId, Nodes, Role, nowhere }
-
-// Whatever `from` may point to, `to` may too, because of a fact.
-pub data Flow { from: Place, to: Place, fact: FactId }
 
 // A fact that points a place straight at a target.
 pub data Seed { to: Place, target: Target, fact: FactId }
@@ -199,7 +197,7 @@ fn Batch.count(self, program: Program, edit sources: Sources) {
   claim grew(program, old sources.items, sources.items) and @is_counted(program, sources.items)
 
   for at, flow in @direct {
-    invariant every done in @direct[..at] { done.is_counted(sources.items) }
+    invariant every done in @direct[..at] { is_flow_counted(sources.items, done) }
 
     add_source(program, flow.to, :copy_of(flow.from), edit sources)
   }

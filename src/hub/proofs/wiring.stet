@@ -33,12 +33,12 @@ spec fn may_bind_through(program: Program, call: Call, pointer: Place) -> Bool {
 spec fn Batch.follows(self, program: Program) -> Bool {
   opaque
   (every seed in @seeds { bounds.of_place(program, seed.to).has(seed.target) })
-    and (every flow in @direct { flow.follows(program) })
+    and (every flow in @direct { flow_follows(program, flow) })
     and (every use in @uses { use.follows(program) })
 }
 
-spec fn Flow.follows(self, program: Program) -> Bool {
-  program.has(@from) and may_copy(program, @from, @to)
+spec fn flow_follows(program: Program, flow: Flow) -> Bool {
+  program.has(flow.from) and may_copy(program, flow.from, flow.to)
 }
 
 spec fn Use.follows(self, program: Program) -> Bool {
@@ -113,7 +113,7 @@ spec fn grew(program: Program, earlier: [Source], later: [Source]) -> Bool {
 
 spec fn Batch.is_counted(self, program: Program, sources: [Source]) -> Bool {
   (every seed in @seeds { seed.is_counted(program, sources) })
-    and (every flow in @direct { flow.is_counted(sources) })
+    and (every flow in @direct { is_flow_counted(sources, flow) })
     and (every use in @uses { use.is_counted(sources) })
 }
 
@@ -124,8 +124,8 @@ spec fn Seed.is_counted(self, program: Program, sources: [Source]) -> Bool {
     and every parameter in callee.parameters { has_source(sources, parameter, :several) }
 }
 
-spec fn Flow.is_counted(self, sources: [Source]) -> Bool {
-  has_source(sources, @to, :copy_of(@from))
+spec fn is_flow_counted(sources: [Source], flow: Flow) -> Bool {
+  has_source(sources, flow.to, :copy_of(flow.from))
 }
 
 spec fn Use.is_counted(self, sources: [Source]) -> Bool {
@@ -189,12 +189,12 @@ spec fn only_settles(earlier: Nodes, later: Nodes, settled: Place) -> Bool {
 spec fn Batch.fits(self, nodes: Nodes) -> Bool {
   opaque
   allows_seeds(nodes, @seeds)
-    and (every flow in @direct { flow.fits(nodes) })
+    and (every flow in @direct { flow_fits(nodes, flow) })
     and (every use in @uses { use.fits(nodes) })
 }
 
-spec fn Flow.fits(self, nodes: Nodes) -> Bool {
-  is_left_out(nodes, @from, @to) or nodes.allows_link(Link { from: @from, to: @to })
+spec fn flow_fits(nodes: Nodes, flow: Flow) -> Bool {
+  is_left_out(nodes, flow.from, flow.to) or nodes.allows_link(Link { from: flow.from, to: flow.to })
 }
 
 spec fn Use.fits(self, nodes: Nodes) -> Bool {
