@@ -9,6 +9,7 @@ import ./bitset/bitset_solver { BitsetSolution }
 import ./bitset/pool
 import ./bitset/sets { Allowance }
 import ./hub/hub_solver { Flows, HubSolution }
+import ./hub/hub_targets { HubTargets }
 import ./hub/layout { Tuning }
 import ./hub/ports { NodeId }
 import ./program { Field, Place, Program, Target, any_field }
@@ -16,8 +17,11 @@ import ./rules { is_derivable_in }
 import ./solving { Cell, Detail, Span }
 import ./targets { Targets }
 
-// For the bitset solver, each different set counts as a node.
 pub type Analysis = hub(HubSolution) | bitset(BitsetSolution, Detail)
+
+// Names one of an analysis's sets, which many places may share. It's the number of a node for the
+// hub solver, and of a set in the pool for the bitset solver.
+pub type SetKey = distinct u32
 
 // What explanations need of an analysis.
 pub type Evidence = hub(Flows) | bitset(BitsetSolution)
@@ -69,7 +73,7 @@ pub spec fn Analysis.is_exact(self, program: Program) -> Bool {
     every field: Field {
       every target: Target {
         if program.has(place) and @detail().keeps(program, place, field) {
-          (@node_with(program, place, field) is some(node) and @holds(node, target))
+          (@key_with(program, place, field) is some(key) and @holds(key, target))
             == is_derivable_in(program, place, field, target)
         }
       }
@@ -77,48 +81,48 @@ pub spec fn Analysis.is_exact(self, program: Program) -> Bool {
   }
 }
 
-pub spec fn Analysis.node_with(self, program: Program, place: Place, field: Field) -> NodeId? {
+pub spec fn Analysis.key_with(self, program: Program, place: Place, field: Field) -> SetKey? {
   match self {
-    :hub(solution) => solution.layout.nodes.node_with(place, field)
-    :bitset(solution, _) => NodeId(solution.set_for(program, place, field))
+    :hub(solution) => SetKey(u32(try solution.layout.nodes.node_with(place, field)))
+    :bitset(solution, _) => SetKey(solution.set_for(program, place, field))
   }
 }
 
-pub spec fn Analysis.holds(self, node: NodeId, target: Target) -> Bool {
+pub spec fn Analysis.holds(self, key: SetKey, target: Target) -> Bool {
   match self {
-    :hub(solution) => solution.holds(node, target)
-    :bitset(solution, _) => solution.sets.pool.has(u32(node), u32(target))
+    :hub(solution) => solution.holds(NodeId(u32(key)), target)
+    :bitset(solution, _) => solution.sets.pool.has(u32(key), u32(target))
   }
 }
 
-pub inline fn Analysis.node_for(
+pub inline fn Analysis.key_for(
   self,
   program: Program,
   place: Place,
   field: Field = any_field,
-) -> NodeId {
+) -> SetKey {
   require program.has(place), @detail().keeps(program, place, field)
-  claim result == @node_with(program, place, field)
+  claim result == @key_with(program, place, field)
 
   match self {
-    :hub(solution) => solution.node_for(program, place, field)
-    :bitset(solution, _) => NodeId(solution.set_for(program, place, field))
+    :hub(solution) => SetKey(u32(solution.node_for(program, place, field)))
+    :bitset(solution, _) => SetKey(solution.set_for(program, place, field))
   }
 }
 
-pub fn Analysis.node_count(self) -> Size {
+pub fn Analysis.key_count(self) -> Size {
   match self {
     :hub(solution) => solution.layout.nodes.count()
     :bitset(solution, _) => solution.sets.pool.size()
   }
 }
 
-pub inline fn Analysis.is_empty(self, node: NodeId) -> Bool {
-  claim every target: Target { not (result and @holds(node, target)) }
+pub inline fn Analysis.is_empty(self, key: SetKey) -> Bool {
+  claim every target: Target { not (result and @holds(key, target)) }
 
   match self {
-    :hub(solution) => solution.members(node).count == 0
-    :bitset(_, _) => u32(node) == pool.empty
+    :hub(solution) => solution.members(NodeId(u32(key))).count == 0
+    :bitset(_, _) => u32(key) == pool.empty
   }
 }
 
@@ -126,8 +130,8 @@ pub fn Analysis.cells_in_order(self, program: Program) -> List<Cell> {
   claim every cell: Cell {
     every target: Target {
       if cell.field != any_field
-          and @node_with(program, cell.contents, cell.field) is some(node)
-          and @holds(node, target) {
+          and @key_with(program, cell.contents, cell.field) is some(key)
+          and @holds(key, target) {
         result.has(cell)
       }
     }
@@ -139,19 +143,24 @@ pub fn Analysis.cells_in_order(self, program: Program) -> List<Cell> {
   }
 }
 
-pub fn Analysis.targets(self, nodes: [NodeId], wanted: Span) -> Targets {
-  // Set n has just the wanted targets of nodes[n].
-  claim every set, node in nodes {
+pub fn Analysis.targets(self, keys: [SetKey], wanted: Span) -> Targets {
+  // Set n has just the wanted targets of keys[n].
+  claim every set, key in keys {
     every target: Target {
-      result.has(set, target) == (wanted.has(target) and @holds(node, target))
+      result.has(set, target) == (wanted.has(target) and @holds(key, target))
     }
   }
 
   match self {
-    :hub(solution) => Targets.new(solution, nodes, wanted)
-    :bitset(solution, _) => Targets.of_sets(List.filled_by(nodes.size, at => {
-      solution.sets.pool.at(u32(nodes[at])).within(wanted.first, wanted.end)
-    }))
+    :hub(solution) => :hub(HubTargets.new(solution, keys.map(key => NodeId(u32(key))), wanted))
+    :bitset(solution, _) => {
+      sets = List.filled_by(keys.size, at => {
+        solution.sets.pool.at(u32(keys[at])).within(wanted.first, wanted.end)
+      })
+
+      counts = sets.map(set => set.count())
+      :bitset(sets, counts)
+    }
   }
 }
 

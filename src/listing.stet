@@ -3,8 +3,7 @@
 part proofs/listing
 
 import parallel
-import ./analysis { Analysis }
-import ./hub/ports { NodeId }
+import ./analysis { Analysis, SetKey }
 import ./output
 import ./program { Fact, Field, FunctionId, Place, Program, Target, any_field }
 import ./rows { Rows }
@@ -43,18 +42,18 @@ type Kind = object | global | function
 // Consecutive lines with one subject. `weight` is about how many targets they name.
 type Topic { subject: Subject, first_line: Int, end_line: Int, weight: Int = 0 }
 
-// `nodes` has each set's node, and `by_node` the reverse.
+// `keys` has each set's key, and `by_key` the reverse.
 type Draft {
   heads: Rows<u8> = Rows.new(),
   sets: List<u32> = [],
   topics: List<Topic> = [],
-  nodes: List<NodeId> = [],
-  by_node: SideTable<NodeId, u32?>,
+  keys: List<SetKey> = [],
+  by_key: List<u32?>,
   lines: ProofOnly<List<Line>> = proof_only([]),
 }
   claim have_heads(@lines, @heads) and @sets.size == @lines.size
-  claim every node, known in @by_node.items {
-    if known is some(set) { set < @nodes.size and Int(@nodes[set]) == node }
+  claim every key, known in @by_key {
+    if known is some(set) { set < @keys.size and Int(@keys[set]) == key }
   }
 
 pub fn of_references(program: Program, solved: Analysis) -> Listing {
@@ -124,9 +123,7 @@ pub fn of_calls(program: Program, solved: Analysis) -> Listing {
   draft.finish(program, solved, Span.functions(program))
 }
 
-fn Draft.new(solved: Analysis) -> Draft {
-  Draft { by_node: SideTable.with_size(solved.node_count(), none) }
-}
+fn Draft.new(solved: Analysis) -> Draft { Draft { by_key: List.filled(solved.key_count(), none) } }
 
 fn Draft.add_topic(edit self, take subject: Subject) {
   @topics.push(Topic { subject, first_line: @sets.size, end_line: @sets.size })
@@ -142,8 +139,8 @@ inline fn Draft.add_reference(
   likely_owner: FunctionId,
   edit head: List<u8>,
 ) {
-  proved require solved.is_exact(program), @has_nodes_from(program, solved)
-  claim @has_nodes_from(program, solved) and is_listed(program, @lines, place, field)
+  proved require solved.is_exact(program), @has_keys_from(program, solved)
+  claim @has_keys_from(program, solved) and is_listed(program, @lines, place, field)
   claim @lines == old @lines
     or @lines
       == old @lines + [
@@ -154,8 +151,8 @@ inline fn Draft.add_reference(
         },
       ]
 
-  node = solved.node_for(program, place, field)
-  if solved.is_empty(node) { return }
+  key = solved.key_for(program, place, field)
+  if solved.is_empty(key) { return }
   head.clear()
   program.add_place_label(place, edit head, likely_owner)
   program.add_field_label(field, edit head)
@@ -170,14 +167,14 @@ inline fn Draft.add_line(
   place: Place,
   field: Field,
 ) {
-  proved require @has_nodes_from(program, solved)
-  claim @has_nodes_from(program, solved) and @lines == old @lines + [Line { head, place, field }]
+  proved require @has_keys_from(program, solved)
+  claim @has_keys_from(program, solved) and @lines == old @lines + [Line { head, place, field }]
 
-  node = solved.node_for(program, place, field)
-  set = @by_node[node] else u32(@nodes.size)
-  if set == @nodes.size {
-    @nodes.push(node)
-    @by_node[node] = set
+  key = solved.key_for(program, place, field)
+  set = @by_key[Int(key)] else u32(@keys.size)
+  if set == @keys.size {
+    @keys.push(key)
+    @by_key[Int(key)] = set
   }
 
   @heads.push(head)
@@ -187,10 +184,10 @@ inline fn Draft.add_line(
 }
 
 fn Draft.finish(take self, program: Program, solved: Analysis, wanted: Span) -> Listing {
-  proved require solved.is_exact(program), @has_nodes_from(program, solved)
+  proved require solved.is_exact(program), @has_keys_from(program, solved)
   claim identical(result.program, program) and result.wanted == wanted and result.lines == @lines
 
-  targets = solved.targets(@nodes, wanted)
+  targets = solved.targets(@keys, wanted)
   Listing {
     topics: weigh(take @topics, @sets, targets),
     lines: @lines,

@@ -47,8 +47,8 @@ pub fn stores_to(program: Program, solved: Analysis, subject: Subject) -> List<F
     }
   }
 
-  nodes = stores.map(store => solved.node_for(program, store.pointer))
-  sets = solved.targets(nodes, Span.only(subject.object))
+  keys = stores.map(store => solved.key_for(program, store.pointer))
+  sets = solved.targets(keys, Span.only(subject.object))
   var found = List<FactId>(), set = SparseSet.new()
   for at, store in stores {
     // So far, nothing extra has been found, and nothing has been missed.

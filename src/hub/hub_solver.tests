@@ -3,7 +3,7 @@ import ../model
 import ../program { Place, Target }
 import ../solving { Span }
 import ../sparse_set { SparseSet }
-import ../targets { Targets }
+import ./hub_targets { HubTargets }
 import ./ports
 
 pub fn solve(
@@ -32,7 +32,7 @@ pub fn small_tuning(choice: Int, patience: Int) -> Tuning {
 // Returns what each place may point to, sorted.
 fn labels(program: Program, solution: HubSolution) -> List<List<Text>> {
   nodes = List.filled_by(program.place_names.size, n => solution.layout.nodes.of(Place(n)))
-  sets = Targets.new(solution, nodes, Span.all(program))
+  sets = HubTargets.new(solution, nodes, Span.all(program))
   List.filled_by(nodes.size, n => {
     var set = SparseSet.new()
     sets.spell_out(n, edit set)

@@ -37,11 +37,11 @@ spec fn are_names(program: Program, wanted: Span, names: [List<u8>]) -> Bool {
   }
 }
 
-spec fn Draft.has_nodes_from(self, program: Program, solved: Analysis) -> Bool {
+spec fn Draft.has_keys_from(self, program: Program, solved: Analysis) -> Bool {
   every at, line in @lines {
     program.has(line.place)
       and solved.detail().keeps(program, line.place, line.field)
-      and @nodes.get(@sets[at]) is some(node)
-      and solved.node_with(program, line.place, line.field) == node
+      and @keys.get(@sets[at]) is some(key)
+      and solved.key_with(program, line.place, line.field) == key
   }
 }

@@ -1,5 +1,5 @@
 // Why the parts that are listed for a node make up just its wanted targets.
-part of targets
+part of hub_targets
 
 spec fn Part.has(self, hub_sets: [SparseSet], target: Target) -> Bool {
   match self {
