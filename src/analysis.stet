@@ -101,7 +101,8 @@ pub inline fn Analysis.key_for(
   place: Place,
   field: Field = any_field,
 ) -> SetKey {
-  require program.has(place), @detail().keeps(program, place, field)
+  require program.has(place)
+  proved require @detail().keeps(program, place, field)
   claim result == @key_with(program, place, field)
 
   match self {

@@ -117,7 +117,7 @@ pub fn of_calls(program: Program, solved: Analysis) -> Listing {
     draft.add_topic(Subject { kind: :function, name: program.functions[fact.function].name })
     head.clear()
     fact.add_citation(edit head)
-    draft.add_line(program, solved, head, pointer, any_field)
+    draft.add_line(program, solved, head, program.variable(pointer), any_field)
   }
 
   draft.finish(program, solved, Span.functions(program))
@@ -140,6 +140,7 @@ inline fn Draft.add_reference(
   edit head: List<u8>,
 ) {
   proved require solved.is_exact(program), @has_keys_from(program, solved)
+  proved require solved.detail().keeps(program, place, field)
   claim @has_keys_from(program, solved) and is_listed(program, @lines, place, field)
   claim @lines == old @lines
     or @lines
@@ -167,7 +168,7 @@ inline fn Draft.add_line(
   place: Place,
   field: Field,
 ) {
-  proved require @has_keys_from(program, solved)
+  proved require @has_keys_from(program, solved), solved.detail().keeps(program, place, field)
   claim @has_keys_from(program, solved) and @lines == old @lines + [Line { head, place, field }]
 
   key = solved.key_for(program, place, field)

@@ -58,6 +58,14 @@ pub fn Program.is_variable(self, place: Place) -> Bool {
   @object_count <= Int(place) and @has(place)
 }
 
+// Returns a place that a fact names, which has to be a variable. A solver would take any other
+// number for an object's contents, or for a place that it has made up.
+pub fn Program.variable(self, place: Place) -> Place {
+  require @is_variable(place)
+
+  place
+}
+
 pub fn Program.has_fields(self) -> Bool { @field_names.size > 1 }
 
 // Returns none for a function, which has nothing to load or store.

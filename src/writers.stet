@@ -47,7 +47,7 @@ pub fn stores_to(program: Program, solved: Analysis, subject: Subject) -> List<F
     }
   }
 
-  keys = stores.map(store => solved.key_for(program, store.pointer))
+  keys = stores.map(store => solved.key_for(program, program.variable(store.pointer)))
   sets = solved.targets(keys, Span.only(subject.object))
   var found = List<FactId>(), set = SparseSet.new()
   for at, store in stores {

@@ -70,20 +70,20 @@ fn Transfers.add_fact(edit self, program: Program, fact: FactId) {
   action = program.facts[fact].action
   match action {
     :point(to, target) => @add_copy(program, Flow { from: origin(program, target), to, fact })
-    :assign(to, from) => @add_copy(program, Flow { from: own(program, from), to, fact })
+    :assign(to, from) => @add_copy(program, Flow { from: program.variable(from), to, fact })
     :load(variable, pointer, field) => {
-      end = End { channel: :field(any_field), pointer: own(program, pointer), variable, fact }
+      end = End { channel: :field(any_field), pointer: program.variable(pointer), variable, fact }
       @receive(program, end)
       @receive(program, End { ..end, channel: by_name(field) })
     }
     :store(pointer, variable, field) => {
-      end = End { channel: :field(field), pointer: own(program, pointer), variable, fact }
+      end = End { channel: :field(field), pointer: program.variable(pointer), variable, fact }
       @send(program, end)
       if field != any_field { @send(program, End { ..end, channel: :named }) }
     }
     :call(function, call) => @bind(program, program.calls[call], program.functions[function], fact)
     :call_through(pointer, call) =>
-      @bind_through(program, program.calls[call], own(program, pointer), fact)
+      @bind_through(program, program.calls[call], program.variable(pointer), fact)
   }
 }
 
@@ -92,25 +92,17 @@ fn by_name(loaded: Field) -> Channel {
   if loaded == any_field { :named } else { :field(loaded) }
 }
 
-// A fact names only variables. Any other number would be taken for an object's contents or an
-// origin.
-fn own(program: Program, place: Place) -> Place {
-  require program.is_variable(place)
-
-  place
-}
-
 fn Transfers.bind(edit self, program: Program, call: Call, callee: Function, fact: FactId) {
   proved require @follow_from(program), may_bind(program, call, callee)
   claim @follow_from(program) and @extend(old self) and @cover_call(program, call, callee, fact)
 
   for at in 0..min(call.arguments.size, callee.parameters.size) {
-    from = own(program, call.arguments[at])
+    from = program.variable(call.arguments[at])
     @add_copy(program, Flow { from, to: callee.parameters[at], fact })
   }
 
   if call.result is some(to) {
-    @add_copy(program, Flow { from: own(program, callee.result), to, fact })
+    @add_copy(program, Flow { from: program.variable(callee.result), to, fact })
   }
 }
 
