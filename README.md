@@ -115,7 +115,7 @@ The proofs are about runs that give an answer. That a good file always gets one 
 **Proved**
 - Nothing is found that isn't derivable, whichever solver answers and however the work is divided. So no line of `points-to` or `calls` names a target that can't reach its reference. Every store that `writers` lists, including an "And at" line, may change the object or field that you asked about.
 - A named field has only what some store to that very field puts there. By the rules, a load of a field takes only from that field and from what was stored by `*`.
-- If a solution passes its check (src/hub/completeness.stet, or the end of `solve` in src/bitset/bitset_solver.stet), nothing derivable is left out of it. A line is then prepared for each indirect call, and for each reference or field that points somewhere, with all of its callees or targets. Each store that may change the object or the field, by name or by `*`, is put under its own function.
+- If a solution passes its check (src/hub/completeness.stet, or the end of `attempt` in src/bitset/bitset_solver.stet), nothing derivable is left out of it. A line is then prepared for each indirect call, and for each reference or field that points somewhere, with all of its callees or targets. Each store that may change the object or the field, by name or by `*`, is put under its own function.
 - If a chain passes its check (src/chain.stet), each step follows from one fact and earlier steps, and it ends at a store that may change the object or the field. A writer's block shows exactly the chain that was checked.
 - A function is skipped if, and only if, its name begins with one of the prefixes. A skipped writer is set apart for the `Skipped:` line, and gets no block. Any other writer keeps all of its stores.
 - A writer's chain is allowed to cite a skipped line only if none of its stores has a valid chain without one.

@@ -4,13 +4,12 @@
 // of facts. But where sets overlap in many ways, a few thousand can swamp it. The bitset solver
 // (bitset/) minds that much less, but reads all of its sets in each round, and needs a round for
 // each load in a row. Nothing tells beforehand which is better. So they take turns, with a larger
-// allowance each time. Allowances count work and not time, so the same one wins on any machine.
+// allowance each time (see allowance.stet).
+import ./allowance { Allowances }
 import ./bitset/bitset_solver { BitsetSolution }
 import ./bitset/pool
-import ./bitset/sets { Allowance }
 import ./hub/hub_solver { Flows, HubSolution }
 import ./hub/hub_targets { HubTargets }
-import ./hub/layout { Tuning }
 import ./hub/ports { NodeId }
 import ./program { Field, Place, Program, Target, any_field }
 import ./rules { is_derivable_in }
@@ -30,32 +29,23 @@ pub fn of(program: Program, detail: Detail = :references) -> Analysis uses nothi
   // A place points to just what can be derived for it, whichever solver gets there.
   claim result.is_exact(program) and result.detail() == detail
 
-  // Ordinary programs take under 40 units for each fact, so most never get to the bitset solver.
-  // Its first turn is some seconds and under 1 GB, or more for a very large program.
-  facts = program.facts.size
-  hub = Tuning { allowance: 2_000_000 + 48 * facts }
-  take_turns(program, detail, hub, Allowance {
-    rounds: 32,
-    steps: 8_000_000_000 + 4000 * facts,
-    blocks: 80_000_000 + 40 * facts,
-  })
+  take_turns(program, detail, Allowances.first(program))
 }
 
-const growth = 4
-
-fn take_turns(program: Program, detail: Detail, hub: Tuning, first: Allowance) -> Analysis {
+fn take_turns(program: Program, detail: Detail, first: Allowances) -> Analysis {
   claim result.is_exact(program) and result.detail() == detail
 
-  var scale = 1
+  var allowances = first
   loop {
-    tuning = Tuning { ..hub, allowance: scale * hub.allowance }
-    if hub_solver.attempt(program, tuning, detail) is some(solution) { return :hub(solution) }
+    if hub_solver.attempt(program, detail, allowances.hub) is some(solution) {
+      return :hub(solution)
+    }
 
-    if bitset_solver.solve(program, detail, first.times(scale)) is some(solution) {
+    if bitset_solver.attempt(program, detail, allowances.bitset) is some(solution) {
       return :bitset(solution, detail)
     }
 
-    scale *= growth
+    allowances = allowances.next()
   }
 }
 

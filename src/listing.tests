@@ -14,10 +14,7 @@ fn references(text: Str, tuning: Int) -> Text {
     of_references(
       program,
       if uses_bitsets {
-        :bitset(
-          bitset_solver.solve(program, :fields, bitset_solver.plenty) else panic("there's plenty"),
-          :fields,
-        )
+        :bitset(bitset_solver.solve(program, :fields), :fields)
       } else {
         :hub(hub_solver.solve(program, hub_solver.small_tuning(tuning, patience: 1), :fields))
       },

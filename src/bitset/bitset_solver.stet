@@ -7,6 +7,7 @@
 part proofs/bitset_solver
 
 import parallel
+import ../allowance { BitsetAllowance }
 import ../loops { Graph, nodes_in_page }
 import ../program { FactId, Field, Place, Program, Target, any_field }
 import ../rows { Rows }
@@ -15,7 +16,7 @@ import ../solving { Cell, Detail }
 import ../sparse_set { SparseSet }
 import ./channels { Board, is_sent }
 import ./pool { Pool, SetId }
-import ./sets { Allowance, Sets, all_feed }
+import ./sets { Sets, all_feed }
 import ./transfers { Transfers, feeds }
 
 // `history` has each place's set after each round, for explanations. Only variables have sets
@@ -29,7 +30,7 @@ pub type BitsetSolution {
 }
 
 // Returns none if that takes more than the allowance.
-pub fn solve(program: Program, detail: Detail, allowance: Allowance) -> BitsetSolution?
+pub fn attempt(program: Program, detail: Detail, allowance: BitsetAllowance) -> BitsetSolution?
     uses nothing {
   claim if result is some(solution) { solution.is_exact(program, detail) }
 

@@ -1,7 +1,11 @@
 import ../loading
 import ../model
 
-pub const plenty = Allowance { rounds: 1000, steps: 1 << 40, blocks: 1 << 30 }
+pub const plenty = BitsetAllowance { rounds: 1000, steps: 1 << 40, blocks: 1 << 30 }
+
+pub fn solve(program: Program, detail: Detail = :references) -> BitsetSolution {
+  attempt(program, detail, plenty) else panic("there's plenty")
+}
 
 // Draws from each of the model's kinds of program, with or without fields.
 pub fn any_model(seed: u32, kind: u8) -> model.Model {
@@ -20,7 +24,7 @@ test "each reference and field points to just what it does in the model" (seed: 
   text = source.file(seed)
   program = loading.load(text)
   detail = each(Detail.all)
-  solution = solve(program, detail, plenty) else panic("there's plenty")
+  solution = solve(program, detail)
   for place: Place, _ in program.place_names {
     for field: Field, name in program.field_names {
       if not detail.keeps(program, place, field) { continue }
@@ -33,11 +37,11 @@ test "each reference and field points to just what it does in the model" (seed: 
 
 test "it gives up if any part of its allowance is too small" {
   program = loading.load("fn f()\nf: p = new A\nf: q = new B\nf: *p = q\nf: p = *p")
-  expect solve(program, :references, Allowance { ..plenty, rounds: 3 }) is not none
+  expect attempt(program, :references, BitsetAllowance { ..plenty, rounds: 3 }) is not none
   little = each(
-    Allowance { ..plenty, rounds: 1 },
-    Allowance { ..plenty, steps: 100 },
-    Allowance { ..plenty, blocks: 3 },
+    BitsetAllowance { ..plenty, rounds: 1 },
+    BitsetAllowance { ..plenty, steps: 100 },
+    BitsetAllowance { ..plenty, blocks: 3 },
   )
-  expect solve(program, :references, little) is none
+  expect attempt(program, :references, little) is none
 }

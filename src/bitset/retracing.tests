@@ -2,11 +2,9 @@ import ../loading
 import ../program { FactId, Subject }
 import ../solving { every_stage }
 import ../writers { Explainer, Picker }
-import ./bitset_solver { any_model, plenty }
+import ./bitset_solver { any_model }
 
-fn trail_of(program: Program) -> Trail {
-  Trail.new(bitset_solver.solve(program, :references, plenty) else panic("there's plenty"))
-}
+fn trail_of(program: Program) -> Trail { Trail.new(bitset_solver.solve(program)) }
 
 test "each store that may change an object has a valid chain" (seed: u32, kind: u8) {
   text = any_model(seed, kind).file(seed)

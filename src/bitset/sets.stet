@@ -1,19 +1,12 @@
 // What each place is known to point to so far in the bitset solver, and what that has cost.
+import ../allowance { BitsetAllowance }
 import ../program { Place, Program, Target }
 import ../sparse_set { SparseSet }
 import ./pool { Pool, SetId }
 import ./transfers { feeds, may_have }
 
-// The most that the bitset solver may take. A step is about the time to read one block of a set,
-// and `blocks` limits how many are in memory at once.
-pub data Allowance { rounds: Int, steps: Int, blocks: Int }
-
-pub fn Allowance.times(self, scale: Int) -> Allowance {
-  Allowance { rounds: scale * @rounds, steps: scale * @steps, blocks: scale * @blocks }
-}
-
 // `ids` has a set for each place, and then for each origin. `steps` leaves out the pool's work.
-pub data Sets { pool: Pool, ids: List<SetId>, allowance: Allowance, steps: Int = 0 }
+pub data Sets { pool: Pool, ids: List<SetId>, allowance: BitsetAllowance, steps: Int = 0 }
 
 // A union takes about this many steps for each block, and so does each visit to a place.
 pub const steps_to_merge = 8
@@ -43,7 +36,7 @@ pub spec fn all_feed(program: Program, sources: [u32], to: Int) -> Bool {
 }
 
 // At first, only the origins point anywhere.
-pub fn Sets.new(program: Program, allowance: Allowance) -> Sets {
+pub fn Sets.new(program: Program, allowance: BitsetAllowance) -> Sets {
   claim result.are_sound(program)
 
   ids = List.filled(transfers.place_count(program), pool.empty)

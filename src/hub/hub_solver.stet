@@ -14,6 +14,7 @@
 part meaning, proofs/hub_solver
 
 import parallel
+import ../allowance { HubAllowance }
 import ../loops { Graph }
 import ../program { Field, Place, Program, Target, any_field }
 import ../rows { Rows }
@@ -48,12 +49,17 @@ pub type HubSolution {
 // Each shard has an outbox for the round that's running, and one that the others are reading.
 type Post { mail: List<Outbox>, outboxes: List<Outbox> }
 
-// Returns none if it would take more than the tuning's allowance.
-pub fn attempt(program: Program, tuning: Tuning, detail: Detail) -> HubSolution? uses nothing {
+// Returns none if it would take more than the allowance.
+pub fn attempt(
+  program: Program,
+  detail: Detail,
+  allowance: HubAllowance,
+  tuning: Tuning = Tuning {},
+) -> HubSolution? uses nothing {
   // A place points to just what can be derived for it, however the work is divided.
   claim if result is some(solution) { solution.is_exact(program) and solution.detail == detail }
 
-  var solution = HubSolution.new(program, tuning, detail)
+  var solution = HubSolution.new(program, tuning, allowance, detail)
   empty = List.filled(solution.layout.shard_count(), Outbox.new(solution.layout))
   var post = Post { mail: empty, outboxes: empty }
 
@@ -69,7 +75,7 @@ pub fn attempt(program: Program, tuning: Tuning, detail: Detail) -> HubSolution?
     invariant solution.is_allowed(program), post.is_allowed(solution.layout)
 
     solution.run_round(program, edit post)
-    if meter.runs_out(post, tuning) { return none }
+    if meter.runs_out(post, allowance) { return none }
     may_have_loops = solution.shards.any(shard => shard.new_edges > 0)
     if may_have_loops and solution.shards.sum(shard => shard.work) >= tuning.patience * graph_size {
       graph_size = solution.collapse_loops(program, edit post)
@@ -86,18 +92,23 @@ pub fn attempt(program: Program, tuning: Tuning, detail: Detail) -> HubSolution?
     }
   }
 
-  if meter.runs_out(post, tuning) { return none }
+  if meter.runs_out(post, allowance) { return none }
   proof solution.bounds_make_it_sound(program)
   if not completeness.passes(program, solution) { panic("a solution failed its check") }
   solution
 }
 
-fn HubSolution.new(program: Program, tuning: Tuning, detail: Detail) -> HubSolution {
+fn HubSolution.new(
+  program: Program,
+  tuning: Tuning,
+  allowance: HubAllowance,
+  detail: Detail,
+) -> HubSolution {
   claim result.is_allowed(program), result.wiring.is_allowed(result.layout.nodes)
   claim result.layout.target_count == program.target_names.size, result.detail == detail
 
   (wiring, nodes) = wire(program, tuning.listed_fields)
-  layout = Layout.new(nodes, program.target_names.size, tuning, program.has_fields())
+  layout = Layout.new(nodes, program.target_names.size, tuning, allowance, program.has_fields())
   shards = parallel.filled_by(layout.shard_count(), number => Shard.new(number, layout))
   HubSolution { wiring, layout, detail, shards }
 }
@@ -128,7 +139,7 @@ fn Post.count(self) -> Int { @mail.sum(outbox => outbox.count) }
 type Meter { work: Int = 0, owed: Int = 0 }
 
 // Adds the work since the last round, and returns whether the hub solver has to give up.
-fn Meter.runs_out(edit self, post: Post, tuning: Tuning) -> Bool {
+fn Meter.runs_out(edit self, post: Post, allowance: HubAllowance) -> Bool {
   var work = 0
   for outboxes in [post.mail[..], post.outboxes[..]] {
     for outbox in outboxes {
@@ -137,9 +148,9 @@ fn Meter.runs_out(edit self, post: Post, tuning: Tuning) -> Bool {
     }
   }
 
-  @owed = max(@owed + (work - @work) - tuning.free_work, 0)
+  @owed = max(@owed + (work - @work) - allowance.free_work, 0)
   @work = work
-  @owed > tuning.allowance
+  @owed > allowance.work
 }
 
 fn HubSolution.post_flows(self, edit mail: [Outbox]) {
@@ -208,9 +219,9 @@ fn HubSolution.link_crowds(edit self, program: Program, edit outbox: Outbox) {
   proved require @is_allowed(program), outbox.is_allowed(@layout)
   claim @is_allowed(program), outbox.is_allowed(@layout), @layout.extends(old @layout)
 
-  census = crowds.census(program, self, @layout.tuning.allowance)
+  census = crowds.census(program, self, @layout.allowance.work)
   outbox.charge(census.sum(crowd => crowd.work(@detail)))
-  if outbox.gives_up(@layout.tuning.allowance) { return }
+  if outbox.gives_up(@layout.allowance.work) { return }
   prove @keeps_to_bounds()
   for crowd in census {
     invariant @is_allowed(program), outbox.is_allowed(@layout), @layout.extends(old @layout)
@@ -224,7 +235,7 @@ fn HubSolution.link_crowds(edit self, program: Program, edit outbox: Outbox) {
     invariant @is_allowed(program), outbox.is_allowed(@layout), @layout.extends(old @layout)
     invariant every one in census { one.is_allowed(@layout) }
 
-    if outbox.gives_up(@layout.tuning.allowance) { return }
+    if outbox.gives_up(@layout.allowance.work) { return }
     for hub in crowd.found.hubs { @layout.nodes.watch(hub, crowd.node) }
     for object in crowd.found.objects { outbox.link_cells(program, @layout, crowd.node, object) }
   }
@@ -242,7 +253,7 @@ fn HubSolution.grant(edit self, program: Program, take wants: List<Want>, edit o
     invariant @is_allowed(program), outbox.is_allowed(@layout), @layout.extends(old @layout)
     invariant are_wants_allowed(@layout, wants)
 
-    if outbox.gives_up(@layout.tuning.allowance) { break }
+    if outbox.gives_up(@layout.allowance.work) { break }
     match want.member {
       :target(target) => link_cell(program, target, want.role, want.port, edit @layout, edit outbox)
       :hub(hub) => {
@@ -432,7 +443,7 @@ fn HubSolution.link_adopted_ports(edit self, program: Program, moves: [Move], ed
     invariant @are_shards_allowed(), outbox.is_allowed(@layout)
 
     :adopted(port) = move else continue
-    if outbox.gives_up(@layout.tuning.allowance) { return }
+    if outbox.gives_up(@layout.allowance.work) { return }
     edit owner = @shards[@layout.owner(port.node)]
     owner.link_port(program, @layout, port.node, port.role, port.place, edit outbox)
   }

@@ -11,7 +11,8 @@ pub fn solve(
   tuning: Tuning = Tuning {},
   detail: Detail = :references,
 ) -> HubSolution {
-  attempt(program, tuning, detail) else panic("its allowance has no end")
+  attempt(program, detail, HubAllowance { work: Int.max_value() }, tuning)
+    else panic("its allowance has no end")
 }
 
 // Random programs are small, so they need small stripes and hubs to use those as a large one would.
@@ -251,29 +252,26 @@ test "nor do they multiply when every set is a hub" {
 test "wherever its allowance runs out, it gives the right answer or none" (
   seed: u32,
   choice: u8,
-  allowance: u16,
+  work: u16,
   has_crowds: Bool,
 ) {
   source = if has_crowds { model.random_crowds(seed) } else { model.random_walks(seed) }
   text = source.file(seed)
   program = loading.load(text)
   tuning = small_tuning(choice, 1)
-  solution = attempt(
-    program,
-    Tuning { ..tuning, allowance: allowance % 4096, free_work: 0 },
-    :references,
-  ) else return
+  solution = attempt(program, :references, HubAllowance { work: work % 4096, free_work: 0 }, tuning)
+    else return
   expect labels(program, solution) == labels(program, solve(program, tuning))
 }
 
-test "it gives up on work that comes all at once, but not on as much that's spread over many rounds" {
+test "it gives up on work that comes all at once, but not if that's spread over many rounds" {
   var wide = "fn f()\nf: p = new o0\n", deep = "fn f()\nf: p0 = n0\n"
   for n in 0..2000 {
     wide.add("f: q{n} = p\nf: q{n} = new o{n}\nf: x{n} = *q{n}\n")
     deep.add("f: n{n} = new o{n}\nf: *n{n} = n{n + 1}\nf: p{n + 1} = *p{n}\n")
   }
 
-  tuning = Tuning { allowance: 8000, free_work: 32 }
-  expect attempt(loading.load(wide), tuning, :references) is none
-  expect attempt(loading.load(deep), tuning, :references) is not none
+  little = HubAllowance { work: 8000, free_work: 32 }
+  expect attempt(loading.load(wide), :references, little) is none
+  expect attempt(loading.load(deep), :references, little) is not none
 }
