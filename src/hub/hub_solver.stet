@@ -24,7 +24,9 @@ import ./bounds
 import ./completeness
 import ./crowds
 import ./layout { Layout, Member, Tuning }
+import ./links
 import ./mail { Edge, News, Outbox, Request, are_allowed }
+import ./meter { GaveUp, Meter, Tally }
 import ./ports { Leaders, Link, Move, NodeId, Role }
 import ./shard { Members, Shard, Want, are_wants_allowed }
 import ./walks
@@ -32,9 +34,6 @@ import ./wiring { Seed, Wiring, allows_seeds, wire }
 
 // A round with less mail than this is over before other threads could join it.
 const mail_for_threads = 256
-
-// Adding a node costs about as much as handling this many members or links.
-const node_work = 8
 
 // `opened` has the links that were added. Each follows from the wiring and the links before it, so
 // an explanation that works back through them can't go in a circle.
@@ -59,58 +58,62 @@ pub fn attempt(
   // A place points to just what can be derived for it, however the work is divided.
   claim if result is some(solution) { solution.is_exact(program) and solution.detail == detail }
 
-  var solution = HubSolution.new(program, tuning, allowance, detail)
-  empty = List.filled(solution.layout.shard_count(), Outbox.new(solution.layout))
-  var post = Post { mail: empty, outboxes: empty }
+  var solution = HubSolution.new(program, tuning, detail)
+  solution.run(program, allowance) catch GaveUp(_) { return none }
+  proof solution.bounds_make_it_sound(program)
+  if not completeness.passes(program, solution) { panic("a solution failed its check") }
+  solution
+}
+
+fn HubSolution.new(program: Program, tuning: Tuning, detail: Detail) -> HubSolution {
+  claim result.is_allowed(program), result.wiring.is_allowed(result.layout.nodes)
+  claim result.layout.target_count == program.target_names.size, result.detail == detail
+
+  (wiring, nodes) = wire(program, tuning.listed_fields)
+  layout = Layout.new(nodes, program.target_names.size, tuning, program.has_fields())
+  shards = parallel.filled_by(layout.shard_count(), number => Shard.new(number, layout))
+  HubSolution { wiring, layout, detail, shards }
+}
+
+// Runs rounds until there's no mail.
+fn HubSolution.run(edit self, program: Program, allowance: HubAllowance) {
+  proved require @is_allowed(program), @wiring.is_allowed(@layout.nodes)
+  proved require @layout.target_count == program.target_names.size
+  claim @is_allowed(program)
+
+  empty = List.filled(@layout.shard_count(), Outbox.new(@layout))
+  var post = Post { mail: empty, outboxes: empty }, meter = Meter.new(allowance)
 
   // The wiring's own loops are collapsed before any target can go round them.
-  solution.post_flows(edit post.mail)
-  solution.run_round(program, edit post)
-  var graph_size = solution.collapse_loops(program, edit post)
-  solution.share_walks(program, edit post.mail[0])
-  solution.post_seeds(edit post.mail[0])
+  @post_flows(edit post.mail)
+  @run_round(program, edit post, edit meter)
+  var graph_size = @collapse_loops(program, edit post, edit meter)
+  @share_walks(program, edit post.mail[0], edit meter.tally)
+  @post_seeds(edit post.mail[0])
 
-  var opened_at_census: Int? = none, meter = Meter {}
+  var opened_at_census: Int? = none
   while post.count() > 0 {
-    invariant solution.is_allowed(program), post.is_allowed(solution.layout)
+    invariant @is_allowed(program), post.is_allowed(@layout)
 
-    solution.run_round(program, edit post)
-    if meter.runs_out(post, allowance) { return none }
-    may_have_loops = solution.shards.any(shard => shard.new_edges > 0)
-    if may_have_loops and solution.shards.sum(shard => shard.work) >= tuning.patience * graph_size {
-      graph_size = solution.collapse_loops(program, edit post)
+    @run_round(program, edit post, edit meter)
+    meter.settle()
+    may_have_loops = @shards.any(shard => shard.new_edges > 0)
+    if may_have_loops and @shards.sum(shard => shard.work) >= @layout.tuning.patience * graph_size {
+      graph_size = @collapse_loops(program, edit post, edit meter)
       opened_at_census = none
     } else if post.count() > 0 {
       continue
     }
 
     // Most hubs are soon merged with one that has ports, so new ports wait as long as they can.
-    solution.add_wanted_ports(program, edit post.mail[0])
-    if post.count() == 0 and opened_at_census != solution.opened.size {
-      opened_at_census = solution.opened.size
-      solution.link_crowds(program, edit post.mail[0])
+    @add_wanted_ports(program, edit post.mail[0], edit meter.tally)
+    if post.count() == 0 and opened_at_census != @opened.size {
+      opened_at_census = @opened.size
+      @link_crowds(program, edit post.mail[0], edit meter.tally)
     }
   }
 
-  if meter.runs_out(post, allowance) { return none }
-  proof solution.bounds_make_it_sound(program)
-  if not completeness.passes(program, solution) { panic("a solution failed its check") }
-  solution
-}
-
-fn HubSolution.new(
-  program: Program,
-  tuning: Tuning,
-  allowance: HubAllowance,
-  detail: Detail,
-) -> HubSolution {
-  claim result.is_allowed(program), result.wiring.is_allowed(result.layout.nodes)
-  claim result.layout.target_count == program.target_names.size, result.detail == detail
-
-  (wiring, nodes) = wire(program, tuning.listed_fields)
-  layout = Layout.new(nodes, program.target_names.size, tuning, allowance, program.has_fields())
-  shards = parallel.filled_by(layout.shard_count(), number => Shard.new(number, layout))
-  HubSolution { wiring, layout, detail, shards }
+  meter.settle()
 }
 
 fn HubSolution.post_seeds(self, edit outbox: Outbox) {
@@ -123,35 +126,20 @@ fn HubSolution.post_seeds(self, edit outbox: Outbox) {
 }
 
 // The walks' links are opened before any through a target, so an explanation may always use them.
-fn HubSolution.share_walks(edit self, program: Program, edit outbox: Outbox) {
+fn HubSolution.share_walks(edit self, program: Program, edit outbox: Outbox, edit tally: Tally) {
   proved require @is_allowed(program), outbox.is_allowed(@layout)
   proved require @wiring.is_allowed(@layout.nodes)
   claim @is_allowed(program), outbox.is_allowed(@layout), @layout.extends(old @layout)
 
-  links = walks.share(@wiring, @layout.tuning, edit @layout.nodes)
-  for link in links { outbox.request(@layout, Request { link, through: none }) }
+  shared = walks.share(@wiring, @layout.tuning, edit @layout.nodes)
+  for link in shared {
+    links.request(@layout, Request { link, through: none }, edit outbox, edit tally)
+  }
+
   for edit shard in @shards { shard.make_room(@layout) }
 }
 
 fn Post.count(self) -> Int { @mail.sum(outbox => outbox.count) }
-
-// `owed` is the part of the work so far that counts against the allowance.
-type Meter { work: Int = 0, owed: Int = 0 }
-
-// Adds the work since the last round, and returns whether the hub solver has to give up.
-fn Meter.runs_out(edit self, post: Post, allowance: HubAllowance) -> Bool {
-  var work = 0
-  for outboxes in [post.mail[..], post.outboxes[..]] {
-    for outbox in outboxes {
-      if outbox.has_given_up { return true }
-      work += outbox.total_work()
-    }
-  }
-
-  @owed = max(@owed + (work - @work) - allowance.free_work, 0)
-  @work = work
-  @owed > allowance.work
-}
 
 fn HubSolution.post_flows(self, edit mail: [Outbox]) {
   proved require @wiring.is_allowed(@layout.nodes), are_allowed(mail, @layout)
@@ -170,7 +158,7 @@ fn HubSolution.post_flows(self, edit mail: [Outbox]) {
   })
 }
 
-fn HubSolution.run_round(edit self, program: Program, edit post: Post) {
+fn HubSolution.run_round(edit self, program: Program, edit post: Post, edit meter: Meter) {
   proved require @is_allowed(program), post.is_allowed(@layout)
   claim @is_allowed(program), post.is_allowed(@layout)
 
@@ -184,11 +172,13 @@ fn HubSolution.run_round(edit self, program: Program, edit post: Post) {
   mail = post.mail
   edit shards = @shards[..]
   edit outboxes = post.outboxes[..]
+  share = meter.share(shards.size)
+  var work = List.filled(shards.size, 0)
   if is_large {
     parallel.each_index(shards.size, k => {
       invariant allows_shards(layout, shards), are_allowed(outboxes, layout)
 
-      shards[k].run(program, layout, mail, edit outboxes[k])
+      work[k] = shards[k].run(program, layout, mail, share, edit outboxes[k])
     })
   }
 
@@ -197,37 +187,46 @@ fn HubSolution.run_round(edit self, program: Program, edit post: Post) {
 
     k = busy.trailing_zeros()
     busy &= busy - 1
-    if not is_large { shards[k].run(program, layout, mail, edit outboxes[k]) }
+    if not is_large {
+      work[k] = shards[k].run(program, layout, mail, share, edit outboxes[k])
+    }
+
     @opened.extend(shards[k].opened)
     shards[k].opened.clear()
   }
 
+  meter.add(work)
   swap(edit post.mail, edit post.outboxes)
 }
 
 // A hub's new port is linked to its members, and the hubs among those may then need one too.
-fn HubSolution.add_wanted_ports(edit self, program: Program, edit outbox: Outbox) {
+fn HubSolution.add_wanted_ports(
+  edit self,
+  program: Program,
+  edit outbox: Outbox,
+  edit tally: Tally,
+) {
   proved require @is_allowed(program), outbox.is_allowed(@layout)
   claim @is_allowed(program), outbox.is_allowed(@layout), @layout.extends(old @layout)
 
   var wants = List<Want>()
   for k in 0..@shards.size { @shards[k].hand_in_wants(@layout, edit wants) }
-  if not wants.is_empty() { @grant(program, wants, edit outbox) }
+  if not wants.is_empty() { @grant(program, wants, edit outbox, edit tally) }
 }
 
-fn HubSolution.link_crowds(edit self, program: Program, edit outbox: Outbox) {
+fn HubSolution.link_crowds(edit self, program: Program, edit outbox: Outbox, edit tally: Tally) {
   proved require @is_allowed(program), outbox.is_allowed(@layout)
   claim @is_allowed(program), outbox.is_allowed(@layout), @layout.extends(old @layout)
 
-  census = crowds.census(program, self, @layout.allowance.work)
-  outbox.charge(census.sum(crowd => crowd.work(@detail)))
-  if outbox.gives_up(@layout.allowance.work) { return }
+  census = crowds.census(program, self, tally.limit)
+  tally.charge(census.sum(crowd => crowd.work(@detail)))
+  tally.check()
   prove @keeps_to_bounds()
   for crowd in census {
     invariant @is_allowed(program), outbox.is_allowed(@layout), @layout.extends(old @layout)
     invariant every one in census { one.is_allowed(@layout) }
 
-    @grant(program, crowd.wants(self), edit outbox)
+    @grant(program, crowd.wants(self), edit outbox, edit tally)
   }
 
   @layout.nodes.forget_watchers()
@@ -235,17 +234,25 @@ fn HubSolution.link_crowds(edit self, program: Program, edit outbox: Outbox) {
     invariant @is_allowed(program), outbox.is_allowed(@layout), @layout.extends(old @layout)
     invariant every one in census { one.is_allowed(@layout) }
 
-    if outbox.gives_up(@layout.allowance.work) { return }
+    tally.check()
     for hub in crowd.found.hubs { @layout.nodes.watch(hub, crowd.node) }
-    for object in crowd.found.objects { outbox.link_cells(program, @layout, crowd.node, object) }
+    for object in crowd.found.objects {
+      links.to_existing_cells(program, @layout, crowd.node, object, edit outbox, edit tally)
+    }
   }
 
   // A long chain of loads through small crowds would need a census for each, so they get rarer.
-  links = @layout.tuning.eager_links
-  @layout.tuning.eager_links = links.saturating_add(links / 8 + 1)
+  eager = @layout.tuning.eager_links
+  @layout.tuning.eager_links = eager.saturating_add(eager / 8 + 1)
 }
 
-fn HubSolution.grant(edit self, program: Program, take wants: List<Want>, edit outbox: Outbox) {
+fn HubSolution.grant(
+  edit self,
+  program: Program,
+  take wants: List<Want>,
+  edit outbox: Outbox,
+  edit tally: Tally,
+) {
   proved require @is_allowed(program), outbox.is_allowed(@layout), are_wants_allowed(@layout, wants)
   claim @is_allowed(program), outbox.is_allowed(@layout), @layout.extends(old @layout)
 
@@ -253,13 +260,15 @@ fn HubSolution.grant(edit self, program: Program, take wants: List<Want>, edit o
     invariant @is_allowed(program), outbox.is_allowed(@layout), @layout.extends(old @layout)
     invariant are_wants_allowed(@layout, wants)
 
-    if outbox.gives_up(@layout.allowance.work) { break }
+    tally.check()
     match want.member {
-      :target(target) => link_cell(program, target, want.role, want.port, edit @layout, edit outbox)
+      :target(target) =>
+        links.to_cell(program, target, want.role, want.port, edit @layout, edit outbox, edit tally)
       :hub(hub) => {
-        port = port_for(hub, want.role, want.port, edit @layout, edit outbox) else continue
+        port = links.to_hub(hub, want.role, want.port, edit @layout, edit outbox, edit tally)
+          else continue
         edit owner = @shards[@layout.owner(hub)]
-        owner.link_port(program, @layout, hub, want.role, port, edit outbox)
+        owner.link_port(program, @layout, hub, want.role, port, edit outbox, edit tally)
         owner.hand_in_wants(@layout, edit wants)
       }
     }
@@ -268,47 +277,13 @@ fn HubSolution.grant(edit self, program: Program, take wants: List<Want>, edit o
   for edit shard in @shards { shard.make_room(@layout) }
 }
 
-// Links a port to its cell in one of its node's targets.
-fn link_cell(
-  program: Program,
-  target: Target,
-  role: Role,
-  port: Place,
-  edit layout: Layout,
-  edit outbox: Outbox,
-) {
-  proved require layout.is_for(program), layout.may_link(port, role, :target(target))
-  proved require outbox.is_allowed(layout)
-  claim layout.extends(old layout), outbox.is_allowed(layout)
-
-  count = layout.nodes.count()
-  cell = layout.nodes.cell(role.cell_in(program, target) else return)
-  outbox.charge(node_work * (layout.nodes.count() - count))
-  outbox.request(layout, Request { link: role.link(port, cell), through: target })
-}
-
-// Links a port to the hub's that it wants. Returns the hub's port if that's new.
-fn port_for(
-  hub: NodeId,
-  role: Role,
-  user: Place,
-  edit layout: Layout,
-  edit outbox: Outbox,
-) -> Place? {
-  proved require layout.may_link(user, role, :hub(hub)), outbox.is_allowed(layout)
-  claim layout.extends(old layout), outbox.is_allowed(layout)
-  claim if result is some(port) { layout.nodes.is_port_of(hub, role, port) }
-
-  count = layout.nodes.count()
-  layout.nodes.note_want(user, hub)
-  port = layout.nodes.port(hub, role, layout.port_level(hub, role, user))
-  outbox.charge(node_work * (layout.nodes.count() - count))
-  outbox.request(layout, Request { link: role.link(user, port), through: none })
-  if layout.nodes.count() > count { port } else { none }
-}
-
 // Merges the nodes of each loop into one. Returns the size of the graph that it searched.
-fn HubSolution.collapse_loops(edit self, program: Program, edit post: Post) -> Int {
+fn HubSolution.collapse_loops(
+  edit self,
+  program: Program,
+  edit post: Post,
+  edit meter: Meter,
+) -> Int {
   proved require @is_allowed(program), post.is_allowed(@layout)
   claim @is_allowed(program), post.is_allowed(@layout), @layout.extends(old @layout)
 
@@ -316,8 +291,9 @@ fn HubSolution.collapse_loops(edit self, program: Program, edit post: Post) -> I
   var leaders = @leaders_of(flows)
   moves = @merge_nodes(edit leaders)
   @merge_sets(leaders, post.mail, edit post.outboxes)
+  meter.add(post.mail.map(stale => stale.request_count()))  // Each has been posted again.
   swap(edit post.mail, edit post.outboxes)
-  @link_adopted_ports(program, moves, edit post.mail[0])
+  @link_adopted_ports(program, moves, edit post.mail[0], edit meter.tally)
   flows.node_count + flows.edge_count()
 }
 
@@ -435,7 +411,13 @@ fn HubSolution.merge_sets(edit self, leaders: Leaders, mail: [Outbox], edit outb
   })
 }
 
-fn HubSolution.link_adopted_ports(edit self, program: Program, moves: [Move], edit outbox: Outbox) {
+fn HubSolution.link_adopted_ports(
+  edit self,
+  program: Program,
+  moves: [Move],
+  edit outbox: Outbox,
+  edit tally: Tally,
+) {
   proved require @is_allowed(program), outbox.is_allowed(@layout), @layout.nodes.allows_moves(moves)
   claim @is_allowed(program), outbox.is_allowed(@layout)
 
@@ -443,9 +425,9 @@ fn HubSolution.link_adopted_ports(edit self, program: Program, moves: [Move], ed
     invariant @are_shards_allowed(), outbox.is_allowed(@layout)
 
     :adopted(port) = move else continue
-    if outbox.gives_up(@layout.allowance.work) { return }
+    tally.check()
     edit owner = @shards[@layout.owner(port.node)]
-    owner.link_port(program, @layout, port.node, port.role, port.place, edit outbox)
+    owner.link_port(program, @layout, port.node, port.role, port.place, edit outbox, edit tally)
   }
 }
 

@@ -2,7 +2,6 @@
 // changes it.
 part proofs/layout
 
-import ../allowance { HubAllowance }
 import ../program { Place, Target }
 import ./bounds
 import ./ports { Leaders, NodeId, Nodes, Role }
@@ -41,7 +40,6 @@ pub data Layout {
   target_count: u32,
   shard_bits: ShardBits,
   tuning: Tuning,
-  allowance: HubAllowance,
   has_fields: Bool,
   most_ports: Int,  // with fields, a port of a port that's added beyond this many is never a hub
 }
@@ -50,29 +48,16 @@ pub fn Layout.new(
   take nodes: Nodes,
   target_count: Size,
   tuning: Tuning,
-  allowance: HubAllowance,
   has_fields: Bool,
 ) -> Layout {
   claim identical(result.nodes, nodes) and result.target_count == target_count
 
   shard_bits = tuning.shard_bits else min(u64(nodes.count() / 8192).bit_width(), 6)
   most_ports = 2 * nodes.count()
-  Layout {
-    nodes,
-    target_count: u32(target_count),
-    shard_bits,
-    tuning,
-    allowance,
-    has_fields,
-    most_ports,
-  }
+  Layout { nodes, target_count: u32(target_count), shard_bits, tuning, has_fields, most_ports }
 }
 
 pub fn Layout.shard_count(self) -> Size { 1 << @shard_bits }
-
-// The shards can't see each other's work during a round, so each may use only part of the
-// allowance.
-pub fn Layout.round_allowance(self) -> Int { @allowance.work >> min(@shard_bits, 4) }
 
 pub fn Layout.owner(self, node: NodeId) -> Int {
   (Int(node) >> @tuning.stripe_bits) & (@shard_count() - 1)

@@ -1,8 +1,8 @@
 // What one shard sends to the others in a round. Only the sender writes it, and the others read it
 // in the next round, so it needs no lock.
-import ../program { Program, Target }
+import ../program { Target }
 import ./layout { Layout, Member }
-import ./ports { Leaders, Link, NodeId, Role, nowhere }
+import ./ports { Leaders, Link, NodeId, nowhere }
 
 pub data News { to: NodeId, member: Member }
 
@@ -14,15 +14,11 @@ pub data Edge { from: NodeId, to: NodeId }
 
 pub data Bundle { edges: List<Edge> = [], news: List<News> = [], requests: List<Request> = [] }
 
-// `addressees` has a bit for each shard whose bundle isn't empty. `work` counts the members and
-// links that its sender has handled since it was cleared, even those that needed no mail.
+// `addressees` has a bit for each shard whose bundle isn't empty.
 pub type Outbox {
   pub readonly by_shard: List<Bundle>,
   pub readonly addressees: u64 = 0,
   pub readonly count: Int = 0,
-  work: Int = 0,
-  earlier_work: Int = 0,
-  pub readonly has_given_up: Bool = false,
 }
 
 // The nodes' bounds allow all of its mail (see bounds.stet).
@@ -80,7 +76,6 @@ pub inline fn Outbox.request(edit self, layout: Layout, request: Request) {
   proved require @is_allowed(layout), layout.allows_link(request.link)
   claim @is_allowed(layout)
 
-  @charge(1)
   from = layout.nodes.of(request.link.from)
   if from == nowhere or from == layout.nodes.of(request.link.to) { return }
 
@@ -89,58 +84,7 @@ pub inline fn Outbox.request(edit self, layout: Layout, request: Request) {
   @note(owner)
 }
 
-// Links a node's ports to the cells that one of its targets already has.
-pub fn Outbox.link_cells(
-  edit self,
-  program: Program,
-  layout: Layout,
-  node: NodeId,
-  target: Target,
-) {
-  proved require @is_allowed(layout),
-    layout.is_for(program),
-    layout.nodes.allows_target(node, target)
-  claim @is_allowed(layout)
-
-  contents = program.contents(target) else return
-  cells = layout.nodes.cells.get(contents) else return
-
-  // Either may have thousands of fields while the other has a few, so go through the fewer.
-  port_count = layout.nodes.field_port_count(node)
-  @charge(min(port_count, cells.size))
-  if port_count < cells.size {
-    for role, port in layout.nodes.field_ports(node) {
-      cell = cells.get(role.field() else continue) else continue
-      @request(layout, Request { link: role.link(port, cell), through: target })
-    }
-
-    return
-  }
-
-  for field, cell in cells {
-    for role in [Role.read_field(field), Role.write_field(field)] {
-      port = layout.nodes.find_port(node, role) else continue
-      @request(layout, Request { link: role.link(port.place, cell), through: target })
-    }
-  }
-}
-
-pub inline fn Outbox.charge(edit self, work: Int) {
-  claim identical(@by_shard, old @by_shard)
-
-  @work += work
-}
-
-pub fn Outbox.total_work(self) -> Int { @earlier_work + @work }
-
-// Whether its sender has done more than `most_work`. If so, it may leave the rest undone, and the
-// solver will give no answer.
-pub inline fn Outbox.gives_up(edit self, most_work: Int) -> Bool {
-  claim identical(@by_shard, old @by_shard)
-
-  if @work > most_work { @has_given_up = true }
-  @has_given_up
-}
+pub fn Outbox.request_count(self) -> Int { @by_shard.sum(bundle => bundle.requests.size) }
 
 inline fn Outbox.note(edit self, owner: Int) {
   @addressees |= u64(1) << owner
@@ -159,7 +103,6 @@ pub fn Outbox.clear(edit self, layout: Layout) {
   }
 
   @count = 0
-  @earlier_work += replace(edit @work, 0)
 }
 
 // Posts another outbox's mail again, now that nodes have been merged.

@@ -4,7 +4,9 @@ part proofs/shard
 import ../program { Place, Program }
 import ../small_set { SmallSet }
 import ./layout { Layout, Meaning, Member }
+import ./links
 import ./mail { Edge, News, Outbox, Request }
+import ./meter { Tally }
 import ./ports { Leaders, NodeId, Role }
 
 pub type Members = SmallSet<8>
@@ -82,18 +84,20 @@ pub inline fn Shard.list_successors(self, layout: Layout, node: NodeId, edit lis
 }
 
 // Takes in the last round's mail, and passes on what's new until its own nodes have nothing to
-// send.
+// send. Returns the work that it took.
 pub simd fn Shard.run(
   edit self,
   program: Program,
   layout: Layout,
   mail: [Outbox],
+  share: Tally,
   edit outbox: Outbox,
-) {
+) -> Int {
   proved require @is_allowed(layout), outbox.is_allowed(layout)
   proved require layout.is_for(program), every sender in mail { sender.is_allowed(layout) }
   claim @is_allowed(layout), outbox.is_allowed(layout)
 
+  var tally = share
   for sender in mail {
     if (sender.addressees >> @number) & 1 == 0 { continue }
     bundle = sender.by_shard[@number]
@@ -102,21 +106,22 @@ pub simd fn Shard.run(
       @learn(layout, news.to, news.member)
     }
 
-    for edge in bundle.edges { _ = @join(layout, edge, edit outbox) }
+    for edge in bundle.edges { _ = @join(layout, edge, edit outbox, edit tally) }
     for request in bundle.requests {
       edge = Edge { from: layout.nodes.of(request.link.from), to: layout.nodes.of(request.link.to) }
       @work += 1
-      if @join(layout, edge, edit outbox) { @opened.push(request) }
+      if @join(layout, edge, edit outbox, edit tally) { @opened.push(request) }
     }
   }
 
   var done = 0
   while done < @queue.size {
-    @send(program, layout, @queue[done], edit outbox)
+    @send(program, layout, @queue[done], edit outbox, edit tally)
     done += 1
   }
 
   @queue.clear()
+  tally.work
 }
 
 const lookahead = 8
@@ -133,22 +138,28 @@ inline fn Shard.learn(edit self, layout: Layout, node: NodeId, member: Member) {
 
 // Returns whether the edge is new. If so, it carries all that its source has sent. It does that by
 // a hub even if the source has only now got enough successors to be one.
-inline fn Shard.join(edit self, layout: Layout, edge: Edge, edit outbox: Outbox) -> Bool {
+inline fn Shard.join(
+  edit self,
+  layout: Layout,
+  edge: Edge,
+  edit outbox: Outbox,
+  edit tally: Tally,
+) -> Bool {
   proved require @is_allowed(layout), outbox.is_allowed(layout)
   proved require layout.allows_edge(edge.from, edge.to)
   claim @is_allowed(layout), outbox.is_allowed(layout)
 
   slot = @slot(layout, edge.from)
-  if outbox.gives_up(layout.round_allowance()) { return false }
+  tally.check()
   if not @entries[slot].successors.add(u32(edge.to)) { return false }
 
   @new_edges += 1
   (sent, successors) = (@entries[slot].sent, @entries[slot].successors.count)
   if @entries[slot].is_hub or layout.is_hub(edge.from, sent, successors) {
-    @deliver(layout, edge.to, layout.hub_member(edge.from), edit outbox)
+    @deliver(layout, edge.to, layout.hub_member(edge.from), edit outbox, edit tally)
   } else {
     for position in 0..Int(sent) {
-      @deliver(layout, edge.to, @entries[slot].members.at(position), edit outbox)
+      @deliver(layout, edge.to, @entries[slot].members.at(position), edit outbox, edit tally)
     }
   }
 
@@ -163,6 +174,7 @@ inline fn Shard.send(
   layout: Layout,
   node: NodeId,
   edit outbox: Outbox,
+  edit tally: Tally,
 ) {
   proved require @is_allowed(layout), outbox.is_allowed(layout)
   proved require layout.is_for(program)
@@ -175,17 +187,17 @@ inline fn Shard.send(
   while next is some(id) {
     invariant @is_allowed(layout), outbox.is_allowed(layout), layout.nodes.may_list(node, next)
 
-    if outbox.gives_up(layout.round_allowance()) { return }
+    tally.check()
     port = layout.nodes.ports[id]
-    @link_port(program, layout, node, port.role, port.place, edit outbox, first)
+    @link_port(program, layout, node, port.role, port.place, edit outbox, edit tally, first)
     next = port.next
   }
 
   if layout.nodes.spare_ports.get(node) is some(spare) and not @leaves_to_census(layout, node) {
     for _, id in spare {
-      if outbox.gives_up(layout.round_allowance()) { return }
+      tally.check()
       port = layout.nodes.ports[id]
-      @link_port(program, layout, node, port.role, port.place, edit outbox, first)
+      @link_port(program, layout, node, port.role, port.place, edit outbox, edit tally, first)
     }
   }
 
@@ -193,9 +205,11 @@ inline fn Shard.send(
   if layout.nodes.watchers.get(node) is some(crowds) {
     for position in first..end {
       :target(target) = layout.meaning(@entries[slot].members.at(position)) else continue
-      if outbox.gives_up(layout.round_allowance()) { return }
-      outbox.charge(crowds.size)
-      for crowd in crowds { outbox.link_cells(program, layout, crowd, target) }
+      tally.check()
+      tally.charge(crowds.size)
+      for crowd in crowds {
+        links.to_existing_cells(program, layout, crowd, target, edit outbox, edit tally)
+      }
     }
   }
 
@@ -203,13 +217,13 @@ inline fn Shard.send(
   is_hub = layout.is_hub(node, end, @entries[slot].successors.count)
   @entries[slot].is_hub = is_hub
   for at in 0..Int(@entries[slot].successors.count) {
-    if outbox.gives_up(layout.round_allowance()) { return }
+    tally.check()
     to = NodeId(@entries[slot].successors.at(at))
     if is_hub {
-      @deliver(layout, to, layout.hub_member(node), edit outbox)
+      @deliver(layout, to, layout.hub_member(node), edit outbox, edit tally)
     } else {
       for position in first..end {
-        @deliver(layout, to, @entries[slot].members.at(position), edit outbox)
+        @deliver(layout, to, @entries[slot].members.at(position), edit outbox, edit tally)
       }
     }
   }
@@ -232,12 +246,13 @@ inline fn Shard.deliver(
   to: NodeId,
   member: Member,
   edit outbox: Outbox,
+  edit tally: Tally,
 ) {
   proved require @is_allowed(layout), outbox.is_allowed(layout)
   proved require layout.allows_member(to, member)
   claim @is_allowed(layout), outbox.is_allowed(layout)
 
-  outbox.charge(1)
+  tally.charge(1)
   if layout.owner(to) != @number {
     outbox.tell(layout, News { to, member })
   } else if member != layout.hub_member(to) {
@@ -318,6 +333,7 @@ pub inline fn Shard.link_port(
   role: Role,
   port: Place,
   edit outbox: Outbox,
+  edit tally: Tally,
   first: u32 = 0,
 ) {
   proved require @is_allowed(layout), outbox.is_allowed(layout)
@@ -329,7 +345,7 @@ pub inline fn Shard.link_port(
   for position in first..@entries[slot].members.count {
     member = @entries[slot].members.at(position)
     proof layout.a_port_may_link_to_a_member(node, role, port, member)
-    @link(program, layout, role, port, member, edit outbox)
+    @link(program, layout, role, port, member, edit outbox, edit tally)
   }
 }
 
@@ -341,21 +357,32 @@ inline fn Shard.link(
   port: Place,
   member: Member,
   edit outbox: Outbox,
+  edit tally: Tally,
 ) {
   proved require @is_allowed(layout), outbox.is_allowed(layout)
   proved require layout.is_for(program), layout.may_link(port, role, layout.meaning(member))
   claim @is_allowed(layout), outbox.is_allowed(layout)
 
-  outbox.charge(1)
+  tally.charge(1)
   match layout.meaning(member) {
     :target(target) => {
       if role.place_in(program, target) is some(other) {
-        outbox.request(layout, Request { link: role.link(port, other), through: target })
+        links.request(
+          layout,
+          Request { link: role.link(port, other), through: target },
+          edit outbox,
+          edit tally,
+        )
       }
 
       cell = role.cell_in(program, target) else return
       if layout.nodes.find_cell(cell) is some(other) {
-        outbox.request(layout, Request { link: role.link(port, other), through: target })
+        links.request(
+          layout,
+          Request { link: role.link(port, other), through: target },
+          edit outbox,
+          edit tally,
+        )
       } else {
         @wants.push(Want { member: :target(target), role, port })
       }
@@ -363,7 +390,7 @@ inline fn Shard.link(
     :hub(hub) => if layout.nodes.find_port(hub, role) is some(other) {
       link = role.link(port, other.place)
       if layout.nodes.heads[hub].is_pinned and layout.nodes.is_implied(link) { return }
-      outbox.request(layout, Request { link, through: none })
+      links.request(layout, Request { link, through: none }, edit outbox, edit tally)
     } else {
       @wants.push(Want { member: :hub(hub), role, port })
     }
