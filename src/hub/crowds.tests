@@ -34,7 +34,7 @@ test "a walk through a crowd doesn't need a census for each step" {
   }
 
   // Each census adds at least one to this.
-  expect hub_solver.solve(loading.load(text)).layout.tuning.eager_links < 8
+  expect hub_solver.solve(loading.load(text)).layout.eager_links < 8
 }
 
 test "a crowd that's passed on doesn't make a crowd of each function that gets it" {

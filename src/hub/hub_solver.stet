@@ -28,6 +28,7 @@ import ./links
 import ./mail { Edge, News, Outbox, Request, are_allowed }
 import ./meter { GaveUp, Meter, Tally }
 import ./ports { Leaders, Link, Move, NodeId, Role }
+import ./schedule { Schedule }
 import ./shard { Members, Shard, Want, are_wants_allowed }
 import ./walks
 import ./wiring { Seed, Wiring, allows_seeds, wire }
@@ -82,38 +83,50 @@ fn HubSolution.run(edit self, program: Program, allowance: HubAllowance) {
   claim @is_allowed(program)
 
   empty = List.filled(@layout.shard_count(), Outbox.new(@layout))
-  var post = Post { mail: empty, outboxes: empty }, meter = Meter.new(allowance)
+  var post = Post { mail: empty, outboxes: empty }
+  var meter = Meter.new(allowance), schedule = Schedule.new(@layout.tuning.patience)
 
   // The wiring's own loops are collapsed before any target can go round them.
   @post_flows(edit post.mail)
   @run_round(program, edit post, edit meter)
-  var graph_size = @collapse_loops(program, edit post, edit meter)
+  schedule.note_collapse(@collapse_loops(program, edit post, edit meter))
   @share_walks(program, edit post.mail[0], edit meter.tally)
   @post_seeds(edit post.mail[0])
 
-  var opened_at_census: Int? = none
   while post.count() > 0 {
     invariant @is_allowed(program), post.is_allowed(@layout)
 
     @run_round(program, edit post, edit meter)
     meter.settle()
-    may_have_loops = @shards.any(shard => shard.new_edges > 0)
-    if may_have_loops and @shards.sum(shard => shard.work) >= @layout.tuning.patience * graph_size {
-      graph_size = @collapse_loops(program, edit post, edit meter)
-      opened_at_census = none
-    } else if post.count() > 0 {
-      continue
-    }
-
-    // Most hubs are soon merged with one that has ports, so new ports wait as long as they can.
-    @add_wanted_ports(program, edit post.mail[0], edit meter.tally)
-    if post.count() == 0 and opened_at_census != @opened.size {
-      opened_at_census = @opened.size
-      @link_crowds(program, edit post.mail[0], edit meter.tally)
-    }
+    @between_rounds(program, edit post, edit schedule, edit meter)
   }
 
   meter.settle()
+}
+
+// Does whichever is due of the jobs that no shard can do by itself.
+fn HubSolution.between_rounds(
+  edit self,
+  program: Program,
+  edit post: Post,
+  edit schedule: Schedule,
+  edit meter: Meter,
+) {
+  proved require @is_allowed(program), post.is_allowed(@layout)
+  claim @is_allowed(program), post.is_allowed(@layout)
+
+  if schedule.is_collapse_due(@shards) {
+    schedule.note_collapse(@collapse_loops(program, edit post, edit meter))
+  } else if post.count() > 0 {
+    return
+  }
+
+  // Most hubs are soon merged with one that has ports, so new ports wait as long as they can.
+  @add_wanted_ports(program, edit post.mail[0], edit meter.tally)
+  if post.count() == 0 and schedule.is_census_due(@opened.size) {
+    schedule.note_census(@opened.size)
+    @link_crowds(program, edit post.mail[0], edit meter.tally)
+  }
 }
 
 fn HubSolution.post_seeds(self, edit outbox: Outbox) {
@@ -241,9 +254,7 @@ fn HubSolution.link_crowds(edit self, program: Program, edit outbox: Outbox, edi
     }
   }
 
-  // A long chain of loads through small crowds would need a census for each, so they get rarer.
-  eager = @layout.tuning.eager_links
-  @layout.tuning.eager_links = eager.saturating_add(eager / 8 + 1)
+  @layout.make_crowds_rarer()
 }
 
 fn HubSolution.grant(

@@ -27,11 +27,10 @@ pub data Tuning {
 
   // A node's ports for fields are kept on a list up to this many, and in a table after that.
   listed_fields: u8 = 4,
-  crowd_size: u32 = 2,   // a node with such a table and more members than this becomes a crowd
-  eager_links: u32 = 0,  // unless linking those ports to its members takes no more than this
+  crowd_size: u32 = 2,  // a node with such a table and more members than this becomes a crowd
 
-  // A search for loops reads the whole graph. So the next one waits until the rounds have done this
-  // much work for each of its nodes and edges, which keeps the searches to a share of the time.
+  // A search for loops reads the whole graph. So the next one waits until this many members and
+  // requests have arrived for each node and edge, which keeps the searches to a share of the time.
   patience: Int = 1,
 }
 
@@ -42,6 +41,7 @@ pub data Layout {
   tuning: Tuning,
   has_fields: Bool,
   most_ports: Int,  // with fields, a port of a port that's added beyond this many is never a hub
+  eager_links: u32 = 0,  // a node is no crowd if linking its spare ports takes no more than this
 }
 
 pub fn Layout.new(
@@ -110,7 +110,15 @@ inline fn Layout.would_spread_crowds(self, node: NodeId, members: u32, successor
 pub inline fn Layout.is_crowded(self, node: NodeId, members: u32) -> Bool {
   spare = @nodes.spare_ports.get(node) else return false
   most = if @nodes.heads[node].shares_walk { @large_size() } else { @tuning.crowd_size }
-  members > most and spare.size > @tuning.eager_links / members
+  members > most and spare.size > @eager_links / members
+}
+
+// A long chain of loads through small crowds would need a census for each, as test/generate.py's
+// wide_nested does. So after each census, it takes an eighth more to be a crowd.
+pub fn Layout.make_crowds_rarer(edit self) {
+  claim identical(self, Layout { ..old self, eager_links: @eager_links })
+
+  @eager_links = @eager_links.saturating_add(@eager_links / 8 + 1)
 }
 
 pub fn Layout.large_size(self) -> u32 { 8 * @tuning.hub_size }

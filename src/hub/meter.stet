@@ -28,8 +28,8 @@ pub fn Meter.new(allowance: HubAllowance) -> Meter {
 }
 
 // The shards can't see each other's work during a round, so each gets only a share of the
-// allowance. But a busy node's work all falls to one shard, so a share is never less than this
-// part.
+// allowance. But a busy node's work all falls to one shard, so there are at most this many shares.
+// No known shape depends on that number, and each costs about the same with 1 or 64.
 const most_shares = 16
 
 pub fn Meter.share(self, shard_count: Size) -> Tally {

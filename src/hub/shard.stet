@@ -31,8 +31,8 @@ pub type Shard {
   queue: List<NodeId> = [],  // the nodes with members that haven't been sent, during a round
   pub opened: List<Request> = [],
   wants: List<Want> = [],
-  pub readonly new_edges: Int = 0,  // since the last collapse
-  pub readonly work: Int = 0,       // members and requests handled since then
+  pub readonly new_edges: Int = 0,  // since the last collapse (see schedule.stet)
+  pub readonly arrivals: Int = 0,   // the members and requests that have come in since then
 }
 
 pub fn Shard.new(number: Int, layout: Layout) -> Shard {
@@ -109,7 +109,7 @@ pub simd fn Shard.run(
     for edge in bundle.edges { _ = @join(layout, edge, edit outbox, edit tally) }
     for request in bundle.requests {
       edge = Edge { from: layout.nodes.of(request.link.from), to: layout.nodes.of(request.link.to) }
-      @work += 1
+      @arrivals += 1
       if @join(layout, edge, edit outbox, edit tally) { @opened.push(request) }
     }
   }
@@ -130,7 +130,7 @@ inline fn Shard.learn(edit self, layout: Layout, node: NodeId, member: Member) {
   proved require @is_allowed(layout), layout.allows_member(node, member)
   claim @is_allowed(layout)
 
-  @work += 1
+  @arrivals += 1
   edit entry = @entries[@slot(layout, node)]
   was_idle = entry.sent == entry.members.count
   if entry.members.add(member) and was_idle { @queue.push(node) }
@@ -281,7 +281,7 @@ pub simd fn Shard.merge(edit self, layout: Layout, leaders: Leaders, edit outbox
     if want.member is :hub(hub) { want.member = :hub(leaders[hub]) }
   }
 
-  (@new_edges, @work) = (0, 0)
+  (@new_edges, @arrivals) = (0, 0)
 }
 
 inline fn Entry.merge(
