@@ -1,6 +1,6 @@
-// Says where each node's set is kept, and which nodes may be hubs. Every shard reads it, and none
-// changes it.
-part proofs/layout
+// Says where each node's set is kept, and which nodes may be hubs (see policy.stet). Every shard
+// reads it, and none changes it.
+part policy, proofs/layout
 
 import ../program { Place, Target }
 import ./bounds
@@ -53,7 +53,7 @@ pub fn Layout.new(
   claim identical(result.nodes, nodes) and result.target_count == target_count
 
   shard_bits = tuning.shard_bits else min(u64(nodes.count() / 8192).bit_width(), 6)
-  most_ports = 2 * nodes.count()
+  most_ports = ports_for_each_node * nodes.count()
   Layout { nodes, target_count: u32(target_count), shard_bits, tuning, has_fields, most_ports }
 }
 
@@ -80,65 +80,6 @@ pub fn Layout.node_at(self, shard: Int, slot: Int) -> NodeId {
 }
 
 fn Layout.within_stripe(self, number: Int) -> Int { number & ((1 << @tuning.stripe_bits) - 1) }
-
-pub inline fn Layout.is_hub(self, node: NodeId, members: u32, successors: u32) -> Bool {
-  if members > 0 and @nodes.heads[node].is_pinned { return true }
-  if members <= @tuning.hub_size { return @would_spread_crowds(node, members, successors) }
-
-  // A hub may need a port for each field, so then a port is one only if that saves much copying.
-  level = @nodes.heads[node].level
-  if @has_fields and level > 0 {
-    is_huge = members > 8 * @large_size() and (level == 1 or successors > @tuning.hub_size)
-    is_swollen = members > @target_count  // by other hubs, so one more would only swell the rest
-    return level < @tuning.load_levels
-      and (is_huge or successors > 4 * @large_size())
-      and not is_swollen
-  }
-
-  level < if successors > @tuning.hub_size { @tuning.load_levels } else { @tuning.hub_levels }
-}
-
-// Even a small set is a hub if it's a crowd or goes to many nodes, when each copy could be a crowd.
-inline fn Layout.would_spread_crowds(self, node: NodeId, members: u32, successors: u32) -> Bool {
-  @has_fields
-    and members > @tuning.crowd_size
-    and @nodes.heads[node].level == 0
-    and (successors > @tuning.hub_size or @is_crowded(node, members))
-}
-
-// A census knows nothing of shared walks, so a walker is a crowd only once it has many members.
-pub inline fn Layout.is_crowded(self, node: NodeId, members: u32) -> Bool {
-  spare = @nodes.spare_ports.get(node) else return false
-  most = if @nodes.heads[node].shares_walk { @large_size() } else { @tuning.crowd_size }
-  members > most and spare.size > @eager_links / members
-}
-
-// A long chain of loads through small crowds would need a census for each, as test/generate.py's
-// wide_nested does. So after each census, it takes an eighth more to be a crowd.
-pub fn Layout.make_crowds_rarer(edit self) {
-  claim identical(self, Layout { ..old self, eager_links: @eager_links })
-
-  @eager_links = @eager_links.saturating_add(@eager_links / 8 + 1)
-}
-
-pub fn Layout.large_size(self) -> u32 { 8 * @tuning.hub_size }
-
-// Only loads use the levels from `hub_levels` on, or the ports would multiply at each of them.
-// Loads of several fields would too, so each further field of a hub uses those levels up faster.
-// And a user that has waited for a lower hub is probably going round a loop, so it skips to the
-// last.
-pub fn Layout.port_level(self, hub: NodeId, role: Role, user: Place) -> u8 {
-  head = @nodes.heads[hub]
-  level = head.level + 1
-  if @has_fields and level > 1 and @nodes.ports.size > @most_ports {
-    return max(level, @tuning.load_levels)
-  }
-
-  goes_round = @nodes.heads[@nodes.of(user)].lowest_wanted < head.level
-  if @has_fields and goes_round and level < @tuning.load_levels { return @tuning.load_levels - 1 }
-  if level < @tuning.hub_levels { return level }
-  if role.is_load() { level + 2 * head.field_ports } else { max(level, @tuning.load_levels) }
-}
 
 pub fn Layout.hub_member(self, hub: NodeId) -> Member { @target_count + u32(hub) }
 
