@@ -3,6 +3,7 @@ import io
 import ./analysis { Analysis, Evidence }
 import ./bitset/retracing { Trail }
 import ./chain { Chain, Step }
+import ./explainer { Explainer, Picker }
 import ./hub/network { Network }
 import ./hub/routes { Tree }
 import ./output
@@ -11,7 +12,7 @@ import ./rows { Rows }
 import ./rules { may_change }
 import ./skipping { Skips }
 import ./wording
-import ./writers { Explainer, Picker, Writer }
+import ./writers { Writer }
 
 // Writers are explained in groups, which share nothing, and a group is printed in batches. The
 // groups affect which chains are found, so they mustn't depend on the number of threads.

@@ -1,8 +1,12 @@
+import ./explainer { Explainer, Picker }
 import ./hub/hub_solver
 import ./hub/layout { Tuning }
+import ./hub/network { Network }
+import ./hub/routes { Tree }
 import ./loading
 import ./model
-import ./program { any_field }
+import ./program { Target, any_field }
+import ./rules { PointsTo }
 
 fn expect_every_writer_explained(source: model.Model, tuning: Tuning) {
   world = source.solve()

@@ -1,7 +1,7 @@
+import ../explainer { Explainer, Picker }
 import ../loading
 import ../program { FactId, Subject }
 import ../solving { every_stage }
-import ../writers { Explainer, Picker }
 import ./bitset_solver { any_model }
 
 fn trail_of(program: Program) -> Trail { Trail.new(bitset_solver.solve(program)) }
