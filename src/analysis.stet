@@ -8,7 +8,8 @@
 import ./allowance { Allowances }
 import ./bitset/bitset_solver { BitsetSolution }
 import ./bitset/pool
-import ./hub/hub_solver { Flows, HubSolution }
+import ./evidence { Evidence }
+import ./hub/hub_solver { HubSolution }
 import ./hub/hub_targets { HubTargets }
 import ./hub/ports { NodeId }
 import ./program { Field, Place, Program, Target, any_field }
@@ -21,9 +22,6 @@ pub type Analysis = hub(HubSolution) | bitset(BitsetSolution, Detail)
 // Names one of an analysis's sets, which many places may share. It's the number of a node for the
 // hub solver, and of a set in the pool for the bitset solver.
 pub type SetKey = distinct u32
-
-// What explanations need of an analysis.
-pub type Evidence = hub(Flows) | bitset(BitsetSolution)
 
 pub fn of(program: Program, detail: Detail = :references) -> Analysis uses nothing {
   // A place points to just what can be derived for it, whichever solver gets there.

@@ -1,67 +1,27 @@
 // Builds the chain that explains why a store may change an object, from the routes that targets
 // took.
-import ./bitset/retracing { Trail }
 import ./chain { Chain, Step }
-import ./hub/network { Network }
-import ./hub/routes { Finder, Tree }
+import ./evidence { Atlas, Tracer }
 import ./program { FactId, Place, Program, Subject, Target }
 import ./rules { PointsTo }
-import ./solving { Crossing, Stage, every_stage }
+import ./solving { Crossing, Stage }
 
 // `known` has the steps that have been worked out, for chains to share. Each comes after those that
 // it relies on, and names them by their positions there.
-pub type Explainer { pub readonly subject: Subject, pub readonly known: Known }
-pub type Known = Map<PointsTo, Step>
+pub type Explainer { pub readonly subject: Subject, pub readonly known: Map<PointsTo, Step> }
 
 // Pointers can depend on each other to any depth, so the work is kept on a stack of these.
 type Task = derive(PointsTo, limit: Stage) | record(Crossing, source: PointsTo)
 
 pub fn Explainer.new(subject: Subject) -> Explainer { Explainer { subject, known: Map() } }
 
-// Works out the steps for some stores, which the network has to bring the object to. Steps that
-// are known already stay as they are, and are used again even if they came from another network.
-pub fn Explainer.add(edit self, program: Program, network: Network, tree: Tree, stores: [FactId]) {
-  require tree.target == @subject.object
+// Works out the steps for some stores, which the atlas has to bring the object to. Steps that are
+// known already stay as they are, and are used again even if they came from another atlas.
+pub fn Explainer.add(edit self, program: Program, atlas: Atlas, stores: [FactId]) {
   claim @subject == old @subject
 
-  var finder = Finder.new(network)
-  for store in stores {
-    goal = pointer_of(program, store)
-    route = tree.route(network, goal, place => @known.has(PointsTo { place, target: tree.target }))
-    @follow(program, route, (wanted, limit, known) => {
-      target = wanted.target
-      finder.route(network, target, wanted.place, limit, place => known.has(PointsTo {
-        place,
-        target,
-      }))
-    })
-  }
-}
-
-// Does what `add` does, for a program that the bitset solver solved.
-pub fn Explainer.retrace(edit self, program: Program, trail: Trail, stores: [FactId]) {
-  claim @subject == old @subject
-
-  for store in stores {
-    goal = PointsTo { place: pointer_of(program, store), target: @subject.object }
-    route = route_on(program, trail, goal, every_stage, @known)
-    @follow(
-      program,
-      route,
-      (wanted, limit, known) => route_on(program, trail, wanted, limit, known),
-    )
-  }
-}
-
-fn route_on(
-  program: Program,
-  trail: Trail,
-  wanted: PointsTo,
-  limit: Stage,
-  known: Known,
-) -> List<Crossing> {
-  target = wanted.target
-  trail.route(program, target, wanted.place, limit, place => known.has(PointsTo { place, target }))
+  var tracer = Tracer.new(atlas)
+  for store in stores { @follow(program, pointer_of(program, store), edit tracer) }
 }
 
 // Scratch space for picking out one chain's steps. `positions` says where those of the latest chain
@@ -115,22 +75,23 @@ fn pointer_of(program: Program, fact: FactId) -> Place {
   pointer
 }
 
-// Records the steps of the object's route. That may cross a flow that was opened through a pointer,
-// and then that pointer's target needs a route too. It has one among earlier flows, so this comes
-// to an end.
-fn Explainer.follow(
-  edit self,
-  program: Program,
-  route: [Crossing],
-  find_route: fn(PointsTo, Stage, Known) -> List<Crossing>,
-) {
+// Records the steps of the object's route to a place. That may cross a flow that goes through a
+// pointer, and then that pointer's target needs a route too. It has one in earlier stages, so this
+// comes to an end.
+fn Explainer.follow(edit self, program: Program, end: Place, edit tracer: Tracer) {
+  goal = PointsTo { place: end, target: @subject.object }
+  route = tracer.object_route(program, goal, place => @known.has(PointsTo { ..goal, place }))
   var tasks = List<Task>()
-  plan(program, route, @subject.object, edit tasks)
+  plan(program, route, goal.target, edit tasks)
   while tasks.pop() is some(task) {
     match task {
       :record(crossed, source) => @record(program, crossed, source)
       :derive(wanted, limit) => if not @known.has(wanted) {
-        plan(program, find_route(wanted, limit, @known), wanted.target, edit tasks)
+        way = tracer.pointer_route(program, wanted, limit, place => {
+          @known.has(PointsTo { ..wanted, place })
+        })
+
+        plan(program, way, wanted.target, edit tasks)
       }
     }
   }

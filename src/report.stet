@@ -1,11 +1,9 @@
 // Words the answer to `writers`, and prints it.
 import io
-import ./analysis { Analysis, Evidence }
-import ./bitset/retracing { Trail }
+import ./analysis { Analysis }
 import ./chain { Chain, Step }
+import ./evidence { Atlas, Evidence }
 import ./explainer { Explainer, Picker }
-import ./hub/network { Network }
-import ./hub/routes { Tree }
 import ./output
 import ./program { FactId, FunctionId, Program, Subject }
 import ./rows { Rows }
@@ -129,19 +127,8 @@ fn add_writers(
   stores = shares.map(own => own.filter(is_wanted).map(writer => writer.stores[0]))
   if stores.all(own => own.is_empty()) { return }
 
-  match take evidence {
-    :hub(flows) => {
-      network = Network.new(program, flows)
-      tree = Tree.new(network, subject.object)
-      groups.parallel_each((at, edit group) => {
-        group.explainer.add(program, network, tree, stores[at])
-      })
-    }
-    :bitset(solution) => {
-      trail = Trail.new(solution)
-      groups.parallel_each((at, edit group) => group.explainer.retrace(program, trail, stores[at]))
-    }
-  }
+  atlas = Atlas.new(program, evidence, subject.object)
+  groups.parallel_each((at, edit group) => group.explainer.add(program, atlas, stores[at]))
 }
 
 fn phrases_for(program: Program, explainer: Explainer) -> Rows<u8> {

@@ -2,8 +2,9 @@
 //
 // The writers are still those of the whole program. To find chains that cite no skipped line, the
 // program is solved a second time, without those lines.
-import ./analysis { Evidence }
+import ./analysis
 import ./chain { Chain, a_valid_chain_is_derivable }
+import ./evidence { Evidence }
 import ./program { Fact, FactId, FunctionId, Program, Subject }
 import ./rules { may_change }
 import ./writers { Writer }

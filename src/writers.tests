@@ -1,8 +1,7 @@
+import ./evidence { Atlas }
 import ./explainer { Explainer, Picker }
 import ./hub/hub_solver
 import ./hub/layout { Tuning }
-import ./hub/network { Network }
-import ./hub/routes { Tree }
 import ./loading
 import ./model
 import ./program { Target, any_field }
@@ -13,11 +12,10 @@ fn expect_every_writer_explained(source: model.Model, tuning: Tuning) {
   text = source.file(0)
   program = loading.load(text)
   solution = hub_solver.solve(program, tuning)
-  network = Network.new(program, (copy solution).into_flows())
   solved = Analysis.hub(solution)
   for number in 0..program.object_count {
     object = Target(number)
-    tree = Tree.new(network, object)
+    atlas = Atlas.new(program, (copy solved).into_evidence(), object)
     found = find(program, solved, Subject { object })
     expect found.map(writer => "{program.functions[writer.function].name}")
       == source.writers(world, program.target_names[object])
@@ -30,7 +28,7 @@ fn expect_every_writer_explained(source: model.Model, tuning: Tuning) {
 
     stores = found.flat_map(writer => writer.stores)
     var explainer = Explainer.new(Subject { object }), picker = Picker.new()
-    explainer.add(program, network, tree, stores)
+    explainer.add(program, atlas, stores)
     most_steps = explainer.most_steps(program, stores)
     for at, store in stores {
       explained = explainer.explain(program, store, edit picker)

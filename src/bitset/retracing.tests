@@ -18,7 +18,7 @@ test "each store that may change an object has a valid chain" (seed: u32, kind: 
     })
 
     var explainer = Explainer.new(Subject { object }), picker = Picker.new()
-    explainer.retrace(program, trail, stores)
+    explainer.add(program, :bitset(copy trail), stores)
     for store in stores {
       expect explainer.explain(program, store, edit picker).is_valid(program)
     }
