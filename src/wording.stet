@@ -1,4 +1,4 @@
-// What the answers have to say, byte for byte. None of this runs. The code in report.stet and
+// What the answers have to say, byte for byte. None of this runs. The code in blocks.stet and
 // listing.stet prepares and shares pieces of text, and is proved to give the same bytes.
 import ./chain { Chain, Step }
 import ./program { FactId, Program, Target }
