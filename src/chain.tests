@@ -1,4 +1,5 @@
 import ./loading
+import ./naming { place_label }
 import ./program { Target }
 
 // This uses every kind of fact to get Box to the store on its last line.
@@ -48,7 +49,7 @@ fn by_hand(program: Program) -> Chain {
 
 fn place_named(program: Program, label: Str) -> Place {
   for place: Place, name in program.place_names {
-    if name == label or program.place_label(place) == label { return place }
+    if name == label or place_label(program, place) == label { return place }
   }
 
   panic("no such place")

@@ -35,12 +35,13 @@ pub type Listing {
     }
   }
 
-// What a line is about, which decides its order among those of all the parts.
-type Subject { kind: Kind, name: Str }
+// The object, global or function that a line belongs to, which decides its order among those of all
+// the parts.
+type Owner { kind: Kind, name: Str }
 type Kind = object | global | function
 
-// Consecutive lines with one subject. `weight` is about how many targets they name.
-type Topic { subject: Subject, first_line: Int, end_line: Int, weight: Int = 0 }
+// Consecutive lines with one owner. `weight` is about how many targets they name.
+type Topic { owner: Owner, first_line: Int, end_line: Int, weight: Int = 0 }
 
 // `keys` has each set's key, and `by_key` the reverse.
 type Draft {
@@ -77,16 +78,16 @@ pub fn of_references(program: Program, solved: Analysis) -> Listing {
 
     if at < program.first_local() {
       kind: Kind = if at < program.object_count { :object } else { :global }
-      draft.add_topic(Subject { kind, name: program.place_names[place] })
+      draft.add_topic(Owner { kind, name: program.place_names[place] })
     } else if at == program.end_of_locals(function) {
       function += 1
-      draft.add_topic(Subject { kind: :function, name: program.functions[function].name })
+      draft.add_topic(Owner { kind: :function, name: program.functions[function].name })
     }
 
     draft.add_reference(program, solved, place, any_field, FunctionId(max(function, 0)), edit head)
   }
 
-  // Topics are sorted by subject before they're printed, so these follow their objects' own lines.
+  // Topics are sorted by owner before they're printed, so these follow their objects' own lines.
   cells = solved.cells_in_order(program)
   for at, cell in cells {
     invariant every done in places { is_listed(program, draft.lines, done, any_field) }
@@ -97,7 +98,7 @@ pub fn of_references(program: Program, solved: Analysis) -> Listing {
     invariant every line in draft.lines { line.has_label(program) }
 
     if cell.field == any_field { continue }
-    draft.add_topic(Subject { kind: :object, name: program.place_names[cell.contents] })
+    draft.add_topic(Owner { kind: :object, name: program.place_names[cell.contents] })
     draft.add_reference(program, solved, cell.contents, cell.field, FunctionId(0), edit head)
   }
 
@@ -114,7 +115,7 @@ pub fn of_calls(program: Program, solved: Analysis) -> Listing {
   var draft = Draft.new(solved), head = List<u8>()
   for fact in program.facts {
     :call_through(pointer, _) = fact.action else continue
-    draft.add_topic(Subject { kind: :function, name: program.functions[fact.function].name })
+    draft.add_topic(Owner { kind: :function, name: program.functions[fact.function].name })
     head.clear()
     fact.add_citation(edit head)
     draft.add_line(program, solved, head, program.variable(pointer), any_field)
@@ -125,8 +126,8 @@ pub fn of_calls(program: Program, solved: Analysis) -> Listing {
 
 fn Draft.new(solved: Analysis) -> Draft { Draft { by_key: List.filled(solved.key_count(), none) } }
 
-fn Draft.add_topic(edit self, take subject: Subject) {
-  @topics.push(Topic { subject, first_line: @sets.size, end_line: @sets.size })
+fn Draft.add_topic(edit self, take owner: Owner) {
+  @topics.push(Topic { owner, first_line: @sets.size, end_line: @sets.size })
 }
 
 // Adds a line, unless the place or its field points nowhere. `head` is only scratch space.
@@ -256,10 +257,10 @@ fn Batches.new(listings: [Listing]) -> Batches uses nothing {
     for topic in 0..listing.topics.size { order.push((u32(part), u32(topic))) }
   }
 
-  // The sort is stable, and a subject is in only one part.
+  // The sort is stable, and an owner is in only one part.
   parallel.sort_by(edit order, ((part, topic)) => {
-    subject = listings[part].topics[topic].subject
-    (Int(subject.kind), subject.name)
+    owner = listings[part].topics[topic].owner
+    (Int(owner.kind), owner.name)
   })
 
   weights = order.map(((part, topic)) => listings[part].topics[topic].weight)

@@ -2,6 +2,7 @@ import ./bitset/bitset_solver
 import ./hub/hub_solver
 import ./loading
 import ./model
+import ./naming { place_label, target_label }
 import ./plain_loading
 import ./survey { Survey }
 
@@ -28,11 +29,11 @@ fn references(text: Str, tuning: Int) -> Text {
 // The plain loader numbers places and targets in the order that they're printed in.
 fn expected(text: Str, world: model.World) -> Text {
   program = plain_loading.load(text)
-  targets = List.filled_by(program.target_names.size, n => program.target_label(Target(n)))
+  targets = List.filled_by(program.target_names.size, n => target_label(program, Target(n)))
   var lines = ""
   for place: Place, _ in program.place_names {
     for field in program.field_names {
-      label = program.place_label(place) + if field.is_empty() { "" } else { ".{field}" }
+      label = place_label(program, place) + if field.is_empty() { "" } else { ".{field}" }
       own = world.of(label)
       if not own.is_empty() {
         lines.add("{label} -> {targets.filter(t => own.has(t)).join(" ")}\n")

@@ -1,4 +1,5 @@
 import ./model
+import ./naming { place_label, target_label }
 import ./plain_loading
 import ./survey { Survey }
 
@@ -19,13 +20,13 @@ const sample = """
 
 test "names are listed in sorted order, and each function has its own variables" {
   loaded = load(sample)
-  expect loaded.places_by_label().map(place => loaded.place_label(place)).join(" ")
+  expect loaded.places_by_label().map(place => place_label(loaded, place)).join(" ")
     == "*A *B @g id.p id.return main.p main.r main.return"
-  expect List.filled_by(loaded.target_names.size, n => loaded.target_label(Target(n))).join(" ")
+  expect List.filled_by(loaded.target_names.size, n => target_label(loaded, Target(n))).join(" ")
     == "A B id() main()"
   expect loaded.find_object("B") == Target(1) and loaded.find_object("id") is none
   expect loaded.functions[0].parameters == [Place(4)] and loaded.functions[0].result == Place(3)
-  expect loaded.place_label(Place(4)) == "id.p" and loaded.place_label(Place(3)) == "id.return"
+  expect place_label(loaded, Place(4)) == "id.p" and place_label(loaded, Place(3)) == "id.return"
 }
 
 test "facts are sorted, and a repeated one keeps its first line" {
@@ -66,8 +67,8 @@ test "however its lines end, a file is refused or all of its facts are loaded" (
 
 // Describes all of a program, by its labels and not its numbers.
 fn describe(program: Program) -> List<Text> {
-  var parts = program.places_by_label().map(place => program.place_label(place))
-  for target: Target, _ in program.target_names { parts.push(program.target_label(target)) }
+  var parts = program.places_by_label().map(place => place_label(program, place))
+  for target: Target, _ in program.target_names { parts.push(target_label(program, target)) }
   parts.push(program.field_names.join(" "))
   for function in program.functions {
     parts.push("{function.name} {labels(program, function.parameters + [function.result])}")
@@ -89,12 +90,12 @@ fn describe(program: Program) -> List<Text> {
 }
 
 fn labels(program: Program, places: [Place]) -> Text {
-  places.map(place => program.place_label(place)).join(" ")
+  places.map(place => place_label(program, place)).join(" ")
 }
 
 fn call_labels(program: Program, id: CallId) -> Text {
   call = program.calls[id]
-  "{call.result.map(to => program.place_label(to)) else ""}({labels(program, call.arguments)})"
+  "{call.result.map(to => place_label(program, to)) else ""}({labels(program, call.arguments)})"
 }
 
 test "it loads what the plain loader does" (seed: u32, order: u32) {

@@ -186,16 +186,6 @@ pub fn Program.subject_label(self, subject: Subject) -> Text {
   label.into_text_lossy()
 }
 
-pub fn Program.place_label(self, place: Place) -> Text {
-  var label = List<u8>()
-  @add_place_label(place, edit label)
-  label.into_text_lossy()
-}
-
-pub fn Program.target_label(self, target: Target) -> Text {
-  @subject_label(Subject { object: target })
-}
-
 pub fn Program.first_local(self) -> Int { @end_of_locals(-1) }
 
 pub fn Program.end_of_locals(self, function: Int) -> Int {

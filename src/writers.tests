@@ -4,6 +4,7 @@ import ./hub/hub_solver
 import ./hub/layout { Tuning }
 import ./loading
 import ./model
+import ./naming { place_label, target_label }
 import ./program { Target, any_field }
 import ./rules { PointsTo }
 
@@ -37,7 +38,7 @@ fn expect_every_writer_explained(source: model.Model, tuning: Tuning) {
       for step in explained.steps {
         PointsTo { place, target, field } = step.conclusion
         suffix = if field == any_field { "" } else { ".{program.field_names[field]}" }
-        expect world.of(program.place_label(place) + suffix).has(program.target_label(target))
+        expect world.of(place_label(program, place) + suffix).has(target_label(program, target))
       }
     }
   }

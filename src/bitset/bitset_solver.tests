@@ -1,5 +1,6 @@
 import ../loading
 import ../model
+import ../naming { place_label, target_label }
 
 pub const plenty = BitsetAllowance { rounds: 1000, steps: 1 << 40, blocks: 1 << 30 }
 
@@ -29,8 +30,8 @@ test "each reference and field points to just what it does in the model" (seed: 
     for field: Field, name in program.field_names {
       if not detail.keeps(program, place, field) { continue }
       found = solution.sets.pool.at(solution.set_for(program, place, field)).list()
-      expect found.map(target => program.target_label(Target(target))).sorted()
-        == world.of(program.place_label(place) + if name == "" { "" } else { ".{name}" })
+      expect found.map(target => target_label(program, Target(target))).sorted()
+        == world.of(place_label(program, place) + if name == "" { "" } else { ".{name}" })
     }
   }
 }

@@ -1,4 +1,5 @@
 import ../loading
+import ../naming { place_label }
 
 // Returns the channel and the variable of each end, in order.
 fn described(program: Program, ends: [End]) -> List<Text> {
@@ -11,7 +12,7 @@ fn described(program: Program, ends: [End]) -> List<Text> {
         :result => "result"
       }
 
-      "{channel}: {program.place_label(end.variable)}"
+      "{channel}: {place_label(program, end.variable)}"
     })
     .sorted()
 }
@@ -31,5 +32,5 @@ test "an indirect call sends its arguments and receives its result, and a direct
   expect described(program, all.senders)
     == ["argument 0: f.v", "argument 1: f.w", "result: f.return"]
   expect described(program, all.receivers) == ["argument 0: f.a", "result: f.r"]
-  expect all.copies.map(flow => program.place_label(flow.to)) == ["f.a", "f.s"]
+  expect all.copies.map(flow => place_label(program, flow.to)) == ["f.a", "f.s"]
 }

@@ -1,5 +1,6 @@
 import ../loading
 import ../model
+import ../naming { place_label, target_label }
 import ../program { Place, Target }
 import ../solving { Span }
 import ../sparse_set { SparseSet }
@@ -38,7 +39,7 @@ fn labels(program: Program, solution: HubSolution) -> List<List<Text>> {
     var set = SparseSet.new()
     sets.spell_out(n, edit set)
     expect set.is_empty() == (solution.members(nodes[n]).count == 0)
-    sparse_set.list_of(set).map(target => program.target_label(Target(target))).sorted()
+    sparse_set.list_of(set).map(target => target_label(program, Target(target))).sorted()
   })
 }
 
@@ -52,7 +53,7 @@ fn expect_agreement(source: model.Model, order: u32, tuning: Tuning) {
     solution = solve(program, Tuning { ..tuning, patience })
     found = labels(program, solution)
     for place: Place, _ in program.place_names {
-      expect found[Int(place)] == expected.of(program.place_label(place))
+      expect found[Int(place)] == expected.of(place_label(program, place))
     }
   }
 }
@@ -105,7 +106,7 @@ fn groups(facts: [Str], patience: Int = 0) -> List<Text> {
     .group_by(place => layout.nodes.of(place))
     .values()
     .filter(group => group.size > 1)
-    .map(group => group.map(place => program.place_label(place)).join(" "))
+    .map(group => group.map(place => place_label(program, place)).join(" "))
 }
 
 // With only one source, a place would share that one's set from the start.

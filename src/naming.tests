@@ -1,0 +1,12 @@
+// Helpers for tests, which know places and targets by their names.
+import ./program { Place, Program, Subject, Target }
+
+pub fn place_label(program: Program, place: Place) -> Text {
+  var label = List<u8>()
+  program.add_place_label(place, edit label)
+  label.into_text_lossy()
+}
+
+pub fn target_label(program: Program, target: Target) -> Text {
+  program.subject_label(Subject { object: target })
+}
