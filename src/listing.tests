@@ -1,5 +1,6 @@
 import ./bitset/bitset_solver
 import ./hub/hub_solver
+import ./hub/layout { Tuning }
 import ./loading
 import ./model
 import ./naming { place_label, target_label }
@@ -7,7 +8,7 @@ import ./plain_loading
 import ./survey { Survey }
 
 // Returns what `points-to` prints if each part is solved by itself.
-fn references(text: Str, tuning: Int) -> Text {
+fn references(text: Str, tuning: Tuning) -> Text {
   uses_bitsets = each(false, true)
   survey = Survey.new([text])
   listings = survey.all_parts(least_size: 1).map(sections => {
@@ -17,7 +18,7 @@ fn references(text: Str, tuning: Int) -> Text {
       if uses_bitsets {
         :bitset(bitset_solver.solve(program, :fields), :fields)
       } else {
-        :hub(hub_solver.solve(program, hub_solver.small_tuning(tuning, patience: 1), :fields))
+        :hub(hub_solver.solve(program, tuning, :fields))
       },
     )
   })
@@ -44,18 +45,19 @@ fn expected(text: Str, world: model.World) -> Text {
   lines
 }
 
-test "the lines of several parts are merged in order" (seed: u32, tuning: u8) {
+test "the lines of several parts are merged in order" (seed: u32, choice: u8) {
   // With so few facts for each function, they often fall into several parts.
   var source = model.random_model(seed, 200)
-  source.rules.truncate(5 + Int(tuning) % 40)
+  source.rules.truncate(5 + Int(choice) % 40)
   text = source.file(seed)
-  expect references(text, tuning) == expected(text, source.solve())
+  expect references(text, hub_solver.drawn_tuning(choice, patience: 1))
+    == expected(text, source.solve())
 }
 
 test "each field has just what was stored in it by name, and follows its object" (
   seed: u32,
   fields: u32,
-  tuning: u8,
+  choice: u8,
 ) {
   source = if fields % 2 == 0 {
     model.random_crowds(seed)
@@ -64,7 +66,8 @@ test "each field has just what was stored in it by name, and follows its object"
   }
 
   text = source.file(seed)
-  expect references(text, tuning) == expected(text, source.solve())
+  expect references(text, hub_solver.drawn_tuning(choice, patience: 1))
+    == expected(text, source.solve())
 }
 
 test "a topic that's too much for one batch is printed whole" {
@@ -76,5 +79,5 @@ test "a topic that's too much for one batch is printed whole" {
   }
 
   for n in 100..100 + count { lines.add("f.v{n} ->{objects}\n") }
-  expect references(text, 24) == lines
+  expect references(text, Tuning {}) == lines
 }

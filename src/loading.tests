@@ -7,6 +7,9 @@ pub fn load(text: Str) -> Program {
   program_of(Survey.new([text]).all_parts(least_size: text.size + 1).flatten())
 }
 
+// Returns a file that has one function, f, with these facts.
+pub fn file_of_f(facts: [Str]) -> Text { "fn f()\n" + facts.map(fact => "f: {fact}").join("\n") }
+
 const sample = """
   main: r = id(p)  # A function may be used before it's declared.
   main: p = new B

@@ -10,3 +10,8 @@ pub fn place_label(program: Program, place: Place) -> Text {
 pub fn target_label(program: Program, target: Target) -> Text {
   program.subject_label(Subject { object: target })
 }
+
+// Returns the first variable with that name, in any function.
+pub fn place_named(program: Program, name: Str) -> Place {
+  Place(program.place_names.find(name) else panic("there's no such place"))
+}

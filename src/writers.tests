@@ -51,14 +51,14 @@ test "the writers are the model's, and each store has a valid chain" (
 ) {
   expect_every_writer_explained(
     model.random_model(seed),
-    hub_solver.small_tuning(choice, Int(is_patient)),
+    hub_solver.drawn_tuning(choice, Int(is_patient)),
   )
 }
 
 test "the same holds for functions that share a walk" (seed: u32, choice: u8, is_patient: Bool) {
   expect_every_writer_explained(
     model.random_walks(seed),
-    hub_solver.small_tuning(choice, Int(is_patient)),
+    hub_solver.drawn_tuning(choice, Int(is_patient)),
   )
 }
 
@@ -71,14 +71,14 @@ test "the same holds with fields" (
 ) {
   expect_every_writer_explained(
     (if walks { model.random_walks(seed) } else { model.random_model(seed) }).with_fields(fields),
-    hub_solver.small_tuning(choice, Int(is_patient)),
+    hub_solver.drawn_tuning(choice, Int(is_patient)),
   )
 }
 
 test "and with crowds" (seed: u32, choice: u8, is_patient: Bool) {
   expect_every_writer_explained(
     model.random_crowds(seed),
-    hub_solver.small_tuning(choice, Int(is_patient)),
+    hub_solver.drawn_tuning(choice, Int(is_patient)),
   )
 }
 
@@ -87,7 +87,7 @@ test "the same holds in larger programs" {
   for seed in 0..20 {
     expect_every_writer_explained(
       model.random_model(u32(seed), 400),
-      hub_solver.small_tuning(seed * 11, seed % 2),
+      hub_solver.drawn_tuning(seed * 11, seed % 2),
     )
   }
 }

@@ -1,4 +1,5 @@
 import ../loading
+import ../naming { place_named }
 import ./hub_solver
 
 // Two pointers share half of their 100 objects. One stores to 50 fields, and the other loads them.
@@ -15,7 +16,7 @@ test "crowds need cells in only a few of their objects" {
   text = two_crowds()
   program = loading.load(text)
   solution = hub_solver.solve(program)
-  x = Place(program.place_names.find("x7") else panic("there's no x7"))
+  x = place_named(program, "x7")
   value = program.find_object("Value") else panic("there's no Value")
   expect solution.has_member(solution.node_for(program, x), value)
   expect census(program, solution).map(crowd => crowd.stand_ins.size) == [1, 2]

@@ -1,6 +1,6 @@
 import ../loading
 import ../model
-import ../naming { place_label, target_label }
+import ../naming { place_label, place_named, target_label }
 import ../program { Place, Target }
 import ../solving { Span }
 import ../sparse_set { SparseSet }
@@ -17,7 +17,8 @@ pub fn solve(
 }
 
 // Random programs are small, so they need small stripes and hubs to use those as a large one would.
-pub fn small_tuning(choice: Int, patience: Int) -> Tuning {
+// This turns a drawn number into such a tuning. For any particular one, write it out.
+pub fn drawn_tuning(choice: Int, patience: Int) -> Tuning {
   hub_levels = u8([3, 1, 0, 3][choice / 32 % 4])
   Tuning {
     shard_bits: choice % 4,
@@ -63,30 +64,30 @@ test "it agrees with the model, in any order and on any number of shards" (
   order: u32,
   choice: u8,
 ) {
-  expect_agreement(model.random_model(seed), order, small_tuning(choice, 0))
+  expect_agreement(model.random_model(seed), order, drawn_tuning(choice, 0))
 }
 
 test "it agrees with the model on larger programs" {
   set_time_limit(480s)
   for seed in 0..40 {
-    expect_agreement(model.random_model(u32(seed), 400), 0, small_tuning(seed * 11, 0))
+    expect_agreement(model.random_model(u32(seed), 400), 0, drawn_tuning(seed * 11, 0))
   }
 }
 
 test "a walker gets all that it can reach from its starts, and no more" (seed: u32, choice: u8) {
-  expect_agreement(model.random_walks(seed), seed, small_tuning(choice, 0))
+  expect_agreement(model.random_walks(seed), seed, drawn_tuning(choice, 0))
 }
 
 test "it keeps fields apart as the model does" (seed: u32, fields: u32, choice: u8) {
-  expect_agreement(model.random_model(seed).with_fields(fields), seed, small_tuning(choice, 0))
+  expect_agreement(model.random_model(seed).with_fields(fields), seed, drawn_tuning(choice, 0))
 }
 
 test "a walker by fields gets just what it can reach by them" (seed: u32, fields: u32, choice: u8) {
-  expect_agreement(model.random_walks(seed).with_fields(fields), seed, small_tuning(choice, 0))
+  expect_agreement(model.random_walks(seed).with_fields(fields), seed, drawn_tuning(choice, 0))
 }
 
 test "crowds pass on just what their common objects would" (seed: u32, choice: u8) {
-  expect_agreement(model.random_crowds(seed), seed, small_tuning(choice, 0))
+  expect_agreement(model.random_crowds(seed), seed, drawn_tuning(choice, 0))
 }
 
 test "there may be more shards than places" {
@@ -97,9 +98,9 @@ test "there may be more shards than places" {
 
 // Returns the groups of two or more places that share a set.
 fn groups(facts: [Str], patience: Int = 0) -> List<Text> {
-  text = "fn f()\n" + facts.map(fact => "f: {fact}").join("\n")
+  text = loading.file_of_f(facts)
   program = loading.load(text)
-  layout = solve(program, small_tuning(26, patience)).layout
+  layout = solve(program, Tuning { shard_bits: 2, stripe_bits: 0, patience }).layout
   places = program.places_by_label()
   places
     .filter(place => layout.nodes.of(place) != ports.nowhere)
@@ -128,7 +129,7 @@ test "a large set is sent as one hub, and loads through it take a link for each 
 
   program = loading.load(text)
   solution = solve(program)
-  q = Place(program.place_names.find("q7") else panic("there's no q7"))
+  q = place_named(program, "q7")
   expect solution.members(solution.layout.nodes.of(q)).count == 2
   expect solution.opened.size == 3 * 50
 }
@@ -145,7 +146,7 @@ test "a large set that's three loads deep isn't copied to each of its readers" {
 
   program = loading.load(text)
   solution = solve(program)
-  reader = Place(program.place_names.find("p7_3") else panic("there's no p7_3"))
+  reader = place_named(program, "p7_3")
   expect labels(program, solution)[Int(reader)].size == 100
   expect solution.members(solution.layout.nodes.of(reader)).count == 1
 }
@@ -158,7 +159,7 @@ test "walking a circular list of hubs comes to an end" {
 
   program = loading.load(text)
   solution = solve(program, Tuning { hub_size: 0, patience: 1 << 30 })
-  p = Place(program.place_names.find("p") else panic("there's no p"))
+  p = place_named(program, "p")
   expect labels(program, solution)[Int(p)].size == 20
 }
 
@@ -195,7 +196,7 @@ fn members_kept(walk: [Str], links: [Str] = ["*link_"]) -> Int {
 
   program = loading.load(text)
   solution = solve(program)
-  p = Place(program.place_names.find("p") else panic("there's no p"))
+  p = place_named(program, "p")
   expect labels(program, solution)[Int(p)].count(label => label.starts_with("o")) == 100
   List.filled_by(solution.layout.nodes.count(), n => Int(solution.members(NodeId(n)).count)).sum()
 }
@@ -247,7 +248,16 @@ test "ports don't multiply at each level when a graph is walked by several field
 
 test "nor do they multiply when every set is a hub" {
   seed: u32 = 2_074_569_388
-  expect_agreement(model.random_model(seed).with_fields(seed), seed, small_tuning(226, 0))
+  all_hubs = Tuning {
+    shard_bits: 2,
+    stripe_bits: 0,
+    hub_size: 0,
+    load_levels: 7,
+    listed_fields: 1,
+    crowd_size: 1,
+  }
+
+  expect_agreement(model.random_model(seed).with_fields(seed), seed, all_hubs)
 }
 
 test "wherever its allowance runs out, it gives the right answer or none" (
@@ -259,7 +269,7 @@ test "wherever its allowance runs out, it gives the right answer or none" (
   source = if has_crowds { model.random_crowds(seed) } else { model.random_walks(seed) }
   text = source.file(seed)
   program = loading.load(text)
-  tuning = small_tuning(choice, 1)
+  tuning = drawn_tuning(choice, 1)
   solution = attempt(program, :references, HubAllowance { work: work % 4096, free_work: 0 }, tuning)
     else return
   expect labels(program, solution) == labels(program, solve(program, tuning))

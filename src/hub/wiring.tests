@@ -2,7 +2,7 @@ import ../loading
 
 // Returns the variables that share each node, apart from those that point nowhere.
 fn groups(facts: [Str]) -> List<Text> {
-  text = "fn f()\nfn g(x)\n" + facts.map(fact => "f: {fact}").join("\n")
+  text = loading.file_of_f(facts) + "\nfn g(x)"
   program = loading.load(text)
   (_, nodes) = wire(program, listed_fields: 8)
   program.places_by_label()
