@@ -101,12 +101,12 @@ fn call_labels(program: Program, id: CallId) -> Text {
   "{call.result.map(to => place_label(program, to)) else ""}({labels(program, call.arguments)})"
 }
 
-test "it loads what the plain loader does" (seed: u32, order: u32) {
+test "the loader agrees with the plain one on random programs" (seed: u32, order: u32) {
   text = model.random_model(seed, 200).file(order)
   expect describe(load(text)) == describe(plain_loading.load(text))
 }
 
-test "it does so for odd lines, and for many functions" {
+test "the loader agrees with the plain one on odd lines, and on many functions" {
   var text = "fn f( a,@g,a )\r\n\tf :r= ( * p ) ( a,0,@h ) # why\nfn @g()\n@g: @g = new @g\n"
   for n in 0..3 * functions_in_batch {
     text.add("fn function_{n}(a)\nf: variable_{n} = function_{n}(@global_{n % 7}, 1)\n")

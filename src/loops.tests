@@ -2,7 +2,7 @@ import graph as library
 
 type Node = u32 where it < 12
 
-test "it finds the same groups as the graph library, in the same order" (
+test "the loops that are found are the graph library's, in the same order" (
   edges: List<(Node, Node)>,
 ) {
   var successors = List.filled(12, List<u32>()), page = Rows<u32>.new()

@@ -243,7 +243,8 @@ test "a byte-order mark at the start is ignored" with scenarios {
   })
 }
 
-test "a mark excuses no mistake, and any other outside a comment is one" with scenarios {
+test "a byte-order mark excuses no mistake, and a later one outside a comment is refused"
+    with scenarios {
   with_tool(() => {
     expect run_command("writers - Box", input: "{mark}fn f()\nf: p = new Box\n{mark}f: *p = 0\n")
       == refused(1, "line 3: expected a name at column 1")
@@ -294,7 +295,7 @@ test "whatever bytes are in comments, no fact is hidden or moved" (
   })
 }
 
-test "such bytes anywhere in a fact are refused with their line and column" (
+test "bytes from 0x80 up anywhere in a fact are refused with their line and column" (
   position: u8,
   first: u8,
   rest: List<u8>,
@@ -679,7 +680,7 @@ const two_parts = """
   test_other: *q = 0
   """
 
-test "none of the writers may be skipped, or all of them" with scenarios {
+test "--skip may match none of the writers, or all of them" with scenarios {
   expected = """
     1 function may change Box
 
@@ -724,7 +725,7 @@ test "a prefix that no function begins with is refused" with scenarios {
   })
 }
 
-test "several such prefixes are all named, whatever their order" with scenarios {
+test "all the prefixes that match no function are named, whatever their order" with scenarios {
   skips = each("--skip a --skip f --skip b", "--skip b --skip a --skip b")
   with_tool(() => {
     expect run_command("writers - Box {skips}", input: two_parts)
@@ -904,7 +905,7 @@ test "an array that's passed on as README.md says keeps its writer" with scenari
   })
 }
 
-test "so does a union whose members have one name" with scenarios {
+test "a union whose members have one name, as README.md says, keeps its writer" with scenarios {
   facts = """
     fn f()
     f: p = new Box

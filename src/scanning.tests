@@ -67,7 +67,7 @@ test "each kind of line is read quickly, with either ending" {
 
 expect usual.filter(line => is_skipped(line)) == ["f: p = 0", "f: p = *q", "f: *p = 0"]
 
-test "no change to a line makes the two readings differ" {
+test "the quick reading agrees with the parser after any one change to a line" {
   set_time_limit(120s)
   for line in usual {
     for at in 0..=line.size {
@@ -81,7 +81,7 @@ test "no change to a line makes the two readings differ" {
   }
 }
 
-test "nor does a name of any length" {
+test "the quick reading agrees with the parser on a name of any length" {
   set_time_limit(120s)
   for line in usual {
     for at in 0..=line.size {
@@ -92,7 +92,10 @@ test "nor does a name of any length" {
   }
 }
 
-test "nor do several changes" (choice: u8, changes: List<(u8, u8)>) {
+test "the quick reading agrees with the parser after several changes to a line" (
+  choice: u8,
+  changes: List<(u8, u8)>,
+) {
   var line = "{usual[Int(choice) % usual.size]}"
   for (position, token) in changes {
     at = line.first_bytes(Int(position) % (line.size + 1)).size

@@ -1,6 +1,6 @@
 fn list_of(set: SmallSet<3>) -> List<u32> { List.filled_by(set.count, at => set.at(at)) }
 
-test "it agrees with a Set, and keeps the order" (numbers: List<u8>, spread: u8) {
+test "a small set agrees with a Set, and keeps the order" (numbers: List<u8>, spread: u8) {
   var set = SmallSet<3>.new(), model = Set<u32>()
   for number in numbers {
     for added in u32(number)..=u32(number) + u32(spread % 40) {

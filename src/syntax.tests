@@ -52,7 +52,7 @@ test "a mistake is reported with its column" {
   expect complaint("f: é = p") == "a name at 4"
 }
 
-test "a field anywhere else is refused" {
+test "a field anywhere but in a plain load or store is refused" {
   expect complaint("f: q = p->a->b") == "the end of the line at 12"
   expect complaint("f: p->a->b = q") == "'=' at 8"
   expect complaint("f: q = &p->a") == "the end of the line at 10"
@@ -69,7 +69,7 @@ test "a field anywhere else is refused" {
   expect complaint("f: return p->a") == "the end of the line at 12"
 }
 
-test "so is a split arrow, or one without a name on each side" {
+test "a split arrow is refused, and so is one without a name on each side" {
   expect complaint("f: p - > a = q") == "'=' at 6"
   expect complaint("f: q = p- >a") == "the end of the line at 9"
   expect complaint("f: q = p->") == "a name at 11"

@@ -55,14 +55,18 @@ test "the writers are the model's, and each store has a valid chain" (
   )
 }
 
-test "the same holds for functions that share a walk" (seed: u32, choice: u8, is_patient: Bool) {
+test "functions that share a walk get the model's writers, and valid chains" (
+  seed: u32,
+  choice: u8,
+  is_patient: Bool,
+) {
   expect_every_writer_explained(
     model.random_walks(seed),
     hub_solver.drawn_tuning(choice, Int(is_patient)),
   )
 }
 
-test "the same holds with fields" (
+test "programs with fields get the model's writers, and valid chains" (
   seed: u32,
   fields: u32,
   walks: Bool,
@@ -75,14 +79,18 @@ test "the same holds with fields" (
   )
 }
 
-test "and with crowds" (seed: u32, choice: u8, is_patient: Bool) {
+test "programs with crowds get the model's writers, and valid chains" (
+  seed: u32,
+  choice: u8,
+  is_patient: Bool,
+) {
   expect_every_writer_explained(
     model.random_crowds(seed),
     hub_solver.drawn_tuning(choice, Int(is_patient)),
   )
 }
 
-test "the same holds in larger programs" {
+test "larger programs get the model's writers, and valid chains" {
   set_time_limit(120s)
   for seed in 0..20 {
     expect_every_writer_explained(

@@ -19,7 +19,7 @@ pub fn any_model(seed: u32, kind: u8) -> model.Model {
   if kind / 4 % 2 == 0 { source } else { source.with_fields(seed) }
 }
 
-test "each reference and field points to just what it does in the model" (seed: u32, kind: u8) {
+test "the bitset solver agrees with the model on each reference and field" (seed: u32, kind: u8) {
   source = any_model(seed, kind)
   world = source.solve()
   text = source.file(seed)
@@ -36,7 +36,7 @@ test "each reference and field points to just what it does in the model" (seed: 
   }
 }
 
-test "it gives up if any part of its allowance is too small" {
+test "the bitset solver gives up if any part of its allowance is too small" {
   program = loading.load("fn f()\nf: p = new A\nf: q = new B\nf: *p = q\nf: p = *p")
   expect attempt(program, :references, BitsetAllowance { ..plenty, rounds: 3 }) is not none
   little = each(

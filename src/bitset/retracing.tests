@@ -3,7 +3,10 @@ import ../loading
 import ../program { FactId, Subject }
 import ./bitset_solver { any_model }
 
-test "each store that may change an object has a valid chain" (seed: u32, kind: u8) {
+test "the bitset solver's rounds give each store that may change an object a valid chain" (
+  seed: u32,
+  kind: u8,
+) {
   text = any_model(seed, kind).file(seed)
   program = loading.load(text)
   trail = Trail.new(bitset_solver.solve(program))

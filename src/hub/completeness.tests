@@ -26,7 +26,7 @@ test "a solution that overlooked any one fact is refused" {
   expect not passes(program, hub_solver.solve(fewer))
 }
 
-test "so is one that took a field for another" {
+test "a solution that took one field for another is refused" {
   // With these, p is a crowd.
   more = "\nf: p = new B\nf: p = new C\nf: t = p->c\nf: u = p->d\nf: v = p->e"
   facts = "fn f()\nf: p = new Box\nf: p->a = p\nf: q = p->a\nf: r = *p\nf: s = p->b{each("", more)}"

@@ -59,7 +59,7 @@ fn expect_agreement(source: model.Model, order: u32, tuning: Tuning) {
   }
 }
 
-test "it agrees with the model, in any order and on any number of shards" (
+test "the hub solver agrees with the model, in any order and on any number of shards" (
   seed: u32,
   order: u32,
   choice: u8,
@@ -67,7 +67,7 @@ test "it agrees with the model, in any order and on any number of shards" (
   expect_agreement(model.random_model(seed), order, drawn_tuning(choice, 0))
 }
 
-test "it agrees with the model on larger programs" {
+test "the hub solver agrees with the model on larger programs" {
   set_time_limit(480s)
   for seed in 0..40 {
     expect_agreement(model.random_model(u32(seed), 400), 0, drawn_tuning(seed * 11, 0))
@@ -78,7 +78,7 @@ test "a walker gets all that it can reach from its starts, and no more" (seed: u
   expect_agreement(model.random_walks(seed), seed, drawn_tuning(choice, 0))
 }
 
-test "it keeps fields apart as the model does" (seed: u32, fields: u32, choice: u8) {
+test "the hub solver keeps fields apart as the model does" (seed: u32, fields: u32, choice: u8) {
   expect_agreement(model.random_model(seed).with_fields(fields), seed, drawn_tuning(choice, 0))
 }
 
@@ -208,7 +208,7 @@ test "a structure isn't copied to each function that walks it" {
   expect members_kept(["p = *p", "p = new Own_"]) < 2000
 }
 
-test "nor is it if they walk by fields" {
+test "a structure isn't copied to each function that walks it by fields" {
   expect members_kept(["p = p->next"], ["link_->next"]) < 2000
   expect members_kept(["p = *p"], ["link_->next"]) < 2000
   expect members_kept(["p = p->next"], ["link_->next", "*link_"]) < 2000
@@ -221,7 +221,7 @@ test "nor is it if they walk by fields" {
   expect members_kept(["p = p->left", "p = p->right"] + reads.map(fact => fact[..]), sides) < 2000
 }
 
-test "nor is it if each function also walks a list of its own" {
+test "a structure isn't copied to each walker that also walks a list of its own" {
   var walk: List<Text> = ["p = *p", "p = own0"]
   for k in 0..12 {
     walk.extend(["own{k} = new Own_x{k}", "*own{k} = own{k + 1}"])
@@ -246,7 +246,7 @@ test "ports don't multiply at each level when a graph is walked by several field
   expect solve(loading.load(text)).layout.nodes.ports.size < 9 * 60
 }
 
-test "nor do they multiply when every set is a hub" {
+test "ports don't multiply when every set is a hub" {
   seed: u32 = 2_074_569_388
   all_hubs = Tuning {
     shard_bits: 2,
@@ -260,7 +260,7 @@ test "nor do they multiply when every set is a hub" {
   expect_agreement(model.random_model(seed).with_fields(seed), seed, all_hubs)
 }
 
-test "wherever its allowance runs out, it gives the right answer or none" (
+test "wherever its allowance runs out, the hub solver gives the right answer or none" (
   seed: u32,
   choice: u8,
   work: u16,
@@ -275,7 +275,7 @@ test "wherever its allowance runs out, it gives the right answer or none" (
   expect labels(program, solution) == labels(program, solve(program, tuning))
 }
 
-test "it gives up on work that comes all at once, but not if that's spread over many rounds" {
+test "the hub solver gives up on work that comes all at once, but not over many rounds" {
   var wide = "fn f()\nf: p = new o0\n", deep = "fn f()\nf: p0 = n0\n"
   for n in 0..2000 {
     wide.add("f: q{n} = p\nf: q{n} = new o{n}\nf: x{n} = *q{n}\n")
