@@ -38,9 +38,21 @@ test "each mistake has its message and exit code" with scenarios {
     write_file("binary", [u8(255)])
     expect run_command("calls binary") == refused(1, "line 1: expected a name at column 1")
     expect run_command("calls x") == refused(2, "\"x\": no such file or folder")
+    expect run_command("calls missing.facts")
+      == refused(2, "\"missing.facts\": no such file or folder")
     expect run_command("calls bank --threads 0").exit_code == 2
     expect run_command("calls bank --threads 257").exit_code == 2
     expect run_command("--help").stdout.contains("usage")
+  })
+}
+
+test "a function has to be declared, and always with the same parameters" with scenarios {
+  with_tool(() => {
+    facts = "fn f()\nf: p = new Box\nf: *p = 0\nfn g(q)\ng: memset(q, 0)\n"
+    expect run_command("writers - Box", input: facts)
+      == refused(1, "line 5: no fn line declares memset")
+    expect run_command("points-to -", input: "fn f(a)\nf: a = new Box\nfn f( a )\nfn f(a, b)\n")
+      == refused(1, "line 4: f is declared again with other parameters")
   })
 }
 

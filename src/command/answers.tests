@@ -76,6 +76,113 @@ test "calls lists only the functions that reach each call's reference" with scen
   })
 }
 
+test "an indirect call pairs arguments from the left, and an object can't be called"
+    with scenarios {
+  facts = """
+    fn main()
+    main: a = new A
+    main: b = new B
+    main: h = &one
+    main: h = &three
+    main: h = new NotCode
+    main: r = (*h)(a, b)
+    main: *h = a
+    main: s = *h
+    main: t = (*a)(b)
+    fn one(x)
+    one: return x
+    fn three(x, y, z)
+    three: return z
+    """
+  expected = """
+    *NotCode -> A
+    main.a -> A
+    main.b -> B
+    main.h -> NotCode one() three()
+    main.r -> A
+    main.s -> A
+    one.return -> A
+    one.x -> A
+    three.x -> A
+    three.y -> B
+    """
+  with_tool(() => {
+    expect run_command("points-to -", input: facts) == printed(expected)
+  })
+}
+
+test "a parameter may be a global" with scenarios {
+  facts = """
+    fn main()
+    main: p = new Box
+    main: keep(p)
+    fn keep(@g)
+    fn clear()
+    clear: *@g = 0
+    fn other()
+    other: *g = 0
+    """
+  expected = """
+    1 function may change Box
+
+    clear
+      1. main.p -> Box                         by line 2: main: p = new Box
+      2. @g -> Box                             by 1 and line 3: main: keep(p)
+      So it may change Box at line 6: clear: *@g = 0
+    """
+  with_tool(() => {
+    expect run_command("writers - Box", input: facts) == printed(expected)
+  })
+}
+
+test "a chain follows the facts through a call, whatever their order in the file" with scenarios {
+  facts = """
+    f: *c = 0
+    f: a = c
+    f: c = id(b)
+    f: b = a
+    f: a = new Box
+    id: return x
+    fn id(x)
+    fn f()
+    """
+  expected = """
+    1 function may change Box
+
+    f
+      1. f.a -> Box                            by line 5: f: a = new Box
+      2. f.b -> Box                            by 1 and line 4: f: b = a
+      3. id.x -> Box                           by 2 and line 3: f: c = id(b)
+      4. id.return -> Box                      by 3 and line 6: id: return x
+      5. f.c -> Box                            by 4 and line 3: f: c = id(b)
+      So it may change Box at line 1: f: *c = 0
+    """
+  with_tool(() => {
+    expect run_command("writers - Box --threads 3", input: facts) == printed(expected)
+  })
+}
+
+test "a repeated call is listed once, and one that's spaced differently is another" with scenarios {
+  facts = """
+    fn f()
+    fn g()
+    f: q = g
+    f: (*q)()
+    f: p = &g
+    f: (*p)(0)
+    f: (*p)(0)  # again
+    f: (*p)( 0 )
+    """
+  expected = """
+    line 8: f: (*p)( 0 ) -> g()
+    line 6: f: (*p)(0) -> g()
+    line 4: f: (*q)() -> nothing
+    """
+  with_tool(() => {
+    expect run_command("calls -", input: facts) == printed(expected)
+  })
+}
+
 // ## Order, threads and spelling
 
 test "no answer or chain depends on the order of the facts or the number of threads" (

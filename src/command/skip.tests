@@ -226,6 +226,38 @@ test "a chain is for the first store that needs no skipped line" with scenarios 
   })
 }
 
+test "a writer's own object gets the chain, and one from a skipped function is an And at"
+    with scenarios {
+  facts = """
+    fn test_reset()
+    test_reset: c = new Config
+    test_reset: reset(c)
+    test_reset: load(c)
+    fn reset(c)
+    reset: *c = 0
+    fn load(a)
+    load: a->path = 0
+    load: own = new Config
+    load: own->size = 0
+    """
+  expected = """
+    2 functions may change Config
+
+    load
+      1. load.own -> Config                    by line 9: load: own = new Config
+      So it may change Config at line 10: load: own->size = 0
+      And at line 8: load: a->path = 0
+
+    reset
+      1. test_reset.c -> Config                by line 2: test_reset: c = new Config
+      2. reset.c -> Config                     by 1 and line 3: test_reset: reset(c)
+      So it may change Config at line 6: reset: *c = 0
+    """
+  with_tool(() => {
+    expect run_command("writers - Config --skip test_", input: facts) == printed(expected)
+  })
+}
+
 // Returns the facts that a block cites, in order.
 fn cited_in(block: Str) -> List<Text> {
   block.lines().filter_map(line => (try line.cut_text("line ").1).cut(' ').1.map(fact => "{fact}"))
