@@ -1,17 +1,15 @@
 #!/usr/bin/env python3
 """Runs the built program, $PROGRAM, on a big struct that's passed everywhere. However many places
 allocate it, and however many of its fields each function uses, it has to cost about as much as two
-allocations do. So no limit in the solver may have a cliff on either side."""
+allocations do. So no limit in the hub solver may have a cliff on either side."""
 import sys
 
 import generate
-from growth import measure
+import scaling
 
 
 def cost(allocations, loads):
-    with open("facts", "w") as file:
-        file.writelines(f"{line}\n" for line in generate.app(25_000, 10_000, allocations, loads=loads))
-    return measure(["writers", "facts", "App0.m1"])
+    return scaling.cost(generate.app(25_000, 10_000, allocations, loads=loads), "writers", "App0.m1")
 
 
 for loads, counts in [(3, [*range(1, 11), 17, 33, 64, 65, 100]), (1, [3, 8, 9, 100]), (6, [3, 8, 9, 100])]:

@@ -1,12 +1,14 @@
 #!/usr/bin/env python3
 """Compares the built program, $PROGRAM, with fixpoint.py on small but dense programs with fields.
 They have crowds, walkers and hubs that all name each other, where ports are apt to multiply."""
-import os
 import random
-import subprocess
+from functools import partial
 
+import harness
 from fixpoint import Fixpoint
 from reference import Facts, stores_in
+
+run = partial(harness.output, timeout=60)
 
 
 def program(seed):
@@ -52,11 +54,6 @@ def program(seed):
             facts = [f"d{k} = {at('p')}"] * 6 + [f"{at('p')} = 0", f"p = new own{n}", f"d{k} = {at('q0')}"]
             facts += [f"p = {shared()}", f"{at('p')} = {rng.choice(['p', 'q0', 'd0', shared()])}"]
             yield f"w{n}: " + rng.choice(facts + [f"p = &w{n}", "(*p)(q0)"])
-
-
-def run(lines, command, *operands):
-    arguments = [os.environ["PROGRAM"], command, "-", *operands]
-    return subprocess.check_output(arguments, input="\n".join(lines), text=True, timeout=60)
 
 
 # The first four once took gigabytes.

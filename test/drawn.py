@@ -7,11 +7,11 @@ import re
 import sys
 from functools import cache, partial
 
-import limited
+import harness
 from fixpoint import Fixpoint
 from reference import Facts, full_name, stores_in
 
-run = partial(limited.run, seconds=5, megabytes=500)
+run = partial(harness.output, seconds=5, megabytes=500)
 
 
 def program(seed, functions=400):

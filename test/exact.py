@@ -1,15 +1,13 @@
 #!/usr/bin/env python3
 """Compares the built program, $PROGRAM, with fixpoint.py on the largest loads. Each command has to
 print just the lines that it should, in order, and `writers` just the right stores."""
-import os
 import re
-import subprocess
-import tempfile
 from concurrent.futures import ProcessPoolExecutor
 from functools import lru_cache
-from itertools import zip_longest
+from math import inf
 
 import generate
+import harness
 from fixpoint import Fixpoint, parts
 from reference import full_name, stores_in
 
@@ -19,13 +17,6 @@ INDIRECT_CALL = re.compile(r"(\w+): .*\(\*(\S+)\)\(")
 @lru_cache(maxsize=2000)
 def worded(solved, bits):
     return " ".join(solved.names(bits))
-
-
-def expect_output(arguments, expected_lines):
-    with subprocess.Popen([os.environ["PROGRAM"], *arguments], stdout=subprocess.PIPE, bufsize=1 << 20) as run:
-        for found, expected in zip_longest(run.stdout, expected_lines, fillvalue=""):
-            assert found == expected.encode(), (arguments, found[:200], expected[:200])
-    assert run.returncode == 0
 
 
 def check(shape, size):
@@ -45,18 +36,12 @@ def check(shape, size):
                 stores.add((function, line))
 
     references.sort(key=lambda row: row[0].split("."))
-    with tempfile.NamedTemporaryFile("w") as file:
-        file.write("\n".join(lines))
-        file.flush()
-        expect_output(
-            ["points-to", file.name],
-            (f"{place} -> {worded(solved, bits)}\n" for place, solved, bits in references),
-        )
-        expect_output(
-            ["calls", file.name],
-            (f"line {first_line[line]}: {line} -> {callees}\n" for _, line, callees in sorted(calls)),
-        )
-        output = subprocess.check_output([os.environ["PROGRAM"], "writers", file.name, "Config"], text=True)
+    with harness.saved(lines) as facts:
+        rows = (f"{place} -> {worded(solved, bits)}\n" for place, solved, bits in references)
+        harness.expect_lines(rows, facts, "points-to", timeout=inf)
+        rows = (f"line {first_line[line]}: {line} -> {callees}\n" for _, line, callees in sorted(calls))
+        harness.expect_lines(rows, facts, "calls")
+        output = harness.output(facts, "writers", "Config")
 
     writers = sorted({function for function, _ in stores})
     assert len(writers) > 1000

@@ -1,6 +1,7 @@
 #!/usr/bin/env python3
-"""Does what growth.py does, on every shape with fields."""
+"""On every shape with fields, the built program's cost has to keep in step with the facts. This is
+apart from growth.py only so that the two run side by side, since together they take about a minute."""
 import generate
-import growth
+import scaling
 
-growth.check(generate.WITH_FIELDS)
+scaling.check(generate.WITH_FIELDS)

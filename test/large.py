@@ -1,28 +1,12 @@
 #!/usr/bin/env python3
 """Runs the built program, $PROGRAM, on large programs of each shape. Every printed step has to be
 valid, and shuffling the facts and adding threads may change nothing but the line numbers."""
-import os
 import random
 import re
-import subprocess
-import tempfile
 
 import generate
+import harness
 from reference import Facts
-
-
-def writers(lines, threads):
-    command = [os.environ["PROGRAM"], "writers", "-", "Config", "--threads", str(threads)]
-    return subprocess.check_output(command, input="\n".join(lines), text=True, timeout=300)
-
-
-def writers_by_path(lines):
-    """A large file is read on all cores, unlike a pipe."""
-    with tempfile.NamedTemporaryFile("w") as file:
-        file.write("\n".join(lines))
-        file.flush()
-        command = [os.environ["PROGRAM"], "writers", file.name, "Config"]
-        return subprocess.check_output(command, text=True, timeout=300)
 
 
 def without_line_numbers(output):
@@ -55,11 +39,12 @@ for shape, size, writer_count in [
     (generate.hand_me_downs, 2000, 108),
 ]:
     lines = list(shape(size))
-    output = writers(lines, threads=1)
+    output = harness.output(lines, "writers", "Config", "--threads", "1")
     found = Facts(lines).check_chains(output, "Config")
     assert found and writer_count in (None, len(found)), shape
-    assert writers_by_path(lines) == output, shape
+    with harness.saved(lines) as facts:  # A large file is read on all cores, unlike a pipe.
+        assert harness.output(facts, "writers", "Config") == output, shape
 
     random.Random(1).shuffle(lines)
-    shuffled = writers(lines, threads=4)
+    shuffled = harness.output(lines, "writers", "Config", "--threads", "4")
     assert without_line_numbers(shuffled) == without_line_numbers(output), shape

@@ -1,9 +1,9 @@
 #!/usr/bin/env python3
 """Writes C as README.md's tables say to. The built program, $PROGRAM, has to find the writer."""
-import os
 import re
-import subprocess
 from pathlib import Path
+
+import harness
 
 README = (Path(__file__).parent.parent / "README.md").read_text()
 ROWS = [line[2:-2].split(" | ") for line in README.splitlines() if line.startswith("| ")]
@@ -26,8 +26,7 @@ def expect_writer(asked, *functions):
     for declaration, *facts in functions:
         name = declaration.partition("(")[0]
         lines += [f"fn {declaration}", *(f"{name}: {fact}" for fact in facts)]
-    command = [os.environ["PROGRAM"], "writers", "-", asked]
-    output = subprocess.check_output(command, input="\n".join(lines), text=True)
+    output = harness.output(lines, "writers", asked)
     assert name in output.splitlines(), (lines, output)
 
 

@@ -2,20 +2,17 @@
 """Runs the built program, $PROGRAM, with --skip on large programs. It has to list the same stores as
 without, apart from the skipped functions' own. Every step has to be valid, and a chain may cite a
 skipped line only if fixpoint.py can't get the object to any of that writer's stores without one."""
-import os
 import random
 import re
-import subprocess
 
 import generate
+import harness
 from fixpoint import Fixpoint, parts
 from reference import Facts, stores_in
 
 
 def writers(lines, asked, prefixes, threads):
-    command = [os.environ["PROGRAM"], "writers", "-", asked, "-j", str(threads)]
-    command += [f"--skip={prefix}" for prefix in prefixes]
-    return subprocess.check_output(command, input="\n".join(lines), text=True, timeout=300)
+    return harness.output(lines, "writers", asked, "-j", str(threads), *(f"--skip={prefix}" for prefix in prefixes))
 
 
 def stores_by_writer(blocks):

@@ -1,19 +1,12 @@
 #!/usr/bin/env python3
 """Compares the built program, $PROGRAM, with reference.py. Unlike a test, it uses real threads."""
-import os
 import random
 import re
-import subprocess
 
 import generate
+import harness
 from fixpoint import Fixpoint
 from reference import Facts, stores_in
-
-
-def run(lines, *arguments):
-    command = [os.environ["PROGRAM"], *arguments]
-    return subprocess.check_output(command, input="\n".join(lines), text=True, timeout=300)
-
 
 for lines in map(list, [
     generate.modules(12_000),
@@ -38,13 +31,13 @@ for lines in map(list, [
 
     for threads in ["1", "2", "3", "4", "16"]:
         random.Random(threads).shuffle(lines)
-        rows = [row.split(" -> ") for row in run(lines, "points-to", "-", "-j", threads).splitlines()]
+        rows = [row.split(" -> ") for row in harness.output(lines, "points-to", "-j", threads).splitlines()]
         assert {place: set(targets.split()) for place, targets in rows} == world
-        rows = re.findall(r"line \d+: (.*) -> (.*)", run(lines, "calls", "-", "-j", threads))
+        rows = re.findall(r"line \d+: (.*) -> (.*)", harness.output(lines, "calls", "-j", threads))
         assert {call: set(callees.split()) for call, callees in rows} == calls
-        output = run(lines, "writers", "-", "Config", "-j", threads)
+        output = harness.output(lines, "writers", "Config", "-j", threads)
         assert Facts(lines).check_chains(output, "Config") == writers
         if field := max(field for _, field in stores):
-            output = run(lines, "writers", "-", f"Config{field}", "-j", threads)
+            output = harness.output(lines, "writers", f"Config{field}", "-j", threads)
             expected = sorted({f for f, stored in stores if stored in ["", field]})
             assert Facts(lines).check_chains(output, f"Config{field}") == expected
