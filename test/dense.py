@@ -5,7 +5,7 @@ import random
 from functools import partial
 
 import harness
-from fixpoint import Fixpoint
+from expected import Expected
 from reference import Facts, stores_in
 
 run = partial(harness.output, timeout=60)
@@ -59,16 +59,7 @@ def program(seed):
 # The first four once took gigabytes.
 for seed in [212, 595, 1688, 2376, *range(30)]:
     lines = list(program(seed))
-    solved = Fixpoint(lines)
-    world = {place: solved.names(bits) for place, bits in solved.references()}
-    rows = [row.split(" -> ") for row in run(lines, "points-to").splitlines()]
-    assert {place: targets.split() for place, targets in rows} == world, seed
-
-    stores = list(stores_in(lines))
-    for name, asked in [("Config", ""), ("o1", max(field for *_, field in stores))]:
-        writers = {
-            function
-            for _, function, pointer, field in stores
-            if name in world.get(pointer, []) and (not asked or field in ["", asked])
-        }
-        assert Facts(lines).check_chains(run(lines, "writers", name + asked), name + asked) == sorted(writers), seed
+    expected = Expected(lines)
+    assert run(lines, "points-to") == "".join(expected.points_to()), seed
+    for asked in ["Config", "o1" + max(field for *_, field in stores_in(lines))]:
+        assert Facts(lines).check_chains(run(lines, "writers", asked), asked) == expected.writers(asked), seed

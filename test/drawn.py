@@ -3,13 +3,12 @@
 the same few things, as in generate.py's shapes, but nobody chose what. Whatever the shape, a few
 thousand facts have to get fixpoint.py's answer in seconds. The arguments can give other seeds."""
 import random
-import re
 import sys
-from functools import cache, partial
+from functools import partial
 
 import harness
-from fixpoint import Fixpoint
-from reference import Facts, full_name, stores_in
+from expected import Expected
+from reference import Facts
 
 run = partial(harness.output, seconds=5, megabytes=500)
 
@@ -43,18 +42,10 @@ def program(seed, functions=400):
 
 def check(seed):
     lines = list(program(seed))
-    output = run(lines, "writers", "Config")
-    solved = Fixpoint(lines)
-    writers = {f for _, f, pointer, _ in stores_in(lines) if solved.sets[pointer] & solved.bit["Config"]}
-    assert Facts(lines).check_chains(output, "Config") == sorted(writers)
-
-    for function, pointer, callees in re.findall(r"(\w+): \(\*(\w+)\)\S+ -> (.*)", run(lines, "calls")):
-        reached = [name for name in solved.names(solved.sets[full_name(function, pointer)]) if "(" in name]
-        assert callees.split() == (reached or ["nothing"])
-
-    rows = [row.split(" -> ") for row in run(lines, "points-to").splitlines()]
-    worded = cache(lambda bits: " ".join(solved.names(bits)))
-    assert dict(rows) == {place: worded(bits) for place, bits in solved.references()}
+    expected = Expected(lines)
+    assert Facts(lines).check_chains(run(lines, "writers", "Config"), "Config") == expected.writers("Config")
+    assert run(lines, "calls") == "".join(expected.calls(lines))
+    assert run(lines, "points-to") == "".join(expected.points_to())
 
 
 failures = []

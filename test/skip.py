@@ -7,8 +7,8 @@ import re
 
 import generate
 import harness
-from fixpoint import Fixpoint, parts
-from reference import Facts, stores_in
+from expected import Expected
+from reference import Facts
 
 
 def writers(lines, asked, prefixes, threads):
@@ -17,16 +17,6 @@ def writers(lines, asked, prefixes, threads):
 
 def stores_by_writer(blocks):
     return {block.split("\n")[0]: sorted(re.findall(r" at (line .*)", block)) for block in blocks}
-
-
-def writers_without(lines, asked, prefixes):
-    name, dot, field = asked.partition(".")
-    for part in parts([line for line in lines if line.startswith("fn ") or not line.startswith(prefixes)]):
-        if any(line.endswith(f"new {name}") for line in part):
-            solved = Fixpoint(part)
-            for _, function, pointer, stored in stores_in(part):
-                if solved.sets[pointer] & solved.bit[name] and (not dot or stored in ["", f".{field}"]):
-                    yield function
 
 
 # Some writers need a skipped line in each case, and in the last they all do.
@@ -54,7 +44,8 @@ for shape, size, asked, prefixes, has_clear in [
         for block in blocks
         if not any(owner.startswith(prefixes) for owner in re.findall(r"line \d+: (\w+)", block))
     }
-    assert clear == set(writers_without(lines, asked, prefixes)), shape
+    rest = [line for line in lines if line.startswith("fn ") or not line.startswith(prefixes)]
+    assert sorted(clear) == Expected(rest).writers(asked), shape
     assert bool(clear) == has_clear and len(clear) < len(blocks), shape
 
     random.Random(1).shuffle(lines)
