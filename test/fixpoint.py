@@ -41,7 +41,7 @@ def halves(first, bits):
 
 class Fixpoint:
     def __init__(self, lines):
-        declarations = [re.findall(r"\w+", line) for line in lines if line.startswith("fn ")]
+        declarations = [re.findall(r"[@\w]+", line) for line in lines if line.startswith("fn ")]
         self.parameters = {words[1]: words[2:] for words in declarations}
         self.has_fields = any("->" in line for line in lines)
         self.copies = defaultdict(list)

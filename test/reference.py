@@ -30,7 +30,7 @@ def stores_in(lines):
 class Facts:
     def __init__(self, lines):
         self.lines = lines
-        declarations = [re.findall(r"\w+", line) for line in lines if line.startswith("fn ")]
+        declarations = [re.findall(r"[@\w]+", line) for line in lines if line.startswith("fn ")]
         self.parameters = {words[1]: words[2:] for words in declarations}
         self.fields = defaultdict(set)  # those of each object that have been stored to so far
 
