@@ -1,5 +1,5 @@
 #!/usr/bin/env python3
-"""Does what test/exact.py does, on 600,000 facts with 10,000 field names. The second solver takes
+"""Does what test/exact.py does, on 600,000 facts with 10,000 field names. fixpoint.py takes
 minutes over that."""
 import sys
 from pathlib import Path

@@ -1,5 +1,6 @@
-"""A second solver that's quick enough for the largest loads. Every place has a set of its own, which
-is an int with a bit for each target. It shares no sets, and has no hubs, ports or collapsed loops."""
+"""A solver that's quick enough for the largest loads. Every place has a set of its own, which is an
+int with a bit for each target. It shares no sets, and has no hubs, ports or collapsed loops. It reads
+the facts for itself, apart from reference.py's plain solver, which threads.py compares it with."""
 import re
 from collections import defaultdict, deque
 from functools import cache

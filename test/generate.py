@@ -1,4 +1,7 @@
-"""Writes large made-up programs: python3 generate.py SHAPE SIZE > big.facts"""
+"""Writes large made-up programs: python3 generate.py SHAPE NUMBER... > big.facts
+
+Most shapes take about how many facts to write, as in `modules 2000000`. Those in OTHER_SHAPES take
+their functions' own arguments, as in `app 32000 500 1 25`."""
 import random
 import re
 import sys
@@ -263,5 +266,13 @@ SHAPES = WALKS | WITH_FIELDS | {
     ]
 }
 
+# These aren't among those that have to keep in step with the facts.
+OTHER_SHAPES = {shape.__name__: shape for shape in [hand_me_downs, structs, app, wide_nested]}
+
+
+def by_name(name, *numbers):
+    return (SHAPES | OTHER_SHAPES)[name](*map(int, numbers))
+
+
 if __name__ == "__main__":
-    print("\n".join(SHAPES[sys.argv[1]](int(sys.argv[2]))))
+    print("\n".join(by_name(*sys.argv[1:])))

@@ -1,4 +1,4 @@
-"""A second reading of the facts, which knows only their text and what the command prints."""
+"""A plain solver and a check of chains, which know only the facts' text and what the command prints."""
 import re
 from collections import defaultdict
 

@@ -41,7 +41,7 @@ inline fn Layout.would_spread_crowds(self, node: NodeId, members: u32, successor
 }
 
 // A hub may need a port for each field, so then a port is one only if that saves much copying.
-// Otherwise ports multiply in the small programs of test/dense.py.
+// Otherwise ports multiply in the small programs of test/multiplying_ports.py.
 inline fn Layout.is_worth_field_ports(self, level: u8, members: u32, successors: u32) -> Bool {
   // Those programs also have sets that are swollen by hubs, where one more would swell the rest.
   if level >= @tuning.load_levels or members > @target_count { return false }

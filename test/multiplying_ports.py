@@ -1,5 +1,5 @@
 #!/usr/bin/env python3
-"""Compares the built program, $PROGRAM, with fixpoint.py on small but dense programs with fields.
+"""Compares the built program, $PROGRAM, with fixpoint.py on small but tangled programs with fields.
 They have crowds, walkers and hubs that all name each other, where ports are apt to multiply."""
 import random
 from functools import partial
