@@ -1,11 +1,14 @@
 #!/usr/bin/env python3
-"""Writes C as README.md's tables say to. The built program, $PROGRAM, has to find the writer."""
+"""Holds the built program, $PROGRAM, to README.md. Each example has to print what's shown, and C
+that's written as the tables say has to keep its writer."""
 import re
+import textwrap
 from pathlib import Path
 
 import harness
 
-README = (Path(__file__).parent.parent / "README.md").read_text()
+ROOT = Path(__file__).parent.parent
+README = (ROOT / "README.md").read_text()
 ROWS = [line[2:-2].split(" | ") for line in README.splitlines() if line.startswith("| ")]
 
 
@@ -29,6 +32,12 @@ def expect_writer(asked, *functions):
     output = harness.output(lines, "writers", asked)
     assert name in output.splitlines(), (lines, output)
 
+
+examples = re.findall(r"^    \$ tmp/whocan (.*)\n((?:    [^$].*\n|\n)*)", README, re.MULTILINE)
+assert len(examples) == README.count("tmp/whocan ") > 0
+for arguments, shown in examples:
+    command, path, *operands = arguments.split()
+    assert harness.output(ROOT / path, command, *operands) == textwrap.dedent(shown).rstrip() + "\n", arguments
 
 # However a pointer to a part of Box gets out, as to strcpy, a store through it changes that part.
 for kind, statement in [
