@@ -106,7 +106,9 @@ fn list_parts(
   prove make_up(solution, wanted, hub_sets, parts, node)
   parts.retain(part => not (part is :hubs(group) and hub_sets[group].is_empty()))
   prove make_up(solution, wanted, hub_sets, parts, node)  // An empty part added nothing.
+  spec unsorted = parts
   put_in_order(edit parts)
+  proof order_changes_nothing(solution, wanted, hub_sets, unsorted, parts, node)
 }
 
 fn add_parts(

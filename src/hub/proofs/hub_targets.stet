@@ -126,6 +126,21 @@ proof fn a_node_is_its_parts(
   solution.a_set_is_its_members(node)
 }
 
+proof fn order_changes_nothing(
+  solution: HubSolution,
+  wanted: Span,
+  sets: [SparseSet],
+  parts: [Part],
+  sorted: [Part],
+  node: NodeId,
+) {
+  require make_up(solution, wanted, sets, parts, node)
+  require every part: Part { sorted.has(part) == parts.has(part) }
+  claim make_up(solution, wanted, sets, sorted, node)
+
+  prove every target: Target { is_among(sets, sorted, target) == is_among(sets, parts, target) }
+}
+
 // The next group's hubs may name each other, but that adds nothing to what else they name.
 proof fn a_group_is_its_other_parts(
   solution: HubSolution,
