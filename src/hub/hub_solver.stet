@@ -94,6 +94,7 @@ fn HubSolution.run(edit self, program: Program, allowance: HubAllowance) {
   @post_seeds(edit post.mail[0])
 
   while post.count() > 0 {
+    // No set and no piece of mail has anything that isn't derivable (see bounds.stet).
     invariant @is_allowed(program), post.is_allowed(@layout)
 
     @run_round(program, edit post, edit meter)

@@ -137,8 +137,6 @@ proof fn order_changes_nothing(
   require make_up(solution, wanted, sets, parts, node)
   require every part: Part { sorted.has(part) == parts.has(part) }
   claim make_up(solution, wanted, sets, sorted, node)
-
-  prove every target: Target { is_among(sets, sorted, target) == is_among(sets, parts, target) }
 }
 
 // The next group's hubs may name each other, but that adds nothing to what else they name.
